@@ -1,0 +1,78 @@
+// What it means for a size to fit a body. Everything is in whole millimeters.
+
+// The longest length that a 16-bit vector lane holds.
+pub const longest = 65_535
+
+// A millimeter of tightness is as bad as this many millimeters of looseness.
+pub const tightness_weight = 3
+
+pub type Length = Int where 1 <= it <= longest
+pub type Leeway = Int where 0 <= it <= longest
+
+pub type Measure = bust | waist | hip | back
+
+// A body, or a size, which is described by the body that it's drafted for.
+pub data Figure { bust: Length, waist: Length, hip: Length, back: Length }
+
+// How much larger than the size (tight) or smaller (loose) a body may be at one measure.
+pub data Allowance { tight: Leeway, loose: Leeway }
+
+pub data Allowances { bust: Allowance, waist: Allowance, hip: Allowance, back: Allowance }
+
+pub fn Figure.at(self, measure: Measure) -> Length {
+  match measure {
+    :bust => @bust
+    :waist => @waist
+    :hip => @hip
+    :back => @back
+  }
+}
+
+pub fn Allowances.at(self, measure: Measure) -> Allowance {
+  match measure {
+    :bust => @bust
+    :waist => @waist
+    :hip => @hip
+    :back => @back
+  }
+}
+
+pub fn Allowance.admits(self, size: Length, body: Length) -> Bool {
+  size - @loose <= body <= size + @tight
+}
+
+pub fn Allowances.fits(self, size: Figure, body: Figure) -> Bool {
+  claim result == every measure: Measure {
+    body.at(measure) - size.at(measure) <= @at(measure).tight
+      and size.at(measure) - body.at(measure) <= @at(measure).loose
+  }
+
+  @bust.admits(size.bust, body.bust)
+    and @waist.admits(size.waist, body.waist)
+    and @hip.admits(size.hip, body.hip)
+    and @back.admits(size.back, body.back)
+}
+
+fn discomfort_at(size: Length, body: Length) -> Int {
+  if body > size { (body - size) * tightness_weight } else { size - body }
+}
+
+// How badly a size suits a body, whether or not it fits. It's 0 for the body it was drafted for.
+pub fn discomfort(size: Figure, body: Figure) -> Int {
+  claim result >= 0 and (result == 0) == (size == body)
+
+  discomfort_at(size.bust, body.bust)
+    + discomfort_at(size.waist, body.waist)
+    + discomfort_at(size.hip, body.hip)
+    + discomfort_at(size.back, body.back)
+}
+
+// `tight` is smaller than the body by just as much as `loose` is larger.
+pub proof fn tight_is_worse_than_loose(body: Figure, tight: Figure, loose: Figure) {
+  require tight != body
+  require every measure: Measure {
+    0 <= body.at(measure) - tight.at(measure) == loose.at(measure) - body.at(measure)
+  }
+
+  claim discomfort(tight, body) > discomfort(loose, body)
+}
