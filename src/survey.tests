@@ -1,0 +1,35 @@
+import ./samples { figure }
+
+const header = "bust,waist,hip,back\n"
+
+test "columns are found by name, in a spreadsheet's export" {
+  text = "\u{feff}Id;Back; Hip ;WAIST;bust\r\n\"a;b\";400; 1000 ;700;900\r\n\r\nc;1;2;3;65535\r\n"
+  expect parse(text) == [figure(900, 700, 1000, 400), figure(65_535, 3, 2, 1)]
+}
+
+test "a length that isn't whole millimeters stops the run" {
+  cell = each("", "70.5", "-700", "0", "65536", "70cm", "7e2", "99999999999999999999999")
+  expect parse("{header}900,700,1000,400\n900,{cell},1000,400\n") fails Problem.invalid_length(
+    3,
+    :waist,
+  )
+}
+
+test "a file of the wrong shape is refused" {
+  expect parse("bust,waist,back\n1,2,3\n") fails Problem.missing_column(:hip)
+  expect parse("") fails Problem.missing_column(:bust)
+  expect parse(header) fails Problem.no_bodies
+  expect parse("{header}1,2,3\n") fails Problem.invalid_csv(2, :wrong_cell_count)
+  expect parse("{header}1,2,3,4,5\n") fails Problem.invalid_csv(2, :wrong_cell_count)
+  expect parse("Bust,{header}1,2,3,4,5\n") fails Problem.invalid_csv(1, :duplicate_column)
+}
+
+test "every body that's written is read back" (first: Figure, rest: List<Figure>) {
+  bodies = [first] + rest
+  rows = bodies.map(body => "{body.bust},{body.waist},{body.hip},{body.back}")
+  expect parse(header + rows.join("\n")) == bodies
+}
+
+test "any text is read or refused, without a panic" (text: Text) {
+  _ = parse(each("", header) + text) catch _ { return }
+}
