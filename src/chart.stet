@@ -1,0 +1,93 @@
+// A size chart. Only this module can change one, so it keeps the rules about order and locks.
+import ./fit { Figure, longest }
+
+pub data Entry { size: Figure, is_locked: Bool }
+
+pub type Chart { pub readonly entries: List<Entry> = [] }
+  // Girths never shrink from one size to the next.
+  claim every at in 1..@entries.size {
+    @entries[at - 1].size.bust <= @entries[at].size.bust
+      and @entries[at - 1].size.waist <= @entries[at].size.waist
+      and @entries[at - 1].size.hip <= @entries[at].size.hip
+  }
+
+// Two locked sizes that can't be in one chart.
+pub type LockConflict = repeated(Figure) | crossed(Figure, Figure)
+
+// The sizes that may go at one place in a chart: those from `low` to `high` at every measure.
+pub data Gap { low: Figure, high: Figure }
+
+const smallest = Figure { bust: 1, waist: 1, hip: 1, back: 1 }
+const largest = Figure { bust: longest, waist: longest, hip: longest, back: longest }
+
+pub fn Gap.holds(self, size: Figure) -> Bool {
+  @low.bust <= size.bust <= @high.bust
+    and @low.waist <= size.waist <= @high.waist
+    and @low.hip <= size.hip <= @high.hip
+    and @low.back <= size.back <= @high.back
+}
+
+// The size in the gap that's closest to `wanted`.
+pub fn Gap.closest_to(self, wanted: Figure) -> Figure {
+  Figure {
+    bust: wanted.bust.clamp(@low.bust, @high.bust),
+    waist: wanted.waist.clamp(@low.waist, @high.waist),
+    hip: wanted.hip.clamp(@low.hip, @high.hip),
+    back: wanted.back.clamp(@low.back, @high.back),
+  }
+}
+
+// A chart of just these sizes, all locked. They may be given in any order.
+pub fn Chart.of_locks(locks: [Figure]) -> Chart {
+  claim if succeeds { result.entries.size == locks.size }
+  claim if succeeds {
+    every size in locks { result.has_lock(size) }
+  }
+
+  var entries = List<Entry>()
+  for size in locks.sorted_by(size => (size.bust, size.waist, size.hip, size.back)) {
+    if entries.last() is some(last) {
+      if last.size == size { fail LockConflict.repeated(size) }
+      if last.size.bust > size.bust or last.size.waist > size.waist or last.size.hip > size.hip {
+        fail LockConflict.crossed(last.size, size)
+      }
+    }
+
+    entries.push(Entry { size, is_locked: true })
+  }
+
+  Chart { entries }
+}
+
+pub spec fn Chart.has_lock(self, size: Figure) -> Bool {
+  @entries.has(Entry { size, is_locked: true })
+}
+
+pub spec fn Chart.locks(self) -> [Entry] { @entries.filter(entry => entry.is_locked) }
+
+pub fn Chart.sizes(self) -> List<Figure> { @entries.map(entry => entry.size) }
+
+// The gap just before entry `at`, or after the last one. The back isn't a girth, so it's free.
+pub fn Chart.gap(self, at: Int) -> Gap {
+  require 0 <= at <= @entries.size
+
+  below = if at == 0 { smallest } else { @entries[at - 1].size }
+  above = if at == @entries.size { largest } else { @entries[at].size }
+  Gap { low: Figure { ..below, back: 1 }, high: Figure { ..above, back: longest } }
+}
+
+pub fn Chart.insert(edit self, at: Int, size: Figure) {
+  require 0 <= at <= @entries.size, @gap(at).holds(size)
+  claim @entries.size == old @entries.size + 1
+  claim @locks() == (old self).locks()
+
+  @entries.insert(at, Entry { size, is_locked: false })
+}
+
+pub fn Chart.remove(edit self, at: Int) {
+  require 0 <= at < @entries.size, not @entries[at].is_locked
+  claim @entries.size == old @entries.size - 1
+  claim @locks() == (old self).locks()
+
+  _ = @entries.remove(at)
+}
