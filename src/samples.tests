@@ -1,4 +1,5 @@
 // Figures and allowances that several modules' tests share.
+import random
 import ./fit { Allowance, Allowances, Figure, Leeway, Length }
 
 pub fn figure(bust: Length, waist: Length, hip: Length, back: Length) -> Figure {
@@ -9,4 +10,42 @@ pub fn figure(bust: Length, waist: Length, hip: Length, back: Length) -> Figure 
 pub fn allowing(tight: Leeway, loose: Leeway) -> Allowances {
   allowance = Allowance { tight, loose }
   Allowances { bust: allowance, waist: allowance, hip: allowance, back: allowance }
+}
+
+// The plain version of a fit. It's written from the spec, and calls none of the program's code.
+pub fn plain_fits(size: Figure, body: Figure, allowances: Allowances) -> Bool {
+  [
+    (body.bust - size.bust, allowances.bust),
+    (body.waist - size.waist, allowances.waist),
+    (body.hip - size.hip, allowances.hip),
+    (body.back - size.back, allowances.back),
+  ].all(((excess, allowed)) => excess <= allowed.tight and -excess <= allowed.loose)
+}
+
+// The plain version of coverage: how many bodies at least one of the sizes fits.
+pub fn plain_coverage(sizes: [Figure], bodies: [Figure], allowances: Allowances) -> Int {
+  bodies.count(body => sizes.any(size => plain_fits(size, body, allowances)))
+}
+
+// Figures whose lengths are all from `low` to `high`. A narrow range gives many ties.
+pub fn scattered(edit rng: random.Rng, count: Size, low: Length, high: Length) -> List<Figure> {
+  List.filled_by(count, _ => Figure {
+    bust: rng.between(low, high),
+    waist: rng.between(low, high),
+    hip: rng.between(low, high),
+    back: rng.between(low, high),
+  })
+}
+
+fn any_allowance(edit rng: random.Rng, most: Leeway) -> Allowance {
+  Allowance { tight: rng.between(0, most), loose: rng.between(0, most) }
+}
+
+pub fn any_allowances(edit rng: random.Rng, most: Leeway) -> Allowances {
+  Allowances {
+    bust: any_allowance(edit rng, most),
+    waist: any_allowance(edit rng, most),
+    hip: any_allowance(edit rng, most),
+    back: any_allowance(edit rng, most),
+  }
 }
