@@ -1,0 +1,78 @@
+// Proposes sizes for a place in the chart, and picks the one that fits the most people.
+import ./chart { Chart, Gap }
+import ./crowd { Crowd }
+import ./fit { Allowance, Allowances, Figure, Length }
+
+// A size that may be inserted before entry `at`, and how many more people it would fit.
+pub data Addition { at: Int, size: Figure, gain: Int }
+
+type Scored { size: Figure, fitted: Int }
+
+// The best size found for any gap. It's none only if no size that keeps the girths in order fits
+// any of the `unfitted`.
+pub fn best_addition(chart: Chart, unfitted: [Figure], allowances: Allowances) -> Addition? {
+  var additions = List<Addition>()
+  for at in 0..=chart.entries.size {
+    if best_addition_at(chart, at, unfitted, allowances) is some(found) { additions.push(found) }
+  }
+
+  additions.max_by(addition => (addition.gain, addition.at))
+}
+
+// The first candidates are the bodies themselves, each moved into the gap. Then the winner is
+// stretched toward its near misses, for as long as that fits more people.
+pub fn best_addition_at(
+  chart: Chart,
+  at: Int,
+  unfitted: [Figure],
+  allowances: Allowances,
+) -> Addition? {
+  gap = chart.gap(at)
+  in_reach = unfitted.filter(body => allowances.fits(gap.closest_to(body), body))
+  crowd = Crowd.of(in_reach)
+
+  var best = try best_of(in_reach.map(body => gap.closest_to(body)), crowd, allowances)
+  while best_of(stretches(best.size, in_reach, allowances), crowd, allowances) is some(next)
+      and next.fitted > best.fitted {
+    best = next
+  }
+
+  Addition { at, size: best.size, gain: best.fitted }
+}
+
+// A tie goes to the roomier size, since looseness is the lesser fault.
+fn best_of(sizes: [Figure], crowd: Crowd, allowances: Allowances) -> Scored? {
+  scores = crowd.score(sizes, allowances)
+  var best: Scored? = none
+  for i, size in sizes {
+    if best is some(leader) and (scores[i], room(size)) <= (leader.fitted, room(leader.size)) {
+      continue
+    }
+
+    best = Scored { size, fitted: scores[i] }
+  }
+
+  best
+}
+
+fn room(size: Figure) -> Int { size.bust + size.waist + size.hip + size.back }
+
+// For each body that `size` misses, the least change that takes it in. If `size` is in a gap that
+// the bodies are in reach of, so are the results. A change too large to keep anybody is left out.
+fn stretches(size: Figure, bodies: [Figure], allowances: Allowances) -> List<Figure> {
+  bodies.filter_map(body => {
+    stretched = Figure {
+      bust: try stretch(size.bust, body.bust, allowances.bust),
+      waist: try stretch(size.waist, body.waist, allowances.waist),
+      hip: try stretch(size.hip, body.hip, allowances.hip),
+      back: try stretch(size.back, body.back, allowances.back),
+    }
+
+    if stretched == size { none } else { stretched }
+  })
+}
+
+fn stretch(size: Length, body: Length, allowance: Allowance) -> Length? {
+  stretched = size.clamp(body - allowance.tight, body + allowance.loose)
+  if (stretched - size).abs() > allowance.tight + allowance.loose { none } else { stretched }
+}

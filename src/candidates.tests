@@ -1,0 +1,47 @@
+import random
+import ./samples { allowing, any_allowances, figure, plain_coverage, scattered }
+
+test "two people share a size that's drafted for neither" {
+  bodies = [figure(900, 740, 1000, 400), figure(940, 700, 1000, 400)]
+  expect best_addition(Chart.of_locks([]), bodies, allowing(10, 30))
+    == Addition { at: 0, size: figure(930, 730, 1000, 400), gain: 2 }
+}
+
+test "a body whose own girths are out of order gets the closest size that isn't" {
+  chart = Chart.of_locks([figure(900, 700, 1000, 400)])
+  expect best_addition(chart, [figure(1000, 670, 1100, 400)], allowing(10, 30))
+    == Addition { at: 1, size: figure(1000, 700, 1100, 400), gain: 1 }
+  expect best_addition(chart, [figure(1000, 669, 1100, 400)], allowing(10, 30)) is none
+}
+
+test "a tie goes to the roomier size" {
+  (small, large) = (figure(800, 600, 900, 400), figure(1000, 800, 1100, 400))
+  bodies = each([small, large], [large, small])
+  expect best_addition(Chart.of_locks([]), bodies, allowing(10, 30))?.size == large
+}
+
+// Every size with lengths from 1 to 6.
+fn small_world() -> List<Figure> {
+  List.filled_by(6.pow(4), n => figure(1 + n % 6, 1 + n / 6 % 6, 1 + n / 36 % 6, 1 + n / 216))
+}
+
+test "a size is found whenever one could help, and its gain is exact" (seed: u32) {
+  var rng = random.new(seed)
+  lock = scattered(edit rng, 1, 1, 6)[0]
+  bodies = scattered(edit rng, rng.below(5), 1, 6)
+  allowances = any_allowances(edit rng, 1)
+  chart = Chart.of_locks([lock])
+
+  if best_addition(chart, bodies, allowances) is some(found) {
+    expect chart.gap(found.at).holds(found.size)
+    expect found.gain > 0 and found.gain == plain_coverage([found.size], bodies, allowances)
+    return
+  }
+
+  in_order = small_world().filter(size => {
+    steps = [size.bust - lock.bust, size.waist - lock.waist, size.hip - lock.hip]
+    steps.all(step => step >= 0) or steps.all(step => step <= 0)
+  })
+
+  expect plain_coverage(in_order, bodies, allowances) == 0
+}
