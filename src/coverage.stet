@@ -1,0 +1,43 @@
+// Who a chart fits, worked out one body at a time. The report's counts all come from here.
+import ./fit { Allowances, Figure, discomfort }
+
+pub fn unfitted(sizes: [Figure], bodies: [Figure], allowances: Allowances) -> List<Figure> {
+  claim result == bodies.filter(body => not sizes.any(size => allowances.fits(size, body)))
+
+  bodies.filter(body => not sizes.any(size => allowances.fits(size, body)))
+}
+
+// The position of the most comfortable size that fits. A tie goes to the later one.
+pub fn best_fit(sizes: [Figure], body: Figure, allowances: Allowances) -> Size? {
+  claim (result is not none) == sizes.any(size => allowances.fits(size, body))
+  claim if result is some(at) { at < sizes.size and allowances.fits(sizes[at], body) }
+  claim if result is some(at) {
+    every size in sizes {
+      if allowances.fits(size, body) { discomfort(sizes[at], body) <= discomfort(size, body) }
+    }
+  }
+
+  var best: Size? = none
+  for at, size in sizes {
+    if not allowances.fits(size, body) { continue }
+    if best is some(leader) and discomfort(sizes[leader], body) < discomfort(size, body) {
+      continue
+    }
+
+    best = at
+  }
+
+  best
+}
+
+// For each size, the bodies that it's the best fit for. Nobody is in two lists.
+pub fn wearers(sizes: [Figure], bodies: [Figure], allowances: Allowances) -> List<List<Figure>> {
+  claim result.size == sizes.size
+
+  var groups = List.filled(sizes.size, List<Figure>())
+  for body in bodies {
+    if best_fit(sizes, body, allowances) is some(at) { groups[at].push(body) }
+  }
+
+  groups
+}
