@@ -14,6 +14,13 @@ pub type Chart { pub readonly entries: List<Entry> = [] }
 // Two locked sizes that can't be in one chart.
 pub type LockConflict = repeated(Figure) | crossed(Figure, Figure)
 
+pub fn LockConflict.message(self) -> Text {
+  match self {
+    :repeated(size) => "the size {size} is locked twice"
+    :crossed(a, b) => "the locked sizes {a} and {b} can't be put in order without a girth shrinking"
+  }
+}
+
 // The sizes that may go at one place in a chart: those from `low` to `high` at every measure.
 pub data Gap { low: Figure, high: Figure }
 

@@ -19,6 +19,41 @@ pub data Allowance { tight: Leeway, loose: Leeway }
 
 pub data Allowances { bust: Allowance, waist: Allowance, hip: Allowance, back: Allowance }
 
+pub fn parse_length(text: Str) -> Length? { Length.of(try text.trim().parse_digits(10)) }
+
+fn parse_leeway(text: Str) -> Leeway? { Leeway.of(try text.trim().parse_digits(10)) }
+
+pub Figure is Shown {
+  fn text(self) -> Text { "{@bust},{@waist},{@hip},{@back}" }
+}
+
+pub Figure is FromText {
+  misfit = "must be BUST,WAIST,HIP,BACK in whole millimeters, from 1 to 65535"
+
+  fn read(text: Str) -> Figure? {
+    [bust, waist, hip, back] = text.split(',').list() else return none
+    Figure {
+      bust: try parse_length(bust),
+      waist: try parse_length(waist),
+      hip: try parse_length(hip),
+      back: try parse_length(back),
+    }
+  }
+}
+
+pub Allowance is Shown {
+  fn text(self) -> Text { "{@tight},{@loose}" }
+}
+
+pub Allowance is FromText {
+  misfit = "must be TIGHT,LOOSE in whole millimeters, from 0 to 65535"
+
+  fn read(text: Str) -> Allowance? {
+    [tight, loose] = text.split(',').list() else return none
+    Allowance { tight: try parse_leeway(tight), loose: try parse_leeway(loose) }
+  }
+}
+
 pub fn Figure.at(self, measure: Measure) -> Length {
   match measure {
     :bust => @bust

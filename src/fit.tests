@@ -22,3 +22,8 @@ test "tightness costs three times what looseness does" {
   expect discomfort(size, figure(910, 700, 1000, 400)) == 30
   expect discomfort(size, figure(890, 700, 1000, 400)) == 10
 }
+
+test "figures and allowances read back as they print" (body: Figure, allowance: Allowance) {
+  expect Figure.read("{body}") == body
+  expect Allowance.read("{allowance}") == allowance
+}

@@ -18,8 +18,6 @@ pub fn Problem.message(self) -> Text {
   }
 }
 
-pub fn parse_length(text: Str) -> Length? { Length.of(try text.trim().parse_digits(10)) }
-
 // The first row names the columns, in any order and any case. Other columns are ignored.
 pub fn parse(text: Str) -> List<Figure> {
   claim if succeeds { result.size > 0 }
@@ -59,6 +57,6 @@ fn find_column(rows: csv.Reader, measure: Measure) -> Column {
 }
 
 fn read_cell(rows: csv.Reader, column: Column) -> Length {
-  parse_length(rows.row[column.position])
+  fit.parse_length(rows.row[column.position])
     else fail Problem.invalid_length(rows.line, column.measure)
 }
