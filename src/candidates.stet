@@ -28,7 +28,7 @@ pub fn best_addition_at(
   allowances: Allowances,
 ) -> Addition? {
   gap = chart.gap(at)
-  in_reach = unfitted.filter(body => allowances.fits(gap.closest_to(body), body))
+  in_reach = in_reach_of(gap, unfitted, allowances)
   crowd = Crowd.of(in_reach)
 
   var best = try best_of(in_reach.map(body => gap.closest_to(body)), crowd, allowances)
@@ -38,6 +38,32 @@ pub fn best_addition_at(
   }
 
   Addition { at, size: best.size, gain: best.fitted }
+}
+
+// A stretch of `size` within its gap that still fits all of `own`, and fits more of `bodies` in
+// all. It may only overlap a neighbor, but that frees the neighbor to move on.
+pub fn widened(
+  size: Figure,
+  gap: Gap,
+  own: [Figure],
+  bodies: [Figure],
+  allowances: Allowances,
+) -> Figure? {
+  in_reach = in_reach_of(gap, bodies, allowances)
+  stretched = stretches(size, in_reach, allowances)
+  var keeping_own = List<Figure>()
+  for i, kept in Crowd.of(own).score(stretched, allowances) {
+    if kept == own.size { keeping_own.push(stretched[i]) }
+  }
+
+  if keeping_own.is_empty() { return none }
+  best = try best_of(keeping_own, Crowd.of(in_reach), allowances)
+  if best.fitted > in_reach.count(body => allowances.fits(size, body)) { best.size } else { none }
+}
+
+// The bodies that some size in the gap would fit.
+fn in_reach_of(gap: Gap, bodies: [Figure], allowances: Allowances) -> List<Figure> {
+  bodies.filter(body => allowances.fits(gap.closest_to(body), body))
 }
 
 // A tie goes to the roomier size, since looseness is the lesser fault.

@@ -1,4 +1,5 @@
 import random
+import ./fit { Length }
 import ./samples { allowing, any_allowances, figure, plain_coverage, scattered }
 
 const small = figure(800, 600, 900, 400)
@@ -22,6 +23,25 @@ test "a locked size stays, even if it fits nobody" {
   expect choose(Chart.of_locks([medium]), 2, customers).sizes() == [small, medium]
 }
 
+fn with_bust(bust: Length) -> Figure { Figure { ..medium, bust } }
+
+// The best single size takes the middle four, which leaves one person at each end.
+test "a swap undoes a first choice that blocks a better pair" {
+  bodies = [880, 900, 900, 920, 920, 940].map(bust => with_bust(bust))
+  customers = Customers { bodies, allowances: allowing(10, 10) }
+  expect choose(Chart.of_locks([]), 1, customers).sizes() == [with_bust(910)]
+  expect choose(Chart.of_locks([]), 2, customers).sizes() == [with_bust(890), with_bust(930)]
+}
+
+test "between charts that fit the same people, the looser one wins" {
+  customers = Customers {
+    bodies: [with_bust(900), with_bust(910), with_bust(920)],
+    allowances: allowing(30, 15),
+  }
+
+  expect choose(Chart.of_locks([]), 1, customers).sizes() == [with_bust(915)]
+}
+
 test "every chart keeps the rules, and one more size gains what was promised" (seed: u32) {
   var rng = random.new(seed)
   bodies = scattered(edit rng, rng.below(60), 700, 711)
@@ -38,9 +58,15 @@ test "every chart keeps the rules, and one more size gains what was promised" (s
   expect sizes.is_sorted_by(size => size.waist)
   expect sizes.is_sorted_by(size => size.hip)
 
+  fitted = plain_coverage(sizes, bodies, allowances)
+  for at, entry in chart.entries {
+    others = sizes[..at] + sizes[at + 1..]
+    expect entry.is_locked or plain_coverage(others, bodies, allowances) < fitted
+  }
+
   next = one_more(chart, customers) else return
   expect sizes.size == budget
-  promised = plain_coverage(sizes, bodies, allowances) + next.gain
+  promised = fitted + next.gain
   expect plain_coverage(sizes + [next.size], bodies, allowances) == promised
   larger = choose(Chart.of_locks(locks), budget + 1, customers)
   expect plain_coverage(larger.sizes(), bodies, allowances) >= promised

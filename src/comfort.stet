@@ -1,0 +1,27 @@
+// Places a size where it's most comfortable for the people who wear it.
+import ./fit { Allowances, Figure, Length, Measure, tightness_weight }
+
+// The size with the least total discomfort among those that fit all of the wearers. There has to be
+// one that fits them all.
+pub fn best_size(wearers: [Figure], allowances: Allowances) -> Figure {
+  require wearers.size > 0
+
+  Figure {
+    bust: best_length(wearers, :bust, allowances),
+    waist: best_length(wearers, :waist, allowances),
+    hip: best_length(wearers, :hip, allowances),
+    back: best_length(wearers, :back, allowances),
+  }
+}
+
+// Growing by a millimeter relieves each tight wearer by `tightness_weight`, and costs each of the
+// others 1. So it pays until there are `tightness_weight` others for each one who's tight.
+fn best_length(wearers: [Figure], measure: Measure, allowances: Allowances) -> Length {
+  require wearers.size > 0
+
+  var lengths = wearers.map(body => body.at(measure))
+  lengths.sort_by_int(length => length)
+  ideal = lengths[lengths.size * tightness_weight / (tightness_weight + 1)]
+  allowance = allowances.at(measure)
+  ideal.clamp(lengths[lengths.size - 1] - allowance.tight, lengths[0] + allowance.loose)
+}
