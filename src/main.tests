@@ -31,12 +31,37 @@ test "a whole report" with scenarios {
       2          900    700  1000   400       2  40.0%
     Fitted: 3 of 5 people (60.0%)
 
+    One more size would fit another 1 person (20.0%)
+      size     bust  waist   hip  back
+      after 2  1000    800  1100   410
+
+    Still poorly served: 2 people (median measurements, mm)
+      against the closest size      bust  waist   hip  back  people  share
+      fuller hip                     900    700  1100   400       1  20.0%
+      larger than the largest size  1000    800  1100   410       1  20.0%
+
     """
 
   with_tool(() => {
     options = "-n 2 --lock 810,610,910,392 --bust 10,30 --back 0,5"
     expect run_command("bodies.csv {options}") == CommandResult { stdout: expected }
     expect run_command("- {options}", input: five_bodies) == CommandResult { stdout: expected }
+  })
+}
+
+test "the report says when the order of girths shuts somebody out" with scenarios {
+  with_tool(() => {
+    result =
+      run_command("- --lock 900,700,1000,400", input: "bust,waist,hip,back\n1000,600,1000,400")
+    expect result.stdout.contains(
+      "Fitted: 0 of 1 person (0.0%)\n\nOne more size would fit nobody new"
+    )
+  })
+}
+
+test "the report ends with the chart when everybody is fitted" with scenarios {
+  with_tool(() => {
+    expect run_command("bodies.csv").stdout.ends_with("Fitted: 5 of 5 people (100.0%)\n")
   })
 }
 

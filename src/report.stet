@@ -4,14 +4,28 @@ import ./chart { Chart }
 import ./coverage
 import ./fit { Allowances, Figure, Measure }
 import ./search { Customers }
+import ./shapes
+
+// The smaller groups of poorly served people share one last line.
+const shapes_listed = 10
 
 pub fn of(chart: Chart, customers: Customers) -> Text {
-  [allowance_section(customers.allowances), chart_section(chart, customers)].join("\n")
+  unfitted = customers.unfitted(chart)
+  var sections: List<Text> = [
+    allowance_section(customers.allowances),
+    chart_section(chart, customers),
+  ]
+  if not unfitted.is_empty() {
+    sections.push(gain_section(chart, customers))
+    sections.push(shapes_section(unfitted, chart, customers))
+  }
+
+  sections.join("\n")
 }
 
 fn allowance_section(allowances: Allowances) -> Text {
   "Allowances (mm)\n" + columns([
-    row("", Measure.all.map(measure => "{measure.name}")),
+    row("", measure_names()),
     row("tight", Measure.all.map(measure => "{allowances.at(measure).tight}")),
     row("loose", Measure.all.map(measure => "{allowances.at(measure).loose}")),
   ])
@@ -22,7 +36,7 @@ fn chart_section(chart: Chart, customers: Customers) -> Text {
   wearers = coverage.wearers(chart.sizes(), customers.bodies, customers.allowances)
   fitted = wearers.sum(group => group.size)
 
-  var rows = [row("size", ["bust", "waist", "hip", "back", "people", "share"])].list()
+  var rows = [row("size", figure_headings())].list()
   for at, entry in chart.entries {
     label = if entry.is_locked { "{at + 1} locked" } else { "{at + 1}" }
     rows.push(row(label, lengths(entry.size) + count_and_share(wearers[at].size, total)))
@@ -31,6 +45,41 @@ fn chart_section(chart: Chart, customers: Customers) -> Text {
   "Size chart (body measurements, mm)\n{columns(rows)}"
     + "Fitted: {fitted} of {people(total)} ({percent(fitted, total)})\n"
 }
+
+fn gain_section(chart: Chart, customers: Customers) -> Text {
+  next = search.one_more(chart, customers)
+    else return "One more size would fit nobody new, as girths may not shrink between sizes.\n"
+
+  total = customers.bodies.size
+  label = if next.at == 0 { "before 1" } else { "after {next.at}" }
+  "One more size would fit another {people(next.gain)} ({percent(next.gain, total)})\n"
+    + columns([row("size", measure_names()), row(label, lengths(next.size))])
+}
+
+fn shapes_section(unfitted: [Figure], chart: Chart, customers: Customers) -> Text {
+  total = customers.bodies.size
+  groups = shapes.group(unfitted, chart.sizes(), customers.allowances)
+
+  var rows = [row("against the closest size", figure_headings())].list()
+  for group in groups.first_items(shapes_listed) {
+    rows.push(
+      row(group.shape.description(), lengths(group.typical) + count_and_share(group.count, total))
+    )
+  }
+
+  if groups.size > shapes_listed {
+    rest = groups[shapes_listed..]
+    label = rest.size.with_noun("other shape", "other shapes")
+    blanks = List.filled(Measure.all.size, Text())
+    rows.push(row(label, blanks + count_and_share(rest.sum(group => group.count), total)))
+  }
+
+  "Still poorly served: {people(unfitted.size)} (median measurements, mm)\n{columns(rows)}"
+}
+
+fn measure_names() -> List<Text> { Measure.all.map(measure => "{measure.name}") }
+
+fn figure_headings() -> List<Text> { measure_names() + ["people", "share"] }
 
 fn lengths(figure: Figure) -> List<Text> { Measure.all.map(measure => "{figure.at(measure)}") }
 

@@ -8,7 +8,7 @@ import ./fit { Allowances, Figure }
 // The people to be fitted, and what counts as fitting them.
 pub data Customers { bodies: [Figure], allowances: Allowances }
 
-fn Customers.unfitted(self, chart: Chart) -> List<Figure> {
+pub fn Customers.unfitted(self, chart: Chart) -> List<Figure> {
   coverage.unfitted(chart.sizes(), @bodies, @allowances)
 }
 
