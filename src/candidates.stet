@@ -1,7 +1,12 @@
 // Proposes sizes for a place in the chart, and picks the one that fits the most people.
+import random
 import ./chart { Chart, Gap }
 import ./crowd { Crowd }
 import ./fit { Allowance, Allowances, Figure, Length }
+
+// Among more candidates than this, most are near copies of others, so a sample does as well and
+// keeps the time in proportion to the number of bodies. Bodies are never sampled.
+const max_candidates = 4096
 
 // A size that may be inserted before entry `at`, and how many more people it would fit.
 pub data Addition { at: Int, size: Figure, gain: Int }
@@ -31,7 +36,7 @@ pub fn best_addition_at(
   in_reach = in_reach_of(gap, unfitted, allowances)
   crowd = Crowd.of(in_reach)
 
-  var best = try best_of(in_reach.map(body => gap.closest_to(body)), crowd, allowances)
+  var best = try best_of(thinned(in_reach.map(body => gap.closest_to(body))), crowd, allowances)
   while best_of(stretches(best.size, in_reach, allowances), crowd, allowances) is some(next)
       and next.fitted > best.fitted {
     best = next
@@ -86,7 +91,7 @@ fn room(size: Figure) -> Int { size.bust + size.waist + size.hip + size.back }
 // For each body that `size` misses, the least change that takes it in. If `size` is in a gap that
 // the bodies are in reach of, so are the results. A change too large to keep anybody is left out.
 fn stretches(size: Figure, bodies: [Figure], allowances: Allowances) -> List<Figure> {
-  bodies.filter_map(body => {
+  thinned(bodies.filter_map(body => {
     stretched = Figure {
       bust: try stretch(size.bust, body.bust, allowances.bust),
       waist: try stretch(size.waist, body.waist, allowances.waist),
@@ -95,7 +100,14 @@ fn stretches(size: Figure, bodies: [Figure], allowances: Allowances) -> List<Fig
     }
 
     if stretched == size { none } else { stretched }
-  })
+  }))
+}
+
+// The seed is fixed, so that the same input always gives the same chart.
+fn thinned(take sizes: List<Figure>) -> List<Figure> {
+  if sizes.size <= max_candidates { return sizes }
+  var rng = random.new(0)
+  rng.sample(sizes, max_candidates)
 }
 
 fn stretch(size: Length, body: Length, allowance: Allowance) -> Length? {

@@ -20,6 +20,14 @@ test "a tie goes to the roomier size" {
   expect best_addition(Chart.of_locks([]), bodies, allowing(10, 30))?.size == large
 }
 
+test "when candidates are sampled, the gain still counts every body" {
+  var rng = random.new(1)
+  cluster = scattered(edit rng, 300, 2000, 2005)
+  bodies = scattered(edit rng, 2 * max_candidates, 500, 1500) + cluster
+  found = best_addition(Chart.of_locks([]), bodies, allowing(10, 30)) else panic("no size")
+  expect found.gain == 300 and plain_coverage([found.size], cluster, allowing(10, 30)) == 300
+}
+
 // Every size with lengths from 1 to 6.
 fn small_world() -> List<Figure> {
   List.filled_by(6.pow(4), n => figure(1 + n % 6, 1 + n / 6 % 6, 1 + n / 36 % 6, 1 + n / 216))
