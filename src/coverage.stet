@@ -1,8 +1,15 @@
 // Who a chart fits, worked out one body at a time. The report's counts all come from here.
 import ./fit { Allowances, Figure, discomfort }
 
+spec fn fitted_count(sizes: [Figure], bodies: [Figure], allowances: Allowances) -> Int {
+  bodies.count(body => sizes.any(size => allowances.fits(size, body)))
+}
+
 pub fn unfitted(sizes: [Figure], bodies: [Figure], allowances: Allowances) -> List<Figure> {
-  claim result == bodies.filter(body => not sizes.any(size => allowances.fits(size, body)))
+  claim result.size + fitted_count(sizes, bodies, allowances) == bodies.size
+  claim every body in result {
+    every size in sizes { not allowances.fits(size, body) }
+  }
 
   bodies.filter(body => not sizes.any(size => allowances.fits(size, body)))
 }
@@ -33,6 +40,10 @@ pub fn best_fit(sizes: [Figure], body: Figure, allowances: Allowances) -> Size? 
 // For each size, the bodies that it's the best fit for. Nobody is in two lists.
 pub fn wearers(sizes: [Figure], bodies: [Figure], allowances: Allowances) -> List<List<Figure>> {
   claim result.size == sizes.size
+  claim result.sum(group => group.size) == fitted_count(sizes, bodies, allowances)
+  claim every at, group in result {
+    every body in group { allowances.fits(sizes[at], body) }
+  }
 
   var groups = List.filled(sizes.size, List<Figure>())
   for body in bodies {

@@ -36,6 +36,12 @@ fn window(size: Length, allowance: Allowance) -> Window {
 
 inline fn Window.has(self, length: u16) -> Bool { length -% @low <= @span }
 
+// One lane's test is exactly the allowance, and a spare lane never passes it.
+pub proof fn window_is_allowance(size: Length, allowance: Allowance, body: Length) {
+  claim window(size, allowance).has(u16(body)) == allowance.admits(size, body)
+  claim not window(size, allowance).has(0)
+}
+
 pub fn Crowd.of(bodies: [Figure]) -> Crowd {
   var by_bust = copy bodies
   by_bust.sort_by_int(body => body.bust)

@@ -30,6 +30,11 @@ fn read_bodies(file: cli.FileOrDash) -> List<Figure> {
 }
 
 fn run(given: Options) {
+  // The chart that's reported has each size that was locked, and keeps to the budget.
+  claim before report.of(shown, _) {
+    shown.entries.size <= given.sizes and every size in given.locks { shown.has_lock(size) }
+  }
+
   start = Chart.of_locks(given.locks) catch conflict {
     fail Failure { fault: :invalid_locks, message: conflict.message() }
   }
