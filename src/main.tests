@@ -59,6 +59,14 @@ test "the report says when the order of girths shuts somebody out" with scenario
   })
 }
 
+test "one more size may go before the first" with scenarios {
+  with_tool(() => {
+    result =
+      run_command("bodies.csv -n 2 --lock 900,700,1000,400 --lock 1000,800,1100,410 --hip 100,0")
+    expect result.stdout.contains("before 1   800    600  900   390\n")
+  })
+}
+
 test "the report ends with the chart when everybody is fitted" with scenarios {
   with_tool(() => {
     expect run_command("bodies.csv").stdout.ends_with("Fitted: 5 of 5 people (100.0%)\n")
@@ -67,6 +75,12 @@ test "the report ends with the chart when everybody is fitted" with scenarios {
 
 test "bodies that can't be read are refused" with scenarios {
   with_tool(() => {
+    expect run_command("-", input: "bust,hip")
+      == refusal(1, "-: the first line has no column named waist")
+    expect run_command("-", input: "bust,waist,hip,back")
+      == refusal(1, "-: there are no bodies in it")
+    expect run_command("-", input: "bust,waist,hip,back\n\"9")
+      == refusal(1, "-: line 2: a quote isn't closed")
     expect run_command("x") == refusal(2, "\"x\": no such file or folder")
     expect run_command("-", input: "{five_bodies}\n90.5,70,100,40")
       == refusal(1, "-: line 7: bust must be whole millimeters, from 1 to 65535")

@@ -33,6 +33,15 @@ test "a swap undoes a first choice that blocks a better pair" {
   expect choose(Chart.of_locks([]), 2, customers).sizes() == [with_bust(890), with_bust(930)]
 }
 
+test "a size is dropped once the others fit all of its wearers" {
+  customers = Customers { bodies: [with_bust(900), with_bust(920)], allowances: allowing(10, 10) }
+  var chart = Chart.of_locks([with_bust(910)])
+  chart.insert(1, with_bust(920))
+  expect has_needless_size(chart, customers)
+  improve(edit chart, customers)
+  expect chart.sizes() == [with_bust(910)]
+}
+
 test "between charts that fit the same people, the looser one wins" {
   customers = Customers {
     bodies: [with_bust(900), with_bust(910), with_bust(920)],
