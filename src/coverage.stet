@@ -45,6 +45,10 @@ pub fn wearers(sizes: [Figure], bodies: [Figure], allowances: Allowances) -> Lis
     every body in group { allowances.fits(sizes[at], body) }
   }
 
+  claim every at, group in result {
+    group == bodies.filter(body => best_fit(sizes, body, allowances) == at)
+  }
+
   var groups = List.filled(sizes.size, List<Figure>())
   for body in bodies {
     if best_fit(sizes, body, allowances) is some(at) { groups[at].push(body) }
