@@ -18,3 +18,23 @@
 5. I never get more sizes than I can afford.
 6. Being too tight is worse than being too loose by the same amount.
 7. No body in my file is skipped or rounded. A row that can't be read stops the run.
+
+## Other rules
+- A length is from 1 to 65,535 mm, and an allowance from 0 to 65,535, as vector lanes have 16 bits.
+- A body that's exactly at the edge of an allowance fits.
+- The file's first line names its columns, in any order and any case. Its separator is guessed, so
+  semicolons and tabs work too, and `-` in place of its name reads standard input.
+- Fitting more people comes first, and comfort second. For comfort, a millimeter of tightness counts
+  as three of looseness, so a size leans toward its larger wearers.
+- Of two candidates that fit equally many people, the roomier is taken.
+- Someone whom several sizes fit is counted under the most comfortable, or the later if they tie.
+- The chart has fewer sizes than were asked for if no other would fit anybody new.
+- Asking for one more size gains at least what the report promised, and the other sizes may move.
+- Locks may be given in any order. They're refused if one is repeated, or if no order keeps their
+  girths from shrinking. A locked size stays even if it fits nobody.
+- Candidates come from the bodies, and are sampled if a step has over 4,096. Every body is always
+  counted, and the same file and options always give the same chart.
+- A poorly served body is described by where it misses the closest size, with tightness counting
+  triple. It's larger or smaller than the chart if all three girths are, and one of them doesn't fit.
+- The ten commonest shapes are listed, and the rest share a line.
+- Shares are rounded down, so 100.0% means everybody.
