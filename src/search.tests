@@ -1,5 +1,6 @@
 import random
 import ./fit { Length }
+import ./plain
 import ./samples { allowing, any_allowances, figure, plain_coverage, scattered }
 
 const small = figure(800, 600, 900, 400)
@@ -79,4 +80,22 @@ test "every chart keeps the rules, and one more size gains what was promised" (s
   expect plain_coverage(sizes + [next.size], bodies, allowances) == promised
   larger = choose(Chart.of_locks(locks), budget + 1, customers)
   expect plain_coverage(larger.sizes(), bodies, allowances) >= promised
+}
+
+// The ranges are at each end of a lane, and around its sign bit.
+test "the chart and the next size are those of the plain search" (seed: u32) {
+  var rng = random.new(seed)
+  low = rng.choice([1, 700, 32_762, fit.longest - 11]) else never
+  bodies = scattered(edit rng, rng.below(90), low, low + 11)
+  allowances = any_allowances(edit rng, rng.choice([2, 6, 6, 12, fit.longest]) else never)
+  locks = scattered(edit rng, rng.below(2), low, low + 5)
+    + scattered(edit rng, rng.below(2), low + 6, low + 11)
+  expect_plain_choices(Chart.of_locks(locks), locks.size + rng.below(6), bodies, allowances)
+}
+
+fn expect_plain_choices(start: Chart, budget: Int, bodies: [Figure], allowances: Allowances) {
+  customers = Customers { bodies, allowances }
+  chart = choose(start, budget, customers)
+  expect chart == plain.choose(start, budget, bodies, allowances)
+  expect one_more(chart, customers) == plain.one_more(chart, bodies, allowances)
 }

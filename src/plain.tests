@@ -1,0 +1,161 @@
+// The search in its plain form, one body and one candidate at a time. The real search has to choose
+// exactly what this does.
+import random
+import ./candidates { Addition }
+import ./chart { Chart, Entry, Gap }
+import ./fit { Allowance, Allowances, Figure, Length, Measure, discomfort }
+import ./samples { figure }
+
+type Scored { size: Figure, fitted: Int }
+
+pub fn choose(start: Chart, budget: Int, bodies: [Figure], allowances: Allowances) -> Chart {
+  var chart = copy start
+  while chart.entries.size < budget and one_more(chart, bodies, allowances) is some(addition) {
+    chart.insert(addition.at, addition.size)
+    improve(edit chart, bodies, allowances)
+  }
+
+  chart
+}
+
+pub fn one_more(chart: Chart, bodies: [Figure], allowances: Allowances) -> Addition? {
+  waiting = unfitted(chart.sizes(), bodies, allowances)
+  var additions = List<Addition>()
+  for at in 0..=chart.entries.size {
+    best = best_in(chart.gap(at), waiting, allowances) else continue
+    additions.push(Addition { at, size: best.size, gain: best.fitted })
+  }
+
+  additions.max_by(addition => (addition.gain, addition.at))
+}
+
+fn improve(edit chart: Chart, bodies: [Figure], allowances: Allowances) {
+  loop {
+    var at = 0, misses = 0
+    while misses < chart.entries.size {
+      at = (at + 1) % chart.entries.size
+      if swap_size(edit chart, at, bodies, allowances) { misses = 0 } else { misses += 1 }
+    }
+
+    settle(edit chart, bodies, allowances)
+    if not has_needless_size(chart, bodies, allowances) { return }
+  }
+}
+
+fn swap_size(edit chart: Chart, at: Int, bodies: [Figure], allowances: Allowances) -> Bool {
+  Entry { size, is_locked } = chart.entries[at]
+  if is_locked { return false }
+
+  chart.remove(at)
+  own = unfitted(chart.sizes(), bodies, allowances).filter(body => allowances.fits(size, body))
+  if own.is_empty() { return true }
+
+  if one_more(chart, bodies, allowances) is some(better) and better.gain > own.size {
+    chart.insert(better.at, better.size)
+    return true
+  }
+
+  keeping_own = stretches(size, in_reach_of(chart.gap(at), bodies, allowances), allowances)
+    .filter(stretched => own.all(body => allowances.fits(stretched, body)))
+  if best_of(keeping_own, bodies, allowances) is some(wider)
+      and wider.fitted > bodies.count(body => allowances.fits(size, body)) {
+    chart.insert(at, wider.size)
+    return true
+  }
+
+  chart.insert(at, size)
+  false
+}
+
+fn settle(edit chart: Chart, bodies: [Figure], allowances: Allowances) {
+  sizes = chart.sizes()
+  positions = List.filled_by(sizes.size, at => at)
+  for at in positions {
+    wearers = bodies.filter(body => {
+      fitting = positions.filter(i => allowances.fits(sizes[i], body))
+      fitting.min_by(i => (discomfort(sizes[i], body), -i)) == at
+    })
+
+    if chart.entries[at].is_locked or wearers.is_empty() { continue }
+    best = Measure.all.map(measure => best_length(wearers, measure, allowances.at(measure)))
+    chart.remove(at)
+    chart.insert(at, chart.gap(at).closest_to(figure(best[0], best[1], best[2], best[3])))
+  }
+}
+
+fn best_length(wearers: [Figure], measure: Measure, allowance: Allowance) -> Length {
+  lengths = wearers.map(body => body.at(measure)).sorted()
+  ideal = lengths[lengths.size * 3 / 4]
+  ideal.clamp(lengths[lengths.size - 1] - allowance.tight, lengths[0] + allowance.loose)
+}
+
+fn has_needless_size(chart: Chart, bodies: [Figure], allowances: Allowances) -> Bool {
+  sizes = chart.sizes()
+  for at, entry in chart.entries {
+    waiting = unfitted(sizes[..at] + sizes[at + 1..], bodies, allowances)
+    if not entry.is_locked and not waiting.any(body => allowances.fits(entry.size, body)) {
+      return true
+    }
+  }
+
+  false
+}
+
+fn best_in(gap: Gap, bodies: [Figure], allowances: Allowances) -> Scored? {
+  in_reach = in_reach_of(gap, bodies, allowances)
+  var best = try best_of(thinned(in_reach.map(body => gap.closest_to(body))), in_reach, allowances)
+  while best_of(stretches(best.size, in_reach, allowances), in_reach, allowances) is some(next)
+      and next.fitted > best.fitted {
+    best = next
+  }
+
+  best
+}
+
+fn best_of(sizes: [Figure], bodies: [Figure], allowances: Allowances) -> Scored? {
+  var best: Scored? = none
+  for size in Set.of(sizes) {
+    fitted = bodies.count(body => allowances.fits(size, body))
+    if best is some(leader) and (fitted, room(size)) <= (leader.fitted, room(leader.size)) {
+      continue
+    }
+
+    best = Scored { size, fitted }
+  }
+
+  best
+}
+
+fn room(size: Figure) -> Int { Measure.all.sum(measure => Int(size.at(measure))) }
+
+fn unfitted(sizes: [Figure], bodies: [Figure], allowances: Allowances) -> List<Figure> {
+  bodies.filter(body => not sizes.any(size => allowances.fits(size, body)))
+}
+
+fn in_reach_of(gap: Gap, bodies: [Figure], allowances: Allowances) -> List<Figure> {
+  bodies.filter(body => allowances.fits(gap.closest_to(body), body))
+}
+
+fn stretches(size: Figure, bodies: [Figure], allowances: Allowances) -> List<Figure> {
+  thinned(bodies.filter_map(body => {
+    stretched = figure(
+      try stretch(size.bust, body.bust, allowances.bust),
+      try stretch(size.waist, body.waist, allowances.waist),
+      try stretch(size.hip, body.hip, allowances.hip),
+      try stretch(size.back, body.back, allowances.back),
+    )
+
+    if stretched == size { none } else { stretched }
+  }))
+}
+
+fn stretch(size: Length, body: Length, allowance: Allowance) -> Length? {
+  stretched = size.clamp(body - allowance.tight, body + allowance.loose)
+  if (stretched - size).abs() > allowance.tight + allowance.loose { none } else { stretched }
+}
+
+fn thinned(take sizes: List<Figure>) -> List<Figure> {
+  if sizes.size <= 4096 { return sizes }
+  var rng = random.new(0)
+  rng.sample(sizes, 4096)
+}

@@ -1,0 +1,49 @@
+#!/usr/bin/env python3
+"""Compares whole reports with those in reports.txt, on surveys too large for the plain search.
+
+The program printed them before it was tuned. If a change is meant to alter them, save this script's
+output with --print.
+"""
+import difflib
+import os
+import pathlib
+import random
+import subprocess
+import sys
+
+HERE = pathlib.Path(__file__).resolve().parent
+
+
+def adults(count):
+    script = HERE.parent / "examples" / "make_bodies.py"
+    return subprocess.check_output([sys.executable, script, str(count)], text=True)
+
+
+def scattered(count, low, high):
+    rng = random.Random(1)
+    rows = [",".join(str(rng.randint(low, high)) for _ in range(4)) for _ in range(count)]
+    return "\n".join(["bust,waist,hip,back"] + rows)
+
+
+def allowing(allowance):
+    return " ".join(f"--{measure} {allowance}" for measure in ["bust", "waist", "hip", "back"])
+
+
+survey = adults(50_000)
+cases = [
+    (survey, "-n 8"),
+    (survey, "-n 12 --lock 840,640,900,390 --lock 1000,820,1080,415"),
+    (adults(12_000), "-n 3 --back 65535,65535"),
+    (scattered(9_000, 1, 65_535), "-n 3 " + allowing("9000,14000")),
+    (scattered(70_000, 65_524, 65_535), "-n 2 " + allowing("2,3")),
+]
+
+printed = ""
+for bodies, options in cases:
+    command = [os.environ["PROGRAM"], "-"] + options.split()
+    printed += f"$ sizes {options}\n" + subprocess.check_output(command, input=bodies, text=True)
+
+if sys.argv[1:] == ["--print"]:
+    print(printed, end="")
+elif printed != (expected := (HERE / "reports.txt").read_text()):
+    sys.exit("".join(difflib.unified_diff(expected.splitlines(True), printed.splitlines(True))))
