@@ -86,18 +86,18 @@ fn best_of(sizes: [Figure], crowd: Crowd, allowances: Allowances) -> Scored? {
   best
 }
 
-fn room(size: Figure) -> Int { size.bust + size.waist + size.hip + size.back }
+fn room(size: Figure) -> Int { Int(size.bust) + size.waist + size.hip + size.back }
 
 // For each body that `size` misses, the least change that takes it in. If `size` is in a gap that
 // the bodies are in reach of, so are the results. A change too large to keep anybody is left out.
 fn stretches(size: Figure, bodies: [Figure], allowances: Allowances) -> List<Figure> {
   thinned(bodies.filter_map(body => {
-    stretched = Figure {
-      bust: try stretch(size.bust, body.bust, allowances.bust),
-      waist: try stretch(size.waist, body.waist, allowances.waist),
-      hip: try stretch(size.hip, body.hip, allowances.hip),
-      back: try stretch(size.back, body.back, allowances.back),
-    }
+    stretched = Figure(
+      try stretch(size.bust, body.bust, allowances.bust),
+      try stretch(size.waist, body.waist, allowances.waist),
+      try stretch(size.hip, body.hip, allowances.hip),
+      try stretch(size.back, body.back, allowances.back),
+    )
 
     if stretched == size { none } else { stretched }
   }))

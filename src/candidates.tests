@@ -47,7 +47,7 @@ test "a size is found whenever one could help, and its gain is exact" (seed: u32
   }
 
   in_order = small_world().filter(size => {
-    steps = [size.bust - lock.bust, size.waist - lock.waist, size.hip - lock.hip]
+    steps = [Int(size.bust) - lock.bust, Int(size.waist) - lock.waist, Int(size.hip) - lock.hip]
     steps.all(step => step >= 0) or steps.all(step => step <= 0)
   })
 

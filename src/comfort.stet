@@ -6,12 +6,7 @@ import ./fit { Allowances, Figure, Length, Measure, tightness_weight }
 pub fn best_size(wearers: [Figure], allowances: Allowances) -> Figure {
   require wearers.size > 0
 
-  Figure {
-    bust: best_length(wearers, :bust, allowances),
-    waist: best_length(wearers, :waist, allowances),
-    hip: best_length(wearers, :hip, allowances),
-    back: best_length(wearers, :back, allowances),
-  }
+  Figure.filled_by(measure => best_length(wearers, measure, allowances))
 }
 
 // Growing by a millimeter relieves each tight wearer by `tightness_weight`, and costs each of the

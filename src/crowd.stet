@@ -51,10 +51,10 @@ pub fn Crowd.of(bodies: [Figure]) -> Crowd {
   for group in by_bust.chunks(lanes) {
     var block = Block { bust: empty, waist: empty, hip: empty, back: empty }
     for lane, body in group {
-      block.bust[lane] = u16(body.bust)
-      block.waist[lane] = u16(body.waist)
-      block.hip[lane] = u16(body.hip)
-      block.back[lane] = u16(body.back)
+      block.bust[lane] = body.bust
+      block.waist[lane] = body.waist
+      block.hip[lane] = body.hip
+      block.back[lane] = body.back
     }
 
     blocks.push(block)

@@ -11,13 +11,24 @@ pub type Leeway = Int where 0 <= it <= longest
 
 pub type Measure = bust | waist | hip | back
 
+// A Length as it's stored, so that a whole Figure takes eight bytes.
+pub type Length16 = u16 where it >= 1
+
 // A body, or a size, which is described by the body that it's drafted for.
-pub data Figure { bust: Length, waist: Length, hip: Length, back: Length }
+pub data Figure { bust: Length16, waist: Length16, hip: Length16, back: Length16 }
 
 // How much larger than the size (tight) or smaller (loose) a body may be at one measure.
 pub data Allowance { tight: Leeway, loose: Leeway }
 
 pub data Allowances { bust: Allowance, waist: Allowance, hip: Allowance, back: Allowance }
+
+pub inline fn Figure.new(bust: Length, waist: Length, hip: Length, back: Length) -> Figure {
+  Figure { bust: u16(bust), waist: u16(waist), hip: u16(hip), back: u16(back) }
+}
+
+pub inline fn Figure.filled_by(length_at: fn(Measure) -> Length) -> Figure {
+  Figure(length_at(:bust), length_at(:waist), length_at(:hip), length_at(:back))
+}
 
 pub fn parse_length(text: Str) -> Length? { Length.of(try text.trim().parse_digits(10)) }
 
@@ -32,12 +43,12 @@ pub Figure is FromText {
 
   fn read(text: Str) -> Figure? {
     [bust, waist, hip, back] = text.split(',').list() else return none
-    Figure {
-      bust: try parse_length(bust),
-      waist: try parse_length(waist),
-      hip: try parse_length(hip),
-      back: try parse_length(back),
-    }
+    Figure(
+      try parse_length(bust),
+      try parse_length(waist),
+      try parse_length(hip),
+      try parse_length(back),
+    )
   }
 }
 

@@ -10,10 +10,10 @@ test "a body fits at the very edge of the allowance" {
 test "one millimeter too many at one measure is a miss" {
   by = each(11, -31)
   body = each(
-    Figure { ..size, bust: 900 + by },
-    Figure { ..size, waist: 700 + by },
-    Figure { ..size, hip: 1000 + by },
-    Figure { ..size, back: 400 + by },
+    Figure { ..size, bust: u16(900 + by) },
+    Figure { ..size, waist: u16(700 + by) },
+    Figure { ..size, hip: u16(1000 + by) },
+    Figure { ..size, back: u16(400 + by) },
   )
   expect not allowing(10, 30).fits(size, body)
 }

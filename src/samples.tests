@@ -3,7 +3,7 @@ import random
 import ./fit { Allowance, Allowances, Figure, Leeway, Length }
 
 pub fn figure(bust: Length, waist: Length, hip: Length, back: Length) -> Figure {
-  Figure { bust, waist, hip, back }
+  Figure(bust, waist, hip, back)
 }
 
 // The same allowance at every measure.
@@ -15,10 +15,10 @@ pub fn allowing(tight: Leeway, loose: Leeway) -> Allowances {
 // The plain version of a fit. It's written from the spec, and calls none of the program's code.
 pub fn plain_fits(size: Figure, body: Figure, allowances: Allowances) -> Bool {
   [
-    (body.bust - size.bust, allowances.bust),
-    (body.waist - size.waist, allowances.waist),
-    (body.hip - size.hip, allowances.hip),
-    (body.back - size.back, allowances.back),
+    (Int(body.bust) - size.bust, allowances.bust),
+    (Int(body.waist) - size.waist, allowances.waist),
+    (Int(body.hip) - size.hip, allowances.hip),
+    (Int(body.back) - size.back, allowances.back),
   ].all(((excess, allowed)) => excess <= allowed.tight and -excess <= allowed.loose)
 }
 
@@ -29,12 +29,7 @@ pub fn plain_coverage(sizes: [Figure], bodies: [Figure], allowances: Allowances)
 
 // Figures whose lengths are all from `low` to `high`. A narrow range gives many ties.
 pub fn scattered(edit rng: random.Rng, count: Size, low: Length, high: Length) -> List<Figure> {
-  List.filled_by(count, _ => Figure {
-    bust: rng.between(low, high),
-    waist: rng.between(low, high),
-    hip: rng.between(low, high),
-    back: rng.between(low, high),
-  })
+  List.filled_by(count, _ => Figure.filled_by(_ => rng.between(low, high)))
 }
 
 fn any_allowance(edit rng: random.Rng, most: Leeway) -> Allowance {

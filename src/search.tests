@@ -24,7 +24,7 @@ test "a locked size stays, even if it fits nobody" {
   expect choose(Chart.of_locks([medium]), 2, customers).sizes() == [small, medium]
 }
 
-fn with_bust(bust: Length) -> Figure { Figure { ..medium, bust } }
+fn with_bust(bust: Length) -> Figure { Figure { ..medium, bust: u16(bust) } }
 
 // The best single size takes the middle four, which leaves one person at each end.
 test "a swap undoes a first choice that blocks a better pair" {

@@ -82,14 +82,7 @@ fn shortfall(size: Figure, body: Figure, allowances: Allowances) -> Int {
   })
 }
 
-fn medians(bodies: [Figure]) -> Figure {
-  Figure {
-    bust: median(bodies, :bust),
-    waist: median(bodies, :waist),
-    hip: median(bodies, :hip),
-    back: median(bodies, :back),
-  }
-}
+fn medians(bodies: [Figure]) -> Figure { Figure.filled_by(measure => median(bodies, measure)) }
 
 fn median(bodies: [Figure], measure: Measure) -> Length {
   bodies.map(body => body.at(measure)).sorted()[bodies.size / 2]

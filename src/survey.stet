@@ -37,12 +37,14 @@ fn read_rows(text: Str) -> List<Figure> {
 
   var bodies = List<Figure>()
   while rows.next() {
-    bodies.push(Figure {
-      bust: read_cell(rows, bust),
-      waist: read_cell(rows, waist),
-      hip: read_cell(rows, hip),
-      back: read_cell(rows, back),
-    })
+    bodies.push(
+      Figure(
+        read_cell(rows, bust),
+        read_cell(rows, waist),
+        read_cell(rows, hip),
+        read_cell(rows, back),
+      )
+    )
   }
 
   bodies
