@@ -1,8 +1,11 @@
 // Proposes sizes for a place in the chart, and picks the one that fits the most people.
+import parallel
 import random
-import ./chart { Chart, Gap }
+import ./chart { Chart }
 import ./crowd { Crowd }
 import ./fit { Allowance, Allowances, Figure, Length }
+import ./people { People }
+import ./region { Region }
 
 // Among more candidates than this, most are near copies of others, so a sample does as well and
 // keeps the time in proportion to the number of bodies. Bodies are never sampled.
@@ -15,10 +18,11 @@ type Scored { size: Figure, fitted: Int }
 
 // The best size found for any gap. It's none only if no size that keeps the girths in order fits
 // any of the `unfitted`.
-pub fn best_addition(chart: Chart, unfitted: [Figure], allowances: Allowances) -> Addition? {
+pub fn best_addition(chart: Chart, unfitted: People, crowd: Crowd) -> Addition? {
   var additions = List<Addition>()
   for at in 0..=chart.entries.size {
-    if best_addition_at(chart, at, unfitted, allowances) is some(found) { additions.push(found) }
+    best = best_in(chart.gap(at), unfitted, crowd) else continue
+    additions.push(Addition { at, size: best.size, gain: best.fitted })
   }
 
   additions.max_by(addition => (addition.gain, addition.at))
@@ -26,54 +30,36 @@ pub fn best_addition(chart: Chart, unfitted: [Figure], allowances: Allowances) -
 
 // The first candidates are the bodies themselves, each moved into the gap. Then the winner is
 // stretched toward its near misses, for as long as that fits more people.
-pub fn best_addition_at(
-  chart: Chart,
-  at: Int,
-  unfitted: [Figure],
-  allowances: Allowances,
-) -> Addition? {
-  gap = chart.gap(at)
-  in_reach = in_reach_of(gap, unfitted, allowances)
-  crowd = Crowd.of(in_reach)
-
-  var best = try best_of(thinned(in_reach.map(body => gap.closest_to(body))), crowd, allowances)
-  while best_of(stretches(best.size, in_reach, allowances), crowd, allowances) is some(next)
+fn best_in(gap: Region, unfitted: People, crowd: Crowd) -> Scored? {
+  in_reach = in_reach_of(gap, crowd.bodies_of(unfitted), crowd.allowances)
+  var best = try best_of(thinned(in_reach.map(body => gap.closest_to(body))), unfitted, crowd)
+  while best_of(stretches(best.size, in_reach, crowd.allowances), unfitted, crowd) is some(next)
       and next.fitted > best.fitted {
     best = next
   }
 
-  Addition { at, size: best.size, gain: best.fitted }
+  best
 }
 
-// A stretch of `size` within its gap that still fits all of `own`, and fits more of `bodies` in
-// all. It may only overlap a neighbor, but that frees the neighbor to move on.
-pub fn widened(
-  size: Figure,
-  gap: Gap,
-  own: [Figure],
-  bodies: [Figure],
-  allowances: Allowances,
-) -> Figure? {
-  in_reach = in_reach_of(gap, bodies, allowances)
-  stretched = stretches(size, in_reach, allowances)
-  var keeping_own = List<Figure>()
-  for i, kept in Crowd.of(own).score(stretched, allowances) {
-    if kept == own.size { keeping_own.push(stretched[i]) }
-  }
-
-  if keeping_own.is_empty() { return none }
-  best = try best_of(keeping_own, Crowd.of(in_reach), allowances)
-  if best.fitted > in_reach.count(body => allowances.fits(size, body)) { best.size } else { none }
+// A stretch of `size` within its gap that still fits all of `own`, and fits more people in all. It
+// may only overlap a neighbor, but that frees the neighbor to move on.
+pub fn widened(size: Figure, gap: Region, own: People, crowd: Crowd) -> Figure? {
+  in_reach = in_reach_of(gap, crowd.bodies, crowd.allowances)
+  own_count = own.count()
+  keeping_own = stretches(size, in_reach, crowd.allowances)
+    .filter(stretched => crowd.score(stretched, own) == own_count)
+  best = try best_of(keeping_own, crowd.everybody, crowd)
+  if best.fitted > crowd.score(size, crowd.everybody) { best.size } else { none }
 }
 
 // The bodies that some size in the gap would fit.
-fn in_reach_of(gap: Gap, bodies: [Figure], allowances: Allowances) -> List<Figure> {
+fn in_reach_of(gap: Region, bodies: [Figure], allowances: Allowances) -> List<Figure> {
   bodies.filter(body => allowances.fits(gap.closest_to(body), body))
 }
 
 // A tie goes to the roomier size, since looseness is the lesser fault.
-fn best_of(sizes: [Figure], crowd: Crowd, allowances: Allowances) -> Scored? {
-  scores = crowd.score(sizes, allowances)
+fn best_of(sizes: [Figure], among: People, crowd: Crowd) -> Scored? {
+  scores = parallel.map(sizes, size => crowd.score(size, among))
   var best: Scored? = none
   for i, size in sizes {
     if best is some(leader) and (scores[i], room(size)) <= (leader.fitted, room(leader.size)) {

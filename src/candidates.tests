@@ -1,30 +1,35 @@
 import random
 import ./samples { allowing, any_allowances, figure, plain_coverage, scattered }
 
+fn addition_for(chart: Chart, unfitted: [Figure], allowances: Allowances) -> Addition? {
+  crowd = Crowd.of(unfitted, allowances)
+  best_addition(chart, crowd.everybody, crowd)
+}
+
 test "two people share a size that's drafted for neither" {
   bodies = [figure(900, 740, 1000, 400), figure(940, 700, 1000, 400)]
-  expect best_addition(Chart.of_locks([]), bodies, allowing(10, 30))
+  expect addition_for(Chart.of_locks([]), bodies, allowing(10, 30))
     == Addition { at: 0, size: figure(930, 730, 1000, 400), gain: 2 }
 }
 
 test "a body whose own girths are out of order gets the closest size that isn't" {
   chart = Chart.of_locks([figure(900, 700, 1000, 400)])
-  expect best_addition(chart, [figure(1000, 670, 1100, 400)], allowing(10, 30))
+  expect addition_for(chart, [figure(1000, 670, 1100, 400)], allowing(10, 30))
     == Addition { at: 1, size: figure(1000, 700, 1100, 400), gain: 1 }
-  expect best_addition(chart, [figure(1000, 669, 1100, 400)], allowing(10, 30)) is none
+  expect addition_for(chart, [figure(1000, 669, 1100, 400)], allowing(10, 30)) is none
 }
 
 test "a tie goes to the roomier size" {
   (small, large) = (figure(800, 600, 900, 400), figure(1000, 800, 1100, 400))
   bodies = each([small, large], [large, small])
-  expect best_addition(Chart.of_locks([]), bodies, allowing(10, 30))?.size == large
+  expect addition_for(Chart.of_locks([]), bodies, allowing(10, 30))?.size == large
 }
 
 test "when candidates are sampled, the gain still counts every body" {
   var rng = random.new(1)
   cluster = scattered(edit rng, 300, 2000, 2005)
   bodies = scattered(edit rng, 2 * max_candidates, 500, 1500) + cluster
-  found = best_addition(Chart.of_locks([]), bodies, allowing(10, 30)) else panic("no size")
+  found = addition_for(Chart.of_locks([]), bodies, allowing(10, 30)) else panic("no size")
   expect found.gain == 300 and plain_coverage([found.size], cluster, allowing(10, 30)) == 300
 }
 
@@ -40,7 +45,7 @@ test "a size is found whenever one could help, and its gain is exact" (seed: u32
   allowances = any_allowances(edit rng, 1)
   chart = Chart.of_locks([lock])
 
-  if best_addition(chart, bodies, allowances) is some(found) {
+  if addition_for(chart, bodies, allowances) is some(found) {
     expect chart.gap(found.at).holds(found.size)
     expect found.gain > 0 and found.gain == plain_coverage([found.size], bodies, allowances)
     return

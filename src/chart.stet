@@ -1,5 +1,6 @@
 // A size chart. Only this module can change one, so it keeps the rules about order and locks.
-import ./fit { Figure, longest }
+import ./fit { Figure, largest, longest, smallest }
+import ./region { Region }
 
 pub data Entry { size: Figure, is_locked: Bool }
 
@@ -18,29 +19,6 @@ pub fn LockConflict.message(self) -> Text {
   match self {
     :repeated(size) => "the size {size} is locked twice"
     :crossed(a, b) => "the locked sizes {a} and {b} can't be put in order without a girth shrinking"
-  }
-}
-
-// The sizes that may go at one place in a chart: those from `low` to `high` at every measure.
-pub data Gap { low: Figure, high: Figure }
-
-const smallest = Figure { bust: 1, waist: 1, hip: 1, back: 1 }
-const largest = Figure { bust: longest, waist: longest, hip: longest, back: longest }
-
-pub fn Gap.holds(self, size: Figure) -> Bool {
-  @low.bust <= size.bust <= @high.bust
-    and @low.waist <= size.waist <= @high.waist
-    and @low.hip <= size.hip <= @high.hip
-    and @low.back <= size.back <= @high.back
-}
-
-// The size in the gap that's closest to `wanted`.
-pub fn Gap.closest_to(self, wanted: Figure) -> Figure {
-  Figure {
-    bust: wanted.bust.clamp(@low.bust, @high.bust),
-    waist: wanted.waist.clamp(@low.waist, @high.waist),
-    hip: wanted.hip.clamp(@low.hip, @high.hip),
-    back: wanted.back.clamp(@low.back, @high.back),
   }
 }
 
@@ -74,13 +52,14 @@ pub spec fn Chart.locks(self) -> [Entry] { @entries.filter(entry => entry.is_loc
 
 pub fn Chart.sizes(self) -> List<Figure> { @entries.map(entry => entry.size) }
 
-// The gap just before entry `at`, or after the last one. The back isn't a girth, so it's free.
-pub fn Chart.gap(self, at: Int) -> Gap {
+// The sizes that may go just before entry `at`, or after the last one. The back isn't a girth, so
+// it's free.
+pub fn Chart.gap(self, at: Int) -> Region {
   require 0 <= at <= @entries.size
 
   below = if at == 0 { smallest } else { @entries[at - 1].size }
   above = if at == @entries.size { largest } else { @entries[at].size }
-  Gap { low: Figure { ..below, back: 1 }, high: Figure { ..above, back: longest } }
+  Region { low: Figure { ..below, back: 1 }, high: Figure { ..above, back: longest } }
 }
 
 pub fn Chart.insert(edit self, at: Int, size: Figure) {

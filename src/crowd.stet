@@ -1,111 +1,83 @@
-// The vector code, which counts the bodies that a size fits, 32 at a time.
-import parallel
-import ./fit { Allowance, Allowances, Figure, Length, longest }
+// The whole survey, laid out once so that vector code can score sizes against any part of it.
+import ./blocks { Block, lanes }
+import ./fit { Allowances, Figure }
+import ./people { People, Strip, strip_bits, strip_words }
+import ./region { Region }
 
-const lanes = 32
-
-// A lane counts in 16 bits, and gains at most one from each block.
-const max_blocks_per_run = 65_535
-
-// Below this many pairs of a block and a size, waking other cores costs more than it saves.
-const min_parallel_work = 20_000
-
-type Row = [u16; lanes]
-
-// Each lane is a body. Spare lanes hold 0, which is outside every Window.
-type Block { bust: Row, waist: Row, hip: Row, back: Row }
-
-// The bodies are in order of bust, so those that a size might fit are in one stretch of blocks.
 pub type Crowd {
-  blocks: List<Block>,
-  least_busts: List<u16>,  // for each block
+  pub readonly bodies: [Figure],
+  pub readonly allowances: Allowances,
+  pub readonly everybody: People,
+  pub readonly in_file: List<Block>,
+  // In order of bust, so the bodies that a size might fit are in one stretch of blocks.
+  by_bust: List<Block>,
+  // For each length, up to one past the largest bust, how many bodies have a smaller bust.
+  smaller_busts: List<Size>,
 }
 
-// The lengths from `low` to `low + span`. A length below `low` wraps around to more than `span`
-// when `low` is subtracted, so one comparison tests both ends.
-type Window { low: u16, span: u16 }
+pub fn Crowd.of(bodies: [Figure], allowances: Allowances) -> Crowd {
+  var smaller_busts = List<Size>.filled(Int(bodies.max_by(body => body.bust)?.bust else 0) + 2, 0)
+  for body in bodies { smaller_busts[body.bust] += 1 }
+  for bust in 1..smaller_busts.size { smaller_busts[bust] += smaller_busts[bust - 1] }
 
-type Windows { bust: Window, waist: Window, hip: Window, back: Window }
-
-fn window(size: Length, allowance: Allowance) -> Window {
-  // No body is outside 1 to `longest`, so cutting the window there loses nobody.
-  low = max(size - allowance.loose, 1)
-  high = min(size + allowance.tight, longest)
-  Window { low: u16(low), span: u16(high - low) }
-}
-
-inline fn Window.has(self, length: u16) -> Bool { length -% @low <= @span }
-
-// One lane's test is exactly the allowance, and a spare lane never passes it.
-pub proof fn window_is_allowance(size: Length, allowance: Allowance, body: Length) {
-  claim window(size, allowance).has(u16(body)) == allowance.admits(size, body)
-  claim not window(size, allowance).has(0)
-}
-
-pub fn Crowd.of(bodies: [Figure]) -> Crowd {
-  var by_bust = copy bodies
-  by_bust.sort_by_int(body => body.bust)
-
-  empty: Row = [0; lanes]
-  var blocks = List<Block>()
-  for group in by_bust.chunks(lanes) {
-    var block = Block { bust: empty, waist: empty, hip: empty, back: empty }
-    for lane, body in group {
-      block.bust[lane] = body.bust
-      block.waist[lane] = body.waist
-      block.hip[lane] = body.hip
-      block.back[lane] = body.back
-    }
-
-    blocks.push(block)
+  var sorted = copy bodies
+  for body in bodies {
+    smaller_busts[body.bust] -= 1
+    sorted[smaller_busts[body.bust]] = body
   }
 
-  least_busts = blocks.map(block => block.bust[0])
-  Crowd { blocks, least_busts }
+  block_count = bodies.size.ceil_div(strip_bits) * strip_words
+  in_file = blocks.of(bodies, block_count)
+  by_bust = blocks.of(sorted, block_count)
+  all = marked(in_file, Region { low: fit.smallest, high: fit.largest }, 0, block_count)
+  everybody = People { in_file: all, by_bust: all }
+  Crowd { bodies, allowances, everybody, in_file, by_bust, smaller_busts }
 }
 
-simd fn count_inside(blocks: [Block], windows: Windows) -> Int {
-  require blocks.size <= max_blocks_per_run
-
-  var counts: Row = [0; lanes]
-  for block in blocks {
-    for lane in 0..lanes {
-      is_inside = windows.bust.has(block.bust[lane])
-        & windows.waist.has(block.waist[lane])
-        & windows.hip.has(block.hip[lane])
-        & windows.back.has(block.back[lane])
-      counts[lane] = counts[lane] +% (if is_inside { 1 } else { 0 })
-    }
-  }
-
-  var total: u32 = 0
-  for lane in 0..lanes { total += u32(counts[lane]) }
-  total
+// Where the bodies with the region's busts start and end, in order of bust.
+inline fn Crowd.bust_range(self, region: Region) -> (Size, Size) {
+  last = @smaller_busts.size - 1
+  (@smaller_busts[min(region.low.bust, last)], @smaller_busts[min(Int(region.high.bust) + 1, last)])
 }
 
-fn Crowd.count_fitted(self, size: Figure, allowances: Allowances) -> Int {
-  windows = Windows {
-    bust: window(size.bust, allowances.bust),
-    waist: window(size.waist, allowances.waist),
-    hip: window(size.hip, allowances.hip),
-    back: window(size.back, allowances.back),
+pub fn Crowd.fitted_by(self, size: Figure) -> People {
+  region = Region.fitted_by(size, @allowances)
+  (start, end) = @bust_range(region)
+  People {
+    in_file: marked(@in_file, region, 0, @in_file.size),
+    by_bust: marked(@by_bust, region, start / lanes, end.ceil_div(lanes)),
   }
-
-  // The last block that starts below the window may reach into it.
-  low = windows.bust.low
-  start = max(@least_busts.partition_point(bust => bust < low) - 1, 0)
-  end = @least_busts.partition_point(bust => bust <= low + windows.bust.span)
-
-  var total = 0
-  for run in @blocks[start..end].chunks(max_blocks_per_run) { total += count_inside(run, windows) }
-  total
 }
 
-// For each size, how many of the bodies it fits.
-pub fn Crowd.score(self, sizes: [Figure], allowances: Allowances) -> List<Int> {
-  if sizes.size * @blocks.size < min_parallel_work {
-    return sizes.map(size => @count_fitted(size, allowances))
+// A bit for each body, which is set for those in blocks `start..end` that are in the region.
+simd fn marked(lineup: [Block], region: Region, start: Size, end: Size) -> List<Strip> {
+  var strips = List<Strip>.filled(lineup.size / strip_words, [0; strip_words])
+  for at in start..end {
+    strips[at / strip_words][at % strip_words] = lineup[at].inside(region)
   }
 
-  parallel.map(sizes, size => @count_fitted(size, allowances))
+  strips
+}
+
+pub simd fn Crowd.count_inside(self, region: Region, among: People) -> Int {
+  (start, end) = @bust_range(region)
+  var count = 0
+  for at in start / lanes..end.ceil_div(lanes) {
+    wanted = among.by_bust[at / strip_words][at % strip_words]
+    count += (@by_bust[at].inside(region) & wanted).count_ones()
+  }
+
+  count
+}
+
+// How many of these people the size fits.
+pub fn Crowd.score(self, size: Figure, among: People) -> Int {
+  @count_inside(Region.fitted_by(size, @allowances), among)
+}
+
+pub fn Crowd.bodies_of(self, group: People) -> List<Figure> {
+  var found = List<Figure>()
+  found.reserve(group.count())
+  group.each(position => found.push(@bodies[position]))
+  found
 }

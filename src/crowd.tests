@@ -1,9 +1,19 @@
 import random
-import ./samples { allowing, any_allowances, figure, plain_coverage, scattered }
+import ./fit { longest }
+import ./samples { allowing, any_allowances, figure, plain_coverage, plain_fits, scattered }
 
+// Each size is scored against everybody, and against those whom the sizes before it left out.
 fn expect_plain_scores(bodies: [Figure], sizes: [Figure], allowances: Allowances) {
-  expect Crowd.of(bodies).score(sizes, allowances)
-    == sizes.map(size => plain_coverage([size], bodies, allowances))
+  crowd = Crowd.of(bodies, allowances)
+  var left = copy crowd.everybody, plain_left = copy bodies
+  for size in sizes {
+    expect crowd.score(size, crowd.everybody) == plain_coverage([size], bodies, allowances)
+    expect crowd.score(size, left) == plain_coverage([size], plain_left, allowances)
+
+    left.remove_all(crowd.fitted_by(size))
+    plain_left.retain(body => not plain_fits(size, body, allowances))
+    expect left.count() == plain_left.size and crowd.bodies_of(left) == plain_left
+  }
 }
 
 test "scores match the plain version for any figures" (
@@ -24,23 +34,22 @@ test "scores match the plain version where many bodies are on the edge" (seed: u
   }
 }
 
-test "scores match the plain version on several cores" {
+test "scores match the plain version across several strips" {
   var rng = random.new(1)
   bodies = scattered(edit rng, 2_001, 700, 900)
-  sizes = scattered(edit rng, min_parallel_work / 50, 700, 900)
+  sizes = scattered(edit rng, 400, 700, 900)
   expect_plain_scores(bodies, sizes, allowing(30, 60))
 }
 
 test "spare lanes are never counted, however wide the allowance" {
-  count = each(0, 1, lanes - 1, lanes, lanes + 1)
-  crowd = Crowd.of(List.filled(count, figure(5, 5, 5, 5)))
-  size = each(figure(1, 1, 1, 1), figure(longest, longest, longest, longest))
-  expect crowd.score([size], allowing(longest, longest)) == [count]
+  count = each(0, 1, lanes - 1, lanes, lanes + 1, strip_bits - 1, strip_bits, strip_bits + 1)
+  bodies = List.filled(count, figure(5, 5, 5, 5))
+  crowd = Crowd.of(bodies, allowing(longest, longest))
+  expect crowd.score(each(fit.smallest, figure(5, 5, 5, 5), fit.largest), crowd.everybody) == count
 }
 
-test "a lane's count doesn't wrap after 65,535 blocks" {
-  body = figure(900, 700, 1000, 400)
-  one = Crowd.of(List.filled(lanes, body))
-  crowd = Crowd { blocks: one.blocks.repeat(65_537), least_busts: one.least_busts.repeat(65_537) }
-  expect crowd.score([body], allowing(0, 0)) == [65_537 * lanes]
+test "a count doesn't wrap among two million bodies" {
+  bodies = List.filled(65_537 * 32, figure(900, 700, 1000, 400))
+  crowd = Crowd.of(bodies, allowing(0, 0))
+  expect crowd.score(bodies[0], crowd.everybody) == bodies.size
 }

@@ -17,6 +17,9 @@ pub type Length16 = u16 where it >= 1
 // A body, or a size, which is described by the body that it's drafted for.
 pub data Figure { bust: Length16, waist: Length16, hip: Length16, back: Length16 }
 
+pub const smallest = Figure(1, 1, 1, 1)
+pub const largest = Figure(longest, longest, longest, longest)
+
 // How much larger than the size (tight) or smaller (loose) a body may be at one measure.
 pub data Allowance { tight: Leeway, loose: Leeway }
 

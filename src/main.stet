@@ -31,7 +31,7 @@ fn read_bodies(file: cli.FileOrDash) -> List<Figure> {
 
 fn run(given: Options) {
   // The chart that's reported has each size that was locked, and keeps to the budget.
-  claim before report.of(shown, _) {
+  claim before report.of(shown, _, _) {
     shown.entries.size <= given.sizes and every size in given.locks { shown.has_lock(size) }
   }
 
@@ -42,7 +42,7 @@ fn run(given: Options) {
   bodies = read_bodies(given.bodies)
   customers = Customers { bodies, allowances: given.allowances() }
   chosen = search.choose(start, given.sizes, customers)
-  io.write_stdout(report.of(chosen, customers)) catch e {
+  io.write_stdout(report.of(chosen.chart, chosen.one_more, customers)) catch e {
     fail Failure { fault: :lost_output, message: "the output is incomplete: {e}" }
   }
 }

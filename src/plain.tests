@@ -2,8 +2,9 @@
 // exactly what this does.
 import random
 import ./candidates { Addition }
-import ./chart { Chart, Entry, Gap }
+import ./chart { Chart, Entry }
 import ./fit { Allowance, Allowances, Figure, Length, Measure, discomfort }
+import ./region { Region }
 import ./samples { figure }
 
 type Scored { size: Figure, fitted: Int }
@@ -101,7 +102,7 @@ fn has_needless_size(chart: Chart, bodies: [Figure], allowances: Allowances) -> 
   false
 }
 
-fn best_in(gap: Gap, bodies: [Figure], allowances: Allowances) -> Scored? {
+fn best_in(gap: Region, bodies: [Figure], allowances: Allowances) -> Scored? {
   in_reach = in_reach_of(gap, bodies, allowances)
   var best = try best_of(thinned(in_reach.map(body => gap.closest_to(body))), in_reach, allowances)
   while best_of(stretches(best.size, in_reach, allowances), in_reach, allowances) is some(next)
@@ -132,7 +133,7 @@ fn unfitted(sizes: [Figure], bodies: [Figure], allowances: Allowances) -> List<F
   bodies.filter(body => not sizes.any(size => allowances.fits(size, body)))
 }
 
-fn in_reach_of(gap: Gap, bodies: [Figure], allowances: Allowances) -> List<Figure> {
+fn in_reach_of(gap: Region, bodies: [Figure], allowances: Allowances) -> List<Figure> {
   bodies.filter(body => allowances.fits(gap.closest_to(body), body))
 }
 

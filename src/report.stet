@@ -1,5 +1,6 @@
 // The text that the designer reads.
 import unicode
+import ./candidates { Addition }
 import ./chart { Chart }
 import ./coverage
 import ./fit { Allowances, Figure, Measure }
@@ -9,14 +10,14 @@ import ./shapes
 // The smaller groups of poorly served people share one last line.
 const shapes_listed = 10
 
-pub fn of(chart: Chart, customers: Customers) -> Text {
-  unfitted = customers.unfitted(chart)
+pub fn of(chart: Chart, one_more: Addition?, customers: Customers) -> Text {
+  unfitted = coverage.unfitted(chart.sizes(), customers.bodies, customers.allowances)
   var sections: List<Text> = [
     allowance_section(customers.allowances),
     chart_section(chart, customers),
   ]
   if not unfitted.is_empty() {
-    sections.push(gain_section(chart, customers))
+    sections.push(gain_section(one_more, customers.bodies.size))
     sections.push(shapes_section(unfitted, chart, customers))
   }
 
@@ -46,11 +47,10 @@ fn chart_section(chart: Chart, customers: Customers) -> Text {
     + "Fitted: {fitted} of {people(total)} ({percent(fitted, total)})\n"
 }
 
-fn gain_section(chart: Chart, customers: Customers) -> Text {
-  next = search.one_more(chart, customers)
+fn gain_section(one_more: Addition?, total: Int) -> Text {
+  next = one_more
     else return "One more size would fit nobody new, as girths may not shrink between sizes.\n"
 
-  total = customers.bodies.size
   label = if next.at == 0 { "before 1" } else { "after {next.at}" }
   "One more size would fit another {people(next.gain)} ({percent(next.gain, total)})\n"
     + columns([row("size", measure_names()), row(label, lengths(next.size))])

@@ -10,18 +10,18 @@ const large = figure(1000, 800, 1100, 400)
 test "the commonest bodies get sizes first" {
   bodies = [large, small, medium, large, small, large]
   customers = Customers { bodies, allowances: allowing(10, 30) }
-  expect choose(Chart.of_locks([]), 1, customers).sizes() == [large]
-  expect choose(Chart.of_locks([]), 2, customers).sizes() == [small, large]
+  expect choose(Chart.of_locks([]), 1, customers).chart.sizes() == [large]
+  expect choose(Chart.of_locks([]), 2, customers).chart.sizes() == [small, large]
 }
 
 test "no size is drafted that would fit nobody new" {
   customers = Customers { bodies: [large, small], allowances: allowing(10, 30) }
-  expect choose(Chart.of_locks([]), 8, customers).sizes() == [small, large]
+  expect choose(Chart.of_locks([]), 8, customers).chart.sizes() == [small, large]
 }
 
 test "a locked size stays, even if it fits nobody" {
   customers = Customers { bodies: [large, small, small], allowances: allowing(10, 30) }
-  expect choose(Chart.of_locks([medium]), 2, customers).sizes() == [small, medium]
+  expect choose(Chart.of_locks([medium]), 2, customers).chart.sizes() == [small, medium]
 }
 
 fn with_bust(bust: Length) -> Figure { Figure { ..medium, bust: u16(bust) } }
@@ -30,16 +30,17 @@ fn with_bust(bust: Length) -> Figure { Figure { ..medium, bust: u16(bust) } }
 test "a swap undoes a first choice that blocks a better pair" {
   bodies = [880, 900, 900, 920, 920, 940].map(bust => with_bust(bust))
   customers = Customers { bodies, allowances: allowing(10, 10) }
-  expect choose(Chart.of_locks([]), 1, customers).sizes() == [with_bust(910)]
-  expect choose(Chart.of_locks([]), 2, customers).sizes() == [with_bust(890), with_bust(930)]
+  expect choose(Chart.of_locks([]), 1, customers).chart.sizes() == [with_bust(910)]
+  expect choose(Chart.of_locks([]), 2, customers).chart.sizes() == [with_bust(890), with_bust(930)]
 }
 
 test "a size is dropped once the others fit all of its wearers" {
   customers = Customers { bodies: [with_bust(900), with_bust(920)], allowances: allowing(10, 10) }
   var chart = Chart.of_locks([with_bust(910)])
   chart.insert(1, with_bust(920))
-  expect has_needless_size(chart, customers)
-  improve(edit chart, customers)
+  var search = Search(customers)
+  expect search.has_needless_size(chart)
+  search.improve(edit chart)
   expect chart.sizes() == [with_bust(910)]
 }
 
@@ -49,7 +50,7 @@ test "between charts that fit the same people, the looser one wins" {
     allowances: allowing(30, 15),
   }
 
-  expect choose(Chart.of_locks([]), 1, customers).sizes() == [with_bust(915)]
+  expect choose(Chart.of_locks([]), 1, customers).chart.sizes() == [with_bust(915)]
 }
 
 test "every chart keeps the rules, and one more size gains what was promised" (seed: u32) {
@@ -60,7 +61,7 @@ test "every chart keeps the rules, and one more size gains what was promised" (s
   budget = locks.size + rng.below(5)
   customers = Customers { bodies, allowances }
 
-  chart = choose(Chart.of_locks(locks), budget, customers)
+  Choice { chart, one_more } = choose(Chart.of_locks(locks), budget, customers)
   sizes = chart.sizes()
   expect sizes.size <= budget
   expect chart.entries.filter(entry => entry.is_locked).map(entry => entry.size) == locks
@@ -74,12 +75,12 @@ test "every chart keeps the rules, and one more size gains what was promised" (s
     expect entry.is_locked or plain_coverage(others, bodies, allowances) < fitted
   }
 
-  next = one_more(chart, customers) else return
+  next = one_more else return
   expect sizes.size == budget
   promised = fitted + next.gain
   expect plain_coverage(sizes + [next.size], bodies, allowances) == promised
   larger = choose(Chart.of_locks(locks), budget + 1, customers)
-  expect plain_coverage(larger.sizes(), bodies, allowances) >= promised
+  expect plain_coverage(larger.chart.sizes(), bodies, allowances) >= promised
 }
 
 // The ranges are at each end of a lane, and around its sign bit.
@@ -95,7 +96,7 @@ test "the chart and the next size are those of the plain search" (seed: u32) {
 
 fn expect_plain_choices(start: Chart, budget: Int, bodies: [Figure], allowances: Allowances) {
   customers = Customers { bodies, allowances }
-  chart = choose(start, budget, customers)
+  Choice { chart, one_more } = choose(start, budget, customers)
   expect chart == plain.choose(start, budget, bodies, allowances)
-  expect one_more(chart, customers) == plain.one_more(chart, bodies, allowances)
+  expect one_more == plain.one_more(chart, bodies, allowances)
 }

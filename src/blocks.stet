@@ -1,0 +1,58 @@
+// Bodies laid out for vector code, with one in each lane.
+import ./fit { Allowances, Figure }
+import ./region { Region }
+
+pub const lanes = 64
+
+pub type Lane = Int where 0 <= it < lanes
+pub type Row = [u16; lanes]
+
+// Spare lanes hold 0, which is outside every Region.
+pub data Block { bust: Row, waist: Row, hip: Row, back: Row }
+
+// The bodies in order, followed by enough spare lanes to make `count` blocks.
+pub fn of(bodies: [Figure], count: Size) -> List<Block> {
+  require bodies.size <= count * lanes
+
+  empty: Row = [0; lanes]
+  var blocks = List.filled(count, Block { bust: empty, waist: empty, hip: empty, back: empty })
+  for at in 0..bodies.size.ceil_div(lanes) {
+    edit block = blocks[at]
+    for lane, body in bodies.chunk_up_to(at, lanes) {
+      block.bust[lane] = body.bust
+      block.waist[lane] = body.waist
+      block.hip[lane] = body.hip
+      block.back[lane] = body.back
+    }
+  }
+
+  blocks
+}
+
+// A length below `low` wraps around when `low` is subtracted, so one comparison tests both ends.
+inline fn is_between(length: u16, low: u16, high: u16) -> Bool { length -% low <= high -% low }
+
+inline fn is_inside(region: Region, bust: u16, waist: u16, hip: u16, back: u16) -> Bool {
+  is_between(bust, region.low.bust, region.high.bust)
+    & is_between(waist, region.low.waist, region.high.waist)
+    & is_between(hip, region.low.hip, region.high.hip)
+    & is_between(back, region.low.back, region.high.back)
+}
+
+// One lane's test is exactly the fit, and a spare lane never passes it.
+pub proof fn lane_test_is_fit(size: Figure, allowances: Allowances, body: Figure) {
+  claim is_inside(Region.fitted_by(size, allowances), body.bust, body.waist, body.hip, body.back)
+    == allowances.fits(size, body)
+  claim not is_inside(Region.fitted_by(size, allowances), 0, 0, 0, 0)
+}
+
+// A bit for each lane whose body is in the region.
+pub inline fn Block.inside(self, region: Region) -> u64 {
+  var found: u64 = 0
+  for lane in 0..lanes {
+    is_found = is_inside(region, @bust[lane], @waist[lane], @hip[lane], @back[lane])
+    found |= if is_found { u64(1) << lane } else { 0 }
+  }
+
+  found
+}

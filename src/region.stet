@@ -1,0 +1,38 @@
+// A range at each measure. The bodies that a size fits are a region, and so are the sizes that may
+// go at one place in a chart.
+import ./fit { Allowances, Figure, longest }
+
+// The figures from `low` to `high` at every measure.
+pub data Region { low: Figure, high: Figure }
+
+pub fn Region.holds(self, figure: Figure) -> Bool {
+  @low.bust <= figure.bust <= @high.bust
+    and @low.waist <= figure.waist <= @high.waist
+    and @low.hip <= figure.hip <= @high.hip
+    and @low.back <= figure.back <= @high.back
+}
+
+// The figure in the region that's closest to `wanted`.
+pub fn Region.closest_to(self, wanted: Figure) -> Figure {
+  Figure {
+    bust: wanted.bust.clamp(@low.bust, @high.bust),
+    waist: wanted.waist.clamp(@low.waist, @high.waist),
+    hip: wanted.hip.clamp(@low.hip, @high.hip),
+    back: wanted.back.clamp(@low.back, @high.back),
+  }
+}
+
+// The bodies that some size in the region fits. No body is outside 1 to `longest`, so cutting the
+// ranges there loses nobody.
+pub inline fn Region.reach(self, allowances: Allowances) -> Region {
+  Region {
+    low: Figure.filled_by(measure => max(@low.at(measure) - allowances.at(measure).loose, 1)),
+    high: Figure.filled_by(measure => {
+      min(@high.at(measure) + allowances.at(measure).tight, longest)
+    }),
+  }
+}
+
+pub inline fn Region.fitted_by(size: Figure, allowances: Allowances) -> Region {
+  Region { low: size, high: size }.reach(allowances)
+}
