@@ -30,7 +30,7 @@ pub fn of(bodies: [Figure], count: Size) -> List<Block> {
 }
 
 // A length below `low` wraps around when `low` is subtracted, so one comparison tests both ends.
-inline fn is_between(length: u16, low: u16, high: u16) -> Bool { length -% low <= high -% low }
+pub inline fn is_between(length: u16, low: u16, high: u16) -> Bool { length -% low <= high -% low }
 
 inline fn is_inside(region: Region, bust: u16, waist: u16, hip: u16, back: u16) -> Bool {
   is_between(bust, region.low.bust, region.high.bust)

@@ -1,6 +1,7 @@
 // The whole survey, laid out once so that vector code can score sizes against any part of it.
 import ./blocks { Block, lanes }
-import ./fit { Allowances, Figure }
+import ./fit { Allowances, Figure, Measure }
+import ./fit_index { Demand, FitIndex, Span }
 import ./people { People, Strip, strip_bits, strip_words }
 import ./region { Region }
 
@@ -13,6 +14,9 @@ pub type Crowd {
   by_bust: List<Block>,
   // For each length, up to one past the largest bust, how many bodies have a smaller bust.
   smaller_busts: List<Size>,
+  waists: FitIndex,
+  hips: FitIndex,
+  backs: FitIndex,
 }
 
 pub fn Crowd.of(bodies: [Figure], allowances: Allowances) -> Crowd {
@@ -31,13 +35,56 @@ pub fn Crowd.of(bodies: [Figure], allowances: Allowances) -> Crowd {
   by_bust = blocks.of(sorted, block_count)
   all = marked(in_file, Region { low: fit.smallest, high: fit.largest }, 0, block_count)
   everybody = People { in_file: all, by_bust: all }
-  Crowd { bodies, allowances, everybody, in_file, by_bust, smaller_busts }
+  waists = index(:waist, sorted, by_bust, smaller_busts, allowances)
+  hips = index(:hip, sorted, by_bust, smaller_busts, allowances)
+  backs = index(:back, sorted, by_bust, smaller_busts, allowances)
+  Crowd { bodies, allowances, everybody, in_file, by_bust, smaller_busts, waists, hips, backs }
 }
 
-// Where the bodies with the region's busts start and end, in order of bust.
+// Candidates resemble bodies, so a length is indexed just for the busts that it's found with.
+fn index(
+  measure: Measure,
+  sorted: [Figure],
+  by_bust: [Block],
+  smaller_busts: [Size],
+  allowances: Allowances,
+) -> FitIndex {
+  var seen = List<Sightings>()
+  for body in sorted {
+    length = body.at(measure)
+    if length >= seen.size { seen.grow_to(length + 1, Sightings {}) }
+    edit found = seen[length]
+    found = Sightings {
+      count: found.count + 1,
+      least_bust: min(found.least_bust, body.bust),
+      most_bust: body.bust,
+    }
+  }
+
+  demands = seen.map(found => {
+    low = max(Int(found.least_bust) - allowances.bust.loose, 1)
+    (start, end) = positions(smaller_busts, low, Int(found.most_bust) + allowances.bust.tight)
+    Demand { bodies: found.count, span: strips_of(start, end) }
+  })
+
+  FitIndex.of(by_bust, measure, allowances.at(measure), demands)
+}
+
+// The bodies that have one length.
+type Sightings { count: Size = 0, least_bust: u16 = fit.longest, most_bust: u16 = 0 }
+
+inline fn strips_of(start: Size, end: Size) -> Span {
+  Span { start: start / strip_bits, end: (end + strip_bits - 1) / strip_bits }
+}
+
+// Where the bodies with busts from `low` to `high` start and end, in order of bust.
+inline fn positions(smaller_busts: [Size], low: Int, high: Int) -> (Size, Size) {
+  last = smaller_busts.size - 1
+  (smaller_busts[min(low, last)], smaller_busts[min(high + 1, last)])
+}
+
 inline fn Crowd.bust_range(self, region: Region) -> (Size, Size) {
-  last = @smaller_busts.size - 1
-  (@smaller_busts[min(region.low.bust, last)], @smaller_busts[min(Int(region.high.bust) + 1, last)])
+  positions(@smaller_busts, region.low.bust, region.high.bust)
 }
 
 pub fn Crowd.fitted_by(self, size: Figure) -> People {
@@ -70,9 +117,68 @@ pub simd fn Crowd.count_inside(self, region: Region, among: People) -> Int {
   count
 }
 
-// How many of these people the size fits.
-pub fn Crowd.score(self, size: Figure, among: People) -> Int {
-  @count_inside(Region.fitted_by(size, @allowances), among)
+// How many of these people the size fits. A size that isn't in the index is compared with them.
+pub simd fn Crowd.score(self, size: Figure, among: People) -> Int {
+  bust = Int(size.bust)
+  (start, end) =
+    positions(@smaller_busts, max(bust - @allowances.bust.loose, 1), bust + @allowances.bust.tight)
+  if start >= end { return 0 }
+
+  span = strips_of(start, end)
+  waists = @waists.at(size.waist)
+  hips = @hips.at(size.hip)
+  backs = @backs.at(size.back)
+  if not (waists.covers(span) and hips.covers(span) and backs.covers(span)) {
+    return @count_inside(Region.fitted_by(size, @allowances), among)
+  }
+
+  wanted = among.by_bust[span.start..span.end]
+  count_common(
+    waists.within(span),
+    hips.within(span),
+    backs.within(span),
+    wanted,
+    start % strip_bits,
+    (end - 1) % strip_bits + 1,
+  )
+}
+
+// For each count, a strip with that many of its first bits set.
+const first_bits: List<Strip> = List.filled_by(strip_bits + 1, count => strip_with_first(count))
+
+fn strip_with_first(count: Int) -> Strip {
+  var strip: Strip = [0; strip_words]
+  for bit in 0..count { strip[bit / lanes] |= u64(1) << (bit % lanes) }
+  strip
+}
+
+// Counts the bits that are set in all four, from bit `start` of the first strip up to bit `end` of
+// the last.
+inline fn count_common(
+  a: [Strip],
+  b: [Strip],
+  c: [Strip],
+  d: [Strip],
+  start: Int,
+  end: Int,
+) -> Int {
+  require a.size > 0, b.size == a.size, c.size == a.size, d.size == a.size
+
+  var counts: Strip = [0; strip_words], common: Strip = [0; strip_words]
+  skipped = first_bits[start]
+  for k in 0..strip_words {
+    common[k] = a[0][k] & b[0][k] & c[0][k] & d[0][k] & ~skipped[k]
+  }
+
+  for at in 1..a.size {
+    people.add_counts(edit counts, common)
+    for k in 0..strip_words { common[k] = a[at][k] & b[at][k] & c[at][k] & d[at][k] }
+  }
+
+  kept = first_bits[end]
+  for k in 0..strip_words { common[k] &= kept[k] }
+  people.add_counts(edit counts, common)
+  people.total(counts)
 }
 
 pub fn Crowd.bodies_of(self, group: People) -> List<Figure> {

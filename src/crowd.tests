@@ -53,3 +53,9 @@ test "a count doesn't wrap among two million bodies" {
   crowd = Crowd.of(bodies, allowing(0, 0))
   expect crowd.score(bodies[0], crowd.everybody) == bodies.size
 }
+
+test "scores match the plain version where most lengths are too rare to index" {
+  var rng = random.new(2)
+  bodies = scattered(edit rng, 6 * strip_bits, 1, 9_000)
+  expect_plain_scores(bodies, bodies[..40], allowing(3_000, 4_000))
+}

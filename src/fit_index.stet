@@ -1,0 +1,76 @@
+// For the common lengths of one measure, the bodies that a size of that length would admit. There's
+// a bit for each body, in order of bust, so one vector stands for 512 comparisons.
+import parallel
+import ./blocks { Block, Row, lanes }
+import ./fit { Allowance, Length, Measure, longest }
+import ./people { Strip, strip_words }
+
+// The strips from `start` up to `end`.
+pub data Span { start: Size, end: Size }
+
+// How many bodies have some length, and the strips that sizes drafted for them would reach.
+pub data Demand { bodies: Size, span: Span }
+
+// A length is left out if it would take more than this many strips for each body that has it. That
+// bounds the memory, however widely the lengths are spread.
+const strips_per_body = 4
+
+pub data Admitted { start: Size = 0, strips: List<Strip> = [] }
+
+pub inline fn Admitted.covers(self, span: Span) -> Bool {
+  @start <= span.start and span.end - @start <= @strips.size
+}
+
+pub inline fn Admitted.within(self, span: Span) -> [Strip] {
+  @strips[span.start - @start..span.end - @start]
+}
+
+// The last entry is empty, and stands for all longer lengths.
+pub type FitIndex { by_length: List<Admitted> }
+
+// `demands` has an item for each length from 0.
+pub fn FitIndex.of(
+  by_bust: [Block],
+  measure: Measure,
+  allowance: Allowance,
+  demands: [Demand],
+) -> FitIndex {
+  by_length = parallel.filled_by(demands.size + 1, length => {
+    Demand { bodies, span } = demands.get(length) else return Admitted {}
+    if bodies == 0 or span.end - span.start > bodies * strips_per_body { return Admitted {} }
+
+    low = u16(max(length - allowance.loose, 1))
+    high = u16(min(length + allowance.tight, longest))
+    reached = by_bust[span.start * strip_words..span.end * strip_words]
+    Admitted { start: span.start, strips: marked(reached, measure, low, high) }
+  })
+
+  FitIndex { by_length }
+}
+
+pub inline fn FitIndex.at(self, length: Length) -> read Admitted {
+  @by_length[min(length, @by_length.size - 1)]
+}
+
+simd fn marked(reached: [Block], measure: Measure, low: u16, high: u16) -> List<Strip> {
+  var strips = List<Strip>.filled(reached.size / strip_words, [0; strip_words])
+  for at, block in reached {
+    strips[at / strip_words][at % strip_words] = match measure {
+      :bust => between(block.bust, low, high)
+      :waist => between(block.waist, low, high)
+      :hip => between(block.hip, low, high)
+      :back => between(block.back, low, high)
+    }
+  }
+
+  strips
+}
+
+inline fn between(row: Row, low: u16, high: u16) -> u64 {
+  var found: u64 = 0
+  for lane in 0..lanes {
+    found |= if blocks.is_between(row[lane], low, high) { u64(1) << lane } else { 0 }
+  }
+
+  found
+}
