@@ -1,4 +1,6 @@
 import random
+import ./fit { Allowances }
+import ./sampling { max_candidates }
 import ./samples { allowing, any_allowances, figure, plain_coverage, scattered }
 
 fn addition_for(chart: Chart, unfitted: [Figure], allowances: Allowances) -> Addition? {

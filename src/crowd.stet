@@ -181,9 +181,14 @@ inline fn count_common(
   people.total(counts)
 }
 
-pub fn Crowd.bodies_of(self, group: People) -> List<Figure> {
-  var found = List<Figure>()
-  found.reserve(group.count())
-  group.each(position => found.push(@bodies[position]))
-  found
+// The smallest region that holds all of a group, which mustn't be empty.
+pub fn Crowd.hull(self, group: People) -> Region {
+  var low = fit.largest, high = fit.smallest
+  group.each(position => {
+    body = @bodies[position]
+    low = Figure.filled_by(measure => min(low.at(measure), body.at(measure)))
+    high = Figure.filled_by(measure => max(high.at(measure), body.at(measure)))
+  })
+
+  Region { low, high }
 }

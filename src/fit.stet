@@ -86,6 +86,18 @@ pub fn Allowances.at(self, measure: Measure) -> Allowance {
   }
 }
 
+// The allowances as a body sees them: how much larger or smaller than it a size may be.
+pub fn Allowances.mirrored(self) -> Allowances {
+  Allowances {
+    bust: @bust.mirrored(),
+    waist: @waist.mirrored(),
+    hip: @hip.mirrored(),
+    back: @back.mirrored(),
+  }
+}
+
+fn Allowance.mirrored(self) -> Allowance { Allowance { tight: @loose, loose: @tight } }
+
 pub fn Allowance.admits(self, size: Length, body: Length) -> Bool {
   size - @loose <= body <= size + @tight
 }

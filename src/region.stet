@@ -36,3 +36,10 @@ pub inline fn Region.reach(self, allowances: Allowances) -> Region {
 pub inline fn Region.fitted_by(size: Figure, allowances: Allowances) -> Region {
   Region { low: size, high: size }.reach(allowances)
 }
+
+pub fn Region.overlap(self, other: Region) -> Region? {
+  low = Figure.filled_by(measure => max(@low.at(measure), other.low.at(measure)))
+  high = Figure.filled_by(measure => min(@high.at(measure), other.high.at(measure)))
+  common = Region { low, high }
+  if common.holds(low) { common } else { none }
+}

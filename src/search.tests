@@ -94,6 +94,12 @@ test "the chart and the next size are those of the plain search" (seed: u32) {
   expect_plain_choices(Chart.of_locks(locks), locks.size + rng.below(6), bodies, allowances)
 }
 
+test "they match on a crowd that's large enough for several cores" {
+  var rng = random.new(1)
+  bodies = scattered(edit rng, 1_100, 700, 704)
+  expect_plain_choices(Chart.of_locks([]), 3, bodies, allowing(1, 1))
+}
+
 fn expect_plain_choices(start: Chart, budget: Int, bodies: [Figure], allowances: Allowances) {
   customers = Customers { bodies, allowances }
   Choice { chart, one_more } = choose(start, budget, customers)

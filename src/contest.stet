@@ -1,0 +1,188 @@
+// One step of the search: bodies each propose a size, and the one that fits the most people wins.
+import masks
+import parallel
+import ./blocks { Block, lanes }
+import ./crowd { Crowd }
+import ./fit { Allowance, Figure, Measure }
+import ./people { People, strip_words }
+import ./region { Region }
+import ./sampling
+
+// The proposals are dealt into heats by their lengths, so that each core can take a heat, and equal
+// proposals meet in one and are scored once.
+const parallel_heats = 4
+
+// With fewer bodies than this, waking other cores costs more than it saves.
+const min_parallel_bodies = 1_000
+
+pub data Scored { size: Figure, fitted: Int }
+
+// What a body proposes: its own figure, or the least change to a size that takes the body in.
+pub type Proposing = own_figure | stretch_of(Figure)
+
+// The bodies of `among` that are in reach of the gap propose sizes in it. Only those in `allowed`
+// are scored.
+pub data Contest { proposing: Proposing, gap: Region, allowed: Region }
+
+// At one measure, a body proposes the length closest to `anchor` that's from `below` under its own
+// to `above` over it, and then moves that to be from `low` to `high`.
+type Pull { anchor: u16, below: u16, above: u16, low: u16, high: u16 }
+
+inline fn Pull.toward(self, body: u16) -> u16 {
+  near = min(max(@anchor, body.saturating_sub(@below)), body.saturating_add(@above))
+  min(max(near, @low), @high)
+}
+
+// The bodies in `pool` propose, apart from those whom the size being stretched already fits.
+type Plan { pool: Region, fitted: Region?, bust: Pull, waist: Pull, hip: Pull, back: Pull }
+
+type Proposal { size: Figure, turn: u16 }
+type Finalist { size: Figure, fitted: Int, turn: Int }
+
+// A tie goes to the roomier size, since looseness is the lesser fault, and then to the earlier.
+pub fn Contest.winner(self, among: People, crowd: Crowd) -> Scored? {
+  plan = try @plan(crowd)
+  heats = if crowd.bodies.size < min_parallel_bodies { 1 } else { parallel_heats }
+  finalists = parallel
+    .filled_by(heats, heat => {
+      best_of(proposals(plan, u16(heat), u16(heats), among, crowd), @allowed, among, crowd)
+    })
+    .flatten()
+
+  best = try finalists.max_by(found => (found.fitted, room(found.size), -found.turn))
+  Scored { size: best.size, fitted: best.fitted }
+}
+
+fn room(size: Figure) -> Int { Int(size.bust) + size.waist + size.hip + size.back }
+
+fn Contest.plan(self, crowd: Crowd) -> Plan? {
+  var pool = @gap.reach(crowd.allowances), fitted: Region? = none
+  if @proposing is :stretch_of(size) {
+    // A change too large to keep anybody is left out.
+    wearers = Region.fitted_by(size, crowd.allowances)
+    near = wearers.reach(crowd.allowances.mirrored()).reach(crowd.allowances)
+    pool = try pool.overlap(near)
+    fitted = wearers
+  }
+
+  Plan {
+    pool,
+    fitted,
+    bust: @pull(:bust, crowd.allowances.bust),
+    waist: @pull(:waist, crowd.allowances.waist),
+    hip: @pull(:hip, crowd.allowances.hip),
+    back: @pull(:back, crowd.allowances.back),
+  }
+}
+
+fn Contest.pull(self, measure: Measure, allowance: Allowance) -> Pull {
+  (low, high) = (u16(@gap.low.at(measure)), u16(@gap.high.at(measure)))
+  match @proposing {
+    :own_figure => Pull { anchor: low, below: 0, above: 0, low, high }
+    :stretch_of(size) => {
+      (below, above) = (u16(allowance.tight), u16(allowance.loose))
+      Pull { anchor: u16(size.at(measure)), below, above, low, high }
+    }
+  }
+}
+
+// A bit for each lane whose proposal is dealt to this heat. `heats` is a power of two.
+inline fn Plan.dealt(self, block: Block, heat: u16, heats: u16) -> u64 {
+  var found: u64 = 0
+  for lane in 0..lanes {
+    hash = @bust.toward(block.bust[lane])
+      ^ @waist.toward(block.waist[lane])
+      ^ @hip.toward(block.hip[lane])
+      ^ @back.toward(block.back[lane])
+    found |= if (hash & (heats -% 1)) == heat { u64(1) << lane } else { 0 }
+  }
+
+  found
+}
+
+// The sampled proposals that are dealt to one heat.
+simd fn proposals(
+  plan: Plan,
+  heat: u16,
+  heats: u16,
+  among: People,
+  crowd: Crowd,
+) -> List<Proposal> {
+  var marks = List<(u64, u64)>.filled(crowd.in_file.size, (0, 0)), pool_size = 0, dealt_size = 0
+  for at, block in crowd.in_file {
+    var pool = block.inside(plan.pool) & among.in_file[at / strip_words][at % strip_words]
+    if plan.fitted is some(fitted) { pool &= ~block.inside(fitted) }
+    dealt = pool & plan.dealt(block, heat, heats)
+    marks[at] = (pool, dealt)
+    pool_size += pool.count_ones()
+    dealt_size += dealt.count_ones()
+  }
+
+  // A body that isn't drawn is overwritten by the next, which saves an unpredictable branch.
+  turns = sampling.turns(pool_size)
+  var drawn = List.filled(dealt_size, Proposal { size: fit.smallest, turn: 0 })
+  var count = 0, earlier = 0
+  for at, (pool, dealt) in marks {
+    var left = dealt
+    while left != 0 {
+      turn = turns[earlier + (pool & (left - 1) & ~left).count_ones()]
+      drawn[count] = Proposal { size: crowd.bodies[at * lanes + masks.first_set_bit(left)], turn }
+      count += Int(turn != 0)
+      left = masks.clear_first_set_bit(left)
+    }
+
+    earlier += pool.count_ones()
+  }
+
+  drawn.truncate(count)
+  for edit proposal in drawn {
+    proposal.size = Figure {
+      bust: plan.bust.toward(proposal.size.bust),
+      waist: plan.waist.toward(proposal.size.waist),
+      hip: plan.hip.toward(proposal.size.hip),
+      back: plan.back.toward(proposal.size.back),
+    }
+  }
+
+  drawn
+}
+
+// The proposals that tie for the most people and the most room.
+fn best_of(entered: [Proposal], allowed: Region, among: People, crowd: Crowd) -> List<Finalist> {
+  var leaders = List<Figure>(), lead = (0, 0)
+  for size in with_few_repeats(entered) {
+    if not allowed.holds(size) { continue }
+    fitted = crowd.score(size, among)
+    if fitted < lead.0 { continue }
+
+    merit = (fitted, room(size))
+    if merit > lead {
+      lead = merit
+      leaders.clear()
+    }
+
+    if merit == lead { leaders.push(size) }
+  }
+
+  entered
+    .filter(proposal => room(proposal.size) == lead.1 and leaders.has(proposal.size))
+    .map(proposal => Finalist { size: proposal.size, fitted: lead.0, turn: proposal.turn })
+}
+
+// Each slot of a hash table remembers just its latest size. A repeat that it misses only costs
+// time.
+fn with_few_repeats(entered: [Proposal]) -> List<Figure> {
+  slots = 2 * entered.size
+  var seen = List<u64>.filled(slots, 0), sizes = List.filled(entered.size, fit.smallest), count = 0
+  for proposal in entered {
+    size = proposal.size
+    key = u64(size.bust) | (u64(size.waist) << 16) | (u64(size.hip) << 32) | (u64(size.back) << 48)
+    slot = Int((key *% 0x9e37_79b9_7f4a_7c15).mul_high(u64(slots)))
+    sizes[count] = size
+    count += Int(seen[slot] != key)
+    seen[slot] = key
+  }
+
+  sizes.truncate(count)
+  sizes
+}
