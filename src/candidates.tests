@@ -5,7 +5,8 @@ import ./samples { allowing, any_allowances, figure, plain_coverage, scattered }
 
 fn addition_for(chart: Chart, unfitted: [Figure], allowances: Allowances) -> Addition? {
   crowd = Crowd.of(unfitted, allowances)
-  best_addition(chart, crowd.everybody, crowd)
+  var findings = Findings()
+  findings.best_addition(chart, 0, crowd.everybody, crowd)
 }
 
 test "two people share a size that's drafted for neither" {
@@ -59,4 +60,16 @@ test "a size is found whenever one could help, and its gain is exact" (seed: u32
   })
 
   expect plain_coverage(in_order, bodies, allowances) == 0
+}
+
+test "a gap is never ruled out while it has a size that would win" (seed: u32) {
+  var rng = random.new(seed)
+  gap = Chart.of_locks(scattered(edit rng, 1, 1, 6)).gap(rng.below(2))
+  bodies = scattered(edit rng, rng.below(20), 2, 5)
+  allowances = any_allowances(edit rng, 2)
+  crowd = Crowd.of(bodies, allowances)
+  for wanted in scattered(edit rng, 10, 1, 6) {
+    fitted = plain_coverage([gap.closest_to(wanted)], bodies, allowances)
+    expect fitted == 0 or may_beat(gap, fitted - 1, crowd.everybody, crowd)
+  }
 }

@@ -100,6 +100,27 @@ inline fn Plan.dealt(self, block: Block, heat: u16, heats: u16) -> u64 {
   found
 }
 
+// For each block, the lanes whose bodies propose a size.
+simd fn proposers(plan: Plan, among: People, lineup: [Block]) -> List<u64> {
+  var found = List<u64>.filled(lineup.size, 0)
+  pool = plan.pool
+  fitted = plan.fitted else pool
+  excluded = if plan.fitted is none { u64(0) } else { u64.max_value() }
+  for at, block in lineup {
+    wanted = among.in_file[at / strip_words][at % strip_words]
+    found[at] = block.inside(pool) & ~(block.inside(fitted) & excluded) & wanted
+  }
+
+  found
+}
+
+// Those of the proposers who are in one heat.
+simd fn entrants(plan: Plan, heat: u16, heats: u16, pools: [u64], lineup: [Block]) -> List<u64> {
+  var found = copy pools
+  for at, block in lineup { found[at] &= plan.dealt(block, heat, heats) }
+  found
+}
+
 // The sampled proposals that are dealt to one heat.
 simd fn proposals(
   plan: Plan,
@@ -108,22 +129,17 @@ simd fn proposals(
   among: People,
   crowd: Crowd,
 ) -> List<Proposal> {
-  var marks = List<(u64, u64)>.filled(crowd.in_file.size, (0, 0)), pool_size = 0, dealt_size = 0
-  for at, block in crowd.in_file {
-    var pool = block.inside(plan.pool) & among.in_file[at / strip_words][at % strip_words]
-    if plan.fitted is some(fitted) { pool &= ~block.inside(fitted) }
-    dealt = pool & plan.dealt(block, heat, heats)
-    marks[at] = (pool, dealt)
-    pool_size += pool.count_ones()
-    dealt_size += dealt.count_ones()
-  }
+  pools = proposers(plan, among, crowd.in_file)
+  in_heat = entrants(plan, heat, heats, pools, crowd.in_file)
+  pool_size = pools.sum(bits => bits.count_ones())
+  dealt_size = in_heat.sum(bits => bits.count_ones())
 
   // A body that isn't drawn is overwritten by the next, which saves an unpredictable branch.
   turns = sampling.turns(pool_size)
   var drawn = List.filled(dealt_size, Proposal { size: fit.smallest, turn: 0 })
   var count = 0, earlier = 0
-  for at, (pool, dealt) in marks {
-    var left = dealt
+  for at, pool in pools {
+    var left = in_heat[at]
     while left != 0 {
       turn = turns[earlier + (pool & (left - 1) & ~left).count_ones()]
       drawn[count] = Proposal { size: crowd.bodies[at * lanes + masks.first_set_bit(left)], turn }

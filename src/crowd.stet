@@ -8,6 +8,7 @@ import ./region { Region }
 pub type Crowd {
   pub readonly bodies: [Figure],
   pub readonly allowances: Allowances,
+  pub readonly extent: Region,  // the smallest that holds every body
   pub readonly everybody: People,
   pub readonly in_file: List<Block>,
   // In order of bust, so the bodies that a size might fit are in one stretch of blocks.
@@ -38,7 +39,19 @@ pub fn Crowd.of(bodies: [Figure], allowances: Allowances) -> Crowd {
   waists = index(:waist, sorted, by_bust, smaller_busts, allowances)
   hips = index(:hip, sorted, by_bust, smaller_busts, allowances)
   backs = index(:back, sorted, by_bust, smaller_busts, allowances)
-  Crowd { bodies, allowances, everybody, in_file, by_bust, smaller_busts, waists, hips, backs }
+  extent = hull_of(everybody, bodies)
+  Crowd {
+    bodies,
+    allowances,
+    extent,
+    everybody,
+    in_file,
+    by_bust,
+    smaller_busts,
+    waists,
+    hips,
+    backs,
+  }
 }
 
 // Candidates resemble bodies, so a length is indexed just for the busts that it's found with.
@@ -182,13 +195,10 @@ inline fn count_common(
 }
 
 // The smallest region that holds all of a group, which mustn't be empty.
-pub fn Crowd.hull(self, group: People) -> Region {
-  var low = fit.largest, high = fit.smallest
-  group.each(position => {
-    body = @bodies[position]
-    low = Figure.filled_by(measure => min(low.at(measure), body.at(measure)))
-    high = Figure.filled_by(measure => max(high.at(measure), body.at(measure)))
-  })
+pub fn Crowd.hull(self, group: People) -> Region { hull_of(group, @bodies) }
 
-  Region { low, high }
+fn hull_of(group: People, bodies: [Figure]) -> Region {
+  var hull = Region { low: fit.largest, high: fit.smallest }
+  group.each(position => { hull = hull.including(bodies[position]) })
+  hull
 }

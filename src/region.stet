@@ -1,6 +1,6 @@
 // A range at each measure. The bodies that a size fits are a region, and so are the sizes that may
 // go at one place in a chart.
-import ./fit { Allowances, Figure, longest }
+import ./fit { Allowances, Figure, Measure, longest }
 
 // The figures from `low` to `high` at every measure.
 pub data Region { low: Figure, high: Figure }
@@ -42,4 +42,23 @@ pub fn Region.overlap(self, other: Region) -> Region? {
   high = Figure.filled_by(measure => min(@high.at(measure), other.high.at(measure)))
   common = Region { low, high }
   if common.holds(low) { common } else { none }
+}
+
+pub fn Region.width(self, measure: Measure) -> Int { @high.at(measure) - @low.at(measure) }
+
+pub fn Region.halves(self, cut: Measure) -> [Region; 2] {
+  require @width(cut) > 0
+
+  middle = @low.at(cut) + @width(cut) / 2
+  high = Figure.filled_by(measure => if measure == cut { middle } else { @high.at(measure) })
+  low = Figure.filled_by(measure => if measure == cut { middle + 1 } else { @low.at(measure) })
+  [Region { low: @low, high }, Region { low, high: @high }]
+}
+
+// The smallest region that holds both this one and the figure.
+pub inline fn Region.including(self, figure: Figure) -> Region {
+  Region {
+    low: Figure.filled_by(measure => min(@low.at(measure), figure.at(measure))),
+    high: Figure.filled_by(measure => max(@high.at(measure), figure.at(measure))),
+  }
 }

@@ -1,5 +1,5 @@
 // Chooses the sizes.
-import ./candidates { Addition }
+import ./candidates { Addition, Findings }
 import ./chart { Chart, Entry }
 import ./comfort
 import ./coverage
@@ -14,10 +14,14 @@ pub data Customers { bodies: [Figure], allowances: Allowances }
 // anybody new.
 pub data Choice { chart: Chart, one_more: Addition? }
 
-type Search { crowd: Crowd, fittings: Fittings }
+type Search { crowd: Crowd, fittings: Fittings, findings: Findings }
 
 fn Search.new(customers: Customers) -> Search {
-  Search { crowd: Crowd.of(customers.bodies, customers.allowances), fittings: Fittings() }
+  Search {
+    crowd: Crowd.of(customers.bodies, customers.allowances),
+    fittings: Fittings(),
+    findings: Findings(),
+  }
 }
 
 // Adds to `start` until it has `budget` sizes, or no further size would fit anybody new.
@@ -27,18 +31,18 @@ pub fn choose(start: Chart, budget: Int, customers: Customers) -> Choice {
   tested claim result.chart.locks() == start.locks()
 
   var search = Search(customers), chart = copy start
-  var one_more = search.best_addition(chart)
+  var one_more = search.best_addition(chart, to_beat: 0)
   while chart.entries.size < budget and one_more is some(addition) {
     chart.insert(addition.at, addition.size)
     search.improve(edit chart)
-    one_more = search.best_addition(chart)
+    one_more = search.best_addition(chart, to_beat: 0)
   }
 
   Choice { chart, one_more }
 }
 
-fn Search.best_addition(edit self, chart: Chart) -> Addition? {
-  candidates.best_addition(chart, @fittings.unfitted(chart, @crowd), @crowd)
+fn Search.best_addition(edit self, chart: Chart, to_beat: Int) -> Addition? {
+  @findings.best_addition(chart, to_beat, @fittings.unfitted(chart, @crowd), @crowd)
 }
 
 fn Search.improve(edit self, edit chart: Chart) {
@@ -80,7 +84,7 @@ fn Search.swap_size(edit self, edit chart: Chart, at: Int) -> Bool {
   chart.remove(at)
   if own_count == 0 { return true }
 
-  if @best_addition(chart) is some(better) and better.gain > own_count {
+  if @best_addition(chart, to_beat: own_count) is some(better) {
     chart.insert(better.at, better.size)
     return true
   }
