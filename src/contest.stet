@@ -1,7 +1,7 @@
 // One step of the search: bodies each propose a size, and the one that fits the most people wins.
 import masks
 import parallel
-import ./blocks { Block, lanes }
+import ./blocks { Block, Row, lanes }
 import ./crowd { Crowd }
 import ./fit { Allowance, Figure, Measure }
 import ./people { People, strip_words }
@@ -29,7 +29,10 @@ pub data Contest { proposing: Proposing, gap: Region, allowed: Region }
 type Pull { anchor: u16, below: u16, above: u16, low: u16, high: u16 }
 
 inline fn Pull.toward(self, body: u16) -> u16 {
-  near = min(max(@anchor, body.saturating_sub(@below)), body.saturating_add(@above))
+  // These stop at the ends of 16 bits, so neither wraps.
+  least = max(body, @below) -% @below
+  most = min(body, ~@above) +% @above
+  near = min(max(@anchor, least), most)
   min(max(near, @low), @high)
 }
 
@@ -88,13 +91,13 @@ fn Contest.pull(self, measure: Measure, allowance: Allowance) -> Pull {
 
 // A bit for each lane whose proposal is dealt to this heat. `heats` is a power of two.
 inline fn Plan.dealt(self, block: Block, heat: u16, heats: u16) -> u64 {
-  var found: u64 = 0
+  var hashes: Row = [0; lanes], found: u64 = 0
+  for lane in 0..lanes { hashes[lane] = @bust.toward(block.bust[lane]) }
+  for lane in 0..lanes { hashes[lane] ^= @waist.toward(block.waist[lane]) }
+  for lane in 0..lanes { hashes[lane] ^= @hip.toward(block.hip[lane]) }
+  for lane in 0..lanes { hashes[lane] ^= @back.toward(block.back[lane]) }
   for lane in 0..lanes {
-    hash = @bust.toward(block.bust[lane])
-      ^ @waist.toward(block.waist[lane])
-      ^ @hip.toward(block.hip[lane])
-      ^ @back.toward(block.back[lane])
-    found |= if (hash & (heats -% 1)) == heat { u64(1) << lane } else { 0 }
+    found |= if (hashes[lane] & (heats -% 1)) == heat { u64(1) << lane } else { 0 }
   }
 
   found
