@@ -10,7 +10,7 @@ import ./sampling
 
 // The proposals are dealt into heats by their lengths, so that each core can take a heat, and equal
 // proposals meet in one and are scored once.
-const parallel_heats = 4
+const heats = 4
 
 // With fewer bodies than this, waking other cores costs more than it saves.
 const min_parallel_bodies = 1_000
@@ -45,13 +45,25 @@ type Finalist { size: Figure, fitted: Int, turn: Int }
 // A tie goes to the roomier size, since looseness is the lesser fault, and then to the earlier.
 pub fn Contest.winner(self, among: People, crowd: Crowd) -> Scored? {
   plan = try @plan(crowd)
-  heats = if crowd.bodies.size < min_parallel_bodies { 1 } else { parallel_heats }
-  finalists = parallel
-    .filled_by(heats, heat => {
-      best_of(proposals(plan, u16(heat), u16(heats), among, crowd), @allowed, among, crowd)
+  var marks = List.filled(crowd.in_file.size, Marks {})
+  by_heat = if crowd.bodies.size < min_parallel_bodies {
+    mark(edit marks, 0, plan, among, crowd.in_file)
+    List.filled_by(
+      heats,
+      heat => best_of(proposals(plan, marks, heat, crowd.bodies), @allowed, among, crowd),
+    )
+  } else {
+    marks.parallel_chunks(marks.size.ceil_div(heats), (start, edit chunk) => {
+      mark(edit chunk, start, plan, among, crowd.in_file)
     })
-    .flatten()
 
+    parallel.filled_by(
+      heats,
+      heat => best_of(proposals(plan, marks, heat, crowd.bodies), @allowed, among, crowd),
+    )
+  }
+
+  finalists = by_heat.flatten()
   best = try finalists.max_by(found => (found.fitted, room(found.size), -found.turn))
   Scored { size: best.size, fitted: best.fitted }
 }
@@ -89,68 +101,59 @@ fn Contest.pull(self, measure: Measure, allowance: Allowance) -> Pull {
   }
 }
 
-// A bit for each lane whose proposal is dealt to this heat. `heats` is a power of two.
-inline fn Plan.dealt(self, block: Block, heat: u16, heats: u16) -> u64 {
-  var hashes: Row = [0; lanes], found: u64 = 0
-  for lane in 0..lanes { hashes[lane] = @bust.toward(block.bust[lane]) }
-  for lane in 0..lanes { hashes[lane] ^= @waist.toward(block.waist[lane]) }
-  for lane in 0..lanes { hashes[lane] ^= @hip.toward(block.hip[lane]) }
-  for lane in 0..lanes { hashes[lane] ^= @back.toward(block.back[lane]) }
-  for lane in 0..lanes {
-    found |= if (hashes[lane] & (heats -% 1)) == heat { u64(1) << lane } else { 0 }
-  }
+// For one block, a bit for each lane whose body proposes a size, and the two bits of its heat.
+type Marks { pool: u64 = 0, ones: u64 = 0, twos: u64 = 0 }
 
-  found
+inline fn Marks.in_heat(self, heat: Int) -> u64 {
+  @pool
+    & (if heat & 1 == 0 { ~@ones } else { @ones })
+    & (if heat & 2 == 0 { ~@twos } else { @twos })
 }
 
-// For each block, the lanes whose bodies propose a size.
-simd fn proposers(plan: Plan, among: People, lineup: [Block]) -> List<u64> {
-  var found = List<u64>.filled(lineup.size, 0)
-  pool = plan.pool
-  fitted = plan.fitted else pool
+// Marks the blocks from `start` on.
+simd fn mark(edit marks: [Marks], start: Size, plan: Plan, among: People, lineup: [Block]) {
+  fitted = plan.fitted else plan.pool
   excluded = if plan.fitted is none { u64(0) } else { u64.max_value() }
-  for at, block in lineup {
+  for offset, block in lineup[start..start + marks.size] {
+    var hashes: Row = [0; lanes], ones: u64 = 0, twos: u64 = 0
+    for lane in 0..lanes { hashes[lane] = plan.bust.toward(block.bust[lane]) }
+    for lane in 0..lanes { hashes[lane] ^= plan.waist.toward(block.waist[lane]) }
+    for lane in 0..lanes { hashes[lane] ^= plan.hip.toward(block.hip[lane]) }
+    for lane in 0..lanes { hashes[lane] ^= plan.back.toward(block.back[lane]) }
+    for lane in 0..lanes {
+      ones |= if hashes[lane] & 1 != 0 { u64(1) << lane } else { 0 }
+    }
+
+    for lane in 0..lanes {
+      twos |= if hashes[lane] & 2 != 0 { u64(1) << lane } else { 0 }
+    }
+
+    at = start + offset
     wanted = among.in_file[at / strip_words][at % strip_words]
-    found[at] = block.inside(pool) & ~(block.inside(fitted) & excluded) & wanted
+    pool = block.inside(plan.pool) & ~(block.inside(fitted) & excluded) & wanted
+    marks[offset] = Marks { pool, ones, twos }
   }
-
-  found
-}
-
-// Those of the proposers who are in one heat.
-simd fn entrants(plan: Plan, heat: u16, heats: u16, pools: [u64], lineup: [Block]) -> List<u64> {
-  var found = copy pools
-  for at, block in lineup { found[at] &= plan.dealt(block, heat, heats) }
-  found
 }
 
 // The sampled proposals that are dealt to one heat.
-simd fn proposals(
-  plan: Plan,
-  heat: u16,
-  heats: u16,
-  among: People,
-  crowd: Crowd,
-) -> List<Proposal> {
-  pools = proposers(plan, among, crowd.in_file)
-  in_heat = entrants(plan, heat, heats, pools, crowd.in_file)
-  pool_size = pools.sum(bits => bits.count_ones())
-  dealt_size = in_heat.sum(bits => bits.count_ones())
+simd fn proposals(plan: Plan, marks: [Marks], heat: Int, bodies: [Figure]) -> List<Proposal> {
+  pool_size = marks.sum(marked => marked.pool.count_ones())
+  dealt_size = marks.sum(marked => marked.in_heat(heat).count_ones())
 
   // A body that isn't drawn is overwritten by the next, which saves an unpredictable branch.
   turns = sampling.turns(pool_size)
   var drawn = List.filled(dealt_size, Proposal { size: fit.smallest, turn: 0 })
   var count = 0, earlier = 0
-  for at, pool in pools {
-    var left = in_heat[at]
+  for at, marked in marks {
+    var left = marked.in_heat(heat)
     while left != 0 {
-      turn = turns[earlier + (pool & (left - 1) & ~left).count_ones()]
-      drawn[count] = Proposal { size: crowd.bodies[at * lanes + masks.first_set_bit(left)], turn }
+      turn = turns[earlier + (marked.pool & (left - 1) & ~left).count_ones()]
+      drawn[count] = Proposal { size: bodies[at * lanes + masks.first_set_bit(left)], turn }
       count += Int(turn != 0)
       left = masks.clear_first_set_bit(left)
     }
 
-    earlier += pool.count_ones()
+    earlier += marked.pool.count_ones()
   }
 
   drawn.truncate(count)
