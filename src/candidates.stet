@@ -1,6 +1,6 @@
 // Proposes sizes for a place in the chart, and picks the one that fits the most people.
 import ./chart { Chart }
-import ./contest { Contest, Scored }
+import ./contest { Contest, Heats, Scored }
 import ./crowd { Crowd }
 import ./fit { Figure, Measure }
 import ./people { People }
@@ -99,8 +99,9 @@ fn may_beat(gap: Region, to_beat: Int, unfitted: People, crowd: Crowd) -> Bool {
 // stretched toward its near misses, for as long as that fits more people.
 fn best_in(gap: Region, unfitted: People, crowd: Crowd) -> Scored? {
   first = Contest { proposing: :own_figure, gap, allowed: gap }
-  var best = try first.winner(unfitted, crowd)
-  while best_stretch(best.size, gap, gap, unfitted, crowd) is some(next)
+  var heats = Heats(crowd)
+  var best = try first.winner(edit heats, unfitted, crowd)
+  while stretching(best.size, gap, gap).winner(edit heats, unfitted, crowd) is some(next)
       and next.fitted > best.fitted {
     best = next
   }
@@ -117,16 +118,11 @@ pub fn widened(size: Figure, gap: Region, own: People, crowd: Crowd) -> Figure? 
     try Region.fitted_by(hull.low, mirrored).overlap(Region.fitted_by(hull.high, mirrored))
   if keeping_own.low == keeping_own.high { return none }
 
-  best = try best_stretch(size, gap, keeping_own, crowd.everybody, crowd)
+  var heats = Heats(crowd)
+  best = try stretching(size, gap, keeping_own).winner(edit heats, crowd.everybody, crowd)
   if best.fitted > crowd.score(size, crowd.everybody) { best.size } else { none }
 }
 
-fn best_stretch(
-  size: Figure,
-  gap: Region,
-  allowed: Region,
-  among: People,
-  crowd: Crowd,
-) -> Scored? {
-  Contest { proposing: :stretch_of(size), gap, allowed }.winner(among, crowd)
+fn stretching(size: Figure, gap: Region, allowed: Region) -> Contest {
+  Contest { proposing: :stretch_of(size), gap, allowed }
 }

@@ -1,6 +1,5 @@
 // One step of the search: bodies each propose a size, and the one that fits the most people wins.
 import masks
-import parallel
 import ./blocks { Block, Row, lanes }
 import ./crowd { Crowd }
 import ./fit { Allowance, Figure, Measure }
@@ -10,7 +9,7 @@ import ./sampling
 
 // The proposals are dealt into heats by their lengths, so that each core can take a heat, and equal
 // proposals meet in one and are scored once.
-const heats = 4
+const heat_count = 4
 
 // With fewer bodies than this, waking other cores costs more than it saves.
 const min_parallel_bodies = 1_000
@@ -42,28 +41,37 @@ type Plan { pool: Region, fitted: Region?, bust: Pull, waist: Pull, hip: Pull, b
 type Proposal { size: Figure, turn: u16 }
 type Finalist { size: Figure, fitted: Int, turn: Int }
 
-// A tie goes to the roomier size, since looseness is the lesser fault, and then to the earlier.
-pub fn Contest.winner(self, among: People, crowd: Crowd) -> Scored? {
+// A size that lost one contest would lose the next among the same people, so each heat remembers
+// the sizes that it has scored, in a hash table.
+pub type Heats { all: List<Heat> }
+type Heat { seen: List<u64>, finalists: List<Finalist> = [] }
+
+pub fn Heats.new(crowd: Crowd) -> Heats {
+  slots = min(crowd.bodies.size + 1, sampling.max_candidates)
+  Heats { all: List.filled_by(heat_count, _ => Heat { seen: List<u64>.filled(slots, 0) }) }
+}
+
+// The best of the sizes that are new to the heats. A tie goes to the roomier size, since looseness
+// is the lesser fault, and then to the earlier.
+pub fn Contest.winner(self, edit heats: Heats, among: People, crowd: Crowd) -> Scored? {
   plan = try @plan(crowd)
   var marks = List.filled(crowd.in_file.size, Marks {})
-  by_heat = if crowd.bodies.size < min_parallel_bodies {
+  if crowd.bodies.size < min_parallel_bodies {
     mark(edit marks, 0, plan, among, crowd.in_file)
-    List.filled_by(
-      heats,
-      heat => best_of(proposals(plan, marks, heat, crowd.bodies), @allowed, among, crowd),
-    )
+    for at in 0..heat_count {
+      heats.all[at].run(proposals(plan, marks, at, crowd.bodies), @allowed, among, crowd)
+    }
   } else {
-    marks.parallel_chunks(marks.size.ceil_div(heats), (start, edit chunk) => {
+    marks.parallel_chunks(marks.size.ceil_div(heat_count), (start, edit chunk) => {
       mark(edit chunk, start, plan, among, crowd.in_file)
     })
 
-    parallel.filled_by(
-      heats,
-      heat => best_of(proposals(plan, marks, heat, crowd.bodies), @allowed, among, crowd),
-    )
+    heats.all.parallel_each((at, edit heat) => {
+      heat.run(proposals(plan, marks, at, crowd.bodies), @allowed, among, crowd)
+    })
   }
 
-  finalists = by_heat.flatten()
+  finalists = heats.all.flat_map(heat => heat.finalists)
   best = try finalists.max_by(found => (found.fitted, room(found.size), -found.turn))
   Scored { size: best.size, fitted: best.fitted }
 }
@@ -169,10 +177,10 @@ simd fn proposals(plan: Plan, marks: [Marks], heat: Int, bodies: [Figure]) -> Li
   drawn
 }
 
-// The proposals that tie for the most people and the most room.
-fn best_of(entered: [Proposal], allowed: Region, among: People, crowd: Crowd) -> List<Finalist> {
+// The finalists are the proposals that tie for the most people and the most room.
+fn Heat.run(edit self, entered: [Proposal], allowed: Region, among: People, crowd: Crowd) {
   var leaders = List<Figure>(), lead = (0, 0)
-  for size in with_few_repeats(entered) {
+  for size in @new_sizes(entered) {
     if not allowed.holds(size) { continue }
     fitted = crowd.score(size, among)
     if fitted < lead.0 { continue }
@@ -186,20 +194,20 @@ fn best_of(entered: [Proposal], allowed: Region, among: People, crowd: Crowd) ->
     if merit == lead { leaders.push(size) }
   }
 
-  entered
+  @finalists = entered
     .filter(proposal => room(proposal.size) == lead.1 and leaders.has(proposal.size))
     .map(proposal => Finalist { size: proposal.size, fitted: lead.0, turn: proposal.turn })
 }
 
 // Each slot of a hash table remembers just its latest size. A repeat that it misses only costs
 // time.
-fn with_few_repeats(entered: [Proposal]) -> List<Figure> {
-  slots = 2 * entered.size
-  var seen = List<u64>.filled(slots, 0), sizes = List.filled(entered.size, fit.smallest), count = 0
+fn Heat.new_sizes(edit self, entered: [Proposal]) -> List<Figure> {
+  edit seen = @seen[..]
+  var sizes = List.filled(entered.size, fit.smallest), count = 0
   for proposal in entered {
     size = proposal.size
     key = u64(size.bust) | (u64(size.waist) << 16) | (u64(size.hip) << 32) | (u64(size.back) << 48)
-    slot = Int((key *% 0x9e37_79b9_7f4a_7c15).mul_high(u64(slots)))
+    slot = Int((key *% 0x9e37_79b9_7f4a_7c15).mul_high(u64(seen.size)))
     sizes[count] = size
     count += Int(seen[slot] != key)
     seen[slot] = key
