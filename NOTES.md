@@ -9,6 +9,9 @@
   tightness still counts for more when two fits are compared.
 - **May the other sizes move to make room for "one more size"?** They don't. The gain is that of
   adding a size to the chart as it's printed.
+- **May "every body against every candidate size" skip work that can't change the answer?** That's
+  assumed. Vector code does the scoring, but it passes over bodies whose busts are out of range,
+  sizes that it has scored already, and gaps in which no size could win.
 
 ## Rules that must always hold
 1. Nobody is counted as fitted unless one size is within the allowance at all four measurements.

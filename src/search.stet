@@ -27,8 +27,8 @@ fn Search.new(customers: Customers) -> Search {
 // Adds to `start` until it has `budget` sizes, or no further size would fit anybody new.
 pub fn choose(start: Chart, budget: Int, customers: Customers) -> Choice {
   require start.entries.size <= budget
-  tested claim result.chart.entries.size <= budget
-  tested claim result.chart.locks() == start.locks()
+  claim result.chart.entries.size <= budget
+  claim result.chart.locks() == start.locks()
 
   var search = Search(customers), chart = copy start
   var one_more = search.best_addition(chart, to_beat: 0)
@@ -46,8 +46,8 @@ fn Search.best_addition(edit self, chart: Chart, to_beat: Int) -> Addition? {
 }
 
 fn Search.improve(edit self, edit chart: Chart) {
-  tested claim chart.entries.size <= old chart.entries.size
-  tested claim chart.locks() == (old chart).locks()
+  claim chart.entries.size <= old chart.entries.size
+  claim chart.locks() == (old chart).locks()
 
   // Settling can leave a size with nobody of its own, which the next swaps replace or drop.
   loop {
@@ -60,8 +60,8 @@ fn Search.improve(edit self, edit chart: Chart) {
 // This ends, since no swap loses anybody, and each one fits more people, saves a size, or else
 // makes the sizes overlap more.
 fn Search.swap_until_stuck(edit self, edit chart: Chart) {
-  tested claim chart.entries.size <= old chart.entries.size
-  tested claim chart.locks() == (old chart).locks()
+  claim chart.entries.size <= old chart.entries.size
+  claim chart.locks() == (old chart).locks()
 
   var at = 0, misses = 0
   while misses < chart.entries.size {
@@ -73,8 +73,8 @@ fn Search.swap_until_stuck(edit self, edit chart: Chart) {
 // Replaces a size with a better one, or drops it if nobody needs it. Returns whether it did either.
 fn Search.swap_size(edit self, edit chart: Chart, at: Int) -> Bool {
   require 0 <= at < chart.entries.size
-  tested claim chart.entries.size <= old chart.entries.size
-  tested claim chart.locks() == (old chart).locks()
+  claim chart.entries.size <= old chart.entries.size
+  claim chart.locks() == (old chart).locks()
 
   Entry { size, is_locked } = chart.entries[at]
   if is_locked { return false }
@@ -96,8 +96,8 @@ fn Search.swap_size(edit self, edit chart: Chart, at: Int) -> Bool {
 
 // Moves each unlocked size to where it's most comfortable, without losing any of its wearers.
 fn Search.settle(self, edit chart: Chart) {
-  tested claim chart.entries.size == old chart.entries.size
-  tested claim chart.locks() == (old chart).locks()
+  claim chart.entries.size == old chart.entries.size
+  claim chart.locks() == (old chart).locks()
 
   for at, wearers in coverage.wearers(chart.sizes(), @crowd.bodies, @crowd.allowances) {
     if chart.entries[at].is_locked or wearers.is_empty() { continue }
