@@ -23,12 +23,12 @@ const max_counts_to_rule_out = 100
 
 pub fn Findings.new() -> Findings { Findings { known: Map() } }
 
-// The best size found for any gap, if it fits more than `to_beat` of those whom the chart leaves
-// `unfitted`. With 0 to beat, it's none only if no size that keeps the girths in order fits any.
+// The best size found for any gap, if it gains more than a size that was just `removed`. Without
+// one, it's none only if no size that keeps the girths in order fits any of the chart's `unfitted`.
 pub fn Findings.best_addition(
   edit self,
   chart: Chart,
-  to_beat: Int,
+  removed: Addition?,
   unfitted: People,
   crowd: Crowd,
 ) -> Addition? {
@@ -40,8 +40,11 @@ pub fn Findings.best_addition(
     gap = chart.gap(at)
     rivals = gap.reach(crowd.allowances).reach(crowd.allowances.mirrored())
     situation = Situation { gap, nearby: sizes.filter(size => rivals.holds(size)) }
-    lead = leader?.gain else to_beat
-    if @contender(situation, lead, unfitted, crowd) is some(best) and best.fitted > lead {
+    lead = leader?.gain else removed?.gain else 0
+
+    // The gap that a size was removed from is too close a contender to be ruled out cheaply.
+    to_beat = if removed?.at == at { 0 } else { lead }
+    if @contender(situation, to_beat, unfitted, crowd) is some(best) and best.fitted > lead {
       leader = Addition { at, size: best.size, gain: best.fitted }
     }
   }
@@ -63,7 +66,7 @@ fn Findings.contender(
     else => {}
   }
 
-  if not may_beat(situation.gap, to_beat, unfitted, crowd) {
+  if to_beat > 0 and not may_beat(situation.gap, to_beat, unfitted, crowd) {
     @known[situation] = :fits_at_most(to_beat)
     return none
   }

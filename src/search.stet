@@ -31,18 +31,18 @@ pub fn choose(start: Chart, budget: Int, customers: Customers) -> Choice {
   claim result.chart.locks() == start.locks()
 
   var search = Search(customers), chart = copy start
-  var one_more = search.best_addition(chart, to_beat: 0)
+  var one_more = search.best_addition(chart)
   while chart.entries.size < budget and one_more is some(addition) {
     chart.insert(addition.at, addition.size)
     search.improve(edit chart)
-    one_more = search.best_addition(chart, to_beat: 0)
+    one_more = search.best_addition(chart)
   }
 
   Choice { chart, one_more }
 }
 
-fn Search.best_addition(edit self, chart: Chart, to_beat: Int) -> Addition? {
-  @findings.best_addition(chart, to_beat, @fittings.unfitted(chart, @crowd), @crowd)
+fn Search.best_addition(edit self, chart: Chart, removed: Addition? = none) -> Addition? {
+  @findings.best_addition(chart, removed, @fittings.unfitted(chart, @crowd), @crowd)
 }
 
 fn Search.improve(edit self, edit chart: Chart) {
@@ -84,7 +84,7 @@ fn Search.swap_size(edit self, edit chart: Chart, at: Int) -> Bool {
   chart.remove(at)
   if own_count == 0 { return true }
 
-  if @best_addition(chart, to_beat: own_count) is some(better) {
+  if @best_addition(chart, removed: Addition { at, size, gain: own_count }) is some(better) {
     chart.insert(better.at, better.size)
     return true
   }
