@@ -11,9 +11,6 @@ import ./sampling
 // proposals meet in one and are scored once.
 const heat_count = 4
 
-// With fewer bodies than this, waking other cores costs more than it saves.
-const min_parallel_bodies = 1_000
-
 pub data Scored { size: Figure, fitted: Int }
 
 // What a body proposes: its own figure, or the least change to a size that takes the body in.
@@ -56,7 +53,7 @@ pub fn Heats.new(crowd: Crowd) -> Heats {
 pub fn Contest.winner(self, edit heats: Heats, among: People, crowd: Crowd) -> Scored? {
   plan = try @plan(crowd)
   var marks = List.filled(crowd.in_file.size, Marks {})
-  if crowd.bodies.size < min_parallel_bodies {
+  if crowd.is_small() {
     mark(edit marks, 0, plan, among, crowd.in_file)
     for at in 0..heat_count {
       heats.all[at].run(proposals(plan, marks, at, crowd.bodies), @allowed, among, crowd)

@@ -54,6 +54,9 @@ pub fn Crowd.of(bodies: [Figure], allowances: Allowances) -> Crowd {
   }
 }
 
+// For a small crowd, waking other cores costs more than it saves.
+pub fn Crowd.is_small(self) -> Bool { @bodies.size < 1_000 }
+
 // Candidates resemble bodies, so a length is indexed just for the busts that it's found with.
 fn index(
   measure: Measure,
@@ -192,6 +195,13 @@ inline fn count_common(
   for k in 0..strip_words { common[k] &= kept[k] }
   people.add_counts(edit counts, common)
   people.total(counts)
+}
+
+pub fn Crowd.bodies_of(self, group: People) -> List<Figure> {
+  var found = List<Figure>()
+  found.reserve(group.count())
+  group.each(position => found.push(@bodies[position]))
+  found
 }
 
 // The smallest region that holds all of a group, which mustn't be empty.

@@ -2,12 +2,6 @@ import random
 import ./fit { longest }
 import ./samples { allowing, any_allowances, figure, plain_coverage, plain_fits, scattered }
 
-fn Crowd.bodies_of(self, group: People) -> List<Figure> {
-  var found = List<Figure>()
-  group.each(position => found.push(@bodies[position]))
-  found
-}
-
 // Each size is scored against everybody, and against those whom the sizes before it left out.
 fn expect_plain_scores(bodies: [Figure], sizes: [Figure], allowances: Allowances) {
   crowd = Crowd.of(bodies, allowances)

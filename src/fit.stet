@@ -99,7 +99,7 @@ pub fn Allowances.mirrored(self) -> Allowances {
 fn Allowance.mirrored(self) -> Allowance { Allowance { tight: @loose, loose: @tight } }
 
 pub fn Allowance.admits(self, size: Length, body: Length) -> Bool {
-  size - @loose <= body <= size + @tight
+  (size - @loose <= body) & (body <= size + @tight)
 }
 
 pub fn Allowances.fits(self, size: Figure, body: Figure) -> Bool {
@@ -108,10 +108,11 @@ pub fn Allowances.fits(self, size: Figure, body: Figure) -> Bool {
       and size.at(measure) - body.at(measure) <= @at(measure).loose
   }
 
+  // `&` takes one branch where `and` would take several that are hard to predict.
   @bust.admits(size.bust, body.bust)
-    and @waist.admits(size.waist, body.waist)
-    and @hip.admits(size.hip, body.hip)
-    and @back.admits(size.back, body.back)
+    & @waist.admits(size.waist, body.waist)
+    & @hip.admits(size.hip, body.hip)
+    & @back.admits(size.back, body.back)
 }
 
 fn discomfort_at(size: Length, body: Length) -> Int {

@@ -1,4 +1,5 @@
 // Chooses the sizes.
+import parallel
 import ./candidates { Addition, Findings }
 import ./chart { Chart, Entry }
 import ./comfort
@@ -99,13 +100,28 @@ fn Search.settle(self, edit chart: Chart) {
   claim chart.entries.size == old chart.entries.size
   claim chart.locks() == (old chart).locks()
 
-  for at, wearers in coverage.wearers(chart.sizes(), @crowd.bodies, @crowd.allowances) {
-    if chart.entries[at].is_locked or wearers.is_empty() { continue }
+  sizes = chart.sizes()
+  comfiest = if @crowd.is_small() {
+    List.filled_by(sizes.size, at => comfiest_for(sizes, at, @crowd))
+  } else {
+    parallel.filled_by(sizes.size, at => comfiest_for(sizes, at, @crowd))
+  }
+
+  for at, found in comfiest {
+    best = found else continue
+    if chart.entries[at].is_locked { continue }
 
     // The old size and the best one both fit every wearer, and so does whatever lies between them.
     chart.remove(at)
-    chart.insert(at, chart.gap(at).closest_to(comfort.best_size(wearers, @crowd.allowances)))
+    chart.insert(at, chart.gap(at).closest_to(best))
   }
+}
+
+// The most comfortable size for the wearers of `sizes[at]`, if it has any.
+fn comfiest_for(sizes: [Figure], at: Int, crowd: Crowd) -> Figure? {
+  var wearers = crowd.bodies_of(crowd.fitted_by(sizes[at]))
+  wearers.retain(body => coverage.best_fit(sizes, body, crowd.allowances) == at)
+  if wearers.is_empty() { none } else { comfort.best_size(wearers, crowd.allowances) }
 }
 
 fn Search.has_needless_size(edit self, chart: Chart) -> Bool {
