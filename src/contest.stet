@@ -35,6 +35,7 @@ inline fn Pull.toward(self, body: u16) -> u16 {
 // The bodies in `pool` propose, apart from those whom the size being stretched already fits.
 type Plan { pool: Region, fitted: Region?, bust: Pull, waist: Pull, hip: Pull, back: Pull }
 
+type Proposer { position: Int, turn: u16 }
 type Proposal { size: Figure, turn: u16 }
 type Finalist { size: Figure, fitted: Int, turn: Int }
 
@@ -140,20 +141,21 @@ simd fn mark(edit marks: [Marks], start: Size, plan: Plan, among: People, lineup
   }
 }
 
-// The sampled proposals that are dealt to one heat.
-simd fn proposals(plan: Plan, marks: [Marks], heat: Int, bodies: [Figure]) -> List<Proposal> {
+// The sampled proposers that are dealt to one heat.
+simd fn proposers(marks: [Marks], heat: Int) -> List<Proposer> {
   pool_size = marks.sum(marked => marked.pool.count_ones())
   dealt_size = marks.sum(marked => marked.in_heat(heat).count_ones())
 
   // A body that isn't drawn is overwritten by the next, which saves an unpredictable branch.
   turns = sampling.turns(pool_size)
-  var drawn = List.filled(dealt_size, Proposal { size: fit.smallest, turn: 0 })
+  var drawn =
+    List.filled(min(dealt_size, sampling.max_candidates + 1), Proposer { position: 0, turn: 0 })
   var count = 0, earlier = 0
   for at, marked in marks {
     var left = marked.in_heat(heat)
     while left != 0 {
       turn = turns[earlier + (marked.pool & (left - 1) & ~left).count_ones()]
-      drawn[count] = Proposal { size: bodies[at * lanes + masks.first_set_bit(left)], turn }
+      drawn[count] = Proposer { position: at * lanes + masks.first_set_bit(left), turn }
       count += Int(turn != 0)
       left = masks.clear_first_set_bit(left)
     }
@@ -162,12 +164,28 @@ simd fn proposals(plan: Plan, marks: [Marks], heat: Int, bodies: [Figure]) -> Li
   }
 
   drawn.truncate(count)
-  for edit proposal in drawn {
-    proposal.size = Figure {
-      bust: plan.bust.toward(proposal.size.bust),
-      waist: plan.waist.toward(proposal.size.waist),
-      hip: plan.hip.toward(proposal.size.hip),
-      back: plan.back.toward(proposal.size.back),
+  drawn
+}
+
+// The bodies are fetched in a loop of their own, so that the cache misses overlap.
+simd fn proposals(plan: Plan, marks: [Marks], heat: Int, bodies: [Figure]) -> List<Proposal> {
+  var drawn =
+    proposers(marks, heat).map(found => Proposal { size: bodies[found.position], turn: found.turn })
+  var bust: Row = [0; lanes], waist: Row = [0; lanes], hip: Row = [0; lanes], back: Row = [0; lanes]
+  for at in 0..drawn.size.ceil_div(lanes) {
+    edit group = drawn.chunk_up_to(at, lanes)
+    for lane, proposal in group {
+      body = proposal.size
+      (bust[lane], waist[lane], hip[lane], back[lane]) =
+        (body.bust, body.waist, body.hip, body.back)
+    }
+
+    for lane in 0..lanes { bust[lane] = plan.bust.toward(bust[lane]) }
+    for lane in 0..lanes { waist[lane] = plan.waist.toward(waist[lane]) }
+    for lane in 0..lanes { hip[lane] = plan.hip.toward(hip[lane]) }
+    for lane in 0..lanes { back[lane] = plan.back.toward(back[lane]) }
+    for lane in 0..group.size {
+      group[lane].size = Figure(bust[lane], waist[lane], hip[lane], back[lane])
     }
   }
 
