@@ -5,6 +5,9 @@ import ./fit_index { Demand, FitIndex, Span }
 import ./people { People, Strip, strip_bits, strip_words }
 import ./region { Region }
 
+// With fewer bodies than this, an index or other cores would cost more than they save.
+const min_large_crowd = 1_000
+
 pub type Crowd {
   pub readonly bodies: [Figure],
   pub readonly allowances: Allowances,
@@ -54,8 +57,7 @@ pub fn Crowd.of(bodies: [Figure], allowances: Allowances) -> Crowd {
   }
 }
 
-// For a small crowd, waking other cores costs more than it saves.
-pub fn Crowd.is_small(self) -> Bool { @bodies.size < 1_000 }
+pub fn Crowd.is_small(self) -> Bool { @bodies.size < min_large_crowd }
 
 // Candidates resemble bodies, so a length is indexed just for the busts that it's found with.
 fn index(
@@ -65,6 +67,8 @@ fn index(
   smaller_busts: [Size],
   allowances: Allowances,
 ) -> FitIndex {
+  if sorted.size < min_large_crowd { return FitIndex.empty() }
+
   var seen = List<Sightings>()
   for body in sorted {
     length = body.at(measure)

@@ -28,6 +28,8 @@ pub inline fn Admitted.within(self, span: Span) -> [Strip] {
 // The last entry is empty, and stands for all longer lengths.
 pub type FitIndex { by_length: List<Admitted> }
 
+pub fn FitIndex.empty() -> FitIndex { FitIndex { by_length: [Admitted {}] } }
+
 // `demands` has an item for each length from 0.
 pub fn FitIndex.of(
   by_bust: [Block],
