@@ -59,3 +59,49 @@ test "scores match the plain version where most lengths are too rare to index" {
   bodies = scattered(edit rng, 6 * strip_bits, 1, 9_000)
   expect_plain_scores(bodies, bodies[..40], allowing(3_000, 4_000))
 }
+
+fn Crowd.is_indexed(self, size: Figure) -> Bool {
+  (start, end) = @bust_range(Region.fitted_by(size, @allowances))
+  span = strips_of(start, end)
+  start < end
+    and @waists.at(size.waist).covers(span)
+    and @hips.at(size.hip).covers(span)
+    and @backs.at(size.back).covers(span)
+}
+
+test "scores through the index match the plain version where many are on the edge" (seed: u32) {
+  var rng = random.new(seed)
+  region = samples.narrow_region(edit rng, 9)
+  bodies = samples.scattered_in(edit rng, min_large_crowd + rng.below(2 * strip_bits), region)
+  allowances = any_allowances(edit rng, 6)
+  expect Crowd.of(bodies, allowances).is_indexed(bodies[0])
+
+  // Some of these have a length that no body has, which isn't in the index.
+  outliers = samples.scattered_in(edit rng, 3, region.reach(allowing(2, 2)))
+  expect_plain_scores(bodies, bodies[..5] + outliers, allowances)
+}
+
+// Each body has a bust of its own, so the range starts and ends at every bit of a strip in turn.
+test "the index counts a range of busts wherever it starts and ends" {
+  count = each(2 * strip_bits - 1, 2 * strip_bits, 2 * strip_bits + 1)
+  (tight, loose) = each((0, 0), (1, 62), (511, 0), (300, 700))
+  bodies = List.filled_by(count, at => figure(count - at, 700, 1000, 400))
+  crowd = Crowd.of(bodies, Allowances { ..allowing(0, 0), bust: fit.Allowance { tight, loose } })
+  for size in bodies {
+    bust = Int(size.bust)
+    expect crowd.is_indexed(size)
+    expect crowd.score(size, crowd.everybody) == min(bust + tight, count) - max(bust - loose, 1) + 1
+  }
+}
+
+// As in real bodies, a length is found with only some busts, so its entry has only some strips.
+test "scores match the plain version where the other lengths grow with the bust" (seed: u32) {
+  var rng = random.new(seed)
+  bodies = List.filled_by(4 * strip_bits, _ => {
+    build = rng.between(700, 730)
+    Figure.filled_by(_ => build + rng.below(4))
+  })
+
+  strays = bodies[..6].map(body => Figure.filled_by(at => body.at(at) + rng.between(-4, 4)))
+  expect_plain_scores(bodies, strays + bodies[..2], any_allowances(edit rng, 8))
+}

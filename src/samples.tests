@@ -1,6 +1,7 @@
 // Figures and allowances that several modules' tests share.
 import random
-import ./fit { Allowance, Allowances, Figure, Leeway, Length }
+import ./fit { Allowance, Allowances, Figure, Leeway, Length, longest }
+import ./region { Region }
 
 pub fn figure(bust: Length, waist: Length, hip: Length, back: Length) -> Figure {
   Figure(bust, waist, hip, back)
@@ -43,4 +44,17 @@ pub fn any_allowances(edit rng: random.Rng, most: Leeway) -> Allowances {
     hip: any_allowance(edit rng, most),
     back: any_allowance(edit rng, most),
   }
+}
+
+// A narrow range at each measure, so that many bodies are on an allowance's edge. Each is at an end
+// of a lane, around its sign bit, or at an ordinary length.
+pub fn narrow_region(edit rng: random.Rng, width: Leeway) -> Region {
+  low = Figure.filled_by(_ => rng.choice([1, 700, 32_767 - width / 2, longest - width]) else never)
+  Region { low, high: Figure.filled_by(measure => low.at(measure) + width) }
+}
+
+pub fn scattered_in(edit rng: random.Rng, count: Size, region: Region) -> List<Figure> {
+  List.filled_by(count, _ => {
+    Figure.filled_by(measure => rng.between(region.low.at(measure), region.high.at(measure)))
+  })
 }

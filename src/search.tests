@@ -1,6 +1,7 @@
 import random
 import ./fit { Length }
 import ./plain
+import ./sampling
 import ./samples { allowing, any_allowances, figure, plain_coverage, scattered }
 
 const small = figure(800, 600, 900, 400)
@@ -98,6 +99,30 @@ test "they match on a crowd that's large enough for several cores" {
   var rng = random.new(1)
   bodies = scattered(edit rng, 1_100, 700, 704)
   expect_plain_choices(Chart.of_locks([]), 3, bodies, allowing(1, 1))
+}
+
+test "they match through the index and the cores where many are on the edge" (seed: u32) {
+  set_time_limit(120s)
+  var rng = random.new(seed)
+  region = samples.narrow_region(edit rng, 7)
+
+  // The plain search scores equal candidates once, so repeating a few figures keeps it quick.
+  figures = samples.scattered_in(edit rng, 25, region)
+  bodies = List.filled_by(1_000 + rng.below(100), _ => rng.choice(figures) else never)
+  allowances = any_allowances(edit rng, 4)
+  expect not Crowd.of(bodies, allowances).is_small()
+
+  locks = samples.scattered_in(edit rng, rng.below(2), region)
+  expect_plain_choices(Chart.of_locks(locks), 2 + rng.below(2), bodies, allowances)
+}
+
+test "they match where a step has so many candidates that they're sampled" {
+  var rng = random.new(each(1, 2))
+  figures = scattered(edit rng, 60, 700, 707)
+
+  // The last figures have just one body each, so the sample leaves some of them out.
+  bodies = List.filled_by(2 * sampling.max_candidates, _ => figures[rng.below(12)]) + figures
+  expect_plain_choices(Chart.of_locks([]), 2, bodies, any_allowances(edit rng, 4))
 }
 
 fn expect_plain_choices(start: Chart, budget: Int, bodies: [Figure], allowances: Allowances) {

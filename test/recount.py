@@ -2,6 +2,7 @@
 """Runs the built program on thousands of bodies, and checks its report by a plain recount."""
 import os
 import pathlib
+import random
 import re
 import subprocess
 import sys
@@ -22,10 +23,15 @@ def is_in_order(sizes):
     return all(a[girth] <= b[girth] for a, b in zip(sizes, sizes[1:]) for girth in range(3))
 
 
-def check(count, budget, allowances, locks):
-    """Checks every count in the report, and returns the number of people fitted."""
+def adults(count):
     survey = subprocess.check_output([sys.executable, MAKE_BODIES, str(count)], text=True)
-    bodies = [tuple(map(int, line.split(","))) for line in survey.splitlines()[1:]]
+    return [tuple(map(int, line.split(","))) for line in survey.splitlines()[1:]]
+
+
+def check(bodies, budget, allowances, locks):
+    """Checks every count in the report, and returns the number of people fitted."""
+    count = len(bodies)
+    survey = "\n".join(",".join(map(str, row)) for row in [MEASURES] + bodies)
     command = [os.environ["PROGRAM"], "-", f"--sizes={budget}"]
     command += [f"--{name}={tight},{loose}" for name, (tight, loose) in zip(MEASURES, allowances)]
     command += ["--lock=" + ",".join(map(str, lock)) for lock in locks]
@@ -54,7 +60,16 @@ def check(count, budget, allowances, locks):
 
 
 # Adding without swapping fits 2,843 of these, and a long run of simulated annealing fits 2,917.
-assert check(5_000, 8, USUAL, []) >= 2_890
-check(5_000, 8, USUAL, [(840, 640, 900, 390), (1000, 820, 1080, 415)])
-check(3_000, 20, [(5, 30), (0, 60), (40, 10), (8, 12)], [])
-check(50_000, 8, USUAL, [])
+assert check(adults(5_000), 8, USUAL, []) >= 2_890
+check(adults(5_000), 8, USUAL, [(840, 640, 900, 390), (1000, 820, 1080, 415)])
+check(adults(3_000), 20, [(5, 30), (0, 60), (40, 10), (8, 12)], [])
+check(adults(50_000), 8, USUAL, [])
+
+# Narrow ranges put many bodies on an allowance's edge, here with real vectors and real threads.
+for seed in range(30):
+    rng = random.Random(seed)
+    lows = [rng.choice([1, 700, 32_762, 65_524]) for _ in MEASURES]
+    count = rng.choice([999, 1_000, 1_024, 1_025, 2_500, 6_000])
+    bodies = [tuple(low + rng.randint(0, 11) for low in lows) for _ in range(count)]
+    allowances = [(rng.randint(0, 3), rng.randint(0, 3)) for _ in MEASURES]
+    check(bodies, rng.randint(2, 5), allowances, bodies[: rng.randint(0, 1)])
