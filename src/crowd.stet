@@ -1,5 +1,6 @@
 // The whole survey, laid out once so that vector code can score sizes against any part of it.
 import ./blocks { Block, lanes }
+import ./bust_order { BustOrder }
 import ./fit { Allowances, Figure, Measure }
 import ./fit_index { Demand, FitIndex, Span }
 import ./people { People, Strip, strip_bits, strip_words }
@@ -24,16 +25,7 @@ pub type Crowd {
 }
 
 pub fn Crowd.of(bodies: [Figure], allowances: Allowances) -> Crowd {
-  var smaller_busts = List<Size>.filled(Int(bodies.max_by(body => body.bust)?.bust else 0) + 2, 0)
-  for body in bodies { smaller_busts[body.bust] += 1 }
-  for bust in 1..smaller_busts.size { smaller_busts[bust] += smaller_busts[bust - 1] }
-
-  var sorted = copy bodies
-  for body in bodies {
-    smaller_busts[body.bust] -= 1
-    sorted[smaller_busts[body.bust]] = body
-  }
-
+  BustOrder { sorted, smaller_busts } = bust_order.of(bodies)
   block_count = bodies.size.ceil_div(strip_bits) * strip_words
   in_file = blocks.of(bodies, block_count)
   by_bust = blocks.of(sorted, block_count)
