@@ -6,6 +6,8 @@ import ./fit_index { Demand, FitIndex, Span }
 import ./people { People, Strip, strip_bits, strip_words }
 import ./region { Region }
 
+part proofs/crowd
+
 // With fewer bodies than this, an index or other cores would cost more than they save.
 const min_large_crowd = 1_000
 
@@ -22,6 +24,27 @@ pub type Crowd {
   waists: FitIndex,
   hips: FitIndex,
   backs: FitIndex,
+  sorted: ProofOnly<List<Figure>>,
+}
+  claim is_permutation(@sorted, @bodies) and bust_order.splits(@smaller_busts, @sorted)
+  claim @in_file.size == @by_bust.size == @bodies.size.ceil_div(strip_bits) * strip_words
+  claim blocks.store(@in_file, @bodies) and blocks.store(@by_bust, @sorted)
+  claim people.select(@everybody.in_file, @bodies, _ => true)
+  claim people.select(@everybody.by_bust, @sorted, _ => true)
+
+// In both orders, the group has just the bodies that pass the test.
+pub spec fn Crowd.selects(self, group: People, is_wanted: fn(Figure) -> Bool) -> Bool {
+  people.select(group.in_file, @bodies, is_wanted)
+    and people.select(group.by_bust, @sorted, is_wanted)
+}
+
+spec fn Crowd.is_counted(self, region: Region, among: People, position: Int) -> Bool {
+  people.has(among.by_bust, position) and @sorted.get(position) is some(body) and region.holds(body)
+}
+
+// How many of these people are in the region, counted one at a time.
+pub spec fn Crowd.head_count(self, region: Region, among: People) -> Int {
+  range_list(0, @sorted.size).count(position => @is_counted(region, among, position))
 }
 
 pub fn Crowd.of(bodies: [Figure], allowances: Allowances) -> Crowd {
@@ -30,6 +53,15 @@ pub fn Crowd.of(bodies: [Figure], allowances: Allowances) -> Crowd {
   in_file = blocks.of(bodies, block_count)
   by_bust = blocks.of(sorted, block_count)
   all = marked(in_file, Region { low: fit.smallest, high: fit.largest }, 0, block_count)
+  proof permutation_size(sorted, bodies)
+  proof marks_select(
+    all,
+    in_file,
+    bodies,
+    Region { low: fit.smallest, high: fit.largest },
+    0,
+    block_count,
+  )
   everybody = People { in_file: all, by_bust: all }
   waists = index(:waist, sorted, by_bust, smaller_busts, allowances)
   hips = index(:hip, sorted, by_bust, smaller_busts, allowances)
@@ -46,6 +78,7 @@ pub fn Crowd.of(bodies: [Figure], allowances: Allowances) -> Crowd {
     waists,
     hips,
     backs,
+    sorted: proof_only(sorted),
   }
 }
 
@@ -96,20 +129,32 @@ inline fn positions(smaller_busts: [Size], low: Int, high: Int) -> (Size, Size) 
 }
 
 inline fn Crowd.bust_range(self, region: Region) -> (Size, Size) {
+  claim result.0 <= @sorted.size and result.1 <= @sorted.size
+  claim every at, body in @sorted {
+    (at < result.0) == (body.bust < region.low.bust)
+      and (at < result.1) == (body.bust <= region.high.bust)
+  }
+
   positions(@smaller_busts, region.low.bust, region.high.bust)
 }
 
 pub fn Crowd.fitted_by(self, size: Figure) -> People {
+  claim @selects(result, body => @allowances.fits(size, body))
+
   region = Region.fitted_by(size, @allowances)
   (start, end) = @bust_range(region)
-  People {
-    in_file: marked(@in_file, region, 0, @in_file.size),
-    by_bust: marked(@by_bust, region, start / lanes, end.ceil_div(lanes)),
-  }
+  in_file = marked(@in_file, region, 0, @in_file.size)
+  by_bust = marked(@by_bust, region, start / lanes, end.ceil_div(lanes))
+  proof permutation_size(@sorted, @bodies)
+  proof marks_select(in_file, @in_file, @bodies, region, 0, @in_file.size)
+  proof marks_select(by_bust, @by_bust, @sorted, region, start / lanes, end.ceil_div(lanes))
+  People { in_file, by_bust }
 }
 
 // A bit for each body, which is set for those in blocks `start..end` that are in the region.
 simd fn marked(lineup: [Block], region: Region, start: Size, end: Size) -> List<Strip> {
+  claim are_marks(result, lineup, region, start, end)
+
   var strips = List<Strip>.filled(lineup.size / strip_words, [0; strip_words])
   for at in start..end {
     strips[at / strip_words][at % strip_words] = lineup[at].inside(region)
@@ -119,10 +164,19 @@ simd fn marked(lineup: [Block], region: Region, start: Size, end: Size) -> List<
 }
 
 pub simd fn Crowd.count_inside(self, region: Region, among: People) -> Int {
+  claim if not region.is_empty() { result == @head_count(region, among) }
+
   (start, end) = @bust_range(region)
   var count = 0
+  proof if not region.is_empty() {
+    all_are_in_range(self, region, among, start / lanes * lanes, end.ceil_div(lanes) * lanes)
+  }
+
   for at in start / lanes..end.ceil_div(lanes) {
+    invariant if not region.is_empty() { count == @count_before(region, among, at * lanes) }
+
     wanted = among.by_bust[at / strip_words][at % strip_words]
+    proof if not region.is_empty() { block_adds(self, region, among, at) }
     count += (@by_bust[at].inside(region) & wanted).count_ones()
   }
 

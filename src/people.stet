@@ -1,6 +1,7 @@
 // Sets of people, with a bit for each.
 import masks
 import ./blocks { lanes }
+import ./fit { Figure }
 
 // A strip is one 512-bit vector, with a word for each of eight blocks of bodies.
 pub const strip_words = 8
@@ -11,6 +12,35 @@ pub type Strip = [u64; strip_words]
 // Some of a crowd, marked in both of its orders. Candidates are drawn in the file's order, and are
 // scored in order of bust.
 pub data People { in_file: List<Strip>, by_bust: List<Strip> }
+
+// Whether the bit for the person at this position is set.
+pub spec fn has(strips: [Strip], position: Int) -> Bool {
+  block = position / lanes
+  0 <= position < strips.size * strip_bits
+    and has_bit(strips[block / strip_words][block % strip_words], position % lanes)
+}
+
+// The bits that are set are those of the bodies that pass the test.
+pub spec fn select(strips: [Strip], bodies: [Figure], is_wanted: fn(Figure) -> Bool) -> Bool {
+  strips.size == bodies.size.ceil_div(strip_bits)
+    and every position in 0..strips.size * strip_bits {
+      has(strips, position) == (position < bodies.size and is_wanted(bodies[position]))
+    }
+}
+
+// A word that has a bit for each position of one block adds that block's count.
+pub proof fn word_counts_block(word: u64, block: Int, is_set: fn(Int) -> Bool) {
+  require block >= 0, every lane in 0..lanes { has_bit(word, lane) == is_set(block * lanes + lane) }
+  claim range_list(0, (block + 1) * lanes).count(is_set)
+    == range_list(0, block * lanes).count(is_set) + word.count_ones()
+
+  prove word.count_ones() == range_list(0, lanes).count(lane => has_bit(word, lane))
+  prove every done in 0..lanes + 1 {
+    range_list(0, block * lanes + done).count(is_set)
+      == range_list(0, block * lanes).count(is_set)
+        + range_list(0, done).count(lane => has_bit(word, lane))
+  }
+}
 
 pub simd fn People.count(self) -> Int {
   var counts: Strip = [0; strip_words]
@@ -36,6 +66,10 @@ pub fn People.remove_all(edit self, others: People) {
 
 simd fn clear_bits(edit strips: [Strip], unwanted: [Strip]) {
   require unwanted.size == strips.size
+  claim strips.size == old strips.size
+  claim every position in 0..strips.size * strip_bits {
+    has(strips, position) == (has(old strips, position) and not has(unwanted, position))
+  }
 
   for at in 0..strips.size {
     for word in 0..strip_words { strips[at][word] &= ~unwanted[at][word] }

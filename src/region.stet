@@ -12,6 +12,8 @@ pub fn Region.holds(self, figure: Figure) -> Bool {
     and @low.back <= figure.back <= @high.back
 }
 
+pub spec fn Region.is_empty(self) -> Bool { not @holds(@low) }
+
 // The figure in the region that's closest to `wanted`.
 pub fn Region.closest_to(self, wanted: Figure) -> Figure {
   Figure {
@@ -34,6 +36,9 @@ pub inline fn Region.reach(self, allowances: Allowances) -> Region {
 }
 
 pub inline fn Region.fitted_by(size: Figure, allowances: Allowances) -> Region {
+  claim result.holds(size)
+  claim every body: Figure { result.holds(body) == allowances.fits(size, body) }
+
   Region { low: size, high: size }.reach(allowances)
 }
 
