@@ -1,5 +1,5 @@
 // Bodies laid out for vector code, with one in each lane.
-import ./fit { Allowances, Figure }
+import ./fit { Allowances, Figure, Measure }
 import ./region { Region }
 
 pub const lanes = 64
@@ -14,6 +14,15 @@ pub spec fn Block.stores(self, lane: Lane, stored: Figure?) -> Bool {
   lengths = (@bust[lane], @waist[lane], @hip[lane], @back[lane])
   body = stored else return lengths == (0, 0, 0, 0)
   lengths == (body.bust, body.waist, body.hip, body.back)
+}
+
+pub spec fn Block.row(self, measure: Measure) -> Row {
+  match measure {
+    :bust => @bust
+    :waist => @waist
+    :hip => @hip
+    :back => @back
+  }
 }
 
 pub spec fn store(lineup: [Block], bodies: [Figure]) -> Bool {

@@ -24,7 +24,11 @@ pub data Contest { proposing: Proposing, gap: Region, allowed: Region }
 // to `above` over it, and then moves that to be from `low` to `high`.
 type Pull { anchor: u16, below: u16, above: u16, low: u16, high: u16 }
 
+spec fn Pull.allows(self, length: u16) -> Bool { min(@low, @high) <= length <= @high }
+
 inline fn Pull.toward(self, body: u16) -> u16 {
+  claim @allows(result)
+
   // These stop at the ends of 16 bits, so neither wraps.
   least = max(body, @below) -% @below
   most = min(body, ~@above) +% @above
@@ -35,6 +39,13 @@ inline fn Pull.toward(self, body: u16) -> u16 {
 // The bodies in `pool` propose, apart from those whom the size being stretched already fits.
 type Plan { pool: Region, fitted: Region?, bust: Pull, waist: Pull, hip: Pull, back: Pull }
 
+spec fn Plan.allows(self, size: Figure) -> Bool {
+  @bust.allows(size.bust)
+    and @waist.allows(size.waist)
+    and @hip.allows(size.hip)
+    and @back.allows(size.back)
+}
+
 type Proposer { position: Int, turn: u16 }
 type Proposal { size: Figure, turn: u16 }
 type Finalist { size: Figure, fitted: Int, turn: Int }
@@ -42,6 +53,8 @@ type Finalist { size: Figure, fitted: Int, turn: Int }
 // A size that lost one contest would lose the next among the same people, so each heat remembers
 // the sizes that it has scored, in a hash table.
 pub type Heats { all: List<Heat> }
+  claim @all.size == heat_count
+
 type Heat { seen: List<u64>, finalists: List<Finalist> = [] }
 
 pub fn Heats.new(crowd: Crowd) -> Heats {
@@ -52,11 +65,19 @@ pub fn Heats.new(crowd: Crowd) -> Heats {
 // The best of the sizes that are new to the heats. A tie goes to the roomier size, since looseness
 // is the lesser fault, and then to the earlier.
 pub fn Contest.winner(self, edit heats: Heats, among: People, crowd: Crowd) -> Scored? {
+  claim if result is some(best) {
+    crowd.is_score(best.size, among, best.fitted) and @allowed.holds(best.size)
+  }
+
+  claim if result is some(best) and not @gap.is_empty() { @gap.holds(best.size) }
+
   plan = try @plan(crowd)
   var marks = List.filled(crowd.in_file.size, Marks {})
   if crowd.is_small() {
     mark(edit marks, 0, plan, among, crowd.in_file)
     for at in 0..heat_count {
+      invariant every done in 0..at { @is_fair(heats.all[done].finalists, among, crowd) }
+
       heats.all[at].run(proposals(plan, marks, at, crowd.bodies), @allowed, among, crowd)
     }
   } else {
@@ -65,6 +86,8 @@ pub fn Contest.winner(self, edit heats: Heats, among: People, crowd: Crowd) -> S
     })
 
     heats.all.parallel_each((at, edit heat) => {
+      invariant every done in 0..at { @is_fair(heats.all[done].finalists, among, crowd) }
+
       heat.run(proposals(plan, marks, at, crowd.bodies), @allowed, among, crowd)
     })
   }
@@ -74,9 +97,21 @@ pub fn Contest.winner(self, edit heats: Heats, among: People, crowd: Crowd) -> S
   Scored { size: best.size, fitted: best.fitted }
 }
 
+spec fn Contest.is_fair(self, finalists: [Finalist], among: People, crowd: Crowd) -> Bool {
+  every found in finalists {
+    crowd.is_score(found.size, among, found.fitted)
+      and @allowed.holds(found.size)
+      and (@gap.is_empty() or @gap.holds(found.size))
+  }
+}
+
 fn room(size: Figure) -> Int { Int(size.bust) + size.waist + size.hip + size.back }
 
 fn Contest.plan(self, crowd: Crowd) -> Plan? {
+  claim if result is some(plan) and not @gap.is_empty() {
+    every size: Figure { plan.allows(size) == @gap.holds(size) }
+  }
+
   var pool = @gap.reach(crowd.allowances), fitted: Region? = none
   if @proposing is :stretch_of(size) {
     // A change too large to keep anybody is left out.
@@ -169,10 +204,14 @@ simd fn proposers(marks: [Marks], heat: Int) -> List<Proposer> {
 
 // The bodies are fetched in a loop of their own, so that the cache misses overlap.
 simd fn proposals(plan: Plan, marks: [Marks], heat: Int, bodies: [Figure]) -> List<Proposal> {
+  claim every proposal in result { plan.allows(proposal.size) }
+
   var drawn =
     proposers(marks, heat).map(found => Proposal { size: bodies[found.position], turn: found.turn })
   var bust: Row = [0; lanes], waist: Row = [0; lanes], hip: Row = [0; lanes], back: Row = [0; lanes]
   for at in 0..drawn.size.ceil_div(lanes) {
+    invariant every done in 0..min(at * lanes, drawn.size) { plan.allows(drawn[done].size) }
+
     edit group = drawn.chunk_up_to(at, lanes)
     for lane, proposal in group {
       body = proposal.size
@@ -194,8 +233,18 @@ simd fn proposals(plan: Plan, marks: [Marks], heat: Int, bodies: [Figure]) -> Li
 
 // The finalists are the proposals that tie for the most people and the most room.
 fn Heat.run(edit self, entered: [Proposal], allowed: Region, among: People, crowd: Crowd) {
+  claim every found in @finalists {
+    crowd.is_score(found.size, among, found.fitted)
+      and allowed.holds(found.size)
+      and any proposal in entered { proposal.size == found.size }
+  }
+
   var leaders = List<Figure>(), lead = (0, 0)
   for size in @new_sizes(entered) {
+    invariant every leader in leaders {
+      crowd.is_score(leader, among, lead.0) and allowed.holds(leader)
+    }
+
     if not allowed.holds(size) { continue }
     fitted = crowd.score(size, among)
     if fitted < lead.0 { continue }

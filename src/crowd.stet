@@ -31,6 +31,9 @@ pub type Crowd {
   claim blocks.store(@in_file, @bodies) and blocks.store(@by_bust, @sorted)
   claim people.select(@everybody.in_file, @bodies, _ => true)
   claim people.select(@everybody.by_bust, @sorted, _ => true)
+  claim @waists.is_exact(@sorted, :waist, @allowances.waist)
+  claim @hips.is_exact(@sorted, :hip, @allowances.hip)
+  claim @backs.is_exact(@sorted, :back, @allowances.back)
 
 // In both orders, the group has just the bodies that pass the test.
 pub spec fn Crowd.selects(self, group: People, is_wanted: fn(Figure) -> Bool) -> Bool {
@@ -47,7 +50,14 @@ pub spec fn Crowd.head_count(self, region: Region, among: People) -> Int {
   range_list(0, @sorted.size).count(position => @is_counted(region, among, position))
 }
 
+pub spec fn Crowd.is_score(self, size: Figure, among: People, count: Int) -> Bool {
+  opaque
+  count == @head_count(Region.fitted_by(size, @allowances), among)
+}
+
 pub fn Crowd.of(bodies: [Figure], allowances: Allowances) -> Crowd {
+  claim result.bodies == bodies and result.allowances == allowances
+
   BustOrder { sorted, smaller_busts } = bust_order.of(bodies)
   block_count = bodies.size.ceil_div(strip_bits) * strip_words
   in_file = blocks.of(bodies, block_count)
@@ -92,6 +102,9 @@ fn index(
   smaller_busts: [Size],
   allowances: Allowances,
 ) -> FitIndex {
+  proved require blocks.store(by_bust, sorted)
+  claim result.is_exact(sorted, measure, allowances.at(measure))
+
   if sorted.size < min_large_crowd { return FitIndex.empty() }
 
   var seen = List<Sightings>()
@@ -112,7 +125,7 @@ fn index(
     Demand { bodies: found.count, span: strips_of(start, end) }
   })
 
-  FitIndex.of(by_bust, measure, allowances.at(measure), demands)
+  FitIndex.of(by_bust, proof_only(sorted), measure, allowances.at(measure), demands)
 }
 
 // The bodies that have one length.
@@ -185,9 +198,16 @@ pub simd fn Crowd.count_inside(self, region: Region, among: People) -> Int {
 
 // How many of these people the size fits. A size that isn't in the index is compared with them.
 pub simd fn Crowd.score(self, size: Figure, among: People) -> Int {
+  claim @is_score(size, among, result)
+
   bust = Int(size.bust)
   (start, end) =
     positions(@smaller_busts, max(bust - @allowances.bust.loose, 1), bust + @allowances.bust.tight)
+  prove start <= @sorted.size and end <= @sorted.size
+  prove every at, body in @sorted {
+    (start <= at < end) == @allowances.bust.admits(size.bust, body.bust)
+  }
+
   if start >= end { return 0 }
 
   span = strips_of(start, end)
@@ -199,6 +219,7 @@ pub simd fn Crowd.score(self, size: Figure, among: People) -> Int {
   }
 
   wanted = among.by_bust[span.start..span.end]
+  proof index_counts(self, size, among, start, end)
   count_common(
     waists.within(span),
     hips.within(span),
@@ -207,6 +228,23 @@ pub simd fn Crowd.score(self, size: Figure, among: People) -> Int {
     start % strip_bits,
     (end - 1) % strip_bits + 1,
   )
+}
+
+// A score is the count from checking each body in the file by hand.
+pub proof fn score_is_plain(
+  crowd: Crowd,
+  size: Figure,
+  among: People,
+  is_wanted: fn(Figure) -> Bool,
+) {
+  require crowd.selects(among, is_wanted)
+  claim every count: Int {
+    if crowd.is_score(size, among, count) {
+      count == crowd.bodies.count(body => is_wanted(body) and crowd.allowances.fits(size, body))
+    }
+  }
+
+  head_count_is_plain(crowd, Region.fitted_by(size, crowd.allowances), among, is_wanted)
 }
 
 // For each count, a strip with that many of its first bits set.
@@ -229,20 +267,30 @@ inline fn count_common(
   end: Int,
 ) -> Int {
   require a.size > 0, b.size == a.size, c.size == a.size, d.size == a.size
+  proved require end >= 0
+  spec last = (a.size - 1) * strip_bits + end
+  claim result == common_before(a, b, c, d, start, last, a.size * strip_bits)
 
   var counts: Strip = [0; strip_words], common: Strip = [0; strip_words]
   skipped = first_bits[start]
+  proof first_bits_are_exact(start)
   for k in 0..strip_words {
     common[k] = a[0][k] & b[0][k] & c[0][k] & d[0][k] & ~skipped[k]
   }
 
   for at in 1..a.size {
+    invariant counts.sum() == common_before(a, b, c, d, start, last, (at - 1) * strip_bits)
+    invariant is_common_strip(common, a, b, c, d, start, a.size * strip_bits, at - 1)
+
+    proof common_adds(common, a, b, c, d, start, last, at - 1)
     people.add_counts(edit counts, common)
     for k in 0..strip_words { common[k] = a[at][k] & b[at][k] & c[at][k] & d[at][k] }
   }
 
   kept = first_bits[end]
+  proof first_bits_are_exact(end)
   for k in 0..strip_words { common[k] &= kept[k] }
+  proof common_adds(common, a, b, c, d, start, last, a.size - 1)
   people.add_counts(edit counts, common)
   people.total(counts)
 }

@@ -42,18 +42,69 @@ pub proof fn word_counts_block(word: u64, block: Int, is_set: fn(Int) -> Bool) {
   }
 }
 
+// The strip has a bit for each position in strip number `at`.
+pub spec fn is_strip_of(strip: Strip, at: Int, is_set: fn(Int) -> Bool) -> Bool {
+  every word in 0..strip_words {
+    every lane in 0..lanes {
+      has_bit(strip[word], lane) == is_set((at * strip_words + word) * lanes + lane)
+    }
+  }
+}
+
+pub spec fn ones_in(strip: Strip) -> Int { strip.sum(word => word.count_ones()) }
+
+pub proof fn strip_counts(strip: Strip, at: Int, is_set: fn(Int) -> Bool) {
+  require at >= 0, is_strip_of(strip, at, is_set)
+  claim range_list(0, (at + 1) * strip_bits).count(is_set)
+    == range_list(0, at * strip_bits).count(is_set) + ones_in(strip)
+
+  prove every done in 0..strip_words + 1 {
+    range_list(0, (at * strip_words + done) * lanes).count(is_set)
+      == range_list(0, at * strip_bits).count(is_set) + strip[..done].sum(word => word.count_ones())
+  } by {
+    if done > 0 {
+      word_counts_block(strip[done - 1], at * strip_words + done - 1, is_set)
+    }
+  }
+}
+
+pub proof fn slice_has(strips: [Strip], start: Int, end: Int, bit: Int) {
+  require 0 <= start <= end <= strips.size, 0 <= bit < (end - start) * strip_bits
+  claim has(strips[start..end], bit) == has(strips, start * strip_bits + bit)
+}
+
 pub simd fn People.count(self) -> Int {
+  claim result
+    == range_list(0, @in_file.size * strip_bits).count(position => has(@in_file, position))
+
   var counts: Strip = [0; strip_words]
-  for strip in @in_file { add_counts(edit counts, strip) }
+  for at, strip in @in_file {
+    invariant counts.sum()
+      == range_list(0, at * strip_bits).count(position => has(@in_file, position))
+
+    proof strip_counts(strip, at, position => has(@in_file, position))
+    add_counts(edit counts, strip)
+  }
+
   total(counts)
 }
 
 // A word gains at most the number of people, so it can't wrap.
 pub inline fn add_counts(edit counts: Strip, strip: Strip) {
+  spec exact = (old counts).sum() + ones_in(strip)
+  claim if exact <= u64.max_value() { counts.sum() == exact }
+
   for word in 0..strip_words { counts[word] = counts[word] +% u64(strip[word].count_ones()) }
+  prove every word in 0..strip_words {
+    if exact <= u64.max_value() {
+      counts[word] == (old counts)[word] + strip[word].count_ones()
+    }
+  }
 }
 
 pub inline fn total(counts: Strip) -> Int {
+  claim if counts.sum() <= u64.max_value() { result == counts.sum() }
+
   var sum: u64 = 0
   for word in 0..strip_words { sum = sum +% counts[word] }
   Int(sum)

@@ -79,3 +79,145 @@ pub proof fn head_count_is_plain(
 
   permutation_filter(crowd.sorted, crowd.bodies, body => is_wanted(body) and region.holds(body))
 }
+
+// The build checks the table of masks, as a proof can't run the loops that make it.
+const has_exact_masks: Bool = first_bits.size == strip_bits + 1 and are_exact_masks(first_bits)
+
+spec fn has_first(mask: Strip, count: Int) -> Bool {
+  opaque
+  every word in 0..strip_words {
+    every lane in 0..lanes { has_bit(mask[word], lane) == (word * lanes + lane < count) }
+  }
+}
+
+fn are_exact_masks(masks: [Strip]) -> Bool {
+  claim if result {
+    every count, mask in masks { has_first(mask, count) }
+  }
+
+  every count, mask in masks {
+    every word in 0..strip_words { mask[word] == low_bits(count - word * lanes) }
+  }
+}
+
+fn low_bits(count: Int) -> u64 {
+  claim every lane in 0..lanes { has_bit(result, lane) == (lane < count) }
+
+  if count <= 0 { 0 } else if count >= lanes { u64.max_value() } else { (u64(1) << count) - 1 }
+}
+
+proof fn first_bits_are_exact(count: Int) {
+  require 0 <= count < first_bits.size
+  claim count <= strip_bits
+  claim has_first(first_bits[count], count)
+
+  prove has_exact_masks
+}
+
+spec fn is_common(
+  a: [Strip],
+  b: [Strip],
+  c: [Strip],
+  d: [Strip],
+  start: Int,
+  end: Int,
+  bit: Int,
+) -> Bool {
+  start <= bit < end
+    and people.has(a, bit)
+    and people.has(b, bit)
+    and people.has(c, bit)
+    and people.has(d, bit)
+}
+
+spec fn common_before(
+  a: [Strip],
+  b: [Strip],
+  c: [Strip],
+  d: [Strip],
+  start: Int,
+  end: Int,
+  limit: Int,
+) -> Int {
+  range_list(0, limit).count(bit => is_common(a, b, c, d, start, end, bit))
+}
+
+spec fn is_common_strip(
+  strip: Strip,
+  a: [Strip],
+  b: [Strip],
+  c: [Strip],
+  d: [Strip],
+  start: Int,
+  end: Int,
+  at: Int,
+) -> Bool {
+  people.is_strip_of(strip, at, bit => is_common(a, b, c, d, start, end, bit))
+}
+
+proof fn common_adds(
+  strip: Strip,
+  a: [Strip],
+  b: [Strip],
+  c: [Strip],
+  d: [Strip],
+  start: Int,
+  end: Int,
+  at: Int,
+) {
+  require at >= 0, is_common_strip(strip, a, b, c, d, start, end, at)
+  claim common_before(a, b, c, d, start, end, (at + 1) * strip_bits)
+    == common_before(a, b, c, d, start, end, at * strip_bits) + people.ones_in(strip)
+  claim common_before(a, b, c, d, start, end, (at + 1) * strip_bits) <= (at + 1) * strip_bits
+
+  people.strip_counts(strip, at, bit => is_common(a, b, c, d, start, end, bit))
+}
+
+// Within the range of busts, the bits that the three entries share are the bodies that the size
+// fits.
+proof fn index_counts(crowd: Crowd, size: Figure, among: People, start: Size, end: Size) {
+  spec span = strips_of(start, end)
+  spec waists = crowd.waists.at(size.waist)
+  spec hips = crowd.hips.at(size.hip)
+  spec backs = crowd.backs.at(size.back)
+
+  require start < end <= crowd.sorted.size, span.end <= among.by_bust.size
+  require every at, body in crowd.sorted {
+    (start <= at < end) == crowd.allowances.bust.admits(size.bust, body.bust)
+  }
+
+  require waists.covers(span), hips.covers(span), backs.covers(span)
+
+  spec first = span.start * strip_bits
+  spec bits = (span.end - span.start) * strip_bits
+  spec region = Region.fitted_by(size, crowd.allowances)
+  spec a = waists.within(span)
+  spec b = hips.within(span)
+  spec c = backs.within(span)
+  spec d = among.by_bust[span.start..span.end]
+  claim common_before(a, b, c, d, start - first, end - first, bits)
+    == crowd.head_count(region, among)
+
+  prove waists.is_exact(size.waist, crowd.sorted, :waist, crowd.allowances.waist)
+  prove hips.is_exact(size.hip, crowd.sorted, :hip, crowd.allowances.hip)
+  prove backs.is_exact(size.back, crowd.sorted, :back, crowd.allowances.back)
+  prove every bit in 0..bits {
+    is_common(a, b, c, d, start - first, end - first, bit)
+      == crowd.is_counted(region, among, first + bit)
+  } by {
+    people.slice_has(waists.strips, span.start - waists.start, span.end - waists.start, bit)
+    people.slice_has(hips.strips, span.start - hips.start, span.end - hips.start, bit)
+    people.slice_has(backs.strips, span.start - backs.start, span.end - backs.start, bit)
+    people.slice_has(among.by_bust, span.start, span.end, bit)
+  }
+
+  prove crowd.count_before(region, among, first) == 0
+  prove every done in 0..bits + 1 {
+    common_before(a, b, c, d, start - first, end - first, done)
+      == crowd.count_before(region, among, first + done)
+  }
+
+  prove every later in end..max(first + bits, crowd.sorted.size) + 1 {
+    crowd.count_before(region, among, later) == crowd.count_before(region, among, end)
+  }
+}
