@@ -1,22 +1,94 @@
 // Proposes sizes for a place in the chart, and picks the one that fits the most people.
 import ./chart { Chart }
 import ./contest { Contest, Heats, Scored }
-import ./crowd { Crowd }
-import ./fit { Figure, Measure }
+import ./coverage
+import ./crowd { Crowd, head_count_is_plain }
+import ./fit { Allowances, Figure, Measure }
 import ./people { People }
 import ./region { Region }
 
 // A size that may be inserted before entry `at`, and how many more people it would fit.
 pub data Addition { at: Int, size: Figure, gain: Int }
 
+// The size keeps the girths in order there, and the gain is the number of people newly fitted.
+pub spec fn Addition.is_true_of(
+  self,
+  chart: Chart,
+  bodies: [Figure],
+  allowances: Allowances,
+) -> Bool {
+  0 <= @at <= chart.entries.size
+    and chart.gap(@at).holds(@size)
+    and @gain == coverage.gain(chart.sizes(), @size, bodies, allowances)
+}
+
 // A gap's search depends only on the gap, and on the sizes that fit bodies within its reach.
 type Situation { gap: Region, nearby: List<Figure> }
 
 type Finding = best(Scored?) | fits_at_most(Int)
 
-// What earlier searches found, since a swap leaves most gaps as they were. Use it with just one
-// crowd.
+// What earlier searches found, since a swap leaves most gaps as they were.
 pub type Findings { known: Map<Situation, Finding> }
+
+spec fn is_exact(best: Scored, gap: Region, sizes: [Figure], crowd: Crowd) -> Bool {
+  gap.holds(best.size)
+    and best.fitted == coverage.gain(sizes, best.size, crowd.bodies, crowd.allowances)
+}
+
+pub spec fn Findings.are_true_of(self, crowd: Crowd) -> Bool {
+  every situation, finding in @known {
+    if finding is :best(some(best)) { is_exact(best, situation.gap, situation.nearby, crowd) }
+  }
+}
+
+// For a size in the gap, a score among these people is its gain over the nearby sizes alone.
+spec fn Situation.decides(self, unfitted: People, crowd: Crowd) -> Bool {
+  every size: Figure {
+    if @gap.holds(size) {
+      crowd.is_score(size, unfitted, coverage.gain(@nearby, size, crowd.bodies, crowd.allowances))
+    }
+  }
+}
+
+fn Situation.of(gap: Region, sizes: [Figure], allowances: Allowances) -> Situation {
+  rivals = gap.reach(allowances).reach(allowances.mirrored())
+  Situation { gap, nearby: sizes.filter(size => rivals.holds(size)) }
+}
+
+// This is why a finding still holds after the other sizes have changed.
+proof fn only_nearby_sizes_matter(
+  gap: Region,
+  sizes: [Figure],
+  size: Figure,
+  unfitted: People,
+  crowd: Crowd,
+) {
+  require gap.holds(size), crowd.is_left_by(unfitted, sizes)
+
+  spec allowances = crowd.allowances
+  spec rivals = gap.reach(allowances).reach(allowances.mirrored())
+  spec nearby = sizes.filter(other => rivals.holds(other))
+  spec gain = coverage.gain(sizes, size, crowd.bodies, allowances)
+  claim coverage.gain(nearby, size, crowd.bodies, allowances) == gain
+  claim crowd.is_score(size, unfitted, gain)
+
+  prove every body in crowd.bodies {
+    if allowances.fits(size, body) {
+      coverage.is_fitted(nearby, body, allowances) == coverage.is_fitted(sizes, body, allowances)
+    }
+  } by {
+    prove every other in sizes {
+      if allowances.fits(other, body) { rivals.holds(other) }
+    }
+  }
+
+  head_count_is_plain(
+    crowd,
+    Region.fitted_by(size, allowances),
+    unfitted,
+    body => not coverage.is_fitted(sizes, body, allowances),
+  )
+}
 
 // A search of a gap costs about as much as this many counts.
 const max_counts_to_rule_out = 100
@@ -32,14 +104,36 @@ pub fn Findings.best_addition(
   unfitted: People,
   crowd: Crowd,
 ) -> Addition? {
+  proved require @are_true_of(crowd), crowd.is_left_by(unfitted, chart.sizes())
+  claim @are_true_of(crowd)
+  claim if result is some(found) {
+    found.is_true_of(chart, crowd.bodies, crowd.allowances) and found.gain > (removed?.gain else 0)
+  }
+
   sizes = chart.sizes()
   var leader: Addition? = none
 
   // A tie goes to the later gap.
   for at in reverse 0..=sizes.size {
-    gap = chart.gap(at)
-    rivals = gap.reach(crowd.allowances).reach(crowd.allowances.mirrored())
-    situation = Situation { gap, nearby: sizes.filter(size => rivals.holds(size)) }
+    invariant @are_true_of(crowd)
+    invariant if leader is some(found) {
+      found.is_true_of(chart, crowd.bodies, crowd.allowances)
+        and found.gain > (removed?.gain else 0)
+    }
+
+    situation = Situation.of(chart.gap(at), sizes, crowd.allowances)
+    prove every size: Figure {
+      gain = coverage.gain(sizes, size, crowd.bodies, crowd.allowances)
+      if situation.gap.holds(size) {
+        coverage.gain(situation.nearby, size, crowd.bodies, crowd.allowances) == gain
+          and crowd.is_score(size, unfitted, gain)
+      }
+    } by {
+      if situation.gap.holds(size) {
+        only_nearby_sizes_matter(situation.gap, sizes, size, unfitted, crowd)
+      }
+    }
+
     lead = leader?.gain else removed?.gain else 0
 
     // The gap that a size was removed from is too close a contender to be ruled out cheaply.
@@ -60,6 +154,10 @@ fn Findings.contender(
   unfitted: People,
   crowd: Crowd,
 ) -> Scored? {
+  proved require @are_true_of(crowd), situation.decides(unfitted, crowd)
+  claim @are_true_of(crowd)
+  claim if result is some(found) { is_exact(found, situation.gap, situation.nearby, crowd) }
+
   match @known.get(situation) {
     some(:best(earlier)) => return earlier
     some(:fits_at_most(most)) if most <= to_beat => return none
@@ -101,6 +199,10 @@ fn may_beat(gap: Region, to_beat: Int, unfitted: People, crowd: Crowd) -> Bool {
 // The first candidates are the bodies themselves, each moved into the gap. Then the winner is
 // stretched toward its near misses, for as long as that fits more people.
 fn best_in(gap: Region, unfitted: People, crowd: Crowd) -> Scored? {
+  claim if result is some(found) {
+    gap.holds(found.size) and crowd.is_score(found.size, unfitted, found.fitted)
+  }
+
   first = Contest { proposing: :own_figure, gap, allowed: gap }
   var heats = Heats(crowd)
   var best = try first.winner(edit heats, unfitted, crowd)

@@ -56,6 +56,7 @@ pub fn Chart.sizes(self) -> List<Figure> { @entries.map(entry => entry.size) }
 // it's free.
 pub fn Chart.gap(self, at: Int) -> Region {
   require 0 <= at <= @entries.size
+  claim not result.is_empty()
 
   below = if at == 0 { smallest } else { @entries[at - 1].size }
   above = if at == @entries.size { largest } else { @entries[at].size }

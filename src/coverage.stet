@@ -1,8 +1,28 @@
-// Who a chart fits, worked out one body at a time. The report's counts all come from here.
+// Who a chart fits, worked out one body at a time. The chart's counts all come from here.
 import ./fit { Allowances, Figure, discomfort }
 
+pub spec fn is_fitted(sizes: [Figure], body: Figure, allowances: Allowances) -> Bool {
+  sizes.any(size => allowances.fits(size, body))
+}
+
 spec fn fitted_count(sizes: [Figure], bodies: [Figure], allowances: Allowances) -> Int {
-  bodies.count(body => sizes.any(size => allowances.fits(size, body)))
+  bodies.count(body => is_fitted(sizes, body, allowances))
+}
+
+// How many people `extra` fits whom none of the sizes does.
+pub spec fn gain(sizes: [Figure], extra: Figure, bodies: [Figure], allowances: Allowances) -> Int {
+  bodies.count(body => not is_fitted(sizes, body, allowances) and allowances.fits(extra, body))
+}
+
+// Adding a size raises the number fitted by just its gain.
+pub proof fn gain_is_delivered(
+  sizes: [Figure],
+  extra: Figure,
+  bodies: [Figure],
+  allowances: Allowances,
+) {
+  claim fitted_count(sizes + [extra], bodies, allowances)
+    == fitted_count(sizes, bodies, allowances) + gain(sizes, extra, bodies, allowances)
 }
 
 pub fn unfitted(sizes: [Figure], bodies: [Figure], allowances: Allowances) -> List<Figure> {

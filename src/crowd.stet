@@ -1,6 +1,7 @@
 // The whole survey, laid out once so that vector code can score sizes against any part of it.
 import ./blocks { Block, lanes }
 import ./bust_order { BustOrder }
+import ./coverage
 import ./fit { Allowances, Figure, Measure }
 import ./fit_index { Demand, FitIndex, Span }
 import ./people { People, Strip, strip_bits, strip_words }
@@ -39,6 +40,11 @@ pub type Crowd {
 pub spec fn Crowd.selects(self, group: People, is_wanted: fn(Figure) -> Bool) -> Bool {
   people.select(group.in_file, @bodies, is_wanted)
     and people.select(group.by_bust, @sorted, is_wanted)
+}
+
+// The group is everybody whom none of the sizes fits.
+pub spec fn Crowd.is_left_by(self, group: People, sizes: [Figure]) -> Bool {
+  @selects(group, body => not coverage.is_fitted(sizes, body, @allowances))
 }
 
 spec fn Crowd.is_counted(self, region: Region, among: People, position: Int) -> Bool {

@@ -1,20 +1,32 @@
 // Remembers whom each size fits, since a swap leaves all the other sizes as they were.
 import ./chart { Chart }
+import ./coverage
 import ./crowd { Crowd }
 import ./fit { Figure }
 import ./people { People }
 
-// Use it with just one crowd.
 pub type Fittings { by_size: Map<Figure, People> }
+
+pub spec fn Fittings.are_true_of(self, crowd: Crowd) -> Bool {
+  every size, group in @by_size {
+    crowd.selects(group, body => crowd.allowances.fits(size, body))
+  }
+}
 
 pub fn Fittings.new() -> Fittings { Fittings { by_size: Map() } }
 
 pub fn Fittings.unfitted(edit self, chart: Chart, crowd: Crowd) -> People {
+  proved require @are_true_of(crowd)
+  claim @are_true_of(crowd) and crowd.is_left_by(result, chart.sizes())
+
   @without_fitted(crowd.everybody, chart.sizes(), crowd)
 }
 
 // The people whom entry `at` fits, and no other entry does.
 pub fn Fittings.own(edit self, chart: Chart, at: Int, crowd: Crowd) -> People {
+  proved require @are_true_of(crowd)
+  claim @are_true_of(crowd)
+
   var sizes = chart.sizes()
   if @by_size.size > 2 * sizes.size { @by_size.retain((known, _) => sizes.has(known)) }
 
@@ -24,7 +36,14 @@ pub fn Fittings.own(edit self, chart: Chart, at: Int, crowd: Crowd) -> People {
 }
 
 fn Fittings.without_fitted(edit self, take group: People, sizes: [Figure], crowd: Crowd) -> People {
-  for size in sizes {
+  proved require @are_true_of(crowd)
+  claim @are_true_of(crowd)
+  claim if crowd.is_left_by(group, []) { crowd.is_left_by(result, sizes) }
+
+  for done, size in sizes {
+    invariant @are_true_of(crowd)
+    invariant if crowd.is_left_by(old group, []) { crowd.is_left_by(group, sizes[..done]) }
+
     group.remove_all(@by_size.get_or_insert_by(size, () => crowd.fitted_by(size)))
   }
 

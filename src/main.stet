@@ -35,6 +35,12 @@ fn run(given: Options) {
     shown.entries.size <= given.sizes and every size in given.locks { shown.has_lock(size) }
   }
 
+  // The size that's offered keeps the girths in order, and newly fits as many people as is said.
+  claim before report.of(shown, one_more, counted) {
+    counted.allowances == given.allowances()
+      and if one_more is some(next) { next.is_true_of(shown, counted.bodies, counted.allowances) }
+  }
+
   start = Chart.of_locks(given.locks) catch conflict {
     fail Failure { fault: :invalid_locks, message: conflict.message() }
   }

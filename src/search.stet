@@ -16,6 +16,7 @@ pub data Customers { bodies: [Figure], allowances: Allowances }
 pub data Choice { chart: Chart, one_more: Addition? }
 
 type Search { crowd: Crowd, fittings: Fittings, findings: Findings }
+  claim @fittings.are_true_of(@crowd) and @findings.are_true_of(@crowd)
 
 fn Search.new(customers: Customers) -> Search {
   Search {
@@ -30,6 +31,11 @@ pub fn choose(start: Chart, budget: Int, customers: Customers) -> Choice {
   require start.entries.size <= budget
   claim result.chart.entries.size <= budget
   claim result.chart.locks() == start.locks()
+  claim if result.one_more is some(next) {
+    next.is_true_of(result.chart, customers.bodies, customers.allowances) and next.gain > 0
+  }
+
+  claim result.chart.entries.size == budget or result.one_more is none
 
   var search = Search(customers), chart = copy start
   var one_more = search.best_addition(chart)
@@ -43,6 +49,11 @@ pub fn choose(start: Chart, budget: Int, customers: Customers) -> Choice {
 }
 
 fn Search.best_addition(edit self, chart: Chart, removed: Addition? = none) -> Addition? {
+  claim if result is some(found) {
+    found.is_true_of(chart, @crowd.bodies, @crowd.allowances)
+      and found.gain > (removed?.gain else 0)
+  }
+
   @findings.best_addition(chart, removed, @fittings.unfitted(chart, @crowd), @crowd)
 }
 
