@@ -217,6 +217,8 @@ fn best_in(gap: Region, unfitted: People, crowd: Crowd) -> Scored? {
 // A stretch of `size` within its gap that still fits all of `own`, and fits more people in all. It
 // may only overlap a neighbor, but that frees the neighbor to move on.
 pub fn widened(size: Figure, gap: Region, own: People, crowd: Crowd) -> Figure? {
+  claim if result is some(wider) and not gap.is_empty() { gap.holds(wider) }
+
   hull = crowd.hull(own)
   mirrored = crowd.allowances.mirrored()
   keeping_own =

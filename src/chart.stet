@@ -29,6 +29,12 @@ pub fn Chart.of_locks(locks: [Figure]) -> Chart {
     every size in locks { result.has_lock(size) }
   }
 
+  // Locks are refused only if two of them really conflict.
+  claim if fails :repeated(size) { locks.count_of(size) > 1 }
+  claim if fails :crossed(a, b) {
+    locks.has(a) and locks.has(b) and not may_precede(a, b) and not may_precede(b, a)
+  }
+
   var entries = List<Entry>()
   for size in locks.sorted_by(size => (size.bust, size.waist, size.hip, size.back)) {
     if entries.last() is some(last) {
@@ -42,6 +48,10 @@ pub fn Chart.of_locks(locks: [Figure]) -> Chart {
   }
 
   Chart { entries }
+}
+
+spec fn may_precede(a: Figure, b: Figure) -> Bool {
+  a.bust <= b.bust and a.waist <= b.waist and a.hip <= b.hip
 }
 
 pub spec fn Chart.has_lock(self, size: Figure) -> Bool {
@@ -63,8 +73,18 @@ pub fn Chart.gap(self, at: Int) -> Region {
   Region { low: Figure { ..below, back: 1 }, high: Figure { ..above, back: longest } }
 }
 
+// A gap has just the sizes whose girths are in order there with those of the whole chart.
+pub proof fn gap_keeps_order(chart: Chart, at: Int, size: Figure) {
+  require 0 <= at <= chart.entries.size
+  claim chart.gap(at).holds(size) == every other, entry in chart.entries {
+    if other < at { may_precede(entry.size, size) } else { may_precede(size, entry.size) }
+  }
+}
+
+// Here and in `remove`, callers have to prove the condition. It's still checked, for tests' sake.
 pub fn Chart.insert(edit self, at: Int, size: Figure) {
   require 0 <= at <= @entries.size, @gap(at).holds(size)
+  proved require 0 <= at <= @entries.size, @gap(at).holds(size)
   claim @entries.size == old @entries.size + 1
   claim @locks() == (old self).locks()
 
@@ -73,6 +93,7 @@ pub fn Chart.insert(edit self, at: Int, size: Figure) {
 
 pub fn Chart.remove(edit self, at: Int) {
   require 0 <= at < @entries.size, not @entries[at].is_locked
+  proved require 0 <= at < @entries.size, not @entries[at].is_locked
   claim @entries.size == old @entries.size - 1
   claim @locks() == (old self).locks()
 

@@ -16,6 +16,8 @@ pub spec fn Region.is_empty(self) -> Bool { not @holds(@low) }
 
 // The figure in the region that's closest to `wanted`.
 pub fn Region.closest_to(self, wanted: Figure) -> Figure {
+  claim if not @is_empty() { @holds(result) }
+
   Figure {
     bust: wanted.bust.clamp(@low.bust, @high.bust),
     waist: wanted.waist.clamp(@low.waist, @high.waist),
