@@ -27,6 +27,7 @@ pub proof fn gain_is_delivered(
 
 pub fn unfitted(sizes: [Figure], bodies: [Figure], allowances: Allowances) -> List<Figure> {
   claim result.size + fitted_count(sizes, bodies, allowances) == bodies.size
+  claim result == bodies.filter(body => not is_fitted(sizes, body, allowances))
   claim every body in result {
     every size in sizes { not allowances.fits(size, body) }
   }

@@ -32,7 +32,28 @@ table describe(measure: Measure, is_tight: Bool) -> Str {
 pub fn group(unfitted: [Figure], sizes: [Figure], allowances: Allowances) -> List<Group> {
   require sizes.size > 0
 
-  groups = unfitted.group_by(body => shape_of(body, sizes, allowances)).map((shape, bodies) => {
+  // Each person is counted under exactly one shape, which is their own.
+  claim result.sum(found => found.count) == unfitted.size
+  claim result.all_distinct(found => found.shape)
+  claim every found in result {
+    0 < found.count == unfitted.count(body => shape_of(body, sizes, allowances) == found.shape)
+  }
+
+  claim every at in 1..result.size { result[at - 1].count >= result[at].count }
+
+  var by_shape = Map<Shape, List<Figure>>()
+  for done, body in unfitted {
+    invariant by_shape.values().sum(bodies => bodies.size) == done
+    invariant every _, bodies in by_shape { bodies.size > 0 }
+    invariant every shape: Shape {
+      (by_shape.get(shape)?.size else 0)
+        == unfitted[..done].count(other => shape_of(other, sizes, allowances) == shape)
+    }
+
+    by_shape.get_or_insert(shape_of(body, sizes, allowances), []).push(body)
+  }
+
+  groups = by_shape.map((shape, bodies) => {
     Group { shape, count: bodies.size, typical: medians(bodies) }
   })
 
@@ -41,6 +62,11 @@ pub fn group(unfitted: [Figure], sizes: [Figure], allowances: Allowances) -> Lis
 
 fn shape_of(body: Figure, sizes: [Figure], allowances: Allowances) -> Shape {
   require sizes.size > 0
+
+  // Nobody whom the chart doesn't fit is left without a description.
+  claim if result is :misses(misses) and misses.is_empty() {
+    sizes.any(size => allowances.fits(size, body))
+  }
 
   (smallest, largest) = (sizes[0], sizes[sizes.size - 1])
   if is_larger_all_round(body, largest) and misses_a_girth(largest, body, allowances) {
