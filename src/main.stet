@@ -35,6 +35,11 @@ fn run(given: Options) {
     shown.entries.size <= given.sizes and every size in given.locks { shown.has_lock(size) }
   }
 
+  // The people who are counted are the rows of the file that was read.
+  claim before report.of(_, _, counted) {
+    any io.Reader.read_all(_) returned bytes { survey.lists(bytes.utf8_lossy(), counted.bodies) }
+  }
+
   // The size that's offered keeps the girths in order, and newly fits as many people as is said.
   claim before report.of(shown, one_more, counted) {
     counted.allowances == given.allowances()

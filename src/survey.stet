@@ -18,9 +18,39 @@ pub fn Problem.message(self) -> Text {
   }
 }
 
+// The file's cells, row by row, as the CSV library defines them. A blank line isn't a row.
+spec fn rows_in(text: Str) -> List<List<List<u8>>> {
+  csv.table_of(csv.without_bom(text, true), csv.guess_separator(text))
+}
+
+spec fn has_length(row: [List<u8>], position: Int, length: Int) -> Bool {
+  row.get(position) is some(cell) and cell.trim().parse_digits(10) == length
+}
+
+// Each row after the first is one body, in order. Its lengths are just the numbers that are written
+// in the columns with their names.
+pub spec fn lists(text: Str, bodies: [Figure]) -> Bool {
+  rows = rows_in(text)
+  bodies.size == rows.size - 1 and every measure: Measure {
+    any position, name in rows[0] {
+      name.trim().lower_ascii() == measure.name and has_column(rows, position, bodies, measure)
+    }
+  }
+}
+
+spec fn has_column(
+  rows: [List<List<u8>>],
+  position: Int,
+  bodies: [Figure],
+  measure: Measure,
+) -> Bool {
+  bodies.size < rows.size
+    and every at, body in bodies { has_length(rows[at + 1], position, body.at(measure)) }
+}
+
 // The first row names the columns, in any order and any case. Other columns are ignored.
 pub fn parse(text: Str) -> List<Figure> {
-  claim if succeeds { result.size > 0 }
+  claim if succeeds { result.size > 0 and lists(text, result) }
 
   bodies = read_rows(text) catch csv.ParseError(e) { fail Problem.invalid_csv(e.line, e.kind) }
   if bodies.is_empty() { fail Problem.no_bodies }
@@ -28,7 +58,11 @@ pub fn parse(text: Str) -> List<Figure> {
 }
 
 fn read_rows(text: Str) -> List<Figure> {
-  var rows = csv.named_reader(text, csv.guess_separator(text))
+  claim if succeeds { lists(text, result) }
+
+  separator = csv.guess_separator(text)
+  var rows = csv.named_reader(text, separator)
+  proof csv.table_splits_at_first_record(rows.names, csv.without_bom(text, true), separator)
   rows.rename_columns(name => name.trim().lower_ascii())
   bust = find_column(rows, :bust)
   waist = find_column(rows, :waist)
@@ -36,7 +70,17 @@ fn read_rows(text: Str) -> List<Figure> {
   back = find_column(rows, :back)
 
   var bodies = List<Figure>()
+  spec all = rows_in(text)
+  prove all.size > 0 and rows.names.size == all[0].size
+  prove every at, name in rows.names { name == all[0][at].trim().lower_ascii() }
   while rows.next() {
+    invariant rows.separator_byte() == separator and not rows.is_exact()
+    invariant bodies.size < all.size
+      and all[bodies.size + 1..] == csv.table_of(rows.remaining(), separator)
+    invariant every column in [bust, waist, hip, back] {
+      has_column(all, column.position, bodies, column.measure)
+    }
+
     bodies.push(
       Figure(
         read_cell(rows, bust),

@@ -1,3 +1,4 @@
+import random
 import ./samples { figure }
 
 const header = "bust,waist,hip,back\n"
@@ -28,6 +29,31 @@ test "every body that's written is read back" (first: Figure, rest: List<Figure>
   bodies = [first] + rest
   rows = bodies.map(body => "{body.bust},{body.waist},{body.hip},{body.back}")
   expect parse(header + rows.join("\n")) == bodies
+}
+
+// The proof doesn't say that a good file is accepted.
+test "they're read back whatever the layout" (first: Figure, rest: List<Figure>, seed: u32) {
+  var rng = random.new(seed)
+  separator = rng.choice([",", ";", "\t"]) else never
+  line_end = rng.choice(["\n", "\r\n", "\n\n"]) else never
+  var columns: List<Measure?> = [:bust, :waist, :hip, :back, none]
+  rng.shuffle(edit columns)
+
+  bodies = [first] + rest
+  var text = columns.map(column => " {column?.name else "note"}".upper_ascii()).join(separator)
+  for body in bodies {
+    cells = columns.map(column => {
+      if column is some(measure) { "{body.at(measure)} " } else { "\"a;b\n1,2,3,4,5\"" }
+    })
+
+    text += line_end + cells.join(separator)
+  }
+
+  expect parse(text) == bodies
+}
+
+test "a row of empty cells isn't skipped" {
+  expect parse("{header}1,2,3,4\n,,,\n1,2,3,4") fails Problem.invalid_length(3, :bust)
 }
 
 test "any text is read or refused, without a panic" (text: Text) {
