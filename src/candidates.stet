@@ -2,10 +2,12 @@
 import ./chart { Chart }
 import ./contest { Contest, Heats, Scored }
 import ./coverage
-import ./crowd { Crowd, head_count_is_plain }
+import ./crowd { Crowd, head_count_grows, head_count_is_plain }
 import ./fit { Allowances, Figure, Measure }
 import ./people { People }
 import ./region { Region }
+
+part proofs/candidates
 
 // A size that may be inserted before entry `at`, and how many more people it would fit.
 pub data Addition { at: Int, size: Figure, gain: Int }
@@ -53,41 +55,6 @@ spec fn Situation.decides(self, unfitted: People, crowd: Crowd) -> Bool {
 fn Situation.of(gap: Region, sizes: [Figure], allowances: Allowances) -> Situation {
   rivals = gap.reach(allowances).reach(allowances.mirrored())
   Situation { gap, nearby: sizes.filter(size => rivals.holds(size)) }
-}
-
-// This is why a finding still holds after the other sizes have changed.
-proof fn only_nearby_sizes_matter(
-  gap: Region,
-  sizes: [Figure],
-  size: Figure,
-  unfitted: People,
-  crowd: Crowd,
-) {
-  require gap.holds(size), crowd.is_left_by(unfitted, sizes)
-
-  spec allowances = crowd.allowances
-  spec rivals = gap.reach(allowances).reach(allowances.mirrored())
-  spec nearby = sizes.filter(other => rivals.holds(other))
-  spec gain = coverage.gain(sizes, size, crowd.bodies, allowances)
-  claim coverage.gain(nearby, size, crowd.bodies, allowances) == gain
-  claim crowd.is_score(size, unfitted, gain)
-
-  prove every body in crowd.bodies {
-    if allowances.fits(size, body) {
-      coverage.is_fitted(nearby, body, allowances) == coverage.is_fitted(sizes, body, allowances)
-    }
-  } by {
-    prove every other in sizes {
-      if allowances.fits(other, body) { rivals.holds(other) }
-    }
-  }
-
-  head_count_is_plain(
-    crowd,
-    Region.fitted_by(size, allowances),
-    unfitted,
-    body => not coverage.is_fitted(sizes, body, allowances),
-  )
 }
 
 // A search of a gap costs about as much as this many counts.
@@ -174,16 +141,52 @@ fn Findings.contender(
   best
 }
 
+spec fn beats(size: Figure, to_beat: Int, unfitted: People, crowd: Crowd) -> Bool {
+  opaque
+  crowd.head_count(Region.fitted_by(size, crowd.allowances), unfitted) > to_beat
+}
+
 // If this is false, no size in the gap fits more than `to_beat`. No size fits more people than its
 // part of the gap reaches, so parts are halved until each reaches too few.
 fn may_beat(gap: Region, to_beat: Int, unfitted: People, crowd: Crowd) -> Bool {
+  claim if not result and crowd.bodies.size > 0 {
+    every size: Figure {
+      if gap.holds(size) { not beats(size, to_beat, unfitted, crowd) }
+    }
+  }
+
   // A size that's beyond every body loses nobody by moving toward them.
   var parts: List<Region> = [
     Region { low: gap.closest_to(crowd.extent.low), high: gap.closest_to(crowd.extent.high) },
   ]
+  spec whole = parts[0]
+  prove every size: Figure {
+    if gap.holds(size) and crowd.bodies.size > 0 and beats(size, to_beat, unfitted, crowd) {
+      any moved: Figure {
+        whole.holds(moved) and beats(moved, to_beat, unfitted, crowd)
+      }
+    }
+  } by {
+    moving_inward_loses_nobody(size, gap, whole, to_beat, unfitted, crowd)
+  }
+
   for _ in 0..max_counts_to_rule_out {
+    invariant every size: Figure {
+      if whole.holds(size) and beats(size, to_beat, unfitted, crowd) {
+        parts.any(left => left.holds(size))
+      }
+    }
+
     piece = parts.pop() else return false
     reach = piece.reach(crowd.allowances)
+    prove every size: Figure {
+      if piece.holds(size) and beats(size, to_beat, unfitted, crowd) {
+        not reach.is_empty() and crowd.head_count(reach, unfitted) > to_beat
+      }
+    } by {
+      head_count_grows(crowd, Region.fitted_by(size, crowd.allowances), reach, unfitted)
+    }
+
     if crowd.count_inside(reach, unfitted) <= to_beat { continue }
     if piece.low == piece.high { return true }
 

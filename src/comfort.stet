@@ -6,6 +6,13 @@ import ./fit { Allowances, Figure, Length, Measure, tightness_weight }
 pub fn best_size(wearers: [Figure], allowances: Allowances) -> Figure {
   require wearers.size > 0
 
+  // No wearer is lost for the sake of comfort.
+  claim every size: Figure {
+    if wearers.all(body => allowances.fits(size, body)) {
+      wearers.all(body => allowances.fits(result, body))
+    }
+  }
+
   Figure.filled_by(measure => best_length(wearers, measure, allowances))
 }
 
@@ -13,6 +20,7 @@ pub fn best_size(wearers: [Figure], allowances: Allowances) -> Figure {
 // others 1. So it pays until there are `tightness_weight` others for each one who's tight.
 fn best_length(wearers: [Figure], measure: Measure, allowances: Allowances) -> Length {
   require wearers.size > 0
+  claim every body in wearers { allowances.at(measure).admits(result, body.at(measure)) }
 
   var lengths = wearers.map(body => body.at(measure))
   lengths.sort_by_int(length => length)

@@ -32,6 +32,7 @@ pub type Crowd {
   claim blocks.store(@in_file, @bodies) and blocks.store(@by_bust, @sorted)
   claim people.select(@everybody.in_file, @bodies, _ => true)
   claim people.select(@everybody.by_bust, @sorted, _ => true)
+  claim every body in @bodies { @extent.holds(body) }
   claim @waists.is_exact(@sorted, :waist, @allowances.waist)
   claim @hips.is_exact(@sorted, :hip, @allowances.hip)
   claim @backs.is_exact(@sorted, :back, @allowances.back)
@@ -82,7 +83,7 @@ pub fn Crowd.of(bodies: [Figure], allowances: Allowances) -> Crowd {
   waists = index(:waist, sorted, by_bust, smaller_busts, allowances)
   hips = index(:hip, sorted, by_bust, smaller_busts, allowances)
   backs = index(:back, sorted, by_bust, smaller_busts, allowances)
-  extent = hull_of(everybody, bodies)
+  extent = extent_of(bodies)
   Crowd {
     bodies,
     allowances,
@@ -309,10 +310,16 @@ pub fn Crowd.bodies_of(self, group: People) -> List<Figure> {
 }
 
 // The smallest region that holds all of a group, which mustn't be empty.
-pub fn Crowd.hull(self, group: People) -> Region { hull_of(group, @bodies) }
-
-fn hull_of(group: People, bodies: [Figure]) -> Region {
+pub fn Crowd.hull(self, group: People) -> Region {
   var hull = Region { low: fit.largest, high: fit.smallest }
-  group.each(position => { hull = hull.including(bodies[position]) })
+  group.each(position => { hull = hull.including(@bodies[position]) })
   hull
+}
+
+fn extent_of(bodies: [Figure]) -> Region {
+  claim every body in bodies { result.holds(body) }
+
+  var extent = Region { low: fit.largest, high: fit.smallest }
+  for body in bodies { extent = extent.including(body) }
+  extent
 }

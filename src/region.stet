@@ -29,6 +29,12 @@ pub fn Region.closest_to(self, wanted: Figure) -> Figure {
 // The bodies that some size in the region fits. No body is outside 1 to `longest`, so cutting the
 // ranges there loses nobody.
 pub inline fn Region.reach(self, allowances: Allowances) -> Region {
+  claim every size: Figure {
+    every body: Figure {
+      if @holds(size) and allowances.fits(size, body) { result.holds(body) }
+    }
+  }
+
   Region {
     low: Figure.filled_by(measure => max(@low.at(measure) - allowances.at(measure).loose, 1)),
     high: Figure.filled_by(measure => {
@@ -55,6 +61,9 @@ pub fn Region.width(self, measure: Measure) -> Int { @high.at(measure) - @low.at
 
 pub fn Region.halves(self, cut: Measure) -> [Region; 2] {
   require @width(cut) > 0
+  claim every figure: Figure {
+    @holds(figure) == (result[0].holds(figure) or result[1].holds(figure))
+  }
 
   middle = @low.at(cut) + @width(cut) / 2
   high = Figure.filled_by(measure => if measure == cut { middle } else { @high.at(measure) })

@@ -221,3 +221,13 @@ proof fn index_counts(crowd: Crowd, size: Figure, among: People, start: Size, en
     crowd.count_before(region, among, later) == crowd.count_before(region, among, end)
   }
 }
+
+pub proof fn head_count_grows(crowd: Crowd, inner: Region, outer: Region, among: People) {
+  require every body in crowd.bodies {
+    if inner.holds(body) { outer.holds(body) }
+  }
+
+  claim crowd.head_count(inner, among) <= crowd.head_count(outer, among)
+
+  permutation_all(crowd.sorted, crowd.bodies, body => not inner.holds(body) or outer.holds(body))
+}
