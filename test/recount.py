@@ -1,36 +1,136 @@
 #!/usr/bin/env python3
 """Runs the built program on thousands of bodies, and checks its report by a plain recount."""
+import collections
 import os
 import pathlib
 import random
-import re
+import statistics
 import subprocess
 import sys
 
 MAKE_BODIES = pathlib.Path(__file__).resolve().parent.parent / "examples" / "make_bodies.py"
 MEASURES = ["bust", "waist", "hip", "back"]
+GIRTHS = range(3)
+SHAPE_WORDS = [
+    ("fuller bust", "smaller bust"),
+    ("fuller waist", "narrower waist"),
+    ("fuller hip", "narrower hip"),
+    ("longer back", "shorter back"),
+]
 USUAL = [(20, 40), (25, 50), (25, 50), (15, 25)]
 
 
-def count_fitted(sizes, bodies, allowances):
-    def fits(size, body):
-        return all(-loose <= b - s <= tight for s, b, (tight, loose) in zip(size, body, allowances))
+def misses(size, body, allowances):
+    """How far the body is outside each allowance: positive if tight, and negative if loose."""
+    return [
+        max(b - s - tight, 0) + min(b - s + loose, 0)
+        for s, b, (tight, loose) in zip(size, body, allowances)
+    ]
 
-    return sum(any(fits(size, body) for size in sizes) for body in bodies)
+
+def fits(size, body, allowances):
+    return all(-loose <= b - s <= tight for s, b, (tight, loose) in zip(size, body, allowances))
+
+
+def weighed(differences):
+    return sum(3 * by if by > 0 else -by for by in differences)
+
+
+def discomfort(size, body):
+    return weighed(b - s for s, b in zip(size, body))
 
 
 def is_in_order(sizes):
-    return all(a[girth] <= b[girth] for a, b in zip(sizes, sizes[1:]) for girth in range(3))
+    return all(a[girth] <= b[girth] for a, b in zip(sizes, sizes[1:]) for girth in GIRTHS)
 
 
-def adults(count):
-    survey = subprocess.check_output([sys.executable, MAKE_BODIES, str(count)], text=True)
-    return [tuple(map(int, line.split(","))) for line in survey.splitlines()[1:]]
+def share(count, total):
+    return "%d.%d%%" % divmod(count * 1000 // total, 10)
 
 
-def check(bodies, budget, allowances, locks):
+def people(count):
+    return "1 person" if count == 1 else f"{count} people"
+
+
+def check_chart(lines, bodies, allowances, locks):
+    """Returns the chart's sizes, and the bodies that none of them fits."""
+    rows = [line.split() for line in lines[2:-1]]
+    sizes = [tuple(map(int, row[-6:-2])) for row in rows]
+    assert is_in_order(sizes), lines
+    assert [size for size, row in zip(sizes, rows) if "locked" in row] == sorted(locks), lines
+
+    wearers, unfitted = [0] * len(sizes), []
+    for body in bodies:
+        fitting = [at for at, size in enumerate(sizes) if fits(size, body, allowances)]
+        if fitting:
+            wearers[min(fitting, key=lambda at: (discomfort(sizes[at], body), -at))] += 1
+        else:
+            unfitted.append(body)
+
+    fitted, total = sum(wearers), len(bodies)
+    assert [row[-2:] for row in rows] == [[str(n), share(n, total)] for n in wearers], lines
+    assert lines[-1] == f"Fitted: {fitted} of {people(total)} ({share(fitted, total)})", lines
+    return sizes, unfitted
+
+
+def can_be_helped(body, sizes, allowances):
+    ends = [(1, 1, 1)] + sizes + [(65_535, 65_535, 65_535)]
+    for below, above in zip(ends, ends[1:]):
+        girths = [min(max(body[girth], below[girth]), above[girth]) for girth in GIRTHS]
+        if fits(girths + [body[3]], body, allowances):
+            return True
+    return False
+
+
+def check_gain(lines, sizes, unfitted, total, allowances):
+    if not any(can_be_helped(body, sizes, allowances) for body in unfitted):
+        assert lines[0].startswith("One more size would fit nobody new"), lines
+        return
+
+    side, number, *lengths = lines[2].split()
+    at, offered = int(number) - (side == "before"), tuple(map(int, lengths))
+    gain = sum(fits(offered, body, allowances) for body in unfitted)
+    assert is_in_order(sizes[:at] + [offered] + sizes[at:]), lines
+    assert gain > 0 and lines[0].endswith(f"another {people(gain)} ({share(gain, total)})"), lines
+
+
+def shape_of(body, sizes, allowances):
+    def is_beyond(size, direction):
+        is_all_round = all((body[girth] - size[girth]) * direction > 0 for girth in GIRTHS)
+        return is_all_round and any(misses(size, body, allowances)[:3])
+
+    def distance(size):
+        return weighed(misses(size, body, allowances)), discomfort(size, body)
+
+    if is_beyond(sizes[-1], 1):
+        return "larger than the largest size"
+    if is_beyond(sizes[0], -1):
+        return "smaller than the smallest size"
+    missed = misses(min(sizes, key=distance), body, allowances)
+    return ", ".join(words[by < 0] for by, words in zip(missed, SHAPE_WORDS) if by)
+
+
+def check_shapes(lines, sizes, unfitted, total, allowances):
+    by_shape = collections.defaultdict(list)
+    for body in unfitted:
+        by_shape[shape_of(body, sizes, allowances)].append(body)
+
+    groups = sorted(by_shape.items(), key=lambda group: (-len(group[1]), group[0]))
+    expected = []
+    for shape, bodies in groups[:10]:
+        medians = " ".join(str(statistics.median_high(lengths)) for lengths in zip(*bodies))
+        expected.append(f"{shape} {medians} {len(bodies)} {share(len(bodies), total)}")
+    if rest := groups[10:]:
+        count = sum(len(bodies) for _, bodies in rest)
+        noun = "shape" if len(rest) == 1 else "shapes"
+        expected.append(f"{len(rest)} other {noun} {count} {share(count, total)}")
+
+    assert lines[0].startswith(f"Still poorly served: {people(len(unfitted))} "), lines
+    assert [" ".join(line.split()) for line in lines[2:]] == expected, (lines, expected)
+
+
+def check(bodies, budget, allowances, locks, spare_sizes=0):
     """Checks every count in the report, and returns the number of people fitted."""
-    count = len(bodies)
     survey = "\n".join(",".join(map(str, row)) for row in [MEASURES] + bodies)
     command = [os.environ["PROGRAM"], "-", f"--sizes={budget}"]
     command += [f"--{name}={tight},{loose}" for name, (tight, loose) in zip(MEASURES, allowances)]
@@ -38,25 +138,16 @@ def check(bodies, budget, allowances, locks):
     report = subprocess.check_output(command, input=survey, text=True)
     _, chart, gain, shapes = [section.splitlines() for section in report.split("\n\n")]
 
-    rows = [line.split() for line in chart[2:-1]]
-    sizes = [tuple(map(int, row[-6:-2])) for row in rows]
-    assert len(sizes) == budget and is_in_order(sizes), report
-    assert [size for size, row in zip(sizes, rows) if "locked" in row] == locks, report
+    sizes, unfitted = check_chart(chart, bodies, allowances, locks)
+    assert len(sizes) == budget - spare_sizes, report
+    check_gain(gain, sizes, unfitted, len(bodies), allowances)
+    check_shapes(shapes, sizes, unfitted, len(bodies), allowances)
+    return len(bodies) - len(unfitted)
 
-    fitted = count_fitted(sizes, bodies, allowances)
-    assert chart[-1].startswith(f"Fitted: {fitted} of {count} "), report
-    assert sum(int(row[-2]) for row in rows) == fitted, report
 
-    side, number, *lengths = gain[2].split()
-    at = int(number) - (side == "before")
-    larger = sizes[:at] + [tuple(map(int, lengths))] + sizes[at:]
-    promised = int(re.search(r"another (\d+)", gain[0])[1])
-    assert is_in_order(larger), report
-    assert count_fitted(larger, bodies, allowances) == fitted + promised, report
-
-    assert shapes[0].startswith(f"Still poorly served: {count - fitted} "), report
-    assert sum(int(line.split()[-2]) for line in shapes[2:]) == count - fitted, report
-    return fitted
+def adults(count):
+    survey = subprocess.check_output([sys.executable, MAKE_BODIES, str(count)], text=True)
+    return [tuple(map(int, line.split(","))) for line in survey.splitlines()[1:]]
 
 
 # Adding without swapping fits 2,843 of these, and a long run of simulated annealing fits 2,917.
@@ -73,3 +164,11 @@ for seed in range(30):
     bodies = [tuple(low + rng.randint(0, 11) for low in lows) for _ in range(count)]
     allowances = [(rng.randint(0, 3), rng.randint(0, 3)) for _ in MEASURES]
     check(bodies, rng.randint(2, 5), allowances, bodies[: rng.randint(0, 1)])
+
+# The lock shuts out more people than a sample holds. The one who can be helped is still found.
+lock = (900, 700, 1000, 400)
+shut_out = [(1000 + n % 90, 500 + n % 101, 1000, 400) for n in range(9_000)]
+for at in [0, 4_096, 9_000]:
+    bodies = shut_out[:at] + [(1100, 650, 1100, 400)] + shut_out[at:]
+    assert check(bodies, 1, USUAL, [lock]) == 0
+    assert check(bodies, 3, USUAL, [lock], spare_sizes=1) == 1
