@@ -62,6 +62,8 @@ pub spec fn Chart.locks(self) -> [Entry] { @entries.filter(entry => entry.is_loc
 
 pub fn Chart.sizes(self) -> List<Figure> { @entries.map(entry => entry.size) }
 
+pub spec fn Chart.sizes_without(self, at: Int) -> [Figure] { @sizes()[..at] + @sizes()[at + 1..] }
+
 // The sizes that may go just before entry `at`, or after the last one. The back isn't a girth, so
 // it's free.
 pub fn Chart.gap(self, at: Int) -> Region {

@@ -48,6 +48,13 @@ pub spec fn Crowd.is_left_by(self, group: People, sizes: [Figure]) -> Bool {
   @selects(group, body => not coverage.is_fitted(sizes, body, @allowances))
 }
 
+// The group is everybody whom `extra` fits, and none of the sizes does.
+pub spec fn Crowd.is_gained_by(self, group: People, extra: Figure, sizes: [Figure]) -> Bool {
+  @selects(group, body => {
+    not coverage.is_fitted(sizes, body, @allowances) and @allowances.fits(extra, body)
+  })
+}
+
 spec fn Crowd.is_counted(self, region: Region, among: People, position: Int) -> Bool {
   people.has(among.by_bust, position) and @sorted.get(position) is some(body) and region.holds(body)
 }
@@ -252,6 +259,17 @@ pub proof fn score_is_plain(
   }
 
   head_count_is_plain(crowd, Region.fitted_by(size, crowd.allowances), among, is_wanted)
+}
+
+// So is the count of a group.
+pub proof fn count_is_plain(crowd: Crowd, group: People, is_wanted: fn(Figure) -> Bool) {
+  require crowd.selects(group, is_wanted)
+  claim group.count() == crowd.bodies.count(is_wanted)
+
+  prove every end in 0..group.in_file.size * strip_bits + 1 {
+    range_list(0, end).count(position => people.has(group.in_file, position))
+      == crowd.bodies[..min(end, crowd.bodies.size)].count(is_wanted)
+  }
 }
 
 // For each count, a strip with that many of its first bits set.

@@ -25,7 +25,9 @@ pub fn Fittings.unfitted(edit self, chart: Chart, crowd: Crowd) -> People {
 // The people whom entry `at` fits, and no other entry does.
 pub fn Fittings.own(edit self, chart: Chart, at: Int, crowd: Crowd) -> People {
   proved require @are_true_of(crowd)
+  require 0 <= at < chart.entries.size
   claim @are_true_of(crowd)
+  claim crowd.is_gained_by(result, chart.entries[at].size, chart.sizes_without(at))
 
   var sizes = chart.sizes()
   if @by_size.size > 2 * sizes.size { @by_size.retain((known, _) => sizes.has(known)) }
@@ -39,10 +41,18 @@ fn Fittings.without_fitted(edit self, take group: People, sizes: [Figure], crowd
   proved require @are_true_of(crowd)
   claim @are_true_of(crowd)
   claim if crowd.is_left_by(group, []) { crowd.is_left_by(result, sizes) }
+  claim every extra: Figure {
+    if crowd.is_gained_by(group, extra, []) { crowd.is_gained_by(result, extra, sizes) }
+  }
 
   for done, size in sizes {
     invariant @are_true_of(crowd)
     invariant if crowd.is_left_by(old group, []) { crowd.is_left_by(group, sizes[..done]) }
+    invariant every extra: Figure {
+      if crowd.is_gained_by(old group, extra, []) {
+        crowd.is_gained_by(group, extra, sizes[..done])
+      }
+    }
 
     group.remove_all(@by_size.get_or_insert_by(size, () => crowd.fitted_by(size)))
   }
