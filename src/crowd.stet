@@ -320,18 +320,32 @@ inline fn count_common(
   people.total(counts)
 }
 
+pub spec fn Crowd.members(self, group: People) -> [Figure] {
+  people.picked(group.in_file, @bodies, group.in_file.size * strip_bits)
+}
+
 pub fn Crowd.bodies_of(self, group: People) -> List<Figure> {
-  var found = List<Figure>()
-  found.reserve(group.count())
-  group.each(position => found.push(@bodies[position]))
-  found
+  claim result == @members(group)
+
+  group.pick_from(@bodies)
+}
+
+// A group's bodies are those that a plain filter keeps.
+pub proof fn members_are_plain(crowd: Crowd, group: People, is_wanted: fn(Figure) -> Bool) {
+  require crowd.selects(group, is_wanted)
+  claim crowd.members(group) == crowd.bodies.filter(is_wanted)
+
+  prove every end in 0..group.in_file.size * strip_bits + 1 {
+    people.picked(group.in_file, crowd.bodies, end)
+      == crowd.bodies[..min(end, crowd.bodies.size)].filter(is_wanted)
+  }
 }
 
 // The smallest region that holds all of a group, which mustn't be empty.
 pub fn Crowd.hull(self, group: People) -> Region {
-  var hull = Region { low: fit.largest, high: fit.smallest }
-  group.each(position => { hull = hull.including(@bodies[position]) })
-  hull
+  claim every body in @members(group) { result.holds(body) }
+
+  extent_of(@bodies_of(group))
 }
 
 fn extent_of(bodies: [Figure]) -> Region {

@@ -127,15 +127,76 @@ simd fn clear_bits(edit strips: [Strip], unwanted: [Strip]) {
   }
 }
 
-// Calls `visit` with each person's position in the file, in order.
-pub inline fn People.each(self, visit: fn(Int)) {
+// The bodies whose bits are set, among the first `end`.
+pub spec fn picked(strips: [Strip], bodies: [Figure], end: Int) -> [Figure] {
+  if end <= 0 { return [] }
+  earlier = picked(strips, bodies, end - 1)
+  if has(strips, end - 1) and bodies.get(end - 1) is some(body) {
+    earlier + [body]
+  } else {
+    earlier
+  }
+}
+
+proof fn clear_bits_pick_nobody(strips: [Strip], bodies: [Figure], start: Int, end: Int) {
+  require start <= end, every position in start..end { not has(strips, position) }
+  claim picked(strips, bodies, end) == picked(strips, bodies, start)
+}
+
+// These people's bodies, in the file's order.
+pub fn People.pick_from(self, bodies: [Figure]) -> List<Figure> {
+  claim result == picked(@in_file, bodies, @in_file.size * strip_bits)
+
+  var found = List<Figure>()
+  found.reserve(@count())
   for at, strip in @in_file {
+    invariant found == picked(@in_file, bodies, at * strip_bits)
+
     for word, bits in strip {
-      var left = bits
-      while left != 0 {
-        visit(at * strip_bits + word * lanes + masks.first_set_bit(left))
-        left = masks.clear_first_set_bit(left)
-      }
+      invariant found == picked(@in_file, bodies, at * strip_bits + word * lanes)
+
+      start = at * strip_bits + word * lanes
+      prove every lane in 0..lanes { has_bit(bits, lane) == has(@in_file, start + lane) }
+      pick_word(edit found, bits, start, bodies, proof_only(@in_file))
     }
   }
+
+  found
+}
+
+inline fn pick_word(
+  edit found: List<Figure>,
+  bits: u64,
+  start: Size,
+  bodies: [Figure],
+  strips: ProofOnly<List<Strip>>,
+) {
+  proved require found == picked(strips, bodies, start)
+  proved require every lane in 0..lanes { has_bit(bits, lane) == has(strips, start + lane) }
+  claim found == picked(strips, bodies, start + lanes)
+
+  var left = bits
+  spec var done = 0
+  while left != 0 {
+    invariant 0 <= done <= lanes and found == picked(strips, bodies, start + done)
+    invariant every lane in 0..lanes {
+      has_bit(left, lane) == (lane >= done and has_bit(bits, lane))
+    }
+
+    next = masks.first_set_bit(left)
+    prove every position in start + done..start + next { not has(strips, position) } by {
+      prove not has_bit(left, position - start)
+    }
+
+    proof clear_bits_pick_nobody(strips, bodies, start + done, start + next)
+    found.push(bodies[start + next])
+    left = masks.clear_first_set_bit(left)
+    spec done = next + 1
+  }
+
+  prove every position in start + done..start + lanes { not has(strips, position) } by {
+    prove not has_bit(left, position - start)
+  }
+
+  proof clear_bits_pick_nobody(strips, bodies, start + done, start + lanes)
 }
