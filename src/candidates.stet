@@ -221,6 +221,9 @@ fn best_in(gap: Region, unfitted: People, crowd: Crowd) -> Scored? {
 // may only overlap a neighbor, but that frees the neighbor to move on.
 pub fn widened(size: Figure, gap: Region, own: People, crowd: Crowd) -> Figure? {
   claim if result is some(wider) and not gap.is_empty() { gap.holds(wider) }
+  claim if result is some(wider) {
+    every body in crowd.members(own) { crowd.allowances.fits(wider, body) }
+  }
 
   hull = crowd.hull(own)
   mirrored = crowd.allowances.mirrored()

@@ -62,7 +62,9 @@ pub spec fn Chart.locks(self) -> [Entry] { @entries.filter(entry => entry.is_loc
 
 pub fn Chart.sizes(self) -> List<Figure> { @entries.map(entry => entry.size) }
 
-pub spec fn Chart.sizes_without(self, at: Int) -> [Figure] { @sizes()[..at] + @sizes()[at + 1..] }
+pub spec fn Chart.sizes_without(self, at: Int) -> [Figure] {
+  if 0 <= at < @entries.size { @sizes()[..at] + @sizes()[at + 1..] } else { @sizes() }
+}
 
 // The sizes that may go just before entry `at`, or after the last one. The back isn't a girth, so
 // it's free.
@@ -88,6 +90,7 @@ pub fn Chart.insert(edit self, at: Int, size: Figure) {
   require 0 <= at <= @entries.size, @gap(at).holds(size)
   proved require 0 <= at <= @entries.size, @gap(at).holds(size)
   claim @entries.size == old @entries.size + 1
+  claim @entries[at].size == size and @sizes_without(at) == (old self).sizes()
   claim @locks() == (old self).locks()
 
   @entries.insert(at, Entry { size, is_locked: false })
@@ -97,6 +100,7 @@ pub fn Chart.remove(edit self, at: Int) {
   require 0 <= at < @entries.size, not @entries[at].is_locked
   proved require 0 <= at < @entries.size, not @entries[at].is_locked
   claim @entries.size == old @entries.size - 1
+  claim @sizes() == (old self).sizes_without(at)
   claim @locks() == (old self).locks()
 
   _ = @entries.remove(at)

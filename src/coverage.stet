@@ -5,7 +5,7 @@ pub spec fn is_fitted(sizes: [Figure], body: Figure, allowances: Allowances) -> 
   sizes.any(size => allowances.fits(size, body))
 }
 
-spec fn fitted_count(sizes: [Figure], bodies: [Figure], allowances: Allowances) -> Int {
+pub spec fn fitted_count(sizes: [Figure], bodies: [Figure], allowances: Allowances) -> Int {
   bodies.count(body => is_fitted(sizes, body, allowances))
 }
 
@@ -23,6 +23,25 @@ pub proof fn gain_is_delivered(
 ) {
   claim fitted_count(sizes + [extra], bodies, allowances)
     == fitted_count(sizes, bodies, allowances) + gain(sizes, extra, bodies, allowances)
+}
+
+// So does a size anywhere in the chart, over the others.
+pub proof fn size_adds_its_gain(
+  sizes: [Figure],
+  at: Int,
+  bodies: [Figure],
+  allowances: Allowances,
+) {
+  require 0 <= at < sizes.size
+
+  spec others = sizes[..at] + sizes[at + 1..]
+  claim fitted_count(sizes, bodies, allowances)
+    == fitted_count(others, bodies, allowances) + gain(others, sizes[at], bodies, allowances)
+
+  prove every body in bodies {
+    is_fitted(sizes, body, allowances)
+      == (is_fitted(others, body, allowances) or allowances.fits(sizes[at], body))
+  }
 }
 
 pub fn unfitted(sizes: [Figure], bodies: [Figure], allowances: Allowances) -> List<Figure> {

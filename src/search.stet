@@ -4,9 +4,12 @@ import ./candidates { Addition, Findings }
 import ./chart { Chart, Entry }
 import ./comfort
 import ./coverage
-import ./crowd { Crowd }
+import ./crowd { Crowd, gained_are_plain }
 import ./fit { Allowances, Figure }
 import ./fittings { Fittings }
+import ./people { People }
+
+part proofs/search
 
 // The people to be fitted, and what counts as fitting them.
 pub data Customers { bodies: [Figure], allowances: Allowances }
@@ -17,6 +20,10 @@ pub data Choice { chart: Chart, one_more: Addition? }
 
 type Search { crowd: Crowd, fittings: Fittings, findings: Findings }
   claim @fittings.are_true_of(@crowd) and @findings.are_true_of(@crowd)
+
+spec fn fitted_count(chart: Chart, crowd: Crowd) -> Int {
+  coverage.fitted_count(chart.sizes(), crowd.bodies, crowd.allowances)
+}
 
 fn Search.new(customers: Customers) -> Search {
   Search {
@@ -74,6 +81,7 @@ fn Search.improve(edit self, edit chart: Chart) {
 fn Search.swap_until_stuck(edit self, edit chart: Chart) {
   claim chart.entries.size <= old chart.entries.size
   claim chart.locks() == (old chart).locks()
+  claim fitted_count(chart, @crowd) >= fitted_count(old chart, @crowd)
 
   var at = 0, misses = 0
   while misses < chart.entries.size {
@@ -87,22 +95,26 @@ fn Search.swap_size(edit self, edit chart: Chart, at: Int) -> Bool {
   require 0 <= at < chart.entries.size
   claim chart.entries.size <= old chart.entries.size
   claim chart.locks() == (old chart).locks()
+  claim fitted_count(chart, @crowd) >= fitted_count(old chart, @crowd)
 
   Entry { size, is_locked } = chart.entries[at]
   if is_locked { return false }
 
   own = @fittings.own(chart, at, @crowd)
   own_count = own.count()
+  proof own_are_lost_with_size(chart, at, own, @crowd)
   chart.remove(at)
   if own_count == 0 { return true }
 
   if @best_addition(chart, removed: Addition { at, size, gain: own_count }) is some(better) {
     chart.insert(better.at, better.size)
+    proof coverage.size_adds_its_gain(chart.sizes(), better.at, @crowd.bodies, @crowd.allowances)
     return true
   }
 
   wider = candidates.widened(size, chart.gap(at), own, @crowd)
   chart.insert(at, wider else size)
+  proof keeping_own_loses_nobody(old chart, chart, at, own, @crowd)
   wider is not none
 }
 

@@ -231,3 +231,27 @@ pub proof fn head_count_grows(crowd: Crowd, inner: Region, outer: Region, among:
 
   permutation_all(crowd.sorted, crowd.bodies, body => not inner.holds(body) or outer.holds(body))
 }
+
+pub proof fn gained_are_plain(crowd: Crowd, group: People, extra: Figure, sizes: [Figure]) {
+  require crowd.is_gained_by(group, extra, sizes)
+
+  spec allowances = crowd.allowances
+  claim group.count() == coverage.gain(sizes, extra, crowd.bodies, allowances)
+  claim every body in crowd.members(group) { allowances.fits(extra, body) }
+  claim every body in crowd.bodies {
+    if not coverage.is_fitted(sizes, body, allowances) and allowances.fits(extra, body) {
+      crowd.members(group).has(body)
+    }
+  }
+
+  count_is_plain(
+    crowd,
+    group,
+    body => not coverage.is_fitted(sizes, body, allowances) and allowances.fits(extra, body),
+  )
+  members_are_plain(
+    crowd,
+    group,
+    body => not coverage.is_fitted(sizes, body, allowances) and allowances.fits(extra, body),
+  )
+}
