@@ -4,10 +4,11 @@ import ./candidates { Addition, Findings }
 import ./chart { Chart, Entry }
 import ./comfort
 import ./coverage
-import ./crowd { Crowd, gained_are_plain }
+import ./crowd { Crowd, gained_are_plain, members_are_plain }
 import ./fit { Allowances, Figure }
 import ./fittings { Fittings }
 import ./people { People }
+import ./region { Region }
 
 part proofs/search
 
@@ -67,6 +68,7 @@ fn Search.best_addition(edit self, chart: Chart, removed: Addition? = none) -> A
 fn Search.improve(edit self, edit chart: Chart) {
   claim chart.entries.size <= old chart.entries.size
   claim chart.locks() == (old chart).locks()
+  claim fitted_count(chart, @crowd) >= fitted_count(old chart, @crowd)
 
   // Settling can leave a size with nobody of its own, which the next swaps replace or drop.
   loop {
@@ -122,6 +124,7 @@ fn Search.swap_size(edit self, edit chart: Chart, at: Int) -> Bool {
 fn Search.settle(self, edit chart: Chart) {
   claim chart.entries.size == old chart.entries.size
   claim chart.locks() == (old chart).locks()
+  claim fitted_count(chart, @crowd) >= fitted_count(old chart, @crowd)
 
   sizes = chart.sizes()
   comfiest = if @crowd.is_small() {
@@ -131,18 +134,39 @@ fn Search.settle(self, edit chart: Chart) {
   }
 
   for at, found in comfiest {
+    invariant chart.entries.size == sizes.size
+    invariant every later in at..sizes.size { chart.entries[later].size == sizes[later] }
+    invariant every other, entry in chart.entries {
+      suits_wearers(entry.size, sizes, other, @crowd)
+    }
+
     best = found else continue
     if chart.entries[at].is_locked { continue }
 
     // The old size and the best one both fit every wearer, and so does whatever lies between them.
     chart.remove(at)
+    proof between_suits_wearers(chart.gap(at), best, sizes, at, @crowd)
     chart.insert(at, chart.gap(at).closest_to(best))
+  }
+
+  proof keeping_wearers_loses_nobody(sizes, chart.sizes(), @crowd)
+}
+
+// The size fits everybody for whom `sizes[at]` is the best fit.
+spec fn suits_wearers(size: Figure, sizes: [Figure], at: Int, crowd: Crowd) -> Bool {
+  every body in crowd.bodies {
+    if coverage.best_fit(sizes, body, crowd.allowances) == at { crowd.allowances.fits(size, body) }
   }
 }
 
 // The most comfortable size for the wearers of `sizes[at]`, if it has any.
 fn comfiest_for(sizes: [Figure], at: Int, crowd: Crowd) -> Figure? {
-  var wearers = crowd.bodies_of(crowd.fitted_by(sizes[at]))
+  claim if result is some(best) { suits_wearers(best, sizes, at, crowd) }
+
+  size = sizes[at]
+  fitted = crowd.fitted_by(size)
+  proof members_are_plain(crowd, fitted, body => crowd.allowances.fits(size, body))
+  var wearers = crowd.bodies_of(fitted)
   wearers.retain(body => coverage.best_fit(sizes, body, crowd.allowances) == at)
   if wearers.is_empty() { none } else { comfort.best_size(wearers, crowd.allowances) }
 }

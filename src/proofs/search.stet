@@ -31,3 +31,25 @@ proof fn keeping_own_loses_nobody(before: Chart, after: Chart, at: Int, own: Peo
   coverage.size_adds_its_gain(before.sizes(), at, crowd.bodies, crowd.allowances)
   coverage.size_adds_its_gain(after.sizes(), at, crowd.bodies, crowd.allowances)
 }
+
+proof fn between_suits_wearers(gap: Region, best: Figure, sizes: [Figure], at: Int, crowd: Crowd) {
+  require 0 <= at < sizes.size, gap.holds(sizes[at]), suits_wearers(best, sizes, at, crowd)
+  claim suits_wearers(gap.closest_to(best), sizes, at, crowd)
+}
+
+proof fn keeping_wearers_loses_nobody(before: [Figure], after: [Figure], crowd: Crowd) {
+  require after.size == before.size,
+    every at, size in after { suits_wearers(size, before, at, crowd) }
+  claim coverage.fitted_count(after, crowd.bodies, crowd.allowances)
+    >= coverage.fitted_count(before, crowd.bodies, crowd.allowances)
+
+  prove every body in crowd.bodies {
+    if coverage.is_fitted(before, body, crowd.allowances) {
+      coverage.is_fitted(after, body, crowd.allowances)
+    }
+  } by {
+    if coverage.best_fit(before, body, crowd.allowances) is some(at) {
+      prove crowd.allowances.fits(after[at], body)
+    }
+  }
+}
