@@ -11,6 +11,17 @@ import ./shapes
 const shapes_listed = 10
 
 pub fn of(chart: Chart, one_more: Addition?, customers: Customers) -> Text {
+  // The sizes' rows count everybody, and the shapes count just those whom this chart leaves out.
+  claim before coverage.wearers(sizes, bodies, allowances) {
+    sizes == chart.sizes() and bodies == customers.bodies and allowances == customers.allowances
+  }
+
+  claim before shapes.group(bodies, sizes, allowances) {
+    sizes == chart.sizes()
+      and allowances == customers.allowances
+      and bodies == customers.bodies.filter(body => not coverage.is_fitted(sizes, body, allowances))
+  }
+
   unfitted = coverage.unfitted(chart.sizes(), customers.bodies, customers.allowances)
   var sections: List<Text> = [
     allowance_section(customers.allowances),
