@@ -39,7 +39,6 @@ pub fn of(bodies: [Figure], count: Size) -> List<Block> {
   empty: Row = [0; lanes]
   var blocks = List.filled(count, Block { bust: empty, waist: empty, hip: empty, back: empty })
   for at in 0..bodies.size.ceil_div(lanes) {
-    invariant blocks.size == count
     invariant every i, other in blocks {
       every k in 0..lanes {
         other.stores(k, if i < at { bodies.get(i * lanes + k) } else { none })

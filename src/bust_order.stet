@@ -20,26 +20,23 @@ pub fn of(bodies: [Figure]) -> BustOrder {
   claim splits(result.smaller_busts, result.sorted)
 
   var smaller_busts = List<Size>.filled(Int(bodies.max_by(body => body.bust)?.bust else 0) + 2, 0)
-  prove every body in bodies { body.bust < smaller_busts.size - 1 }
   for done, body in bodies {
     invariant every bust, count in smaller_busts { count == count_equal(bodies[..done], bust) }
 
     smaller_busts[body.bust] += 1
   }
 
-  proof count_below_steps(bodies, 0)
   for next in 1..smaller_busts.size {
     invariant every bust, count in smaller_busts {
       count == if bust < next { count_below(bodies, bust + 1) } else { count_equal(bodies, bust) }
     }
 
-    proof count_below_steps(bodies, next)
     smaller_busts[next] += smaller_busts[next - 1]
   }
 
   var sorted = copy bodies
-  proof none_placed(bodies, smaller_busts)
   for done, body in bodies {
+    // Each bust's stretch ends with the bodies placed so far that have that bust.
     invariant has_placed(bodies, done, sorted, smaller_busts)
 
     proof one_more_placed(bodies, done, sorted, smaller_busts)

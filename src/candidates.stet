@@ -82,12 +82,6 @@ pub fn Findings.best_addition(
 
   // A tie goes to the later gap.
   for at in reverse 0..=sizes.size {
-    invariant @are_true_of(crowd)
-    invariant if leader is some(found) {
-      found.is_true_of(chart, crowd.bodies, crowd.allowances)
-        and found.gain > (removed?.gain else 0)
-    }
-
     situation = Situation.of(chart.gap(at), sizes, crowd.allowances)
     prove every size: Figure {
       gain = coverage.gain(sizes, size, crowd.bodies, crowd.allowances)
@@ -183,8 +177,6 @@ fn may_beat(gap: Region, to_beat: Int, unfitted: People, crowd: Crowd) -> Bool {
       if piece.holds(size) and beats(size, to_beat, unfitted, crowd) {
         not reach.is_empty() and crowd.head_count(reach, unfitted) > to_beat
       }
-    } by {
-      head_count_grows(crowd, Region.fitted_by(size, crowd.allowances), reach, unfitted)
     }
 
     if crowd.count_inside(reach, unfitted) <= to_beat { continue }

@@ -210,8 +210,6 @@ simd fn proposals(plan: Plan, marks: [Marks], heat: Int, bodies: [Figure]) -> Li
     proposers(marks, heat).map(found => Proposal { size: bodies[found.position], turn: found.turn })
   var bust: Row = [0; lanes], waist: Row = [0; lanes], hip: Row = [0; lanes], back: Row = [0; lanes]
   for at in 0..drawn.size.ceil_div(lanes) {
-    invariant every done in 0..min(at * lanes, drawn.size) { plan.allows(drawn[done].size) }
-
     edit group = drawn.chunk_up_to(at, lanes)
     for lane, proposal in group {
       body = proposal.size

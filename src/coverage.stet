@@ -37,11 +37,6 @@ pub proof fn size_adds_its_gain(
   spec others = sizes[..at] + sizes[at + 1..]
   claim fitted_count(sizes, bodies, allowances)
     == fitted_count(others, bodies, allowances) + gain(others, sizes[at], bodies, allowances)
-
-  prove every body in bodies {
-    is_fitted(sizes, body, allowances)
-      == (is_fitted(others, body, allowances) or allowances.fits(sizes[at], body))
-  }
 }
 
 pub fn unfitted(sizes: [Figure], bodies: [Figure], allowances: Allowances) -> List<Figure> {

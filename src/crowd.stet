@@ -77,7 +77,6 @@ pub fn Crowd.of(bodies: [Figure], allowances: Allowances) -> Crowd {
   in_file = blocks.of(bodies, block_count)
   by_bust = blocks.of(sorted, block_count)
   all = marked(in_file, Region { low: fit.smallest, high: fit.largest }, 0, block_count)
-  proof permutation_size(sorted, bodies)
   proof marks_select(
     all,
     in_file,
@@ -172,7 +171,6 @@ pub fn Crowd.fitted_by(self, size: Figure) -> People {
   (start, end) = @bust_range(region)
   in_file = marked(@in_file, region, 0, @in_file.size)
   by_bust = marked(@by_bust, region, start / lanes, end.ceil_div(lanes))
-  proof permutation_size(@sorted, @bodies)
   proof marks_select(in_file, @in_file, @bodies, region, 0, @in_file.size)
   proof marks_select(by_bust, @by_bust, @sorted, region, start / lanes, end.ceil_div(lanes))
   People { in_file, by_bust }
@@ -217,7 +215,8 @@ pub simd fn Crowd.score(self, size: Figure, among: People) -> Int {
   bust = Int(size.bust)
   (start, end) =
     positions(@smaller_busts, max(bust - @allowances.bust.loose, 1), bust + @allowances.bust.tight)
-  prove start <= @sorted.size and end <= @sorted.size
+
+  // The range settles the bust, so the index only has the other three measures.
   prove every at, body in @sorted {
     (start <= at < end) == @allowances.bust.admits(size.bust, body.bust)
   }

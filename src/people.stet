@@ -150,13 +150,8 @@ pub fn People.pick_from(self, bodies: [Figure]) -> List<Figure> {
   var found = List<Figure>()
   found.reserve(@count())
   for at, strip in @in_file {
-    invariant found == picked(@in_file, bodies, at * strip_bits)
-
     for word, bits in strip {
-      invariant found == picked(@in_file, bodies, at * strip_bits + word * lanes)
-
       start = at * strip_bits + word * lanes
-      prove every lane in 0..lanes { has_bit(bits, lane) == has(@in_file, start + lane) }
       pick_word(edit found, bits, start, bodies, proof_only(@in_file))
     }
   }
@@ -164,6 +159,7 @@ pub fn People.pick_from(self, bodies: [Figure]) -> List<Figure> {
   found
 }
 
+// Adds the bodies of the block that begins at `start`. `strips` is only there for the proof.
 inline fn pick_word(
   edit found: List<Figure>,
   bits: u64,
@@ -184,18 +180,10 @@ inline fn pick_word(
     }
 
     next = masks.first_set_bit(left)
-    prove every position in start + done..start + next { not has(strips, position) } by {
-      prove not has_bit(left, position - start)
-    }
-
     proof clear_bits_pick_nobody(strips, bodies, start + done, start + next)
     found.push(bodies[start + next])
     left = masks.clear_first_set_bit(left)
     spec done = next + 1
-  }
-
-  prove every position in start + done..start + lanes { not has(strips, position) } by {
-    prove not has_bit(left, position - start)
   }
 
   proof clear_bits_pick_nobody(strips, bodies, start + done, start + lanes)

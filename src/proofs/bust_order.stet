@@ -27,27 +27,13 @@ spec fn has_placed(bodies: [Figure], done: Int, sorted: [Figure], starts: [Int])
     and every bust, start in starts { is_filled(bodies, done, sorted, bust, start) }
 }
 
-proof fn none_placed(bodies: [Figure], starts: [Int]) {
-  require every bust, start in starts { start == count_below(bodies, bust + 1) }
-  claim has_placed(bodies, 0, bodies, starts)
-}
-
 proof fn own_stretch_grows(bodies: [Figure], done: Int, sorted: [Figure], bust: Int, start: Int) {
   require 0 <= done < bodies.size, bodies[done].bust == bust
   require is_filled(bodies, done, sorted, bust, start)
   claim 0 <= count_below(bodies, bust) < start <= count_below(bodies, bust + 1) <= sorted.size
   claim is_filled(bodies, done + 1, sorted.with_item_at(start - 1, bodies[done]), bust, start - 1)
 
-  unfold is_filled(bodies, done, sorted, bust, start)
   count_below_steps(bodies, bust)
-  end = count_below(bodies, bust + 1)
-  placed = bodies[..done].filter(body => body.bust == bust)
-  prove end - start == count_equal(bodies[..done], bust)
-  prove count_equal(bodies[..done], bust) < count_equal(bodies, bust)
-  prove bodies[..done + 1].filter(body => body.bust == bust) == placed + [bodies[done]]
-  reversed_join(placed, [bodies[done]])
-  prove sorted.with_item_at(start - 1, bodies[done])[start - 1..end]
-    == [bodies[done]] + sorted[start..end]
 }
 
 proof fn other_stretch_stays(
@@ -110,10 +96,7 @@ proof fn full_stretch(bodies: [Figure], sorted: [Figure], bust: Int, start: Int)
     if body.bust == bust { sorted[start..end].count_of(body) == bodies.count_of(body) }
   }
 
-  unfold is_filled(bodies, bodies.size, sorted, bust, start)
-  count_below_steps(bodies, bust)
   prove sorted[start..end] == bodies.filter(body => body.bust == bust).reversed()
-  prove every body in sorted[start..end] { body.bust == bust }
 }
 
 // The stretches before a bust's hold just the bodies with smaller busts.
@@ -132,10 +115,6 @@ proof fn full_stretches(
   if bust > 0 {
     full_stretches(bodies, sorted, starts, bust - 1, body)
     full_stretch(bodies, sorted, bust - 1, starts[bust - 1])
-    (start, end) = (starts[bust - 1], count_below(bodies, bust))
-    prove sorted[..end] == sorted[..start] + sorted[start..end]
-    count_of_concat(sorted[..start], sorted[start..end], body)
-    prove if body.bust != bust - 1 { sorted[start..end].count_of(body) == 0 }
   }
 }
 
@@ -148,9 +127,6 @@ proof fn count_splits(bodies: [Figure], sorted: [Figure], starts: [Int], bust: I
 
   body = sorted[at]
   full_stretches(bodies, sorted, starts, bust, body)
-  permutation_count_of(sorted, bodies, body)
-  prove sorted == sorted[..count] + sorted[count..]
-  count_of_concat(sorted[..count], sorted[count..], body)
   prove if at < count {
     sorted[..count].count_of(body) > 0
   } else {
@@ -164,7 +140,6 @@ proof fn all_placed(bodies: [Figure], sorted: [Figure], starts: [Size]) {
   claim is_permutation(sorted, bodies)
   claim splits(starts, sorted)
 
-  prove count_below(bodies, starts.size - 1) == bodies.size
   prove every body in sorted + bodies { sorted.count_of(body) == bodies.count_of(body) } by {
     full_stretches(bodies, sorted, starts, starts.size - 1, body)
   }

@@ -21,10 +21,6 @@ proof fn only_nearby_sizes_matter(
     if allowances.fits(size, body) {
       coverage.is_fitted(nearby, body, allowances) == coverage.is_fitted(sizes, body, allowances)
     }
-  } by {
-    prove every other in sizes {
-      if allowances.fits(other, body) { rivals.holds(other) }
-    }
   }
 
   head_count_is_plain(
@@ -51,7 +47,6 @@ proof fn moving_inward_loses_nobody(
   }
 
   prove crowd.extent.holds(crowd.bodies[0])
-  prove not inner.is_empty()
 
   closest = inner.closest_to(size)
   prove every body in crowd.bodies {

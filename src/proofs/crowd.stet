@@ -23,12 +23,6 @@ proof fn marks_select(
   }
 
   claim people.select(strips, bodies, body => region.holds(body))
-
-  prove every position in 0..strips.size * strip_bits {
-    people.has(strips, position) == (position < bodies.size and region.holds(bodies[position]))
-  } by {
-    blocks.inside_is_exact(lineup, bodies, region, position / lanes)
-  }
 }
 
 spec fn Crowd.count_before(self, region: Region, among: People, end: Int) -> Int {
@@ -44,7 +38,6 @@ proof fn all_are_in_range(crowd: Crowd, region: Region, among: People, start: In
   claim crowd.count_before(region, among, end) == crowd.head_count(region, among)
 
   last = crowd.bust_range(region).1
-  prove if last < crowd.sorted.size { crowd.sorted[last].bust > region.high.bust }
   prove every later in last..max(end, crowd.sorted.size) + 1 {
     crowd.count_before(region, among, later) == crowd.count_before(region, among, last)
   }
@@ -57,7 +50,6 @@ proof fn block_adds(crowd: Crowd, region: Region, among: People, at: Int) {
   claim crowd.count_before(region, among, (at + 1) * lanes)
     == crowd.count_before(region, among, at * lanes) + word.count_ones()
 
-  blocks.inside_is_exact(crowd.by_bust, crowd.sorted, region, at)
   people.word_counts_block(word, at, position => crowd.is_counted(region, among, position))
 }
 
@@ -76,8 +68,6 @@ pub proof fn head_count_is_plain(
     crowd.count_before(region, among, end)
       == crowd.sorted[..end].count(body => is_wanted(body) and region.holds(body))
   }
-
-  permutation_filter(crowd.sorted, crowd.bodies, body => is_wanted(body) and region.holds(body))
 }
 
 // The build checks the table of masks, as a proof can't run the loops that make it.

@@ -1,5 +1,6 @@
 part of search
 
+// Removing a size loses just the people whom it alone fits.
 proof fn own_are_lost_with_size(chart: Chart, at: Int, own: People, crowd: Crowd) {
   require 0 <= at < chart.entries.size
 
