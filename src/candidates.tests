@@ -28,6 +28,13 @@ test "a tie goes to the roomier size" {
   expect addition_for(Chart.of_locks([]), bodies, allowing(10, 30))?.size == large
 }
 
+test "between sizes that are as roomy too, it goes to the body that's first in the file" {
+  by = each(100..104)  // These put the two in the same heat, and in different ones.
+  (busty, hippy) = (figure(900 + by, 700, 1000, 400), figure(900, 700, 1000 + by, 400))
+  bodies = each([busty, hippy], [hippy, busty])
+  expect addition_for(Chart.of_locks([]), bodies, allowing(10, 30))?.size == bodies[0]
+}
+
 test "when candidates are sampled, the gain still counts every body" {
   var rng = random.new(1)
   cluster = scattered(edit rng, 300, 2000, 2005)
