@@ -25,6 +25,7 @@ pub fn LockConflict.message(self) -> Text {
 // A chart of just these sizes, all locked. They may be given in any order.
 pub fn Chart.of_locks(locks: [Figure]) -> Chart {
   claim if succeeds { result.entries.size == locks.size }
+  claim if succeeds { result.entries.all(entry => entry.is_locked) }
   claim if succeeds {
     every size in locks { result.has_lock(size) }
   }

@@ -46,6 +46,11 @@ fn run(given: Options) {
       and if one_more is some(next) { next.is_true_of(shown, counted.bodies, counted.allowances) }
   }
 
+  // She's never told to draft a size that nobody needs, unless she locked it.
+  claim before report.of(shown, _, counted) {
+    search.needs_every_size(shown, counted.bodies, counted.allowances)
+  }
+
   // A run that succeeds has printed that report, and nothing else.
   claim if succeeds {
     any report.of(_, _, _) returned text { io.printed() == text.bytes }

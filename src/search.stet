@@ -26,6 +26,13 @@ spec fn fitted_count(chart: Chart, crowd: Crowd) -> Int {
   coverage.fitted_count(chart.sizes(), crowd.bodies, crowd.allowances)
 }
 
+// Each size that isn't locked fits somebody whom no other size does.
+pub spec fn needs_every_size(chart: Chart, bodies: [Figure], allowances: Allowances) -> Bool {
+  every at, entry in chart.entries {
+    entry.is_locked or coverage.gain(chart.sizes_without(at), entry.size, bodies, allowances) > 0
+  }
+}
+
 fn Search.new(customers: Customers) -> Search {
   Search {
     crowd: Crowd.of(customers.bodies, customers.allowances),
@@ -44,6 +51,9 @@ pub fn choose(start: Chart, budget: Int, customers: Customers) -> Choice {
   }
 
   claim result.chart.entries.size == budget or result.one_more is none
+  claim if start.entries.all(entry => entry.is_locked) {
+    needs_every_size(result.chart, customers.bodies, customers.allowances)
+  }
 
   var search = Search(customers), chart = copy start
   var one_more = search.best_addition(chart)
@@ -69,6 +79,7 @@ fn Search.improve(edit self, edit chart: Chart) {
   claim chart.entries.size <= old chart.entries.size
   claim chart.locks() == (old chart).locks()
   claim fitted_count(chart, @crowd) >= fitted_count(old chart, @crowd)
+  claim needs_every_size(chart, @crowd.bodies, @crowd.allowances)
 
   // Settling can leave a size with nobody of its own, which the next swaps replace or drop.
   loop {
@@ -172,8 +183,14 @@ fn comfiest_for(sizes: [Figure], at: Int, crowd: Crowd) -> Figure? {
 }
 
 fn Search.has_needless_size(edit self, chart: Chart) -> Bool {
+  claim result == not needs_every_size(chart, @crowd.bodies, @crowd.allowances)
+
   for at, entry in chart.entries {
-    if not entry.is_locked and @fittings.own(chart, at, @crowd).count() == 0 { return true }
+    if entry.is_locked { continue }
+
+    own = @fittings.own(chart, at, @crowd)
+    proof gained_are_plain(@crowd, own, entry.size, chart.sizes_without(at))
+    if own.count() == 0 { return true }
   }
 
   false
