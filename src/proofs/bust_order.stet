@@ -95,8 +95,6 @@ proof fn full_stretch(bodies: [Figure], sorted: [Figure], bust: Int, start: Int)
   claim every body: Figure {
     if body.bust == bust { sorted[start..end].count_of(body) == bodies.count_of(body) }
   }
-
-  prove sorted[start..end] == bodies.filter(body => body.bust == bust).reversed()
 }
 
 // The stretches before a bust's hold just the bodies with smaller busts.
@@ -127,11 +125,6 @@ proof fn count_splits(bodies: [Figure], sorted: [Figure], starts: [Int], bust: I
 
   body = sorted[at]
   full_stretches(bodies, sorted, starts, bust, body)
-  prove if at < count {
-    sorted[..count].count_of(body) > 0
-  } else {
-    sorted[count..].count_of(body) > 0
-  }
 }
 
 proof fn all_placed(bodies: [Figure], sorted: [Figure], starts: [Size]) {

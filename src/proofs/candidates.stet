@@ -49,6 +49,8 @@ proof fn moving_inward_loses_nobody(
   prove crowd.extent.holds(crowd.bodies[0])
 
   closest = inner.closest_to(size)
+
+  // Every body is within the extent, so the closest size fits all whom this one does.
   prove every body in crowd.bodies {
     if crowd.allowances.fits(size, body) { crowd.allowances.fits(closest, body) }
   }
