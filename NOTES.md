@@ -27,6 +27,7 @@
 - A body that's exactly at the edge of an allowance fits.
 - The file's first line names its columns, in any order and any case. Its separator is guessed, so
   semicolons and tabs work too, and `-` in place of its name reads standard input.
+- A blank line isn't a row, and is passed over. A row of empty cells stops the run.
 - Fitting more people comes first, and comfort second. For comfort, a millimeter of tightness counts
   as three of looseness, so a size leans toward its larger wearers.
 - Of two candidates that fit equally many people, the roomier is taken.
