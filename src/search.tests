@@ -1,5 +1,5 @@
 import random
-import ./fit { Length }
+import ./fit { Allowance, Length }
 import ./plain
 import ./sampling
 import ./samples { allowing, any_allowances, figure, plain_coverage, scattered }
@@ -43,6 +43,30 @@ test "a size is dropped once the others fit all of its wearers" {
   expect search.has_needless_size(chart)
   search.improve(edit chart)
   expect chart.sizes() == [with_bust(910)]
+}
+
+test "the search ends where settling leaves a size needless, and a swap could undo that" {
+  bodies = [
+    figure(845, 705, 970, 385),
+    figure(845, 685, 925, 405),
+    figure(885, 660, 955, 430),
+    figure(875, 750, 980, 425),
+    figure(765, 585, 935, 440),
+    figure(790, 660, 930, 425),
+    figure(855, 685, 930, 425),
+    figure(880, 715, 970, 405),
+    figure(840, 640, 870, 395),
+    figure(850, 630, 935, 380),
+    figure(870, 705, 940, 425),
+  ]
+
+  allowances = Allowances {
+    ..allowing(25, 50),
+    bust: Allowance { tight: 20, loose: 40 },
+    back: Allowance { tight: 15, loose: 25 },
+  }
+
+  expect_plain_choices(Chart.of_locks([]), 8, bodies, allowances)
 }
 
 test "between charts that fit the same people, the looser one wins" {
