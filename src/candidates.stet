@@ -2,7 +2,7 @@
 import ./chart { Chart }
 import ./contest { Contest, Heats, Scored }
 import ./coverage
-import ./crowd { Crowd, head_count_grows, head_count_is_plain }
+import ./crowd { Crowd, head_count_grows, head_count_is_plain, score_is_plain }
 import ./fit { Allowances, Figure, Measure }
 import ./people { People }
 import ./region { Region }
@@ -203,6 +203,8 @@ fn best_in(gap: Region, unfitted: People, crowd: Crowd) -> Scored? {
   var best = try first.winner(edit heats, unfitted, crowd)
   while stretching(best.size, gap, gap).winner(edit heats, unfitted, crowd) is some(next)
       and next.fitted > best.fitted {
+    decreases crowd.bodies.size - best.fitted
+
     best = next
   }
 
@@ -217,6 +219,11 @@ pub fn widened(size: Figure, gap: Region, own: People, crowd: Crowd) -> Figure? 
     every body in crowd.members(own) { crowd.allowances.fits(wider, body) }
   }
 
+  claim if result is some(wider) {
+    coverage.misfit_count(wider, crowd.bodies, crowd.allowances)
+      < coverage.misfit_count(size, crowd.bodies, crowd.allowances)
+  }
+
   hull = crowd.hull(own)
   mirrored = crowd.allowances.mirrored()
   keeping_own =
@@ -225,6 +232,8 @@ pub fn widened(size: Figure, gap: Region, own: People, crowd: Crowd) -> Figure? 
 
   var heats = Heats(crowd)
   best = try stretching(size, gap, keeping_own).winner(edit heats, crowd.everybody, crowd)
+  proof score_is_plain(crowd, size, crowd.everybody, _ => true)
+  proof score_is_plain(crowd, best.size, crowd.everybody, _ => true)
   if best.fitted > crowd.score(size, crowd.everybody) { best.size } else { none }
 }
 

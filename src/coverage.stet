@@ -9,6 +9,11 @@ pub spec fn fitted_count(sizes: [Figure], bodies: [Figure], allowances: Allowanc
   bodies.count(body => is_fitted(sizes, body, allowances))
 }
 
+// How many people this one size doesn't fit.
+pub spec fn misfit_count(size: Figure, bodies: [Figure], allowances: Allowances) -> Int {
+  bodies.size - bodies.count(body => allowances.fits(size, body))
+}
+
 // How many people `extra` fits whom none of the sizes does.
 pub spec fn gain(sizes: [Figure], extra: Figure, bodies: [Figure], allowances: Allowances) -> Int {
   bodies.count(body => not is_fitted(sizes, body, allowances) and allowances.fits(extra, body))

@@ -1,4 +1,6 @@
 // The command: reads the bodies, chooses the sizes and prints the report.
+must terminate
+
 import cli
 import io
 import system

@@ -26,6 +26,15 @@ spec fn fitted_count(chart: Chart, crowd: Crowd) -> Int {
   coverage.fitted_count(chart.sizes(), crowd.bodies, crowd.allowances)
 }
 
+spec fn unfitted_count(chart: Chart, crowd: Crowd) -> Int {
+  crowd.bodies.size - fitted_count(chart, crowd)
+}
+
+// How many pairs of a size and a body don't fit. It falls as the sizes overlap more.
+spec fn misfit_count(chart: Chart, crowd: Crowd) -> Int {
+  chart.sizes().sum(size => coverage.misfit_count(size, crowd.bodies, crowd.allowances))
+}
+
 // Each size that isn't locked fits somebody whom no other size does.
 pub spec fn needs_every_size(chart: Chart, bodies: [Figure], allowances: Allowances) -> Bool {
   every at, entry in chart.entries {
@@ -58,9 +67,19 @@ pub fn choose(start: Chart, budget: Int, customers: Customers) -> Choice {
   var search = Search(customers), chart = copy start
   var one_more = search.best_addition(chart)
   while chart.entries.size < budget and one_more is some(addition) {
+    decreases unfitted_count(chart, search.crowd)
+
+    spec waiting = unfitted_count(chart, search.crowd)
     chart.insert(addition.at, addition.size)
+    proof coverage.size_adds_its_gain(
+      chart.sizes(),
+      addition.at,
+      search.crowd.bodies,
+      search.crowd.allowances,
+    )
     search.improve(edit chart)
     one_more = search.best_addition(chart)
+    prove unfitted_count(chart, search.crowd) < waiting
   }
 
   Choice { chart, one_more }
@@ -89,8 +108,6 @@ fn Search.improve(edit self, edit chart: Chart) {
   }
 }
 
-// This ends, since no swap loses anybody, and each one fits more people, saves a size, or else
-// makes the sizes overlap more.
 fn Search.swap_until_stuck(edit self, edit chart: Chart) {
   claim chart.entries.size <= old chart.entries.size
   claim chart.locks() == (old chart).locks()
@@ -98,6 +115,13 @@ fn Search.swap_until_stuck(edit self, edit chart: Chart) {
 
   var at = 0, misses = 0
   while misses < chart.entries.size {
+    decreases (
+      unfitted_count(chart, @crowd),
+      chart.entries.size,
+      misfit_count(chart, @crowd),
+      chart.entries.size - misses,
+    )
+
     at = (at + 1) % chart.entries.size
     if @swap_size(edit chart, at) { misses = 0 } else { misses += 1 }
   }
@@ -109,6 +133,15 @@ fn Search.swap_size(edit self, edit chart: Chart, at: Int) -> Bool {
   claim chart.entries.size <= old chart.entries.size
   claim chart.locks() == (old chart).locks()
   claim fitted_count(chart, @crowd) >= fitted_count(old chart, @crowd)
+
+  // A swap fits more people, saves a size, or else makes the sizes overlap more.
+  claim if result {
+    fitted_count(chart, @crowd) > fitted_count(old chart, @crowd)
+      or chart.entries.size < old chart.entries.size
+      or misfit_count(chart, @crowd) < misfit_count(old chart, @crowd)
+  } else {
+    chart.sizes() == (old chart).sizes()
+  }
 
   Entry { size, is_locked } = chart.entries[at]
   if is_locked { return false }
