@@ -39,7 +39,8 @@ fn improve(edit chart: Chart, bodies: [Figure], allowances: Allowances) {
     }
 
     settle(edit chart, bodies, allowances)
-    if not has_needless_size(chart, bodies, allowances) { return }
+    needless = find_needless_size(chart, bodies, allowances) else return
+    chart.remove(needless)
   }
 }
 
@@ -90,16 +91,16 @@ fn best_length(wearers: [Figure], measure: Measure, allowance: Allowance) -> Len
   ideal.clamp(lengths[lengths.size - 1] - allowance.tight, lengths[0] + allowance.loose)
 }
 
-fn has_needless_size(chart: Chart, bodies: [Figure], allowances: Allowances) -> Bool {
+fn find_needless_size(chart: Chart, bodies: [Figure], allowances: Allowances) -> Size? {
   sizes = chart.sizes()
   for at, entry in chart.entries {
     waiting = unfitted(sizes[..at] + sizes[at + 1..], bodies, allowances)
     if not entry.is_locked and not waiting.any(body => allowances.fits(entry.size, body)) {
-      return true
+      return at
     }
   }
 
-  false
+  none
 }
 
 fn best_in(gap: Region, bodies: [Figure], allowances: Allowances) -> Scored? {

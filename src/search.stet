@@ -37,9 +37,12 @@ spec fn misfit_count(chart: Chart, crowd: Crowd) -> Int {
 
 // Each size that isn't locked fits somebody whom no other size does.
 pub spec fn needs_every_size(chart: Chart, bodies: [Figure], allowances: Allowances) -> Bool {
-  every at, entry in chart.entries {
-    entry.is_locked or coverage.gain(chart.sizes_without(at), entry.size, bodies, allowances) > 0
-  }
+  every at in 0..chart.entries.size { is_needed(chart, at, bodies, allowances) }
+}
+
+spec fn is_needed(chart: Chart, at: Int, bodies: [Figure], allowances: Allowances) -> Bool {
+  entry = chart.entries[at]
+  entry.is_locked or coverage.gain(chart.sizes_without(at), entry.size, bodies, allowances) > 0
 }
 
 fn Search.new(customers: Customers) -> Search {
@@ -100,11 +103,16 @@ fn Search.improve(edit self, edit chart: Chart) {
   claim fitted_count(chart, @crowd) >= fitted_count(old chart, @crowd)
   claim needs_every_size(chart, @crowd.bodies, @crowd.allowances)
 
-  // Settling can leave a size with nobody of its own, which the next swaps replace or drop.
   loop {
+    decreases chart.entries.size
+
     @swap_until_stuck(edit chart)
     @settle(edit chart)
-    if not @has_needless_size(chart) { return }
+
+    // Settling can leave a size with nobody of its own. It goes now, before a swap can undo that.
+    at = @find_needless_size(chart) else return
+    proof coverage.size_adds_its_gain(chart.sizes(), at, @crowd.bodies, @crowd.allowances)
+    chart.remove(at)
   }
 }
 
@@ -215,16 +223,19 @@ fn comfiest_for(sizes: [Figure], at: Int, crowd: Crowd) -> Figure? {
   if wearers.is_empty() { none } else { comfort.best_size(wearers, crowd.allowances) }
 }
 
-fn Search.has_needless_size(edit self, chart: Chart) -> Bool {
-  claim result == not needs_every_size(chart, @crowd.bodies, @crowd.allowances)
+fn Search.find_needless_size(edit self, chart: Chart) -> Size? {
+  claim (result is none) == needs_every_size(chart, @crowd.bodies, @crowd.allowances)
+  claim if result is some(at) {
+    at < chart.entries.size and not is_needed(chart, at, @crowd.bodies, @crowd.allowances)
+  }
 
   for at, entry in chart.entries {
     if entry.is_locked { continue }
 
     own = @fittings.own(chart, at, @crowd)
     proof gained_are_plain(@crowd, own, entry.size, chart.sizes_without(at))
-    if own.count() == 0 { return true }
+    if own.count() == 0 { return at }
   }
 
-  false
+  none
 }

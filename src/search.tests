@@ -40,7 +40,7 @@ test "a size is dropped once the others fit all of its wearers" {
   var chart = Chart.of_locks([with_bust(910)])
   chart.insert(1, with_bust(920))
   var search = Search(customers)
-  expect search.has_needless_size(chart)
+  expect search.find_needless_size(chart) == 1
   search.improve(edit chart)
   expect chart.sizes() == [with_bust(910)]
 }
