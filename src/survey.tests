@@ -8,6 +8,16 @@ test "columns are found by name, in a spreadsheet's export" {
   expect parse(text) == [figure(900, 700, 1000, 400), figure(65_535, 3, 2, 1)]
 }
 
+test "other columns may share a name" {
+  others = each("note,note", "Note,note", " , ")
+  expect parse("{others},{header}a,b,900,700,1000,400") == [figure(900, 700, 1000, 400)]
+}
+
+test "commas in another column don't hide the separator" {
+  text = "bust;waist;hip;back;sews (tops, skirts, dresses, coats, bags, other)\n1;2;3;4;tops, bags"
+  expect parse(text) == [figure(1, 2, 3, 4)]
+}
+
 test "a length that isn't whole millimeters stops the run" {
   cell = each("", "70.5", "-700", "0", "65536", "70cm", "7e2", "99999999999999999999999")
   expect parse("{header}900,700,1000,400\n900,{cell},1000,400\n") fails Problem.invalid_length(

@@ -18,6 +18,11 @@ printf 'name,bust,waist,hip,back\nZo\353,900,700,1000,400\n' > latin1.csv
 expect_exit 0 latin1.csv
 expect_text out 'Fitted: 1 of 1 person (100.0%)'
 
+# These two headings, "name" and "sex" in Windows-1251, look alike once they're read as UTF-8.
+printf '\310\354\377;\317\356\353;bust;waist;hip;back\na;b;900;700;1000;400\n' > cyrillic.csv
+expect_exit 0 cyrillic.csv
+expect_text out 'Fitted: 1 of 1 person (100.0%)'
+
 printf 'bust,waist,hip,back\n9\3530,700,1000,400\n' > damaged.csv
 expect_exit 1 damaged.csv
 expect_text err 'damaged.csv: line 2: bust must be whole millimeters'
