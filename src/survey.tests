@@ -62,6 +62,37 @@ test "they're read back whatever the layout" (first: Figure, rest: List<Figure>,
   expect parse(text) == bodies
 }
 
+// Few enough that they often repeat, and full of what could be taken for separators or lengths.
+const remarks: List<Text> = ["", " ", "note", "Note", "900", "5'6\"", "a\nb", "hip, waist"]
+
+fn any_remark(edit rng: random.Rng, stray: Str) -> Text {
+  if rng.below(2) == 0 { return "a{stray}".repeat(1 + rng.below(12)) }
+  rng.choice(remarks) else never
+}
+
+test "nothing in the other columns changes what's read" (body: Figure, seed: u32) {
+  var rng = random.new(seed)
+  separator: csv.Separator = each(',', ';', '\t', '|')
+  stray = each(",", ";", "\t", "|")
+  var columns: List<Measure?> = [:bust, :waist, :hip, :back]
+  columns.grow_by(1 + rng.below(3), none)
+  rng.shuffle(edit columns)
+
+  var file = csv.Writer.for_programs(separator)
+  file.write_row(columns.map(column => {
+    if column is some(measure) { "{measure.name}" } else { any_remark(edit rng, stray) }
+  }))
+
+  bodies = List.filled(1 + rng.below(3), body)
+  for _ in bodies {
+    file.write_row(columns.map(column => {
+      if column is some(measure) { "{body.at(measure)}" } else { any_remark(edit rng, stray) }
+    }))
+  }
+
+  expect parse(file.take_text()) == bodies
+}
+
 test "a row of empty cells isn't skipped" {
   expect parse("{header}1,2,3,4\n,,,\n1,2,3,4") fails Problem.invalid_length(3, :bust)
 }
