@@ -25,8 +25,9 @@
 ## Other rules
 - A length is from 1 to 65,535 mm, and an allowance from 0 to 65,535, as vector lanes have 16 bits.
 - A body that's exactly at the edge of an allowance fits.
-- The file's first line names its columns, in any order and any case. Its separator is guessed, so
-  semicolons and tabs work too, and `-` in place of its name reads standard input.
+- The file's first line names its columns, in any order and any case. Each measurement has to be
+  named just once, but other columns may share a name. `-` in place of the file reads standard input.
+- The separator is a comma, semicolon, tab or bar, whichever splits the first line into those names.
 - A blank line isn't a row, and is passed over. A row of empty cells stops the run.
 - Fitting more people comes first, and comfort second. For comfort, a millimeter of tightness counts
   as three of looseness, so a size leans toward its larger wearers.

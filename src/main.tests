@@ -77,6 +77,8 @@ test "bodies that can't be read are refused" with scenarios {
   with_tool(() => {
     expect run_command("-", input: "bust,hip")
       == refusal(1, "-: the first line has no column named waist")
+    expect run_command("-", input: "bust;waist;hip;back;Hip")
+      == refusal(1, "-: the first line has more than one column named hip")
     expect run_command("-", input: "bust,waist,hip,back")
       == refusal(1, "-: there are no bodies in it")
     expect run_command("-", input: "bust,waist,hip,back\n\"9")

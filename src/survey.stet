@@ -5,6 +5,7 @@ import ./fit { Figure, Length, Measure }
 pub type Problem =
   | invalid_csv(line: Int, kind: csv.ErrorKind)
   | missing_column(Measure)
+  | repeated_column(Measure)
   | invalid_length(line: Int, measure: Measure)
   | no_bodies
 
@@ -12,6 +13,7 @@ pub fn Problem.message(self) -> Text {
   match self {
     :invalid_csv(line, kind) => "line {line}: {kind.message()}"
     :missing_column(measure) => "the first line has no column named {measure.name}"
+    :repeated_column(measure) => "the first line has more than one column named {measure.name}"
     :invalid_length(line, measure) =>
       "line {line}: {measure.name} must be whole millimeters, from 1 to {fit.longest}"
     :no_bodies => "there are no bodies in it"
@@ -20,20 +22,37 @@ pub fn Problem.message(self) -> Text {
 
 // The file's cells, row by row, as the CSV library defines them. A blank line isn't a row.
 spec fn rows_in(text: Str) -> List<List<List<u8>>> {
-  csv.table_of(csv.without_bom(text, true), csv.guess_separator(text))
+  csv.table_of(csv.without_bom(text, true), separator_of(text))
 }
 
 spec fn has_length(row: [List<u8>], position: Int, length: Int) -> Bool {
   row.get(position) is some(cell) and cell.trim().parse_digits(10) == length
 }
 
-// Each row after the first is one body, in order. Its lengths are just the numbers that are written
-// in the columns with their names.
+// Each row after the first is one body, in order, and has a cell for each column. Its lengths are
+// just the numbers that are written in the one column with each measure's name.
 pub spec fn lists(text: Str, bodies: [Figure]) -> Bool {
   rows = rows_in(text)
-  bodies.size == rows.size - 1 and every measure: Measure {
-    any position, name in rows[0] {
-      name.trim().lower_ascii() == measure.name and has_column(rows, position, bodies, measure)
+  bodies.size == rows.size - 1
+    and rows.all(row => row.size == rows[0].size)
+    and names_no_measure_twice(rows[0])
+    and every measure: Measure {
+      any position, heading in rows[0] {
+        is_name_of(heading, measure) and has_column(rows, position, bodies, measure)
+      }
+    }
+}
+
+spec fn is_name_of(heading: [u8], measure: Measure) -> Bool {
+  heading.trim().lower_ascii() == measure.name
+}
+
+spec fn names_no_measure_twice(headings: [List<u8>]) -> Bool {
+  every measure: Measure {
+    every at, heading in headings {
+      every earlier in 0..at {
+        not (is_name_of(heading, measure) and is_name_of(headings[earlier], measure))
+      }
     }
   }
 }
@@ -60,27 +79,30 @@ pub fn parse(text: Str) -> List<Figure> {
 fn read_rows(text: Str) -> List<Figure> {
   claim if succeeds { lists(text, result) }
 
-  separator = csv.guess_separator(text)
-  var rows = csv.named_reader(text, separator)
-  proof csv.table_splits_at_first_record(rows.names, csv.without_bom(text, true), separator)
-  rows.rename_columns(name => name.trim().lower_ascii())
-  bust = find_column(rows, :bust)
-  waist = find_column(rows, :waist)
-  hip = find_column(rows, :hip)
-  back = find_column(rows, :back)
+  // A `named_reader` would refuse other columns that share a name.
+  separator = separator_of(text)
+  var rows = csv.reader(text, separator)
+  names = read_names(edit rows)
+  bust = find_column(names, :bust)
+  waist = find_column(names, :waist)
+  hip = find_column(names, :hip)
+  back = find_column(names, :back)
 
   var bodies = List<Figure>()
   spec all = rows_in(text)
-  prove all.size > 0 and rows.names.size == all[0].size
-  prove every at, name in rows.names { name == all[0][at].trim().lower_ascii() }
+  prove all.size > 0 and names.size == all[0].size
+  prove every at, name in names { name == all[0][at].trim().lower_ascii() }
+  prove names_no_measure_twice(all[0])
   while rows.next() {
     invariant rows.separator_byte() == separator and not rows.is_exact()
     invariant bodies.size < all.size
       and all[bodies.size + 1..] == csv.table_of(rows.remaining(), separator)
+    invariant every at in 0..bodies.size + 1 { all[at].size == names.size }
     invariant every column in [bust, waist, hip, back] {
       has_column(all, column.position, bodies, column.measure)
     }
 
+    if rows.row.size != names.size { fail Problem.invalid_csv(rows.line, :wrong_cell_count) }
     bodies.push(
       Figure(
         read_cell(rows, bust),
@@ -91,14 +113,42 @@ fn read_rows(text: Str) -> List<Figure> {
     )
   }
 
+  prove every measure: Measure {
+    position = [bust, waist, hip, back][Int(measure)].position
+    is_name_of(all[0][position], measure) and has_column(all, position, bodies, measure)
+  }
+
   bodies
+}
+
+// The one that splits the first row into the most measures. The library's guess only breaks a tie,
+// since the other columns can mislead it.
+fn separator_of(text: Str) -> csv.Separator {
+  separators: [csv.Separator; 5] = [csv.guess_separator(text), ',', ';', '\t', '|']
+  separators.max_by(separator => measures_named(text, separator)) else never
+}
+
+fn measures_named(text: Str, separator: csv.Separator) -> Int {
+  var rows = csv.reader(text, separator)
+  names = read_names(edit rows) catch _ { return 0 }
+  Measure.all.count(measure => names.has(measure.name))
+}
+
+fn read_names(edit rows: csv.Reader) -> List<Text> {
+  if rows.next() { rows.row.map(heading => heading.trim().lower_ascii()) } else { [] }
 }
 
 type Column { measure: Measure, position: Int }
 
-fn find_column(rows: csv.Reader, measure: Measure) -> Column {
-  position =
-    rows.names.find_where(name => name == measure.name) else fail Problem.missing_column(measure)
+fn find_column(names: [Text], measure: Measure) -> Column {
+  claim if succeeds {
+    result.measure == measure
+      and 0 <= result.position < names.size
+      and every at, name in names { (name == measure.name) == (at == result.position) }
+  }
+
+  position = names.find(measure.name) else fail Problem.missing_column(measure)
+  if names[position + 1..].has(measure.name) { fail Problem.repeated_column(measure) }
   Column { measure, position }
 }
 

@@ -32,7 +32,7 @@ test "a file of the wrong shape is refused" {
   expect parse(header) fails Problem.no_bodies
   expect parse("{header}1,2,3\n") fails Problem.invalid_csv(2, :wrong_cell_count)
   expect parse("{header}1,2,3,4,5\n") fails Problem.invalid_csv(2, :wrong_cell_count)
-  expect parse("Bust,{header}1,2,3,4,5\n") fails Problem.invalid_csv(1, :duplicate_column)
+  expect parse("Bust,{header}1,2,3,4,5\n") fails Problem.repeated_column(:bust)
 }
 
 test "every body that's written is read back" (first: Figure, rest: List<Figure>) {
