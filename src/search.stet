@@ -82,6 +82,8 @@ pub fn choose(start: Chart, budget: Int, customers: Customers) -> Choice {
     )
     search.improve(edit chart)
     one_more = search.best_addition(chart)
+
+    // The new size fits somebody new, and improving the chart loses nobody.
     prove unfitted_count(chart, search.crowd) < waiting
   }
 
