@@ -1,14 +1,26 @@
 # Notes
 
 ## Open questions
+- **May the other sizes move to make room for one more?** They don't. The gain is that of adding a
+  size to the chart as it's printed, and the search stops if there's none. So it can leave people
+  out while it has sizes to spare. Of the bodies 900,760,1000,400 and 1000,700,1100,400 it fits one,
+  though two sizes with a waist of 740 would fit both. It's common with 10 or 20 bodies, and wasn't
+  seen with eight sizes and thousands. Neighbors could instead be moved as far as their wearers
+  allow, but then the gain would no longer be that of adding to the printed chart.
+- **Should lengths that no person has be refused?** They aren't, as the spec gives no range. So a
+  file in whole centimeters is read as millimeters, and one size fits nearly everybody. A file
+  that's cut off within its last number is accepted too. A range would catch both, but would have to
+  allow for children and dolls.
+- **Should a cell be allowed to span lines?** It is, as spreadsheets write notes that way. But in a
+  file that's typed by hand, two ditto marks (`"`) in another column make one cell of all that's
+  between them, so the bodies after the first mark's row, up to the second's, aren't counted, and
+  there's no warning. Refusing such cells would stop that, and refuse those notes too.
 - **Is "back" a length?** It's taken as the back length, nape to waist. So it isn't a girth, and it
   may shrink from one size to the next.
 - **Is there one set of allowances for everybody?** That's assumed: a tight and a loose allowance
   for each measurement, and not for each body or size.
 - **May she allow more tightness than looseness?** She may. Her allowances are used as given, and
   tightness still counts for more when two fits are compared.
-- **May the other sizes move to make room for "one more size"?** They don't. The gain is that of
-  adding a size to the chart as it's printed.
 - **May "every body against every candidate size" skip work that can't change the answer?** That's
   assumed. Vector code does the scoring, but it passes over bodies whose busts are out of range,
   sizes that it has scored already, and gaps in which no size could win.
@@ -28,7 +40,8 @@
 - The file's first line names its columns, in any order and any case. Each measurement has to be
   named just once, but other columns may share a name. `-` in place of the file reads standard input.
 - The separator is a comma, semicolon, tab or bar, whichever splits the first line into those names.
-- A blank line isn't a row, and is passed over. A row of empty cells stops the run.
+- An empty line isn't a row, and is passed over. A row of spaces or of empty cells stops the run.
+- The other columns have to be valid CSV too, so an unquoted `5'6"` stops the run.
 - Fitting more people comes first, and comfort second. For comfort, a millimeter of tightness counts
   as three of looseness, so a size leans toward its larger wearers.
 - Of two candidates that fit equally many people, the roomier is taken.
