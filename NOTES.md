@@ -8,7 +8,7 @@
   seen with eight sizes and thousands. Neighbors could instead be moved as far as their wearers
   allow, but then the gain would no longer be that of adding to the printed chart.
 - **Should lengths that no person has be refused?** They aren't, as the spec gives no range. So a
-  file in whole centimeters is read as millimeters, and one size fits nearly everybody. A file
+  file in whole centimeters is read as millimeters, and two sizes seem to fit everybody. A file
   that's cut off within its last number is accepted too. A range would catch both, but would have to
   allow for children and dolls.
 - **Should a cell be allowed to span lines?** It is, as spreadsheets write notes that way. But in a
@@ -38,7 +38,7 @@
 - A length is from 1 to 65,535 mm, and an allowance from 0 to 65,535, as vector lanes have 16 bits.
 - A body that's exactly at the edge of an allowance fits.
 - The file's first line names its columns, in any order and any case. Each measurement has to be
-  named just once, but other columns may share a name. `-` in place of the file reads standard input.
+  named just once, but other columns may share a name. `-` as the file reads standard input.
 - The separator is a comma, semicolon, tab or bar, whichever splits the first line into those names.
 - An empty line isn't a row, and is passed over. A row of spaces or of empty cells stops the run.
 - The other columns have to be valid CSV too, so an unquoted `5'6"` stops the run.
