@@ -15,15 +15,6 @@
   file that's typed by hand, two ditto marks (`"`) in another column make one cell of all that's
   between them, so the bodies after the first mark's row, up to the second's, aren't counted, and
   there's no warning. Refusing such cells would stop that, and refuse those notes too.
-- **Is "back" a length?** It's taken as the back length, nape to waist. So it isn't a girth, and it
-  may shrink from one size to the next.
-- **Is there one set of allowances for everybody?** That's assumed: a tight and a loose allowance
-  for each measurement, and not for each body or size.
-- **May she allow more tightness than looseness?** She may. Her allowances are used as given, and
-  tightness still counts for more when two fits are compared.
-- **May "every body against every candidate size" skip work that can't change the answer?** That's
-  assumed. Vector code does the scoring, but it passes over bodies whose busts are out of range,
-  sizes that it has scored already, and gaps in which no size could win.
 
 ## Rules that must always hold
 1. Nobody is counted as fitted unless one size is within the allowance at all four measurements.
@@ -36,6 +27,11 @@
 
 ## Other rules
 - A length is from 1 to 65,535 mm, and an allowance from 0 to 65,535, as vector lanes have 16 bits.
+- The back is a length, nape to waist. It isn't a girth, so it may shrink from one size to the next.
+- One set of allowances serves everybody. It may allow more tightness than looseness, and tightness
+  still counts for more when two fits are compared.
+- Scoring may skip work that can't change the answer: bodies whose busts are out of range, sizes
+  that were scored already, and gaps in which no size could win.
 - A body that's exactly at the edge of an allowance fits.
 - The file's first line names its columns, in any order and any case. Each measurement has to be
   named just once, but other columns may share a name. `-` as the file reads standard input.
