@@ -59,6 +59,103 @@ test "the report says when the order of girths shuts somebody out" with scenario
   })
 }
 
+// The report on these rows when only the waist has any allowance, from the size chart on.
+fn report_by_waist(rows: [Str], options: Str = "") -> Text {
+  allowances = """
+    Allowances (mm)
+             bust  waist  hip  back
+      tight     0     25    0     0
+      loose     0     50    0     0
+
+    """
+
+  input = "bust,waist,hip,back\n" + rows.join("\n")
+  result = run_command("- --bust 0,0 --hip 0,0 --back 0,0 {options}".trim(), input)
+  expect result.exit_code == 0 and result.stderr == ""
+  result.stdout.strip_prefix(allowances + "\n") else panic("the allowances come first")
+}
+
+test "a spare size is used if another has to move for it" with scenarios {
+  with_tool(() => {
+    result = run_command("-", input: "bust,waist,hip,back\n900,760,1000,400\n1000,700,1100,400")
+    expect result.stdout.ends_with("Fitted: 2 of 2 people (100.0%)\n")
+  })
+}
+
+test "a size moves to the very edge of its wearer's allowance" with scenarios {
+  expected = """
+    Size chart (body measurements, mm)
+      size  bust  waist   hip  back  people  share
+      1      900    750  1000   400       1  50.0%
+      2     1000    750  1100   400       1  50.0%
+    Fitted: 2 of 2 people (100.0%)
+
+    """
+
+  with_tool(() => {
+    expect report_by_waist(["900,775,1000,400", "1000,700,1100,400"]) == expected
+  })
+}
+
+test "sizes beyond the neighbor move too" with scenarios {
+  expected = """
+    Size chart (body measurements, mm)
+      size  bust  waist   hip  back  people  share
+      1      900    750  1000   400       1  16.6%
+      2     1000    750  1100   400       3  50.0%
+      3     1100    750  1200   400       2  33.3%
+    Fitted: 6 of 6 people (100.0%)
+
+    """
+
+  (small, medium, large) = ("900,775,1000,400", "1000,700,1100,400", "1100,710,1200,400")
+  with_tool(() => {
+    expect report_by_waist([small, medium, medium, medium, large, large]) == expected
+  })
+}
+
+test "a millimeter beyond that edge, there's no room" with scenarios {
+  expected = """
+    Size chart (body measurements, mm)
+      size  bust  waist   hip  back  people  share
+      1     1000    700  1100   400       2  66.6%
+    Fitted: 2 of 3 people (66.6%)
+
+    One more size would fit nobody new, as girths may not shrink between sizes.
+
+    Still poorly served: 1 person (median measurements, mm)
+      against the closest size                  bust  waist   hip  back  people  share
+      smaller bust, fuller waist, narrower hip   900    776  1000   400       1  33.3%
+
+    """
+
+  rows = ["900,776,1000,400", "1000,700,1100,400", "1000,700,1100,400"]
+  with_tool(() => {
+    expect report_by_waist(rows, each("", "--sizes 1")) == expected
+  })
+}
+
+test "a locked size doesn't move to make room" with scenarios {
+  expected = """
+    Size chart (body measurements, mm)
+      size      bust  waist   hip  back  people  share
+      1 locked  1000    700  1100   400       1  50.0%
+    Fitted: 1 of 2 people (50.0%)
+
+    One more size would fit nobody new, as girths may not shrink between sizes.
+
+    Still poorly served: 1 person (median measurements, mm)
+      against the closest size                  bust  waist   hip  back  people  share
+      smaller bust, fuller waist, narrower hip   900    775  1000   400       1  50.0%
+
+    """
+
+  rows = ["900,775,1000,400", "1000,700,1100,400"]
+  with_tool(() => {
+    expect report_by_waist(rows, "--lock 1000,700,1100,400") == expected
+  })
+}
+
 test "one more size may go before the first" with scenarios {
   with_tool(() => {
     result =
