@@ -51,7 +51,7 @@ pub fn Chart.of_locks(locks: [Figure]) -> Chart {
   Chart { entries }
 }
 
-spec fn may_precede(a: Figure, b: Figure) -> Bool {
+pub spec fn may_precede(a: Figure, b: Figure) -> Bool {
   a.bust <= b.bust and a.waist <= b.waist and a.hip <= b.hip
 }
 

@@ -77,6 +77,19 @@ pub fn best_fit(sizes: [Figure], body: Figure, allowances: Allowances) -> Size? 
   best
 }
 
+// The size fits everybody for whom `sizes[at]` is the best fit.
+pub spec fn suits_wearers(
+  size: Figure,
+  sizes: [Figure],
+  at: Int,
+  bodies: [Figure],
+  allowances: Allowances,
+) -> Bool {
+  every body in bodies {
+    if best_fit(sizes, body, allowances) == at { allowances.fits(size, body) }
+  }
+}
+
 // For each size, the bodies that it's the best fit for. Nobody is in two lists.
 pub fn wearers(sizes: [Figure], bodies: [Figure], allowances: Allowances) -> List<List<Figure>> {
   claim result.size == sizes.size

@@ -8,6 +8,7 @@ import ./chart { Chart }
 import ./fit { Figure }
 import ./options { Options }
 import ./report
+import ./room
 import ./search { Customers }
 import ./survey
 
@@ -51,6 +52,11 @@ fn run(given: Options) {
   // She's never told to draft a size that nobody needs, unless she locked it.
   claim before report.of(shown, _, counted) {
     search.needs_every_size(shown, counted.bodies, counted.allowances)
+  }
+
+  // Nobody is left out while there's a size to spare, and room for her.
+  claim before report.of(shown, _, counted) {
+    shown.entries.size == given.sizes or not room.exists(shown, counted.bodies, counted.allowances)
   }
 
   // A run that succeeds has printed that report, and nothing else.

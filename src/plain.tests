@@ -71,18 +71,62 @@ fn swap_size(edit chart: Chart, at: Int, bodies: [Figure], allowances: Allowance
 
 fn settle(edit chart: Chart, bodies: [Figure], allowances: Allowances) {
   sizes = chart.sizes()
-  positions = List.filled_by(sizes.size, at => at)
-  for at in positions {
-    wearers = bodies.filter(body => {
-      fitting = positions.filter(i => allowances.fits(sizes[i], body))
-      fitting.min_by(i => (discomfort(sizes[i], body), -i)) == at
-    })
-
+  for at in 0..sizes.size {
+    wearers = wearers_of(sizes, at, bodies, allowances)
     if chart.entries[at].is_locked or wearers.is_empty() { continue }
     best = Measure.all.map(measure => best_length(wearers, measure, allowances.at(measure)))
     chart.remove(at)
     chart.insert(at, chart.gap(at).closest_to(figure(best[0], best[1], best[2], best[3])))
   }
+}
+
+fn wearers_of(sizes: [Figure], at: Int, bodies: [Figure], allowances: Allowances) -> List<Figure> {
+  positions = List.filled_by(sizes.size, i => i)
+  bodies.filter(body => {
+    fitting = positions.filter(i => allowances.fits(sizes[i], body))
+    fitting.min_by(i => (discomfort(sizes[i], body), -i)) == at
+  })
+}
+
+// A size that has to stay as it is, or one that has to fit these people.
+type Duty = stay(Figure) | fit(List<Figure>)
+
+// Tries a new size for each poorly served person, at each place in the order.
+pub fn has_room(chart: Chart, bodies: [Figure], allowances: Allowances) -> Bool {
+  sizes = chart.sizes()
+  duties = List<Duty>.filled_by(sizes.size, at => {
+    is_locked = chart.entries[at].is_locked
+    if is_locked { :stay(sizes[at]) } else { :fit(wearers_of(sizes, at, bodies, allowances)) }
+  })
+
+  girths: [Measure] = [:bust, :waist, :hip]
+  for body in Set.of(unfitted(sizes, bodies, allowances)) {
+    for at in 0..=sizes.size {
+      lineup = duties[..at] + [Duty.fit([body])] + duties[at..]
+      if girths.all(girth => can_grade(lineup, girth, allowances.at(girth))) { return true }
+    }
+  }
+
+  false
+}
+
+// Gives each size in turn the least girth that it can have.
+fn can_grade(lineup: [Duty], girth: Measure, allowance: Allowance) -> Bool {
+  var length = 1
+  for duty in lineup {
+    match duty {
+      :stay(size) => {
+        if size.at(girth) < length { return false }
+        length = size.at(girth)
+      }
+      :fit(wearers) => {
+        for body in wearers { length = max(length, body.at(girth) - allowance.tight) }
+        if wearers.any(body => length - body.at(girth) > allowance.loose) { return false }
+      }
+    }
+  }
+
+  true
 }
 
 fn best_length(wearers: [Figure], measure: Measure, allowance: Allowance) -> Length {

@@ -206,11 +206,8 @@ fn Search.settle(self, edit chart: Chart) {
   proof keeping_wearers_loses_nobody(sizes, chart.sizes(), @crowd)
 }
 
-// The size fits everybody for whom `sizes[at]` is the best fit.
 spec fn suits_wearers(size: Figure, sizes: [Figure], at: Int, crowd: Crowd) -> Bool {
-  every body in crowd.bodies {
-    if coverage.best_fit(sizes, body, crowd.allowances) == at { crowd.allowances.fits(size, body) }
-  }
+  coverage.suits_wearers(size, sizes, at, crowd.bodies, crowd.allowances)
 }
 
 // The most comfortable size for the wearers of `sizes[at]`, if it has any.

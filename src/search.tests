@@ -108,6 +108,19 @@ test "every chart keeps the rules, and one more size gains what was promised" (s
   expect plain_coverage(larger.chart.sizes(), bodies, allowances) >= promised
 }
 
+// Small surveys of unrelated girths run out of gaps long before they run out of sizes.
+test "a size is only left unused if there's room for nobody" (seed: u32) {
+  var rng = random.new(seed)
+  region = samples.narrow_region(edit rng, 15)
+  bodies = samples.scattered_in(edit rng, 1 + rng.below(15), region)
+  allowances = any_allowances(edit rng, 4)
+  start = Chart.of_locks(samples.scattered_in(edit rng, rng.below(2), region))
+  for budget in 1..=8 {
+    chart = choose(start, budget, Customers { bodies, allowances }).chart
+    expect chart.entries.size == budget or not plain.has_room(chart, bodies, allowances)
+  }
+}
+
 // The ranges are at each end of a lane, and around its sign bit.
 test "the chart and the next size are those of the plain search" (seed: u32) {
   var rng = random.new(seed)
