@@ -1,12 +1,6 @@
 # Notes
 
 ## Open questions
-- **May the other sizes move to make room for one more?** They don't. The gain is that of adding a
-  size to the chart as it's printed, and the search stops if there's none. So it can leave people
-  out while it has sizes to spare. Of the bodies 900,760,1000,400 and 1000,700,1100,400 it fits one,
-  though two sizes with a waist of 740 would fit both. It's common with 10 or 20 bodies, and wasn't
-  seen with eight sizes and thousands. Neighbors could instead be moved as far as their wearers
-  allow, but then the gain would no longer be that of adding to the printed chart.
 - **Should lengths that no person has be refused?** They aren't, as the spec gives no range. So a
   file in whole centimeters is read as millimeters, and two sizes seem to fit everybody. A file
   that's cut off within its last number is accepted too. A range would catch both, but would have to
@@ -24,6 +18,8 @@
 5. I never get more sizes than I can afford.
 6. Being too tight is worse than being too loose by the same amount.
 7. No body in my file is skipped or rounded. A row that can't be read stops the run.
+8. Nobody is left out while I have a size to spare and there's room for her.
+9. Making room never moves a locked size, and never lowers the number fitted.
 
 ## Other rules
 - A length is from 1 to 65,535 mm, and an allowance from 0 to 65,535, as vector lanes have 16 bits.
@@ -42,7 +38,8 @@
   as three of looseness, so a size leans toward its larger wearers.
 - Of two candidates that fit equally many people, the roomier is taken.
 - Someone whom several sizes fit is counted under the most comfortable, or the later if they tie.
-- The chart has fewer sizes than were asked for if no other would fit anybody new.
+- Room is only made when no size can be added as the chart stands. It's made for the size that's
+  found to fit the most people, and the others move no more than they must before they're settled.
 - Asking for one more size gains at least what the report promised, and the other sizes may move.
 - Locks may be given in any order. They're refused if one is repeated, or if no order keeps their
   girths from shrinking. A locked size stays even if it fits nobody.

@@ -62,27 +62,30 @@ const max_counts_to_rule_out = 100
 
 pub fn Findings.new() -> Findings { Findings { known: Map() } }
 
-// The best size found for any gap, if it gains more than a size that was just `removed`. Without
-// one, it's none only if no size that keeps the girths in order fits any of the chart's `unfitted`.
+// The best size found for any of the gaps, if it gains more than a size that was just `removed`.
+// Without one, it's none only if no size in them fits anybody who's left `unfitted` by `sizes`.
 pub fn Findings.best_addition(
   edit self,
-  chart: Chart,
+  gaps: [Region],
+  sizes: [Figure],
   removed: Addition?,
   unfitted: People,
   crowd: Crowd,
 ) -> Addition? {
-  proved require @are_true_of(crowd), crowd.is_left_by(unfitted, chart.sizes())
+  proved require @are_true_of(crowd), crowd.is_left_by(unfitted, sizes)
   claim @are_true_of(crowd)
   claim if result is some(found) {
-    found.is_true_of(chart, crowd.bodies, crowd.allowances) and found.gain > (removed?.gain else 0)
+    0 <= found.at < gaps.size
+      and gaps[found.at].holds(found.size)
+      and found.gain == coverage.gain(sizes, found.size, crowd.bodies, crowd.allowances)
+      and found.gain > (removed?.gain else 0)
   }
 
-  sizes = chart.sizes()
   var leader: Addition? = none
 
   // A tie goes to the later gap.
-  for at in reverse 0..=sizes.size {
-    situation = Situation.of(chart.gap(at), sizes, crowd.allowances)
+  for at, gap in reverse gaps {
+    situation = Situation.of(gap, sizes, crowd.allowances)
     prove every size: Figure {
       gain = coverage.gain(sizes, size, crowd.bodies, crowd.allowances)
       if situation.gap.holds(size) {

@@ -6,7 +6,7 @@ import ./samples { allowing, any_allowances, figure, plain_coverage, scattered }
 fn addition_for(chart: Chart, unfitted: [Figure], allowances: Allowances) -> Addition? {
   crowd = Crowd.of(unfitted, allowances)
   var findings = Findings()
-  findings.best_addition(chart, none, crowd.everybody, crowd)
+  findings.best_addition(chart.gaps(), chart.sizes(), none, crowd.everybody, crowd)
 }
 
 test "two people share a size that's drafted for neither" {

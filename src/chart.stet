@@ -1,5 +1,5 @@
 // A size chart. Only this module can change one, so it keeps the rules about order and locks.
-import ./fit { Figure, largest, longest, smallest }
+import ./fit { Figure, largest, smallest }
 import ./region { Region }
 
 pub data Entry { size: Figure, is_locked: Bool }
@@ -67,16 +67,17 @@ pub spec fn Chart.sizes_without(self, at: Int) -> [Figure] {
   if 0 <= at < @entries.size { @sizes()[..at] + @sizes()[at + 1..] } else { @sizes() }
 }
 
-// The sizes that may go just before entry `at`, or after the last one. The back isn't a girth, so
-// it's free.
+// The sizes that may go just before entry `at`, or after the last one.
 pub fn Chart.gap(self, at: Int) -> Region {
   require 0 <= at <= @entries.size
   claim not result.is_empty()
 
   below = if at == 0 { smallest } else { @entries[at - 1].size }
   above = if at == @entries.size { largest } else { @entries[at].size }
-  Region { low: Figure { ..below, back: 1 }, high: Figure { ..above, back: longest } }
+  Region.between(below, above)
 }
+
+pub fn Chart.gaps(self) -> List<Region> { List.filled_by(@entries.size + 1, at => @gap(at)) }
 
 // A gap has just the sizes whose girths are in order there with those of the whole chart.
 pub proof fn gap_keeps_order(chart: Chart, at: Int, size: Figure) {
@@ -95,6 +96,30 @@ pub fn Chart.insert(edit self, at: Int, size: Figure) {
   claim @locks() == (old self).locks()
 
   @entries.insert(at, Entry { size, is_locked: false })
+}
+
+// The least change to the size at `position` that lets `size` go just before entry `at`.
+pub fn pushed_aside(entry: Entry, position: Int, at: Int, size: Figure) -> Figure {
+  side = if position < at { Region.between(smallest, size) } else { Region.between(size, largest) }
+  side.closest_to(entry.size)
+}
+
+// Moves the sizes just enough for gap `at` to hold `size`. No locked size may be in the way.
+pub fn Chart.make_way(edit self, at: Int, size: Figure) {
+  require 0 <= at <= @entries.size
+  proved require every position, entry in @entries {
+    if entry.is_locked { pushed_aside(entry, position, at, size) == entry.size }
+  }
+
+  claim @entries.size == old @entries.size and @gap(at).holds(size)
+  claim @locks() == (old self).locks()
+  claim every position, entry in old @entries {
+    @entries[position].size == pushed_aside(entry, position, at, size)
+  }
+
+  @entries = List.filled_by(@entries.size, position => {
+    Entry { ..@entries[position], size: pushed_aside(@entries[position], position, at, size) }
+  })
 }
 
 pub fn Chart.remove(edit self, at: Int) {

@@ -3,7 +3,7 @@
 import random
 import ./candidates { Addition }
 import ./chart { Chart, Entry }
-import ./fit { Allowance, Allowances, Figure, Length, Measure, discomfort }
+import ./fit { Allowance, Allowances, Figure, Length, Measure, discomfort, longest }
 import ./region { Region }
 import ./samples { figure }
 
@@ -11,8 +11,15 @@ type Scored { size: Figure, fitted: Int }
 
 pub fn choose(start: Chart, budget: Int, bodies: [Figure], allowances: Allowances) -> Chart {
   var chart = copy start
-  while chart.entries.size < budget and one_more(chart, bodies, allowances) is some(addition) {
-    chart.insert(addition.at, addition.size)
+  while chart.entries.size < budget {
+    if one_more(chart, bodies, allowances) is some(addition) {
+      chart.insert(addition.at, addition.size)
+    } else if has_room(chart, bodies, allowances) {
+      squeeze_in(edit chart, bodies, allowances)
+    } else {
+      break
+    }
+
     improve(edit chart, bodies, allowances)
   }
 
@@ -20,10 +27,14 @@ pub fn choose(start: Chart, budget: Int, bodies: [Figure], allowances: Allowance
 }
 
 pub fn one_more(chart: Chart, bodies: [Figure], allowances: Allowances) -> Addition? {
-  waiting = unfitted(chart.sizes(), bodies, allowances)
+  gaps = List.filled_by(chart.entries.size + 1, at => chart.gap(at))
+  best_addition(gaps, unfitted(chart.sizes(), bodies, allowances), allowances)
+}
+
+fn best_addition(gaps: [Region], waiting: [Figure], allowances: Allowances) -> Addition? {
   var additions = List<Addition>()
-  for at in 0..=chart.entries.size {
-    best = best_in(chart.gap(at), waiting, allowances) else continue
+  for at, gap in gaps {
+    best = best_in(gap, waiting, allowances) else continue
     additions.push(Addition { at, size: best.size, gain: best.fitted })
   }
 
@@ -91,14 +102,18 @@ fn wearers_of(sizes: [Figure], at: Int, bodies: [Figure], allowances: Allowances
 // A size that has to stay as it is, or one that has to fit these people.
 type Duty = stay(Figure) | fit(List<Figure>)
 
-// Tries a new size for each poorly served person, at each place in the order.
-pub fn has_room(chart: Chart, bodies: [Figure], allowances: Allowances) -> Bool {
+fn duties_of(chart: Chart, bodies: [Figure], allowances: Allowances) -> List<Duty> {
   sizes = chart.sizes()
-  duties = List<Duty>.filled_by(sizes.size, at => {
+  List<Duty>.filled_by(sizes.size, at => {
     is_locked = chart.entries[at].is_locked
     if is_locked { :stay(sizes[at]) } else { :fit(wearers_of(sizes, at, bodies, allowances)) }
   })
+}
 
+// Tries a new size for each poorly served person, at each place in the order.
+pub fn has_room(chart: Chart, bodies: [Figure], allowances: Allowances) -> Bool {
+  sizes = chart.sizes()
+  duties = duties_of(chart, bodies, allowances)
   girths: [Measure] = [:bust, :waist, :hip]
   for body in Set.of(unfitted(sizes, bodies, allowances)) {
     for at in 0..=sizes.size {
@@ -127,6 +142,38 @@ fn can_grade(lineup: [Duty], girth: Measure, allowance: Allowance) -> Bool {
   }
 
   true
+}
+
+fn squeeze_in(edit chart: Chart, bodies: [Figure], allowances: Allowances) {
+  duties = duties_of(chart, bodies, allowances)
+  gaps = List.filled_by(duties.size + 1, at => {
+    least = Figure.filled_by(measure => {
+      lengths =
+        duties[..at].flat_map(duty => lengths_for(duty, measure, -allowances.at(measure).tight))
+      if measure == :back { 1 } else { max(lengths.max() else 1, 1) }
+    })
+
+    most = Figure.filled_by(measure => {
+      lengths =
+        duties[at..].flat_map(duty => lengths_for(duty, measure, allowances.at(measure).loose))
+      if measure == :back { longest } else { min(lengths.min() else longest, longest) }
+    })
+
+    Region { low: least, high: most }
+  })
+
+  waiting = unfitted(chart.sizes(), bodies, allowances)
+  best = best_addition(gaps, waiting, allowances) else panic("there's room, but no size")
+  chart.make_way(best.at, best.size)
+  chart.insert(best.at, best.size)
+}
+
+// The length that a size has to keep, or those that are `by` more than each of its wearers'.
+fn lengths_for(duty: Duty, measure: Measure, by: Int) -> List<Int> {
+  match duty {
+    :stay(size) => [size.at(measure)]
+    :fit(wearers) => wearers.map(body => body.at(measure) + by)
+  }
 }
 
 fn best_length(wearers: [Figure], measure: Measure, allowance: Allowance) -> Length {

@@ -5,6 +5,13 @@ import ./fit { Allowances, Figure, Measure, longest }
 // The figures from `low` to `high` at every measure.
 pub data Region { low: Figure, high: Figure }
 
+pub const every_figure = Region { low: fit.smallest, high: fit.largest }
+
+// The sizes whose girths are between these two's. The back isn't a girth, so it's free.
+pub inline fn Region.between(below: Figure, above: Figure) -> Region {
+  Region { low: Figure { ..below, back: 1 }, high: Figure { ..above, back: longest } }
+}
+
 pub fn Region.holds(self, figure: Figure) -> Bool {
   @low.bust <= figure.bust <= @high.bust
     and @low.waist <= figure.waist <= @high.waist
@@ -50,11 +57,21 @@ pub inline fn Region.fitted_by(size: Figure, allowances: Allowances) -> Region {
   Region { low: size, high: size }.reach(allowances)
 }
 
+// The figures that are in both regions, of which there may be none.
+pub inline fn Region.narrowed_to(self, other: Region) -> Region {
+  claim every figure: Figure {
+    result.holds(figure) == (@holds(figure) and other.holds(figure))
+  }
+
+  Region {
+    low: Figure.filled_by(measure => max(@low.at(measure), other.low.at(measure))),
+    high: Figure.filled_by(measure => min(@high.at(measure), other.high.at(measure))),
+  }
+}
+
 pub fn Region.overlap(self, other: Region) -> Region? {
-  low = Figure.filled_by(measure => max(@low.at(measure), other.low.at(measure)))
-  high = Figure.filled_by(measure => min(@high.at(measure), other.high.at(measure)))
-  common = Region { low, high }
-  if common.holds(low) { common } else { none }
+  common = @narrowed_to(other)
+  if common.holds(common.low) { common } else { none }
 }
 
 pub fn Region.width(self, measure: Measure) -> Int { @high.at(measure) - @low.at(measure) }

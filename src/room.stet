@@ -1,7 +1,8 @@
 // Room for one more size, which unlocked sizes can make by moving as far as their wearers allow.
-import ./chart { Chart, may_precede }
+import ./chart { Chart, Entry, may_precede }
 import ./coverage
-import ./fit { Allowances, Figure }
+import ./fit { Allowances, Figure, largest, smallest }
+import ./region { Region, every_figure }
 
 // A new size could fit somebody who's poorly served, once the unlocked sizes have moved.
 pub spec fn exists(chart: Chart, bodies: [Figure], allowances: Allowances) -> Bool {
@@ -46,4 +47,55 @@ spec fn is_in_order_at(sizes: [Figure], at: Int, size: Figure) -> Bool {
   every position, other in sizes {
     if position < at { may_precede(other, size) } else { may_precede(size, other) }
   }
+}
+
+// Whether there's room for any of the `waiting`, who are the bodies that the chart doesn't fit.
+pub fn is_there_for(
+  waiting: [Figure],
+  chart: Chart,
+  bodies: [Figure],
+  allowances: Allowances,
+) -> Bool {
+  if waiting.is_empty() { return false }
+
+  widest_gaps(chart, bodies, allowances).any(gap => {
+    waiting.any(body => allowances.fits(gap.closest_to(body), body))
+  })
+}
+
+// For each of the chart's gaps, the sizes that could go there if the others moved away from it.
+pub fn widest_gaps(chart: Chart, bodies: [Figure], allowances: Allowances) -> List<Region> {
+  wearers = coverage.wearers(chart.sizes(), bodies, allowances)
+  ranges = List.filled_by(chart.entries.size, at => {
+    Entry { size, is_locked } = chart.entries[at]
+    if is_locked { Region { low: size, high: size } } else { fitting_all(wearers[at], allowances) }
+  })
+
+  List.filled_by(ranges.size + 1, at => widest_gap(ranges, at))
+}
+
+// The sizes that fit every one of the wearers.
+fn fitting_all(wearers: [Figure], allowances: Allowances) -> Region {
+  var sizes = every_figure
+  for body in wearers {
+    sizes = sizes.narrowed_to(Region.fitted_by(body, allowances.mirrored()))
+  }
+
+  sizes
+}
+
+// Each size may move within its range. It pushes those beyond it, so every range limits the gap.
+fn widest_gap(ranges: [Region], at: Int) -> Region {
+  var gap = every_figure
+  for position, range in ranges {
+    gap = gap.narrowed_to(
+      if position < at {
+        Region.between(range.low, largest)
+      } else {
+        Region.between(smallest, range.high)
+      }
+    )
+  }
+
+  gap
 }

@@ -9,6 +9,7 @@ import ./fit { Allowances, Figure }
 import ./fittings { Fittings }
 import ./people { People }
 import ./region { Region }
+import ./room
 
 part proofs/search
 
@@ -53,7 +54,7 @@ fn Search.new(customers: Customers) -> Search {
   }
 }
 
-// Adds to `start` until it has `budget` sizes, or no further size would fit anybody new.
+// Adds to `start` until it has `budget` sizes, or there's room for nobody who's left out.
 pub fn choose(start: Chart, budget: Int, customers: Customers) -> Choice {
   require start.entries.size <= budget
   claim result.chart.entries.size <= budget
@@ -69,17 +70,22 @@ pub fn choose(start: Chart, budget: Int, customers: Customers) -> Choice {
 
   var search = Search(customers), chart = copy start
   var one_more = search.best_addition(chart)
-  while chart.entries.size < budget and one_more is some(addition) {
+  while chart.entries.size < budget and (one_more is not none or search.has_room(chart)) {
     decreases unfitted_count(chart, search.crowd)
 
     spec waiting = unfitted_count(chart, search.crowd)
-    chart.insert(addition.at, addition.size)
-    proof coverage.size_adds_its_gain(
-      chart.sizes(),
-      addition.at,
-      search.crowd.bodies,
-      search.crowd.allowances,
-    )
+    if one_more is some(addition) {
+      chart.insert(addition.at, addition.size)
+      proof coverage.size_adds_its_gain(
+        chart.sizes(),
+        addition.at,
+        search.crowd.bodies,
+        search.crowd.allowances,
+      )
+    } else {
+      search.squeeze_in(edit chart)
+    }
+
     search.improve(edit chart)
     one_more = search.best_addition(chart)
 
@@ -96,7 +102,27 @@ fn Search.best_addition(edit self, chart: Chart, removed: Addition? = none) -> A
       and found.gain > (removed?.gain else 0)
   }
 
-  @findings.best_addition(chart, removed, @fittings.unfitted(chart, @crowd), @crowd)
+  unfitted = @fittings.unfitted(chart, @crowd)
+  @findings.best_addition(chart.gaps(), chart.sizes(), removed, unfitted, @crowd)
+}
+
+fn Search.has_room(edit self, chart: Chart) -> Bool {
+  waiting = @crowd.bodies_of(@fittings.unfitted(chart, @crowd))
+  room.is_there_for(waiting, chart, @crowd.bodies, @crowd.allowances)
+}
+
+// Adds the best size found for which there's room, and moves the others out of its way.
+fn Search.squeeze_in(edit self, edit chart: Chart) {
+  claim chart.entries.size == old chart.entries.size + 1
+  claim chart.locks() == (old chart).locks()
+  claim fitted_count(chart, @crowd) > fitted_count(old chart, @crowd)
+
+  gaps = room.widest_gaps(chart, @crowd.bodies, @crowd.allowances)
+  unfitted = @fittings.unfitted(chart, @crowd)
+  best = @findings.best_addition(gaps, chart.sizes(), none, unfitted, @crowd)
+    else panic("if there's room for somebody, a size is found for her")
+  chart.make_way(best.at, best.size)
+  chart.insert(best.at, best.size)
 }
 
 fn Search.improve(edit self, edit chart: Chart) {

@@ -25,6 +25,14 @@ test "a locked size stays, even if it fits nobody" {
   expect choose(Chart.of_locks([medium]), 2, customers).chart.sizes() == [small, medium]
 }
 
+// Neither shape goes before the medium size as it stands. The rarer would win any tie.
+test "room is made for the size that fits the most people" {
+  (rare, common) = (figure(850, 730, 950, 400), figure(800, 730, 900, 400))
+  bodies = [rare, common, common, medium, medium, medium]
+  chart = choose(Chart.of_locks([]), 2, Customers { bodies, allowances: allowing(10, 30) }).chart
+  expect chart.sizes() == [figure(800, 730, 900, 400), figure(900, 730, 1000, 400)]
+}
+
 fn with_bust(bust: Length) -> Figure { Figure { ..medium, bust: u16(bust) } }
 
 // The best single size takes the middle four, which leaves one person at each end.
@@ -115,6 +123,7 @@ test "a size is only left unused if there's room for nobody" (seed: u32) {
   bodies = samples.scattered_in(edit rng, 1 + rng.below(15), region)
   allowances = any_allowances(edit rng, 4)
   start = Chart.of_locks(samples.scattered_in(edit rng, rng.below(2), region))
+  expect_plain_choices(start, 8, bodies, allowances)
   for budget in 1..=8 {
     chart = choose(start, budget, Customers { bodies, allowances }).chart
     expect chart.entries.size == budget or not plain.has_room(chart, bodies, allowances)
