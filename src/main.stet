@@ -44,9 +44,10 @@ fn run(given: Options) {
   }
 
   // The size that's offered keeps the girths in order, and newly fits as many people as is said.
+  // If none is offered, she's rightly told whether there's room for anybody.
   claim before report.of(shown, one_more, counted) {
     counted.allowances == given.allowances()
-      and if one_more is some(next) { next.is_true_of(shown, counted.bodies, counted.allowances) }
+      and one_more.is_true_of(shown, counted.bodies, counted.allowances)
   }
 
   // She's never told to draft a size that nobody needs, unless she locked it.

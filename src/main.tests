@@ -114,7 +114,29 @@ test "sizes beyond the neighbor move too" with scenarios {
   })
 }
 
-test "a millimeter beyond that edge, there's no room" with scenarios {
+test "a full chart says when one more size needs the others to move" with scenarios {
+  expected = """
+    Size chart (body measurements, mm)
+      size  bust  waist   hip  back  people  share
+      1     1000    700  1100   400       2  66.6%
+    Fitted: 2 of 3 people (66.6%)
+
+    One more size would help only if other sizes moved. Try --sizes 2.
+
+    Still poorly served: 1 person (median measurements, mm)
+      against the closest size                  bust  waist   hip  back  people  share
+      smaller bust, fuller waist, narrower hip   900    775  1000   400       1  33.3%
+
+    """
+
+  rows = ["900,775,1000,400", "1000,700,1100,400", "1000,700,1100,400"]
+  with_tool(() => {
+    expect report_by_waist(rows, "--sizes 1") == expected
+    expect report_by_waist(rows, "--sizes 2").ends_with("Fitted: 3 of 3 people (100.0%)\n")
+  })
+}
+
+test "a millimeter beyond a wearer's allowance, there's no room" with scenarios {
   expected = """
     Size chart (body measurements, mm)
       size  bust  waist   hip  back  people  share

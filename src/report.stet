@@ -4,13 +4,13 @@ import ./candidates { Addition }
 import ./chart { Chart }
 import ./coverage
 import ./fit { Allowances, Figure, Measure }
-import ./search { Customers }
+import ./search { Customers, OneMore }
 import ./shapes
 
 // The smaller groups of poorly served people share one last line.
 const shapes_listed = 10
 
-pub fn of(chart: Chart, one_more: Addition?, customers: Customers) -> Text {
+pub fn of(chart: Chart, one_more: OneMore, customers: Customers) -> Text {
   // The sizes' rows count everybody, and the shapes count just those whom this chart leaves out.
   claim before coverage.wearers(sizes, bodies, allowances) {
     sizes == chart.sizes() and bodies == customers.bodies and allowances == customers.allowances
@@ -28,7 +28,7 @@ pub fn of(chart: Chart, one_more: Addition?, customers: Customers) -> Text {
     chart_section(chart, customers),
   ]
   if not unfitted.is_empty() {
-    sections.push(gain_section(one_more, customers.bodies.size))
+    sections.push(gain_section(one_more, chart, customers.bodies.size))
     sections.push(shapes_section(unfitted, chart, customers))
   }
 
@@ -58,10 +58,17 @@ fn chart_section(chart: Chart, customers: Customers) -> Text {
     + "Fitted: {fitted} of {people(total)} ({percent(fitted, total)})\n"
 }
 
-fn gain_section(one_more: Addition?, total: Int) -> Text {
-  next = one_more
-    else return "One more size would fit nobody new, as girths may not shrink between sizes.\n"
+fn gain_section(one_more: OneMore, chart: Chart, total: Int) -> Text {
+  match one_more {
+    :helps(next) => offer(next, total)
+    // Only a chart that has all its sizes leaves room unused.
+    :needs_room =>
+      "One more size would help only if other sizes moved. Try --sizes {chart.entries.size + 1}.\n"
+    :fits_nobody => "One more size would fit nobody new, as girths may not shrink between sizes.\n"
+  }
+}
 
+fn offer(next: Addition, total: Int) -> Text {
   label = if next.at == 0 { "before 1" } else { "after {next.at}" }
   "One more size would fit another {people(next.gain)} ({percent(next.gain, total)})\n"
     + columns([row("size", measure_names()), row(label, lengths(next.size))])

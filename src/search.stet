@@ -16,9 +16,26 @@ part proofs/search
 // The people to be fitted, and what counts as fitting them.
 pub data Customers { bodies: [Figure], allowances: Allowances }
 
-// `one_more` is the best size found to add while the others stay as they are, if any would fit
-// anybody new.
-pub data Choice { chart: Chart, one_more: Addition? }
+// What one more size would do for a chart.
+pub type OneMore =
+  | helps(Addition)  // the best size found to add while the others stay as they are
+  | needs_room       // none can be added like that, but there's room for somebody
+  | fits_nobody
+
+pub spec fn OneMore.is_true_of(
+  self,
+  chart: Chart,
+  bodies: [Figure],
+  allowances: Allowances,
+) -> Bool {
+  match self {
+    :helps(next) => next.is_true_of(chart, bodies, allowances) and next.gain > 0
+    :needs_room => room.exists(chart, bodies, allowances)
+    :fits_nobody => not room.exists(chart, bodies, allowances)
+  }
+}
+
+pub data Choice { chart: Chart, one_more: OneMore }
 
 type Search { crowd: Crowd, fittings: Fittings, findings: Findings }
   claim @fittings.are_true_of(@crowd) and @findings.are_true_of(@crowd)
@@ -59,22 +76,19 @@ pub fn choose(start: Chart, budget: Int, customers: Customers) -> Choice {
   require start.entries.size <= budget
   claim result.chart.entries.size <= budget
   claim result.chart.locks() == start.locks()
-  claim if result.one_more is some(next) {
-    next.is_true_of(result.chart, customers.bodies, customers.allowances) and next.gain > 0
-  }
-
-  claim result.chart.entries.size == budget or result.one_more is none
+  claim result.one_more.is_true_of(result.chart, customers.bodies, customers.allowances)
+  claim result.chart.entries.size == budget or result.one_more is :fits_nobody
   claim if start.entries.all(entry => entry.is_locked) {
     needs_every_size(result.chart, customers.bodies, customers.allowances)
   }
 
   var search = Search(customers), chart = copy start
-  var one_more = search.best_addition(chart)
-  while chart.entries.size < budget and (one_more is not none or search.has_room(chart)) {
+  var one_more = search.one_more(chart)
+  while chart.entries.size < budget and one_more is not :fits_nobody {
     decreases unfitted_count(chart, search.crowd)
 
     spec waiting = unfitted_count(chart, search.crowd)
-    if one_more is some(addition) {
+    if one_more is :helps(addition) {
       chart.insert(addition.at, addition.size)
       proof coverage.size_adds_its_gain(
         chart.sizes(),
@@ -87,13 +101,23 @@ pub fn choose(start: Chart, budget: Int, customers: Customers) -> Choice {
     }
 
     search.improve(edit chart)
-    one_more = search.best_addition(chart)
+    one_more = search.one_more(chart)
 
     // The new size fits somebody new, and improving the chart loses nobody.
     prove unfitted_count(chart, search.crowd) < waiting
   }
 
   Choice { chart, one_more }
+}
+
+fn Search.one_more(edit self, chart: Chart) -> OneMore {
+  claim result.is_true_of(chart, @crowd.bodies, @crowd.allowances)
+
+  if @best_addition(chart) is some(addition) { return :helps(addition) }
+
+  waiting = @crowd.bodies_of(@fittings.unfitted(chart, @crowd))
+  has_room = room.is_there_for(waiting, chart, @crowd.bodies, @crowd.allowances)
+  if has_room { :needs_room } else { :fits_nobody }
 }
 
 fn Search.best_addition(edit self, chart: Chart, removed: Addition? = none) -> Addition? {
@@ -104,11 +128,6 @@ fn Search.best_addition(edit self, chart: Chart, removed: Addition? = none) -> A
 
   unfitted = @fittings.unfitted(chart, @crowd)
   @findings.best_addition(chart.gaps(), chart.sizes(), removed, unfitted, @crowd)
-}
-
-fn Search.has_room(edit self, chart: Chart) -> Bool {
-  waiting = @crowd.bodies_of(@fittings.unfitted(chart, @crowd))
-  room.is_there_for(waiting, chart, @crowd.bodies, @crowd.allowances)
 }
 
 // Adds the best size found for which there's room, and moves the others out of its way.

@@ -108,7 +108,7 @@ test "every chart keeps the rules, and one more size gains what was promised" (s
     expect entry.is_locked or plain_coverage(others, bodies, allowances) < fitted
   }
 
-  next = one_more else return
+  :helps(next) = one_more else return
   expect sizes.size == budget
   promised = fitted + next.gain
   expect plain_coverage(sizes + [next.size], bodies, allowances) == promised
@@ -117,16 +117,24 @@ test "every chart keeps the rules, and one more size gains what was promised" (s
 }
 
 // Small surveys of unrelated girths run out of gaps long before they run out of sizes.
-test "a size is only left unused if there's room for nobody" (seed: u32) {
+test "any room is used by a spare size, or else by one more" (seed: u32) {
   var rng = random.new(seed)
   region = samples.narrow_region(edit rng, 15)
   bodies = samples.scattered_in(edit rng, 1 + rng.below(15), region)
   allowances = any_allowances(edit rng, 4)
   start = Chart.of_locks(samples.scattered_in(edit rng, rng.below(2), region))
   expect_plain_choices(start, 8, bodies, allowances)
+
+  var promised = 0
   for budget in 1..=8 {
-    chart = choose(start, budget, Customers { bodies, allowances }).chart
-    expect chart.entries.size == budget or not plain.has_room(chart, bodies, allowances)
+    Choice { chart, one_more } = choose(start, budget, Customers { bodies, allowances })
+    has_room = plain.has_room(chart, bodies, allowances)
+    expect chart.entries.size == budget or not has_room
+    expect has_room == (one_more is not :fits_nobody)
+
+    fitted = plain_coverage(chart.sizes(), bodies, allowances)
+    expect fitted >= promised
+    promised = fitted + Int(has_room)
   }
 }
 
@@ -175,5 +183,11 @@ fn expect_plain_choices(start: Chart, budget: Int, bodies: [Figure], allowances:
   customers = Customers { bodies, allowances }
   Choice { chart, one_more } = choose(start, budget, customers)
   expect chart == plain.choose(start, budget, bodies, allowances)
-  expect one_more == plain.one_more(chart, bodies, allowances)
+
+  offered = plain.one_more(chart, bodies, allowances)
+  match one_more {
+    :helps(addition) => expect offered == addition
+    :needs_room => expect offered is none and plain.has_room(chart, bodies, allowances)
+    :fits_nobody => expect offered is none and not plain.has_room(chart, bodies, allowances)
+  }
 }

@@ -1,6 +1,7 @@
 #!/usr/bin/env python3
 """Runs the built program on thousands of bodies, and checks its report by a plain recount."""
 import collections
+import itertools
 import os
 import pathlib
 import random
@@ -53,24 +54,25 @@ def people(count):
 
 
 def check_chart(lines, bodies, allowances, locks):
-    """Returns the chart's sizes, and the bodies that none of them fits."""
+    """Returns the chart's sizes, each one's wearers, and the bodies that none of them fits."""
     rows = [line.split() for line in lines[2:-1]]
     sizes = [tuple(map(int, row[-6:-2])) for row in rows]
     assert is_in_order(sizes), lines
     assert [size for size, row in zip(sizes, rows) if "locked" in row] == sorted(locks), lines
 
-    wearers, unfitted = [0] * len(sizes), []
+    wearers, unfitted = [[] for _ in sizes], []
     for body in bodies:
         fitting = [at for at, size in enumerate(sizes) if fits(size, body, allowances)]
         if fitting:
-            wearers[min(fitting, key=lambda at: (discomfort(sizes[at], body), -at))] += 1
+            wearers[min(fitting, key=lambda at: (discomfort(sizes[at], body), -at))].append(body)
         else:
             unfitted.append(body)
 
-    fitted, total = sum(wearers), len(bodies)
-    assert [row[-2:] for row in rows] == [[str(n), share(n, total)] for n in wearers], lines
+    counts = [len(group) for group in wearers]
+    fitted, total = sum(counts), len(bodies)
+    assert [row[-2:] for row in rows] == [[str(n), share(n, total)] for n in counts], lines
     assert lines[-1] == f"Fitted: {fitted} of {people(total)} ({share(fitted, total)})", lines
-    return sizes, unfitted
+    return sizes, wearers, unfitted
 
 
 def can_be_helped(body, sizes, allowances):
@@ -82,9 +84,35 @@ def can_be_helped(body, sizes, allowances):
     return False
 
 
-def check_gain(lines, sizes, unfitted, total, allowances):
+def has_room(sizes, wearers, locks, unfitted, allowances):
+    def girth_ranges(group):
+        return [
+            (max(1, max(lengths) - tight), min(65_535, min(lengths) + loose))
+            for lengths, (tight, loose) in zip(zip(*group), allowances[:3])
+        ]
+
+    def can_grade(lineup):
+        pairs = itertools.combinations(lineup, 2)
+        return all(a[girth][0] <= b[girth][1] for a, b in pairs for girth in GIRTHS)
+
+    ranges = [
+        list(zip(size, size)) if size in locks else girth_ranges(group)
+        for size, group in zip(sizes, wearers)
+    ]
+    return any(
+        can_grade(ranges[:at] + [girth_ranges([body])] + ranges[at:])
+        for body in unfitted
+        for at in range(len(sizes) + 1)
+    )
+
+
+def check_gain(lines, sizes, unfitted, total, allowances, is_room):
     if not any(can_be_helped(body, sizes, allowances) for body in unfitted):
-        assert lines[0].startswith("One more size would fit nobody new"), lines
+        if is_room:
+            ending = f"help only if other sizes moved. Try --sizes {len(sizes) + 1}."
+        else:
+            ending = "fit nobody new, as girths may not shrink between sizes."
+        assert lines == [f"One more size would {ending}"], lines
         return
 
     side, number, *lengths = lines[2].split()
@@ -130,18 +158,27 @@ def check_shapes(lines, sizes, unfitted, total, allowances):
 
 
 def check(bodies, budget, allowances, locks, spare_sizes=0):
-    """Checks every count in the report, and returns the number of people fitted."""
+    """Checks every count in the report, and returns the number of people fitted.
+
+    If `spare_sizes` is None, any number may be left, so long as there's room for nobody.
+    """
     survey = "\n".join(",".join(map(str, row)) for row in [MEASURES] + bodies)
     command = [os.environ["PROGRAM"], "-", f"--sizes={budget}"]
     command += [f"--{name}={tight},{loose}" for name, (tight, loose) in zip(MEASURES, allowances)]
     command += ["--lock=" + ",".join(map(str, lock)) for lock in locks]
     report = subprocess.check_output(command, input=survey, text=True)
-    _, chart, gain, shapes = [section.splitlines() for section in report.split("\n\n")]
+    _, chart, *rest = [section.splitlines() for section in report.split("\n\n")]
 
-    sizes, unfitted = check_chart(chart, bodies, allowances, locks)
-    assert len(sizes) == budget - spare_sizes, report
-    check_gain(gain, sizes, unfitted, len(bodies), allowances)
-    check_shapes(shapes, sizes, unfitted, len(bodies), allowances)
+    sizes, wearers, unfitted = check_chart(chart, bodies, allowances, locks)
+    is_room = has_room(sizes, wearers, locks, unfitted, allowances)
+    assert spare_sizes is None or len(sizes) == budget - spare_sizes, report
+    assert len(sizes) == budget or (len(sizes) < budget and not is_room), report
+    if unfitted or rest:
+        gain, shapes = rest
+        check_gain(gain, sizes, unfitted, len(bodies), allowances, is_room)
+        check_shapes(shapes, sizes, unfitted, len(bodies), allowances)
+    if "Try --sizes" in report:
+        assert check(bodies, budget + 1, allowances, locks, None) > len(bodies) - len(unfitted)
     return len(bodies) - len(unfitted)
 
 
@@ -172,3 +209,12 @@ for at in [0, 4_096, 9_000]:
     bodies = shut_out[:at] + [(1100, 650, 1100, 400)] + shut_out[at:]
     assert check(bodies, 1, USUAL, [lock]) == 0
     assert check(bodies, 3, USUAL, [lock], spare_sizes=1) == 1
+
+# Small groups run out of gaps before they run out of sizes, and so does a crowd with many sizes.
+crowd = adults(2_000)
+for start in range(0, len(crowd), 10):
+    group = crowd[start : start + 10]
+    locks = group[: start % 3 // 2]
+    for budget in [4, 8]:
+        check(group, budget, USUAL, locks, spare_sizes=None)
+check(crowd, 1_000, USUAL, [], spare_sizes=None)
