@@ -329,6 +329,21 @@ pub fn Crowd.bodies_of(self, group: People) -> List<Figure> {
   group.pick_from(@bodies)
 }
 
+// The bodies for which `sizes[at]` is the best fit.
+pub fn Crowd.wearers_of(self, sizes: [Figure], at: Int) -> List<Figure> {
+  require 0 <= at < sizes.size
+  claim every body: Figure {
+    result.has(body) == (@bodies.has(body) and coverage.best_fit(sizes, body, @allowances) == at)
+  }
+
+  size = sizes[at]
+  fitted = @fitted_by(size)
+  proof members_are_plain(self, fitted, body => @allowances.fits(size, body))
+  var wearers = @bodies_of(fitted)
+  wearers.retain(body => coverage.best_fit(sizes, body, @allowances) == at)
+  wearers
+}
+
 // A group's bodies are those that a plain filter keeps.
 pub proof fn members_are_plain(crowd: Crowd, group: People, is_wanted: fn(Figure) -> Bool) {
   require crowd.selects(group, is_wanted)

@@ -1,7 +1,10 @@
 // Room for one more size, which unlocked sizes can make by moving as far as their wearers allow.
+import parallel
 import ./chart { Chart, Entry, may_precede }
 import ./coverage
+import ./crowd { Crowd }
 import ./fit { Allowances, Figure, largest, smallest }
+import ./people { People }
 import ./region { Region, every_figure }
 
 // A new size could fit somebody who's poorly served, once the unlocked sizes have moved.
@@ -49,29 +52,31 @@ spec fn is_in_order_at(sizes: [Figure], at: Int, size: Figure) -> Bool {
   }
 }
 
-// Whether there's room for any of the `waiting`, who are the bodies that the chart doesn't fit.
-pub fn is_there_for(
-  waiting: [Figure],
-  chart: Chart,
-  bodies: [Figure],
-  allowances: Allowances,
-) -> Bool {
-  if waiting.is_empty() { return false }
+// Whether there's room for any of the people whom the chart leaves `unfitted`.
+pub fn is_there_for(unfitted: People, chart: Chart, crowd: Crowd) -> Bool {
+  if unfitted.count() == 0 { return false }
 
-  widest_gaps(chart, bodies, allowances).any(gap => {
-    waiting.any(body => allowances.fits(gap.closest_to(body), body))
-  })
+  widest_gaps(chart, crowd)
+    .any(gap => crowd.count_inside(gap.reach(crowd.allowances), unfitted) > 0)
 }
 
 // For each of the chart's gaps, the sizes that could go there if the others moved away from it.
-pub fn widest_gaps(chart: Chart, bodies: [Figure], allowances: Allowances) -> List<Region> {
-  wearers = coverage.wearers(chart.sizes(), bodies, allowances)
-  ranges = List.filled_by(chart.entries.size, at => {
-    Entry { size, is_locked } = chart.entries[at]
-    if is_locked { Region { low: size, high: size } } else { fitting_all(wearers[at], allowances) }
-  })
+pub fn widest_gaps(chart: Chart, crowd: Crowd) -> List<Region> {
+  ranges = if crowd.is_small() {
+    List.filled_by(chart.entries.size, at => range_of(chart, at, crowd))
+  } else {
+    parallel.filled_by(chart.entries.size, at => range_of(chart, at, crowd))
+  }
 
   List.filled_by(ranges.size + 1, at => widest_gap(ranges, at))
+}
+
+// Where entry `at` may move, if the others aren't in its way.
+fn range_of(chart: Chart, at: Int, crowd: Crowd) -> Region {
+  Entry { size, is_locked } = chart.entries[at]
+  if is_locked { return Region { low: size, high: size } }
+
+  fitting_all(crowd.wearers_of(chart.sizes(), at), crowd.allowances)
 }
 
 // The sizes that fit every one of the wearers.

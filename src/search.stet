@@ -4,7 +4,7 @@ import ./candidates { Addition, Findings }
 import ./chart { Chart, Entry }
 import ./comfort
 import ./coverage
-import ./crowd { Crowd, gained_are_plain, members_are_plain }
+import ./crowd { Crowd, gained_are_plain }
 import ./fit { Allowances, Figure }
 import ./fittings { Fittings }
 import ./people { People }
@@ -115,8 +115,7 @@ fn Search.one_more(edit self, chart: Chart) -> OneMore {
 
   if @best_addition(chart) is some(addition) { return :helps(addition) }
 
-  waiting = @crowd.bodies_of(@fittings.unfitted(chart, @crowd))
-  has_room = room.is_there_for(waiting, chart, @crowd.bodies, @crowd.allowances)
+  has_room = room.is_there_for(@fittings.unfitted(chart, @crowd), chart, @crowd)
   if has_room { :needs_room } else { :fits_nobody }
 }
 
@@ -136,7 +135,7 @@ fn Search.squeeze_in(edit self, edit chart: Chart) {
   claim chart.locks() == (old chart).locks()
   claim fitted_count(chart, @crowd) > fitted_count(old chart, @crowd)
 
-  gaps = room.widest_gaps(chart, @crowd.bodies, @crowd.allowances)
+  gaps = room.widest_gaps(chart, @crowd)
   unfitted = @fittings.unfitted(chart, @crowd)
   best = @findings.best_addition(gaps, chart.sizes(), none, unfitted, @crowd)
     else panic("if there's room for somebody, a size is found for her")
@@ -259,11 +258,7 @@ spec fn suits_wearers(size: Figure, sizes: [Figure], at: Int, crowd: Crowd) -> B
 fn comfiest_for(sizes: [Figure], at: Int, crowd: Crowd) -> Figure? {
   claim if result is some(best) { suits_wearers(best, sizes, at, crowd) }
 
-  size = sizes[at]
-  fitted = crowd.fitted_by(size)
-  proof members_are_plain(crowd, fitted, body => crowd.allowances.fits(size, body))
-  var wearers = crowd.bodies_of(fitted)
-  wearers.retain(body => coverage.best_fit(sizes, body, crowd.allowances) == at)
+  wearers = crowd.wearers_of(sizes, at)
   if wearers.is_empty() { none } else { comfort.best_size(wearers, crowd.allowances) }
 }
 

@@ -155,6 +155,13 @@ test "they match on a crowd that's large enough for several cores" {
   expect_plain_choices(Chart.of_locks([]), 3, bodies, allowing(1, 1))
 }
 
+test "they match where room is made in such a crowd" {
+  var rng = random.new(each(1..=4))
+  figures = scattered(edit rng, 12, 700, 715)
+  bodies = List.filled_by(1_100, _ => rng.choice(figures) else never)
+  expect_plain_choices(Chart.of_locks([]), 8, bodies, allowing(2, 4))
+}
+
 test "they match through the index and the cores where many are on the edge" (seed: u32) {
   set_time_limit(120s)
   var rng = random.new(seed)
