@@ -1,11 +1,13 @@
 // Room for one more size, which unlocked sizes can make by moving as far as their wearers allow.
 import parallel
-import ./chart { Chart, Entry, may_precede }
+import ./chart { Chart, Entry, gap_keeps_order, may_precede, pushed_aside }
 import ./coverage
-import ./crowd { Crowd }
+import ./crowd { Crowd, count_is_plain, head_count_is_plain }
 import ./fit { Allowances, Figure, largest, smallest }
 import ./people { People }
 import ./region { Region, every_figure }
+
+part proofs/room
 
 // A new size could fit somebody who's poorly served, once the unlocked sizes have moved.
 pub spec fn exists(chart: Chart, bodies: [Figure], allowances: Allowances) -> Bool {
@@ -52,27 +54,88 @@ spec fn is_in_order_at(sizes: [Figure], at: Int, size: Figure) -> Bool {
   }
 }
 
+// Every size may move far enough to let `size` go before entry `at`.
+pub spec fn can_make_way(
+  chart: Chart,
+  at: Int,
+  size: Figure,
+  bodies: [Figure],
+  allowances: Allowances,
+) -> Bool {
+  every position, entry in chart.entries {
+    may_become(chart, position, pushed_aside(entry, position, at, size), bodies, allowances)
+  }
+}
+
+pub spec fn are_widest(
+  gaps: [Region],
+  chart: Chart,
+  bodies: [Figure],
+  allowances: Allowances,
+) -> Bool {
+  gaps.size == chart.entries.size + 1 and every at, gap in gaps {
+    not gap.is_empty() and every size: Figure {
+      gap.holds(size) == can_make_way(chart, at, size, bodies, allowances)
+    }
+  }
+}
+
 // Whether there's room for any of the people whom the chart leaves `unfitted`.
 pub fn is_there_for(unfitted: People, chart: Chart, crowd: Crowd) -> Bool {
+  proved require crowd.is_left_by(unfitted, chart.sizes())
+  claim result == exists(chart, crowd.bodies, crowd.allowances)
+
+  proof count_is_plain(
+    crowd,
+    unfitted,
+    body => not coverage.is_fitted(chart.sizes(), body, crowd.allowances),
+  )
   if unfitted.count() == 0 { return false }
 
-  widest_gaps(chart, crowd)
-    .any(gap => crowd.count_inside(gap.reach(crowd.allowances), unfitted) > 0)
+  gaps = widest_gaps(chart, crowd)
+  proof gaps_reach_all_room(gaps, chart, crowd.bodies, crowd.allowances)
+  prove every gap in gaps {
+    (crowd.head_count(gap.reach(crowd.allowances), unfitted) > 0)
+      == reaches_somebody(gap, chart, crowd.bodies, crowd.allowances)
+  } by {
+    head_count_is_plain(
+      crowd,
+      gap.reach(crowd.allowances),
+      unfitted,
+      body => not coverage.is_fitted(chart.sizes(), body, crowd.allowances),
+    )
+  }
+
+  gaps.any(gap => crowd.count_inside(gap.reach(crowd.allowances), unfitted) > 0)
 }
 
 // For each of the chart's gaps, the sizes that could go there if the others moved away from it.
 pub fn widest_gaps(chart: Chart, crowd: Crowd) -> List<Region> {
+  claim are_widest(result, chart, crowd.bodies, crowd.allowances)
+
   ranges = if crowd.is_small() {
     List.filled_by(chart.entries.size, at => range_of(chart, at, crowd))
   } else {
     parallel.filled_by(chart.entries.size, at => range_of(chart, at, crowd))
   }
 
-  List.filled_by(ranges.size + 1, at => widest_gap(ranges, at))
+  gaps = List.filled_by(ranges.size + 1, at => widest_gap(ranges, at))
+  prove every at, gap in gaps {
+    not gap.is_empty() and every size: Figure {
+      gap.holds(size) == can_make_way(chart, at, size, crowd.bodies, crowd.allowances)
+    }
+  } by {
+    ranges_give_widest(gap, at, ranges, chart, crowd.bodies, crowd.allowances)
+  }
+
+  gaps
 }
 
 // Where entry `at` may move, if the others aren't in its way.
 fn range_of(chart: Chart, at: Int, crowd: Crowd) -> Region {
+  require 0 <= at < chart.entries.size
+  claim is_range_of(result, chart, at, crowd.bodies, crowd.allowances)
+
   Entry { size, is_locked } = chart.entries[at]
   if is_locked { return Region { low: size, high: size } }
 
@@ -81,6 +144,10 @@ fn range_of(chart: Chart, at: Int, crowd: Crowd) -> Region {
 
 // The sizes that fit every one of the wearers.
 fn fitting_all(wearers: [Figure], allowances: Allowances) -> Region {
+  claim every size: Figure {
+    result.holds(size) == wearers.all(body => allowances.fits(size, body))
+  }
+
   var sizes = every_figure
   for body in wearers {
     sizes = sizes.narrowed_to(Region.fitted_by(body, allowances.mirrored()))
@@ -91,8 +158,12 @@ fn fitting_all(wearers: [Figure], allowances: Allowances) -> Region {
 
 // Each size may move within its range. It pushes those beyond it, so every range limits the gap.
 fn widest_gap(ranges: [Region], at: Int) -> Region {
+  claim every size: Figure { result.holds(size) == clears(size, ranges, at) }
+
   var gap = every_figure
   for position, range in ranges {
+    invariant every size: Figure { gap.holds(size) == clears(size, ranges[..position], at) }
+
     gap = gap.narrowed_to(
       if position < at {
         Region.between(range.low, largest)

@@ -41,16 +41,43 @@ proof fn between_suits_wearers(gap: Region, best: Figure, sizes: [Figure], at: I
 proof fn keeping_wearers_loses_nobody(before: [Figure], after: [Figure], crowd: Crowd) {
   require after.size == before.size,
     every at, size in after { suits_wearers(size, before, at, crowd) }
-  claim coverage.fitted_count(after, crowd.bodies, crowd.allowances)
-    >= coverage.fitted_count(before, crowd.bodies, crowd.allowances)
-
-  prove every body in crowd.bodies {
+  claim every body in crowd.bodies {
     if coverage.is_fitted(before, body, crowd.allowances) {
       coverage.is_fitted(after, body, crowd.allowances)
     }
   } by {
     if coverage.best_fit(before, body, crowd.allowances) is some(at) {
       prove crowd.allowances.fits(after[at], body)
+    }
+  }
+
+  claim coverage.fitted_count(after, crowd.bodies, crowd.allowances)
+    >= coverage.fitted_count(before, crowd.bodies, crowd.allowances)
+}
+
+// Somebody whom a new size would have gained is fitted afterward, by it or by a size that moved.
+proof fn keeping_wearers_keeps_gain(
+  before: [Figure],
+  after: [Figure],
+  extra: Figure,
+  crowd: Crowd,
+) {
+  require after.size == before.size,
+    every at, size in after { suits_wearers(size, before, at, crowd) }
+
+  spec bodies = crowd.bodies
+  spec allowances = crowd.allowances
+  claim coverage.fitted_count(after, bodies, allowances)
+      + coverage.gain(after, extra, bodies, allowances)
+    >= coverage.fitted_count(before, bodies, allowances)
+      + coverage.gain(before, extra, bodies, allowances)
+
+  keeping_wearers_loses_nobody(before, after, crowd)
+  coverage.gain_is_delivered(before, extra, bodies, allowances)
+  coverage.gain_is_delivered(after, extra, bodies, allowances)
+  prove every body in bodies {
+    if coverage.is_fitted(before + [extra], body, allowances) {
+      coverage.is_fitted(after + [extra], body, allowances)
     }
   }
 }

@@ -1,0 +1,157 @@
+part of room
+
+// Sizes that could move anywhere to let a new one in can also move just far enough.
+proof fn least_move_will_do(
+  chart: Chart,
+  moved: [Figure],
+  at: Int,
+  size: Figure,
+  bodies: [Figure],
+  allowances: Allowances,
+) {
+  require may_move_to(chart, moved, bodies, allowances), is_in_order_at(moved, at, size)
+  claim can_make_way(chart, at, size, bodies, allowances)
+
+  prove every position, entry in chart.entries {
+    may_become(chart, position, pushed_aside(entry, position, at, size), bodies, allowances)
+  } by {
+    prove may_become(chart, position, moved[position], bodies, allowances)
+    prove chart.sizes()[position] == entry.size
+    prove every body in bodies {
+      if allowances.fits(entry.size, body) and allowances.fits(moved[position], body) {
+        allowances.fits(pushed_aside(entry, position, at, size), body)
+      }
+    }
+  }
+}
+
+proof fn making_way_is_room(
+  chart: Chart,
+  at: Int,
+  size: Figure,
+  body: Figure,
+  bodies: [Figure],
+  allowances: Allowances,
+) {
+  require 0 <= at <= chart.entries.size, can_make_way(chart, at, size, bodies, allowances)
+  require bodies.has(body), not coverage.is_fitted(chart.sizes(), body, allowances)
+  require allowances.fits(size, body)
+  claim exists(chart, bodies, allowances)
+
+  spec moved = List.filled_by(chart.entries.size, position => {
+    pushed_aside(chart.entries[position], position, at, size)
+  })
+
+  prove may_move_to(chart, moved, bodies, allowances)
+  prove is_in_order_at(moved, at, size)
+}
+
+// A widest gap reaches somebody who's left out just if there's room for her.
+proof fn gaps_reach_all_room(
+  gaps: [Region],
+  chart: Chart,
+  bodies: [Figure],
+  allowances: Allowances,
+) {
+  require are_widest(gaps, chart, bodies, allowances)
+  claim exists(chart, bodies, allowances)
+    == gaps.any(gap => reaches_somebody(gap, chart, bodies, allowances))
+
+  prove every at, gap in gaps {
+    every body in bodies {
+      if not coverage.is_fitted(chart.sizes(), body, allowances)
+          and gap.reach(allowances).holds(body) {
+        exists(chart, bodies, allowances)
+      }
+    }
+  } by {
+    making_way_is_room(chart, at, gap.closest_to(body), body, bodies, allowances)
+  }
+
+  prove every moved: List<Figure> {
+    every at in 0..moved.size + 1 {
+      every size: Figure {
+        if may_move_to(chart, moved, bodies, allowances) and is_in_order_at(moved, at, size) {
+          gaps[at].holds(size)
+        }
+      }
+    }
+  } by {
+    least_move_will_do(chart, moved, at, size, bodies, allowances)
+  }
+}
+
+spec fn reaches_somebody(
+  gap: Region,
+  chart: Chart,
+  bodies: [Figure],
+  allowances: Allowances,
+) -> Bool {
+  any body in bodies {
+    not coverage.is_fitted(chart.sizes(), body, allowances) and gap.reach(allowances).holds(body)
+  }
+}
+
+spec fn is_range_of(
+  range: Region,
+  chart: Chart,
+  at: Int,
+  bodies: [Figure],
+  allowances: Allowances,
+) -> Bool {
+  every size: Figure {
+    range.holds(size) == may_become(chart, at, size, bodies, allowances)
+  }
+}
+
+// The size is in order with the far end of each range.
+spec fn clears(size: Figure, ranges: [Region], at: Int) -> Bool {
+  every position, range in ranges {
+    if position < at { may_precede(range.low, size) } else { may_precede(size, range.high) }
+  }
+}
+
+proof fn ranges_give_widest(
+  gap: Region,
+  at: Int,
+  ranges: [Region],
+  chart: Chart,
+  bodies: [Figure],
+  allowances: Allowances,
+) {
+  require 0 <= at <= chart.entries.size == ranges.size
+  require every position, range in ranges {
+    is_range_of(range, chart, position, bodies, allowances)
+  }
+
+  require every size: Figure { gap.holds(size) == clears(size, ranges, at) }
+  claim not gap.is_empty()
+  claim every size: Figure {
+    gap.holds(size) == can_make_way(chart, at, size, bodies, allowances)
+  }
+
+  prove every position, entry in chart.entries { ranges[position].holds(entry.size) } by {
+    prove chart.sizes()[position] == entry.size
+    prove may_become(chart, position, entry.size, bodies, allowances)
+  }
+
+  gap_keeps_order(chart, at, chart.gap(at).low)
+  prove clears(chart.gap(at).low, ranges, at)
+  prove gap.holds(chart.gap(at).low)
+  prove every size: Figure {
+    clears(size, ranges, at) == can_make_way(chart, at, size, bodies, allowances)
+  } by {
+    prove every position, entry in chart.entries {
+      may_become(chart, position, pushed_aside(entry, position, at, size), bodies, allowances)
+        == if position < at {
+          may_precede(ranges[position].low, size)
+        } else {
+          may_precede(size, ranges[position].high)
+        }
+    } by {
+      prove ranges[position].holds(entry.size)
+      prove ranges[position].holds(pushed_aside(entry, position, at, size))
+        == may_become(chart, position, pushed_aside(entry, position, at, size), bodies, allowances)
+    }
+  }
+}
