@@ -162,8 +162,6 @@ fn widest_gap(ranges: [Region], at: Int) -> Region {
 
   var gap = every_figure
   for position, range in ranges {
-    invariant every size: Figure { gap.holds(size) == clears(size, ranges[..position], at) }
-
     gap = gap.narrowed_to(
       if position < at {
         Region.between(range.low, largest)

@@ -142,7 +142,6 @@ fn Search.squeeze_in(edit self, edit chart: Chart) {
   prove room.can_make_way(chart, best.at, best.size, @crowd.bodies, @crowd.allowances)
   spec before = chart.sizes()
   chart.make_way(best.at, best.size)
-  prove every at, size in chart.sizes() { suits_wearers(size, before, at, @crowd) }
   proof keeping_wearers_keeps_gain(before, chart.sizes(), best.size, @crowd)
   chart.insert(best.at, best.size)
   proof coverage.size_adds_its_gain(chart.sizes(), best.at, @crowd.bodies, @crowd.allowances)

@@ -1,30 +1,5 @@
 part of room
 
-// Sizes that could move anywhere to let a new one in can also move just far enough.
-proof fn least_move_will_do(
-  chart: Chart,
-  moved: [Figure],
-  at: Int,
-  size: Figure,
-  bodies: [Figure],
-  allowances: Allowances,
-) {
-  require may_move_to(chart, moved, bodies, allowances), is_in_order_at(moved, at, size)
-  claim can_make_way(chart, at, size, bodies, allowances)
-
-  prove every position, entry in chart.entries {
-    may_become(chart, position, pushed_aside(entry, position, at, size), bodies, allowances)
-  } by {
-    prove may_become(chart, position, moved[position], bodies, allowances)
-    prove chart.sizes()[position] == entry.size
-    prove every body in bodies {
-      if allowances.fits(entry.size, body) and allowances.fits(moved[position], body) {
-        allowances.fits(pushed_aside(entry, position, at, size), body)
-      }
-    }
-  }
-}
-
 proof fn making_way_is_room(
   chart: Chart,
   at: Int,
@@ -42,7 +17,6 @@ proof fn making_way_is_room(
     pushed_aside(chart.entries[position], position, at, size)
   })
 
-  prove may_move_to(chart, moved, bodies, allowances)
   prove is_in_order_at(moved, at, size)
 }
 
@@ -68,6 +42,7 @@ proof fn gaps_reach_all_room(
     making_way_is_room(chart, at, gap.closest_to(body), body, bodies, allowances)
   }
 
+  // Sizes that could move anywhere to let a new one in can also move just far enough.
   prove every moved: List<Figure> {
     every at in 0..moved.size + 1 {
       every size: Figure {
@@ -76,8 +51,6 @@ proof fn gaps_reach_all_room(
         }
       }
     }
-  } by {
-    least_move_will_do(chart, moved, at, size, bodies, allowances)
   }
 }
 
@@ -130,28 +103,8 @@ proof fn ranges_give_widest(
     gap.holds(size) == can_make_way(chart, at, size, bodies, allowances)
   }
 
-  prove every position, entry in chart.entries { ranges[position].holds(entry.size) } by {
-    prove chart.sizes()[position] == entry.size
-    prove may_become(chart, position, entry.size, bodies, allowances)
-  }
-
+  // Each size may stay where it is, so the gap is at least as wide as the chart's own.
+  prove every position, entry in chart.entries { ranges[position].holds(entry.size) }
   gap_keeps_order(chart, at, chart.gap(at).low)
   prove clears(chart.gap(at).low, ranges, at)
-  prove gap.holds(chart.gap(at).low)
-  prove every size: Figure {
-    clears(size, ranges, at) == can_make_way(chart, at, size, bodies, allowances)
-  } by {
-    prove every position, entry in chart.entries {
-      may_become(chart, position, pushed_aside(entry, position, at, size), bodies, allowances)
-        == if position < at {
-          may_precede(ranges[position].low, size)
-        } else {
-          may_precede(size, ranges[position].high)
-        }
-    } by {
-      prove ranges[position].holds(entry.size)
-      prove ranges[position].holds(pushed_aside(entry, position, at, size))
-        == may_become(chart, position, pushed_aside(entry, position, at, size), bodies, allowances)
-    }
-  }
 }

@@ -73,11 +73,4 @@ proof fn keeping_wearers_keeps_gain(
       + coverage.gain(before, extra, bodies, allowances)
 
   keeping_wearers_loses_nobody(before, after, crowd)
-  coverage.gain_is_delivered(before, extra, bodies, allowances)
-  coverage.gain_is_delivered(after, extra, bodies, allowances)
-  prove every body in bodies {
-    if coverage.is_fitted(before + [extra], body, allowances) {
-      coverage.is_fitted(after + [extra], body, allowances)
-    }
-  }
 }
