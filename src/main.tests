@@ -235,3 +235,49 @@ test "a wrong option is refused" with scenarios {
     expect result.stderr.contains(message)
   })
 }
+
+fn too_small(bodies: Str, line: Int) -> Text {
+  "sizes: warning: {bodies} a bust, waist or hip under 200 or a back under 100, the first on line "
+    + "{line}; lengths are read as millimeters\n"
+}
+
+test "a file in centimeters gets a warning, and the same report" with scenarios {
+  stdout = """
+    Allowances (mm)
+             bust  waist  hip  back
+      tight    20     25   25    15
+      loose    40     50   50    25
+
+    Size chart (body measurements, mm)
+      size  bust  waist  hip  back  people   share
+      1      120    100  130    43       2  100.0%
+    Fitted: 2 of 2 people (100.0%)
+
+    """
+
+  with_tool(() => {
+    expect run_command("-", input: "bust,waist,hip,back\n90,76,100,40\n120,100,130,43\n")
+      == CommandResult { stdout, stderr: too_small("2 bodies have", 2) }
+  })
+}
+
+test "so does a file that's cut off within its last number" with scenarios {
+  stdout = """
+    Allowances (mm)
+             bust  waist  hip  back
+      tight    20     25   25    15
+      loose    40     50   50    25
+
+    Size chart (body measurements, mm)
+      size  bust  waist   hip  back  people  share
+      1      900    760  1000   400       1  50.0%
+      2     1000    860  1100    41       1  50.0%
+    Fitted: 2 of 2 people (100.0%)
+
+    """
+
+  with_tool(() => {
+    expect run_command("-", input: "bust,waist,hip,back\n900,760,1000,400\n1000,860,1100,41")
+      == CommandResult { stdout, stderr: too_small("1 body has", 3) }
+  })
+}

@@ -105,6 +105,7 @@ proof fn ranges_give_widest(
 
   // Each size may stay where it is, so the gap is at least as wide as the chart's own.
   prove every position, entry in chart.entries { ranges[position].holds(entry.size) }
+
   gap_keeps_order(chart, at, chart.gap(at).low)
   prove clears(chart.gap(at).low, ranges, at)
 }
