@@ -1,4 +1,5 @@
 // These tests run the real main on a simulated machine.
+import random
 import server/scenarios { CommandResult, run_command }
 
 const five_bodies = """
@@ -279,5 +280,27 @@ test "so does a file that's cut off within its last number" with scenarios {
   with_tool(() => {
     expect run_command("-", input: "bust,waist,hip,back\n900,760,1000,400\n1000,860,1100,41")
       == CommandResult { stdout, stderr: too_small("1 body has", 3) }
+  })
+}
+
+test "the warning counts just the bodies that are under a limit" (seed: u32) with scenarios {
+  var rng = random.new(seed)
+  var input = "\n".repeat(rng.below(2)) + "bust,waist,hip,back\n", small_lines = List<Int>()
+  for _ in 0..=rng.below(4) {
+    input += "\n".repeat(rng.below(2))
+    margins = List.filled_by(4, _ => rng.choice([-99, -1, 0, 0, 0, 0, 0, 1, 99, 700]) else never)
+    if margins.any(margin => margin < 0) { small_lines.push(input.count("\n") + 1) }
+    input += "{200 + margins[0]},{200 + margins[1]},{200 + margins[2]},{100 + margins[3]}\n"
+  }
+
+  expected = match small_lines {
+    [] => ""
+    [only] => too_small("1 body has", only)
+    [first, ..] => too_small("{small_lines.size} bodies have", first)
+  }
+
+  with_tool(() => {
+    result = run_command("-", input)
+    expect result.exit_code == 0 and result.stderr == expected
   })
 }
