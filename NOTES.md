@@ -1,10 +1,6 @@
 # Notes
 
 ## Open questions
-- **Should lengths that no person has be refused?** They aren't, as the spec gives no range. So a
-  file in whole centimeters is read as millimeters, and two sizes seem to fit everybody. A file
-  that's cut off within its last number is accepted too. A range would catch both, but would have to
-  allow for children and dolls.
 - **Should a cell be allowed to span lines?** It is, as spreadsheets write notes that way. But in a
   file that's typed by hand, two ditto marks (`"`) in another column make one cell of all that's
   between them, so the bodies after the first mark's row, up to the second's, aren't counted, and
@@ -32,6 +28,8 @@
 - The file's first line names its columns, in any order and any case. Each measurement has to be
   named just once, but other columns may share a name. `-` as the file reads standard input.
 - The separator is a comma, semicolon, tab or bar, whichever splits the first line into those names.
+- Warnings come after the report, so a run whose output is lost gives only that error. A body's line
+  is the one on which its row begins, and empty lines are counted.
 - An empty line isn't a row, and is passed over. A row of spaces or of empty cells stops the run.
 - The other columns have to be valid CSV too, so an unquoted `5'6"` stops the run.
 - Fitting more people comes first, and comfort second. For comfort, a millimeter of tightness counts

@@ -5,12 +5,11 @@ import cli
 import io
 import system
 import ./chart { Chart }
-import ./fit { Figure }
 import ./options { Options }
 import ./report
 import ./room
 import ./search { Customers }
-import ./survey
+import ./survey { Survey }
 
 table Fault      | exit_code: u8 {
   invalid_bodies | 1
@@ -21,7 +20,7 @@ table Fault      | exit_code: u8 {
 
 type Failure { fault: Fault, message: Text }
 
-fn read_bodies(file: cli.FileOrDash) -> List<Figure> {
+fn read_survey(file: cli.FileOrDash) -> Survey {
   bytes = io.reader_or_stdin(file.path()).read_all() catch e {
     fail Failure { fault: :unreadable, message: "{e}" }
   }
@@ -69,12 +68,15 @@ fn run(given: Options) {
     fail Failure { fault: :invalid_locks, message: conflict.message() }
   }
 
-  bodies = read_bodies(given.bodies)
-  customers = Customers { bodies, allowances: given.allowances() }
+  surveyed = read_survey(given.bodies)
+  customers = Customers { bodies: surveyed.bodies, allowances: given.allowances() }
   chosen = search.choose(start, given.sizes, customers)
   io.write_stdout(report.of(chosen.chart, chosen.one_more, customers)) catch e {
     fail Failure { fault: :lost_output, message: "the output is incomplete: {e}" }
   }
+
+  // These come last, so that a run that fails gives only its error.
+  for warning in surveyed.warnings() { io.print_error("sizes: warning: {warning}") }
 }
 
 fn main() -> u8 {

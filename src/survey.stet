@@ -2,6 +2,31 @@
 import csv
 import ./fit { Figure, Length, Measure }
 
+// A smaller body may be a doll's, but it's more likely to be in centimeters, or cut off.
+const least_usual_girth = 200
+const least_usual_back = 100
+
+// `tiny_lines` has the line on which each unusually small body's row begins.
+pub data Survey { bodies: List<Figure>, tiny_lines: List<Size> }
+
+// What may have been read otherwise than she meant.
+pub fn Survey.warnings(self) -> List<Text> {
+  var warnings = List<Text>()
+  if @tiny_lines.first() is some(line) {
+    subject = if @tiny_lines.size == 1 { "1 body has" } else { "{@tiny_lines.size} bodies have" }
+    warnings.push(
+      "{subject} a bust, waist or hip under {least_usual_girth} or a back under {least_usual_back}, "
+        + "the first on line {line}; lengths are read as millimeters"
+    )
+  }
+
+  warnings
+}
+
+fn is_tiny(body: Figure) -> Bool {
+  min(body.bust, min(body.waist, body.hip)) < least_usual_girth or body.back < least_usual_back
+}
+
 pub type Problem =
   | invalid_csv(line: Int, kind: csv.ErrorKind)
   | missing_column(Measure)
@@ -68,16 +93,16 @@ spec fn has_column(
 }
 
 // The first row names the columns, in any order and any case. Other columns are ignored.
-pub fn parse(text: Str) -> List<Figure> {
-  claim if succeeds { result.size > 0 and lists(text, result) }
+pub fn parse(text: Str) -> Survey {
+  claim if succeeds { result.bodies.size > 0 and lists(text, result.bodies) }
 
-  bodies = read_rows(text) catch csv.ParseError(e) { fail Problem.invalid_csv(e.line, e.kind) }
-  if bodies.is_empty() { fail Problem.no_bodies }
-  bodies
+  survey = read_rows(text) catch csv.ParseError(e) { fail Problem.invalid_csv(e.line, e.kind) }
+  if survey.bodies.is_empty() { fail Problem.no_bodies }
+  survey
 }
 
-fn read_rows(text: Str) -> List<Figure> {
-  claim if succeeds { lists(text, result) }
+fn read_rows(text: Str) -> Survey {
+  claim if succeeds { lists(text, result.bodies) }
 
   // A `named_reader` would refuse other columns that share a name.
   separator = separator_of(text)
@@ -88,7 +113,7 @@ fn read_rows(text: Str) -> List<Figure> {
   hip = find_column(names, :hip)
   back = find_column(names, :back)
 
-  var bodies = List<Figure>()
+  var bodies = List<Figure>(), tiny_lines = List<Size>()
   spec all = rows_in(text)
   prove all.size > 0 and names.size == all[0].size
   prove every at, name in names { name == all[0][at].trim().lower_ascii() }
@@ -103,14 +128,15 @@ fn read_rows(text: Str) -> List<Figure> {
     }
 
     if rows.row.size != names.size { fail Problem.invalid_csv(rows.line, :wrong_cell_count) }
-    bodies.push(
-      Figure(
-        read_cell(rows, bust),
-        read_cell(rows, waist),
-        read_cell(rows, hip),
-        read_cell(rows, back),
-      )
+    body = Figure(
+      read_cell(rows, bust),
+      read_cell(rows, waist),
+      read_cell(rows, hip),
+      read_cell(rows, back),
     )
+
+    bodies.push(body)
+    if is_tiny(body) { tiny_lines.push(rows.line) }
   }
 
   prove every measure: Measure {
@@ -118,7 +144,7 @@ fn read_rows(text: Str) -> List<Figure> {
     is_name_of(all[0][position], measure) and has_column(all, position, bodies, measure)
   }
 
-  bodies
+  Survey { bodies, tiny_lines }
 }
 
 // The one that splits the first row into the most measures. The library's guess only breaks a tie,

@@ -5,17 +5,17 @@ const header = "bust,waist,hip,back\n"
 
 test "columns are found by name, in a spreadsheet's export" {
   text = "\u{feff}Id;Back; Hip ;WAIST;bust\r\n\"a;b\";400; 1000 ;700;900\r\n\r\nc;1;2;3;65535\r\n"
-  expect parse(text) == [figure(900, 700, 1000, 400), figure(65_535, 3, 2, 1)]
+  expect parse(text).bodies == [figure(900, 700, 1000, 400), figure(65_535, 3, 2, 1)]
 }
 
 test "other columns may share a name" {
   others = each("note,note", "Note,note", " , ")
-  expect parse("{others},{header}a,b,900,700,1000,400") == [figure(900, 700, 1000, 400)]
+  expect parse("{others},{header}a,b,900,700,1000,400").bodies == [figure(900, 700, 1000, 400)]
 }
 
 test "commas in another column don't hide the separator" {
   text = "bust;waist;hip;back;sews (tops, skirts, dresses, coats, bags, other)\n1;2;3;4;tops, bags"
-  expect parse(text) == [figure(1, 2, 3, 4)]
+  expect parse(text).bodies == [figure(1, 2, 3, 4)]
 }
 
 test "a length that isn't whole millimeters stops the run" {
@@ -38,7 +38,7 @@ test "a file of the wrong shape is refused" {
 test "every body that's written is read back" (first: Figure, rest: List<Figure>) {
   bodies = [first] + rest
   rows = bodies.map(body => "{body.bust},{body.waist},{body.hip},{body.back}")
-  expect parse(header + rows.join("\n")) == bodies
+  expect parse(header + rows.join("\n")).bodies == bodies
 }
 
 // The proof doesn't say that a good file is accepted.
@@ -59,7 +59,7 @@ test "they're read back whatever the layout" (first: Figure, rest: List<Figure>,
     text += line_end + cells.join(separator)
   }
 
-  expect parse(text) == bodies
+  expect parse(text).bodies == bodies
 }
 
 // Few enough that they often repeat, and full of what could be taken for separators or lengths.
@@ -90,7 +90,7 @@ test "nothing in the other columns changes what's read" (body: Figure, seed: u32
     }))
   }
 
-  expect parse(file.take_text()) == bodies
+  expect parse(file.take_text()).bodies == bodies
 }
 
 test "a row of empty cells isn't skipped" {
