@@ -304,3 +304,49 @@ test "the warning counts just the bodies that are under a limit" (seed: u32) wit
     expect result.exit_code == 0 and result.stderr == expected
   })
 }
+
+fn spanning(rows: Str, first: Int, last: Int) -> Text {
+  "sizes: warning: {rows} more than one line, the first from line {first} to line {last}; each was "
+    + "read as one row, so a stray quote mark may be hiding bodies\n"
+}
+
+const with_dittos = """
+  bust,waist,hip,back,note
+  900,760,1000,400,tall
+  910,760,1000,400,"
+  920,760,1000,400,"
+  930,760,1000,400,short
+
+  """
+
+test "ditto marks that hide a body get a warning, and the same report" with scenarios {
+  stdout = """
+    Allowances (mm)
+             bust  waist  hip  back
+      tight    20     25   25    15
+      loose    40     50   50    25
+
+    Size chart (body measurements, mm)
+      size  bust  waist   hip  back  people   share
+      1      930    760  1000   400       3  100.0%
+    Fitted: 3 of 3 people (100.0%)
+
+    """
+
+  with_tool(() => {
+    expect run_command("-", input: with_dittos)
+      == CommandResult { stdout, stderr: spanning("1 row spans", 3, 4) }
+  })
+}
+
+test "a file may get both warnings, and a refused run gets neither" with scenarios {
+  input = with_dittos + "90,76,100,40,\n"
+  with_tool(() => {
+    expect run_command("-", input).stderr
+      == too_small("1 body has", 6) + spanning("1 row spans", 3, 4)
+    expect run_command("-", input + "90,76,100,0,\n")
+      == refusal(1, "-: line 7: back must be whole millimeters, from 1 to 65535")
+    expect run_command("- --lock 1,2,3,4 --lock 1,2,3,4", input)
+      == refusal(2, "the size 1,2,3,4 is locked twice")
+  })
+}
