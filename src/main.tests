@@ -350,3 +350,61 @@ test "a file may get both warnings, and a refused run gets neither" with scenari
       == refusal(2, "the size 1,2,3,4 is locked twice")
   })
 }
+
+// Lines with a note first or last, which may have stray quote marks or go on over several lines.
+fn hand_typed(edit rng: random.Rng) -> Text {
+  is_note_first = rng.below(2) == 0
+  var text = ""
+  for row in 0..2 + rng.below(5) {
+    note = rng.choice(["", "tall", "\"", "\"", "\"", "\"a,b\"", "\"a\nb\"", "\"\n\n\""]) else never
+    back = if row == 0 { "back" } else { "400" }
+    last = if rng.below(10) == 0 { "\"{back}\n\"" } else { "{back}" }
+    lengths = if row == 0 { "bust,waist,hip,{last}" } else { "900,760,1000,{last}" }
+    text += "\n".repeat(rng.below(2))
+    text += if is_note_first { "{note},{lengths}\n" } else { "{lengths},{note}\n" }
+  }
+
+  text.trim_suffix(rng.choice(["", "\n"]) else never)
+    .replace("\n", rng.choice(["\n", "\r\n"]) else never)
+}
+
+// The first and last line of each row, which goes on for as long as a quote is open.
+fn lines_by_row(text: Str) -> List<(Int, Int)> {
+  var rows = List<(Int, Int)>(), quotes = 0
+  for at, line in text.lines() {
+    if quotes % 2 == 1 {
+      rows[rows.size - 1].1 = at + 1
+    } else if not line.is_empty() {
+      rows.push((at + 1, at + 1))
+    }
+
+    quotes += line.count("\"")
+  }
+
+  rows
+}
+
+test "no line is swallowed by another row without a warning" (seed: u32) with scenarios {
+  var rng = random.new(seed)
+  with_tool(() => {
+    for _ in 0..10 {
+      input = hand_typed(edit rng)
+      result = run_command("-", input)
+      if result.exit_code != 0 {
+        expect result.exit_code == 1 and result.stdout == ""
+        expect result.stderr.starts_with("sizes: -: ") and result.stderr.count("\n") == 1
+        continue
+      }
+
+      rows = lines_by_row(input)
+      expect result.stdout.contains("Fitted: {rows.size - 1} of {rows.size - 1} ")
+
+      long = rows.filter(((first, last)) => first < last)
+      expect result.stderr == match long {
+        [] => ""
+        [(first, last)] => spanning("1 row spans", first, last)
+        [(first, last), ..] => spanning("{long.size} rows span", first, last)
+      }
+    }
+  })
+}
