@@ -1,10 +1,7 @@
 # Notes
 
 ## Open questions
-- **Should a cell be allowed to span lines?** It is, as spreadsheets write notes that way. But in a
-  file that's typed by hand, two ditto marks (`"`) in another column make one cell of all that's
-  between them, so the bodies after the first mark's row, up to the second's, aren't counted, and
-  there's no warning. Refusing such cells would stop that, and refuse those notes too.
+None.
 
 ## Rules that must always hold
 1. Nobody is counted as fitted unless one size is within the allowance at all four measurements.
@@ -16,6 +13,7 @@
 7. No body in my file is skipped or rounded. A row that can't be read stops the run.
 8. Nobody is left out while I have a size to spare and there's room for her.
 9. Making room never moves a locked size, and never lowers the number fitted.
+10. No line of my file is swallowed by another row without my being told.
 
 ## Other rules
 - A length is from 1 to 65,535 mm, and an allowance from 0 to 65,535, as vector lanes have 16 bits.
@@ -30,6 +28,7 @@
 - The separator is a comma, semicolon, tab or bar, whichever splits the first line into those names.
 - Warnings come after the report, so a run whose output is lost gives only that error. A body's line
   is the one on which its row begins, and empty lines are counted.
+- A line ends with LF or CR LF. A lone CR in a quoted cell is part of its text, and gets no warning.
 - An empty line isn't a row, and is passed over. A row of spaces or of empty cells stops the run.
 - The other columns have to be valid CSV too, so an unquoted `5'6"` stops the run.
 - Fitting more people comes first, and comfort second. For comfort, a millimeter of tightness counts

@@ -6,8 +6,13 @@ import ./fit { Figure, Length, Measure }
 const least_usual_girth = 200
 const least_usual_back = 100
 
-// `tiny_lines` has the line on which each unusually small body's row begins.
-pub data Survey { bodies: List<Figure>, tiny_lines: List<Size> }
+pub data Survey {
+  bodies: List<Figure>,
+  tiny_lines: List<Size>,  // where the row of each unusually small body begins
+  long_rows: List<Lines>,  // the rows that span more than one line, the first row included
+}
+
+pub data Lines { first: Int, last: Int }
 
 // What may have been read otherwise than she meant.
 pub fn Survey.warnings(self) -> List<Text> {
@@ -17,6 +22,14 @@ pub fn Survey.warnings(self) -> List<Text> {
     warnings.push(
       "{subject} a bust, waist or hip under {least_usual_girth} or a back under {least_usual_back}, "
         + "the first on line {line}; lengths are read as millimeters"
+    )
+  }
+
+  if @long_rows.first() is some(lines) {
+    subject = if @long_rows.size == 1 { "1 row spans" } else { "{@long_rows.size} rows span" }
+    warnings.push(
+      "{subject} more than one line, the first from line {lines.first} to line {lines.last}; "
+        + "each was read as one row, so a stray quote mark may be hiding bodies"
     )
   }
 
@@ -113,7 +126,9 @@ fn read_rows(text: Str) -> Survey {
   hip = find_column(names, :hip)
   back = find_column(names, :back)
 
-  var bodies = List<Figure>(), tiny_lines = List<Size>()
+  var bodies = List<Figure>(), tiny_lines = List<Size>(), long_rows = List<Lines>()
+  if long_row(rows) is some(lines) { long_rows.push(lines) }
+
   spec all = rows_in(text)
   prove all.size > 0 and names.size == all[0].size
   prove every at, name in names { name == all[0][at].trim().lower_ascii() }
@@ -137,6 +152,7 @@ fn read_rows(text: Str) -> Survey {
 
     bodies.push(body)
     if is_tiny(body) { tiny_lines.push(rows.line) }
+    if long_row(rows) is some(lines) { long_rows.push(lines) }
   }
 
   prove every measure: Measure {
@@ -144,7 +160,13 @@ fn read_rows(text: Str) -> Survey {
     is_name_of(all[0][position], measure) and has_column(all, position, bodies, measure)
   }
 
-  Survey { bodies, tiny_lines }
+  Survey { bodies, tiny_lines, long_rows }
+}
+
+// The lines of the row that was just read, if there's more than one.
+fn long_row(rows: csv.Reader) -> Lines? {
+  breaks = rows.row.sum(cell => cell.bytes.count(byte => byte == '\n'))
+  if breaks == 0 { none } else { Lines { first: rows.line, last: rows.line + breaks } }
 }
 
 // The one that splits the first row into the most measures. The library's guess only breaks a tie,

@@ -27,6 +27,18 @@ printf 'bust,waist,hip,back\n9\3530,700,1000,400\n' > damaged.csv
 expect_exit 1 damaged.csv
 expect_text err 'damaged.csv: line 2: bust must be whole millimeters'
 
+printf 'bust,waist,hip,back,note\n90,76,100,40,"\n91,76,100,40,"\n' > doubtful.csv
+expect_exit 0 doubtful.csv
+expect_text err 'lengths are read as millimeters'
+expect_text err 'from line 2 to line 3'
+
+# A warning that can't be written changes nothing, and a run that fails gives only its error.
+"$PROGRAM" doubtful.csv 2> /dev/full | cmp - out
+"$PROGRAM" doubtful.csv > /dev/null 2> /dev/full
+"$PROGRAM" doubtful.csv > /dev/full 2> err || [ $? = 3 ]
+expect_text err 'the output is incomplete'
+[ "$(wc -l < err)" -eq 1 ]
+
 expect_exit 2 missing.csv
 expect_text err 'no such file or folder'
 
