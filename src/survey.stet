@@ -16,6 +16,8 @@ pub data Lines { first: Int, last: Int }
 
 // What may have been read otherwise than she meant.
 pub fn Survey.warnings(self) -> List<Text> {
+  claim result.size == Int(@tiny_lines.size > 0) + Int(@long_rows.size > 0)
+
   var warnings = List<Text>()
   if @tiny_lines.first() is some(line) {
     subject = if @tiny_lines.size == 1 { "1 body has" } else { "{@tiny_lines.size} bodies have" }
@@ -105,9 +107,22 @@ spec fn has_column(
     and every at, body in bodies { has_length(rows[at + 1], position, body.at(measure)) }
 }
 
+pub spec fn tiny_count(bodies: [Figure]) -> Int {
+  bodies.count(body => body.bust < 200 or body.waist < 200 or body.hip < 200 or body.back < 100)
+}
+
+pub spec fn long_row_count(text: Str) -> Int { rows_in(text).count(row => has_line_break(row)) }
+
+spec fn has_line_break(row: [List<u8>]) -> Bool { row.any(cell => cell.has('\n')) }
+
+pub spec fn Survey.counts_doubts_in(self, text: Str) -> Bool {
+  @tiny_lines.size == tiny_count(@bodies) and @long_rows.size == long_row_count(text)
+}
+
 // The first row names the columns, in any order and any case. Other columns are ignored.
 pub fn parse(text: Str) -> Survey {
   claim if succeeds { result.bodies.size > 0 and lists(text, result.bodies) }
+  claim if succeeds { result.counts_doubts_in(text) }
 
   survey = read_rows(text) catch csv.ParseError(e) { fail Problem.invalid_csv(e.line, e.kind) }
   if survey.bodies.is_empty() { fail Problem.no_bodies }
@@ -115,7 +130,7 @@ pub fn parse(text: Str) -> Survey {
 }
 
 fn read_rows(text: Str) -> Survey {
-  claim if succeeds { lists(text, result.bodies) }
+  claim if succeeds { lists(text, result.bodies) and result.counts_doubts_in(text) }
 
   // A `named_reader` would refuse other columns that share a name.
   separator = separator_of(text)
@@ -138,6 +153,8 @@ fn read_rows(text: Str) -> Survey {
     invariant bodies.size < all.size
       and all[bodies.size + 1..] == csv.table_of(rows.remaining(), separator)
     invariant every at in 0..bodies.size + 1 { all[at].size == names.size }
+    invariant tiny_lines.size == tiny_count(bodies)
+    invariant long_rows.size == all[..bodies.size + 1].count(row => has_line_break(row))
     invariant every column in [bust, waist, hip, back] {
       has_column(all, column.position, bodies, column.measure)
     }
@@ -165,6 +182,8 @@ fn read_rows(text: Str) -> Survey {
 
 // The lines of the row that was just read, if there's more than one.
 fn long_row(rows: csv.Reader) -> Lines? {
+  claim (result is not none) == rows.row.any(cell => cell.bytes.has('\n'))
+
   breaks = rows.row.sum(cell => cell.bytes.count(byte => byte == '\n'))
   if breaks == 0 { none } else { Lines { first: rows.line, last: rows.line + breaks } }
 }
