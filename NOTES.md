@@ -1,7 +1,9 @@
 # Notes
 
 ## Open questions
-None.
+- **Does a lone CR end a line?** It's taken not to, as in the line numbers of errors, so only LF and
+  CR LF do. Outside quotes a lone CR stops the run. Inside a quoted cell it's text and gets no
+  warning, though some editors show it as a new line.
 
 ## Rules that must always hold
 1. Nobody is counted as fitted unless one size is within the allowance at all four measurements.
@@ -28,7 +30,6 @@ None.
 - The separator is a comma, semicolon, tab or bar, whichever splits the first line into those names.
 - Warnings come after the report, so a run whose output is lost gives only that error. A body's line
   is the one on which its row begins, and empty lines are counted.
-- A line ends with LF or CR LF. A lone CR in a quoted cell is part of its text, and gets no warning.
 - An empty line isn't a row, and is passed over. A row of spaces or of empty cells stops the run.
 - The other columns have to be valid CSV too, so an unquoted `5'6"` stops the run.
 - Fitting more people comes first, and comfort second. For comfort, a millimeter of tightness counts
