@@ -1,9 +1,7 @@
 # Notes
 
 ## Open questions
-- **Does a lone CR end a line?** It's taken not to, as in the line numbers of errors, so only LF and
-  CR LF do. Outside quotes a lone CR stops the run. Inside a quoted cell it's text and gets no
-  warning, though some editors show it as a new line.
+None.
 
 ## Rules that must always hold
 1. Nobody is counted as fitted unless one size is within the allowance at all four measurements.
@@ -13,9 +11,14 @@
 5. I never get more sizes than I can afford.
 6. Being too tight is worse than being too loose by the same amount.
 7. No body in my file is skipped or rounded. A row that can't be read stops the run.
-8. Nobody is left out while I have a size to spare and there's room for her.
+8. Nobody is left out while I have a size to spare and there's room for her. In a graded chart,
+   there's room if continuing its steps from either end, within my budget, would fit her.
 9. Making room never moves a locked size, and never lowers the number fitted.
 10. No line of my file is swallowed by another row without my being told.
+11. In a graded chart, each size differs from the one before by exactly the printed steps, and a step
+    that I gave is never changed.
+12. A graded chart keeps my locks and my budget, and its counts are exact.
+13. Without `--grade`, every answer is as it was before that option, and no slower.
 
 ## Other rules
 - A length is from 1 to 65,535 mm, and an allowance from 0 to 65,535, as vector lanes have 16 bits.
@@ -30,14 +33,16 @@
 - The separator is a comma, semicolon, tab or bar, whichever splits the first line into those names.
 - Warnings come after the report, so a run whose output is lost gives only that error. A body's line
   is the one on which its row begins, and empty lines are counted.
+- Only LF and CR LF end a line. A lone CR stops the run outside quotes, and is text inside them.
 - An empty line isn't a row, and is passed over. A row of spaces or of empty cells stops the run.
 - The other columns have to be valid CSV too, so an unquoted `5'6"` stops the run.
 - Fitting more people comes first, and comfort second. For comfort, a millimeter of tightness counts
   as three of looseness, so a size leans toward its larger wearers.
 - Of two candidates that fit equally many people, the roomier is taken.
 - Someone whom several sizes fit is counted under the most comfortable, or the later if they tie.
-- Room is only made when no size can be added as the chart stands. It's made for the size that's
-  found to fit the most people, and the others move no more than they must before they're settled.
+- Without `--grade`, room is only made when no size can be added as the chart stands. It's made for
+  the size that's found to fit the most people, and the others move no more than they must before
+  they're settled.
 - Asking for one more size gains at least what the report promised, and the other sizes may move.
 - Locks may be given in any order. They're refused if one is repeated, or if no order keeps their
   girths from shrinking. A locked size stays even if it fits nobody.
@@ -47,3 +52,13 @@
   triple. It's larger or smaller than the chart if all three girths are, and one of them doesn't fit.
 - The ten commonest shapes are listed, and the rest share a line.
 - Shares are rounded down, so 100.0% means everybody.
+
+## Other rules for `--grade`
+- A step is digits, with a minus sign only for the back, or `any` in lower case.
+- Every refusal of the locks names `--grade`, even if they're repeated, crossed or too many.
+- Locks with equal girths go in order of rising back, unless the back's step is given as negative.
+- Unless the locks leave few charts to try, a chart only gives way to a longer one that fits more
+  people. It's placed for comfort by moving its sizes and open steps together, as far as each person
+  still fits the size that she's counted under. A lock stays where it is.
+- For a chart of one size with open steps, the offer at each end is the best size that's found there.
+- Asking for one more size never fits fewer, but the sizes and the open steps may all change.
