@@ -1,0 +1,93 @@
+// A run of sizes, each of which is the one before it plus the same steps.
+import ../fit { Allowances, Figure, Length, Measure, longest }
+import ../region { Region, every_figure }
+import ./intervals { Interval, strides }
+import ./steps { Grade, Step, Steps, no_steps }
+
+// How many steps a size is after the first of a run. It may be beyond either end.
+pub type Place = Step
+
+// No size is repeated, so a run can't have more sizes than there are lengths.
+pub type Count = Int where 1 <= it <= longest
+
+pub type Run { pub readonly first: Figure, pub readonly steps: Steps, pub readonly count: Count }
+  claim @steps != no_steps and stepped(@first, @steps, @count - 1) is not none
+
+// What the designer asks of a graded chart.
+pub data Terms { grade: Grade, locks: [Figure], budget: Int }
+
+pub fn Terms.allow(self, run: Run) -> Bool {
+  run.count <= @budget and @grade.allows(run.steps) and @locks.all(lock => run.has(lock))
+}
+
+// The size that's `place` steps from `start`, unless one of its lengths is out of range.
+pub fn stepped(start: Figure, steps: Steps, place: Place) -> Figure? {
+  Figure(
+    try Length.of(start.bust + place * steps.bust),
+    try Length.of(start.waist + place * steps.waist),
+    try Length.of(start.hip + place * steps.hip),
+    try Length.of(start.back + place * steps.back),
+  )
+}
+
+// This is none if a size would be repeated, or a length would be out of range.
+pub fn Run.of(first: Figure, steps: Steps, count: Int) -> Run? {
+  if steps == no_steps or not (1 <= count <= longest) { return none }
+  if stepped(first, steps, count - 1) is none { return none }
+
+  Run { first, steps, count }
+}
+
+// A run of one size has no steps yet, so 1 stands in for each that's open.
+pub fn Run.single(size: Figure, grade: Grade) -> Run {
+  Run.of(size, grade.filled_from(Steps { bust: 1, waist: 1, hip: 1, back: 1 }), 1)
+    else panic("four zeros aren't accepted as a grade")
+}
+
+pub fn Run.size_at(self, place: Place) -> Figure {
+  stepped(@first, @steps, place) else panic("only places whose lengths are in range are used")
+}
+
+pub fn Run.last(self) -> Figure { @size_at(@count - 1) }
+
+pub fn Run.sizes(self) -> List<Figure> { List.filled_by(@count, place => @size_at(place)) }
+
+pub fn Run.places(self) -> Interval { Interval { low: 0, high: @count - 1 } }
+
+// The run of the sizes at these places, which may go beyond this one's ends.
+pub fn Run.over(self, places: Interval) -> Run {
+  Run.of(@size_at(places.low), @steps, places.high - places.low + 1)
+    else panic("only places whose lengths are in range are used")
+}
+
+// The places whose sizes are in the region, however far the run were continued.
+pub fn Run.places_in(self, region: Region) -> Interval {
+  (low, high) = (region.low, region.high)
+  strides(@first.bust, @steps.bust, low.bust, high.bust)
+    .narrowed_to(strides(@first.waist, @steps.waist, low.waist, high.waist))
+    .narrowed_to(strides(@first.hip, @steps.hip, low.hip, high.hip))
+    .narrowed_to(strides(@first.back, @steps.back, low.back, high.back))
+}
+
+// The places whose lengths are all in range.
+pub fn Run.possible_places(self) -> Interval { @places_in(every_figure) }
+
+pub fn Run.places_fitting(self, body: Figure, allowances: Allowances) -> Interval {
+  @places_in(Region.fitted_by(body, allowances.mirrored()))
+}
+
+pub fn Run.place_of(self, size: Figure) -> Place? {
+  places = @places_in(Region { low: size, high: size })
+  if places.meets(@places()) { places.low } else { none }
+}
+
+pub fn Run.has(self, size: Figure) -> Bool { @place_of(size) is not none }
+
+// This takes no longer for a long run than for a short one.
+pub fn Run.fits(self, body: Figure, allowances: Allowances) -> Bool {
+  @places_fitting(body, allowances).meets(@places())
+}
+
+pub fn Run.fitted_count(self, bodies: [Figure], allowances: Allowances) -> Int {
+  bodies.count(body => @fits(body, allowances))
+}
