@@ -194,6 +194,12 @@ fn may_beat(gap: Region, to_beat: Int, unfitted: People, crowd: Crowd) -> Bool {
   true
 }
 
+// The size found to fit the most of these bodies. It's none only if no size in the gap fits any.
+pub fn best_single(gap: Region, bodies: [Figure], allowances: Allowances) -> Figure? {
+  crowd = Crowd.of(bodies, allowances)
+  best_in(gap, crowd.everybody, crowd)?.size
+}
+
 // The first candidates are the bodies themselves, each moved into the gap. Then the winner is
 // stretched toward its near misses, for as long as that fits more people.
 fn best_in(gap: Region, unfitted: People, crowd: Crowd) -> Scored? {

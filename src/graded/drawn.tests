@@ -1,8 +1,9 @@
 // Small surveys, grades and runs that the tests of graded charts share.
 import random
-import ../fit { Figure, longest }
+import ../fit { Allowances, Figure, Measure, longest }
 import ../region { Region }
 import ../samples
+import ../search { Customers }
 import ./runs { Run }
 import ./steps { Grade, Steps, no_steps }
 
@@ -50,4 +51,44 @@ pub fn grade_for(edit rng: random.Rng, steps: Steps) -> Grade {
     hip: if rng.below(2) < openness { none } else { steps.hip },
     back: if rng.below(2) < openness { none } else { steps.back },
   }
+}
+
+// The plain version of room, written from the ticket: the fewest further sizes at either end, up to
+// `most`, that would fit somebody new. `printed` is the report's line of steps.
+pub fn plain_room(sizes: [Figure], printed: Grade, most: Int, customers: Customers) -> Int? {
+  Customers { bodies, allowances } = customers
+  unfitted = bodies.filter(body => samples.plain_coverage(sizes, [body], allowances) == 0)
+  for extra in 1..most + 1 {
+    for (start, place) in [(sizes[0], -extra), (sizes[sizes.size - 1], extra)] {
+      if unfitted.any(body => can_reach(body, start, place, printed, allowances)) { return extra }
+    }
+  }
+
+  none
+}
+
+// At every measure, some length that suits the body is `place` allowed steps from `start`.
+fn can_reach(
+  body: Figure,
+  start: Figure,
+  place: Int,
+  grade: Grade,
+  allowances: Allowances,
+) -> Bool {
+  for measure in Measure.all {
+    allowed = allowances.at(measure)
+    var is_reached = false
+    for length in body.at(measure) - allowed.tight..=body.at(measure) + allowed.loose {
+      change = length - start.at(measure)
+      if length < 1 or length > 65_535 or change % place != 0 { continue }
+      step = change / place
+      if step == (grade.at(measure) else step) and (measure == :back or step >= 0) {
+        is_reached = true
+      }
+    }
+
+    if not is_reached { return false }
+  }
+
+  true
 }

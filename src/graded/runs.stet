@@ -30,6 +30,22 @@ pub fn stepped(start: Figure, steps: Steps, place: Place) -> Figure? {
   )
 }
 
+// The steps closest to `near` that the grade allows, and that reach the region `place` steps from
+// `start`.
+pub fn steps_into(
+  region: Region,
+  start: Figure,
+  place: Place,
+  grade: Grade,
+  near: Steps,
+) -> Steps? {
+  Steps.filled_by(measure => {
+    reaching = strides(start.at(measure), place, region.low.at(measure), region.high.at(measure))
+    choices = reaching.narrowed_to(grade.range(measure))
+    if choices.is_empty() { none } else { near.at(measure).clamp(choices.low, choices.high) }
+  })
+}
+
 // This is none if a size would be repeated, or a length would be out of range.
 pub fn Run.of(first: Figure, steps: Steps, count: Int) -> Run? {
   if steps == no_steps or not (1 <= count <= longest) { return none }
@@ -42,6 +58,11 @@ pub fn Run.of(first: Figure, steps: Steps, count: Int) -> Run? {
 pub fn Run.single(size: Figure, grade: Grade) -> Run {
   Run.of(size, grade.filled_from(Steps { bust: 1, waist: 1, hip: 1, back: 1 }), 1)
     else panic("four zeros aren't accepted as a grade")
+}
+
+// The steps that are printed, and that any further size has to keep to.
+pub fn Run.settled_grade(self, given: Grade) -> Grade {
+  if @count == 1 { given } else { Grade.exactly(@steps) }
 }
 
 pub fn Run.size_at(self, place: Place) -> Figure {

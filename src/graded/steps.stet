@@ -1,5 +1,6 @@
 // The steps from one size of a graded chart to the next.
 import ../fit { Leeway, Measure, longest }
+import ./intervals { Interval }
 
 pub type Step = Int where -longest <= it <= longest
 
@@ -50,6 +51,13 @@ pub fn Grade.allows(self, steps: Steps) -> Bool {
   }
 
   @filled_from(steps) == steps
+}
+
+// The values that the step at this measure may take.
+pub fn Grade.range(self, measure: Measure) -> Interval {
+  if @at(measure) is some(given) { return Interval { low: given, high: given } }
+
+  Interval { low: if measure == :back { -longest } else { 0 }, high: longest }
 }
 
 // The given steps, with the open ones taken from `steps`.

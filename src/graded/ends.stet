@@ -1,0 +1,137 @@
+// What further sizes at either end of a run would do for the people whom it leaves out.
+import arrays
+import ../candidates { Addition }
+import ../fit { Allowances, Figure, Length, Measure, largest, longest, smallest }
+import ../region { Region }
+import ../search { Customers }
+import ./intervals { Interval, strides }
+import ./runs { Run, stepped, steps_into }
+import ./steps { Grade, Steps }
+
+table End | direction: Int {
+  before  | -1
+  after   | 1
+}
+
+fn size_at_end(run: Run, end: End) -> Figure {
+  if end == :before { run.first } else { run.last() }
+}
+
+fn left_out(run: Run, customers: Customers) -> List<Figure> {
+  customers.bodies.filter(body => not run.fits(body, customers.allowances))
+}
+
+// The size one step before the first or after the last that newly fits more people, if either fits
+// any. A tie goes to the one after.
+pub fn offer(run: Run, given: Grade, customers: Customers) -> Addition? {
+  unfitted = left_out(run, customers)
+  grade = run.settled_grade(given)
+  before = offer_at(:before, run, grade, unfitted, customers.allowances)
+  after = offer_at(:after, run, grade, unfitted, customers.allowances)
+  if (before?.gain else 0) > (after?.gain else 0) { before } else { after }
+}
+
+fn offer_at(
+  end: End,
+  run: Run,
+  grade: Grade,
+  unfitted: [Figure],
+  allowances: Allowances,
+) -> Addition? {
+  choices = try one_step_from(size_at_end(run, end), end, grade)
+  size = if choices.low == choices.high {
+    choices.low
+  } else {
+    try candidates.best_single(choices, unfitted, allowances)
+  }
+
+  gain = unfitted.count(body => allowances.fits(size, body))
+  if gain == 0 { return none }
+
+  Addition { at: if end == :before { 0 } else { run.count }, size, gain }
+}
+
+// The sizes that the grade allows next to `start`. With no open step, there's one at most.
+fn one_step_from(start: Figure, end: End, grade: Grade) -> Region? {
+  lengths = arrays.map([Measure.bust, :waist, :hip, :back], measure => {
+    (length, range) = (start.at(measure), grade.range(measure))
+    reached = match end {
+      :before => Interval { low: length - range.high, high: length - range.low }
+      :after => Interval { low: length + range.low, high: length + range.high }
+    }
+
+    reached.narrowed_to(Interval { low: 1, high: longest })
+  })
+
+  if lengths.any(found => found.is_empty()) { return none }
+
+  Region {
+    low: Figure.filled_by(measure => lengths[Int(measure)].low),
+    high: Figure.filled_by(measure => lengths[Int(measure)].high),
+  }
+}
+
+// So many more sizes at one end, by these steps.
+type Continuation { end: End, extra: Length, steps: Steps }
+
+// The shortest continuation of the run that fits somebody new. If one more size is enough, it's the
+// one that's offered.
+pub fn continued(run: Run, given: Grade, customers: Customers) -> Run? {
+  if offer(run, given, customers) is some(offered) { return lengthened(run, taking(offered, run)) }
+
+  grade = run.settled_grade(given)
+  var nearest: Continuation? = none
+  for body in left_out(run, customers) {
+    fitting = Region.fitted_by(body, customers.allowances.mirrored())
+    for end in End.all {
+      most = if nearest is some(known) { known.extra - 1 } else { longest }
+      if shortest_into(fitting, run, end, grade, most) is some(found) { nearest = found }
+    }
+  }
+
+  lengthened(run, try nearest)
+}
+
+fn taking(offered: Addition, run: Run) -> Continuation {
+  end = if offered.at == 0 { End.before } else { End.after }
+  start = size_at_end(run, end)
+  step = Steps.filled_by(measure => (offered.size.at(measure) - start.at(measure)) * end.direction)
+    else panic("an offer keeps the girths in order")
+  Continuation { end, extra: 1, steps: step }
+}
+
+// The fewest sizes at this end, up to `most`, whose last is in the region.
+fn shortest_into(region: Region, run: Run, end: End, grade: Grade, most: Int) -> Continuation? {
+  start = size_at_end(run, end)
+
+  // The given steps and the order of girths rule out most lengths without trying them.
+  side = if end == :before {
+    Region.between(smallest, start)
+  } else {
+    Region.between(start, largest)
+  }
+
+  if region.overlap(side) is none { return none }
+
+  var extras = Interval { low: 1, high: most }
+  for measure in Measure.all {
+    stride = (grade.at(measure) else continue) * end.direction
+    reaching = strides(start.at(measure), stride, region.low.at(measure), region.high.at(measure))
+    extras = extras.narrowed_to(reaching)
+  }
+
+  for extra in extras.low..extras.high + 1 {
+    step = steps_into(region, start, extra * end.direction, grade, near: run.steps) else continue
+    return Continuation { end, extra, steps: step }
+  }
+
+  none
+}
+
+fn lengthened(run: Run, by_sizes: Continuation) -> Run {
+  Continuation { end, extra, steps: step } = by_sizes
+  first = stepped(run.first, step, if end == :before { -extra } else { 0 })
+    else panic("a continuation ends with a size that fits somebody")
+  Run.of(first, step, run.count + extra)
+    else panic("a continuation ends with a size that fits somebody new")
+}
