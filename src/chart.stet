@@ -51,6 +51,13 @@ pub fn Chart.of_locks(locks: [Figure]) -> Chart {
   Chart { entries }
 }
 
+// A chart of sizes that are already in order, in which those among `locks` are locked.
+pub fn Chart.of_sizes(sizes: [Figure], locks: [Figure]) -> Chart {
+  proved require every at in 1..sizes.size { may_precede(sizes[at - 1], sizes[at]) }
+
+  Chart { entries: sizes.map(size => Entry { size, is_locked: locks.has(size) }) }
+}
+
 pub spec fn may_precede(a: Figure, b: Figure) -> Bool {
   a.bust <= b.bust and a.waist <= b.waist and a.hip <= b.hip
 }

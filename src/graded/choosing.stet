@@ -1,0 +1,48 @@
+// Chooses a graded chart.
+import ../candidates
+import ../chart { Chart }
+import ../region { every_figure }
+import ../search { Choice, Customers, OneMore }
+import ./ends
+import ./locking
+import ./runs { Run, Terms }
+import ./sliding
+import ./steps { Grade }
+
+// A chart, with the steps that are printed for it.
+pub data Graded { choice: Choice, grade: Grade }
+
+pub fn choose(through_locks: [Run], terms: Terms, customers: Customers) -> Graded {
+  run = if locking.leaves_few_charts(terms) {
+    locking.very_best(through_locks, terms, customers)
+  } else {
+    grown(through_locks.first() else best_single(terms.grade, customers), terms, customers)
+  }
+
+  one_more = if ends.offer(run, terms.grade, customers) is some(offered) {
+    OneMore.helps(offered)
+  } else {
+    OneMore.fits_nobody
+  }
+
+  chart = Chart.of_sizes(run.sizes(), terms.locks)
+  Graded { choice: Choice { chart, one_more }, grade: run.settled_grade(terms.grade) }
+}
+
+fn best_single(grade: Grade, customers: Customers) -> Run {
+  size = candidates.best_single(every_figure, customers.bodies, customers.allowances)
+    else panic("a survey has a body, and a size is found for her")
+  Run.single(size, grade)
+}
+
+// The budget only says when to stop. So a larger one passes through this chart and then takes its
+// offer, which is how one more size gains at least what was promised.
+fn grown(start: Run, terms: Terms, customers: Customers) -> Run {
+  var run = start
+  while ends.continued(run, terms.grade, customers) is some(longer)
+      and longer.count <= terms.budget {
+    run = sliding.best_run(longer, Terms { ..terms, budget: longer.count }, customers)
+  }
+
+  run
+}
