@@ -5,10 +5,14 @@ import cli
 import io
 import system
 import ./chart { Chart }
+import ./graded/choosing
+import ./graded/locking
+import ./graded/runs { Run }
+import ./graded/steps { Grade }
 import ./options { Options }
 import ./report
 import ./room
-import ./search { Customers }
+import ./search { Choice, Customers }
 import ./survey { Survey }
 
 table Fault      | exit_code: u8 {
@@ -31,43 +35,79 @@ fn read_survey(file: cli.FileOrDash) -> Survey {
   }
 }
 
+// What the locks allow. It's worked out first, so that they're refused before the file is read.
+type Start = ungraded(Chart) | graded(Grade, List<Run>)
+
+fn start_from_locks(given: Options) -> Start {
+  if given.grade is some(grade) {
+    through_locks = locking.runs_through_locks(given.terms(grade)) catch conflict {
+      fail Failure { fault: :invalid_locks, message: conflict.message() }
+    }
+
+    return :graded(grade, through_locks)
+  }
+
+  locked = Chart.of_locks(given.locks) catch conflict {
+    fail Failure { fault: :invalid_locks, message: conflict.message() }
+  }
+
+  :ungraded(locked)
+}
+
+// A graded chart comes with its steps.
+fn choose(start: Start, given: Options, customers: Customers) -> (Choice, Grade?) {
+  match start {
+    :ungraded(locked) => (search.choose(locked, given.sizes, customers), none)
+    :graded(grade, through_locks) => {
+      graded = choosing.choose(through_locks, given.terms(grade), customers)
+      (graded.choice, graded.grade)
+    }
+  }
+}
+
 fn run(given: Options) {
   // The chart that's reported has each size that was locked, and keeps to the budget.
-  claim before report.of(shown, _, _) {
+  claim before report.of(shown, _, _, _) {
     shown.entries.size <= given.sizes and every size in given.locks { shown.has_lock(size) }
   }
 
   // The people who are counted are the rows of the file that was read.
-  claim before report.of(_, _, counted) {
+  claim before report.of(_, _, _, counted) {
     any io.Reader.read_all(_) returned bytes { survey.lists(bytes.utf8_lossy(), counted.bodies) }
   }
 
   // The size that's offered keeps the girths in order, and newly fits as many people as is said.
   // If none is offered, she's rightly told whether there's room for anybody.
-  claim before report.of(shown, one_more, counted) {
+  claim before report.of(shown, _, one_more, counted) {
     counted.allowances == given.allowances()
-      and one_more.is_true_of(shown, counted.bodies, counted.allowances)
+      and if given.grade is none {
+        one_more.is_true_of(shown, counted.bodies, counted.allowances)
+      }
   }
 
   // She's never told to draft a size that nobody needs, unless she locked it.
-  claim before report.of(shown, _, counted) {
-    search.needs_every_size(shown, counted.bodies, counted.allowances)
+  claim before report.of(shown, _, _, counted) {
+    if given.grade is none {
+      search.needs_every_size(shown, counted.bodies, counted.allowances)
+    }
   }
 
   // Nobody is left out while there's a size to spare, and room for her.
-  claim before report.of(shown, _, counted) {
-    shown.entries.size == given.sizes or not room.exists(shown, counted.bodies, counted.allowances)
+  claim before report.of(shown, _, _, counted) {
+    if given.grade is none and shown.entries.size != given.sizes {
+      not room.exists(shown, counted.bodies, counted.allowances)
+    }
   }
 
   // A run that succeeds has printed that report, and nothing else.
   claim if succeeds {
-    any report.of(_, _, _) returned text { io.printed() == text.bytes }
+    any report.of(_, _, _, _) returned text { io.printed() == text.bytes }
   }
 
   // It has also given one warning if any body is tiny, and one if any row spans lines.
   claim if succeeds {
     any io.Reader.read_all(_) returned bytes {
-      any report.of(_, _, counted) returned _ {
+      any report.of(_, _, _, counted) returned _ {
         io.print_error.calls.size
           == Int(survey.tiny_count(counted.bodies) > 0)
             + Int(survey.long_row_count(bytes.utf8_lossy()) > 0)
@@ -77,14 +117,11 @@ fn run(given: Options) {
 
   claim if fails { io.print_error never called }
 
-  start = Chart.of_locks(given.locks) catch conflict {
-    fail Failure { fault: :invalid_locks, message: conflict.message() }
-  }
-
+  start = start_from_locks(given)
   surveyed = read_survey(given.bodies)
   customers = Customers { bodies: surveyed.bodies, allowances: given.allowances() }
-  chosen = search.choose(start, given.sizes, customers)
-  io.write_stdout(report.of(chosen.chart, chosen.one_more, customers)) catch e {
+  (chosen, grade) = choose(start, given, customers)
+  io.write_stdout(report.of(chosen.chart, grade, chosen.one_more, customers)) catch e {
     fail Failure { fault: :lost_output, message: "the output is incomplete: {e}" }
   }
 

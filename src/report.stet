@@ -4,13 +4,15 @@ import ./candidates { Addition }
 import ./chart { Chart }
 import ./coverage
 import ./fit { Allowances, Figure, Measure }
+import ./graded/steps { Grade }
 import ./search { Customers, OneMore }
 import ./shapes
 
 // The smaller groups of poorly served people share one last line.
 const shapes_listed = 10
 
-pub fn of(chart: Chart, one_more: OneMore, customers: Customers) -> Text {
+// Only a graded chart has a `grade`.
+pub fn of(chart: Chart, grade: Grade?, one_more: OneMore, customers: Customers) -> Text {
   // The sizes' rows count everybody, and the shapes count just those whom this chart leaves out.
   claim before coverage.wearers(sizes, bodies, allowances) {
     sizes == chart.sizes() and bodies == customers.bodies and allowances == customers.allowances
@@ -25,10 +27,10 @@ pub fn of(chart: Chart, one_more: OneMore, customers: Customers) -> Text {
   unfitted = coverage.unfitted(chart.sizes(), customers.bodies, customers.allowances)
   var sections: List<Text> = [
     allowance_section(customers.allowances),
-    chart_section(chart, customers),
+    chart_section(chart, grade, customers),
   ]
   if not unfitted.is_empty() {
-    sections.push(gain_section(one_more, chart, customers.bodies.size))
+    sections.push(gain_section(one_more, chart, grade is not none, customers.bodies.size))
     sections.push(shapes_section(unfitted, chart, customers))
   }
 
@@ -43,7 +45,7 @@ fn allowance_section(allowances: Allowances) -> Text {
   ])
 }
 
-fn chart_section(chart: Chart, customers: Customers) -> Text {
+fn chart_section(chart: Chart, grade: Grade?, customers: Customers) -> Text {
   total = customers.bodies.size
   wearers = coverage.wearers(chart.sizes(), customers.bodies, customers.allowances)
   fitted = wearers.sum(group => group.size)
@@ -55,15 +57,22 @@ fn chart_section(chart: Chart, customers: Customers) -> Text {
   }
 
   "Size chart (body measurements, mm)\n{columns(rows)}"
+    + (grade.map(printed => step_line(printed)) else "")
     + "Fitted: {fitted} of {people(total)} ({percent(fitted, total)})\n"
 }
 
-fn gain_section(one_more: OneMore, chart: Chart, total: Int) -> Text {
+fn step_line(grade: Grade) -> Text {
+  cells = Measure.all.map(measure => "{measure.name} {grade.step_text(measure)}")
+  "Step: {cells.join(", ")}\n"
+}
+
+fn gain_section(one_more: OneMore, chart: Chart, is_graded: Bool, total: Int) -> Text {
   match one_more {
     :helps(next) => offer(next, total)
     // Only a chart that has all its sizes leaves room unused.
     :needs_room =>
       "One more size would help only if other sizes moved. Try --sizes {chart.entries.size + 1}.\n"
+    :fits_nobody if is_graded => "One more size at either end would fit nobody new.\n"
     :fits_nobody => "One more size would fit nobody new, as girths may not shrink between sizes.\n"
   }
 }

@@ -20,7 +20,7 @@ pub data Customers { bodies: [Figure], allowances: Allowances }
 pub type OneMore =
   | helps(Addition)  // the best size found to add while the others stay as they are
   | needs_room       // none can be added like that, but there's room for somebody
-  | fits_nobody
+  | fits_nobody      // in a graded chart, this is only said of one step from either end
 
 pub spec fn OneMore.is_true_of(
   self,
