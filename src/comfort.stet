@@ -16,15 +16,18 @@ pub fn best_size(wearers: [Figure], allowances: Allowances) -> Figure {
   Figure.filled_by(measure => best_length(wearers, measure, allowances))
 }
 
-// Growing by a millimeter relieves each tight wearer by `tightness_weight`, and costs each of the
-// others 1. So it pays until there are `tightness_weight` others for each one who's tight.
+// Which of this many sorted lengths is the most comfortable for them all. Growing by a millimeter
+// relieves each tight wearer by `tightness_weight`, and costs each of the others 1. So it pays
+// until there are `tightness_weight` others for each one who's tight.
+pub fn ideal_rank(count: Size) -> Size { count * tightness_weight / (tightness_weight + 1) }
+
 fn best_length(wearers: [Figure], measure: Measure, allowances: Allowances) -> Length {
   require wearers.size > 0
   claim every body in wearers { allowances.at(measure).admits(result, body.at(measure)) }
 
   var lengths = wearers.map(body => body.at(measure))
   lengths.sort_by_int(length => length)
-  ideal = lengths[lengths.size * tightness_weight / (tightness_weight + 1)]
+  ideal = lengths[ideal_rank(lengths.size)]
   allowance = allowances.at(measure)
   ideal.clamp(lengths[lengths.size - 1] - allowance.tight, lengths[0] + allowance.loose)
 }

@@ -115,7 +115,7 @@ pub fn Allowances.fits(self, size: Figure, body: Figure) -> Bool {
     & @back.admits(size.back, body.back)
 }
 
-fn discomfort_at(size: Length, body: Length) -> Int {
+pub fn discomfort_at(size: Length, body: Length) -> Int {
   if body > size { (body - size) * tightness_weight } else { size - body }
 }
 

@@ -602,3 +602,15 @@ test "locks that no graded chart can hold are refused before the file is read" w
       == refusal(2, "--grade can't keep the locked sizes: {reason}")
   })
 }
+
+test "a graded chart is placed for comfort" with scenarios {
+  rows = ["800,600,900,400", "900,690,1010,404", "1000,780,1120,408"]
+  with_tool(() => {
+    expect report_on(rows, "--grade any").lines()[2..6] == [
+      "  1      800    600   900   400       1  33.3%",
+      "  2      900    690  1010   404       1  33.3%",
+      "  3     1000    780  1120   408       1  33.3%",
+      "Step: bust 100, waist 90, hip 110, back 4",
+    ]
+  })
+}

@@ -5,6 +5,7 @@ import ../region { every_figure }
 import ../search { Choice, Customers, OneMore }
 import ./ends
 import ./locking
+import ./placing
 import ./runs { Run, Terms }
 import ./sliding
 import ./steps { Grade }
@@ -38,10 +39,25 @@ fn best_single(grade: Grade, customers: Customers) -> Run {
 // The budget only says when to stop. So a larger one passes through this chart and then takes its
 // offer, which is how one more size gains at least what was promised.
 fn grown(start: Run, terms: Terms, customers: Customers) -> Run {
-  var run = start
+  var run = settled(start, Terms { ..terms, budget: 1 }, customers)
   while ends.continued(run, terms.grade, customers) is some(longer)
       and longer.count <= terms.budget {
-    run = sliding.best_run(longer, Terms { ..terms, budget: longer.count }, customers)
+    run = settled(longer, Terms { ..terms, budget: longer.count }, customers)
+  }
+
+  run
+}
+
+// Placing a run can change who wears what, so it's done again. It's still after a round or two.
+const max_settling_rounds = 20
+
+fn settled(start: Run, terms: Terms, customers: Customers) -> Run {
+  var run = sliding.best_run(start, terms, customers)
+  for _ in 0..max_settling_rounds {
+    placed = placing.comfiest(run, terms, customers)
+    if placed == run { break }
+
+    run = sliding.best_run(placed, terms, customers)
   }
 
   run
