@@ -1,8 +1,11 @@
 // Chooses a graded chart.
 import ../candidates
 import ../chart { Chart }
+import ../crowd { Crowd }
+import ../fit { longest }
 import ../region { every_figure }
 import ../search { Choice, Customers, OneMore }
+import ./annealing
 import ./ends
 import ./locking
 import ./placing
@@ -39,14 +42,26 @@ fn best_single(grade: Grade, customers: Customers) -> Run {
 // The budget only says when to stop. So a larger one passes through this chart and then takes its
 // offer, which is how one more size gains at least what was promised.
 fn grown(start: Run, terms: Terms, customers: Customers) -> Run {
-  var run = settled(start, Terms { ..terms, budget: 1 }, customers)
-  while ends.continued(run, terms.grade, customers) is some(longer)
-      and longer.count <= terms.budget {
-    run = settled(longer, Terms { ..terms, budget: longer.count }, customers)
-  }
+  crowd = Crowd.of(customers.bodies, customers.allowances)
+  var run = start, next_search = 1
+  loop {
+    limit = min(terms.budget, next_search)
+    if ends.continued(run, terms.grade, customers) is some(longer) and longer.count <= limit {
+      run = settled(longer, Terms { ..terms, budget: longer.count }, customers)
+      continue
+    }
 
-  run
+    is_everybody_fitted = customers.bodies.all(body => run.fits(body, customers.allowances))
+    if is_everybody_fitted or next_search > min(terms.budget, longest) { return run }
+
+    so_far = Terms { ..terms, budget: next_search }
+    run = settled(annealing.improved(run, so_far, crowd), so_far, customers)
+    next_search += 1 + next_search / searched_closely
+  }
 }
+
+// There's a search for each number of sizes up to this, and then for fewer and fewer.
+const searched_closely = 32
 
 // Placing a run can change who wears what, so it's done again. It's still after a round or two.
 const max_settling_rounds = 20
