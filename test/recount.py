@@ -157,16 +157,20 @@ def check_shapes(lines, sizes, unfitted, total, allowances):
     assert [" ".join(line.split()) for line in lines[2:]] == expected, (lines, expected)
 
 
+def report_on(bodies, budget, allowances, locks, *options):
+    survey = "\n".join(",".join(map(str, row)) for row in [MEASURES] + bodies)
+    command = [os.environ["PROGRAM"], "-", f"--sizes={budget}", *options]
+    command += [f"--{name}={tight},{loose}" for name, (tight, loose) in zip(MEASURES, allowances)]
+    command += ["--lock=" + ",".join(map(str, lock)) for lock in locks]
+    return subprocess.check_output(command, input=survey, text=True)
+
+
 def check(bodies, budget, allowances, locks, spare_sizes=0):
     """Checks every count in the report, and returns the number of people fitted.
 
     If `spare_sizes` is None, any number may be left, so long as there's room for nobody.
     """
-    survey = "\n".join(",".join(map(str, row)) for row in [MEASURES] + bodies)
-    command = [os.environ["PROGRAM"], "-", f"--sizes={budget}"]
-    command += [f"--{name}={tight},{loose}" for name, (tight, loose) in zip(MEASURES, allowances)]
-    command += ["--lock=" + ",".join(map(str, lock)) for lock in locks]
-    report = subprocess.check_output(command, input=survey, text=True)
+    report = report_on(bodies, budget, allowances, locks)
     _, chart, *rest = [section.splitlines() for section in report.split("\n\n")]
 
     sizes, wearers, unfitted = check_chart(chart, bodies, allowances, locks)
@@ -180,6 +184,46 @@ def check(bodies, budget, allowances, locks, spare_sizes=0):
     if "Try --sizes" in report:
         assert check(bodies, budget + 1, allowances, locks, None) > len(bodies) - len(unfitted)
     return len(bodies) - len(unfitted)
+
+
+def check_graded(bodies, budget, allowances, locks, grade):
+    """Checks a graded report of several sizes, and returns the number fitted and the gain."""
+    report = report_on(bodies, budget, allowances, locks, f"--grade={grade}")
+    _, chart, gain_lines, shapes = [section.splitlines() for section in report.split("\n\n")]
+    step_line = chart.pop(-2)
+    sizes, _, unfitted = check_chart(chart, bodies, allowances, locks)
+    check_shapes(shapes, sizes, unfitted, len(bodies), allowances)
+
+    steps = [b - a for a, b in zip(sizes[0], sizes[1])]
+    given = ["any"] * 4 if grade == "any" else grade.split(",")
+    assert any(steps), report
+    assert all(wanted in ["any", str(by)] for wanted, by in zip(given, steps)), report
+    assert step_line == "Step: " + ", ".join(f"{name} {by}" for name, by in zip(MEASURES, steps))
+
+    def size_at(place):
+        return tuple(length + place * by for length, by in zip(sizes[0], steps))
+
+    def gain_at(place):
+        size = size_at(place)
+        is_possible = all(1 <= length <= 65_535 for length in size)
+        return sum(fits(size, body, allowances) for body in unfitted) if is_possible else 0
+
+    count = len(sizes)
+    assert count <= budget and sizes == [size_at(place) for place in range(count)], report
+    for end, others in [(sizes[0], sizes[1:]), (sizes[-1], sizes[:-1])]:
+        fitted = (body for body in bodies if fits(end, body, allowances))
+        own = (body for body in fitted if not any(fits(size, body, allowances) for size in others))
+        assert end in locks or any(own), report
+    assert not any(map(gain_at, [*range(count - budget, 0), *range(count, budget)])), report
+
+    place, label = (-1, "before 1") if gain_at(-1) > gain_at(count) else (count, f"after {count}")
+    if gain := gain_at(place):
+        promise = f"another {people(gain)} ({share(gain, len(bodies))})"
+        assert gain_lines[0].endswith(promise), report
+        assert gain_lines[2].split() == label.split() + list(map(str, size_at(place))), report
+    else:
+        assert gain_lines == ["One more size at either end would fit nobody new."], report
+    return len(bodies) - len(unfitted), gain
 
 
 def adults(count):
@@ -218,3 +262,19 @@ for start in range(0, len(crowd), 10):
     for budget in [4, 8]:
         check(group, budget, USUAL, locks, spare_sizes=None)
 check(crowd, 1_000, USUAL, [], spare_sizes=None)
+
+# The owner asked for these counts. slow/graded_speed.sh checks the time that she asked for.
+assert check_graded(adults(5_000), 8, USUAL, [], "any")[0] >= 2_770
+assert check_graded(adults(5_000), 8, USUAL, [], "40,40,40,5")[0] >= 2_650
+check_graded(adults(50_000), 8, USUAL, [], "any")
+check_graded(crowd, 12, USUAL, [(840, 640, 900, 390), (1020, 820, 1080, 414)], "any")
+check_graded(crowd[:200], 1_000, USUAL, [], "any")
+assert len({report_on(crowd, 8, USUAL, [], "--grade=any") for _ in range(2)}) == 1
+
+# One more size gains what was promised, even at budgets that have no search of their own.
+for grade, locks in [("any", []), ("any,20,any,0", [(920, 740, 1000, 410)]), ("9,9,9,-1", [])]:
+    promised = 0
+    for budget in [*range(2, 10), *range(32, 36)]:
+        fitted, gain = check_graded(crowd[:200], budget, USUAL, locks, grade)
+        assert fitted >= promised
+        promised = fitted + gain
