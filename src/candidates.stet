@@ -196,6 +196,8 @@ fn may_beat(gap: Region, to_beat: Int, unfitted: People, crowd: Crowd) -> Bool {
 
 // The size found to fit the most of these bodies. It's none only if no size in the gap fits any.
 pub fn best_single(gap: Region, bodies: [Figure], allowances: Allowances) -> Figure? {
+  claim if result is some(size) { gap.holds(size) }
+
   crowd = Crowd.of(bodies, allowances)
   best_in(gap, crowd.everybody, crowd)?.size
 }

@@ -54,6 +54,11 @@ pub fn Chart.of_locks(locks: [Figure]) -> Chart {
 // A chart of sizes that are already in order, in which those among `locks` are locked.
 pub fn Chart.of_sizes(sizes: [Figure], locks: [Figure]) -> Chart {
   proved require every at in 1..sizes.size { may_precede(sizes[at - 1], sizes[at]) }
+  claim result.sizes() == sizes
+  claim every entry in result.entries { entry.is_locked == locks.has(entry.size) }
+  claim every lock in locks {
+    if sizes.has(lock) { result.has_lock(lock) }
+  }
 
   Chart { entries: sizes.map(size => Entry { size, is_locked: locks.has(size) }) }
 }

@@ -7,6 +7,7 @@ import system
 import ./chart { Chart }
 import ./graded/choosing
 import ./graded/locking
+import ./graded/rules
 import ./graded/runs { Run }
 import ./graded/steps { Grade }
 import ./options { Options }
@@ -38,7 +39,20 @@ fn read_survey(file: cli.FileOrDash) -> Survey {
 // What the locks allow. It's worked out first, so that they're refused before the file is read.
 type Start = ungraded(Chart) | graded(Grade, List<Run>)
 
+spec fn Start.is_for(self, given: Options) -> Bool {
+  match self {
+    :ungraded(locked) => given.grade is none
+      and locked.entries.size <= given.sizes
+      and locked.entries.all(entry => entry.is_locked)
+      and every size in given.locks { locked.has_lock(size) }
+    :graded(grade, through_locks) =>
+      given.grade == grade and locking.are_starts(through_locks, given.terms(grade))
+  }
+}
+
 fn start_from_locks(given: Options) -> Start {
+  claim if succeeds { result.is_for(given) }
+
   if given.grade is some(grade) {
     through_locks = locking.runs_through_locks(given.terms(grade)) catch conflict {
       fail Failure { fault: :invalid_locks, message: conflict.message() }
@@ -56,6 +70,10 @@ fn start_from_locks(given: Options) -> Start {
 
 // A graded chart comes with its steps.
 fn choose(start: Start, given: Options, customers: Customers) -> (Choice, Grade?) {
+  proved require start.is_for(given)
+  spec shown = result.0.chart
+  claim shown.entries.size <= given.sizes and every size in given.locks { shown.has_lock(size) }
+
   match start {
     :ungraded(locked) => (search.choose(locked, given.sizes, customers), none)
     :graded(grade, through_locks) => {
@@ -69,6 +87,14 @@ fn run(given: Options) {
   // The chart that's reported has each size that was locked, and keeps to the budget.
   claim before report.of(shown, _, _, _) {
     shown.entries.size <= given.sizes and every size in given.locks { shown.has_lock(size) }
+  }
+
+  // A chart is graded just if she asked for that, by the steps that are printed.
+  claim before report.of(shown, printed, _, _) {
+    (printed is none) == (given.grade is none)
+      and if given.grade is some(asked) and printed is some(step) {
+        rules.keeps_steps(shown.sizes(), step, asked) and rules.repeats_no_size(shown.sizes())
+      }
   }
 
   // The people who are counted are the rows of the file that was read.

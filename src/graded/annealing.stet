@@ -37,6 +37,9 @@ type Scored { run: Run, fitted: Int }
 
 // The best run that was seen. There may be one lock at most.
 pub fn improved(start: Run, terms: Terms, crowd: Crowd) -> Run {
+  proved require terms.allow(start)
+  claim terms.allow(result)
+
   bests = parallel.filled_by(chain_count, chain => {
     var rng = random.new(u64(terms.budget * chain_count + chain))
     annealed(start, terms, crowd, edit rng)
@@ -47,6 +50,8 @@ pub fn improved(start: Run, terms: Terms, crowd: Crowd) -> Run {
 }
 
 fn annealed(start: Run, terms: Terms, crowd: Crowd, edit rng: Rng) -> Scored {
+  claim if terms.allow(start) { terms.allow(result.run) }
+
   moves = Move.all.filter(move => {
     (terms.locks.is_empty() or not move.moves_all)
       and (terms.grade.has_open_step() or not move.changes_steps)

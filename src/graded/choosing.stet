@@ -9,6 +9,7 @@ import ./annealing
 import ./ends
 import ./locking
 import ./placing
+import ./rules
 import ./runs { Run, Terms }
 import ./sliding
 import ./steps { Grade }
@@ -17,6 +18,12 @@ import ./steps { Grade }
 pub data Graded { choice: Choice, grade: Grade }
 
 pub fn choose(through_locks: [Run], terms: Terms, customers: Customers) -> Graded {
+  proved require terms.budget >= 1, locking.are_starts(through_locks, terms)
+  spec chosen = result.choice.chart
+  claim chosen.entries.size <= terms.budget and every lock in terms.locks { chosen.has_lock(lock) }
+  claim rules.keeps_steps(chosen.sizes(), result.grade, terms.grade)
+  claim rules.repeats_no_size(chosen.sizes())
+
   run = if locking.leaves_few_charts(terms) {
     locking.very_best(through_locks, terms, customers)
   } else {
@@ -29,8 +36,25 @@ pub fn choose(through_locks: [Run], terms: Terms, customers: Customers) -> Grade
     OneMore.fits_nobody
   }
 
-  chart = Chart.of_sizes(run.sizes(), terms.locks)
+  chart = chart_of(run, terms)
   Graded { choice: Choice { chart, one_more }, grade: run.settled_grade(terms.grade) }
+}
+
+fn chart_of(run: Run, terms: Terms) -> Chart {
+  proved require terms.allow(run)
+  claim result.sizes() == run.sizes() and every lock in terms.locks { result.has_lock(lock) }
+  claim every entry in result.entries { entry.is_locked == terms.locks.has(entry.size) }
+  claim rules.keeps_steps(run.sizes(), run.settled_grade(terms.grade), terms.grade)
+  claim rules.repeats_no_size(run.sizes())
+
+  sizes = run.sizes()
+  prove every later in 0..sizes.size {
+    every earlier in 0..later { sizes[earlier] != sizes[later] }
+  } by {
+    runs.places_differ(sizes[later], run, later, earlier)
+  }
+
+  Chart.of_sizes(sizes, terms.locks)
 }
 
 fn best_single(grade: Grade, customers: Customers) -> Run {
@@ -42,9 +66,14 @@ fn best_single(grade: Grade, customers: Customers) -> Run {
 // The budget only says when to stop. So a larger one passes through this chart and then takes its
 // offer, which is how one more size gains at least what was promised.
 fn grown(start: Run, terms: Terms, customers: Customers) -> Run {
+  proved require terms.allow(start), start.count == 1
+  claim terms.allow(result)
+
   crowd = Crowd.of(customers.bodies, customers.allowances)
   var run = start, next_search = 1
   loop {
+    invariant terms.allow(run) and run.count <= next_search
+
     limit = min(terms.budget, next_search)
     if ends.continued(run, terms.grade, customers) is some(longer) and longer.count <= limit {
       run = settled(longer, Terms { ..terms, budget: longer.count }, customers)
@@ -67,6 +96,9 @@ const searched_closely = 32
 const max_settling_rounds = 20
 
 fn settled(start: Run, terms: Terms, customers: Customers) -> Run {
+  proved require terms.allow(start)
+  claim terms.allow(result)
+
   var run = sliding.best_run(start, terms, customers)
   for _ in 0..max_settling_rounds {
     placed = placing.comfiest(run, terms, customers)

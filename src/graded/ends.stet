@@ -38,6 +38,11 @@ fn offer_at(
   unfitted: [Figure],
   allowances: Allowances,
 ) -> Addition? {
+  claim if result is some(next) {
+    next.at == (if end == :before { 0 } else { run.count })
+      and is_next(next.size, size_at_end(run, end), end, grade)
+  }
+
   choices = try one_step_from(size_at_end(run, end), end, grade)
   size = if choices.low == choices.high {
     choices.low
@@ -51,8 +56,20 @@ fn offer_at(
   Addition { at: if end == :before { 0 } else { run.count }, size, gain }
 }
 
+spec fn is_next(size: Figure, start: Figure, end: End, grade: Grade) -> Bool {
+  every measure: Measure {
+    grade.range(measure).holds((size.at(measure) - start.at(measure)) * end.direction)
+  }
+}
+
 // The sizes that the grade allows next to `start`. With no open step, there's one at most.
 fn one_step_from(start: Figure, end: End, grade: Grade) -> Region? {
+  claim every size: Figure {
+    (result is some(choices) and choices.holds(size)) == is_next(size, start, end, grade)
+  }
+
+  claim if result is some(choices) { not choices.is_empty() }
+
   lengths = arrays.map([Measure.bust, :waist, :hip, :back], measure => {
     (length, range) = (start.at(measure), grade.range(measure))
     reached = match end {
@@ -71,12 +88,21 @@ fn one_step_from(start: Figure, end: End, grade: Grade) -> Region? {
   }
 }
 
+spec fn extends(longer: Run, run: Run) -> Bool {
+  every size: Figure {
+    if run.has(size) { longer.has(size) }
+  }
+}
+
 // So many more sizes at one end, by these steps.
 type Continuation { end: End, extra: Length, steps: Steps }
 
 // The shortest continuation of the run that fits somebody new. If one more size is enough, it's the
 // one that's offered.
 pub fn continued(run: Run, given: Grade, customers: Customers) -> Run? {
+  proved require given.allows(run.steps)
+  claim if result is some(longer) { given.allows(longer.steps) and extends(longer, run) }
+
   if offer(run, given, customers) is some(offered) { return lengthened(run, taking(offered, run)) }
 
   grade = run.settled_grade(given)
@@ -102,6 +128,8 @@ fn taking(offered: Addition, run: Run) -> Continuation {
 
 // The fewest sizes at this end, up to `most`, whose last is in the region.
 fn shortest_into(region: Region, run: Run, end: End, grade: Grade, most: Int) -> Continuation? {
+  claim if result is some(found) { grade.allows(found.steps) }
+
   start = size_at_end(run, end)
 
   // The given steps and the order of girths rule out most lengths without trying them.
@@ -129,9 +157,25 @@ fn shortest_into(region: Region, run: Run, end: End, grade: Grade, most: Int) ->
 }
 
 fn lengthened(run: Run, by_sizes: Continuation) -> Run {
+  proved require run.count == 1 or by_sizes.steps == run.steps
+  claim result.steps == by_sizes.steps and result.count == run.count + by_sizes.extra
+  claim extends(result, run)
+
   Continuation { end, extra, steps: step } = by_sizes
   first = stepped(run.first, step, if end == :before { -extra } else { 0 })
     else panic("a continuation ends with a size that fits somebody")
-  Run.of(first, step, run.count + extra)
+  longer = Run.of(first, step, run.count + extra)
     else panic("a continuation ends with a size that fits somebody new")
+  spec offset = if end == :before { extra } else { 0 }
+  proof runs.places_shift(first, run.first, step, -offset)
+  prove every size: Figure {
+    if run.has(size) { longer.has(size) }
+  } by {
+    if run.place_of(size) is some(place) {
+      prove runs.is_stepped(size, run.first, step, place)
+      runs.has_size_at(longer, size, place + offset)
+    }
+  }
+
+  longer
 }

@@ -21,6 +21,11 @@ pub fn Interval.meets(self, other: Interval) -> Bool { not @narrowed_to(other).i
 
 // The numbers of strides that lead from `start` to a length from `low` to `high`.
 pub fn strides(start: Length, stride: Step, low: Length, high: Length) -> Interval {
+  claim -longest <= result.low <= longest and -longest <= result.high <= longest
+  claim every count: Step {
+    result.holds(count) == (low <= start + count * stride <= high)
+  }
+
   (near, far) = if stride < 0 { (start - high, start - low) } else { (low - start, high - start) }
   if stride == 0 {
     return if near <= 0 <= far { every_step } else { nothing }

@@ -24,8 +24,17 @@ pub fn Conflict.message(self) -> Text {
   "--grade can't keep the locked sizes: {reason}"
 }
 
+pub spec fn are_starts(through_locks: [Run], terms: Terms) -> Bool {
+  through_locks.all(run => terms.allow(run))
+    and through_locks.is_empty() == terms.locks.is_empty()
+    and (terms.locks.size != 1 or through_locks[0].count == 1)
+}
+
 // The runs that go from the first lock to the last, of which there are none without a lock.
 pub fn runs_through_locks(terms: Terms) -> List<Run> {
+  proved require terms.budget >= 1
+  claim if succeeds { are_starts(result, terms) }
+
   in_order = Chart.of_locks(terms.locks).sizes() catch conflict {
     fail Conflict.unordered(conflict)
   }
@@ -46,6 +55,10 @@ pub fn runs_through_locks(terms: Terms) -> List<Run> {
 // The shortest run comes first. Sizes with equal girths could go in either order, and a rising back
 // makes the last one larger, so it only falls if it was asked to.
 fn runs_through(in_order: [Figure], grade: Grade) -> List<Run> {
+  claim every run in result {
+    grade.allows(run.steps) and in_order.all(lock => run.has(lock))
+  }
+
   var first = in_order[0], last = in_order[in_order.size - 1]
   if has_same_girths(first, last) and grade.back is some(step) and step < 0 {
     swap(edit first, edit last)
@@ -76,6 +89,9 @@ pub fn leaves_few_charts(terms: Terms) -> Bool {
 // Of all that continue these runs, the one with the most people, then the fewest sizes, and then
 // the larger sizes, from the last down.
 pub fn very_best(through_locks: [Run], terms: Terms, customers: Customers) -> Run {
+  proved require through_locks.all(run => terms.allow(run))
+  claim terms.allow(result)
+
   finalists = through_locks.map(run => {
     // Later sizes are larger, unless only the back changes, and it falls.
     is_falling = run.steps.bust + run.steps.waist + run.steps.hip == 0 and run.steps.back < 0

@@ -1,10 +1,11 @@
 // Places a run where it's most comfortable for the people who wear its sizes.
+import arrays
 import ../comfort
-import ../fit { Allowance, Figure, Length, Measure, discomfort, discomfort_at, longest }
+import ../fit { Allowance, Allowances, Figure, Length, Measure, discomfort, discomfort_at, longest }
 import ../search { Customers }
 import ./intervals { Interval }
-import ./runs { Place, Run, Terms }
-import ./steps { Steps }
+import ./runs { Place, Run, Terms, is_stepped }
+import ./steps { Grade, Steps }
 
 // A figure, and the place of the size that goes with it.
 type Seated { place: Place, figure: Figure }
@@ -20,9 +21,23 @@ type Fitting {
 
 type Placement { first: Length, step: Int, discomfort: Int }
 
+// Each lock stays, and each wearer is within the allowance of her size.
+spec fn Fitting.is_kept_by(self, placed: Placement) -> Bool {
+  (every lock in @locks {
+    placed.first + lock.place * placed.step == lock.figure.at(@measure)
+  })
+    and every wearer in @wearers {
+      excess = wearer.figure.at(@measure) - (placed.first + wearer.place * placed.step)
+      -@allowance.loose <= excess <= @allowance.tight
+    }
+}
+
 // Moves the sizes and the open steps to the least total discomfort at which the locks stay, and
 // everybody still fits the size that she's counted under.
 pub fn comfiest(run: Run, terms: Terms, customers: Customers) -> Run {
+  proved require terms.allow(run)
+  claim terms.allow(result)
+
   wearers = customers.bodies.filter_map(body => seated(body, run, customers))
   if wearers.is_empty() { return run }
 
@@ -30,18 +45,40 @@ pub fn comfiest(run: Run, terms: Terms, customers: Customers) -> Run {
     Seated { place: run.place_of(lock) else panic("the run has every lock"), figure: lock }
   })
 
-  best = Measure.all.map(measure => {
-    allowance = customers.allowances.at(measure)
+  placed = rearranged(run, wearers, locks, terms.grade, customers.allowances) else return run
+  prove every at, lock in terms.locks { placed.has(lock) } by {
+    runs.has_size_at(placed, lock, locks[at].place)
+  }
+
+  placed
+}
+
+// This is none if the steps all come out as 0, which would repeat a size.
+fn rearranged(
+  run: Run,
+  wearers: [Seated],
+  locks: [Seated],
+  grade: Grade,
+  allowances: Allowances,
+) -> Run? {
+  proved require grade.allows(run.steps)
+  claim if result is some(placed) { placed.count == run.count and grade.allows(placed.steps) }
+
+  claim if result is some(placed) {
+    every lock in locks {
+      is_stepped(lock.figure, placed.first, placed.steps, lock.place)
+    }
+  }
+
+  [bust, waist, hip, back] = arrays.map([Measure.bust, :waist, :hip, :back], measure => {
+    allowance = allowances.at(measure)
     fitting = Fitting { measure, allowance, wearers, locks, last_place: run.count - 1 }
-    fitting.best(run.steps.at(measure), terms.grade.range(measure))
+    fitting.best(run.steps.at(measure), grade.range(measure))
   })
 
-  first = Figure.filled_by(measure => best[Int(measure)].first)
-  step =
-    Steps.filled_by(measure => best[Int(measure)].step) else panic("the grade allows each step")
-
-  // The steps may all have come out as 0, which would repeat a size.
-  Run.of(first, step, run.count) else run
+  first = Figure(bust.first, waist.first, hip.first, back.first)
+  step = Steps { bust: bust.step, waist: waist.step, hip: hip.step, back: back.step }
+  Run.of(first, step, run.count)
 }
 
 // She's counted under the most comfortable size that fits, or the later if they tie.
@@ -61,6 +98,8 @@ fn seated(body: Figure, run: Run, customers: Customers) -> Seated? {
 
 // The least discomfort is a convex function of the step, so the best is closed in on by halves.
 fn Fitting.best(self, step: Int, allowed: Interval) -> Placement {
+  claim @is_kept_by(result) and (result.step == step or allowed.holds(result.step))
+
   var best = @with_step(step) else panic("the run fits its wearers as it stands")
   for power in reverse 0..17 {
     // A larger change would lose a wearer, or else make no difference to any.
@@ -78,20 +117,35 @@ fn Fitting.best(self, step: Int, allowed: Interval) -> Placement {
 
 // The most comfortable first length for this step, if any keeps the locks and the wearers.
 fn Fitting.with_step(self, step: Int) -> Placement? {
+  claim if result is some(found) { found.step == step and @is_kept_by(found) }
+
   rise = @last_place * step
   var firsts = Interval { low: max(1, 1 - rise), high: min(longest, longest - rise) }
-  for lock in @locks {
+  for done, lock in @locks {
+    invariant every kept in @locks[..done] { firsts.low >= @first_for(kept, step) >= firsts.high }
+
     exact = @first_for(lock, step)
     firsts = firsts.narrowed_to(Interval { low: exact, high: exact })
   }
 
   var wanted = @wearers.map(wearer => @first_for(wearer, step))
-  for ideal in wanted {
+  spec locked = firsts
+  for done, ideal in wanted {
+    invariant locked.low <= firsts.low and firsts.high <= locked.high
+    invariant every seen in wanted[..done] {
+      seen - @allowance.tight <= firsts.low and firsts.high <= seen + @allowance.loose
+    }
+
     firsts =
       firsts.narrowed_to(Interval { low: ideal - @allowance.tight, high: ideal + @allowance.loose })
   }
 
   if firsts.is_empty() { return none }
+
+  prove every wearer in @wearers {
+    ideal = @first_for(wearer, step)
+    ideal - @allowance.tight <= firsts.low and firsts.high <= ideal + @allowance.loose
+  }
 
   wanted.sort_by_int(ideal => ideal)
   first = wanted[comfort.ideal_rank(wanted.size)].clamp(firsts.low, firsts.high)

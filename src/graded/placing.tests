@@ -2,7 +2,6 @@ import random
 import ../coverage
 import ../samples { allowing, any_allowances, figure, narrow_region, plain_fits }
 import ./drawn
-import ./steps { Grade }
 
 fn with_bust(bust: Length) -> Figure { figure(bust, 700, 1000, 400) }
 
@@ -48,7 +47,7 @@ test "no other placing that keeps the wearers is more comfortable" (seed: u32) {
 }
 
 // This is none if somebody doesn't fit her size.
-fn total_discomfort(run: Run, wearers: [List<Figure>], allowances: fit.Allowances) -> Int? {
+fn total_discomfort(run: Run, wearers: [List<Figure>], allowances: Allowances) -> Int? {
   var total = 0
   for at, size in run.sizes() {
     if not wearers[at].all(body => plain_fits(size, body, allowances)) { return none }

@@ -20,8 +20,38 @@ pub fn Terms.allow(self, run: Run) -> Bool {
   run.count <= @budget and @grade.allows(run.steps) and @locks.all(lock => run.has(lock))
 }
 
+pub spec fn is_stepped(size: Figure, start: Figure, steps: Steps, place: Int) -> Bool {
+  size.bust == start.bust + place * steps.bust
+    and size.waist == start.waist + place * steps.waist
+    and size.hip == start.hip + place * steps.hip
+    and size.back == start.back + place * steps.back
+}
+
+// Counting from a size that's `offset` steps along gives the same sizes, at other places.
+pub proof fn places_shift(moved: Figure, start: Figure, steps: Steps, offset: Int) {
+  require is_stepped(moved, start, steps, offset)
+  claim every size: Figure {
+    every place: Int {
+      is_stepped(size, start, steps, place) == is_stepped(size, moved, steps, place - offset)
+    }
+  }
+}
+
+pub proof fn places_differ(size: Figure, run: Run, place: Int, other: Int) {
+  require is_stepped(size, run.first, run.steps, place)
+  claim is_stepped(size, run.first, run.steps, other) == (other == place)
+}
+
+pub proof fn has_size_at(run: Run, size: Figure, place: Int) {
+  claim if 0 <= place < run.count and is_stepped(size, run.first, run.steps, place) {
+    run.has(size)
+  }
+}
+
 // The size that's `place` steps from `start`, unless one of its lengths is out of range.
 pub fn stepped(start: Figure, steps: Steps, place: Place) -> Figure? {
+  claim every size: Figure { (result == size) == is_stepped(size, start, steps, place) }
+
   Figure(
     try Length.of(start.bust + place * steps.bust),
     try Length.of(start.waist + place * steps.waist),
@@ -39,6 +69,10 @@ pub fn steps_into(
   grade: Grade,
   near: Steps,
 ) -> Steps? {
+  claim if result is some(found) {
+    grade.allows(found) and stepped(start, found, place) is some(size) and region.holds(size)
+  }
+
   Steps.filled_by(measure => {
     reaching = strides(start.at(measure), place, region.low.at(measure), region.high.at(measure))
     choices = reaching.narrowed_to(grade.range(measure))
@@ -66,23 +100,41 @@ pub fn Run.settled_grade(self, given: Grade) -> Grade {
 }
 
 pub fn Run.size_at(self, place: Place) -> Figure {
+  claim is_stepped(result, @first, @steps, place)
+
   stepped(@first, @steps, place) else panic("only places whose lengths are in range are used")
 }
 
 pub fn Run.last(self) -> Figure { @size_at(@count - 1) }
 
-pub fn Run.sizes(self) -> List<Figure> { List.filled_by(@count, place => @size_at(place)) }
+pub fn Run.sizes(self) -> List<Figure> {
+  claim result.size == @count
+  claim every place, size in result { is_stepped(size, @first, @steps, place) }
+  claim every size: Figure {
+    if @has(size) { result.has(size) }
+  }
+
+  List.filled_by(@count, place => @size_at(place))
+}
 
 pub fn Run.places(self) -> Interval { Interval { low: 0, high: @count - 1 } }
 
 // The run of the sizes at these places, which may go beyond this one's ends.
 pub fn Run.over(self, places: Interval) -> Run {
+  claim result.steps == @steps and result.count == places.high - places.low + 1
+  claim is_stepped(result.first, @first, @steps, places.low)
+
   Run.of(@size_at(places.low), @steps, places.high - places.low + 1)
     else panic("only places whose lengths are in range are used")
 }
 
 // The places whose sizes are in the region, however far the run were continued.
 pub fn Run.places_in(self, region: Region) -> Interval {
+  claim -longest <= result.low <= longest and -longest <= result.high <= longest
+  claim every place: Place {
+    result.holds(place) == (stepped(@first, @steps, place) is some(size) and region.holds(size))
+  }
+
   (low, high) = (region.low, region.high)
   strides(@first.bust, @steps.bust, low.bust, high.bust)
     .narrowed_to(strides(@first.waist, @steps.waist, low.waist, high.waist))
@@ -98,11 +150,23 @@ pub fn Run.places_fitting(self, body: Figure, allowances: Allowances) -> Interva
 }
 
 pub fn Run.place_of(self, size: Figure) -> Place? {
+  claim if result is some(place) {
+    0 <= place < @count and is_stepped(size, @first, @steps, place)
+  }
+
+  claim if result is none {
+    every place in 0..@count { not is_stepped(size, @first, @steps, place) }
+  }
+
   places = @places_in(Region { low: size, high: size })
   if places.meets(@places()) { places.low } else { none }
 }
 
-pub fn Run.has(self, size: Figure) -> Bool { @place_of(size) is not none }
+pub fn Run.has(self, size: Figure) -> Bool {
+  claim result == any place in 0..@count { is_stepped(size, @first, @steps, place) }
+
+  @place_of(size) is not none
+}
 
 // This takes no longer for a long run than for a short one.
 pub fn Run.fits(self, body: Figure, allowances: Allowances) -> Bool {

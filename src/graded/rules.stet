@@ -1,0 +1,21 @@
+// What the designer is promised of a graded chart, in terms of the sizes that she reads.
+import ../fit { Figure, Measure }
+import ./steps { Grade }
+
+// Each size differs from the one before by exactly the printed steps, which include those that were
+// given. A chart of one size prints the steps just as they were given.
+pub spec fn keeps_steps(sizes: [Figure], printed: Grade, given: Grade) -> Bool {
+  sizes.size > 0 and (sizes.size > 1 or printed == given) and every measure: Measure {
+    (given.at(measure) is none or printed.at(measure) == given.at(measure))
+      and every at in 1..sizes.size {
+        printed.at(measure) is some(step)
+          and sizes[at].at(measure) - sizes[at - 1].at(measure) == step
+      }
+  }
+}
+
+pub spec fn repeats_no_size(sizes: [Figure]) -> Bool {
+  every later in 0..sizes.size {
+    every earlier in 0..later { sizes[earlier] != sizes[later] }
+  }
+}
