@@ -614,3 +614,11 @@ test "a graded chart is placed for comfort" with scenarios {
     ]
   })
 }
+
+test "so is one size that fits everybody" with scenarios {
+  rows = ["900,700,1000,400", "910,690,1000,404"]
+  with_tool(() => {
+    expect report_on(rows, "--grade {each("any", "40,40,40,5")}").lines()[2]
+      == "  1      910    700  1000   404       2  100.0%"
+  })
+}

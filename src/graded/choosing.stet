@@ -70,7 +70,7 @@ fn grown(start: Run, terms: Terms, customers: Customers) -> Run {
   claim terms.allow(result)
 
   crowd = Crowd.of(customers.bodies, customers.allowances)
-  var run = start, next_search = 1
+  var run = settled(start, Terms { ..terms, budget: 1 }, customers), next_search = 1
   loop {
     invariant terms.allow(run) and run.count <= next_search
 
