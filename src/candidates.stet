@@ -196,10 +196,14 @@ fn may_beat(gap: Region, to_beat: Int, unfitted: People, crowd: Crowd) -> Bool {
 
 // The size found to fit the most of these bodies. It's none only if no size in the gap fits any.
 pub fn best_single(gap: Region, bodies: [Figure], allowances: Allowances) -> Figure? {
-  claim if result is some(size) { gap.holds(size) }
+  claim if result is some(size) {
+    gap.holds(size) and bodies.any(body => allowances.fits(size, body))
+  }
 
   crowd = Crowd.of(bodies, allowances)
-  best_in(gap, crowd.everybody, crowd)?.size
+  best = try best_in(gap, crowd.everybody, crowd)
+  proof score_is_plain(crowd, best.size, crowd.everybody, _ => true)
+  if best.fitted > 0 { best.size } else { none }
 }
 
 // The first candidates are the bodies themselves, each moved into the gap. Then the winner is

@@ -111,10 +111,13 @@ fn run(given: Options) {
       }
   }
 
-  // She's never told to draft a size that nobody needs, unless she locked it.
+  // She's never told to draft a size that nobody needs, unless she locked it, or it's between two
+  // others of a graded chart.
   claim before report.of(shown, _, _, counted) {
     if given.grade is none {
       search.needs_every_size(shown, counted.bodies, counted.allowances)
+    } else {
+      rules.needs_ends(shown, counted)
     }
   }
 

@@ -5,6 +5,7 @@ import random { Rng }
 import ../crowd { Crowd }
 import ../fit { Figure, Length, Measure, discomfort, longest }
 import ../region { Region }
+import ../search { Customers }
 import ./intervals { Interval }
 import ./runs { Place, Run, Terms, steps_into }
 import ./steps { Steps }
@@ -38,15 +39,19 @@ type Scored { run: Run, fitted: Int }
 // The best run that was seen. There may be one lock at most.
 pub fn improved(start: Run, terms: Terms, crowd: Crowd) -> Run {
   proved require terms.allow(start)
-  claim terms.allow(result)
+  spec customers = Customers { bodies: crowd.bodies, allowances: crowd.allowances }
+  claim terms.allow(result) and runs.fitted(result, customers) >= runs.fitted(start, customers)
 
   bests = parallel.filled_by(chain_count, chain => {
     var rng = random.new(u64(terms.budget * chain_count + chain))
     annealed(start, terms, crowd, edit rng)
   })
 
-  best = bests.max_by(found => found.fitted) else never
-  best.run
+  // The scores only steer the search. A plain count has the last word, so nobody can be lost.
+  best = (bests.max_by(found => found.fitted) else never).run
+  gain = best.fitted_count(crowd.bodies, crowd.allowances)
+    - start.fitted_count(crowd.bodies, crowd.allowances)
+  if gain > 0 { best } else { start }
 }
 
 fn annealed(start: Run, terms: Terms, crowd: Crowd, edit rng: Rng) -> Scored {

@@ -2,7 +2,7 @@
 import ../candidates
 import ../chart { Chart }
 import ../crowd { Crowd }
-import ../fit { longest }
+import ../fit { Figure, longest }
 import ../region { every_figure }
 import ../search { Choice, Customers, OneMore }
 import ./annealing
@@ -10,7 +10,7 @@ import ./ends
 import ./locking
 import ./placing
 import ./rules
-import ./runs { Run, Terms }
+import ./runs { Run, Terms, fitted }
 import ./sliding
 import ./steps { Grade }
 
@@ -22,7 +22,7 @@ pub fn choose(through_locks: [Run], terms: Terms, customers: Customers) -> Grade
   spec chosen = result.choice.chart
   claim chosen.entries.size <= terms.budget and every lock in terms.locks { chosen.has_lock(lock) }
   claim rules.keeps_steps(chosen.sizes(), result.grade, terms.grade)
-  claim rules.repeats_no_size(chosen.sizes())
+  claim rules.repeats_no_size(chosen.sizes()) and rules.needs_ends(chosen, customers)
 
   run = if locking.leaves_few_charts(terms) {
     locking.very_best(through_locks, terms, customers)
@@ -37,6 +37,11 @@ pub fn choose(through_locks: [Run], terms: Terms, customers: Customers) -> Grade
   }
 
   chart = chart_of(run, terms)
+  proof if run.needs_ends(terms.locks, customers) {
+    needed_in_chart(run, 0, chart, terms.locks, customers)
+    needed_in_chart(run, run.count - 1, chart, terms.locks, customers)
+  }
+
   Graded { choice: Choice { chart, one_more }, grade: run.settled_grade(terms.grade) }
 }
 
@@ -58,21 +63,30 @@ fn chart_of(run: Run, terms: Terms) -> Chart {
 }
 
 fn best_single(grade: Grade, customers: Customers) -> Run {
+  claim result.count == 1 and grade.allows(result.steps) and fitted(result, customers) > 0
+
   size = candidates.best_single(every_figure, customers.bodies, customers.allowances)
     else panic("a survey has a body, and a size is found for her")
   Run.single(size, grade)
 }
 
+spec fn has_purpose(run: Run, terms: Terms, customers: Customers) -> Bool {
+  not terms.locks.is_empty() or fitted(run, customers) > 0
+}
+
 // The budget only says when to stop. So a larger one passes through this chart and then takes its
 // offer, which is how one more size gains at least what was promised.
 fn grown(start: Run, terms: Terms, customers: Customers) -> Run {
-  proved require terms.allow(start), start.count == 1
-  claim terms.allow(result)
+  proved require terms.allow(start), start.count == 1, has_purpose(start, terms, customers)
+  claim terms.allow(result) and result.needs_ends(terms.locks, customers)
 
   crowd = Crowd.of(customers.bodies, customers.allowances)
   var run = settled(start, Terms { ..terms, budget: 1 }, customers), next_search = 1
   loop {
     invariant terms.allow(run) and run.count <= next_search
+    invariant has_purpose(run, terms, customers) and run.needs_ends(terms.locks, customers)
+    invariant next_search <= 2 * longest
+    decreases (2 * longest - next_search, customers.bodies.size - fitted(run, customers))
 
     limit = min(terms.budget, next_search)
     if ends.continued(run, terms.grade, customers) is some(longer) and longer.count <= limit {
@@ -96,11 +110,15 @@ const searched_closely = 32
 const max_settling_rounds = 20
 
 fn settled(start: Run, terms: Terms, customers: Customers) -> Run {
-  proved require terms.allow(start)
-  claim terms.allow(result)
+  proved require terms.allow(start), has_purpose(start, terms, customers)
+  claim terms.allow(result) and result.needs_ends(terms.locks, customers)
+  claim fitted(result, customers) >= fitted(start, customers)
 
   var run = sliding.best_run(start, terms, customers)
   for _ in 0..max_settling_rounds {
+    invariant terms.allow(run) and run.needs_ends(terms.locks, customers)
+    invariant fitted(run, customers) >= fitted(start, customers)
+
     placed = placing.comfiest(run, terms, customers)
     if placed == run { break }
 
@@ -108,4 +126,24 @@ fn settled(start: Run, terms: Terms, customers: Customers) -> Run {
   }
 
   run
+}
+
+proof fn needed_in_chart(
+  run: Run,
+  place: Int,
+  chart: Chart,
+  locks: [Figure],
+  customers: Customers,
+) {
+  require 0 <= place < run.count, run.needs(place, locks, customers), chart.sizes() == run.sizes()
+  require every entry in chart.entries { entry.is_locked == locks.has(entry.size) }
+  claim rules.is_needed(chart, place, customers)
+
+  prove every body in customers.bodies {
+    every at, entry in chart.entries {
+      customers.allowances.fits(entry.size, body) == run.fits_at(at, body, customers.allowances)
+    }
+  } by {
+    runs.sizes_fit_at_places(run, body, customers.allowances)
+  }
 }

@@ -5,7 +5,7 @@ import ../fit { Allowances, Figure, Length, Measure, largest, longest, smallest 
 import ../region { Region }
 import ../search { Customers }
 import ./intervals { Interval, strides }
-import ./runs { Run, stepped, steps_into }
+import ./runs { Run, fitted, is_stepped, stepped, steps_into }
 import ./steps { Grade, Steps }
 
 table End | direction: Int {
@@ -21,9 +21,19 @@ fn left_out(run: Run, customers: Customers) -> List<Figure> {
   customers.bodies.filter(body => not run.fits(body, customers.allowances))
 }
 
+spec fn is_at_an_end(next: Addition, run: Run, grade: Grade) -> Bool {
+  (next.at == 0 and is_next(next.size, run.first, :before, grade))
+    or (next.at == run.count and is_next(next.size, run.last(), :after, grade))
+}
+
 // The size one step before the first or after the last that newly fits more people, if either fits
 // any. A tie goes to the one after.
 pub fn offer(run: Run, given: Grade, customers: Customers) -> Addition? {
+  claim if result is some(next) {
+    is_at_an_end(next, run, run.settled_grade(given))
+      and fits_somebody_new(next.size, run, customers)
+  }
+
   unfitted = left_out(run, customers)
   grade = run.settled_grade(given)
   before = offer_at(:before, run, grade, unfitted, customers.allowances)
@@ -41,6 +51,8 @@ fn offer_at(
   claim if result is some(next) {
     next.at == (if end == :before { 0 } else { run.count })
       and is_next(next.size, size_at_end(run, end), end, grade)
+      and next.gain == unfitted.count(body => allowances.fits(next.size, body))
+      and next.gain > 0
   }
 
   choices = try one_step_from(size_at_end(run, end), end, grade)
@@ -97,15 +109,45 @@ spec fn extends(longer: Run, run: Run) -> Bool {
 // So many more sizes at one end, by these steps.
 type Continuation { end: End, extra: Length, steps: Steps }
 
+spec fn Continuation.leads_to(self, size: Figure, run: Run) -> Bool {
+  is_stepped(size, size_at_end(run, @end), @steps, @extra * @end.direction)
+}
+
+spec fn Continuation.helps(self, run: Run, grade: Grade, customers: Customers) -> Bool {
+  grade.allows(@steps) and any size: Figure {
+    @leads_to(size, run) and fits_somebody_new(size, run, customers)
+  }
+}
+
+spec fn fits_somebody_new(size: Figure, run: Run, customers: Customers) -> Bool {
+  any body in customers.bodies {
+    not run.fits(body, customers.allowances) and customers.allowances.fits(size, body)
+  }
+}
+
 // The shortest continuation of the run that fits somebody new. If one more size is enough, it's the
 // one that's offered.
 pub fn continued(run: Run, given: Grade, customers: Customers) -> Run? {
   proved require given.allows(run.steps)
   claim if result is some(longer) { given.allows(longer.steps) and extends(longer, run) }
-
-  if offer(run, given, customers) is some(offered) { return lengthened(run, taking(offered, run)) }
+  claim if result is some(longer) { fitted(longer, customers) > fitted(run, customers) }
 
   grade = run.settled_grade(given)
+  by_sizes = if offer(run, given, customers) is some(offered) {
+    taking(offered, run)
+  } else {
+    try shortest_helping(run, grade, customers)
+  }
+
+  prove by_sizes.helps(run, grade, customers)
+  longer = lengthened(run, by_sizes)
+  proof extending_gains(longer, run, customers)
+  longer
+}
+
+fn shortest_helping(run: Run, grade: Grade, customers: Customers) -> Continuation? {
+  claim if result is some(found) { found.helps(run, grade, customers) }
+
   var nearest: Continuation? = none
   for body in left_out(run, customers) {
     fitting = Region.fitted_by(body, customers.allowances.mirrored())
@@ -115,10 +157,15 @@ pub fn continued(run: Run, given: Grade, customers: Customers) -> Run? {
     }
   }
 
-  lengthened(run, try nearest)
+  nearest
 }
 
 fn taking(offered: Addition, run: Run) -> Continuation {
+  claim result.extra == 1 and result.leads_to(offered.size, run)
+  claim every grade: Grade {
+    if is_at_an_end(offered, run, grade) { grade.allows(result.steps) }
+  }
+
   end = if offered.at == 0 { End.before } else { End.after }
   start = size_at_end(run, end)
   step = Steps.filled_by(measure => (offered.size.at(measure) - start.at(measure)) * end.direction)
@@ -128,7 +175,11 @@ fn taking(offered: Addition, run: Run) -> Continuation {
 
 // The fewest sizes at this end, up to `most`, whose last is in the region.
 fn shortest_into(region: Region, run: Run, end: End, grade: Grade, most: Int) -> Continuation? {
-  claim if result is some(found) { grade.allows(found.steps) }
+  claim if result is some(found) {
+    grade.allows(found.steps)
+      and found.extra <= most
+      and any size: Figure { found.leads_to(size, run) and region.holds(size) }
+  }
 
   start = size_at_end(run, end)
 
@@ -160,6 +211,9 @@ fn lengthened(run: Run, by_sizes: Continuation) -> Run {
   proved require run.count == 1 or by_sizes.steps == run.steps
   claim result.steps == by_sizes.steps and result.count == run.count + by_sizes.extra
   claim extends(result, run)
+  claim every size: Figure {
+    if by_sizes.leads_to(size, run) { result.has(size) }
+  }
 
   Continuation { end, extra, steps: step } = by_sizes
   first = stepped(run.first, step, if end == :before { -extra } else { 0 })
@@ -172,10 +226,32 @@ fn lengthened(run: Run, by_sizes: Continuation) -> Run {
     if run.has(size) { longer.has(size) }
   } by {
     if run.place_of(size) is some(place) {
-      prove runs.is_stepped(size, run.first, step, place)
+      prove is_stepped(size, run.first, step, place)
       runs.has_size_at(longer, size, place + offset)
     }
   }
 
+  prove every size: Figure {
+    if by_sizes.leads_to(size, run) { longer.has(size) }
+  } by {
+    runs.places_shift(run.last(), run.first, run.steps, run.count - 1)
+    runs.has_size_at(longer, size, if end == :before { 0 } else { longer.count - 1 })
+  }
+
   longer
+}
+
+proof fn extending_gains(longer: Run, run: Run, customers: Customers) {
+  require extends(longer, run)
+  require any size: Figure { longer.has(size) and fits_somebody_new(size, run, customers) }
+  claim fitted(longer, customers) > fitted(run, customers)
+
+  prove every size in run.sizes() { longer.sizes().has(size) }
+  prove every body in customers.bodies {
+    if run.fits(body, customers.allowances) { longer.fits(body, customers.allowances) }
+  }
+
+  prove any body in customers.bodies {
+    longer.fits(body, customers.allowances) and not run.fits(body, customers.allowances)
+  }
 }

@@ -90,7 +90,8 @@ pub fn leaves_few_charts(terms: Terms) -> Bool {
 // the larger sizes, from the last down.
 pub fn very_best(through_locks: [Run], terms: Terms, customers: Customers) -> Run {
   proved require through_locks.all(run => terms.allow(run))
-  claim terms.allow(result)
+  proved require not terms.locks.is_empty()
+  claim terms.allow(result) and result.needs_ends(terms.locks, customers)
 
   finalists = through_locks.map(run => {
     // Later sizes are larger, unless only the back changes, and it falls.

@@ -36,7 +36,7 @@ spec fn Fitting.is_kept_by(self, placed: Placement) -> Bool {
 // everybody still fits the size that she's counted under.
 pub fn comfiest(run: Run, terms: Terms, customers: Customers) -> Run {
   proved require terms.allow(run)
-  claim terms.allow(result)
+  claim terms.allow(result) and runs.fitted(result, customers) >= runs.fitted(run, customers)
 
   wearers = customers.bodies.filter_map(body => seated(body, run, customers))
   if wearers.is_empty() { return run }
@@ -48,6 +48,15 @@ pub fn comfiest(run: Run, terms: Terms, customers: Customers) -> Run {
   placed = rearranged(run, wearers, locks, terms.grade, customers.allowances) else return run
   prove every at, lock in terms.locks { placed.has(lock) } by {
     runs.has_size_at(placed, lock, locks[at].place)
+  }
+
+  prove every body in customers.bodies {
+    if run.fits(body, customers.allowances) { placed.fits(body, customers.allowances) }
+  } by {
+    if seated(body, run, customers) is some(wearer) {
+      prove wearers.has(wearer)
+      prove placed.fits_at(wearer.place, body, customers.allowances)
+    }
   }
 
   placed
@@ -70,6 +79,12 @@ fn rearranged(
     }
   }
 
+  claim if result is some(placed) {
+    every wearer in wearers {
+      if 0 <= wearer.place < run.count { placed.fits_at(wearer.place, wearer.figure, allowances) }
+    }
+  }
+
   [bust, waist, hip, back] = arrays.map([Measure.bust, :waist, :hip, :back], measure => {
     allowance = allowances.at(measure)
     fitting = Fitting { measure, allowance, wearers, locks, last_place: run.count - 1 }
@@ -83,6 +98,9 @@ fn rearranged(
 
 // She's counted under the most comfortable size that fits, or the later if they tie.
 fn seated(body: Figure, run: Run, customers: Customers) -> Seated? {
+  claim (result is not none) == run.fits(body, customers.allowances)
+  claim if result is some(wearer) { wearer.figure == body and 0 <= wearer.place < run.count }
+
   places = run.places_fitting(body, customers.allowances).narrowed_to(run.places())
   var best: Seated? = none, least = 0
   for place in places.low..places.high + 1 {

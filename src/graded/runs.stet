@@ -1,6 +1,8 @@
 // A run of sizes, each of which is the one before it plus the same steps.
-import ../fit { Allowances, Figure, Length, Measure, longest }
+import ../coverage
+import ../fit { Allowance, Allowances, Figure, Length, Measure, longest }
 import ../region { Region, every_figure }
+import ../search { Customers }
 import ./intervals { Interval, strides }
 import ./steps { Grade, Step, Steps, no_steps }
 
@@ -145,7 +147,21 @@ pub fn Run.places_in(self, region: Region) -> Interval {
 // The places whose lengths are all in range.
 pub fn Run.possible_places(self) -> Interval { @places_in(every_figure) }
 
+// The run could be continued to this place, and its size there would fit the body.
+pub spec fn Run.fits_at(self, place: Int, body: Figure, allowances: Allowances) -> Bool {
+  suits(@first.bust + place * @steps.bust, body.bust, allowances.bust)
+    and suits(@first.waist + place * @steps.waist, body.waist, allowances.waist)
+    and suits(@first.hip + place * @steps.hip, body.hip, allowances.hip)
+    and suits(@first.back + place * @steps.back, body.back, allowances.back)
+}
+
+spec fn suits(size: Int, body: Int, allowance: Allowance) -> Bool {
+  1 <= size <= longest and -allowance.loose <= body - size <= allowance.tight
+}
+
 pub fn Run.places_fitting(self, body: Figure, allowances: Allowances) -> Interval {
+  claim every place: Int { result.holds(place) == @fits_at(place, body, allowances) }
+
   @places_in(Region.fitted_by(body, allowances.mirrored()))
 }
 
@@ -170,9 +186,55 @@ pub fn Run.has(self, size: Figure) -> Bool {
 
 // This takes no longer for a long run than for a short one.
 pub fn Run.fits(self, body: Figure, allowances: Allowances) -> Bool {
-  @places_fitting(body, allowances).meets(@places())
+  claim result == any place in 0..@count { @fits_at(place, body, allowances) }
+  claim result == coverage.is_fitted(@sizes(), body, allowances)
+
+  fitting = @places_fitting(body, allowances)
+  spec earliest = max(fitting.low, 0)
+  prove fitting.meets(@places()) == (earliest < @count and @fits_at(earliest, body, allowances))
+  proof sizes_fit_at_places(self, body, allowances)
+  fitting.meets(@places())
 }
 
 pub fn Run.fitted_count(self, bodies: [Figure], allowances: Allowances) -> Int {
   bodies.count(body => @fits(body, allowances))
+}
+
+// A run on the same steps, which starts `offset` places along, fits those who fit at its places.
+pub proof fn fits_over(run: Run, other: Run, offset: Int, body: Figure, allowances: Allowances) {
+  require other.steps == run.steps, is_stepped(other.first, run.first, run.steps, offset)
+  claim every place: Int {
+    other.fits_at(place, body, allowances) == run.fits_at(place + offset, body, allowances)
+  }
+
+  spec fitting = run.places_fitting(body, allowances)
+  claim other.fits(body, allowances)
+    == (max(fitting.low, offset) <= min(fitting.high, offset + other.count - 1))
+
+  spec earliest = max(fitting.low, offset)
+  prove other.fits_at(earliest - offset, body, allowances) == fitting.holds(earliest)
+}
+
+pub spec fn fitted(run: Run, customers: Customers) -> Int {
+  customers.bodies.count(body => run.fits(body, customers.allowances))
+}
+
+pub proof fn sizes_fit_at_places(run: Run, body: Figure, allowances: Allowances) {
+  claim every place, size in run.sizes() {
+    allowances.fits(size, body) == run.fits_at(place, body, allowances)
+  }
+}
+
+// The size at this place is locked, or fits somebody whom no other does.
+pub spec fn Run.needs(self, place: Int, locks: [Figure], customers: Customers) -> Bool {
+  locks.any(lock => is_stepped(lock, @first, @steps, place))
+    or customers.bodies.any(body => @fits_only_at(place, body, customers.allowances))
+}
+
+pub spec fn Run.fits_only_at(self, place: Int, body: Figure, allowances: Allowances) -> Bool {
+  every other in 0..@count { @fits_at(other, body, allowances) == (other == place) }
+}
+
+pub spec fn Run.needs_ends(self, locks: [Figure], customers: Customers) -> Bool {
+  @needs(0, locks, customers) and @needs(@count - 1, locks, customers)
 }
