@@ -26,6 +26,7 @@ pub fn LockConflict.message(self) -> Text {
 pub fn Chart.of_locks(locks: [Figure]) -> Chart {
   claim if succeeds { result.entries.size == locks.size }
   claim if succeeds { result.entries.all(entry => entry.is_locked) }
+  claim if succeeds { result.entries.all(entry => locks.has(entry.size)) }
   claim if succeeds {
     every size in locks { result.has_lock(size) }
   }

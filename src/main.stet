@@ -128,6 +128,17 @@ fn run(given: Options) {
     }
   }
 
+  // A graded chart has its own meaning of room, and its offer is one step beyond an end.
+  claim before report.of(shown, printed, one_more, counted) {
+    if printed is some(step) {
+      not rules.has_room(shown.sizes(), step, given.sizes - shown.entries.size, counted)
+        and rules.is_true_offer(one_more, shown.sizes(), step, counted)
+        and if one_more is :helps(next) and not step.has_open_step() {
+          rules.is_at_better_end(next, shown.sizes(), step, counted)
+        }
+    }
+  }
+
   // A run that succeeds has printed that report, and nothing else.
   claim if succeeds {
     any report.of(_, _, _, _) returned text { io.printed() == text.bytes }

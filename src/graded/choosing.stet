@@ -12,7 +12,7 @@ import ./placing
 import ./rules
 import ./runs { Run, Terms, fitted }
 import ./sliding
-import ./steps { Grade }
+import ./steps { Grade, Steps }
 
 // A chart, with the steps that are printed for it.
 pub data Graded { choice: Choice, grade: Grade }
@@ -23,6 +23,16 @@ pub fn choose(through_locks: [Run], terms: Terms, customers: Customers) -> Grade
   claim chosen.entries.size <= terms.budget and every lock in terms.locks { chosen.has_lock(lock) }
   claim rules.keeps_steps(chosen.sizes(), result.grade, terms.grade)
   claim rules.repeats_no_size(chosen.sizes()) and rules.needs_ends(chosen, customers)
+  claim not rules.has_room(
+    chosen.sizes(),
+    result.grade,
+    terms.budget - chosen.entries.size,
+    customers,
+  )
+  claim rules.is_true_offer(result.choice.one_more, chosen.sizes(), result.grade, customers)
+  claim if result.choice.one_more is :helps(next) and not result.grade.has_open_step() {
+    rules.is_at_better_end(next, chosen.sizes(), result.grade, customers)
+  }
 
   run = if locking.leaves_few_charts(terms) {
     locking.very_best(through_locks, terms, customers)
@@ -30,6 +40,7 @@ pub fn choose(through_locks: [Run], terms: Terms, customers: Customers) -> Grade
     grown(through_locks.first() else best_single(terms.grade, customers), terms, customers)
   }
 
+  proof if locking.leaves_few_charts(terms) { full_has_no_room(run, terms, customers) }
   one_more = if ends.offer(run, terms.grade, customers) is some(offered) {
     OneMore.helps(offered)
   } else {
@@ -79,6 +90,12 @@ spec fn has_purpose(run: Run, terms: Terms, customers: Customers) -> Bool {
 fn grown(start: Run, terms: Terms, customers: Customers) -> Run {
   proved require terms.allow(start), start.count == 1, has_purpose(start, terms, customers)
   claim terms.allow(result) and result.needs_ends(terms.locks, customers)
+  claim not rules.has_room(
+    result.sizes(),
+    result.settled_grade(terms.grade),
+    terms.budget - result.count,
+    customers,
+  )
 
   crowd = Crowd.of(customers.bodies, customers.allowances)
   var run = settled(start, Terms { ..terms, budget: 1 }, customers), next_search = 1
@@ -145,5 +162,27 @@ proof fn needed_in_chart(
     }
   } by {
     runs.sizes_fit_at_places(run, body, customers.allowances)
+  }
+}
+
+proof fn full_has_no_room(run: Run, terms: Terms, customers: Customers) {
+  require terms.allow(run), run.is_full(terms.budget, customers)
+  require run.count > 1 or not terms.grade.has_open_step()
+
+  spec printed = run.settled_grade(terms.grade)
+  claim not rules.has_room(run.sizes(), printed, terms.budget - run.count, customers)
+
+  prove every step: Steps { printed.allows(step) == (step == run.steps) }
+  prove run.sizes()[0] == run.first and run.sizes()[run.count - 1] == run.last()
+  runs.places_shift(run.last(), run.first, run.steps, run.count - 1)
+  prove every body in customers.bodies {
+    every extra: Int {
+      (if rules.reaches(body, run.first, -extra, printed, customers.allowances) {
+        run.fits_at(-extra, body, customers.allowances)
+      })
+        and if rules.reaches(body, run.last(), extra, printed, customers.allowances) {
+          run.fits_at(run.count - 1 + extra, body, customers.allowances)
+        }
+    }
   }
 }

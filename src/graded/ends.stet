@@ -1,10 +1,12 @@
 // What further sizes at either end of a run would do for the people whom it leaves out.
 import arrays
 import ../candidates { Addition }
+import ../coverage
 import ../fit { Allowances, Figure, Length, Measure, largest, longest, smallest }
 import ../region { Region }
 import ../search { Customers }
 import ./intervals { Interval, strides }
+import ./rules
 import ./runs { Run, fitted, is_stepped, stepped, steps_into }
 import ./steps { Grade, Steps }
 
@@ -34,10 +36,28 @@ pub fn offer(run: Run, given: Grade, customers: Customers) -> Addition? {
       and fits_somebody_new(next.size, run, customers)
   }
 
+  claim if result is some(next) {
+    rules.is_true_offer(:helps(next), run.sizes(), run.settled_grade(given), customers)
+  } else {
+    not rules.has_room(run.sizes(), run.settled_grade(given), 1, customers)
+  }
+
+  claim if result is some(next) and not run.settled_grade(given).has_open_step() {
+    rules.is_at_better_end(next, run.sizes(), run.settled_grade(given), customers)
+  }
+
   unfitted = left_out(run, customers)
   grade = run.settled_grade(given)
   before = offer_at(:before, run, grade, unfitted, customers.allowances)
   after = offer_at(:after, run, grade, unfitted, customers.allowances)
+  prove run.sizes()[0] == run.first and run.sizes()[run.count - 1] == run.last()
+  proof next_is_graded(run.first, :before, grade)
+  proof next_is_graded(run.last(), :after, grade)
+  prove every size: Figure {
+    coverage.gain(run.sizes(), size, customers.bodies, customers.allowances)
+      == unfitted.count(body => customers.allowances.fits(size, body))
+  }
+
   if (before?.gain else 0) > (after?.gain else 0) { before } else { after }
 }
 
@@ -55,16 +75,25 @@ fn offer_at(
       and next.gain > 0
   }
 
+  claim every size: Figure {
+    if is_next(size, size_at_end(run, end), end, grade) {
+      (result is not none or unfitted.all(body => not allowances.fits(size, body)))
+        and (grade.has_open_step() or (result?.size else size) == size)
+    }
+  }
+
   choices = try one_step_from(size_at_end(run, end), end, grade)
+  reach = choices.reach(allowances)
+  if not unfitted.any(body => reach.holds(body)) { return none }
+
   size = if choices.low == choices.high {
     choices.low
   } else {
-    try candidates.best_single(choices, unfitted, allowances)
+    candidates.best_single(choices, unfitted, allowances)
+      else panic("if a size there could fit somebody, one is found")
   }
 
   gain = unfitted.count(body => allowances.fits(size, body))
-  if gain == 0 { return none }
-
   Addition { at: if end == :before { 0 } else { run.count }, size, gain }
 }
 
@@ -132,7 +161,15 @@ pub fn continued(run: Run, given: Grade, customers: Customers) -> Run? {
   claim if result is some(longer) { given.allows(longer.steps) and extends(longer, run) }
   claim if result is some(longer) { fitted(longer, customers) > fitted(run, customers) }
 
+  claim every spare: Int {
+    if rules.has_room(run.sizes(), run.settled_grade(given), spare, customers) {
+      result is some(longer) and longer.count <= run.count + spare
+    }
+  }
+
   grade = run.settled_grade(given)
+  prove run.sizes()[0] == run.first and run.sizes()[run.count - 1] == run.last()
+  proof nobody_is_reached_beyond_longest(run, grade, customers)
   by_sizes = if offer(run, given, customers) is some(offered) {
     taking(offered, run)
   } else {
@@ -148,16 +185,36 @@ pub fn continued(run: Run, given: Grade, customers: Customers) -> Run? {
 fn shortest_helping(run: Run, grade: Grade, customers: Customers) -> Continuation? {
   claim if result is some(found) { found.helps(run, grade, customers) }
 
+  claim every body in customers.bodies {
+    run.fits(body, customers.allowances)
+      or is_beyond(body, most_to_beat(result), run, grade, customers.allowances)
+  }
+
   var nearest: Continuation? = none
-  for body in left_out(run, customers) {
-    fitting = Region.fitted_by(body, customers.allowances.mirrored())
-    for end in End.all {
-      most = if nearest is some(known) { known.extra - 1 } else { longest }
-      if shortest_into(fitting, run, end, grade, most) is some(found) { nearest = found }
+  unfitted = left_out(run, customers)
+  for done, body in unfitted {
+    invariant if nearest is some(found) { found.helps(run, grade, customers) }
+    invariant every seen in unfitted[..done] {
+      is_beyond(seen, most_to_beat(nearest), run, grade, customers.allowances)
     }
+
+    fitting = Region.fitted_by(body, customers.allowances.mirrored())
+    nearest = shortest_into(fitting, run, :before, grade, most_to_beat(nearest)) else nearest
+    nearest = shortest_into(fitting, run, :after, grade, most_to_beat(nearest)) else nearest
   }
 
   nearest
+}
+
+fn most_to_beat(known: Continuation?, otherwise: Int = longest) -> Int {
+  if known is some(found) { found.extra - 1 } else { otherwise }
+}
+
+spec fn is_beyond(body: Figure, most: Int, run: Run, grade: Grade, allowances: Allowances) -> Bool {
+  every extra in 1..most + 1 {
+    not rules.reaches(body, run.first, -extra, grade, allowances)
+      and not rules.reaches(body, run.last(), extra, grade, allowances)
+  }
 }
 
 fn taking(offered: Addition, run: Run) -> Continuation {
@@ -173,12 +230,23 @@ fn taking(offered: Addition, run: Run) -> Continuation {
   Continuation { end, extra: 1, steps: step }
 }
 
+spec fn leads_into(region: Region, start: Figure, place: Int, grade: Grade) -> Bool {
+  any size: Figure {
+    rules.is_graded_from(size, start, place, grade) and region.holds(size)
+  }
+}
+
 // The fewest sizes at this end, up to `most`, whose last is in the region.
 fn shortest_into(region: Region, run: Run, end: End, grade: Grade, most: Int) -> Continuation? {
+  proved require most <= longest
   claim if result is some(found) {
     grade.allows(found.steps)
       and found.extra <= most
       and any size: Figure { found.leads_to(size, run) and region.holds(size) }
+  }
+
+  claim every extra in 1..most_to_beat(result, most) + 1 {
+    not leads_into(region, size_at_end(run, end), extra * end.direction, grade)
   }
 
   start = size_at_end(run, end)
@@ -194,12 +262,21 @@ fn shortest_into(region: Region, run: Run, end: End, grade: Grade, most: Int) ->
 
   var extras = Interval { low: 1, high: most }
   for measure in Measure.all {
+    invariant 1 <= extras.low and extras.high <= most
+    invariant every extra in 1..most + 1 {
+      if leads_into(region, start, extra * end.direction, grade) { extras.holds(extra) }
+    }
+
     stride = (grade.at(measure) else continue) * end.direction
     reaching = strides(start.at(measure), stride, region.low.at(measure), region.high.at(measure))
     extras = extras.narrowed_to(reaching)
   }
 
   for extra in extras.low..extras.high + 1 {
+    invariant every tried in extras.low..extra {
+      not leads_into(region, start, tried * end.direction, grade)
+    }
+
     step = steps_into(region, start, extra * end.direction, grade, near: run.steps) else continue
     return Continuation { end, extra, steps: step }
   }
@@ -253,5 +330,45 @@ proof fn extending_gains(longer: Run, run: Run, customers: Customers) {
 
   prove any body in customers.bodies {
     longer.fits(body, customers.allowances) and not run.fits(body, customers.allowances)
+  }
+}
+
+proof fn next_is_graded(start: Figure, end: End, grade: Grade) {
+  claim every size: Figure {
+    is_next(size, start, end, grade) == rules.is_graded_from(size, start, end.direction, grade)
+  } by {
+    if Steps.filled_by(measure => (size.at(measure) - start.at(measure)) * end.direction)
+        is some(step) {
+      prove is_stepped(size, start, step, end.direction)
+      prove grade.allows(step) == is_next(size, start, end, grade)
+    }
+  }
+}
+
+// So many steps could only stay in range if they were all 0, and then they'd fit nobody new.
+proof fn nobody_is_reached_beyond_longest(run: Run, grade: Grade, customers: Customers) {
+  claim every body in customers.bodies {
+    every extra: Int {
+      if extra > longest and not run.fits(body, customers.allowances) {
+        not rules.reaches(body, run.first, -extra, grade, customers.allowances)
+          and not rules.reaches(body, run.last(), extra, grade, customers.allowances)
+      }
+    }
+  } by {
+    if extra > longest and not run.fits(body, customers.allowances) {
+      prove not run.fits_at(0, body, customers.allowances)
+        and not run.fits_at(run.count - 1, body, customers.allowances)
+      far_is_still(run.first, -extra)
+      far_is_still(run.last(), extra)
+    }
+  }
+}
+
+proof fn far_is_still(start: Figure, place: Int) {
+  require place > longest or place < -longest
+  claim every size: Figure {
+    every step: Steps {
+      if is_stepped(size, start, step, place) { size == start }
+    }
   }
 }

@@ -28,6 +28,7 @@ pub spec fn are_starts(through_locks: [Run], terms: Terms) -> Bool {
   through_locks.all(run => terms.allow(run))
     and through_locks.is_empty() == terms.locks.is_empty()
     and (terms.locks.size != 1 or through_locks[0].count == 1)
+    and (terms.locks.size < 2 or terms.locks.any(lock => lock != terms.locks[0]))
 }
 
 // The runs that go from the first lock to the last, of which there are none without a lock.
@@ -49,6 +50,7 @@ pub fn runs_through_locks(terms: Terms) -> List<Run> {
 
   if shortest.count > terms.budget { fail Conflict.over_budget(shortest.count, terms.budget) }
 
+  prove terms.locks.has(in_order[0]) and terms.locks.has(in_order[in_order.size - 1])
   graded.filter(run => run.count <= terms.budget)
 }
 
@@ -58,6 +60,8 @@ fn runs_through(in_order: [Figure], grade: Grade) -> List<Run> {
   claim every run in result {
     grade.allows(run.steps) and in_order.all(lock => run.has(lock))
   }
+
+  claim result.is_empty() or in_order[0] != in_order[in_order.size - 1]
 
   var first = in_order[0], last = in_order[in_order.size - 1]
   if has_same_girths(first, last) and grade.back is some(step) and step < 0 {
@@ -92,6 +96,7 @@ pub fn very_best(through_locks: [Run], terms: Terms, customers: Customers) -> Ru
   proved require through_locks.all(run => terms.allow(run))
   proved require not terms.locks.is_empty()
   claim terms.allow(result) and result.needs_ends(terms.locks, customers)
+  claim result.is_full(terms.budget, customers)
 
   finalists = through_locks.map(run => {
     // Later sizes are larger, unless only the back changes, and it falls.

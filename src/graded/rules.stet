@@ -1,8 +1,11 @@
 // What the designer is promised of a graded chart, in terms of the sizes that she reads.
+import ../candidates { Addition }
 import ../chart { Chart }
-import ../fit { Figure, Measure }
-import ../search { Customers }
-import ./steps { Grade }
+import ../coverage
+import ../fit { Allowances, Figure, Measure }
+import ../search { Customers, OneMore }
+import ./runs { is_stepped }
+import ./steps { Grade, Steps }
 
 // Each size differs from the one before by exactly the printed steps, which include those that were
 // given. A chart of one size prints the steps just as they were given.
@@ -34,5 +37,73 @@ pub spec fn is_needed(chart: Chart, at: Int, customers: Customers) -> Bool {
     every other, entry in chart.entries {
       customers.allowances.fits(entry.size, body) == (other == at)
     }
+  }
+}
+
+// Up to `spare` further sizes at one end would fit somebody new, perhaps after some that fit
+// nobody.
+pub spec fn has_room(sizes: [Figure], printed: Grade, spare: Int, customers: Customers) -> Bool {
+  sizes.size > 0 and any body in customers.bodies {
+    not coverage.is_fitted(sizes, body, customers.allowances) and any extra in 1..spare + 1 {
+      reaches(body, sizes[0], -extra, printed, customers.allowances)
+        or reaches(body, sizes[sizes.size - 1], extra, printed, customers.allowances)
+    }
+  }
+}
+
+pub spec fn reaches(
+  body: Figure,
+  start: Figure,
+  place: Int,
+  printed: Grade,
+  allowances: Allowances,
+) -> Bool {
+  any size: Figure {
+    is_graded_from(size, start, place, printed) and allowances.fits(size, body)
+  }
+}
+
+// The size is `place` steps from `start`. A step that's printed as any may take any allowed value.
+pub spec fn is_graded_from(size: Figure, start: Figure, place: Int, printed: Grade) -> Bool {
+  any step: Steps {
+    printed.allows(step) and is_stepped(size, start, step, place)
+  }
+}
+
+// An offer is one step beyond an end, and its gain is exact. There's none only if neither end
+// helps.
+pub spec fn is_true_offer(
+  one_more: OneMore,
+  sizes: [Figure],
+  printed: Grade,
+  customers: Customers,
+) -> Bool {
+  sizes.size > 0 and match one_more {
+    :helps(next) => 0
+        < next.gain
+        == coverage.gain(sizes, next.size, customers.bodies, customers.allowances)
+      and if next.at == 0 {
+        is_graded_from(next.size, sizes[0], -1, printed)
+      } else {
+        next.at == sizes.size and is_graded_from(next.size, sizes[sizes.size - 1], 1, printed)
+      }
+    :needs_room => false
+    :fits_nobody => not has_room(sizes, printed, 1, customers)
+  }
+}
+
+// No size at either end would gain more, and none after the last as much as one that's before.
+pub spec fn is_at_better_end(
+  next: Addition,
+  sizes: [Figure],
+  printed: Grade,
+  customers: Customers,
+) -> Bool {
+  sizes.size > 0 and every size: Figure {
+    gain = coverage.gain(sizes, size, customers.bodies, customers.allowances)
+    (if is_graded_from(size, sizes[0], -1, printed) { gain <= next.gain })
+      and if is_graded_from(size, sizes[sizes.size - 1], 1, printed) {
+        gain < next.gain or (gain == next.gain and next.at > 0)
+      }
   }
 }

@@ -75,6 +75,14 @@ pub fn steps_into(
     grade.allows(found) and stepped(start, found, place) is some(size) and region.holds(size)
   }
 
+  claim every step: Steps {
+    every size: Figure {
+      if grade.allows(step) and is_stepped(size, start, step, place) and region.holds(size) {
+        result is not none
+      }
+    }
+  }
+
   Steps.filled_by(measure => {
     reaching = strides(start.at(measure), place, region.low.at(measure), region.high.at(measure))
     choices = reaching.narrowed_to(grade.range(measure))
@@ -237,4 +245,18 @@ pub spec fn Run.fits_only_at(self, place: Int, body: Figure, allowances: Allowan
 
 pub spec fn Run.needs_ends(self, locks: [Figure], customers: Customers) -> Bool {
   @needs(0, locks, customers) and @needs(@count - 1, locks, customers)
+}
+
+// Continuing the run within the budget would fit nobody new.
+pub spec fn Run.is_full(self, budget: Int, customers: Customers) -> Bool {
+  every body in customers.bodies {
+    every place in @count - budget..budget {
+      if @fits_at(place, body, customers.allowances) { @fits(body, customers.allowances) }
+    }
+  }
+}
+
+pub proof fn possible_places_are_few(run: Run, low: Int, high: Int) {
+  require run.possible_places().holds(low), run.possible_places().holds(high)
+  claim high - low < longest
 }

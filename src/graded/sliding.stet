@@ -14,6 +14,8 @@ pub fn best_run(run: Run, terms: Terms, customers: Customers, preferred: Place =
     result.needs_ends(terms.locks, customers)
   }
 
+  claim if not terms.locks.is_empty() { result.is_full(terms.budget, customers) }
+
   most = min(terms.budget, longest)
   within = run.possible_places().narrowed_to(Interval { low: -most, high: run.count + most })
   fitting = customers.bodies
@@ -32,6 +34,10 @@ pub fn best_run(run: Run, terms: Terms, customers: Customers, preferred: Place =
     ends_are_met_alone(window, fitting, within, kept, most)
     met_alone_is_needed(run, best, window, window.low, fitting, terms.locks, customers)
     met_alone_is_needed(run, best, window, window.high, fitting, terms.locks, customers)
+  }
+
+  proof if not terms.locks.is_empty() {
+    best_is_full(run, best, window, fitting, within, kept, terms.budget, customers)
   }
 
   prove every lock in terms.locks { best.has(lock) } by {
@@ -272,4 +278,45 @@ spec fn is_over(other: Run, run: Run, window: Interval) -> Bool {
   other.steps == run.steps
     and other.count == window.high - window.low + 1
     and runs.is_stepped(other.first, run.first, run.steps, window.low)
+}
+
+// A window that holds a lock can't be continued out of `within`, so a longer one would have won.
+proof fn best_is_full(
+  run: Run,
+  best: Run,
+  window: Interval,
+  fitting: [Interval],
+  within: Interval,
+  kept: Interval,
+  budget: Int,
+  customers: Customers,
+) {
+  spec most = min(budget, longest)
+
+  require is_over(best, run, window), are_places_of(fitting, run, customers)
+  require is_best(window, fitting, within, kept, most), 0 <= kept.low <= kept.high < run.count
+  require within
+    == run.possible_places().narrowed_to(Interval { low: -most, high: run.count + most })
+
+  claim best.is_full(budget, customers)
+
+  prove every body in customers.bodies {
+    every place in best.count - budget..budget {
+      if best.fits_at(place, body, customers.allowances) { best.fits(body, customers.allowances) }
+    }
+  } by {
+    if best.fits_at(place, body, customers.allowances)
+        and not best.fits(body, customers.allowances) {
+      runs.fits_over(run, best, window.low, body, customers.allowances)
+      spec reached = place + window.low
+      spec places = run.places_fitting(body, customers.allowances)
+      prove places.holds(reached) and fitting.has(places)
+      prove run.possible_places().holds(reached)
+      spec wider = Interval { low: min(window.low, reached), high: max(window.high, reached) }
+      runs.possible_places_are_few(run, wider.low, wider.high)
+      prove is_window(wider, within, kept, most)
+      prove is_as_good(window, wider, fitting)
+      prove met_count(fitting, wider.low, wider.high) > met_count(fitting, window.low, window.high)
+    }
+  }
 }
