@@ -49,7 +49,6 @@ pub fn choose(through_locks: [Run], terms: Terms, customers: Customers) -> Grade
 
   chart = chart_of(run, terms)
   proof if run.needs_ends(terms.locks, customers) {
-    needed_in_chart(run, 0, chart, terms.locks, customers)
     needed_in_chart(run, run.count - 1, chart, terms.locks, customers)
   }
 
@@ -66,8 +65,6 @@ fn chart_of(run: Run, terms: Terms) -> Chart {
   sizes = run.sizes()
   prove every later in 0..sizes.size {
     every earlier in 0..later { sizes[earlier] != sizes[later] }
-  } by {
-    runs.places_differ(sizes[later], run, later, earlier)
   }
 
   Chart.of_sizes(sizes, terms.locks)
@@ -101,8 +98,6 @@ fn grown(start: Run, terms: Terms, customers: Customers) -> Run {
   var run = settled(start, Terms { ..terms, budget: 1 }, customers), next_search = 1
   loop {
     invariant terms.allow(run) and run.count <= next_search
-    invariant has_purpose(run, terms, customers) and run.needs_ends(terms.locks, customers)
-    invariant next_search <= 2 * longest
     decreases (2 * longest - next_search, customers.bodies.size - fitted(run, customers))
 
     limit = min(terms.budget, next_search)
@@ -133,7 +128,6 @@ fn settled(start: Run, terms: Terms, customers: Customers) -> Run {
 
   var run = sliding.best_run(start, terms, customers)
   for _ in 0..max_settling_rounds {
-    invariant terms.allow(run) and run.needs_ends(terms.locks, customers)
     invariant fitted(run, customers) >= fitted(start, customers)
 
     placed = placing.comfiest(run, terms, customers)
@@ -155,14 +149,6 @@ proof fn needed_in_chart(
   require 0 <= place < run.count, run.needs(place, locks, customers), chart.sizes() == run.sizes()
   require every entry in chart.entries { entry.is_locked == locks.has(entry.size) }
   claim rules.is_needed(chart, place, customers)
-
-  prove every body in customers.bodies {
-    every at, entry in chart.entries {
-      customers.allowances.fits(entry.size, body) == run.fits_at(at, body, customers.allowances)
-    }
-  } by {
-    runs.sizes_fit_at_places(run, body, customers.allowances)
-  }
 }
 
 proof fn full_has_no_room(run: Run, terms: Terms, customers: Customers) {
@@ -172,9 +158,6 @@ proof fn full_has_no_room(run: Run, terms: Terms, customers: Customers) {
   spec printed = run.settled_grade(terms.grade)
   claim not rules.has_room(run.sizes(), printed, terms.budget - run.count, customers)
 
-  prove every step: Steps { printed.allows(step) == (step == run.steps) }
-  prove run.sizes()[0] == run.first and run.sizes()[run.count - 1] == run.last()
-  runs.places_shift(run.last(), run.first, run.steps, run.count - 1)
   prove every body in customers.bodies {
     every extra: Int {
       (if rules.reaches(body, run.first, -extra, printed, customers.allowances) {

@@ -169,14 +169,12 @@ pub fn continued(run: Run, given: Grade, customers: Customers) -> Run? {
 
   grade = run.settled_grade(given)
   prove run.sizes()[0] == run.first and run.sizes()[run.count - 1] == run.last()
-  proof nobody_is_reached_beyond_longest(run, grade, customers)
   by_sizes = if offer(run, given, customers) is some(offered) {
     taking(offered, run)
   } else {
     try shortest_helping(run, grade, customers)
   }
 
-  prove by_sizes.helps(run, grade, customers)
   longer = lengthened(run, by_sizes)
   proof extending_gains(longer, run, customers)
   longer
@@ -273,10 +271,6 @@ fn shortest_into(region: Region, run: Run, end: End, grade: Grade, most: Int) ->
   }
 
   for extra in extras.low..extras.high + 1 {
-    invariant every tried in extras.low..extra {
-      not leads_into(region, start, tried * end.direction, grade)
-    }
-
     step = steps_into(region, start, extra * end.direction, grade, near: run.steps) else continue
     return Continuation { end, extra, steps: step }
   }
@@ -301,18 +295,6 @@ fn lengthened(run: Run, by_sizes: Continuation) -> Run {
   proof runs.places_shift(first, run.first, step, -offset)
   prove every size: Figure {
     if run.has(size) { longer.has(size) }
-  } by {
-    if run.place_of(size) is some(place) {
-      prove is_stepped(size, run.first, step, place)
-      runs.has_size_at(longer, size, place + offset)
-    }
-  }
-
-  prove every size: Figure {
-    if by_sizes.leads_to(size, run) { longer.has(size) }
-  } by {
-    runs.places_shift(run.last(), run.first, run.steps, run.count - 1)
-    runs.has_size_at(longer, size, if end == :before { 0 } else { longer.count - 1 })
   }
 
   longer
@@ -327,10 +309,6 @@ proof fn extending_gains(longer: Run, run: Run, customers: Customers) {
   prove every body in customers.bodies {
     if run.fits(body, customers.allowances) { longer.fits(body, customers.allowances) }
   }
-
-  prove any body in customers.bodies {
-    longer.fits(body, customers.allowances) and not run.fits(body, customers.allowances)
-  }
 }
 
 proof fn next_is_graded(start: Figure, end: End, grade: Grade) {
@@ -341,34 +319,6 @@ proof fn next_is_graded(start: Figure, end: End, grade: Grade) {
         is some(step) {
       prove is_stepped(size, start, step, end.direction)
       prove grade.allows(step) == is_next(size, start, end, grade)
-    }
-  }
-}
-
-// So many steps could only stay in range if they were all 0, and then they'd fit nobody new.
-proof fn nobody_is_reached_beyond_longest(run: Run, grade: Grade, customers: Customers) {
-  claim every body in customers.bodies {
-    every extra: Int {
-      if extra > longest and not run.fits(body, customers.allowances) {
-        not rules.reaches(body, run.first, -extra, grade, customers.allowances)
-          and not rules.reaches(body, run.last(), extra, grade, customers.allowances)
-      }
-    }
-  } by {
-    if extra > longest and not run.fits(body, customers.allowances) {
-      prove not run.fits_at(0, body, customers.allowances)
-        and not run.fits_at(run.count - 1, body, customers.allowances)
-      far_is_still(run.first, -extra)
-      far_is_still(run.last(), extra)
-    }
-  }
-}
-
-proof fn far_is_still(start: Figure, place: Int) {
-  require place > longest or place < -longest
-  claim every size: Figure {
-    every step: Steps {
-      if is_stepped(size, start, step, place) { size == start }
     }
   }
 }

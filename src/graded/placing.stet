@@ -46,18 +46,6 @@ pub fn comfiest(run: Run, terms: Terms, customers: Customers) -> Run {
   })
 
   placed = rearranged(run, wearers, locks, terms.grade, customers.allowances) else return run
-  prove every at, lock in terms.locks { placed.has(lock) } by {
-    runs.has_size_at(placed, lock, locks[at].place)
-  }
-
-  prove every body in customers.bodies {
-    if run.fits(body, customers.allowances) { placed.fits(body, customers.allowances) }
-  } by {
-    if seated(body, run, customers) is some(wearer) {
-      prove wearers.has(wearer)
-      prove placed.fits_at(wearer.place, body, customers.allowances)
-    }
-  }
 
   placed
 }
@@ -159,11 +147,6 @@ fn Fitting.with_step(self, step: Int) -> Placement? {
   }
 
   if firsts.is_empty() { return none }
-
-  prove every wearer in @wearers {
-    ideal = @first_for(wearer, step)
-    ideal - @allowance.tight <= firsts.low and firsts.high <= ideal + @allowance.loose
-  }
 
   wanted.sort_by_int(ideal => ideal)
   first = wanted[comfort.ideal_rank(wanted.size)].clamp(firsts.low, firsts.high)

@@ -39,17 +39,6 @@ pub proof fn places_shift(moved: Figure, start: Figure, steps: Steps, offset: In
   }
 }
 
-pub proof fn places_differ(size: Figure, run: Run, place: Int, other: Int) {
-  require is_stepped(size, run.first, run.steps, place)
-  claim is_stepped(size, run.first, run.steps, other) == (other == place)
-}
-
-pub proof fn has_size_at(run: Run, size: Figure, place: Int) {
-  claim if 0 <= place < run.count and is_stepped(size, run.first, run.steps, place) {
-    run.has(size)
-  }
-}
-
 // The size that's `place` steps from `start`, unless one of its lengths is out of range.
 pub fn stepped(start: Figure, steps: Steps, place: Place) -> Figure? {
   claim every size: Figure { (result == size) == is_stepped(size, start, steps, place) }
@@ -200,7 +189,6 @@ pub fn Run.fits(self, body: Figure, allowances: Allowances) -> Bool {
   fitting = @places_fitting(body, allowances)
   spec earliest = max(fitting.low, 0)
   prove fitting.meets(@places()) == (earliest < @count and @fits_at(earliest, body, allowances))
-  proof sizes_fit_at_places(self, body, allowances)
   fitting.meets(@places())
 }
 
@@ -225,12 +213,6 @@ pub proof fn fits_over(run: Run, other: Run, offset: Int, body: Figure, allowanc
 
 pub spec fn fitted(run: Run, customers: Customers) -> Int {
   customers.bodies.count(body => run.fits(body, customers.allowances))
-}
-
-pub proof fn sizes_fit_at_places(run: Run, body: Figure, allowances: Allowances) {
-  claim every place, size in run.sizes() {
-    allowances.fits(size, body) == run.fits_at(place, body, allowances)
-  }
 }
 
 // The size at this place is locked, or fits somebody whom no other does.

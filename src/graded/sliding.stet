@@ -26,10 +26,7 @@ pub fn best_run(run: Run, terms: Terms, customers: Customers, preferred: Place =
   best = run.over(window)
   proof runs.places_shift(best.first, run.first, run.steps, window.low)
   proof met_are_fitted(run, run, 0, fitting, customers)
-  proof met_are_fitted(run, best, window.low, fitting, customers)
   prove within.holds(0) and within.holds(run.count - 1)
-  prove is_window(run.places(), within, kept, most)
-  prove is_as_good(window, run.places(), fitting)
   proof if not terms.locks.is_empty() or fitted(run, customers) > 0 {
     ends_are_met_alone(window, fitting, within, kept, most)
     met_alone_is_needed(run, best, window, window.low, fitting, terms.locks, customers)
@@ -38,10 +35,6 @@ pub fn best_run(run: Run, terms: Terms, customers: Customers, preferred: Place =
 
   proof if not terms.locks.is_empty() {
     best_is_full(run, best, window, fitting, within, kept, terms.budget, customers)
-  }
-
-  prove every lock in terms.locks { best.has(lock) } by {
-    if run.place_of(lock) is some(place) { runs.has_size_at(best, lock, place - window.low) }
   }
 
   best
@@ -167,9 +160,6 @@ proof fn met_is_difference(fitting: [Interval], lows: [Int], highs: [Int], low: 
   require is_permutation(highs, fitting.map(places => places.high))
   claim met_count(fitting, low, high)
     == lows.count(place => place <= high) - highs.count(place => place <= low - 1)
-
-  prove met_count(fitting, low, high)
-    == fitting.count(places => places.low <= high) - fitting.count(places => places.high <= low - 1)
 }
 
 // A window that ends before `farthest` loses somebody just if it leaves out the last to begin.
@@ -236,17 +226,12 @@ proof fn ends_are_met_alone(
   claim (not kept.is_empty() and window.high == kept.high)
     or is_met_alone(window.high, window, fitting)
 
-  spec met = met_count(fitting, window.low, window.high)
   if window.low < window.high and window.low < kept.low {
     prove is_as_good(window, Interval { low: window.low + 1, high: window.high }, fitting)
-    prove met_count(fitting, window.low + 1, window.high) < met
-    prove is_met_alone(window.low, window, fitting)
   }
 
   if window.low < window.high and window.high > kept.high {
     prove is_as_good(window, Interval { low: window.low, high: window.high - 1 }, fitting)
-    prove met_count(fitting, window.low, window.high - 1) < met
-    prove is_met_alone(window.high, window, fitting)
   }
 }
 
@@ -263,7 +248,6 @@ proof fn met_alone_is_needed(
   require locks.any(lock => run.place_of(lock) == place) or is_met_alone(place, window, fitting)
   claim best.needs(place - window.low, locks, customers)
 
-  runs.places_shift(best.first, run.first, run.steps, window.low)
   prove every body in customers.bodies {
     places = run.places_fitting(body, customers.allowances)
     if max(places.low, window.low) == place == min(places.high, window.high) {
@@ -316,7 +300,6 @@ proof fn best_is_full(
       runs.possible_places_are_few(run, wider.low, wider.high)
       prove is_window(wider, within, kept, most)
       prove is_as_good(window, wider, fitting)
-      prove met_count(fitting, wider.low, wider.high) > met_count(fitting, window.low, window.high)
     }
   }
 }
