@@ -362,7 +362,7 @@ pub fn Crowd.hull(self, group: People) -> Region {
   extent_of(@bodies_of(group))
 }
 
-fn extent_of(bodies: [Figure]) -> Region {
+pub fn extent_of(bodies: [Figure]) -> Region {
   claim every body in bodies { result.holds(body) }
 
   var extent = Region { low: fit.largest, high: fit.smallest }

@@ -1,5 +1,4 @@
 // Chooses a graded chart.
-import ../candidates
 import ../chart { Chart }
 import ../crowd { Crowd }
 import ../fit { Figure, longest }
@@ -8,6 +7,7 @@ import ../search { Choice, Customers, OneMore }
 import ./annealing
 import ./ends
 import ./locking
+import ./one_size
 import ./placing
 import ./rules
 import ./runs { Run, Terms, fitted }
@@ -75,7 +75,7 @@ fn chart_of(run: Run, terms: Terms) -> Chart {
 fn best_single(grade: Grade, customers: Customers) -> Run {
   claim result.count == 1 and grade.allows(result.steps) and fitted(result, customers) > 0
 
-  size = candidates.best_single(every_figure, customers.bodies, customers.allowances)
+  size = one_size.best_in(every_figure, customers.bodies, customers.allowances)
     else panic("a survey has a body, and a size is found for her")
   Run.single(size, grade)
 }
@@ -103,7 +103,9 @@ fn grown(start: Run, terms: Terms, customers: Customers) -> Run {
     decreases (2 * longest - next_search, customers.bodies.size - fitted(run, customers))
 
     limit = min(terms.budget, next_search)
-    if ends.continued(run, terms.grade, customers) is some(longer) and longer.count <= limit {
+    if run.count < limit
+        and ends.continued(run, terms.grade, customers) is some(longer)
+        and longer.count <= limit {
       run = settled(longer, Terms { ..terms, budget: longer.count }, customers)
       continue
     }

@@ -6,6 +6,7 @@ import ../fit { Allowances, Figure, Length, Measure, largest, longest, smallest 
 import ../region { Region }
 import ../search { Customers }
 import ./intervals { Interval, strides }
+import ./one_size
 import ./rules
 import ./runs { Run, fitted, is_stepped, stepped, steps_into }
 import ./steps { Grade, Steps }
@@ -91,7 +92,7 @@ fn offer_at(
   size = if choices.low == choices.high {
     choices.low
   } else {
-    candidates.best_single(choices, unfitted, allowances)
+    one_size.best_in(choices, unfitted, allowances)
       else panic("if a size there could fit somebody, one is found")
   }
 
