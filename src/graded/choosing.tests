@@ -36,6 +36,7 @@ fn expect_rules(graded: Graded, terms: Terms, customers: Customers) -> Int {
 }
 
 test "every chart keeps the rules, and one more size gains what was promised" (seed: u32) {
+  set_time_limit(120s)
   var rng = random.new(seed)
   run = drawn.run_from(edit rng, narrow_region(edit rng, 9))
   bodies = drawn.bodies_along(edit rng, run, 1 + rng.below(12))

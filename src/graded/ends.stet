@@ -1,5 +1,4 @@
 // What further sizes at either end of a run would do for the people whom it leaves out.
-import arrays
 import ../candidates { Addition }
 import ../coverage
 import ../fit { Allowances, Figure, Length, Measure, largest, longest, smallest }
@@ -114,7 +113,7 @@ fn one_step_from(start: Figure, end: End, grade: Grade) -> Region? {
 
   claim if result is some(choices) { not choices.is_empty() }
 
-  lengths = arrays.map([Measure.bust, :waist, :hip, :back], measure => {
+  lengths = Measure.all.map(measure => {
     (length, range) = (start.at(measure), grade.range(measure))
     reached = match end {
       :before => Interval { low: length - range.high, high: length - range.low }

@@ -1,5 +1,4 @@
 // Places a run where it's most comfortable for the people who wear its sizes.
-import arrays
 import ../comfort
 import ../fit { Allowance, Allowances, Figure, Length, Measure, discomfort, discomfort_at, longest }
 import ../search { Customers }
@@ -73,11 +72,11 @@ fn rearranged(
     }
   }
 
-  [bust, waist, hip, back] = arrays.map([Measure.bust, :waist, :hip, :back], measure => {
+  [bust, waist, hip, back] = Measure.all.map(measure => {
     allowance = allowances.at(measure)
     fitting = Fitting { measure, allowance, wearers, locks, last_place: run.count - 1 }
     fitting.best(run.steps.at(measure), grade.range(measure))
-  })
+  }) else never
 
   first = Figure(bust.first, waist.first, hip.first, back.first)
   step = Steps { bust: bust.step, waist: waist.step, hip: hip.step, back: back.step }
