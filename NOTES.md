@@ -15,8 +15,8 @@ None.
    there's room if continuing its steps from either end, within my budget, would fit her.
 9. Making room never moves a locked size, and never lowers the number fitted.
 10. No line of my file is swallowed by another row without my being told.
-11. In a graded chart, each size differs from the one before by exactly the printed steps, and a step
-    that I gave is never changed.
+11. In a graded chart, each size differs from the one before by exactly the printed steps, and a
+    step that I gave is never changed.
 12. A graded chart keeps my locks and my budget, and its counts are exact.
 13. Without `--grade`, every answer is as it was before that option, and no slower.
 
@@ -38,7 +38,7 @@ None.
 - The other columns have to be valid CSV too, so an unquoted `5'6"` stops the run.
 - Fitting more people comes first, and comfort second. For comfort, a millimeter of tightness counts
   as three of looseness, so a size leans toward its larger wearers.
-- Of two candidates that fit equally many people, the roomier is taken.
+- Without `--grade`, of two candidates that fit equally many people, the roomier is taken.
 - Someone whom several sizes fit is counted under the most comfortable, or the later if they tie.
 - Without `--grade`, room is only made when no size can be added as the chart stands. It's made for
   the size that's found to fit the most people, and the others move no more than they must before
@@ -49,7 +49,8 @@ None.
 - Candidates come from the bodies, and are sampled if a step has over 4,096. Every body is always
   counted, and the same file and options always give the same chart.
 - A poorly served body is described by where it misses the closest size, with tightness counting
-  triple. It's larger or smaller than the chart if all three girths are, and one of them doesn't fit.
+  triple. It's larger or smaller than the chart if all three girths are, and one of them doesn't
+  fit.
 - The ten commonest shapes are listed, and the rest share a line.
 - Shares are rounded down, so 100.0% means everybody.
 
@@ -60,5 +61,6 @@ None.
 - Unless the locks leave few charts to try, a chart only gives way to a longer one that fits more
   people. It's placed for comfort by moving its sizes and open steps together, as far as each person
   still fits the size that she's counted under. A lock stays where it is.
-- For a chart of one size with open steps, the offer at each end is the best size that's found there.
-- Asking for one more size never fits fewer, but the sizes and the open steps may all change.
+- For a chart of one size with open steps, the offer is the very best size at either end. On a large
+  survey that search may be cut short, and then it's the best that was found.
+- When I ask for one more size, the unlocked sizes and the open steps may all change.
