@@ -1,7 +1,10 @@
 # Notes
 
 ## Open questions
-None.
+- With `--cm`, what should become of a length that falls between two millimeters, such as `92.55` or
+  `92.25`? The ticket's form allows it, but it could only be used by rounding, which rule 7 forbids.
+  So it stops the run, as `925.5` does in millimeters. If you'd like it rounded, say which way, and
+  rule 7 will have to change.
 
 ## Rules that must always hold
 1. Nobody is counted as fitted unless one size is within the allowance at all four measurements.
@@ -19,6 +22,8 @@ None.
     step that I gave is never changed.
 12. A graded chart keeps my locks and my budget, and its counts are exact.
 13. Without `--grade`, every answer is as it was before that option, and no slower.
+14. A file in centimeters gives the same report as the same bodies in millimeters.
+15. Without `--cm`, every answer is as it was before that option, and no slower.
 
 ## Other rules
 - A length is from 1 to 65,535 mm, and an allowance from 0 to 65,535, as vector lanes have 16 bits.
@@ -64,3 +69,9 @@ None.
 - For a chart of one size with open steps, the offer is the very best size at either end. On a large
   survey that search may be cut short, and then it's the best that was found.
 - When I ask for one more size, the unlocked sizes and the open steps may all change.
+
+## Other rules for `--cm`
+- A length may have any number of leading zeros, and of zeros after its first decimal place.
+- A comma in a length is always the decimal mark, so `1,200` is 1.2 cm.
+- Where commas separate the cells, an unquoted `92,5` is two cells. If that gives its row more cells
+  than the first line has, the run stops with the usual error for such a row.
