@@ -1,0 +1,26 @@
+// The units that a survey may be written in. A length is whole millimeters once it's been read.
+import ./fit { Length }
+
+pub type Unit = millimeters | centimeters
+
+const decimal_marks = ascii_set(".,")
+
+pub fn Unit.parse_length(self, text: Str) -> Length? {
+  match self {
+    :millimeters => fit.parse_length(text)
+    :centimeters => parse_centimeters(text.trim())
+  }
+}
+
+fn parse_centimeters(number: [u8]) -> Length? {
+  mark = number.find_in(decimal_marks) else number.size
+  whole = try number[..mark].parse_digits_max(10, fit.longest)
+  tenths = if mark == number.size { 0 } else { try parse_tenths(number[mark + 1..]) }
+  Length.of(whole * 10 + tenths)
+}
+
+// Any digit but 0 after the first is a part of a millimeter. That's refused, and never rounded.
+fn parse_tenths(decimals: [u8]) -> Int? {
+  first = try decimals.first()
+  if decimals[1..].all(digit => digit == '0') { first.to_digit(10) } else { none }
+}
