@@ -15,6 +15,7 @@ import ./report
 import ./room
 import ./search { Choice, Customers }
 import ./survey { Survey }
+import ./units { Unit }
 
 table Fault      | exit_code: u8 {
   invalid_bodies | 1
@@ -25,13 +26,13 @@ table Fault      | exit_code: u8 {
 
 type Failure { fault: Fault, message: Text }
 
-fn read_survey(file: cli.FileOrDash) -> Survey {
+fn read_survey(file: cli.FileOrDash, unit: Unit) -> Survey {
   bytes = io.reader_or_stdin(file.path()).read_all() catch e {
     fail Failure { fault: :unreadable, message: "{e}" }
   }
 
   // Bytes that aren't UTF-8 are harmless in an ignored column, and are refused in a length.
-  survey.parse(bytes.utf8_lossy()) catch problem {
+  survey.parse(bytes.utf8_lossy(), unit) catch problem {
     fail Failure { fault: :invalid_bodies, message: "{file.text()}: {problem.message()}" }
   }
 }
@@ -158,7 +159,7 @@ fn run(given: Options) {
   claim if fails { io.print_error never called }
 
   start = start_from_locks(given)
-  surveyed = read_survey(given.bodies)
+  surveyed = read_survey(given.bodies, given.file_unit())
   customers = Customers { bodies: surveyed.bodies, allowances: given.allowances() }
   (chosen, grade) = choose(start, given, customers)
   io.write_stdout(report.of(chosen.chart, grade, chosen.one_more, customers)) catch e {

@@ -1,13 +1,15 @@
 // Reads bodies from CSV. A row that can't be read is an error, and is never skipped.
 import csv
 import ./fit { Figure, Length, Measure }
+import ./units { Unit }
 
-// A smaller body may be a doll's, but it's more likely to be in centimeters, or cut off.
+// A smaller body may be a doll's, but it's more likely to be in another unit, or cut off.
 const least_usual_girth = 200
 const least_usual_back = 100
 
 pub data Survey {
-  bodies: List<Figure>,
+  bodies: List<Figure>,    // in millimeters, whatever the file's unit
+  unit: Unit,              // the file's
   tiny_lines: List<Size>,  // where the row of each unusually small body begins
   long_rows: List<Lines>,  // the rows that span more than one line, the first row included
 }
@@ -21,9 +23,11 @@ pub fn Survey.warnings(self) -> List<Text> {
   var warnings = List<Text>()
   if @tiny_lines.first() is some(line) {
     subject = if @tiny_lines.size == 1 { "1 body has" } else { "{@tiny_lines.size} bodies have" }
+    girth = least_usual_girth / @unit.in_millimeters
+    back = least_usual_back / @unit.in_millimeters
     warnings.push(
-      "{subject} a bust, waist or hip under {least_usual_girth} or a back under {least_usual_back}, "
-        + "the first on line {line}; lengths are read as millimeters"
+      "{subject} a bust, waist or hip under {girth} or a back under {back}, "
+        + "the first on line {line}; lengths are read as {@unit.name}"
     )
   }
 
@@ -46,7 +50,7 @@ pub type Problem =
   | invalid_csv(line: Int, kind: csv.ErrorKind)
   | missing_column(Measure)
   | repeated_column(Measure)
-  | invalid_length(line: Int, measure: Measure)
+  | invalid_length(line: Int, measure: Measure, unit: Unit)
   | no_bodies
 
 pub fn Problem.message(self) -> Text {
@@ -54,8 +58,7 @@ pub fn Problem.message(self) -> Text {
     :invalid_csv(line, kind) => "line {line}: {kind.message()}"
     :missing_column(measure) => "the first line has no column named {measure.name}"
     :repeated_column(measure) => "the first line has more than one column named {measure.name}"
-    :invalid_length(line, measure) =>
-      "line {line}: {measure.name} must be whole millimeters, from 1 to {fit.longest}"
+    :invalid_length(line, measure, unit) => "line {line}: {measure.name} must be {unit.expected}"
     :no_bodies => "there are no bodies in it"
   }
 }
@@ -120,16 +123,19 @@ pub spec fn Survey.counts_doubts_in(self, text: Str) -> Bool {
 }
 
 // The first row names the columns, in any order and any case. Other columns are ignored.
-pub fn parse(text: Str) -> Survey {
+pub fn parse(text: Str, unit: Unit = :millimeters) -> Survey {
   claim if succeeds { result.bodies.size > 0 and lists(text, result.bodies) }
   claim if succeeds { result.counts_doubts_in(text) }
 
-  survey = read_rows(text) catch csv.ParseError(e) { fail Problem.invalid_csv(e.line, e.kind) }
+  survey = read_rows(text, unit) catch csv.ParseError(e) {
+    fail Problem.invalid_csv(e.line, e.kind)
+  }
+
   if survey.bodies.is_empty() { fail Problem.no_bodies }
   survey
 }
 
-fn read_rows(text: Str) -> Survey {
+fn read_rows(text: Str, unit: Unit) -> Survey {
   claim if succeeds { lists(text, result.bodies) and result.counts_doubts_in(text) }
 
   // A `named_reader` would refuse other columns that share a name.
@@ -161,10 +167,10 @@ fn read_rows(text: Str) -> Survey {
 
     if rows.row.size != names.size { fail Problem.invalid_csv(rows.line, :wrong_cell_count) }
     body = Figure(
-      read_cell(rows, bust),
-      read_cell(rows, waist),
-      read_cell(rows, hip),
-      read_cell(rows, back),
+      read_cell(rows, bust, unit),
+      read_cell(rows, waist, unit),
+      read_cell(rows, hip, unit),
+      read_cell(rows, back, unit),
     )
 
     bodies.push(body)
@@ -177,7 +183,7 @@ fn read_rows(text: Str) -> Survey {
     is_name_of(all[0][position], measure) and has_column(all, position, bodies, measure)
   }
 
-  Survey { bodies, tiny_lines, long_rows }
+  Survey { bodies, unit, tiny_lines, long_rows }
 }
 
 // The lines of the row that was just read, if there's more than one.
@@ -219,7 +225,7 @@ fn find_column(names: [Text], measure: Measure) -> Column {
   Column { measure, position }
 }
 
-fn read_cell(rows: csv.Reader, column: Column) -> Length {
-  fit.parse_length(rows.row[column.position])
-    else fail Problem.invalid_length(rows.line, column.measure)
+fn read_cell(rows: csv.Reader, column: Column, unit: Unit) -> Length {
+  unit.parse_length(rows.row[column.position])
+    else fail Problem.invalid_length(rows.line, column.measure, unit)
 }

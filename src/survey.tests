@@ -23,6 +23,7 @@ test "a length that isn't whole millimeters stops the run" {
   expect parse("{header}900,700,1000,400\n900,{cell},1000,400\n") fails Problem.invalid_length(
     3,
     :waist,
+    :millimeters,
   )
 }
 
@@ -94,9 +95,9 @@ test "nothing in the other columns changes what's read" (body: Figure, seed: u32
 }
 
 test "a row of empty cells isn't skipped" {
-  expect parse("{header}1,2,3,4\n,,,\n1,2,3,4") fails Problem.invalid_length(3, :bust)
+  expect parse("{header}1,2,3,4\n,,,\n1,2,3,4") fails Problem.invalid_length(3, :bust, :millimeters)
 }
 
 test "any text is read or refused, without a panic" (text: Text) {
-  _ = parse(each("", header) + text) catch _ { return }
+  _ = parse(each("", header) + text, each(Unit.all)) catch _ { return }
 }

@@ -1,7 +1,10 @@
 // The units that a survey may be written in. A length is whole millimeters once it's been read.
 import ./fit { Length }
 
-pub type Unit = millimeters | centimeters
+pub table Unit | in_millimeters: Length | expected: Str {
+  millimeters  | 1                      | "whole millimeters, from 1 to 65535"
+  centimeters  | 10                     | "centimeters, from 0.1 to 6553.5 in steps of 0.1"
+}
 
 const decimal_marks = ascii_set(".,")
 

@@ -45,3 +45,4 @@ expect_text err 'no such file or folder'
 expect_exit 0 --help
 expect_text out 'TIGHT is how much larger'
 expect_text out 'With --grade, each size is the one before it plus four steps'
+expect_text out "With --cm, the file's lengths are centimeters"
