@@ -1,6 +1,8 @@
 // These tests run the real main on a simulated machine.
+import csv
 import random
 import server/scenarios { CommandResult, run_command }
+import ./samples
 
 const five_bodies = """
   bust,waist,hip,back
@@ -803,5 +805,48 @@ test "only --cm allows decimals, and only in the file" with scenarios {
 
     result = run_command("- {wrong}", input)
     expect result.exit_code == 2 and result.stdout == ""
+  })
+}
+
+// The same bodies in millimeters and in centimeters. Some are near the limits of the warning.
+fn in_both_units(edit rng: random.Rng) -> (Text, Text) {
+  separator: csv.Separator = if rng.below(2) == 0 { ',' } else { ';' }
+  var millimeters = csv.Writer.for_programs(separator)
+  var centimeters = csv.Writer.for_programs(separator)
+  millimeters.write_row(["hip", "height", "bust", "back", "waist"])
+  centimeters.write_row(["hip", "height", "bust", "back", "waist"])
+  for _ in 0..=rng.below(6) {
+    lengths = [1000, 920, 410, 740].map(usual => {
+      odd = rng.choice([1, 99, 100, 199, 200, 65_535]) else never
+      if rng.below(10) == 0 { odd } else { usual + rng.between(-60, 60) }
+    })
+
+    height = rng.choice(["1,68 m", "168.25", "", "not\nknown"]) else never
+    millimeters.write_row(with_height(lengths.map(length => "{length}"), height))
+    centimeters.write_row(
+      with_height(lengths.map(length => samples.in_centimeters(edit rng, length)), height)
+    )
+  }
+
+  (millimeters.take_text(), centimeters.take_text())
+}
+
+fn with_height(take cells: List<Text>, height: Str) -> List<Text> {
+  cells.insert(1, height)
+  cells
+}
+
+test "the same bodies get the same report and warnings in either unit" (seed: u32) with scenarios {
+  var rng = random.new(seed)
+  (millimeters, centimeters) = in_both_units(edit rng)
+  options = each("-n 2", "-n 3 --lock 920,740,1000,410 --hip 15,60", "-n 2 --grade 40,40,40,5")
+  with_tool(() => {
+    usual = run_command("- {options}", input: millimeters)
+    stderr = usual.stderr
+      .replace("under 200 or a back under 100", "under 20 or a back under 10")
+      .replace("millimeters", "centimeters")
+
+    expect run_command("- --cm {options}", input: centimeters)
+      == CommandResult { stdout: usual.stdout, stderr }
   })
 }

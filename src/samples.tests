@@ -46,6 +46,13 @@ pub fn any_allowances(edit rng: random.Rng, most: Leeway) -> Allowances {
   }
 }
 
+// The length as one of the ways in which a spreadsheet might write it in centimeters.
+pub fn in_centimeters(edit rng: random.Rng, length: Length) -> Text {
+  if length % 10 == 0 and rng.below(2) == 0 { return "{length / 10}" }
+  mark = rng.choice([".", ","]) else never
+  "{length / 10}{mark}{length % 10}" + "0".repeat(rng.below(3))
+}
+
 // A narrow range at each measure, so that many bodies are on an allowance's edge. Each is at an end
 // of a lane, around its sign bit, or at an ordinary length.
 pub fn narrow_region(edit rng: random.Rng, width: Leeway) -> Region {
