@@ -98,9 +98,12 @@ fn run(given: Options) {
       }
   }
 
-  // The people who are counted are the rows of the file that was read.
+  // The people who are counted are the rows of the file that was read, in the unit that she chose.
   claim before report.of(_, _, _, counted) {
-    any io.Reader.read_all(_) returned bytes { survey.lists(bytes.utf8_lossy(), counted.bodies) }
+    unit: Unit = if given.is_in_centimeters { :centimeters } else { :millimeters }
+    any io.Reader.read_all(_) returned bytes {
+      survey.lists(bytes.utf8_lossy(), unit, counted.bodies)
+    }
   }
 
   // The size that's offered keeps the girths in order, and newly fits as many people as is said.

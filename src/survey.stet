@@ -68,20 +68,20 @@ spec fn rows_in(text: Str) -> List<List<List<u8>>> {
   csv.table_of(csv.without_bom(text, true), separator_of(text))
 }
 
-spec fn has_length(row: [List<u8>], position: Int, length: Int) -> Bool {
-  row.get(position) is some(cell) and cell.trim().parse_digits(10) == length
+spec fn has_length(row: [List<u8>], position: Int, unit: Unit, length: Int) -> Bool {
+  row.get(position) is some(cell) and unit.spells(cell, length)
 }
 
 // Each row after the first is one body, in order, and has a cell for each column. Its lengths are
-// just the numbers that are written in the one column with each measure's name.
-pub spec fn lists(text: Str, bodies: [Figure]) -> Bool {
+// just those that are written, in that unit, in the one column with each measure's name.
+pub spec fn lists(text: Str, unit: Unit, bodies: [Figure]) -> Bool {
   rows = rows_in(text)
   bodies.size == rows.size - 1
     and rows.all(row => row.size == rows[0].size)
     and names_no_measure_twice(rows[0])
     and every measure: Measure {
       any position, heading in rows[0] {
-        is_name_of(heading, measure) and has_column(rows, position, bodies, measure)
+        is_name_of(heading, measure) and has_column(rows, position, unit, bodies, measure)
       }
     }
 }
@@ -103,11 +103,12 @@ spec fn names_no_measure_twice(headings: [List<u8>]) -> Bool {
 spec fn has_column(
   rows: [List<List<u8>>],
   position: Int,
+  unit: Unit,
   bodies: [Figure],
   measure: Measure,
 ) -> Bool {
   bodies.size < rows.size
-    and every at, body in bodies { has_length(rows[at + 1], position, body.at(measure)) }
+    and every at, body in bodies { has_length(rows[at + 1], position, unit, body.at(measure)) }
 }
 
 pub spec fn tiny_count(bodies: [Figure]) -> Int {
@@ -124,7 +125,7 @@ pub spec fn Survey.counts_doubts_in(self, text: Str) -> Bool {
 
 // The first row names the columns, in any order and any case. Other columns are ignored.
 pub fn parse(text: Str, unit: Unit = :millimeters) -> Survey {
-  claim if succeeds { result.bodies.size > 0 and lists(text, result.bodies) }
+  claim if succeeds { result.bodies.size > 0 and lists(text, unit, result.bodies) }
   claim if succeeds { result.counts_doubts_in(text) }
 
   survey = read_rows(text, unit) catch csv.ParseError(e) {
@@ -136,7 +137,9 @@ pub fn parse(text: Str, unit: Unit = :millimeters) -> Survey {
 }
 
 fn read_rows(text: Str, unit: Unit) -> Survey {
-  claim if succeeds { lists(text, result.bodies) and result.counts_doubts_in(text) }
+  claim if succeeds {
+    lists(text, unit, result.bodies) and result.counts_doubts_in(text)
+  }
 
   // A `named_reader` would refuse other columns that share a name.
   separator = separator_of(text)
@@ -162,7 +165,7 @@ fn read_rows(text: Str, unit: Unit) -> Survey {
     invariant tiny_lines.size == tiny_count(bodies)
     invariant long_rows.size == all[..bodies.size + 1].count(row => has_line_break(row))
     invariant every column in [bust, waist, hip, back] {
-      has_column(all, column.position, bodies, column.measure)
+      has_column(all, column.position, unit, bodies, column.measure)
     }
 
     if rows.row.size != names.size { fail Problem.invalid_csv(rows.line, :wrong_cell_count) }
@@ -180,7 +183,7 @@ fn read_rows(text: Str, unit: Unit) -> Survey {
 
   prove every measure: Measure {
     position = [bust, waist, hip, back][Int(measure)].position
-    is_name_of(all[0][position], measure) and has_column(all, position, bodies, measure)
+    is_name_of(all[0][position], measure) and has_column(all, position, unit, bodies, measure)
   }
 
   Survey { bodies, unit, tiny_lines, long_rows }

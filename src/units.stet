@@ -8,7 +8,28 @@ pub table Unit | in_millimeters: Length | expected: Str {
 
 const decimal_marks = ascii_set(".,")
 
+// Whether the text, in this unit, is exactly that many millimeters.
+pub spec fn Unit.spells(self, text: [u8], length: Int) -> Bool {
+  number = text.trim()
+  match self {
+    :millimeters => number.parse_digits(10) == length
+    :centimeters => spells_centimeters(number, length)
+  }
+}
+
+spec fn spells_centimeters(number: [u8], length: Int) -> Bool {
+  (number.parse_digits(10) is some(whole) and length == whole * 10)
+    or any at in 0..number.size - 1 {
+      number[at] is '.' | ','
+        and number[..at].parse_digits(10) == length / 10
+        and Int(number[at + 1]) == Int('0') + length % 10
+        and every later in at + 2..number.size { number[later] == '0' }
+    }
+}
+
 pub fn Unit.parse_length(self, text: Str) -> Length? {
+  claim every length: Length { (result == length) == @spells(text, length) }
+
   match self {
     :millimeters => fit.parse_length(text)
     :centimeters => parse_centimeters(text.trim())
@@ -16,6 +37,8 @@ pub fn Unit.parse_length(self, text: Str) -> Length? {
 }
 
 fn parse_centimeters(number: [u8]) -> Length? {
+  claim every length: Length { (result == length) == spells_centimeters(number, length) }
+
   mark = number.find_in(decimal_marks) else number.size
   whole = try number[..mark].parse_digits_max(10, fit.longest)
   tenths = if mark == number.size { 0 } else { try parse_tenths(number[mark + 1..]) }
