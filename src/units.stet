@@ -27,6 +27,24 @@ spec fn spells_centimeters(number: [u8], length: Int) -> Bool {
     }
 }
 
+// Nothing after a decimal mark is lost, however many digits there are.
+spec fn is_unrounded(number: [u8], length: Int) -> Bool {
+  every at, mark in number {
+    if mark is '.' | ',' {
+      is_fraction(number[at + 1..], length - value_of_digits(number[..at], 10) * 10)
+    }
+  }
+}
+
+// As fractions of a centimeter, the decimals and the tenths are equal.
+spec fn is_fraction(decimals: [u8], tenths: Int) -> Bool {
+  value_of_digits(decimals, 10) * 10 == tenths * ten_to_the(decimals.size)
+}
+
+spec fn ten_to_the(power: Int) -> Int {
+  if power <= 0 { 1 } else { ten_to_the(power - 1) * 10 }
+}
+
 pub fn Unit.parse_length(self, text: Str) -> Length? {
   claim every length: Length { (result == length) == @spells(text, length) }
 
@@ -38,6 +56,7 @@ pub fn Unit.parse_length(self, text: Str) -> Length? {
 
 fn parse_centimeters(number: [u8]) -> Length? {
   claim every length: Length { (result == length) == spells_centimeters(number, length) }
+  claim if result is some(length) { is_unrounded(number, length) }
 
   mark = number.find_in(decimal_marks) else number.size
   whole = try number[..mark].parse_digits_max(10, fit.longest)
@@ -47,6 +66,18 @@ fn parse_centimeters(number: [u8]) -> Length? {
 
 // Any digit but 0 after the first is a part of a millimeter. That's refused, and never rounded.
 fn parse_tenths(decimals: [u8]) -> Int? {
+  claim if result is some(tenths) { is_fraction(decimals, tenths) } by {
+    zeros_add_nothing(decimals)
+  }
+
   first = try decimals.first()
   if decimals[1..].all(digit => digit == '0') { first.to_digit(10) } else { none }
+}
+
+proof fn zeros_add_nothing(decimals: [u8]) {
+  claim if decimals.size > 0 and every at in 1..decimals.size { decimals[at] == '0' } {
+    is_fraction(decimals, digit_of(decimals[0]))
+  }
+
+  if decimals.size > 1 { zeros_add_nothing(decimals[..decimals.size - 1]) }
 }
