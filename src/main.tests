@@ -850,3 +850,55 @@ test "the same bodies get the same report and warnings in either unit" (seed: u3
       == CommandResult { stdout: usual.stdout, stderr }
   })
 }
+
+fn too_large(bodies: Str, line: Int) -> Text {
+  "sizes: warning: {bodies} a bust, waist or hip over 3000 or a back over 800, the first on line "
+    + "{line}; lengths are read as millimeters\n"
+}
+
+test "huge bodies get a warning, and are still counted" with scenarios {
+  input = """
+    bust,waist,hip,back
+    3000,3000,3000,800
+    3000,3000,3001,800
+    900,700,1000,801
+    9999,9999,9999,9999
+
+    """
+
+  chart = """
+    Size chart (body measurements, mm)
+      size  bust  waist   hip  back  people  share
+      1      900    700  1000   801       1  25.0%
+      2     3000   3000  3000   800       1  25.0%
+      3     3000   3000  3001   800       1  25.0%
+      4     9999   9999  9999  9999       1  25.0%
+    Fitted: 4 of 4 people (100.0%)
+
+    """
+
+  stdout = "{zero_allowances}\n{chart}"
+  with_tool(() => {
+    expect run_command("- {no_allowance}", input)
+      == CommandResult { stdout, stderr: too_large("3 bodies have", 3) }
+  })
+}
+
+test "millimeters that are read as centimeters get a warning" with scenarios {
+  chart = """
+    Size chart (body measurements, mm)
+      size  bust  waist    hip  back  people   share
+      1     9000   7000  10000  4000       1  100.0%
+    Step: bust 40, waist 40, hip 40, back 5
+    Fitted: 1 of 1 person (100.0%)
+
+    """
+
+  stderr = "sizes: warning: 1 body has a bust, waist or hip over 300 or a back over 80, the first "
+    + "on line 2; lengths are read as centimeters\n"
+  expect_from_centimeters(
+    "bust,waist,hip,back\n900,700,1000,400\n",
+    "--grade 40,40,40,5 {no_allowance}",
+    CommandResult { stdout: "{zero_allowances}\n{chart}", stderr },
+  )
+}
