@@ -148,12 +148,14 @@ fn run(given: Options) {
     any report.of(_, _, _, _) returned text { io.printed() == text.bytes }
   }
 
-  // It has also given one warning if any body is tiny, and one if any row spans lines.
+  // It has also given one warning if any body is tiny, one if any is huge, and one if any row spans
+  // lines.
   claim if succeeds {
     any io.Reader.read_all(_) returned bytes {
       any report.of(_, _, _, counted) returned _ {
         io.print_error.calls.size
           == Int(survey.tiny_count(counted.bodies) > 0)
+            + Int(survey.huge_count(counted.bodies) > 0)
             + Int(survey.long_row_count(bytes.utf8_lossy()) > 0)
       }
     }

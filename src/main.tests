@@ -287,26 +287,44 @@ test "so does a file that's cut off within its last number" with scenarios {
   })
 }
 
-test "the warning counts just the bodies that are under a limit" (seed: u32) with scenarios {
+fn too_large(bodies: Str, line: Int) -> Text {
+  "sizes: warning: {bodies} a bust, waist or hip over 3000 or a back over 800, the first on line "
+    + "{line}; lengths are read as millimeters\n"
+}
+
+test "the warnings count just the bodies that are beyond a limit" (seed: u32) with scenarios {
   var rng = random.new(seed)
-  var input = "\n".repeat(rng.below(2)) + "bust,waist,hip,back\n", small_lines = List<Int>()
+  var input = "\n".repeat(rng.below(2)) + "bust,waist,hip,back\n"
+  var small_lines = List<Int>(), large_lines = List<Int>()
   for _ in 0..=rng.below(4) {
     input += "\n".repeat(rng.below(2))
-    margins = List.filled_by(4, _ => rng.choice([-99, -1, 0, 0, 0, 0, 0, 1, 99, 700]) else never)
-    if margins.any(margin => margin < 0) { small_lines.push(input.count("\n") + 1) }
-    input += "{200 + margins[0]},{200 + margins[1]},{200 + margins[2]},{100 + margins[3]}\n"
+    line = input.count("\n") + 1
+    var lengths = List<Text>()
+    for (least, most) in [(200, 3000), (200, 3000), (200, 3000), (100, 800)] {
+      usual = [least, least, least + 1, least + 99, least + 700, most - 1, most, most]
+      odd = [least - 99, least - 1, most + 1, 9999]
+      length = if rng.below(4) == 0 { odd[rng.below(4)] } else { usual[rng.below(8)] }
+      if length < least { small_lines.push_unique(line) }
+      if length > most { large_lines.push_unique(line) }
+      lengths.push("{length}")
+    }
+
+    input += lengths.join(",") + "\n"
   }
 
-  expected = match small_lines {
-    [] => ""
-    [only] => too_small("1 body has", only)
-    [first, ..] => too_small("{small_lines.size} bodies have", first)
-  }
-
+  expected = warning_for(small_lines, too_small) + warning_for(large_lines, too_large)
   with_tool(() => {
-    result = run_command("-", input)
+    result = run_command(each("-", "- -n 2 --grade 40,40,40,5"), input)
     expect result.exit_code == 0 and result.stderr == expected
   })
+}
+
+fn warning_for(lines: [Int], worded: fn(Str, Int) -> Text) -> Text {
+  match lines {
+    [] => ""
+    [only] => worded("1 body has", only)
+    [first, ..] => worded("{lines.size} bodies have", first)
+  }
 }
 
 fn spanning(rows: Str, first: Int, last: Int) -> Text {
@@ -343,11 +361,11 @@ test "ditto marks that hide a body get a warning, and the same report" with scen
   })
 }
 
-test "a file may get both warnings, and a refused run gets neither" with scenarios {
-  input = with_dittos + "90,76,100,40,\n"
+test "a file may get every warning, and a refused run gets none" with scenarios {
+  input = with_dittos + "90,76,100,4000,\n"
   with_tool(() => {
     expect run_command("-", input).stderr
-      == too_small("1 body has", 6) + spanning("1 row spans", 3, 4)
+      == too_small("1 body has", 6) + too_large("1 body has", 6) + spanning("1 row spans", 3, 4)
     expect run_command("-", input + "90,76,100,0,\n")
       == refusal(1, "-: line 7: back must be whole millimeters, from 1 to 65535")
     expect run_command("- --lock 1,2,3,4 --lock 1,2,3,4", input)
@@ -849,11 +867,6 @@ test "the same bodies get the same report and warnings in either unit" (seed: u3
     expect run_command("- --cm {options}", input: centimeters)
       == CommandResult { stdout: usual.stdout, stderr }
   })
-}
-
-fn too_large(bodies: Str, line: Int) -> Text {
-  "sizes: warning: {bodies} a bust, waist or hip over 3000 or a back over 800, the first on line "
-    + "{line}; lengths are read as millimeters\n"
 }
 
 test "huge bodies get a warning, and are still counted" with scenarios {

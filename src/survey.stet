@@ -115,6 +115,10 @@ pub spec fn tiny_count(bodies: [Figure]) -> Int {
   bodies.count(body => body.bust < 200 or body.waist < 200 or body.hip < 200 or body.back < 100)
 }
 
+pub spec fn huge_count(bodies: [Figure]) -> Int {
+  bodies.count(body => body.bust > 3000 or body.waist > 3000 or body.hip > 3000 or body.back > 800)
+}
+
 pub spec fn long_row_count(text: Str) -> Int { rows_in(text).count(row => has_line_break(row)) }
 
 spec fn has_line_break(row: [List<u8>]) -> Bool { row.any(cell => cell.has('\n')) }
