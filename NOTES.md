@@ -1,10 +1,7 @@
 # Notes
 
 ## Open questions
-- With `--cm`, what should become of a length that falls between two millimeters, such as `92.55` or
-  `92.25`? The ticket's form allows it, but it could only be used by rounding, which rule 7 forbids.
-  So it stops the run, as `925.5` does in millimeters. If you'd like it rounded, say which way, and
-  rule 7 will have to change.
+None.
 
 ## Rules that must always hold
 1. Nobody is counted as fitted unless one size is within the allowance at all four measurements.
@@ -21,9 +18,11 @@
 11. In a graded chart, each size differs from the one before by exactly the printed steps, and a
     step that I gave is never changed.
 12. A graded chart keeps my locks and my budget, and its counts are exact.
-13. Without `--grade`, every answer is as it was before that option, and no slower.
+13. Without `--grade`, every answer is as it was before that option, and no slower, except where a
+    later ticket changes it.
 14. A file in centimeters gives the same report as the same bodies in millimeters.
-15. Without `--cm`, every answer is as it was before that option, and no slower.
+15. Without `--cm`, every answer is as it was before that option, and no slower, except where a
+    later ticket changes it.
 
 ## Other rules
 - A length is from 1 to 65,535 mm, and an allowance from 0 to 65,535, as vector lanes have 16 bits.
@@ -36,8 +35,9 @@
 - The file's first line names its columns, in any order and any case. Each measurement has to be
   named just once, but other columns may share a name. `-` as the file reads standard input.
 - The separator is a comma, semicolon, tab or bar, whichever splits the first line into those names.
-- Warnings come after the report, so a run whose output is lost gives only that error. A body's line
-  is the one on which its row begins, and empty lines are counted.
+- Warnings come after the report, so a run whose output is lost gives only that error. They're in
+  the order of README.md. A body's line is the one on which its row begins, and empty lines are
+  counted.
 - Only LF and CR LF end a line. A lone CR stops the run outside quotes, and is text inside them.
 - An empty line isn't a row, and is passed over. A row of spaces or of empty cells stops the run.
 - The other columns have to be valid CSV too, so an unquoted `5'6"` stops the run.

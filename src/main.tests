@@ -767,7 +767,7 @@ test "a decimal comma is quoted where commas separate the cells" with scenarios 
   expect_from_centimeters(input, "--sizes 1 --lock 925,745,1000,410", CommandResult { stdout })
 }
 
-test "the warning about small bodies speaks in the file's unit" with scenarios {
+test "the warnings about small and huge bodies speak in the file's unit" with scenarios {
   input = """
     bust,waist,hip,back
     20,20,20,10
@@ -789,6 +789,8 @@ test "the warning about small bodies speaks in the file's unit" with scenarios {
   stdout = "{zero_allowances}\n{chart}"
   stderr = "sizes: warning: 1 body has a bust, waist or hip under 20 or a back under 10, the first "
     + "on line 3; lengths are read as centimeters\n"
+    + "sizes: warning: 1 body has a bust, waist or hip over 300 or a back over 80, the first "
+    + "on line 4; lengths are read as centimeters\n"
   expect_from_centimeters(input, no_allowance, CommandResult { stdout, stderr })
 }
 
@@ -826,7 +828,7 @@ test "only --cm allows decimals, and only in the file" with scenarios {
   })
 }
 
-// The same bodies in millimeters and in centimeters. Some are near the limits of the warning.
+// The same bodies in millimeters and in centimeters. Some are near the limits of the warnings.
 fn in_both_units(edit rng: random.Rng) -> (Text, Text) {
   separator: csv.Separator = if rng.below(2) == 0 { ',' } else { ';' }
   var millimeters = csv.Writer.for_programs(separator)
@@ -835,7 +837,7 @@ fn in_both_units(edit rng: random.Rng) -> (Text, Text) {
   centimeters.write_row(["hip", "height", "bust", "back", "waist"])
   for _ in 0..=rng.below(6) {
     lengths = [1000, 920, 410, 740].map(usual => {
-      odd = rng.choice([1, 99, 100, 199, 200, 65_535]) else never
+      odd = rng.choice([1, 99, 100, 199, 200, 800, 801, 3000, 3001, 65_535]) else never
       if rng.below(10) == 0 { odd } else { usual + rng.between(-60, 60) }
     })
 
@@ -862,6 +864,7 @@ test "the same bodies get the same report and warnings in either unit" (seed: u3
     usual = run_command("- {options}", input: millimeters)
     stderr = usual.stderr
       .replace("under 200 or a back under 100", "under 20 or a back under 10")
+      .replace("over 3000 or a back over 800", "over 300 or a back over 80")
       .replace("millimeters", "centimeters")
 
     expect run_command("- --cm {options}", input: centimeters)

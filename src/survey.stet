@@ -7,10 +7,15 @@ import ./units { Unit }
 const least_usual_girth = 200
 const least_usual_back = 100
 
+// A larger body is likely to be in another unit, mistyped, or a code for "not measured".
+const most_usual_girth = 3000
+const most_usual_back = 800
+
 pub data Survey {
   bodies: List<Figure>,    // in millimeters, whatever the file's unit
   unit: Unit,              // the file's
   tiny_lines: List<Size>,  // where the row of each unusually small body begins
+  huge_lines: List<Size>,  // and of each unusually large one
   long_rows: List<Lines>,  // the rows that span more than one line, the first row included
 }
 
@@ -18,17 +23,16 @@ pub data Lines { first: Int, last: Int }
 
 // What may have been read otherwise than she meant.
 pub fn Survey.warnings(self) -> List<Text> {
-  claim result.size == Int(@tiny_lines.size > 0) + Int(@long_rows.size > 0)
+  claim result.size
+    == Int(@tiny_lines.size > 0) + Int(@huge_lines.size > 0) + Int(@long_rows.size > 0)
 
   var warnings = List<Text>()
-  if @tiny_lines.first() is some(line) {
-    subject = if @tiny_lines.size == 1 { "1 body has" } else { "{@tiny_lines.size} bodies have" }
-    girth = least_usual_girth / @unit.in_millimeters
-    back = least_usual_back / @unit.in_millimeters
-    warnings.push(
-      "{subject} a bust, waist or hip under {girth} or a back under {back}, "
-        + "the first on line {line}; lengths are read as {@unit.name}"
-    )
+  if not @tiny_lines.is_empty() {
+    warnings.push(@body_warning(@tiny_lines, "under", least_usual_girth, least_usual_back))
+  }
+
+  if not @huge_lines.is_empty() {
+    warnings.push(@body_warning(@huge_lines, "over", most_usual_girth, most_usual_back))
   }
 
   if @long_rows.first() is some(lines) {
@@ -42,8 +46,22 @@ pub fn Survey.warnings(self) -> List<Text> {
   warnings
 }
 
+// The bodies on these lines are on one `side` of the limits, which are in millimeters.
+fn Survey.body_warning(self, lines: [Size], side: Str, girth: Length, back: Length) -> Text {
+  require lines.size > 0
+
+  subject = if lines.size == 1 { "1 body has" } else { "{lines.size} bodies have" }
+  "{subject} a bust, waist or hip {side} {girth / @unit.in_millimeters} "
+    + "or a back {side} {back / @unit.in_millimeters}, "
+    + "the first on line {lines[0]}; lengths are read as {@unit.name}"
+}
+
 fn is_tiny(body: Figure) -> Bool {
   min(body.bust, min(body.waist, body.hip)) < least_usual_girth or body.back < least_usual_back
+}
+
+fn is_huge(body: Figure) -> Bool {
+  max(body.bust, max(body.waist, body.hip)) > most_usual_girth or body.back > most_usual_back
 }
 
 pub type Problem =
@@ -124,7 +142,9 @@ pub spec fn long_row_count(text: Str) -> Int { rows_in(text).count(row => has_li
 spec fn has_line_break(row: [List<u8>]) -> Bool { row.any(cell => cell.has('\n')) }
 
 pub spec fn Survey.counts_doubts_in(self, text: Str) -> Bool {
-  @tiny_lines.size == tiny_count(@bodies) and @long_rows.size == long_row_count(text)
+  @tiny_lines.size == tiny_count(@bodies)
+    and @huge_lines.size == huge_count(@bodies)
+    and @long_rows.size == long_row_count(text)
 }
 
 // The first row names the columns, in any order and any case. Other columns are ignored.
@@ -154,7 +174,8 @@ fn read_rows(text: Str, unit: Unit) -> Survey {
   hip = find_column(names, :hip)
   back = find_column(names, :back)
 
-  var bodies = List<Figure>(), tiny_lines = List<Size>(), long_rows = List<Lines>()
+  var bodies = List<Figure>(), tiny_lines = List<Size>(), huge_lines = List<Size>()
+  var long_rows = List<Lines>()
   if long_row(rows) is some(lines) { long_rows.push(lines) }
 
   spec all = rows_in(text)
@@ -166,7 +187,7 @@ fn read_rows(text: Str, unit: Unit) -> Survey {
     invariant bodies.size < all.size
       and all[bodies.size + 1..] == csv.table_of(rows.remaining(), separator)
     invariant every at in 0..bodies.size + 1 { all[at].size == names.size }
-    invariant tiny_lines.size == tiny_count(bodies)
+    invariant tiny_lines.size == tiny_count(bodies) and huge_lines.size == huge_count(bodies)
     invariant long_rows.size == all[..bodies.size + 1].count(row => has_line_break(row))
     invariant every column in [bust, waist, hip, back] {
       has_column(all, column.position, unit, bodies, column.measure)
@@ -182,6 +203,7 @@ fn read_rows(text: Str, unit: Unit) -> Survey {
 
     bodies.push(body)
     if is_tiny(body) { tiny_lines.push(rows.line) }
+    if is_huge(body) { huge_lines.push(rows.line) }
     if long_row(rows) is some(lines) { long_rows.push(lines) }
   }
 
@@ -190,7 +212,7 @@ fn read_rows(text: Str, unit: Unit) -> Survey {
     is_name_of(all[0][position], measure) and has_column(all, position, unit, bodies, measure)
   }
 
-  Survey { bodies, unit, tiny_lines, long_rows }
+  Survey { bodies, unit, tiny_lines, huge_lines, long_rows }
 }
 
 // The lines of the row that was just read, if there's more than one.
