@@ -918,3 +918,18 @@ test "millimeters that are read as centimeters get a warning" with scenarios {
     CommandResult { stdout: "{zero_allowances}\n{chart}", stderr },
   )
 }
+
+test "each size ends where it's most comfortable for those who are counted under it"
+    with scenarios {
+  expected = """
+    Size chart (body measurements, mm)
+      size  bust  waist   hip  back  people  share
+      1      960    745  1030   410       3  75.0%
+      2      985    785  1080   400       1  25.0%
+    Fitted: 4 of 4 people (100.0%)
+
+    """
+
+  rows = ["925,695,1015,400", "960,750,995,410", "985,785,1080,400", "930,755,1030,410"]
+  with_tool(() => { expect report_on(rows, "--sizes 2") == expected })
+}
