@@ -14,6 +14,7 @@ import ./options { Options }
 import ./report
 import ./room
 import ./search { Choice, Customers }
+import ./settling
 import ./survey { Survey }
 import ./units { Unit }
 
@@ -122,6 +123,13 @@ fn run(given: Options) {
       search.needs_every_size(shown, counted.bodies, counted.allowances)
     } else {
       rules.needs_ends(shown, counted)
+    }
+  }
+
+  // No size that's free to move could be more comfortable for those who are counted under it.
+  claim before report.of(shown, _, _, counted) {
+    if given.grade is none {
+      settling.is_settled(shown, counted.bodies, counted.allowances)
     }
   }
 

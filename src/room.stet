@@ -48,7 +48,7 @@ spec fn may_become(
   }
 }
 
-spec fn is_in_order_at(sizes: [Figure], at: Int, size: Figure) -> Bool {
+pub spec fn is_in_order_at(sizes: [Figure], at: Int, size: Figure) -> Bool {
   every position, other in sizes {
     if position < at { may_precede(other, size) } else { may_precede(size, other) }
   }

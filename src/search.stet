@@ -10,6 +10,7 @@ import ./fittings { Fittings }
 import ./people { People }
 import ./region { Region }
 import ./room
+import ./settling
 
 part proofs/search
 
@@ -80,6 +81,7 @@ pub fn choose(start: Chart, budget: Int, customers: Customers) -> Choice {
   claim result.chart.entries.size == budget or result.one_more is :fits_nobody
   claim if start.entries.all(entry => entry.is_locked) {
     needs_every_size(result.chart, customers.bodies, customers.allowances)
+      and settling.is_settled(result.chart, customers.bodies, customers.allowances)
   }
 
   var search = Search(customers), chart = copy start

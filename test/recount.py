@@ -75,6 +75,29 @@ def check_chart(lines, bodies, allowances, locks):
     return sizes, wearers, unfitted
 
 
+def check_comfort(sizes, wearers, locks, allowances):
+    """Tries every length that each unlocked size could have, at every place in the order."""
+    for at, (size, group) in enumerate(zip(sizes, wearers)):
+        if size in locks:
+            continue
+
+        costs = []
+        for lengths, (tight, loose) in zip(zip(*group), allowances):
+            counts = collections.Counter(lengths).items()
+            fitting = range(max(max(lengths) - tight, 1), min(min(lengths) + loose, 65_535) + 1)
+            costs.append({to: sum(n * weighed([b - to]) for b, n in counts) for to in fitting})
+
+        now = sum(discomfort(size, body) for body in group)
+        ends = [(1, 1, 1)] + sizes[:at] + sizes[at + 1 :] + [(65_535, 65_535, 65_535)]
+        for below, above in zip(ends, ends[1:]):
+            in_order = [
+                [cost for to, cost in costs[girth].items() if below[girth] <= to <= above[girth]]
+                for girth in GIRTHS
+            ]
+            if all(in_order):
+                assert now <= sum(map(min, in_order)) + min(costs[3].values()), (sizes, at)
+
+
 def can_be_helped(body, sizes, allowances):
     ends = [(1, 1, 1)] + sizes + [(65_535, 65_535, 65_535)]
     for below, above in zip(ends, ends[1:]):
@@ -174,6 +197,7 @@ def check(bodies, budget, allowances, locks, spare_sizes=0):
     _, chart, *rest = [section.splitlines() for section in report.split("\n\n")]
 
     sizes, wearers, unfitted = check_chart(chart, bodies, allowances, locks)
+    check_comfort(sizes, wearers, locks, allowances)
     is_room = has_room(sizes, wearers, locks, unfitted, allowances)
     assert spare_sizes is None or len(sizes) == budget - spare_sizes, report
     assert len(sizes) == budget or (len(sizes) < budget and not is_room), report
