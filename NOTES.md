@@ -23,6 +23,7 @@ None.
 14. A file in centimeters gives the same report as the same bodies in millimeters.
 15. Without `--cm`, every answer is as it was before that option, and no slower, except where a
     later ticket changes it.
+16. Without `--grade`, no unlocked size could move by itself to suit its wearers better.
 
 ## Other rules
 - A length is from 1 to 65,535 mm, and an allowance from 0 to 65,535, as vector lanes have 16 bits.
@@ -44,6 +45,8 @@ None.
 - Fitting more people comes first, and comfort second. For comfort, a millimeter of tightness counts
   as three of looseness, so a size leans toward its larger wearers.
 - Without `--grade`, of two candidates that fit equally many people, the roomier is taken.
+- Without `--grade`, of two equally comfortable places for a size, the roomier is taken. A size may
+  pass its neighbors in the order to get more comfortable.
 - Someone whom several sizes fit is counted under the most comfortable, or the later if they tie.
 - Without `--grade`, room is only made when no size can be added as the chart stands. It's made for
   the size that's found to fit the most people, and the others move no more than they must before

@@ -1,5 +1,9 @@
 // Places a size where it's most comfortable for the people who wear it.
-import ./fit { Allowances, Figure, Length, Measure, tightness_weight }
+import ./fit {
+  Allowance, Allowances, Figure, Length, Measure, discomfort, discomfort_at, tightness_weight,
+}
+
+part proofs/comfort
 
 // The size with the least total discomfort among those that fit all of the wearers. There has to be
 // one that fits them all.
@@ -13,6 +17,8 @@ pub fn best_size(wearers: [Figure], allowances: Allowances) -> Figure {
     }
   }
 
+  claim is_ideal(result, wearers, allowances)
+
   Figure.filled_by(measure => best_length(wearers, measure, allowances))
 }
 
@@ -24,10 +30,13 @@ pub fn ideal_rank(count: Size) -> Size { count * tightness_weight / (tightness_w
 fn best_length(wearers: [Figure], measure: Measure, allowances: Allowances) -> Length {
   require wearers.size > 0
   claim every body in wearers { allowances.at(measure).admits(result, body.at(measure)) }
+  claim is_ideal_at(result, wearers, measure, allowances.at(measure))
 
   var lengths = wearers.map(body => body.at(measure))
   lengths.sort_by_int(length => length)
   ideal = lengths[ideal_rank(lengths.size)]
   allowance = allowances.at(measure)
-  ideal.clamp(lengths[lengths.size - 1] - allowance.tight, lengths[0] + allowance.loose)
+  best = ideal.clamp(lengths[lengths.size - 1] - allowance.tight, lengths[0] + allowance.loose)
+  proof rank_splits(lengths, ideal_rank(lengths.size), best)
+  best
 }

@@ -2,7 +2,7 @@
 import masks
 import ./blocks { Block, Row, lanes }
 import ./crowd { Crowd }
-import ./fit { Allowance, Figure, Measure }
+import ./fit { Allowance, Figure, Measure, roominess }
 import ./people { People, strip_words }
 import ./region { Region }
 import ./sampling
@@ -93,7 +93,7 @@ pub fn Contest.winner(self, edit heats: Heats, among: People, crowd: Crowd) -> S
   }
 
   finalists = heats.all.flat_map(heat => heat.finalists)
-  best = try finalists.max_by(found => (found.fitted, room(found.size), -found.turn))
+  best = try finalists.max_by(found => (found.fitted, roominess(found.size), -found.turn))
   Scored { size: best.size, fitted: best.fitted }
 }
 
@@ -104,8 +104,6 @@ spec fn Contest.is_fair(self, finalists: [Finalist], among: People, crowd: Crowd
       and (@gap.is_empty() or @gap.holds(found.size))
   }
 }
-
-fn room(size: Figure) -> Int { Int(size.bust) + size.waist + size.hip + size.back }
 
 fn Contest.plan(self, crowd: Crowd) -> Plan? {
   claim if result is some(plan) and not @gap.is_empty() {
@@ -247,7 +245,7 @@ fn Heat.run(edit self, entered: [Proposal], allowed: Region, among: People, crow
     fitted = crowd.score(size, among)
     if fitted < lead.0 { continue }
 
-    merit = (fitted, room(size))
+    merit = (fitted, roominess(size))
     if merit > lead {
       lead = merit
       leaders.clear()
@@ -257,7 +255,7 @@ fn Heat.run(edit self, entered: [Proposal], allowed: Region, among: People, crow
   }
 
   @finalists = entered
-    .filter(proposal => room(proposal.size) == lead.1 and leaders.has(proposal.size))
+    .filter(proposal => roominess(proposal.size) == lead.1 and leaders.has(proposal.size))
     .map(proposal => Finalist { size: proposal.size, fitted: lead.0, turn: proposal.turn })
 }
 

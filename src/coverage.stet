@@ -64,6 +64,14 @@ pub fn best_fit(sizes: [Figure], body: Figure, allowances: Allowances) -> Size? 
     }
   }
 
+  claim if result is some(at) {
+    every later in at + 1..sizes.size {
+      if allowances.fits(sizes[later], body) {
+        discomfort(sizes[at], body) < discomfort(sizes[later], body)
+      }
+    }
+  }
+
   var best: Size? = none
   for at, size in sizes {
     if not allowances.fits(size, body) { continue }

@@ -2,7 +2,7 @@
 import ./blocks { Block, lanes }
 import ./bust_order { BustOrder }
 import ./coverage
-import ./fit { Allowances, Figure, Measure }
+import ./fit { Allowances, Figure, Measure, discomfort }
 import ./fit_index { Demand, FitIndex, Span }
 import ./people { People, Strip, strip_bits, strip_words }
 import ./region { Region }
@@ -332,15 +332,31 @@ pub fn Crowd.bodies_of(self, group: People) -> List<Figure> {
 // The bodies for which `sizes[at]` is the best fit.
 pub fn Crowd.wearers_of(self, sizes: [Figure], at: Int) -> List<Figure> {
   require 0 <= at < sizes.size
-  claim every body: Figure {
-    result.has(body) == (@bodies.has(body) and coverage.best_fit(sizes, body, @allowances) == at)
-  }
+  claim result == @bodies.filter(body => coverage.best_fit(sizes, body, @allowances) == at)
 
   size = sizes[at]
   fitted = @fitted_by(size)
   proof members_are_plain(self, fitted, body => @allowances.fits(size, body))
   var wearers = @bodies_of(fitted)
-  wearers.retain(body => coverage.best_fit(sizes, body, @allowances) == at)
+  rivals = Region.fitted_by(size, @allowances).reach(@allowances.mirrored())
+  for other, rival in sizes {
+    invariant wearers == @bodies.filter(body => wins_among(sizes, other, at, body, @allowances))
+
+    proof rival_narrows(@bodies, sizes, other, at, @allowances)
+    if other == at or not rivals.holds(rival) { continue }
+
+    margin = Int(other > at)  // A tie goes to the later size.
+    wearers.retain(body => {
+      (not @allowances.fits(rival, body))
+        | (discomfort(size, body) + margin <= discomfort(rival, body))
+    })
+  }
+
+  prove every body in @bodies {
+    wins_among(sizes, sizes.size, at, body, @allowances)
+      == (coverage.best_fit(sizes, body, @allowances) == at)
+  }
+
   wearers
 }
 

@@ -115,6 +115,9 @@ pub fn Allowances.fits(self, size: Figure, body: Figure) -> Bool {
     & @back.admits(size.back, body.back)
 }
 
+// Of two sizes that are otherwise as good, the one with more of this is taken.
+pub fn roominess(size: Figure) -> Int { Int(size.bust) + size.waist + size.hip + size.back }
+
 pub fn discomfort_at(size: Length, body: Length) -> Int {
   if body > size { (body - size) * tightness_weight } else { size - body }
 }

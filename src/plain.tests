@@ -80,15 +80,32 @@ fn swap_size(edit chart: Chart, at: Int, bodies: [Figure], allowances: Allowance
   false
 }
 
+// Each round moves the sizes that could move when it began.
 fn settle(edit chart: Chart, bodies: [Figure], allowances: Allowances) {
-  sizes = chart.sizes()
-  for at in 0..sizes.size {
-    wearers = wearers_of(sizes, at, bodies, allowances)
-    if chart.entries[at].is_locked or wearers.is_empty() { continue }
-    best = Measure.all.map(measure => best_length(wearers, measure, allowances.at(measure)))
-    chart.remove(at)
-    chart.insert(at, chart.gap(at).closest_to(figure(best[0], best[1], best[2], best[3])))
+  loop {
+    positions = List.filled_by(chart.entries.size, at => at)
+    unsettled = positions.filter(at => moved_for_comfort(chart, at, bodies, allowances) != chart)
+    if unsettled.is_empty() { return }
+    for at in unsettled { chart = moved_for_comfort(chart, at, bodies, allowances) }
   }
+}
+
+fn moved_for_comfort(chart: Chart, at: Int, bodies: [Figure], allowances: Allowances) -> Chart {
+  wearers = wearers_of(chart.sizes(), at, bodies, allowances)
+  if chart.entries[at].is_locked or wearers.is_empty() { return chart }
+
+  ideal = Figure.filled_by(measure => best_length(wearers, measure, allowances.at(measure)))
+  var moved = copy chart
+  moved.remove(at)
+  var choices = [(at, chart.entries[at].size)].list()
+  for place in 0..chart.entries.size { choices.push((place, moved.gap(place).closest_to(ideal))) }
+  choices.retain(((_, size)) => wearers.all(body => allowances.fits(size, body)))
+  (place, size) = choices.min_by(((place, size)) => {
+    (wearers.sum(body => discomfort(size, body)), -room(size), place != at)
+  }) else never
+
+  moved.insert(place, size)
+  moved
 }
 
 fn wearers_of(sizes: [Figure], at: Int, bodies: [Figure], allowances: Allowances) -> List<Figure> {

@@ -1,8 +1,6 @@
 // Chooses the sizes.
-import parallel
 import ./candidates { Addition, Findings }
 import ./chart { Chart, Entry }
-import ./comfort
 import ./coverage
 import ./crowd { Crowd, gained_are_plain }
 import ./fit { Allowances, Figure }
@@ -154,12 +152,13 @@ fn Search.improve(edit self, edit chart: Chart) {
   claim chart.locks() == (old chart).locks()
   claim fitted_count(chart, @crowd) >= fitted_count(old chart, @crowd)
   claim needs_every_size(chart, @crowd.bodies, @crowd.allowances)
+  claim settling.is_settled(chart, @crowd.bodies, @crowd.allowances)
 
   loop {
     decreases chart.entries.size
 
     @swap_until_stuck(edit chart)
-    @settle(edit chart)
+    settling.settle(edit chart, @crowd)
 
     // Settling can leave a size with nobody of its own. It goes now, before a swap can undo that.
     at = @find_needless_size(chart) else return
@@ -224,48 +223,8 @@ fn Search.swap_size(edit self, edit chart: Chart, at: Int) -> Bool {
   wider is not none
 }
 
-// Moves each unlocked size to where it's most comfortable, without losing any of its wearers.
-fn Search.settle(self, edit chart: Chart) {
-  claim chart.entries.size == old chart.entries.size
-  claim chart.locks() == (old chart).locks()
-  claim fitted_count(chart, @crowd) >= fitted_count(old chart, @crowd)
-
-  sizes = chart.sizes()
-  comfiest = if @crowd.is_small() {
-    List.filled_by(sizes.size, at => comfiest_for(sizes, at, @crowd))
-  } else {
-    parallel.filled_by(sizes.size, at => comfiest_for(sizes, at, @crowd))
-  }
-
-  for at, found in comfiest {
-    invariant chart.entries.size == sizes.size
-    invariant every later in at..sizes.size { chart.entries[later].size == sizes[later] }
-    invariant every other, entry in chart.entries {
-      suits_wearers(entry.size, sizes, other, @crowd)
-    }
-
-    best = found else continue
-    if chart.entries[at].is_locked { continue }
-
-    // The old size and the best one both fit every wearer, and so does whatever lies between them.
-    chart.remove(at)
-    proof between_suits_wearers(chart.gap(at), best, sizes, at, @crowd)
-    chart.insert(at, chart.gap(at).closest_to(best))
-  }
-
-  proof keeping_wearers_loses_nobody(sizes, chart.sizes(), @crowd)
-}
-
 spec fn suits_wearers(size: Figure, sizes: [Figure], at: Int, crowd: Crowd) -> Bool {
   coverage.suits_wearers(size, sizes, at, crowd.bodies, crowd.allowances)
-}
-
-// The most comfortable size for the wearers of `sizes[at]`, if it has any.
-fn comfiest_for(sizes: [Figure], at: Int, crowd: Crowd) -> Figure? {
-  claim if result is some(best) { suits_wearers(best, sizes, at, crowd) }
-
-  wearers = crowd.wearers_of(sizes, at)
-  if wearers.is_empty() { none } else { comfort.best_size(wearers, crowd.allowances) }
 }
 
 fn Search.find_needless_size(edit self, chart: Chart) -> Size? {

@@ -80,7 +80,7 @@ Allowances (mm)
 
 Size chart (body measurements, mm)
   size  bust  waist   hip  back  people  share
-  1      900    734   988   417    1498  12.4%
+  1      900    734   988   416    1498  12.4%
   2      949    784  1038   420    1826  15.2%
   3     1006    837  1082   423    1551  12.9%
 Fitted: 4875 of 12000 people (40.6%)

@@ -1,8 +1,8 @@
 #!/usr/bin/env python3
 """Compares whole reports with those in reports.txt, on surveys too large for the plain search.
 
-The program printed them before it was tuned. If a change is meant to alter them, save this script's
-output with --print.
+An earlier version of the program printed them. If a change is meant to alter them, save this
+script's output with --print.
 """
 import difflib
 import os

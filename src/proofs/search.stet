@@ -33,11 +33,6 @@ proof fn keeping_own_loses_nobody(before: Chart, after: Chart, at: Int, own: Peo
   coverage.size_adds_its_gain(after.sizes(), at, crowd.bodies, crowd.allowances)
 }
 
-proof fn between_suits_wearers(gap: Region, best: Figure, sizes: [Figure], at: Int, crowd: Crowd) {
-  require 0 <= at < sizes.size, gap.holds(sizes[at]), suits_wearers(best, sizes, at, crowd)
-  claim suits_wearers(gap.closest_to(best), sizes, at, crowd)
-}
-
 proof fn keeping_wearers_loses_nobody(before: [Figure], after: [Figure], crowd: Crowd) {
   require after.size == before.size,
     every at, size in after { suits_wearers(size, before, at, crowd) }
