@@ -933,3 +933,26 @@ test "each size ends where it's most comfortable for those who are counted under
   rows = ["925,695,1015,400", "960,750,995,410", "985,785,1080,400", "930,755,1030,410"]
   with_tool(() => { expect report_on(rows, "--sizes 2") == expected })
 }
+
+test "the offer may be a size that's far from any one body" with scenarios {
+  expected = """
+    Size chart (body measurements, mm)
+      size      bust  waist   hip  back  people  share
+      1 locked  1200   1020  1280   425       1  25.0%
+    Fitted: 1 of 4 people (25.0%)
+
+    One more size would fit another 2 people (50.0%)
+      size      bust  waist   hip  back
+      before 1   920    750  1010   410
+
+    Still poorly served: 3 people (median measurements, mm)
+      against the closest size        bust  waist   hip  back  people  share
+      smaller than the smallest size   940    775  1035   415       3  75.0%
+
+    """
+
+  rows = ["880,700,960,385", "940,775,1035,425", "1040,860,1120,415", "1200,1020,1280,425"]
+  with_tool(() => {
+    expect report_on(rows, "--sizes 1 --lock 1200,1020,1280,425") == expected
+  })
+}
