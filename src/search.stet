@@ -34,6 +34,24 @@ pub spec fn OneMore.is_true_of(
   }
 }
 
+// If 200 or fewer people are poorly served, no size that could be added fits more of them.
+pub spec fn OneMore.is_best_for_few(
+  self,
+  chart: Chart,
+  bodies: [Figure],
+  allowances: Allowances,
+) -> Bool {
+  offered = if self is :helps(next) { next.gain } else { 0 }
+  bodies.size - coverage.fitted_count(chart.sizes(), bodies, allowances) > 200
+    or every at in 0..chart.entries.size + 1 {
+      every size: Figure {
+        if chart.gap(at).holds(size) {
+          coverage.gain(chart.sizes(), size, bodies, allowances) <= offered
+        }
+      }
+    }
+}
+
 pub data Choice { chart: Chart, one_more: OneMore }
 
 type Search { crowd: Crowd, fittings: Fittings, findings: Findings }
@@ -76,6 +94,7 @@ pub fn choose(start: Chart, budget: Int, customers: Customers) -> Choice {
   claim result.chart.entries.size <= budget
   claim result.chart.locks() == start.locks()
   claim result.one_more.is_true_of(result.chart, customers.bodies, customers.allowances)
+  claim result.one_more.is_best_for_few(result.chart, customers.bodies, customers.allowances)
   claim result.chart.entries.size == budget or result.one_more is :fits_nobody
   claim if start.entries.all(entry => entry.is_locked) {
     needs_every_size(result.chart, customers.bodies, customers.allowances)
@@ -112,6 +131,7 @@ pub fn choose(start: Chart, budget: Int, customers: Customers) -> Choice {
 
 fn Search.one_more(edit self, chart: Chart) -> OneMore {
   claim result.is_true_of(chart, @crowd.bodies, @crowd.allowances)
+  claim result.is_best_for_few(chart, @crowd.bodies, @crowd.allowances)
 
   if @best_addition(chart) is some(addition) { return :helps(addition) }
 

@@ -116,6 +116,27 @@ test "every chart keeps the rules, and one more size gains what was promised" (s
   expect plain_coverage(larger.chart.sizes(), bodies, allowances) >= promised
 }
 
+test "where 200 or fewer are poorly served, no size would fit more of them" (seed: u32) {
+  var rng = random.new(seed)
+  region = samples.narrow_region(edit rng, 4)
+  figures = samples.scattered_in(edit rng, 1 + rng.below(40), region)
+  locks = samples.scattered_in(edit rng, rng.below(2), region)
+  allowances = any_allowances(edit rng, 2)
+  count = if rng.below(4) == 0 { 200 } else { figures.size }
+  bodies = List.filled_by(count, at => figures[at % figures.size]) + locks
+
+  Choice { chart, one_more } =
+    choose(Chart.of_locks(locks), locks.size + rng.below(2), Customers { bodies, allowances })
+  waiting = bodies.filter(body => plain_coverage(chart.sizes(), [body], allowances) == 0)
+  offered = if one_more is :helps(next) { next.gain } else { 0 }
+  for number in 0..5.pow(4) {
+    size = Figure.filled_by(measure => region.low.at(measure) + number / 5.pow(Int(measure)) % 5)
+    if chart.gaps().any(gap => gap.holds(size)) {
+      expect waiting.count(body => allowances.fits(size, body)) <= offered
+    }
+  }
+}
+
 // Small surveys of unrelated girths run out of gaps long before they run out of sizes.
 test "any room is used by a spare size, or else by one more" (seed: u32) {
   var rng = random.new(seed)
