@@ -44,7 +44,9 @@ None.
 - The other columns have to be valid CSV too, so an unquoted `5'6"` stops the run.
 - Fitting more people comes first, and comfort second. For comfort, a millimeter of tightness counts
   as three of looseness, so a size leans toward its larger wearers.
-- Without `--grade`, of two candidates that fit equally many people, the roomier is taken.
+- Without `--grade`, of two candidates that fit equally many people, the roomier is taken. With 200
+  or fewer poorly served, a full search replaces that offer only with one that fits more people,
+  which is placed for their comfort.
 - Without `--grade`, of two equally comfortable places for a size, the roomier is taken. A size may
   pass its neighbors in the order to get more comfortable.
 - Someone whom several sizes fit is counted under the most comfortable, or the later if they tie.

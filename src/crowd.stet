@@ -380,6 +380,12 @@ pub fn Crowd.hull(self, group: People) -> Region {
 
 pub fn extent_of(bodies: [Figure]) -> Region {
   claim every body in bodies { result.holds(body) }
+  claim every measure: Measure {
+    if bodies.size > 0 {
+      bodies.any(body => body.at(measure) == result.low.at(measure))
+        and bodies.any(body => body.at(measure) == result.high.at(measure))
+    }
+  }
 
   var extent = Region { low: fit.largest, high: fit.smallest }
   for body in bodies { extent = extent.including(body) }

@@ -118,7 +118,9 @@ fn run(given: Options) {
 
   // Where few are poorly served, she's never told that one more size gains less than it could.
   claim before report.of(shown, _, one_more, counted) {
-    if given.grade is none { one_more.is_best_for_few(shown, counted.bodies, counted.allowances) }
+    if given.grade is none {
+      one_more.is_best_for_few(shown, counted.bodies, counted.allowances)
+    }
   }
 
   // She's never told to draft a size that nobody needs, unless she locked it, or it's between two

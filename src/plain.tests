@@ -27,6 +27,49 @@ pub fn choose(start: Chart, budget: Int, bodies: [Figure], allowances: Allowance
 }
 
 pub fn one_more(chart: Chart, bodies: [Figure], allowances: Allowances) -> Addition? {
+  var offer = found_addition(chart, bodies, allowances)
+  waiting = unfitted(chart.sizes(), bodies, allowances)
+  if waiting.size > 200 { return offer }
+
+  for at in reverse 0..=chart.entries.size {
+    gap = chart.gap(at)
+    in_reach = in_reach_of(gap, waiting, allowances)
+    group = largest_group(in_reach, offer?.gain else 0, allowances) else continue
+    ideal = Figure.filled_by(measure => best_length(group, measure, allowances.at(measure)))
+    offer = Addition { at, size: gap.closest_to(ideal), gain: group.size }
+  }
+
+  offer
+}
+
+// The most bodies that one size fits, if that's more than `to_beat`. A group that's too wide for
+// one size is cut at its widest, and a tie goes to the side that has more of it, or else the upper.
+fn largest_group(group: [Figure], to_beat: Int, allowances: Allowances) -> List<Figure>? {
+  if group.size <= to_beat { return none }
+
+  spreads = Measure.all.map(measure => {
+    lengths = group.map(body => body.at(measure)).sorted()
+    (measure, lengths[0], lengths[lengths.size - 1], allowances.at(measure))
+  })
+
+  (measure, low, high, allowed) = spreads.max_by(((_, low, high, allowed)) => {
+    F64(high - low + 1) / F64(allowed.tight + allowed.loose + 1)
+  }) else never
+
+  if high - low <= allowed.tight + allowed.loose { return group }
+
+  cut = (low + allowed.loose + high - allowed.tight - 1) / 2
+  upper = group.filter(body => body.at(measure) + allowed.loose > cut)
+  lower = group.filter(body => body.at(measure) - allowed.tight <= cut)
+  var best: List<Figure>? = none
+  for side in [upper, lower].sorted_by(side => -side.size) {
+    best = largest_group(side, best?.size else to_beat, allowances) else best
+  }
+
+  best
+}
+
+fn found_addition(chart: Chart, bodies: [Figure], allowances: Allowances) -> Addition? {
   gaps = List.filled_by(chart.entries.size + 1, at => chart.gap(at))
   best_addition(gaps, unfitted(chart.sizes(), bodies, allowances), allowances)
 }
@@ -63,7 +106,7 @@ fn swap_size(edit chart: Chart, at: Int, bodies: [Figure], allowances: Allowance
   own = unfitted(chart.sizes(), bodies, allowances).filter(body => allowances.fits(size, body))
   if own.is_empty() { return true }
 
-  if one_more(chart, bodies, allowances) is some(better) and better.gain > own.size {
+  if found_addition(chart, bodies, allowances) is some(better) and better.gain > own.size {
     chart.insert(better.at, better.size)
     return true
   }

@@ -2,15 +2,19 @@
 import ./candidates { Addition, Findings }
 import ./chart { Chart, Entry }
 import ./coverage
-import ./crowd { Crowd, gained_are_plain }
+import ./crowd { Crowd, count_is_plain, gained_are_plain, members_are_plain }
 import ./fit { Allowances, Figure }
 import ./fittings { Fittings }
+import ./grouping
 import ./people { People }
 import ./region { Region }
 import ./room
 import ./settling
 
 part proofs/search
+
+// With no more than this many poorly served, the offer is the very best size that could be added.
+const max_searched_in_full = 200
 
 // The people to be fitted, and what counts as fitting them.
 pub data Customers { bodies: [Figure], allowances: Allowances }
@@ -133,10 +137,45 @@ fn Search.one_more(edit self, chart: Chart) -> OneMore {
   claim result.is_true_of(chart, @crowd.bodies, @crowd.allowances)
   claim result.is_best_for_few(chart, @crowd.bodies, @crowd.allowances)
 
-  if @best_addition(chart) is some(addition) { return :helps(addition) }
+  var offer = @best_addition(chart)
+  unfitted = @fittings.unfitted(chart, @crowd)
+  proof unfitted_are_plain(chart, unfitted, @crowd)
+  if unfitted.count() <= max_searched_in_full {
+    offer = very_best(offer, chart, @crowd.bodies_of(unfitted), @crowd.allowances)
+  }
 
-  has_room = room.is_there_for(@fittings.unfitted(chart, @crowd), chart, @crowd)
-  if has_room { :needs_room } else { :fits_nobody }
+  if offer is some(addition) { return :helps(addition) }
+  if room.is_there_for(unfitted, chart, @crowd) { :needs_room } else { :fits_nobody }
+}
+
+// The size that could be added to fit the most of those `waiting`. It's `found` unless that's
+// beaten.
+fn very_best(
+  found: Addition?,
+  chart: Chart,
+  waiting: [Figure],
+  allowances: Allowances,
+) -> Addition? {
+  require (found?.gain else 0) >= 0
+  claim is_no_worse(result, found, chart, waiting, allowances)
+  claim every at in 0..chart.entries.size + 1 {
+    fits_at_most(result?.gain else 0, chart.gap(at), waiting, allowances)
+  }
+
+  var best = found
+
+  // A tie goes to the later gap.
+  for at in reverse 0..chart.entries.size + 1 {
+    invariant is_no_worse(best, found, chart, waiting, allowances)
+    invariant every done in at..chart.entries.size + 1 {
+      fits_at_most(best?.gain else 0, chart.gap(done), waiting, allowances)
+    }
+
+    better = grouping.best_in(chart.gap(at), waiting, allowances, best?.gain else 0) else continue
+    best = Addition { at, size: better.size, gain: better.fitted }
+  }
+
+  best
 }
 
 fn Search.best_addition(edit self, chart: Chart, removed: Addition? = none) -> Addition? {

@@ -69,3 +69,45 @@ proof fn keeping_wearers_keeps_gain(
 
   keeping_wearers_loses_nobody(before, after, crowd)
 }
+
+proof fn unfitted_are_plain(chart: Chart, unfitted: People, crowd: Crowd) {
+  require crowd.is_left_by(unfitted, chart.sizes())
+  claim unfitted.count() == unfitted_count(chart, crowd)
+  claim every size: Figure {
+    crowd.members(unfitted).count(body => crowd.allowances.fits(size, body))
+      == coverage.gain(chart.sizes(), size, crowd.bodies, crowd.allowances)
+  }
+
+  count_is_plain(
+    crowd,
+    unfitted,
+    body => not coverage.is_fitted(chart.sizes(), body, crowd.allowances),
+  )
+  members_are_plain(
+    crowd,
+    unfitted,
+    body => not coverage.is_fitted(chart.sizes(), body, crowd.allowances),
+  )
+}
+
+spec fn fits_at_most(most: Int, gap: Region, waiting: [Figure], allowances: Allowances) -> Bool {
+  every size: Figure {
+    if gap.holds(size) { waiting.count(body => allowances.fits(size, body)) <= most }
+  }
+}
+
+// It's the one that was `found`, or else a true addition that fits more of those `waiting`.
+spec fn is_no_worse(
+  best: Addition?,
+  found: Addition?,
+  chart: Chart,
+  waiting: [Figure],
+  allowances: Allowances,
+) -> Bool {
+  best == found
+    or (best is some(next)
+      and 0 <= next.at <= chart.entries.size
+      and chart.gap(next.at).holds(next.size)
+      and next.gain == waiting.count(body => allowances.fits(next.size, body))
+      and next.gain > (found?.gain else 0))
+}
