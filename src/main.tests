@@ -956,3 +956,33 @@ test "the offer may be a size that's far from any one body" with scenarios {
     expect report_on(rows, "--sizes 1 --lock 1200,1020,1280,425") == expected
   })
 }
+
+test "the chart doesn't keep a worse size than it offers" with scenarios {
+  expected = """
+    Size chart (body measurements, mm)
+      size  bust  waist  hip  back  people  share
+      1      910    730  980   405       2  66.6%
+    Fitted: 2 of 3 people (66.6%)
+
+    One more size would fit another 1 person (33.3%)
+      size     bust  waist   hip  back
+      after 1  1005    810  1095   435
+
+    Still poorly served: 1 person (median measurements, mm)
+      against the closest size      bust  waist   hip  back  people  share
+      larger than the largest size  1005    810  1095   435       1  33.3%
+
+    """
+
+  rows = ["870,705,935,390", "1005,810,1095,435", "915,730,980,405"]
+  with_tool(() => { expect report_on(rows, "--sizes 1") == expected })
+}
+
+test "nor does it where too many are poorly served for a full search" with scenarios {
+  figures: [Str] = ["870,705,935,390", "1005,810,1095,435", "915,730,980,405"]
+  rows = List.filled_by(300, at => figures[at % 3])
+  with_tool(() => {
+    expect report_on(rows, "--sizes 1").lines()[2]
+      == "  1      910    730  980   405     200  66.6%"
+  })
+}
