@@ -123,6 +123,13 @@ fn run(given: Options) {
     }
   }
 
+  // She's never offered a size that would do better in the place of one that she didn't lock.
+  claim before report.of(shown, _, one_more, counted) {
+    if given.grade is none {
+      one_more.beats_no_size(shown, counted.bodies, counted.allowances)
+    }
+  }
+
   // She's never told to draft a size that nobody needs, unless she locked it, or it's between two
   // others of a graded chart.
   claim before report.of(shown, _, _, counted) {

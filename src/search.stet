@@ -56,6 +56,21 @@ pub spec fn OneMore.is_best_for_few(
     }
 }
 
+// Exchanging an unlocked size for the one that's offered wouldn't fit more people.
+pub spec fn OneMore.beats_no_size(
+  self,
+  chart: Chart,
+  bodies: [Figure],
+  allowances: Allowances,
+) -> Bool {
+  every at, entry in chart.entries {
+    if self is :helps(next) and not entry.is_locked {
+      coverage.fitted_count(chart.sizes_without(at) + [next.size], bodies, allowances)
+        <= coverage.fitted_count(chart.sizes(), bodies, allowances)
+    }
+  }
+}
+
 pub data Choice { chart: Chart, one_more: OneMore }
 
 type Search { crowd: Crowd, fittings: Fittings, findings: Findings }
@@ -103,6 +118,7 @@ pub fn choose(start: Chart, budget: Int, customers: Customers) -> Choice {
   claim if start.entries.all(entry => entry.is_locked) {
     needs_every_size(result.chart, customers.bodies, customers.allowances)
       and settling.is_settled(result.chart, customers.bodies, customers.allowances)
+      and result.one_more.beats_no_size(result.chart, customers.bodies, customers.allowances)
   }
 
   var search = Search(customers), chart = copy start
