@@ -23,7 +23,8 @@ None.
 14. A file in centimeters gives the same report as the same bodies in millimeters.
 15. Without `--cm`, every answer is as it was before that option, and no slower, except where a
     later ticket changes it.
-16. Without `--grade`, no unlocked size could move by itself to suit its wearers better.
+16. Without `--grade`, no unlocked size could move by itself to suit its wearers better, or be
+    exchanged for the offer to fit more people.
 
 ## Other rules
 - A length is from 1 to 65,535 mm, and an allowance from 0 to 65,535, as vector lanes have 16 bits.

@@ -93,9 +93,29 @@ fn improve(edit chart: Chart, bodies: [Figure], allowances: Allowances) {
     }
 
     settle(edit chart, bodies, allowances)
-    needless = find_needless_size(chart, bodies, allowances) else return
-    chart.remove(needless)
+    if find_needless_size(chart, bodies, allowances) is some(needless) {
+      chart.remove(needless)
+    } else {
+      chart = exchanged_for_offer(chart, bodies, allowances) else return
+    }
   }
+}
+
+// The first exchange of an unlocked size for the offered one that fits more people.
+fn exchanged_for_offer(chart: Chart, bodies: [Figure], allowances: Allowances) -> Chart? {
+  offer = try one_more(chart, bodies, allowances)
+  left_out = unfitted(chart.sizes(), bodies, allowances).size
+  var larger = copy chart
+  larger.insert(offer.at, offer.size)
+  for at, entry in larger.entries {
+    if entry.is_locked { continue }
+
+    var exchanged = copy larger
+    exchanged.remove(at)
+    if unfitted(exchanged.sizes(), bodies, allowances).size < left_out { return exchanged }
+  }
+
+  none
 }
 
 fn swap_size(edit chart: Chart, at: Int, bodies: [Figure], allowances: Allowances) -> Bool {

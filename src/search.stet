@@ -2,7 +2,7 @@
 import ./candidates { Addition, Findings }
 import ./chart { Chart, Entry }
 import ./coverage
-import ./crowd { Crowd, count_is_plain, gained_are_plain, members_are_plain }
+import ./crowd { Crowd, count_is_plain, gained_are_plain, members_are_plain, score_is_plain }
 import ./fit { Allowances, Figure }
 import ./fittings { Fittings }
 import ./grouping
@@ -128,25 +128,27 @@ pub fn choose(start: Chart, budget: Int, customers: Customers) -> Choice {
 
     spec waiting = unfitted_count(chart, search.crowd)
     if one_more is :helps(addition) {
-      chart.insert(addition.at, addition.size)
-      proof coverage.size_adds_its_gain(
-        chart.sizes(),
-        addition.at,
-        search.crowd.bodies,
-        search.crowd.allowances,
-      )
+      add(edit chart, addition, search.crowd)
     } else {
       search.squeeze_in(edit chart)
     }
 
-    search.improve(edit chart)
-    one_more = search.one_more(chart)
+    one_more = search.improve(edit chart)
 
     // The new size fits somebody new, and improving the chart loses nobody.
     prove unfitted_count(chart, search.crowd) < waiting
   }
 
   Choice { chart, one_more }
+}
+
+fn add(edit chart: Chart, addition: Addition, crowd: Crowd) {
+  proved require addition.is_true_of(chart, crowd.bodies, crowd.allowances)
+  claim chart.entries.size == old chart.entries.size + 1 and chart.locks() == (old chart).locks()
+  claim fitted_count(chart, crowd) == fitted_count(old chart, crowd) + addition.gain
+
+  chart.insert(addition.at, addition.size)
+  proof coverage.size_adds_its_gain(chart.sizes(), addition.at, crowd.bodies, crowd.allowances)
 }
 
 fn Search.one_more(edit self, chart: Chart) -> OneMore {
@@ -222,24 +224,70 @@ fn Search.squeeze_in(edit self, edit chart: Chart) {
   proof coverage.size_adds_its_gain(chart.sizes(), best.at, @crowd.bodies, @crowd.allowances)
 }
 
-fn Search.improve(edit self, edit chart: Chart) {
+// Returns what one more size would do for the improved chart.
+fn Search.improve(edit self, edit chart: Chart) -> OneMore {
   claim chart.entries.size <= old chart.entries.size
   claim chart.locks() == (old chart).locks()
   claim fitted_count(chart, @crowd) >= fitted_count(old chart, @crowd)
   claim needs_every_size(chart, @crowd.bodies, @crowd.allowances)
   claim settling.is_settled(chart, @crowd.bodies, @crowd.allowances)
+  claim result.is_true_of(chart, @crowd.bodies, @crowd.allowances)
+  claim result.is_best_for_few(chart, @crowd.bodies, @crowd.allowances)
+  claim result.beats_no_size(chart, @crowd.bodies, @crowd.allowances)
 
   loop {
-    decreases chart.entries.size
+    decreases (unfitted_count(chart, @crowd), chart.entries.size)
 
     @swap_until_stuck(edit chart)
     settling.settle(edit chart, @crowd)
 
     // Settling can leave a size with nobody of its own. It goes now, before a swap can undo that.
-    at = @find_needless_size(chart) else return
-    proof coverage.size_adds_its_gain(chart.sizes(), at, @crowd.bodies, @crowd.allowances)
-    chart.remove(at)
+    if @find_needless_size(chart) is some(at) {
+      proof coverage.size_adds_its_gain(chart.sizes(), at, @crowd.bodies, @crowd.allowances)
+      chart.remove(at)
+      continue
+    }
+
+    // The offer is sought among other people than a swap is, so it may be a size that they missed.
+    one_more = @one_more(chart)
+    :helps(offer) = one_more else return one_more
+    at = @find_worse_size(chart, offer) else return one_more
+    exchange(edit chart, at, offer, @crowd)
   }
+}
+
+// An unlocked size in whose place the offered one would fit more people.
+fn Search.find_worse_size(edit self, chart: Chart, offer: Addition) -> Size? {
+  proved require offer.is_true_of(chart, @crowd.bodies, @crowd.allowances)
+  claim if result is some(at) {
+    at < chart.entries.size and is_worse(chart, at, offer.size, @crowd)
+  } else {
+    every at in 0..chart.entries.size { not is_worse(chart, at, offer.size, @crowd) }
+  }
+
+  for at, entry in chart.entries {
+    if entry.is_locked { continue }
+
+    own = @fittings.own(chart, at, @crowd)
+    lost = own.count() - @crowd.score(offer.size, own)
+    proof exchange_loses_own(chart, at, own, offer, lost, @crowd)
+    if offer.gain > lost { return at }
+  }
+
+  none
+}
+
+fn exchange(edit chart: Chart, at: Int, offer: Addition, crowd: Crowd) {
+  proved require offer.is_true_of(chart, crowd.bodies, crowd.allowances)
+  proved require 0 <= at < chart.entries.size, is_worse(chart, at, offer.size, crowd)
+  claim chart.entries.size == old chart.entries.size and chart.locks() == (old chart).locks()
+  claim fitted_count(chart, crowd) > fitted_count(old chart, crowd)
+
+  place = if at < offer.at { offer.at - 1 } else { offer.at }
+  chart.remove(at)
+  proof coverage.gain_is_delivered(chart.sizes(), offer.size, crowd.bodies, crowd.allowances)
+  chart.insert(place, offer.size)
+  proof coverage.size_adds_its_gain(chart.sizes(), place, crowd.bodies, crowd.allowances)
 }
 
 fn Search.swap_until_stuck(edit self, edit chart: Chart) {

@@ -49,7 +49,7 @@ test "a size is dropped once the others fit all of its wearers" {
   chart.insert(1, with_bust(920))
   var search = Search(customers)
   expect search.find_needless_size(chart) == 1
-  search.improve(edit chart)
+  _ = search.improve(edit chart)
   expect chart.sizes() == [with_bust(910)]
 }
 

@@ -111,3 +111,65 @@ spec fn is_no_worse(
       and next.gain == waiting.count(body => allowances.fits(next.size, body))
       and next.gain > (found?.gain else 0))
 }
+
+spec fn is_worse(chart: Chart, at: Int, offered: Figure, crowd: Crowd) -> Bool {
+  not chart.entries[at].is_locked
+    and coverage.fitted_count(chart.sizes_without(at) + [offered], crowd.bodies, crowd.allowances)
+      > fitted_count(chart, crowd)
+}
+
+// An exchange loses those whom only the old size fits, unless the offered one fits them too.
+proof fn exchange_loses_own(
+  chart: Chart,
+  at: Int,
+  own: People,
+  offer: Addition,
+  lost: Int,
+  crowd: Crowd,
+) {
+  require 0 <= at < chart.entries.size, offer.is_true_of(chart, crowd.bodies, crowd.allowances)
+
+  spec size = chart.entries[at].size
+  spec others = chart.sizes_without(at)
+  spec allowances = crowd.allowances
+
+  require crowd.is_gained_by(own, size, others), crowd.is_score(offer.size, own, own.count() - lost)
+
+  claim coverage.fitted_count(others + [offer.size], crowd.bodies, allowances)
+    == fitted_count(chart, crowd) + offer.gain - lost
+
+  own_are_lost_with_size(chart, at, own, crowd)
+  own_score_is_plain(crowd, own, size, others, offer.size)
+
+  prove every body in crowd.bodies {
+    coverage.is_fitted(chart.sizes(), body, allowances)
+      == (coverage.is_fitted(others, body, allowances) or allowances.fits(size, body))
+  }
+
+  prove coverage.gain(others, offer.size, crowd.bodies, allowances)
+    == offer.gain + own.count() - lost
+  coverage.gain_is_delivered(others, offer.size, crowd.bodies, allowances)
+}
+
+proof fn own_score_is_plain(
+  crowd: Crowd,
+  own: People,
+  size: Figure,
+  others: [Figure],
+  offered: Figure,
+) {
+  require crowd.is_gained_by(own, size, others)
+  claim every count: Int {
+    if crowd.is_score(offered, own, count) {
+      count == crowd.bodies.count(body => {
+        not coverage.is_fitted(others, body, crowd.allowances)
+          and crowd.allowances.fits(size, body)
+          and crowd.allowances.fits(offered, body)
+      })
+    }
+  }
+
+  score_is_plain(crowd, offered, own, body => {
+    not coverage.is_fitted(others, body, crowd.allowances) and crowd.allowances.fits(size, body)
+  })
+}
