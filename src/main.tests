@@ -986,3 +986,106 @@ test "nor does it where too many are poorly served for a full search" with scena
       == "  1      910    730  980   405     200  66.6%"
   })
 }
+
+test "a typo doesn't shut the other bodies out" with scenarios {
+  input = """
+    bust,waist,hip,back
+    900,720,980,400
+    960,780,1040,400
+    1020,840,1100,400
+    1080,900,1160,400
+    8400,660,920,400
+
+    """
+
+  with_tool(() => {
+    expect run_command("-", input).stdout.contains("Fitted: 4 of 5 people")
+  })
+}
+
+test "it's left out, and gets a warning" with scenarios {
+  input = """
+    bust,waist,hip,back
+    900,720,980,400
+    960,780,1040,400
+    1020,840,1100,400
+    8400,660,920,400
+
+    """
+
+  chart = """
+    Size chart (body measurements, mm)
+      size  bust  waist   hip  back  people  share
+      1      900    720   980   400       1  25.0%
+      2      960    780  1040   400       1  25.0%
+      3     1020    840  1100   400       1  25.0%
+    Fitted: 3 of 4 people (75.0%)
+
+    One more size would fit nobody new, as girths may not shrink between sizes.
+
+    Still poorly served: 1 person (median measurements, mm)
+      against the closest size                   bust  waist  hip  back  people  share
+      fuller bust, narrower waist, narrower hip  8400    660  920   400       1  25.0%
+
+    """
+
+  stdout = "{zero_allowances}\n{chart}"
+  with_tool(() => {
+    expect run_command("- {no_allowance}", input)
+      == CommandResult { stdout, stderr: too_large("1 body has", 5) }
+  })
+}
+
+const with_full_busts: List<Text> = [
+  "840,700,940,400", "950,770,1040,410", "1000,810,1060,405", "1040,840,1120,415",
+  "1400,750,1030,430", "1400,750,1030,430",
+]
+
+fn report_with_full_busts(options: Str) -> Text {
+  report_on(with_full_busts.map(row => row[..]), options)
+}
+
+test "a size for two people gives way to three sizes for one each" with scenarios {
+  expected = """
+    Size chart (body measurements, mm)
+      size  bust  waist   hip  back  people  share
+      1      840    700   940   400       1  16.6%
+      2      950    770  1040   410       1  16.6%
+      3     1000    810  1060   405       1  16.6%
+      4     1040    840  1120   415       1  16.6%
+    Fitted: 4 of 6 people (66.6%)
+
+    One more size would fit nobody new, as girths may not shrink between sizes.
+
+    Still poorly served: 2 people (median measurements, mm)
+      against the closest size                                bust  waist   hip  back  people  share
+      fuller bust, narrower waist, narrower hip, longer back  1400    750  1030   430       2  33.3%
+
+    """
+
+  with_tool(() => {
+    expect report_with_full_busts(no_allowance + each("", " --sizes 4")) == expected
+    expect report_with_full_busts("{no_allowance} --sizes 3").contains("Fitted: 3 of 6 people")
+  })
+}
+
+test "a locked size doesn't give way" with scenarios {
+  expected = """
+    Size chart (body measurements, mm)
+      size      bust  waist   hip  back  people  share
+      1          840    700   940   400       1  16.6%
+      2 locked  1400    750  1030   430       2  33.3%
+    Fitted: 3 of 6 people (50.0%)
+
+    One more size would fit nobody new, as girths may not shrink between sizes.
+
+    Still poorly served: 3 people (median measurements, mm)
+      against the closest size                              bust  waist   hip  back  people  share
+      smaller bust, fuller waist, fuller hip, shorter back  1000    810  1060   410       3  50.0%
+
+    """
+
+  with_tool(() => {
+    expect report_with_full_busts("{no_allowance} --lock 1400,750,1030,430") == expected
+  })
+}
