@@ -1,5 +1,5 @@
 import random
-import ./fit { Allowance, Length }
+import ./fit { Allowance, Length, Measure }
 import ./plain
 import ./sampling
 import ./samples { allowing, any_allowances, figure, plain_coverage, scattered }
@@ -135,6 +135,26 @@ test "where 200 or fewer are poorly served, no size would fit more of them" (see
       expect waiting.count(body => allowances.fits(size, body)) <= offered
     }
   }
+}
+
+// The usual figures are in order, so there's a chart within the budget that fits them all.
+test "with sizes to spare, an odd figure never costs more people than it brings" (seed: u32) {
+  var rng = random.new(seed), usual = List<Figure>(), latest = small
+  for _ in 0..2 + rng.below(5) {
+    latest = Figure.filled_by(measure => latest.at(measure) + rng.below(80))
+    usual.grow_by(1 + rng.below(2), latest)
+  }
+
+  (mistaken, wrong) = (Measure.all[rng.below(3)], [90, 1400, 9999][rng.below(3)])
+  odd = Figure.filled_by(measure => {
+    if measure == mistaken { wrong } else { small.at(measure) + rng.below(300) }
+  })
+
+  var bodies = usual + List.filled(1 + rng.below(3), odd)
+  rng.shuffle(edit bodies)
+  allowances = any_allowances(edit rng, [0, 10, 50][rng.below(3)])
+  chart = choose(Chart.of_locks([]), 8, Customers { bodies, allowances }).chart
+  expect plain_coverage(chart.sizes(), bodies, allowances) >= usual.size
 }
 
 // Small surveys of unrelated girths run out of gaps long before they run out of sizes.
