@@ -25,6 +25,7 @@ None.
     later ticket changes it.
 16. Without `--grade`, no unlocked size could move by itself to suit its wearers better, or be
     exchanged for the offer to fit more people.
+17. Asking for one more size gains at least what the report promised.
 
 ## Other rules
 - A length is from 1 to 65,535 mm, and an allowance from 0 to 65,535, as vector lanes have 16 bits.
@@ -54,7 +55,10 @@ None.
 - Without `--grade`, room is only made when no size can be added as the chart stands. It's made for
   the size that's found to fit the most people, and the others move no more than they must before
   they're settled.
-- Asking for one more size gains at least what the report promised, and the other sizes may move.
+- Without `--grade`, a size only gives way when there's room for nobody and a size is spare, and
+  never for a chart that fits just as many. The fewest added sizes are preferred.
+- When I ask for one more size, the other sizes may move or give way. So it may gain people even
+  after "One more size would fit nobody new", which only speaks of room.
 - Locks may be given in any order. They're refused if one is repeated, or if no order keeps their
   girths from shrinking. A locked size stays even if it fits nobody.
 - Candidates come from the bodies, and are sampled if a step has over 4,096. Every body is always

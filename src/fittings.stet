@@ -15,11 +15,11 @@ pub spec fn Fittings.are_true_of(self, crowd: Crowd) -> Bool {
 
 pub fn Fittings.new() -> Fittings { Fittings { by_size: Map() } }
 
-pub fn Fittings.unfitted(edit self, chart: Chart, crowd: Crowd) -> People {
+pub fn Fittings.unfitted(edit self, sizes: [Figure], crowd: Crowd) -> People {
   proved require @are_true_of(crowd)
-  claim @are_true_of(crowd) and crowd.is_left_by(result, chart.sizes())
+  claim @are_true_of(crowd) and crowd.is_left_by(result, sizes)
 
-  @without_fitted(crowd.everybody, chart.sizes(), crowd)
+  @without_fitted(crowd.everybody, sizes, crowd)
 }
 
 // The people whom entry `at` fits, and no other entry does.

@@ -17,7 +17,7 @@ pub fn choose(start: Chart, budget: Int, bodies: [Figure], allowances: Allowance
     } else if has_room(chart, bodies, allowances) {
       squeeze_in(edit chart, bodies, allowances)
     } else {
-      break
+      chart = with_size_replaced(chart, budget, bodies, allowances) else break
     }
 
     improve(edit chart, bodies, allowances)
@@ -225,7 +225,53 @@ fn can_grade(lineup: [Duty], girth: Measure, allowance: Allowance) -> Bool {
 }
 
 fn squeeze_in(edit chart: Chart, bodies: [Figure], allowances: Allowances) {
-  duties = duties_of(chart, bodies, allowances)
+  var duties = duties_of(chart, bodies, allowances)
+  waiting = unfitted(chart.sizes(), bodies, allowances)
+  _ = add_for(waiting, edit chart, edit duties, allowances) else panic("there's room, but no size")
+}
+
+// Tries up to four first sizes in the place of each unlocked one, and adds more after each.
+fn with_size_replaced(
+  chart: Chart,
+  budget: Int,
+  bodies: [Figure],
+  allowances: Allowances,
+) -> Chart? {
+  left_out = unfitted(chart.sizes(), bodies, allowances)
+  all_duties = duties_of(chart, bodies, allowances)
+  var better = List<Chart>()
+  for at, entry in chart.entries {
+    if entry.is_locked { continue }
+
+    var untried = copy left_out
+    for _ in 0..4 {
+      var trial = copy chart, duties = all_duties[..at] + all_duties[at + 1..]
+      trial.remove(at)
+      first = add_for(untried, edit trial, edit duties, allowances) else break
+      untried = unfitted([first], untried, allowances)
+      loop {
+        waiting = unfitted(trial.sizes(), bodies, allowances)
+        if waiting.size < left_out.size {
+          better.push(trial)
+          break
+        }
+
+        if trial.entries.size == budget { break }
+        _ = add_for(waiting, edit trial, edit duties, allowances) else break
+      }
+    }
+  }
+
+  better.min_by(found => max(found.entries.size, chart.entries.size + 1))
+}
+
+// Adds the best size for those `waiting` that the others can make way for, and returns it.
+fn add_for(
+  waiting: [Figure],
+  edit chart: Chart,
+  edit duties: List<Duty>,
+  allowances: Allowances,
+) -> Figure? {
   gaps = List.filled_by(duties.size + 1, at => {
     least = Figure.filled_by(measure => {
       lengths =
@@ -242,10 +288,11 @@ fn squeeze_in(edit chart: Chart, bodies: [Figure], allowances: Allowances) {
     Region { low: least, high: most }
   })
 
-  waiting = unfitted(chart.sizes(), bodies, allowances)
-  best = best_addition(gaps, waiting, allowances) else panic("there's room, but no size")
+  best = try best_addition(gaps, waiting, allowances)
   chart.make_way(best.at, best.size)
   chart.insert(best.at, best.size)
+  duties.insert(best.at, :fit(waiting.filter(body => allowances.fits(best.size, body))))
+  best.size
 }
 
 // The length that a size has to keep, or those that are `by` more than each of its wearers'.

@@ -113,12 +113,7 @@ pub fn is_there_for(unfitted: People, chart: Chart, crowd: Crowd) -> Bool {
 pub fn widest_gaps(chart: Chart, crowd: Crowd) -> List<Region> {
   claim are_widest(result, chart, crowd.bodies, crowd.allowances)
 
-  ranges = if crowd.is_small() {
-    List.filled_by(chart.entries.size, at => range_of(chart, at, crowd))
-  } else {
-    parallel.filled_by(chart.entries.size, at => range_of(chart, at, crowd))
-  }
-
+  ranges = ranges_of(chart, crowd)
   gaps = List.filled_by(ranges.size + 1, at => widest_gap(ranges, at))
   prove every at, gap in gaps {
     not gap.is_empty() and every size: Figure {
@@ -129,6 +124,19 @@ pub fn widest_gaps(chart: Chart, crowd: Crowd) -> List<Region> {
   }
 
   gaps
+}
+
+pub fn ranges_of(chart: Chart, crowd: Crowd) -> List<Region> {
+  claim result.size == chart.entries.size
+  claim every at, range in result {
+    is_range_of(range, chart, at, crowd.bodies, crowd.allowances)
+  }
+
+  if crowd.is_small() {
+    List.filled_by(chart.entries.size, at => range_of(chart, at, crowd))
+  } else {
+    parallel.filled_by(chart.entries.size, at => range_of(chart, at, crowd))
+  }
 }
 
 // Where entry `at` may move, if the others aren't in its way.
@@ -143,7 +151,7 @@ fn range_of(chart: Chart, at: Int, crowd: Crowd) -> Region {
 }
 
 // The sizes that fit every one of the wearers.
-fn fitting_all(wearers: [Figure], allowances: Allowances) -> Region {
+pub fn fitting_all(wearers: [Figure], allowances: Allowances) -> Region {
   claim every size: Figure {
     result.holds(size) == wearers.all(body => allowances.fits(size, body))
   }
@@ -157,7 +165,7 @@ fn fitting_all(wearers: [Figure], allowances: Allowances) -> Region {
 }
 
 // Each size may move within its range. It pushes those beyond it, so every range limits the gap.
-fn widest_gap(ranges: [Region], at: Int) -> Region {
+pub fn widest_gap(ranges: [Region], at: Int) -> Region {
   claim every size: Figure { result.holds(size) == clears(size, ranges, at) }
 
   var gap = every_figure

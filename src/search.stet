@@ -11,7 +11,7 @@ import ./region { Region }
 import ./room
 import ./settling
 
-part proofs/search
+part replacing, proofs/search
 
 // With no more than this many poorly served, the offer is the very best size that could be added.
 const max_searched_in_full = 200
@@ -107,7 +107,8 @@ fn Search.new(customers: Customers) -> Search {
   }
 }
 
-// Adds to `start` until it has `budget` sizes, or there's room for nobody who's left out.
+// Adds to `start` until it has `budget` sizes, or there's room for nobody who's left out and no
+// size is found that should give way.
 pub fn choose(start: Chart, budget: Int, customers: Customers) -> Choice {
   require start.entries.size <= budget
   claim result.chart.entries.size <= budget
@@ -123,19 +124,19 @@ pub fn choose(start: Chart, budget: Int, customers: Customers) -> Choice {
 
   var search = Search(customers), chart = copy start
   var one_more = search.one_more(chart)
-  while chart.entries.size < budget and one_more is not :fits_nobody {
+  while chart.entries.size < budget {
     decreases unfitted_count(chart, search.crowd)
 
     spec waiting = unfitted_count(chart, search.crowd)
-    if one_more is :helps(addition) {
-      add(edit chart, addition, search.crowd)
-    } else {
-      search.squeeze_in(edit chart)
+    match one_more {
+      :helps(addition) => add(edit chart, addition, search.crowd)
+      :needs_room => search.squeeze_in(edit chart)
+      :fits_nobody => chart = search.with_size_replaced(chart, budget) else break
     }
 
     one_more = search.improve(edit chart)
 
-    // The new size fits somebody new, and improving the chart loses nobody.
+    // Each of those fits more people, and improving the chart loses nobody.
     prove unfitted_count(chart, search.crowd) < waiting
   }
 
@@ -156,7 +157,7 @@ fn Search.one_more(edit self, chart: Chart) -> OneMore {
   claim result.is_best_for_few(chart, @crowd.bodies, @crowd.allowances)
 
   var offer = @best_addition(chart)
-  unfitted = @fittings.unfitted(chart, @crowd)
+  unfitted = @fittings.unfitted(chart.sizes(), @crowd)
   proof unfitted_are_plain(chart, unfitted, @crowd)
   if unfitted.count() <= max_searched_in_full {
     offer = very_best(offer, chart, @crowd.bodies_of(unfitted), @crowd.allowances)
@@ -202,7 +203,7 @@ fn Search.best_addition(edit self, chart: Chart, removed: Addition? = none) -> A
       and found.gain > (removed?.gain else 0)
   }
 
-  unfitted = @fittings.unfitted(chart, @crowd)
+  unfitted = @fittings.unfitted(chart.sizes(), @crowd)
   @findings.best_addition(chart.gaps(), chart.sizes(), removed, unfitted, @crowd)
 }
 
@@ -213,7 +214,7 @@ fn Search.squeeze_in(edit self, edit chart: Chart) {
   claim fitted_count(chart, @crowd) > fitted_count(old chart, @crowd)
 
   gaps = room.widest_gaps(chart, @crowd)
-  unfitted = @fittings.unfitted(chart, @crowd)
+  unfitted = @fittings.unfitted(chart.sizes(), @crowd)
   best = @findings.best_addition(gaps, chart.sizes(), none, unfitted, @crowd)
     else panic("if there's room for somebody, a size is found for her")
   prove room.can_make_way(chart, best.at, best.size, @crowd.bodies, @crowd.allowances)

@@ -175,7 +175,7 @@ test "any room is used by a spare size, or else by one more" (seed: u32) {
 
     fitted = plain_coverage(chart.sizes(), bodies, allowances)
     expect fitted >= promised
-    promised = fitted + Int(has_room)
+    promised = fitted + if one_more is :helps(next) { next.gain } else { Int(has_room) }
   }
 }
 

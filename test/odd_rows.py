@@ -41,7 +41,7 @@ def typo_costs_people(count, seed):
     return fitted(rows) < fitted(rows[:at] + rows[at + 1 :])
 
 
-for count, most in [(10, 5), (20, 5), (50, 5)]:
+for count, most in [(10, 0), (20, 1), (50, 1)]:
     costly = sum(typo_costs_people(count, seed) for seed in range(1, SURVEYS + 1))
     print(f"{count} bodies: {costly} of {SURVEYS} surveys")
     assert costly <= most

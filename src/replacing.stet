@@ -1,0 +1,99 @@
+// Lets a size that shuts people out give way to several others.
+part of search
+
+// How many different first sizes are tried in the place of each one.
+const max_tries = 4
+
+// A chart that's being tried out, and how far each of its sizes may move to make room.
+type Trial { chart: Chart, ranges: List<Region> }
+  claim @ranges.size == @chart.entries.size and every at, entry in @chart.entries {
+    if entry.is_locked { @ranges[at] == Region { low: entry.size, high: entry.size } }
+  }
+
+// A chart that fits more people, with other sizes in the place of an unlocked one. It's the first
+// found that needs at most one size more, or else the shortest. So a larger budget takes the same
+// one, and keeps the promise that this budget's report makes.
+fn Search.with_size_replaced(edit self, chart: Chart, budget: Int) -> Chart? {
+  require chart.entries.size < budget
+  claim if result is some(better) { is_improvement(better, chart, budget, @crowd) }
+
+  left_out = @count_unfitted(chart)
+  if left_out == 0 { return none }
+
+  // The tries would pile up findings, and few of them are of use once the chart has changed.
+  @findings = Findings()
+  whole = Trial { chart: copy chart, ranges: room.ranges_of(chart, @crowd) }
+  var best: Chart? = none, most_sizes = budget
+  for at, entry in chart.entries {
+    invariant most_sizes <= budget
+    invariant if best is some(better) { is_improvement(better, chart, budget, @crowd) }
+
+    if entry.is_locked { continue }
+
+    // Each try begins with people who were shut out, or the old size would just come back.
+    var served = chart.sizes()
+    for _ in 0..max_tries {
+      invariant most_sizes <= budget
+      invariant if best is some(better) { is_improvement(better, chart, budget, @crowd) }
+
+      var trial = whole.without(at)
+      served.push(@extend(edit trial, served) else break)
+      while @count_unfitted(trial.chart) >= left_out and trial.chart.entries.size < most_sizes {
+        invariant trial.chart.locks() == chart.locks() and trial.chart.entries.size <= budget
+        decreases most_sizes - trial.chart.entries.size
+
+        _ = @extend(edit trial, trial.chart.sizes()) else break
+      }
+
+      if @count_unfitted(trial.chart) >= left_out { continue }
+      if trial.chart.entries.size <= chart.entries.size + 1 { return trial.chart }
+
+      most_sizes = trial.chart.entries.size - 1
+      best = trial.chart
+    }
+  }
+
+  best
+}
+
+spec fn is_improvement(better: Chart, chart: Chart, budget: Int, crowd: Crowd) -> Bool {
+  better.entries.size <= budget
+    and better.locks() == chart.locks()
+    and fitted_count(better, crowd) > fitted_count(chart, crowd)
+}
+
+fn Trial.without(self, at: Int) -> Trial {
+  proved require 0 <= at < @chart.entries.size, not @chart.entries[at].is_locked
+  claim result.chart.entries.size == @chart.entries.size - 1
+  claim result.chart.locks() == @chart.locks()
+
+  var chart = copy @chart
+  chart.remove(at)
+  Trial { chart, ranges: @ranges[..at] + @ranges[at + 1..] }
+}
+
+// Makes room for the best size found for the people whom none of `served` fits, and returns it.
+fn Search.extend(edit self, edit trial: Trial, served: [Figure]) -> Figure? {
+  claim trial.chart.entries.size == old trial.chart.entries.size + Int(result is not none)
+  claim trial.chart.locks() == (old trial).chart.locks()
+
+  gaps = List.filled_by(trial.ranges.size + 1, at => room.widest_gap(trial.ranges, at))
+  unfitted = @fittings.unfitted(served, @crowd)
+  Addition { at, size, .. } = try @findings.best_addition(gaps, served, none, unfitted, @crowd)
+  gained = @crowd.bodies_of(unfitted).filter(body => @crowd.allowances.fits(size, body))
+
+  var chart = copy trial.chart, ranges = copy trial.ranges
+  chart.make_way(at, size)
+  chart.insert(at, size)
+  ranges.insert(at, room.fitting_all(gained, @crowd.allowances))
+  trial = Trial { chart, ranges }
+  size
+}
+
+fn Search.count_unfitted(edit self, chart: Chart) -> Int {
+  claim result == unfitted_count(chart, @crowd)
+
+  unfitted = @fittings.unfitted(chart.sizes(), @crowd)
+  proof unfitted_are_plain(chart, unfitted, @crowd)
+  unfitted.count()
+}
