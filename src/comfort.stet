@@ -27,16 +27,38 @@ pub fn best_size(wearers: [Figure], allowances: Allowances) -> Figure {
 // until there are `tightness_weight` others for each one who's tight.
 pub fn ideal_rank(count: Size) -> Size { count * tightness_weight / (tightness_weight + 1) }
 
-fn best_length(wearers: [Figure], measure: Measure, allowances: Allowances) -> Length {
+simd fn best_length(wearers: [Figure], measure: Measure, allowances: Allowances) -> Length {
   require wearers.size > 0
   claim every body in wearers { allowances.at(measure).admits(result, body.at(measure)) }
   claim is_ideal_at(result, wearers, measure, allowances.at(measure))
 
-  var lengths = wearers.map(body => body.at(measure))
-  lengths.sort_by_int(length => length)
-  ideal = lengths[ideal_rank(lengths.size)]
+  lengths = wearers.map(body => u16(body.at(measure)))
+  (least, most) = (lengths.min() else never, lengths.max() else never)
+  ideal = length_at_rank(lengths, ideal_rank(lengths.size), least, most)
   allowance = allowances.at(measure)
-  best = ideal.clamp(lengths[lengths.size - 1] - allowance.tight, lengths[0] + allowance.loose)
-  proof rank_splits(lengths, ideal_rank(lengths.size), best)
+  best = Int(ideal).clamp(Int(most) - allowance.tight, Int(least) + allowance.loose)
+  prove lengths.count(length => length <= ideal) + wearers.count(body => body.at(measure) > ideal)
+    == wearers.size
+  prove lengths.count(length => length < ideal) == wearers.count(body => body.at(measure) < ideal)
   best
+}
+
+// The length that sorting would put at `rank`. A few vector counts find it sooner than a sort.
+simd fn length_at_rank(lengths: [u16], rank: Size, least: u16, most: u16) -> u16 {
+  proved require rank < lengths.size, lengths.all(length => least <= length <= most)
+  claim least <= result <= most
+  claim lengths.count(length => length < result) <= rank
+  claim lengths.count(length => length <= result) > rank
+
+  var low = least, high = most
+  while low < high {
+    invariant least <= low <= high <= most
+    invariant lengths.count(length => length < low) <= rank
+    invariant lengths.count(length => length <= high) > rank
+
+    middle = low + (high - low) / 2
+    if lengths.count(length => length <= middle) > rank { high = middle } else { low = middle + 1 }
+  }
+
+  low
 }

@@ -345,11 +345,8 @@ pub fn Crowd.wearers_of(self, sizes: [Figure], at: Int) -> List<Figure> {
     proof rival_narrows(@bodies, sizes, other, at, @allowances)
     if other == at or not rivals.holds(rival) { continue }
 
-    margin = Int(other > at)  // A tie goes to the later size.
-    wearers.retain(body => {
-      (not @allowances.fits(rival, body))
-        | (discomfort(size, body) + margin <= discomfort(rival, body))
-    })
+    // A tie goes to the later size.
+    keep_staying(edit wearers, size, rival, Int(other > at), @allowances)
   }
 
   prove every body in @bodies {
@@ -358,6 +355,43 @@ pub fn Crowd.wearers_of(self, sizes: [Figure], at: Int) -> List<Figure> {
   }
 
   wearers
+}
+
+// Keeps the wearers whom the rival doesn't fit, or suits worse than their size by at least
+// `margin`.
+simd fn keep_staying(
+  edit wearers: List<Figure>,
+  size: Figure,
+  rival: Figure,
+  margin: Int,
+  allowances: Allowances,
+) {
+  claim wearers == (old wearers).filter(body => stays(body, size, rival, margin, allowances))
+
+  // The tests have a loop of their own so that they're vectorized, and the copying takes no branch.
+  marks = wearers.map(body => stays(body, size, rival, margin, allowances))
+  var count = 0
+  for at, is_kept in marks {
+    invariant 0 <= count <= at and wearers.size == marks.size
+    invariant every later in at..marks.size { wearers[later] == (old wearers)[later] }
+    invariant wearers[..count]
+      == (old wearers)[..at].filter(body => stays(body, size, rival, margin, allowances))
+
+    wearers[count] = wearers[at]
+    count += Int(is_kept)
+  }
+
+  wearers.truncate(count)
+}
+
+inline fn stays(
+  body: Figure,
+  size: Figure,
+  rival: Figure,
+  margin: Int,
+  allowances: Allowances,
+) -> Bool {
+  (not allowances.fits(rival, body)) | (discomfort(rival, body) - discomfort(size, body) >= margin)
 }
 
 // A group's bodies are those that a plain filter keeps.

@@ -18,15 +18,6 @@ spec fn total_at(length: Length, wearers: [Figure], measure: Measure) -> Int {
   wearers.sum(body => discomfort_at(length, body.at(measure)))
 }
 
-proof fn rank_splits(sorted: [Length], rank: Int, length: Int) {
-  require 0 <= rank < sorted.size, sorted.is_sorted()
-  claim if length >= sorted[rank] { sorted.count(other => other > length) < sorted.size - rank }
-  claim if length <= sorted[rank] { sorted.count(other => other < length) <= rank }
-
-  count_join(sorted[..rank + 1], sorted[rank + 1..], other => other > length)
-  count_join(sorted[..rank], sorted[rank..], other => other < length)
-}
-
 proof fn growing_costs(ideal: Int, near: Length, far: Length, wearers: [Figure], measure: Measure) {
   require ideal <= near <= far
   claim total_at(far, wearers, measure) - total_at(near, wearers, measure)

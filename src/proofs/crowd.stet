@@ -274,10 +274,8 @@ proof fn rival_narrows(
 
   spec before = bodies.filter(body => wins_among(sizes, other, at, body, allowances))
   spec after = bodies.filter(body => wins_among(sizes, other + 1, at, body, allowances))
-  claim after == before.filter(body => {
-    not allowances.fits(sizes[other], body)
-      or discomfort(sizes[at], body) + Int(other > at) <= discomfort(sizes[other], body)
-  })
+  claim after
+    == before.filter(body => stays(body, sizes[at], sizes[other], Int(other > at), allowances))
 
   claim if other == at
       or not Region.fitted_by(sizes[at], allowances)
