@@ -137,6 +137,13 @@ test "where 200 or fewer are poorly served, no size would fit more of them" (see
   }
 }
 
+// Each odd figure shuts out the other, and is roomier than any usual one, so it's tried first.
+test "a size gives way even if another odd figure would be the first to take its place" {
+  bodies = [small, medium, large, figure(9000, 500, 800, 400), figure(700, 500, 8000, 400)]
+  chart = choose(Chart.of_locks([]), 8, Customers { bodies, allowances: allowing(10, 30) }).chart
+  expect chart.sizes() == [small, medium, large]
+}
+
 // The usual figures are in order, so there's a chart within the budget that fits them all.
 test "with sizes to spare, an odd figure never costs more people than it brings" (seed: u32) {
   var rng = random.new(seed), usual = List<Figure>(), latest = small
@@ -155,6 +162,7 @@ test "with sizes to spare, an odd figure never costs more people than it brings"
   allowances = any_allowances(edit rng, [0, 10, 50][rng.below(3)])
   chart = choose(Chart.of_locks([]), 8, Customers { bodies, allowances }).chart
   expect plain_coverage(chart.sizes(), bodies, allowances) >= usual.size
+  expect_plain_choices(Chart.of_locks([]), 8, bodies, allowances)
 }
 
 // Small surveys of unrelated girths run out of gaps long before they run out of sizes.
