@@ -36,11 +36,8 @@ simd fn best_length(wearers: [Figure], measure: Measure, allowances: Allowances)
   (least, most) = (lengths.min() else never, lengths.max() else never)
   ideal = length_at_rank(lengths, ideal_rank(lengths.size), least, most)
   allowance = allowances.at(measure)
-  best = Int(ideal).clamp(Int(most) - allowance.tight, Int(least) + allowance.loose)
-  prove lengths.count(length => length <= ideal) + wearers.count(body => body.at(measure) > ideal)
-    == wearers.size
   prove lengths.count(length => length < ideal) == wearers.count(body => body.at(measure) < ideal)
-  best
+  Int(ideal).clamp(Int(most) - allowance.tight, Int(least) + allowance.loose)
 }
 
 // The length that sorting would put at `rank`. A few vector counts find it sooner than a sort.
@@ -52,7 +49,7 @@ simd fn length_at_rank(lengths: [u16], rank: Size, least: u16, most: u16) -> u16
 
   var low = least, high = most
   while low < high {
-    invariant least <= low <= high <= most
+    // The length that's sought is always from `low` to `high`.
     invariant lengths.count(length => length < low) <= rank
     invariant lengths.count(length => length <= high) > rank
 

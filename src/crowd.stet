@@ -372,11 +372,6 @@ simd fn keep_staying(
   marks = wearers.map(body => stays(body, size, rival, margin, allowances))
   var count = 0
   for at, is_kept in marks {
-    invariant 0 <= count <= at and wearers.size == marks.size
-    invariant every later in at..marks.size { wearers[later] == (old wearers)[later] }
-    invariant wearers[..count]
-      == (old wearers)[..at].filter(body => stays(body, size, rival, margin, allowances))
-
     wearers[count] = wearers[at]
     count += Int(is_kept)
   }

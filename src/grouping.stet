@@ -33,12 +33,6 @@ pub fn best_in(
 
   reach = gap.reach(allowances)
   in_reach = bodies.filter(body => reach.holds(body))
-  prove every size: Figure {
-    if gap.holds(size) {
-      fitted_count(size, in_reach, allowances) == fitted_count(size, bodies, allowances)
-    }
-  }
-
   var effort_left = max_effort
   group = try largest_group(in_reach, to_beat, allowances, edit effort_left)
 

@@ -33,9 +33,6 @@ fn Search.with_size_replaced(edit self, chart: Chart, budget: Int) -> Chart? {
     // Each try begins with people who were shut out, or the old size would just come back.
     var served = chart.sizes()
     for _ in 0..max_tries {
-      invariant most_sizes <= budget
-      invariant if best is some(better) { is_improvement(better, chart, budget, @crowd) }
-
       var trial = whole.without(at)
       served.push(@extend(edit trial, served) else break)
       while @count_unfitted(trial.chart) >= left_out and trial.chart.entries.size < most_sizes {

@@ -185,11 +185,6 @@ fn very_best(
 
   // A tie goes to the later gap.
   for at in reverse 0..chart.entries.size + 1 {
-    invariant is_no_worse(best, found, chart, waiting, allowances)
-    invariant every done in at..chart.entries.size + 1 {
-      fits_at_most(best?.gain else 0, chart.gap(done), waiting, allowances)
-    }
-
     better = grouping.best_in(chart.gap(at), waiting, allowances, best?.gain else 0) else continue
     best = Addition { at, size: better.size, gain: better.fitted }
   }

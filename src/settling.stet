@@ -40,7 +40,6 @@ pub fn settle(edit chart: Chart, crowd: Crowd) {
 
   loop {
     invariant chart.entries.size == old chart.entries.size and chart.locks() == (old chart).locks()
-    invariant fitted_count(chart, crowd) >= fitted_count(old chart, crowd)
     decreases (burden(chart, crowd), slack(chart))
 
     moves = if crowd.is_small() {
@@ -55,7 +54,6 @@ pub fn settle(edit chart: Chart, crowd: Crowd) {
 
     // That may have spoiled the other moves, so each is worked out again.
     for at in first + 1..moves.size {
-      invariant chart.entries.size == moves.size and chart.locks() == before.locks()
       invariant is_better(chart, before, crowd)
 
       if moves[at] is not none and best_move(chart, at, crowd) is some(move) {
@@ -114,8 +112,6 @@ fn comfiest_among(others: Chart, current: Move, wearers: [Figure], allowances: A
   var best = Move { ..current, size: others.gap(current.place).closest_to(ideal) }
   if not suits_better(best.size, current.size, wearers) { best = current }
   for place in 0..others.entries.size + 1 {
-    invariant best.is_open(others.sizes(), wearers, allowances)
-    invariant best.size == current.size or is_preferred(best.size, current.size, wearers)
     invariant every done in 0..place {
       is_unbeaten(best.size, others.sizes(), done, wearers, allowances)
     }

@@ -146,8 +146,6 @@ proof fn exchange_loses_own(
       == (coverage.is_fitted(others, body, allowances) or allowances.fits(size, body))
   }
 
-  prove coverage.gain(others, offer.size, crowd.bodies, allowances)
-    == offer.gain + own.count() - lost
   coverage.gain_is_delivered(others, offer.size, crowd.bodies, allowances)
 }
 

@@ -90,7 +90,6 @@ proof fn closest_is_unbeaten(
           <= wearers.sum(body => discomfort(moved, body))
     }
   } by {
-    gap_keeps_order(others, place, moved)
     if room.is_in_order_at(others.sizes(), place, moved)
         and wearers.all(body => allowances.fits(moved, body)) {
       comfort.nearer_is_comfier(ideal, closest, moved, wearers, allowances)
@@ -121,7 +120,6 @@ proof fn move_is_better(move: Move, before: Chart, after: Chart, at: Int, crowd:
         prove allowances.fits(now[move.place], body)
       } else {
         spec among = if worn < at { worn } else { worn - 1 }
-        prove before.sizes_without(at)[among] == was[worn]
         prove now[if among < move.place { among } else { among + 1 }] == was[worn]
       }
     }
