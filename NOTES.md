@@ -1,9 +1,8 @@
 # Notes
 
-## Open questions
-None.
-
 ## Rules that must always hold
+These hold with or without `--grade`, unless they say otherwise.
+
 1. Nobody is counted as fitted unless one size is within the allowance at all four measurements.
 2. The counts are exactly those of checking each body by hand, in whole millimeters.
 3. A size that I locked is in the chart, exactly as I gave it.
@@ -13,19 +12,14 @@ None.
 7. No body in my file is skipped or rounded. A row that can't be read stops the run.
 8. Nobody is left out while I have a size to spare and there's room for her. In a graded chart,
    there's room if continuing its steps from either end, within my budget, would fit her.
-9. Making room never moves a locked size, and never lowers the number fitted.
+9. Making room never lowers the number fitted.
 10. No line of my file is swallowed by another row without my being told.
 11. In a graded chart, each size differs from the one before by exactly the printed steps, and a
     step that I gave is never changed.
-12. A graded chart keeps my locks and my budget, and its counts are exact.
-13. Without `--grade`, every answer is as it was before that option, and no slower, except where a
-    later ticket changes it.
-14. A file in centimeters gives the same report as the same bodies in millimeters.
-15. Without `--cm`, every answer is as it was before that option, and no slower, except where a
-    later ticket changes it.
-16. Without `--grade`, no unlocked size could move by itself to suit its wearers better, or be
+12. A file in centimeters gives the same report as the same bodies in millimeters.
+13. Without `--grade`, no unlocked size could move by itself to suit its wearers better, or be
     exchanged for the offer to fit more people.
-17. Asking for one more size gains at least what the report promised.
+14. Asking for one more size gains at least what the report promised.
 
 ## Other rules
 - A length is from 1 to 65,535 mm, and an allowance from 0 to 65,535, as vector lanes have 16 bits.
@@ -57,8 +51,6 @@ None.
   they're settled.
 - Without `--grade`, a size only gives way when there's room for nobody and a size is spare, and
   never for a chart that fits just as many. The fewest added sizes are preferred.
-- When I ask for one more size, the other sizes may move or give way. So it may gain people even
-  after "One more size would fit nobody new", which only speaks of room.
 - Locks may be given in any order. They're refused if one is repeated, or if no order keeps their
   girths from shrinking. A locked size stays even if it fits nobody.
 - Candidates come from the bodies, and are sampled if a step has over 4,096. Every body is always
