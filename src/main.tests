@@ -21,6 +21,53 @@ fn refusal(exit_code: u8, message: Str) -> CommandResult {
   CommandResult { exit_code, stderr: "sizes: {message}\n" }
 }
 
+// The options that ask for some allowances, and the section that the report then begins with.
+data Allowing { options: Text, section: Text }
+
+const usual_allowances = Allowing {
+  options: "",
+  section: """
+    Allowances (mm)
+             bust  waist  hip  back
+      tight    20     25   25    15
+      loose    40     50   50    25
+
+    """,
+}
+
+const zero_allowances = Allowing {
+  options: "--bust 0,0 --waist 0,0 --hip 0,0 --back 0,0",
+  section: """
+    Allowances (mm)
+             bust  waist  hip  back
+      tight     0      0    0     0
+      loose     0      0    0     0
+
+    """,
+}
+
+const waist_allowance = Allowing {
+  options: "--bust 0,0 --hip 0,0 --back 0,0",
+  section: """
+    Allowances (mm)
+             bust  waist  hip  back
+      tight     0     25    0     0
+      loose     0     50    0     0
+
+    """,
+}
+
+// The whole report, given all of it from the size chart on.
+fn Allowing.above(self, rest: Str) -> Text { "{@section}\n{rest}" }
+
+// The report on these rows, from the size chart on. The run has to succeed with no warning.
+fn report_on(rows: [Str], options: Str = "", allowing: Allowing = usual_allowances) -> Text {
+  input = "bust,waist,hip,back\n" + rows.join("\n")
+  result = run_command("- {allowing.options} {options}", input)
+  expect result.exit_code == 0 and result.stderr == ""
+  result.stdout.strip_prefix(allowing.above("")) else panic("the allowances come first")
+}
+
 test "a whole report" with scenarios {
   expected = """
     Allowances (mm)
@@ -62,22 +109,6 @@ test "the report says when the order of girths shuts somebody out" with scenario
   })
 }
 
-// The report on these rows when only the waist has any allowance, from the size chart on.
-fn report_by_waist(rows: [Str], options: Str = "") -> Text {
-  allowances = """
-    Allowances (mm)
-             bust  waist  hip  back
-      tight     0     25    0     0
-      loose     0     50    0     0
-
-    """
-
-  input = "bust,waist,hip,back\n" + rows.join("\n")
-  result = run_command("- --bust 0,0 --hip 0,0 --back 0,0 {options}".trim(), input)
-  expect result.exit_code == 0 and result.stderr == ""
-  result.stdout.strip_prefix(allowances + "\n") else panic("the allowances come first")
-}
-
 test "a spare size is used if another has to move for it" with scenarios {
   with_tool(() => {
     result = run_command("-", input: "bust,waist,hip,back\n900,760,1000,400\n1000,700,1100,400")
@@ -96,7 +127,8 @@ test "a size moves to the very edge of its wearer's allowance" with scenarios {
     """
 
   with_tool(() => {
-    expect report_by_waist(["900,775,1000,400", "1000,700,1100,400"]) == expected
+    expect report_on(["900,775,1000,400", "1000,700,1100,400"], allowing: waist_allowance)
+      == expected
   })
 }
 
@@ -113,7 +145,8 @@ test "sizes beyond the neighbor move too" with scenarios {
 
   (small, medium, large) = ("900,775,1000,400", "1000,700,1100,400", "1100,710,1200,400")
   with_tool(() => {
-    expect report_by_waist([small, medium, medium, medium, large, large]) == expected
+    expect report_on([small, medium, medium, medium, large, large], allowing: waist_allowance)
+      == expected
   })
 }
 
@@ -134,8 +167,9 @@ test "a full chart says when one more size needs the others to move" with scenar
 
   rows = ["900,775,1000,400", "1000,700,1100,400", "1000,700,1100,400"]
   with_tool(() => {
-    expect report_by_waist(rows, "--sizes 1") == expected
-    expect report_by_waist(rows, "--sizes 2").ends_with("Fitted: 3 of 3 people (100.0%)\n")
+    expect report_on(rows, "--sizes 1", waist_allowance) == expected
+    expect report_on(rows, "--sizes 2", waist_allowance)
+      .ends_with("Fitted: 3 of 3 people (100.0%)\n")
   })
 }
 
@@ -156,7 +190,7 @@ test "a millimeter beyond a wearer's allowance, there's no room" with scenarios 
 
   rows = ["900,776,1000,400", "1000,700,1100,400", "1000,700,1100,400"]
   with_tool(() => {
-    expect report_by_waist(rows, each("", "--sizes 1")) == expected
+    expect report_on(rows, each("", "--sizes 1"), waist_allowance) == expected
   })
 }
 
@@ -177,7 +211,7 @@ test "a locked size doesn't move to make room" with scenarios {
 
   rows = ["900,775,1000,400", "1000,700,1100,400"]
   with_tool(() => {
-    expect report_by_waist(rows, "--lock 1000,700,1100,400") == expected
+    expect report_on(rows, "--lock 1000,700,1100,400", waist_allowance) == expected
   })
 }
 
@@ -241,18 +275,26 @@ test "a wrong option is refused" with scenarios {
   })
 }
 
-fn too_small(bodies: Str, line: Int) -> Text {
-  "sizes: warning: {bodies} a bust, waist or hip under 200 or a back under 100, the first on line "
-    + "{line}; lengths are read as millimeters\n"
+table Oddity | in_millimeters: Str             | in_centimeters: Str {
+  tiny       | "under 200 or a back under 100" | "under 20 or a back under 10"
+  huge       | "over 3000 or a back over 800"  | "over 300 or a back over 80"
+}
+
+// The warning about the tiny or the huge bodies that are on these lines, if there are any.
+fn body_warning(oddity: Oddity, lines: [Int], unit: Unit = :millimeters) -> Text {
+  first = lines.first() else return ""
+  bodies = if lines.size == 1 { "1 body has" } else { "{lines.size} bodies have" }
+  (limits, read_as) = match unit {
+    :millimeters => (oddity.in_millimeters, "millimeters")
+    :centimeters => (oddity.in_centimeters, "centimeters")
+  }
+
+  "sizes: warning: {bodies} a bust, waist or hip {limits}, the first on line {first}; lengths are "
+    + "read as {read_as}\n"
 }
 
 test "a file in centimeters gets a warning, and the same report" with scenarios {
-  stdout = """
-    Allowances (mm)
-             bust  waist  hip  back
-      tight    20     25   25    15
-      loose    40     50   50    25
-
+  chart = """
     Size chart (body measurements, mm)
       size  bust  waist  hip  back  people   share
       1      120    100  130    43       2  100.0%
@@ -260,19 +302,15 @@ test "a file in centimeters gets a warning, and the same report" with scenarios 
 
     """
 
+  stdout = usual_allowances.above(chart)
   with_tool(() => {
     expect run_command("-", input: "bust,waist,hip,back\n90,76,100,40\n120,100,130,43\n")
-      == CommandResult { stdout, stderr: too_small("2 bodies have", 2) }
+      == CommandResult { stdout, stderr: body_warning(:tiny, [2, 3]) }
   })
 }
 
 test "so does a file that's cut off within its last number" with scenarios {
-  stdout = """
-    Allowances (mm)
-             bust  waist  hip  back
-      tight    20     25   25    15
-      loose    40     50   50    25
-
+  chart = """
     Size chart (body measurements, mm)
       size  bust  waist   hip  back  people  share
       1      900    760  1000   400       1  50.0%
@@ -281,21 +319,17 @@ test "so does a file that's cut off within its last number" with scenarios {
 
     """
 
+  stdout = usual_allowances.above(chart)
   with_tool(() => {
     expect run_command("-", input: "bust,waist,hip,back\n900,760,1000,400\n1000,860,1100,41")
-      == CommandResult { stdout, stderr: too_small("1 body has", 3) }
+      == CommandResult { stdout, stderr: body_warning(:tiny, [3]) }
   })
-}
-
-fn too_large(bodies: Str, line: Int) -> Text {
-  "sizes: warning: {bodies} a bust, waist or hip over 3000 or a back over 800, the first on line "
-    + "{line}; lengths are read as millimeters\n"
 }
 
 test "the warnings count just the bodies that are beyond a limit" (seed: u32) with scenarios {
   var rng = random.new(seed)
   var input = "\n".repeat(rng.below(2)) + "bust,waist,hip,back\n"
-  var small_lines = List<Int>(), large_lines = List<Int>()
+  var tiny_lines = List<Int>(), huge_lines = List<Int>()
   for _ in 0..=rng.below(4) {
     input += "\n".repeat(rng.below(2))
     line = input.count("\n") + 1
@@ -304,27 +338,19 @@ test "the warnings count just the bodies that are beyond a limit" (seed: u32) wi
       usual = [least, least, least + 1, least + 99, least + 700, most - 1, most, most]
       odd = [least - 99, least - 1, most + 1, 9999]
       length = if rng.below(4) == 0 { odd[rng.below(4)] } else { usual[rng.below(8)] }
-      if length < least { small_lines.push_unique(line) }
-      if length > most { large_lines.push_unique(line) }
+      if length < least { tiny_lines.push_unique(line) }
+      if length > most { huge_lines.push_unique(line) }
       lengths.push("{length}")
     }
 
     input += lengths.join(",") + "\n"
   }
 
-  expected = warning_for(small_lines, too_small) + warning_for(large_lines, too_large)
+  expected = body_warning(:tiny, tiny_lines) + body_warning(:huge, huge_lines)
   with_tool(() => {
     result = run_command(each("-", "- -n 2 --grade 40,40,40,5"), input)
     expect result.exit_code == 0 and result.stderr == expected
   })
-}
-
-fn warning_for(lines: [Int], worded: fn(Str, Int) -> Text) -> Text {
-  match lines {
-    [] => ""
-    [only] => worded("1 body has", only)
-    [first, ..] => worded("{lines.size} bodies have", first)
-  }
 }
 
 fn spanning(rows: Str, first: Int, last: Int) -> Text {
@@ -342,12 +368,7 @@ const with_dittos = """
   """
 
 test "ditto marks that hide a body get a warning, and the same report" with scenarios {
-  stdout = """
-    Allowances (mm)
-             bust  waist  hip  back
-      tight    20     25   25    15
-      loose    40     50   50    25
-
+  chart = """
     Size chart (body measurements, mm)
       size  bust  waist   hip  back  people   share
       1      930    760  1000   400       3  100.0%
@@ -355,6 +376,7 @@ test "ditto marks that hide a body get a warning, and the same report" with scen
 
     """
 
+  stdout = usual_allowances.above(chart)
   with_tool(() => {
     expect run_command("-", input: with_dittos)
       == CommandResult { stdout, stderr: spanning("1 row spans", 3, 4) }
@@ -365,7 +387,7 @@ test "a file may get every warning, and a refused run gets none" with scenarios 
   input = with_dittos + "90,76,100,4000,\n"
   with_tool(() => {
     expect run_command("-", input).stderr
-      == too_small("1 body has", 6) + too_large("1 body has", 6) + spanning("1 row spans", 3, 4)
+      == body_warning(:tiny, [6]) + body_warning(:huge, [6]) + spanning("1 row spans", 3, 4)
     expect run_command("-", input + "90,76,100,0,\n")
       == refusal(1, "-: line 7: back must be whole millimeters, from 1 to 65535")
     expect run_command("- --lock 1,2,3,4 --lock 1,2,3,4", input)
@@ -431,15 +453,6 @@ test "no line is swallowed by another row without a warning" (seed: u32) with sc
   })
 }
 
-const no_allowance = "--bust 0,0 --waist 0,0 --hip 0,0 --back 0,0"
-
-// The report on these rows, from the size chart on.
-fn report_on(rows: [Str], options: Str) -> Text {
-  result = run_command("- {options}", input: "bust,waist,hip,back\n" + rows.join("\n"))
-  expect result.exit_code == 0 and result.stderr == ""
-  copy result.stdout.cut_text("\n\n").1 else panic("the allowances come first")
-}
-
 test "a graded size between two others stays, even if it fits nobody" with scenarios {
   expected = """
     Size chart (body measurements, mm)
@@ -485,8 +498,8 @@ test "open steps are chosen, and the back's may be negative" with scenarios {
     """
 
   rows = ["900,700,1000,410", "940,745,1035,408", "1020,835,1105,404", "1060,880,1140,402"]
-  options = "--grade any --sizes 5 {no_allowance}"
-  with_tool(() => { expect report_on(rows, options) == expected })
+  options = "--grade any --sizes 5"
+  with_tool(() => { expect report_on(rows, options, zero_allowances) == expected })
 }
 
 test "two locks get the best of the steps that lead through them" with scenarios {
@@ -515,9 +528,19 @@ test "two locks get the best of the steps that lead through them" with scenarios
     "880,690,960,408", "920,740,1000,410", "965,800,1045,412", "1010,850,1090,414",
     "1040,890,1120,416", "1085,945,1165,418",
   ]
-  options = "--grade any --sizes 4 --bust 10,10 --waist 10,10 --hip 10,10 --back 5,5"
-    + " --lock 1040,890,1120,416 --lock 920,740,1000,410"
-  with_tool(() => { expect report_on(rows, options) == expected })
+  narrow = Allowing {
+    options: "--bust 10,10 --waist 10,10 --hip 10,10 --back 5,5",
+    section: """
+      Allowances (mm)
+               bust  waist  hip  back
+        tight    10     10   10     5
+        loose    10     10   10     5
+
+      """,
+  }
+
+  options = "--grade any --sizes 4 --lock 1040,890,1120,416 --lock 920,740,1000,410"
+  with_tool(() => { expect report_on(rows, options, narrow) == expected })
 }
 
 test "a graded chart goes past a size that fits nobody, and no further than it must"
@@ -566,8 +589,8 @@ test "a chart of one size has no steps yet" with scenarios {
     "900,700,1000,400", "900,700,1000,400", "900,700,1000,400", "950,760,1040,405",
     "1000,800,1100,410", "1000,800,1100,410",
   ]
-  options = "--grade 50,any,any,any --sizes 1 {no_allowance}"
-  with_tool(() => { expect report_on(rows, options) == expected })
+  options = "--grade 50,any,any,any --sizes 1"
+  with_tool(() => { expect report_on(rows, options, zero_allowances) == expected })
 }
 
 test "a graded chart leaves its first choice for a better pair" with scenarios {
@@ -593,8 +616,8 @@ test "a graded chart leaves its first choice for a better pair" with scenarios {
     "800,600,900,400", "800,600,900,400", "900,700,1000,410", "940,740,1040,415",
     "940,740,1040,415", "980,780,1080,420", "980,780,1080,420",
   ]
-  options = "--grade 40,40,40,5 --sizes 2 {no_allowance}"
-  with_tool(() => { expect report_on(rows, options) == expected })
+  options = "--grade 40,40,40,5 --sizes 2"
+  with_tool(() => { expect report_on(rows, options, zero_allowances) == expected })
 }
 
 test "locks that no graded chart can hold are refused before the file is read" with scenarios {
@@ -643,22 +666,6 @@ test "so is one size that fits everybody" with scenarios {
   })
 }
 
-const zero_allowances = """
-  Allowances (mm)
-           bust  waist  hip  back
-    tight     0      0    0     0
-    loose     0      0    0     0
-
-  """
-
-const usual_allowances = """
-  Allowances (mm)
-           bust  waist  hip  back
-    tight    20     25   25    15
-    loose    40     50   50    25
-
-  """
-
 // Checks that these centimeters give this result, both from a file and from standard input.
 fn expect_from_centimeters(input: Str, options: Str, expected: CommandResult) {
   with_tool(() => {
@@ -686,8 +693,8 @@ test "centimeters may have decimals, and the report is in millimeters" with scen
 
     """
 
-  stdout = "{zero_allowances}\n{chart}"
-  expect_from_centimeters(input, no_allowance, CommandResult { stdout })
+  stdout = zero_allowances.above(chart)
+  expect_from_centimeters(input, zero_allowances.options, CommandResult { stdout })
 }
 
 test "locks, steps and allowances stay in millimeters" with scenarios {
@@ -718,7 +725,7 @@ test "locks, steps and allowances stay in millimeters" with scenarios {
 
     """
 
-  stdout = "{usual_allowances}\n{chart}"
+  stdout = usual_allowances.above(chart)
   expect_from_centimeters(
     input,
     "--sizes 1 --lock 920,740,1000,410 --grade 40,40,40,5",
@@ -743,8 +750,8 @@ test "one file may use both decimal marks, and anything in its other columns" wi
 
     """
 
-  stdout = "{zero_allowances}\n{chart}"
-  expect_from_centimeters(input, no_allowance, CommandResult { stdout })
+  stdout = zero_allowances.above(chart)
+  expect_from_centimeters(input, zero_allowances.options, CommandResult { stdout })
 }
 
 test "a decimal comma is quoted where commas separate the cells" with scenarios {
@@ -763,7 +770,7 @@ test "a decimal comma is quoted where commas separate the cells" with scenarios 
 
     """
 
-  stdout = "{usual_allowances}\n{chart}"
+  stdout = usual_allowances.above(chart)
   expect_from_centimeters(input, "--sizes 1 --lock 925,745,1000,410", CommandResult { stdout })
 }
 
@@ -786,12 +793,9 @@ test "the warnings about small and huge bodies speak in the file's unit" with sc
 
     """
 
-  stdout = "{zero_allowances}\n{chart}"
-  stderr = "sizes: warning: 1 body has a bust, waist or hip under 20 or a back under 10, the first "
-    + "on line 3; lengths are read as centimeters\n"
-    + "sizes: warning: 1 body has a bust, waist or hip over 300 or a back over 80, the first "
-    + "on line 4; lengths are read as centimeters\n"
-  expect_from_centimeters(input, no_allowance, CommandResult { stdout, stderr })
+  stdout = zero_allowances.above(chart)
+  stderr = body_warning(:tiny, [3], :centimeters) + body_warning(:huge, [4], :centimeters)
+  expect_from_centimeters(input, zero_allowances.options, CommandResult { stdout, stderr })
 }
 
 test "a mistake in centimeters names its line and its measurement" with scenarios {
@@ -863,8 +867,8 @@ test "the same bodies get the same report and warnings in either unit" (seed: u3
   with_tool(() => {
     usual = run_command("- {options}", input: millimeters)
     stderr = usual.stderr
-      .replace("under 200 or a back under 100", "under 20 or a back under 10")
-      .replace("over 3000 or a back over 800", "over 300 or a back over 80")
+      .replace(Oddity.tiny.in_millimeters, Oddity.tiny.in_centimeters)
+      .replace(Oddity.huge.in_millimeters, Oddity.huge.in_centimeters)
       .replace("millimeters", "centimeters")
 
     expect run_command("- --cm {options}", input: centimeters)
@@ -893,10 +897,10 @@ test "huge bodies get a warning, and are still counted" with scenarios {
 
     """
 
-  stdout = "{zero_allowances}\n{chart}"
+  stdout = zero_allowances.above(chart)
   with_tool(() => {
-    expect run_command("- {no_allowance}", input)
-      == CommandResult { stdout, stderr: too_large("3 bodies have", 3) }
+    expect run_command("- {zero_allowances.options}", input)
+      == CommandResult { stdout, stderr: body_warning(:huge, [3, 4, 5]) }
   })
 }
 
@@ -910,12 +914,11 @@ test "millimeters that are read as centimeters get a warning" with scenarios {
 
     """
 
-  stderr = "sizes: warning: 1 body has a bust, waist or hip over 300 or a back over 80, the first "
-    + "on line 2; lengths are read as centimeters\n"
+  stderr = body_warning(:huge, [2], :centimeters)
   expect_from_centimeters(
     "bust,waist,hip,back\n900,700,1000,400\n",
-    "--grade 40,40,40,5 {no_allowance}",
-    CommandResult { stdout: "{zero_allowances}\n{chart}", stderr },
+    "--grade 40,40,40,5 {zero_allowances.options}",
+    CommandResult { stdout: zero_allowances.above(chart), stderr },
   )
 }
 
@@ -1029,21 +1032,17 @@ test "it's left out, and gets a warning" with scenarios {
 
     """
 
-  stdout = "{zero_allowances}\n{chart}"
+  stdout = zero_allowances.above(chart)
   with_tool(() => {
-    expect run_command("- {no_allowance}", input)
-      == CommandResult { stdout, stderr: too_large("1 body has", 5) }
+    expect run_command("- {zero_allowances.options}", input)
+      == CommandResult { stdout, stderr: body_warning(:huge, [5]) }
   })
 }
 
-const with_full_busts: List<Text> = [
+const with_full_busts: [Str] = [
   "840,700,940,400", "950,770,1040,410", "1000,810,1060,405", "1040,840,1120,415",
   "1400,750,1030,430", "1400,750,1030,430",
 ]
-
-fn report_with_full_busts(options: Str) -> Text {
-  report_on(with_full_busts.map(row => row[..]), options)
-}
 
 test "a size for two people gives way to three sizes for one each" with scenarios {
   expected = """
@@ -1064,8 +1063,9 @@ test "a size for two people gives way to three sizes for one each" with scenario
     """
 
   with_tool(() => {
-    expect report_with_full_busts(no_allowance + each("", " --sizes 4")) == expected
-    expect report_with_full_busts("{no_allowance} --sizes 3").contains("Fitted: 3 of 6 people")
+    expect report_on(with_full_busts, each("", "--sizes 4"), zero_allowances) == expected
+    expect report_on(with_full_busts, "--sizes 3", zero_allowances)
+      .contains("Fitted: 3 of 6 people")
   })
 }
 
@@ -1086,6 +1086,6 @@ test "a locked size doesn't give way" with scenarios {
     """
 
   with_tool(() => {
-    expect report_with_full_busts("{no_allowance} --lock 1400,750,1030,430") == expected
+    expect report_on(with_full_busts, "--lock 1400,750,1030,430", zero_allowances) == expected
   })
 }
