@@ -28,7 +28,7 @@ test "a tie goes to the roomier size" {
   expect addition_for(Chart.of_locks([]), bodies, allowing(10, 30))?.size == large
 }
 
-test "between sizes that are as roomy too, it goes to the body that's first in the file" {
+test "a tie between equally roomy sizes goes to the body that's first in the file" {
   by = each(100..104)  // These put the two in the same heat, and in different ones.
   (busty, hippy) = (figure(900 + by, 700, 1000, 400), figure(900, 700, 1000 + by, 400))
   bodies = each([busty, hippy], [hippy, busty])

@@ -116,7 +116,7 @@ test "every chart keeps the rules, and one more size gains what was promised" (s
   expect plain_coverage(larger.chart.sizes(), bodies, allowances) >= promised
 }
 
-test "where 200 or fewer are poorly served, no size would fit more of them" (seed: u32) {
+test "where 200 or fewer are poorly served, no size would beat the offer" (seed: u32) {
   var rng = random.new(seed)
   region = samples.narrow_region(edit rng, 4)
   figures = samples.scattered_in(edit rng, 1 + rng.below(40), region)
@@ -198,20 +198,20 @@ test "the chart and the next size are those of the plain search" (seed: u32) {
   expect_plain_choices(Chart.of_locks(locks), locks.size + rng.below(6), bodies, allowances)
 }
 
-test "they match on a crowd that's large enough for several cores" {
+test "the plain search agrees on a crowd that's large enough for several cores" {
   var rng = random.new(1)
   bodies = scattered(edit rng, 1_100, 700, 704)
   expect_plain_choices(Chart.of_locks([]), 3, bodies, allowing(1, 1))
 }
 
-test "they match where room is made in such a crowd" {
+test "the plain search agrees where room is made in a large crowd" {
   var rng = random.new(each(1..=4))
   figures = scattered(edit rng, 12, 700, 715)
   bodies = List.filled_by(1_100, _ => rng.choice(figures) else never)
   expect_plain_choices(Chart.of_locks([]), 8, bodies, allowing(2, 4))
 }
 
-test "they match through the index and the cores where many are on the edge" (seed: u32) {
+test "the plain search agrees with the index and the cores on edge cases" (seed: u32) {
   set_time_limit(120s)
   var rng = random.new(seed)
   region = samples.narrow_region(edit rng, 7)
@@ -226,7 +226,7 @@ test "they match through the index and the cores where many are on the edge" (se
   expect_plain_choices(Chart.of_locks(locks), 2 + rng.below(2), bodies, allowances)
 }
 
-test "they match where a step has so many candidates that they're sampled" {
+test "the plain search agrees where a step has so many candidates that they're sampled" {
   var rng = random.new(each(1, 2))
   figures = scattered(edit rng, 60, 700, 707)
 

@@ -43,7 +43,7 @@ test "every body that's written is read back" (first: Figure, rest: List<Figure>
 }
 
 // The proof doesn't say that a good file is accepted.
-test "they're read back whatever the layout" (first: Figure, rest: List<Figure>, seed: u32) {
+test "bodies are read back in any layout" (first: Figure, rest: List<Figure>, seed: u32) {
   var rng = random.new(seed)
   separator = rng.choice([",", ";", "\t"]) else never
   line_end = rng.choice(["\n", "\r\n", "\n\n"]) else never

@@ -15,7 +15,7 @@ test "centimeters are read as millimeters" {
   expect Unit.centimeters.parse_length(text) == length
 }
 
-test "any other form is refused" {
+test "centimeters that aren't digits around one decimal mark are refused" {
   text = each(
     "",
     ".",
@@ -45,7 +45,7 @@ test "any other form is refused" {
   expect Unit.centimeters.parse_length(text) is none
 }
 
-test "so is a length that's out of range" {
+test "centimeters that are out of range are refused" {
   text = each(
     "0",
     "0.0",

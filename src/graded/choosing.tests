@@ -7,7 +7,7 @@ fn chosen(terms: Terms, customers: Customers) -> Graded {
   choose(locking.runs_through_locks(terms), terms, customers)
 }
 
-// Checks the ticket's rules for one chart, and returns how many people it fits.
+// Checks README.md's rules for a graded chart, and returns how many people it fits.
 fn expect_rules(graded: Graded, terms: Terms, customers: Customers) -> Int {
   Customers { bodies, allowances } = customers
   entries = graded.choice.chart.entries
@@ -35,7 +35,7 @@ fn expect_rules(graded: Graded, terms: Terms, customers: Customers) -> Int {
   fitted
 }
 
-test "every chart keeps the rules, and one more size gains what was promised" (seed: u32) {
+test "each graded chart keeps the rules, and one more size gains as promised" (seed: u32) {
   set_time_limit(120s)
   var rng = random.new(seed)
   run = drawn.run_from(edit rng, narrow_region(edit rng, 9))

@@ -53,7 +53,7 @@ pub fn grade_for(edit rng: random.Rng, steps: Steps) -> Grade {
   }
 }
 
-// The plain version of room, written from the ticket: the fewest further sizes at either end, up to
+// The plain version of room in a graded chart: the fewest further sizes at either end, up to
 // `most`, that would fit somebody new. `printed` is the report's line of steps.
 pub fn plain_room(sizes: [Figure], printed: Grade, most: Int, customers: Customers) -> Int? {
   Customers { bodies, allowances } = customers

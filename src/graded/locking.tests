@@ -17,14 +17,14 @@ test "each way to divide the locks' difference is a run" {
   expect runs_for("any,any,20,any", [large, small], 8).map(run => run.count) == [7]
 }
 
-test "a refusal says why" {
+test "a refusal of graded locks says why" {
   expect runs_for("any", [small, small], 8) fails :unordered(:repeated(_))
   expect runs_for("any", [small, figure(961, 790, 1040, 412), large], 8) fails :uneven
   expect runs_for("40,40,40,any", [small, large], 8) fails :off_grade(_)
   expect runs_for("any", [small, medium, large], 3) fails :over_budget(4, 3)
 }
 
-test "below equal last sizes, the larger win" {
+test "of graded charts with equal last sizes, the one with larger sizes below wins" {
   // With three gaps, a chart of four fits the second body, and with two gaps it fits the first.
   locks = [figure(900, 700, 1000, 400), figure(960, 700, 1000, 400)]
   bodies = [figure(870, 700, 1000, 400), figure(920, 700, 1000, 400)]
@@ -34,8 +34,8 @@ test "below equal last sizes, the larger win" {
   expect best.sizes().map(size => Int(size.bust)) == [900, 920, 940, 960]
 }
 
-// The plain version, written from the ticket. It lists every chart that has the first lock and
-// either the given steps or steps that lead to the second lock.
+// The plain version of "Graded charts" in README.md. It lists every chart that has the first lock
+// and either the given steps or steps that lead to the second lock.
 fn every_chart(terms: Terms) -> List<List<Figure>> {
   anchor = terms.locks[0]
   var choices = List<List<Int>>()
@@ -79,7 +79,7 @@ fn plain_best(terms: Terms, bodies: [Figure], allowances: Allowances) -> List<Fi
   })
 }
 
-test "the chart is the very best, and is refused only if there's none" (seed: u32) {
+test "locks get the very best graded chart, and are refused only if there's none" (seed: u32) {
   var rng = random.new(seed)
   for _ in 0..20 {
     run = drawn.run_from(edit rng, narrow_region(edit rng, 9))

@@ -7,7 +7,7 @@ test "a step is whole millimeters or any" {
     == Grade { bust: 65_535, waist: 65_535, hip: 65_535, back: -65_535 }
 }
 
-test "anything else is refused, and so are four zeros" {
+test "a grade that's malformed, out of range or four zeros is refused" {
   text = each(
     "",
     "40",
