@@ -92,6 +92,23 @@ test "two locks get the best of the steps that lead through them" with scenarios
   with_tool(() => { expect report_on(rows, options, narrow) == expected })
 }
 
+test "locks with equal girths go in order of falling back if its step is negative" with scenarios {
+  expected = """
+    Size chart (body measurements, mm)
+      size      bust  waist   hip  back  people  share
+      1 locked   900    700  1000   440       1  50.0%
+      2          900    700  1000   420       0   0.0%
+      3 locked   900    700  1000   400       1  50.0%
+    Step: bust 0, waist 0, hip 0, back -20
+    Fitted: 2 of 2 people (100.0%)
+
+    """
+
+  rows = ["900,700,1000,440", "900,700,1000,400"]
+  options = "--grade 0,0,0,-20 --lock 900,700,1000,400 --lock 900,700,1000,440"
+  with_tool(() => { expect report_on(rows, options, zero_allowances) == expected })
+}
+
 test "a graded chart goes past a size that fits nobody, and no further than it must"
     with scenarios {
   expected = """

@@ -6,9 +6,11 @@ test "bodies that can't be read are refused" with scenarios {
   with_tool(() => {
     expect run_command("-", input: "bust,hip")
       == refusal(1, "-: the first line has no column named waist")
+    expect run_command("-", input: "bust,waist,back\n900,700,400\n")
+      == refusal(1, "-: the first line has no column named hip")
     expect run_command("-", input: "bust;waist;hip;back;Hip")
       == refusal(1, "-: the first line has more than one column named hip")
-    expect run_command("-", input: "bust,waist,hip,back")
+    expect run_command("-", input: "bust,waist,hip,back" + each("", "\n"))
       == refusal(1, "-: there are no bodies in it")
     expect run_command("-", input: "bust,waist,hip,back\n\"9")
       == refusal(1, "-: line 2: a quote isn't closed")
@@ -44,6 +46,11 @@ test "locks that can't be kept are refused" with scenarios {
     expect run_command("bodies.csv --lock 2,1,3,4 --lock 1,2,3,4") == refusal(
       2,
       "the locked sizes 1,2,3,4 and 2,1,3,4 can't be put in order without a girth shrinking",
+    )
+    expect run_command("bodies.csv --lock 900,760,1000,400 --lock 960,700,1060,400") == refusal(
+      2,
+      "the locked sizes 900,760,1000,400 and 960,700,1060,400 can't be put in order without a "
+        + "girth shrinking",
     )
   })
 }
