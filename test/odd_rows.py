@@ -3,41 +3,23 @@
 
 It costs people if fewer are fitted than with that row deleted.
 """
-import contextlib
-import io
-import os
-import pathlib
 import random
 import re
-import runpy
-import subprocess
-import sys
 
-MAKE_BODIES = pathlib.Path(__file__).resolve().parent.parent / "examples" / "make_bodies.py"
+from helpers import adults, report_on
+
 SURVEYS = 200
 
 
-def fitted(rows):
-    survey = "\n".join(["bust,waist,hip,back"] + [",".join(row) for row in rows])
-    run = subprocess.run(
-        [os.environ["PROGRAM"], "-"], input=survey, text=True, capture_output=True, check=True
-    )
-    return int(re.search(r"Fitted: (\d+)", run.stdout)[1])
-
-
-def adults(count, seed):
-    """Runs make_bodies.py in this process, as starting Python would take most of the time."""
-    sys.argv[1:] = [str(count), str(seed)]
-    with contextlib.redirect_stdout(io.StringIO()) as survey:
-        runpy.run_path(str(MAKE_BODIES))
-    return [line.split(",") for line in survey.getvalue().splitlines()[1:]]
+def fitted(bodies):
+    return int(re.search(r"Fitted: (\d+)", report_on(bodies))[1])
 
 
 def typo_costs_people(count, seed):
-    rows = adults(count, seed)
+    rows = [list(body) for body in adults(count, seed)]
     rng = random.Random(seed)
     at = rng.randrange(count)
-    rows[at][rng.randrange(3)] += "0"
+    rows[at][rng.randrange(3)] *= 10
     return fitted(rows) < fitted(rows[:at] + rows[at + 1 :])
 
 

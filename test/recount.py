@@ -2,15 +2,11 @@
 """Runs the built program on thousands of bodies, and checks its report by a plain recount."""
 import collections
 import itertools
-import os
-import pathlib
 import random
 import statistics
-import subprocess
-import sys
 
-MAKE_BODIES = pathlib.Path(__file__).resolve().parent.parent / "examples" / "make_bodies.py"
-MEASURES = ["bust", "waist", "hip", "back"]
+from helpers import MEASURES, adults, report_on
+
 GIRTHS = range(3)
 SHAPE_WORDS = [
     ("fuller bust", "smaller bust"),
@@ -180,12 +176,12 @@ def check_shapes(lines, sizes, unfitted, total, allowances):
     assert [" ".join(line.split()) for line in lines[2:]] == expected, (lines, expected)
 
 
-def report_on(bodies, budget, allowances, locks, *options):
-    survey = "\n".join(",".join(map(str, row)) for row in [MEASURES] + bodies)
-    command = [os.environ["PROGRAM"], "-", f"--sizes={budget}", *options]
-    command += [f"--{name}={tight},{loose}" for name, (tight, loose) in zip(MEASURES, allowances)]
-    command += ["--lock=" + ",".join(map(str, lock)) for lock in locks]
-    return subprocess.check_output(command, input=survey, text=True)
+def options_for(budget, allowances, locks):
+    return [
+        f"--sizes={budget}",
+        *(f"--{name}={tight},{loose}" for name, (tight, loose) in zip(MEASURES, allowances)),
+        *("--lock=" + ",".join(map(str, lock)) for lock in locks),
+    ]
 
 
 def check(bodies, budget, allowances, locks, spare_sizes=0):
@@ -193,7 +189,7 @@ def check(bodies, budget, allowances, locks, spare_sizes=0):
 
     If `spare_sizes` is None, any number may be left, so long as there's room for nobody.
     """
-    report = report_on(bodies, budget, allowances, locks)
+    report = report_on(bodies, *options_for(budget, allowances, locks))
     _, chart, *rest = [section.splitlines() for section in report.split("\n\n")]
 
     sizes, wearers, unfitted = check_chart(chart, bodies, allowances, locks)
@@ -212,7 +208,7 @@ def check(bodies, budget, allowances, locks, spare_sizes=0):
 
 def check_graded(bodies, budget, allowances, locks, grade):
     """Checks a graded report of several sizes, and returns the number fitted and the gain."""
-    report = report_on(bodies, budget, allowances, locks, f"--grade={grade}")
+    report = report_on(bodies, *options_for(budget, allowances, locks), f"--grade={grade}")
     _, chart, gain_lines, shapes = [section.splitlines() for section in report.split("\n\n")]
     step_line = chart.pop(-2)
     sizes, _, unfitted = check_chart(chart, bodies, allowances, locks)
@@ -250,55 +246,77 @@ def check_graded(bodies, budget, allowances, locks, grade):
     return len(bodies) - len(unfitted), gain
 
 
-def adults(count):
-    survey = subprocess.check_output([sys.executable, MAKE_BODIES, str(count)], text=True)
-    return [tuple(map(int, line.split(","))) for line in survey.splitlines()[1:]]
+def test_the_example_fits_nearly_as_many_as_a_long_search():
+    # Adding without swapping fits 2,843, and a long run of simulated annealing fits 2,917.
+    assert check(adults(5_000), 8, USUAL, []) >= 2_890
 
 
-# Adding without swapping fits 2,843 of these, and a long run of simulated annealing fits 2,917.
-assert check(adults(5_000), 8, USUAL, []) >= 2_890
-check(adults(5_000), 8, USUAL, [(840, 640, 900, 390), (1000, 820, 1080, 415)])
-check(adults(3_000), 20, [(5, 30), (0, 60), (40, 10), (8, 12)], [])
-check(adults(50_000), 8, USUAL, [])
+def test_large_surveys_are_counted_exactly():
+    check(adults(5_000), 8, USUAL, [(840, 640, 900, 390), (1000, 820, 1080, 415)])
+    check(adults(3_000), 20, [(5, 30), (0, 60), (40, 10), (8, 12)], [])
+    check(adults(50_000), 8, USUAL, [])
 
-# Narrow ranges put many bodies on an allowance's edge, here with real vectors and real threads.
-for seed in range(30):
-    rng = random.Random(seed)
-    lows = [rng.choice([1, 700, 32_762, 65_524]) for _ in MEASURES]
-    count = rng.choice([999, 1_000, 1_024, 1_025, 2_500, 6_000])
-    bodies = [tuple(low + rng.randint(0, 11) for low in lows) for _ in range(count)]
-    allowances = [(rng.randint(0, 3), rng.randint(0, 3)) for _ in MEASURES]
-    check(bodies, rng.randint(2, 5), allowances, bodies[: rng.randint(0, 1)])
 
-# The lock shuts out more people than a sample holds. The one who can be helped is still found.
-lock = (900, 700, 1000, 400)
-shut_out = [(1000 + n % 90, 500 + n % 101, 1000, 400) for n in range(9_000)]
-for at in [0, 4_096, 9_000]:
-    bodies = shut_out[:at] + [(1100, 650, 1100, 400)] + shut_out[at:]
-    assert check(bodies, 1, USUAL, [lock]) == 0
-    assert check(bodies, 3, USUAL, [lock], spare_sizes=1) == 1
+def test_bodies_on_the_edge_of_an_allowance_are_counted_exactly():
+    """Narrow ranges put many bodies there, and the built program has real vectors and threads."""
+    for seed in range(30):
+        rng = random.Random(seed)
+        lows = [rng.choice([1, 700, 32_762, 65_524]) for _ in MEASURES]
+        count = rng.choice([999, 1_000, 1_024, 1_025, 2_500, 6_000])
+        bodies = [tuple(low + rng.randint(0, 11) for low in lows) for _ in range(count)]
+        allowances = [(rng.randint(0, 3), rng.randint(0, 3)) for _ in MEASURES]
+        check(bodies, rng.randint(2, 5), allowances, bodies[: rng.randint(0, 1)])
 
-# Small groups run out of gaps before they run out of sizes, and so does a crowd with many sizes.
-crowd = adults(2_000)
-for start in range(0, len(crowd), 10):
-    group = crowd[start : start + 10]
-    locks = group[: start % 3 // 2]
-    for budget in [4, 8]:
-        check(group, budget, USUAL, locks, spare_sizes=None)
-check(crowd, 1_000, USUAL, [], spare_sizes=None)
 
-# The owner asked for these counts. slow/graded_speed.sh checks the time that she asked for.
-assert check_graded(adults(5_000), 8, USUAL, [], "any")[0] >= 2_770
-assert check_graded(adults(5_000), 8, USUAL, [], "40,40,40,5")[0] >= 2_650
-check_graded(adults(50_000), 8, USUAL, [], "any")
-check_graded(crowd, 12, USUAL, [(840, 640, 900, 390), (1020, 820, 1080, 414)], "any")
-check_graded(crowd[:200], 1_000, USUAL, [], "any")
-assert len({report_on(crowd, 8, USUAL, [], "--grade=any") for _ in range(2)}) == 1
+def test_the_one_person_who_can_be_helped_is_found():
+    """The lock shuts out more people than a sample holds."""
+    lock = (900, 700, 1000, 400)
+    shut_out = [(1000 + n % 90, 500 + n % 101, 1000, 400) for n in range(9_000)]
+    for at in [0, 4_096, 9_000]:
+        bodies = shut_out[:at] + [(1100, 650, 1100, 400)] + shut_out[at:]
+        assert check(bodies, 1, USUAL, [lock]) == 0
+        assert check(bodies, 3, USUAL, [lock], spare_sizes=1) == 1
 
-# One more size gains what was promised, even at budgets that have no search of their own.
-for grade, locks in [("any", []), ("any,20,any,0", [(920, 740, 1000, 410)]), ("9,9,9,-1", [])]:
-    promised = 0
-    for budget in [*range(2, 10), *range(32, 36)]:
-        fitted, gain = check_graded(crowd[:200], budget, USUAL, locks, grade)
-        assert fitted >= promised
-        promised = fitted + gain
+
+def test_sizes_are_only_spare_if_there_is_room_for_nobody():
+    """Small groups run out of gaps before they run out of sizes, as does a crowd with many."""
+    crowd = adults(2_000)
+    for start in range(0, len(crowd), 10):
+        group = crowd[start : start + 10]
+        locks = group[: start % 3 // 2]
+        for budget in [4, 8]:
+            check(group, budget, USUAL, locks, spare_sizes=None)
+    check(crowd, 1_000, USUAL, [], spare_sizes=None)
+
+
+def test_the_graded_example_fits_as_many_as_the_readme_says():
+    assert check_graded(adults(5_000), 8, USUAL, [], "any")[0] >= 2_770
+    assert check_graded(adults(5_000), 8, USUAL, [], "40,40,40,5")[0] >= 2_650
+
+
+def test_graded_charts_are_counted_exactly():
+    check_graded(adults(50_000), 8, USUAL, [], "any")
+    check_graded(adults(2_000), 12, USUAL, [(840, 640, 900, 390), (1020, 820, 1080, 414)], "any")
+    check_graded(adults(200), 1_000, USUAL, [], "any")
+
+
+def test_a_graded_chart_is_the_same_on_every_run():
+    crowd, options = adults(2_000), [*options_for(8, USUAL, []), "--grade=any"]
+    assert report_on(crowd, *options) == report_on(crowd, *options)
+
+
+def test_one_more_graded_size_gains_what_was_promised():
+    """Above 32, some budgets have no search of their own."""
+    bodies = adults(200)
+    for grade, locks in [("any", []), ("any,20,any,0", [(920, 740, 1000, 410)]), ("9,9,9,-1", [])]:
+        promised = 0
+        for budget in [*range(2, 10), *range(32, 36)]:
+            fitted, gain = check_graded(bodies, budget, USUAL, locks, grade)
+            assert fitted >= promised
+            promised = fitted + gain
+
+
+for name, test in list(globals().items()):
+    if name.startswith("test_"):
+        print(name, flush=True)
+        test()

@@ -5,28 +5,22 @@ An earlier version of the program printed them. If a change is meant to alter th
 script's output with --print.
 """
 import difflib
-import os
 import pathlib
 import random
-import subprocess
 import sys
 
-HERE = pathlib.Path(__file__).resolve().parent
+from helpers import MEASURES, adults, report_on
 
-
-def adults(count):
-    script = HERE.parent / "examples" / "make_bodies.py"
-    return subprocess.check_output([sys.executable, script, str(count)], text=True)
+REPORTS = pathlib.Path(__file__).resolve().parent / "reports.txt"
 
 
 def scattered(count, low, high):
     rng = random.Random(1)
-    rows = [",".join(str(rng.randint(low, high)) for _ in range(4)) for _ in range(count)]
-    return "\n".join(["bust,waist,hip,back"] + rows)
+    return [tuple(rng.randint(low, high) for _ in MEASURES) for _ in range(count)]
 
 
 def allowing(allowance):
-    return " ".join(f"--{measure} {allowance}" for measure in ["bust", "waist", "hip", "back"])
+    return " ".join(f"--{measure} {allowance}" for measure in MEASURES)
 
 
 survey = adults(50_000)
@@ -40,10 +34,9 @@ cases = [
 
 printed = ""
 for bodies, options in cases:
-    command = [os.environ["PROGRAM"], "-"] + options.split()
-    printed += f"$ sizes {options}\n" + subprocess.check_output(command, input=bodies, text=True)
+    printed += f"$ sizes {options}\n" + report_on(bodies, *options.split())
 
 if sys.argv[1:] == ["--print"]:
     print(printed, end="")
-elif printed != (expected := (HERE / "reports.txt").read_text()):
+elif printed != (expected := REPORTS.read_text()):
     sys.exit("".join(difflib.unified_diff(expected.splitlines(True), printed.splitlines(True))))
