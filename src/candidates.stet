@@ -3,7 +3,7 @@ import ./chart { Chart }
 import ./contest { Contest, Heats, Scored }
 import ./coverage
 import ./crowd { Crowd, head_count_grows, head_count_is_plain, score_is_plain }
-import ./fit { Allowances, Figure, Measure }
+import ./fit { Allowances, Customers, Figure, Measure }
 import ./people { People }
 import ./region { Region }
 
@@ -13,15 +13,10 @@ part proofs/candidates
 pub data Addition { at: Int, size: Figure, gain: Int }
 
 // The size keeps the girths in order there, and the gain is the number of people newly fitted.
-pub spec fn Addition.is_true_of(
-  self,
-  chart: Chart,
-  bodies: [Figure],
-  allowances: Allowances,
-) -> Bool {
+pub spec fn Addition.is_true_of(self, chart: Chart, customers: Customers) -> Bool {
   0 <= @at <= chart.entries.size
     and chart.gap(@at).holds(@size)
-    and @gain == coverage.gain(chart.sizes(), @size, bodies, allowances)
+    and @gain == coverage.gain(chart.sizes(), @size, customers)
 }
 
 // A gap's search depends only on the gap, and on the sizes that fit bodies within its reach.
@@ -33,8 +28,7 @@ type Finding = best(Scored?) | fits_at_most(Int)
 pub type Findings { known: Map<Situation, Finding> }
 
 spec fn is_exact(best: Scored, gap: Region, sizes: [Figure], crowd: Crowd) -> Bool {
-  gap.holds(best.size)
-    and best.fitted == coverage.gain(sizes, best.size, crowd.bodies, crowd.allowances)
+  gap.holds(best.size) and best.fitted == coverage.gain(sizes, best.size, crowd.customers())
 }
 
 pub spec fn Findings.are_true_of(self, crowd: Crowd) -> Bool {
@@ -47,7 +41,7 @@ pub spec fn Findings.are_true_of(self, crowd: Crowd) -> Bool {
 spec fn Situation.decides(self, unfitted: People, crowd: Crowd) -> Bool {
   every size: Figure {
     if @gap.holds(size) {
-      crowd.is_score(size, unfitted, coverage.gain(@nearby, size, crowd.bodies, crowd.allowances))
+      crowd.is_score(size, unfitted, coverage.gain(@nearby, size, crowd.customers()))
     }
   }
 }
@@ -77,7 +71,7 @@ pub fn Findings.best_addition(
   claim if result is some(found) {
     0 <= found.at < gaps.size
       and gaps[found.at].holds(found.size)
-      and found.gain == coverage.gain(sizes, found.size, crowd.bodies, crowd.allowances)
+      and found.gain == coverage.gain(sizes, found.size, crowd.customers())
       and found.gain > (removed?.gain else 0)
   }
 
@@ -87,9 +81,9 @@ pub fn Findings.best_addition(
   for at, gap in reverse gaps {
     situation = Situation.of(gap, sizes, crowd.allowances)
     prove every size: Figure {
-      gain = coverage.gain(sizes, size, crowd.bodies, crowd.allowances)
+      gain = coverage.gain(sizes, size, crowd.customers())
       if situation.gap.holds(size) {
-        coverage.gain(situation.nearby, size, crowd.bodies, crowd.allowances) == gain
+        coverage.gain(situation.nearby, size, crowd.customers()) == gain
           and crowd.is_score(size, unfitted, gain)
       }
     } by {
@@ -195,12 +189,12 @@ fn may_beat(gap: Region, to_beat: Int, unfitted: People, crowd: Crowd) -> Bool {
 }
 
 // The size found to fit the most of these bodies. It's none only if no size in the gap fits any.
-pub fn best_single(gap: Region, bodies: [Figure], allowances: Allowances) -> Figure? {
+pub fn best_single(gap: Region, customers: Customers) -> Figure? {
   claim if result is some(size) {
-    gap.holds(size) and bodies.any(body => allowances.fits(size, body))
+    gap.holds(size) and customers.bodies.any(body => customers.allowances.fits(size, body))
   }
 
-  crowd = Crowd.of(bodies, allowances)
+  crowd = Crowd.of(customers)
   best = try best_in(gap, crowd.everybody, crowd)
   proof score_is_plain(crowd, best.size, crowd.everybody, _ => true)
   if best.fitted > 0 { best.size } else { none }
@@ -235,8 +229,7 @@ pub fn widened(size: Figure, gap: Region, own: People, crowd: Crowd) -> Figure? 
   }
 
   claim if result is some(wider) {
-    coverage.misfit_count(wider, crowd.bodies, crowd.allowances)
-      < coverage.misfit_count(size, crowd.bodies, crowd.allowances)
+    coverage.misfit_count(wider, crowd.customers()) < coverage.misfit_count(size, crowd.customers())
   }
 
   hull = crowd.hull(own)

@@ -4,7 +4,7 @@ import ./sampling { max_candidates }
 import ./samples { allowing, any_allowances, figure, plain_coverage, scattered }
 
 fn addition_for(chart: Chart, unfitted: [Figure], allowances: Allowances) -> Addition? {
-  crowd = Crowd.of(unfitted, allowances)
+  crowd = Crowd.of(Customers { bodies: unfitted, allowances })
   var findings = Findings()
   findings.best_addition(chart.gaps(), chart.sizes(), none, crowd.everybody, crowd)
 }
@@ -74,7 +74,7 @@ test "a gap is never ruled out while it has a size that would win" (seed: u32) {
   gap = Chart.of_locks(scattered(edit rng, 1, 1, 6)).gap(rng.below(2))
   bodies = scattered(edit rng, rng.below(20), 2, 5)
   allowances = any_allowances(edit rng, 2)
-  crowd = Crowd.of(bodies, allowances)
+  crowd = Crowd.of(Customers { bodies, allowances })
   for wanted in scattered(edit rng, 10, 1, 6) {
     fitted = plain_coverage([gap.closest_to(wanted)], bodies, allowances)
     expect fitted == 0 or may_beat(gap, fitted - 1, crowd.everybody, crowd)

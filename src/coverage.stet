@@ -1,57 +1,50 @@
 // Who a chart fits, worked out one body at a time. The chart's counts all come from here.
-import ./fit { Allowances, Figure, discomfort }
+import ./fit { Allowances, Customers, Figure, discomfort }
 
 pub spec fn is_fitted(sizes: [Figure], body: Figure, allowances: Allowances) -> Bool {
   sizes.any(size => allowances.fits(size, body))
 }
 
-pub spec fn fitted_count(sizes: [Figure], bodies: [Figure], allowances: Allowances) -> Int {
-  bodies.count(body => is_fitted(sizes, body, allowances))
+pub spec fn fitted_count(sizes: [Figure], customers: Customers) -> Int {
+  customers.bodies.count(body => is_fitted(sizes, body, customers.allowances))
 }
 
 // How many people this one size doesn't fit.
-pub spec fn misfit_count(size: Figure, bodies: [Figure], allowances: Allowances) -> Int {
-  bodies.size - bodies.count(body => allowances.fits(size, body))
+pub spec fn misfit_count(size: Figure, customers: Customers) -> Int {
+  customers.bodies.size - customers.bodies.count(body => customers.allowances.fits(size, body))
 }
 
 // How many people `extra` fits whom none of the sizes does.
-pub spec fn gain(sizes: [Figure], extra: Figure, bodies: [Figure], allowances: Allowances) -> Int {
-  bodies.count(body => not is_fitted(sizes, body, allowances) and allowances.fits(extra, body))
+pub spec fn gain(sizes: [Figure], extra: Figure, customers: Customers) -> Int {
+  customers.bodies.count(
+    body => not is_fitted(sizes, body, customers.allowances)
+      and customers.allowances.fits(extra, body)
+  )
 }
 
 // Adding a size raises the number fitted by just its gain.
-pub proof fn gain_is_delivered(
-  sizes: [Figure],
-  extra: Figure,
-  bodies: [Figure],
-  allowances: Allowances,
-) {
-  claim fitted_count(sizes + [extra], bodies, allowances)
-    == fitted_count(sizes, bodies, allowances) + gain(sizes, extra, bodies, allowances)
+pub proof fn gain_is_delivered(sizes: [Figure], extra: Figure, customers: Customers) {
+  claim fitted_count(sizes + [extra], customers)
+    == fitted_count(sizes, customers) + gain(sizes, extra, customers)
 }
 
 // So does a size anywhere in the chart, over the others.
-pub proof fn size_adds_its_gain(
-  sizes: [Figure],
-  at: Int,
-  bodies: [Figure],
-  allowances: Allowances,
-) {
+pub proof fn size_adds_its_gain(sizes: [Figure], at: Int, customers: Customers) {
   require 0 <= at < sizes.size
 
   spec others = sizes[..at] + sizes[at + 1..]
-  claim fitted_count(sizes, bodies, allowances)
-    == fitted_count(others, bodies, allowances) + gain(others, sizes[at], bodies, allowances)
+  claim fitted_count(sizes, customers)
+    == fitted_count(others, customers) + gain(others, sizes[at], customers)
 }
 
-pub fn unfitted(sizes: [Figure], bodies: [Figure], allowances: Allowances) -> List<Figure> {
-  claim result.size + fitted_count(sizes, bodies, allowances) == bodies.size
-  claim result == bodies.filter(body => not is_fitted(sizes, body, allowances))
+pub fn unfitted(sizes: [Figure], customers: Customers) -> List<Figure> {
+  claim result.size + fitted_count(sizes, customers) == customers.bodies.size
+  claim result == customers.bodies.filter(body => not is_fitted(sizes, body, customers.allowances))
   claim every body in result {
-    every size in sizes { not allowances.fits(size, body) }
+    every size in sizes { not customers.allowances.fits(size, body) }
   }
 
-  bodies.filter(body => not sizes.any(size => allowances.fits(size, body)))
+  customers.bodies.filter(body => not sizes.any(size => customers.allowances.fits(size, body)))
 }
 
 // The position of the most comfortable size that fits. A tie goes to the later one.
@@ -86,33 +79,27 @@ pub fn best_fit(sizes: [Figure], body: Figure, allowances: Allowances) -> Size? 
 }
 
 // The size fits everybody for whom `sizes[at]` is the best fit.
-pub spec fn suits_wearers(
-  size: Figure,
-  sizes: [Figure],
-  at: Int,
-  bodies: [Figure],
-  allowances: Allowances,
-) -> Bool {
-  every body in bodies {
-    if best_fit(sizes, body, allowances) == at { allowances.fits(size, body) }
+pub spec fn suits_wearers(size: Figure, sizes: [Figure], at: Int, customers: Customers) -> Bool {
+  every body in customers.bodies {
+    if best_fit(sizes, body, customers.allowances) == at { customers.allowances.fits(size, body) }
   }
 }
 
 // For each size, the bodies that it's the best fit for. Nobody is in two lists.
-pub fn wearers(sizes: [Figure], bodies: [Figure], allowances: Allowances) -> List<List<Figure>> {
+pub fn wearers(sizes: [Figure], customers: Customers) -> List<List<Figure>> {
   claim result.size == sizes.size
-  claim result.sum(group => group.size) == fitted_count(sizes, bodies, allowances)
+  claim result.sum(group => group.size) == fitted_count(sizes, customers)
   claim every at, group in result {
-    every body in group { allowances.fits(sizes[at], body) }
+    every body in group { customers.allowances.fits(sizes[at], body) }
   }
 
   claim every at, group in result {
-    group == bodies.filter(body => best_fit(sizes, body, allowances) == at)
+    group == customers.bodies.filter(body => best_fit(sizes, body, customers.allowances) == at)
   }
 
   var groups = List.filled(sizes.size, List<Figure>())
-  for body in bodies {
-    if best_fit(sizes, body, allowances) is some(at) { groups[at].push(body) }
+  for body in customers.bodies {
+    if best_fit(sizes, body, customers.allowances) is some(at) { groups[at].push(body) }
   }
 
   groups

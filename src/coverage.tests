@@ -12,11 +12,12 @@ test "each body is counted once, as the plain version counts it" (seed: u32, cou
   bodies = scattered(edit rng, count, 700, 709)
   sizes = scattered(edit rng, rng.below(6), 700, 709)
   allowances = any_allowances(edit rng, 6)
+  customers = Customers { bodies, allowances }
 
   fitted = plain_coverage(sizes, bodies, allowances)
-  expect unfitted(sizes, bodies, allowances).size == bodies.size - fitted
+  expect unfitted(sizes, customers).size == bodies.size - fitted
 
-  groups = wearers(sizes, bodies, allowances)
+  groups = wearers(sizes, customers)
   expect groups.sum(group => group.size) == fitted
   for at, group in groups {
     expect group.all(body => plain_fits(sizes[at], body, allowances))

@@ -2,7 +2,7 @@
 import ./blocks { Block, lanes }
 import ./bust_order { BustOrder }
 import ./coverage
-import ./fit { Allowances, Figure, Measure, discomfort }
+import ./fit { Allowances, Customers, Figure, Measure, discomfort }
 import ./fit_index { Demand, FitIndex, Span }
 import ./people { People, Strip, strip_bits, strip_words }
 import ./region { Region }
@@ -69,9 +69,14 @@ pub spec fn Crowd.is_score(self, size: Figure, among: People, count: Int) -> Boo
   count == @head_count(Region.fitted_by(size, @allowances), among)
 }
 
-pub fn Crowd.of(bodies: [Figure], allowances: Allowances) -> Crowd {
-  claim result.bodies == bodies and result.allowances == allowances
+pub inline fn Crowd.customers(self) -> Customers {
+  Customers { bodies: @bodies, allowances: @allowances }
+}
 
+pub fn Crowd.of(customers: Customers) -> Crowd {
+  claim result.customers() == customers
+
+  Customers { bodies, allowances } = customers
   BustOrder { sorted, smaller_busts } = bust_order.of(bodies)
   block_count = bodies.size.ceil_div(strip_bits) * strip_words
   in_file = blocks.of(bodies, block_count)

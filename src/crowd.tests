@@ -4,7 +4,7 @@ import ./samples { allowing, any_allowances, figure, plain_coverage, plain_fits,
 
 // Each size is scored against everybody, and against those whom the sizes before it left out.
 fn expect_plain_scores(bodies: [Figure], sizes: [Figure], allowances: Allowances) {
-  crowd = Crowd.of(bodies, allowances)
+  crowd = Crowd.of(Customers { bodies, allowances })
   var left = copy crowd.everybody, plain_left = copy bodies
   for size in sizes {
     expect crowd.score(size, crowd.everybody) == plain_coverage([size], bodies, allowances)
@@ -44,13 +44,13 @@ test "scores match the plain version across several strips" {
 test "spare lanes are never counted, however wide the allowance" {
   count = each(0, 1, lanes - 1, lanes, lanes + 1, strip_bits - 1, strip_bits, strip_bits + 1)
   bodies = List.filled(count, figure(5, 5, 5, 5))
-  crowd = Crowd.of(bodies, allowing(longest, longest))
+  crowd = Crowd.of(Customers { bodies, allowances: allowing(longest, longest) })
   expect crowd.score(each(fit.smallest, figure(5, 5, 5, 5), fit.largest), crowd.everybody) == count
 }
 
 test "a count doesn't wrap among two million bodies" {
   bodies = List.filled(65_537 * 32, figure(900, 700, 1000, 400))
-  crowd = Crowd.of(bodies, allowing(0, 0))
+  crowd = Crowd.of(Customers { bodies, allowances: allowing(0, 0) })
   expect crowd.score(bodies[0], crowd.everybody) == bodies.size
 }
 
@@ -74,7 +74,7 @@ test "scores through the index match the plain version where many are on the edg
   region = samples.narrow_region(edit rng, 9)
   bodies = samples.scattered_in(edit rng, min_large_crowd + rng.below(2 * strip_bits), region)
   allowances = any_allowances(edit rng, 6)
-  expect Crowd.of(bodies, allowances).is_indexed(bodies[0])
+  expect Crowd.of(Customers { bodies, allowances }).is_indexed(bodies[0])
 
   // Some of these have a length that no body has, which isn't in the index.
   outliers = samples.scattered_in(edit rng, 3, region.reach(allowing(2, 2)))
@@ -86,7 +86,8 @@ test "the index counts a range of busts wherever it starts and ends" {
   count = each(2 * strip_bits - 1, 2 * strip_bits, 2 * strip_bits + 1)
   (tight, loose) = each((0, 0), (1, 62), (511, 0), (300, 700))
   bodies = List.filled_by(count, at => figure(count - at, 700, 1000, 400))
-  crowd = Crowd.of(bodies, Allowances { ..allowing(0, 0), bust: fit.Allowance { tight, loose } })
+  allowances = Allowances { ..allowing(0, 0), bust: fit.Allowance { tight, loose } }
+  crowd = Crowd.of(Customers { bodies, allowances })
   for size in bodies {
     bust = Int(size.bust)
     expect crowd.is_indexed(size)

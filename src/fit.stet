@@ -25,6 +25,9 @@ pub data Allowance { tight: Leeway, loose: Leeway }
 
 pub data Allowances { bust: Allowance, waist: Allowance, hip: Allowance, back: Allowance }
 
+// The people to be fitted, and what counts as fitting them.
+pub data Customers { bodies: [Figure], allowances: Allowances }
+
 pub inline fn Figure.new(bust: Length, waist: Length, hip: Length, back: Length) -> Figure {
   Figure { bust: u16(bust), waist: u16(waist), hip: u16(hip), back: u16(back) }
 }

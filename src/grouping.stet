@@ -2,35 +2,35 @@
 import ./comfort
 import ./contest { Scored }
 import ./crowd
-import ./fit { Allowances, Figure, Measure }
+import ./fit { Allowances, Customers, Figure, Measure }
 import ./region { Region }
 
-spec fn fitted_count(size: Figure, bodies: [Figure], allowances: Allowances) -> Int {
-  bodies.count(body => allowances.fits(size, body))
+spec fn fitted_count(size: Figure, group: [Figure], allowances: Allowances) -> Int {
+  group.count(body => allowances.fits(size, body))
 }
 
 // The size in the gap that fits the most of the bodies, if that's more than `to_beat`. With a
 // `max_effort`, it's the best that was found after looking at about that many bodies.
 pub fn best_in(
   gap: Region,
-  bodies: [Figure],
-  allowances: Allowances,
+  customers: Customers,
   to_beat: Size,
   max_effort: Int? = none,
 ) -> Scored? {
   proved require not gap.is_empty()
   claim if result is some(best) {
     gap.holds(best.size)
-      and best.fitted == fitted_count(best.size, bodies, allowances)
+      and best.fitted == fitted_count(best.size, customers.bodies, customers.allowances)
       and best.fitted > to_beat
   }
 
   claim every size: Figure {
     if max_effort is none and gap.holds(size) {
-      fitted_count(size, bodies, allowances) <= (result?.fitted else to_beat)
+      fitted_count(size, customers.bodies, customers.allowances) <= (result?.fitted else to_beat)
     }
   }
 
+  Customers { bodies, allowances } = customers
   reach = gap.reach(allowances)
   in_reach = bodies.filter(body => reach.holds(body))
   var effort_left = max_effort

@@ -5,6 +5,7 @@ import cli
 import io
 import system
 import ./chart { Chart }
+import ./fit { Customers }
 import ./graded/choosing
 import ./graded/locking
 import ./graded/rules
@@ -13,7 +14,7 @@ import ./graded/steps { Grade }
 import ./options { Options }
 import ./report
 import ./room
-import ./search { Choice, Customers }
+import ./search { Choice }
 import ./settling
 import ./survey { Survey }
 import ./units { Unit }
@@ -111,30 +112,24 @@ fn run(given: Options) {
   // If none is offered, she's rightly told whether there's room for anybody.
   claim before report.of(shown, _, one_more, counted) {
     counted.allowances == given.allowances()
-      and if given.grade is none {
-        one_more.is_true_of(shown, counted.bodies, counted.allowances)
-      }
+      and if given.grade is none { one_more.is_true_of(shown, counted) }
   }
 
   // Where few are poorly served, she's never told that one more size gains less than it could.
   claim before report.of(shown, _, one_more, counted) {
-    if given.grade is none {
-      one_more.is_best_for_few(shown, counted.bodies, counted.allowances)
-    }
+    if given.grade is none { one_more.is_best_for_few(shown, counted) }
   }
 
   // She's never offered a size that would do better in the place of one that she didn't lock.
   claim before report.of(shown, _, one_more, counted) {
-    if given.grade is none {
-      one_more.beats_no_size(shown, counted.bodies, counted.allowances)
-    }
+    if given.grade is none { one_more.beats_no_size(shown, counted) }
   }
 
   // She's never told to draft a size that nobody needs, unless she locked it, or it's between two
   // others of a graded chart.
   claim before report.of(shown, _, _, counted) {
     if given.grade is none {
-      search.needs_every_size(shown, counted.bodies, counted.allowances)
+      search.needs_every_size(shown, counted)
     } else {
       rules.needs_ends(shown, counted)
     }
@@ -142,16 +137,12 @@ fn run(given: Options) {
 
   // No size that's free to move could be more comfortable for those who are counted under it.
   claim before report.of(shown, _, _, counted) {
-    if given.grade is none {
-      settling.is_settled(shown, counted.bodies, counted.allowances)
-    }
+    if given.grade is none { settling.is_settled(shown, counted) }
   }
 
   // Nobody is left out while there's a size to spare, and room for her.
   claim before report.of(shown, _, _, counted) {
-    if given.grade is none and shown.entries.size != given.sizes {
-      not room.exists(shown, counted.bodies, counted.allowances)
-    }
+    if given.grade is none and shown.entries.size != given.sizes { not room.exists(shown, counted) }
   }
 
   // A graded chart has its own meaning of room, and its offer is one step beyond an end.

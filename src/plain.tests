@@ -3,39 +3,40 @@
 import random
 import ./candidates { Addition }
 import ./chart { Chart, Entry }
-import ./fit { Allowance, Allowances, Figure, Length, Measure, discomfort, longest }
+import ./fit { Allowance, Allowances, Customers, Figure, Length, Measure, discomfort, longest }
 import ./region { Region }
 import ./samples { figure }
 
 type Scored { size: Figure, fitted: Int }
 
-pub fn choose(start: Chart, budget: Int, bodies: [Figure], allowances: Allowances) -> Chart {
+pub fn choose(start: Chart, budget: Int, customers: Customers) -> Chart {
   var chart = copy start
   while chart.entries.size < budget {
-    if one_more(chart, bodies, allowances) is some(addition) {
+    if one_more(chart, customers) is some(addition) {
       chart.insert(addition.at, addition.size)
-    } else if has_room(chart, bodies, allowances) {
-      squeeze_in(edit chart, bodies, allowances)
+    } else if has_room(chart, customers) {
+      squeeze_in(edit chart, customers)
     } else {
-      chart = with_size_replaced(chart, budget, bodies, allowances) else break
+      chart = with_size_replaced(chart, budget, customers) else break
     }
 
-    improve(edit chart, bodies, allowances)
+    improve(edit chart, customers)
   }
 
   chart
 }
 
-pub fn one_more(chart: Chart, bodies: [Figure], allowances: Allowances) -> Addition? {
-  var offer = found_addition(chart, bodies, allowances)
-  waiting = unfitted(chart.sizes(), bodies, allowances)
+pub fn one_more(chart: Chart, customers: Customers) -> Addition? {
+  var offer = found_addition(chart, customers)
+  waiting = unfitted(chart.sizes(), customers)
   if waiting.size > 200 { return offer }
 
   for at in reverse 0..=chart.entries.size {
     gap = chart.gap(at)
-    in_reach = in_reach_of(gap, waiting, allowances)
-    group = largest_group(in_reach, offer?.gain else 0, allowances) else continue
-    ideal = Figure.filled_by(measure => best_length(group, measure, allowances.at(measure)))
+    in_reach = in_reach_of(gap, waiting, customers.allowances)
+    group = largest_group(in_reach, offer?.gain else 0, customers.allowances) else continue
+    ideal =
+      Figure.filled_by(measure => best_length(group, measure, customers.allowances.at(measure)))
     offer = Addition { at, size: gap.closest_to(ideal), gain: group.size }
   }
 
@@ -69,9 +70,9 @@ fn largest_group(group: [Figure], to_beat: Int, allowances: Allowances) -> List<
   best
 }
 
-fn found_addition(chart: Chart, bodies: [Figure], allowances: Allowances) -> Addition? {
+fn found_addition(chart: Chart, customers: Customers) -> Addition? {
   gaps = List.filled_by(chart.entries.size + 1, at => chart.gap(at))
-  best_addition(gaps, unfitted(chart.sizes(), bodies, allowances), allowances)
+  best_addition(gaps, unfitted(chart.sizes(), customers), customers.allowances)
 }
 
 fn best_addition(gaps: [Region], waiting: [Figure], allowances: Allowances) -> Addition? {
@@ -84,27 +85,27 @@ fn best_addition(gaps: [Region], waiting: [Figure], allowances: Allowances) -> A
   additions.max_by(addition => (addition.gain, addition.at))
 }
 
-fn improve(edit chart: Chart, bodies: [Figure], allowances: Allowances) {
+fn improve(edit chart: Chart, customers: Customers) {
   loop {
     var at = 0, misses = 0
     while misses < chart.entries.size {
       at = (at + 1) % chart.entries.size
-      if swap_size(edit chart, at, bodies, allowances) { misses = 0 } else { misses += 1 }
+      if swap_size(edit chart, at, customers) { misses = 0 } else { misses += 1 }
     }
 
-    settle(edit chart, bodies, allowances)
-    if find_needless_size(chart, bodies, allowances) is some(needless) {
+    settle(edit chart, customers)
+    if find_needless_size(chart, customers) is some(needless) {
       chart.remove(needless)
     } else {
-      chart = exchanged_for_offer(chart, bodies, allowances) else return
+      chart = exchanged_for_offer(chart, customers) else return
     }
   }
 }
 
 // The first exchange of an unlocked size for the offered one that fits more people.
-fn exchanged_for_offer(chart: Chart, bodies: [Figure], allowances: Allowances) -> Chart? {
-  offer = try one_more(chart, bodies, allowances)
-  left_out = unfitted(chart.sizes(), bodies, allowances).size
+fn exchanged_for_offer(chart: Chart, customers: Customers) -> Chart? {
+  offer = try one_more(chart, customers)
+  left_out = unfitted(chart.sizes(), customers).size
   var larger = copy chart
   larger.insert(offer.at, offer.size)
   for at, entry in larger.entries {
@@ -112,21 +113,22 @@ fn exchanged_for_offer(chart: Chart, bodies: [Figure], allowances: Allowances) -
 
     var exchanged = copy larger
     exchanged.remove(at)
-    if unfitted(exchanged.sizes(), bodies, allowances).size < left_out { return exchanged }
+    if unfitted(exchanged.sizes(), customers).size < left_out { return exchanged }
   }
 
   none
 }
 
-fn swap_size(edit chart: Chart, at: Int, bodies: [Figure], allowances: Allowances) -> Bool {
+fn swap_size(edit chart: Chart, at: Int, customers: Customers) -> Bool {
+  Customers { bodies, allowances } = customers
   Entry { size, is_locked } = chart.entries[at]
   if is_locked { return false }
 
   chart.remove(at)
-  own = unfitted(chart.sizes(), bodies, allowances).filter(body => allowances.fits(size, body))
+  own = unfitted(chart.sizes(), customers).filter(body => allowances.fits(size, body))
   if own.is_empty() { return true }
 
-  if found_addition(chart, bodies, allowances) is some(better) and better.gain > own.size {
+  if found_addition(chart, customers) is some(better) and better.gain > own.size {
     chart.insert(better.at, better.size)
     return true
   }
@@ -144,25 +146,26 @@ fn swap_size(edit chart: Chart, at: Int, bodies: [Figure], allowances: Allowance
 }
 
 // Each round moves the sizes that could move when it began.
-fn settle(edit chart: Chart, bodies: [Figure], allowances: Allowances) {
+fn settle(edit chart: Chart, customers: Customers) {
   loop {
     positions = List.filled_by(chart.entries.size, at => at)
-    unsettled = positions.filter(at => moved_for_comfort(chart, at, bodies, allowances) != chart)
+    unsettled = positions.filter(at => moved_for_comfort(chart, at, customers) != chart)
     if unsettled.is_empty() { return }
-    for at in unsettled { chart = moved_for_comfort(chart, at, bodies, allowances) }
+    for at in unsettled { chart = moved_for_comfort(chart, at, customers) }
   }
 }
 
-fn moved_for_comfort(chart: Chart, at: Int, bodies: [Figure], allowances: Allowances) -> Chart {
-  wearers = wearers_of(chart.sizes(), at, bodies, allowances)
+fn moved_for_comfort(chart: Chart, at: Int, customers: Customers) -> Chart {
+  wearers = wearers_of(chart.sizes(), at, customers)
   if chart.entries[at].is_locked or wearers.is_empty() { return chart }
 
-  ideal = Figure.filled_by(measure => best_length(wearers, measure, allowances.at(measure)))
+  ideal =
+    Figure.filled_by(measure => best_length(wearers, measure, customers.allowances.at(measure)))
   var moved = copy chart
   moved.remove(at)
   var choices = [(at, chart.entries[at].size)].list()
   for place in 0..chart.entries.size { choices.push((place, moved.gap(place).closest_to(ideal))) }
-  choices.retain(((_, size)) => wearers.all(body => allowances.fits(size, body)))
+  choices.retain(((_, size)) => wearers.all(body => customers.allowances.fits(size, body)))
   (place, size) = choices.min_by(((place, size)) => {
     (wearers.sum(body => discomfort(size, body)), -room(size), place != at)
   }) else never
@@ -171,10 +174,10 @@ fn moved_for_comfort(chart: Chart, at: Int, bodies: [Figure], allowances: Allowa
   moved
 }
 
-fn wearers_of(sizes: [Figure], at: Int, bodies: [Figure], allowances: Allowances) -> List<Figure> {
+fn wearers_of(sizes: [Figure], at: Int, customers: Customers) -> List<Figure> {
   positions = List.filled_by(sizes.size, i => i)
-  bodies.filter(body => {
-    fitting = positions.filter(i => allowances.fits(sizes[i], body))
+  customers.bodies.filter(body => {
+    fitting = positions.filter(i => customers.allowances.fits(sizes[i], body))
     fitting.min_by(i => (discomfort(sizes[i], body), -i)) == at
   })
 }
@@ -182,23 +185,25 @@ fn wearers_of(sizes: [Figure], at: Int, bodies: [Figure], allowances: Allowances
 // A size that has to stay as it is, or one that has to fit these people.
 type Duty = stay(Figure) | fit(List<Figure>)
 
-fn duties_of(chart: Chart, bodies: [Figure], allowances: Allowances) -> List<Duty> {
+fn duties_of(chart: Chart, customers: Customers) -> List<Duty> {
   sizes = chart.sizes()
   List<Duty>.filled_by(sizes.size, at => {
     is_locked = chart.entries[at].is_locked
-    if is_locked { :stay(sizes[at]) } else { :fit(wearers_of(sizes, at, bodies, allowances)) }
+    if is_locked { :stay(sizes[at]) } else { :fit(wearers_of(sizes, at, customers)) }
   })
 }
 
 // Tries a new size for each poorly served person, at each place in the order.
-pub fn has_room(chart: Chart, bodies: [Figure], allowances: Allowances) -> Bool {
+pub fn has_room(chart: Chart, customers: Customers) -> Bool {
   sizes = chart.sizes()
-  duties = duties_of(chart, bodies, allowances)
+  duties = duties_of(chart, customers)
   girths: [Measure] = [:bust, :waist, :hip]
-  for body in Set.of(unfitted(sizes, bodies, allowances)) {
+  for body in Set.of(unfitted(sizes, customers)) {
     for at in 0..=sizes.size {
       lineup = duties[..at] + [Duty.fit([body])] + duties[at..]
-      if girths.all(girth => can_grade(lineup, girth, allowances.at(girth))) { return true }
+      if girths.all(girth => can_grade(lineup, girth, customers.allowances.at(girth))) {
+        return true
+      }
     }
   }
 
@@ -224,21 +229,17 @@ fn can_grade(lineup: [Duty], girth: Measure, allowance: Allowance) -> Bool {
   true
 }
 
-fn squeeze_in(edit chart: Chart, bodies: [Figure], allowances: Allowances) {
-  var duties = duties_of(chart, bodies, allowances)
-  waiting = unfitted(chart.sizes(), bodies, allowances)
-  _ = add_for(waiting, edit chart, edit duties, allowances) else panic("there's room, but no size")
+fn squeeze_in(edit chart: Chart, customers: Customers) {
+  var duties = duties_of(chart, customers)
+  waiting = unfitted(chart.sizes(), customers)
+  _ = add_for(waiting, edit chart, edit duties, customers.allowances)
+    else panic("there's room, but no size")
 }
 
 // Tries up to four first sizes in the place of each unlocked one, and adds more after each.
-fn with_size_replaced(
-  chart: Chart,
-  budget: Int,
-  bodies: [Figure],
-  allowances: Allowances,
-) -> Chart? {
-  left_out = unfitted(chart.sizes(), bodies, allowances)
-  all_duties = duties_of(chart, bodies, allowances)
+fn with_size_replaced(chart: Chart, budget: Int, customers: Customers) -> Chart? {
+  left_out = unfitted(chart.sizes(), customers)
+  all_duties = duties_of(chart, customers)
   var better = List<Chart>()
   for at, entry in chart.entries {
     if entry.is_locked { continue }
@@ -247,17 +248,17 @@ fn with_size_replaced(
     for _ in 0..4 {
       var trial = copy chart, duties = all_duties[..at] + all_duties[at + 1..]
       trial.remove(at)
-      first = add_for(untried, edit trial, edit duties, allowances) else break
-      untried = unfitted([first], untried, allowances)
+      first = add_for(untried, edit trial, edit duties, customers.allowances) else break
+      untried = unfitted([first], Customers { ..customers, bodies: untried })
       loop {
-        waiting = unfitted(trial.sizes(), bodies, allowances)
+        waiting = unfitted(trial.sizes(), customers)
         if waiting.size < left_out.size {
           better.push(trial)
           break
         }
 
         if trial.entries.size == budget { break }
-        _ = add_for(waiting, edit trial, edit duties, allowances) else break
+        _ = add_for(waiting, edit trial, edit duties, customers.allowances) else break
       }
     }
   }
@@ -309,11 +310,12 @@ fn best_length(wearers: [Figure], measure: Measure, allowance: Allowance) -> Len
   ideal.clamp(lengths[lengths.size - 1] - allowance.tight, lengths[0] + allowance.loose)
 }
 
-fn find_needless_size(chart: Chart, bodies: [Figure], allowances: Allowances) -> Size? {
+fn find_needless_size(chart: Chart, customers: Customers) -> Size? {
   sizes = chart.sizes()
   for at, entry in chart.entries {
-    waiting = unfitted(sizes[..at] + sizes[at + 1..], bodies, allowances)
-    if not entry.is_locked and not waiting.any(body => allowances.fits(entry.size, body)) {
+    waiting = unfitted(sizes[..at] + sizes[at + 1..], customers)
+    if not entry.is_locked
+        and not waiting.any(body => customers.allowances.fits(entry.size, body)) {
       return at
     }
   }
@@ -321,8 +323,8 @@ fn find_needless_size(chart: Chart, bodies: [Figure], allowances: Allowances) ->
   none
 }
 
-fn best_in(gap: Region, bodies: [Figure], allowances: Allowances) -> Scored? {
-  in_reach = in_reach_of(gap, bodies, allowances)
+fn best_in(gap: Region, group: [Figure], allowances: Allowances) -> Scored? {
+  in_reach = in_reach_of(gap, group, allowances)
   var best = try best_of(thinned(in_reach.map(body => gap.closest_to(body))), in_reach, allowances)
   while best_of(stretches(best.size, in_reach, allowances), in_reach, allowances) is some(next)
       and next.fitted > best.fitted {
@@ -332,10 +334,10 @@ fn best_in(gap: Region, bodies: [Figure], allowances: Allowances) -> Scored? {
   best
 }
 
-fn best_of(sizes: [Figure], bodies: [Figure], allowances: Allowances) -> Scored? {
+fn best_of(sizes: [Figure], group: [Figure], allowances: Allowances) -> Scored? {
   var best: Scored? = none
   for size in Set.of(sizes) {
-    fitted = bodies.count(body => allowances.fits(size, body))
+    fitted = group.count(body => allowances.fits(size, body))
     if best is some(leader) and (fitted, room(size)) <= (leader.fitted, room(leader.size)) {
       continue
     }
@@ -348,16 +350,16 @@ fn best_of(sizes: [Figure], bodies: [Figure], allowances: Allowances) -> Scored?
 
 fn room(size: Figure) -> Int { Measure.all.sum(measure => Int(size.at(measure))) }
 
-fn unfitted(sizes: [Figure], bodies: [Figure], allowances: Allowances) -> List<Figure> {
-  bodies.filter(body => not sizes.any(size => allowances.fits(size, body)))
+fn unfitted(sizes: [Figure], customers: Customers) -> List<Figure> {
+  customers.bodies.filter(body => not sizes.any(size => customers.allowances.fits(size, body)))
 }
 
-fn in_reach_of(gap: Region, bodies: [Figure], allowances: Allowances) -> List<Figure> {
-  bodies.filter(body => allowances.fits(gap.closest_to(body), body))
+fn in_reach_of(gap: Region, group: [Figure], allowances: Allowances) -> List<Figure> {
+  group.filter(body => allowances.fits(gap.closest_to(body), body))
 }
 
-fn stretches(size: Figure, bodies: [Figure], allowances: Allowances) -> List<Figure> {
-  thinned(bodies.filter_map(body => {
+fn stretches(size: Figure, group: [Figure], allowances: Allowances) -> List<Figure> {
+  thinned(group.filter_map(body => {
     stretched = figure(
       try stretch(size.bust, body.bust, allowances.bust),
       try stretch(size.waist, body.waist, allowances.waist),

@@ -3,9 +3,9 @@ import unicode
 import ./candidates { Addition }
 import ./chart { Chart }
 import ./coverage
-import ./fit { Allowances, Figure, Measure }
+import ./fit { Allowances, Customers, Figure, Measure }
 import ./graded/steps { Grade }
-import ./search { Customers, OneMore }
+import ./search { OneMore }
 import ./shapes
 
 // The smaller groups of poorly served people share one last line.
@@ -14,9 +14,7 @@ const shapes_listed = 10
 // Only a graded chart has a `grade`.
 pub fn of(chart: Chart, grade: Grade?, one_more: OneMore, customers: Customers) -> Text {
   // The sizes' rows count everybody, and the shapes count just those whom this chart leaves out.
-  claim before coverage.wearers(sizes, bodies, allowances) {
-    sizes == chart.sizes() and bodies == customers.bodies and allowances == customers.allowances
-  }
+  claim before coverage.wearers(sizes, counted) { sizes == chart.sizes() and counted == customers }
 
   claim before shapes.group(bodies, sizes, allowances) {
     sizes == chart.sizes()
@@ -24,7 +22,7 @@ pub fn of(chart: Chart, grade: Grade?, one_more: OneMore, customers: Customers) 
       and bodies == customers.bodies.filter(body => not coverage.is_fitted(sizes, body, allowances))
   }
 
-  unfitted = coverage.unfitted(chart.sizes(), customers.bodies, customers.allowances)
+  unfitted = coverage.unfitted(chart.sizes(), customers)
   var sections: List<Text> = [
     allowance_section(customers.allowances),
     chart_section(chart, grade, customers),
@@ -47,7 +45,7 @@ fn allowance_section(allowances: Allowances) -> Text {
 
 fn chart_section(chart: Chart, grade: Grade?, customers: Customers) -> Text {
   total = customers.bodies.size
-  wearers = coverage.wearers(chart.sizes(), customers.bodies, customers.allowances)
+  wearers = coverage.wearers(chart.sizes(), customers)
   fitted = wearers.sum(group => group.size)
 
   var rows = [row("size", figure_headings())].list()

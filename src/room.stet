@@ -3,19 +3,19 @@ import parallel
 import ./chart { Chart, Entry, gap_keeps_order, may_precede, pushed_aside }
 import ./coverage
 import ./crowd { Crowd, count_is_plain, head_count_is_plain }
-import ./fit { Allowances, Figure, largest, smallest }
+import ./fit { Allowances, Customers, Figure, largest, smallest }
 import ./people { People }
 import ./region { Region, every_figure }
 
 part proofs/room
 
 // A new size could fit somebody who's poorly served, once the unlocked sizes have moved.
-pub spec fn exists(chart: Chart, bodies: [Figure], allowances: Allowances) -> Bool {
-  any body in bodies {
-    not coverage.is_fitted(chart.sizes(), body, allowances) and any moved: List<Figure> {
-      may_move_to(chart, moved, bodies, allowances) and any at in 0..moved.size + 1 {
+pub spec fn exists(chart: Chart, customers: Customers) -> Bool {
+  any body in customers.bodies {
+    not coverage.is_fitted(chart.sizes(), body, customers.allowances) and any moved: List<Figure> {
+      may_move_to(chart, moved, customers) and any at in 0..moved.size + 1 {
         any size: Figure {
-          allowances.fits(size, body) and is_in_order_at(moved, at, size)
+          customers.allowances.fits(size, body) and is_in_order_at(moved, at, size)
         }
       }
     }
@@ -23,28 +23,17 @@ pub spec fn exists(chart: Chart, bodies: [Figure], allowances: Allowances) -> Bo
 }
 
 // Each size keeps its place, and stays if it's locked, or else still fits all who wear it.
-spec fn may_move_to(
-  chart: Chart,
-  moved: [Figure],
-  bodies: [Figure],
-  allowances: Allowances,
-) -> Bool {
+spec fn may_move_to(chart: Chart, moved: [Figure], customers: Customers) -> Bool {
   moved.size == chart.entries.size
     and (every at in 1..moved.size { may_precede(moved[at - 1], moved[at]) })
-    and every at, size in moved { may_become(chart, at, size, bodies, allowances) }
+    and every at, size in moved { may_become(chart, at, size, customers) }
 }
 
-spec fn may_become(
-  chart: Chart,
-  at: Int,
-  size: Figure,
-  bodies: [Figure],
-  allowances: Allowances,
-) -> Bool {
+spec fn may_become(chart: Chart, at: Int, size: Figure, customers: Customers) -> Bool {
   if chart.entries[at].is_locked {
     size == chart.entries[at].size
   } else {
-    coverage.suits_wearers(size, chart.sizes(), at, bodies, allowances)
+    coverage.suits_wearers(size, chart.sizes(), at, customers)
   }
 }
 
@@ -55,35 +44,23 @@ pub spec fn is_in_order_at(sizes: [Figure], at: Int, size: Figure) -> Bool {
 }
 
 // Every size may move far enough to let `size` go before entry `at`.
-pub spec fn can_make_way(
-  chart: Chart,
-  at: Int,
-  size: Figure,
-  bodies: [Figure],
-  allowances: Allowances,
-) -> Bool {
+pub spec fn can_make_way(chart: Chart, at: Int, size: Figure, customers: Customers) -> Bool {
   every position, entry in chart.entries {
-    may_become(chart, position, pushed_aside(entry, position, at, size), bodies, allowances)
+    may_become(chart, position, pushed_aside(entry, position, at, size), customers)
   }
 }
 
-pub spec fn are_widest(
-  gaps: [Region],
-  chart: Chart,
-  bodies: [Figure],
-  allowances: Allowances,
-) -> Bool {
+pub spec fn are_widest(gaps: [Region], chart: Chart, customers: Customers) -> Bool {
   gaps.size == chart.entries.size + 1 and every at, gap in gaps {
-    not gap.is_empty() and every size: Figure {
-      gap.holds(size) == can_make_way(chart, at, size, bodies, allowances)
-    }
+    not gap.is_empty()
+      and every size: Figure { gap.holds(size) == can_make_way(chart, at, size, customers) }
   }
 }
 
 // Whether there's room for any of the people whom the chart leaves `unfitted`.
 pub fn is_there_for(unfitted: People, chart: Chart, crowd: Crowd) -> Bool {
   proved require crowd.is_left_by(unfitted, chart.sizes())
-  claim result == exists(chart, crowd.bodies, crowd.allowances)
+  claim result == exists(chart, crowd.customers())
 
   proof count_is_plain(
     crowd,
@@ -93,10 +70,10 @@ pub fn is_there_for(unfitted: People, chart: Chart, crowd: Crowd) -> Bool {
   if unfitted.count() == 0 { return false }
 
   gaps = widest_gaps(chart, crowd)
-  proof gaps_reach_all_room(gaps, chart, crowd.bodies, crowd.allowances)
+  proof gaps_reach_all_room(gaps, chart, crowd.customers())
   prove every gap in gaps {
     (crowd.head_count(gap.reach(crowd.allowances), unfitted) > 0)
-      == reaches_somebody(gap, chart, crowd.bodies, crowd.allowances)
+      == reaches_somebody(gap, chart, crowd.customers())
   } by {
     head_count_is_plain(
       crowd,
@@ -111,16 +88,16 @@ pub fn is_there_for(unfitted: People, chart: Chart, crowd: Crowd) -> Bool {
 
 // For each of the chart's gaps, the sizes that could go there if the others moved away from it.
 pub fn widest_gaps(chart: Chart, crowd: Crowd) -> List<Region> {
-  claim are_widest(result, chart, crowd.bodies, crowd.allowances)
+  claim are_widest(result, chart, crowd.customers())
 
   ranges = ranges_of(chart, crowd)
   gaps = List.filled_by(ranges.size + 1, at => widest_gap(ranges, at))
   prove every at, gap in gaps {
     not gap.is_empty() and every size: Figure {
-      gap.holds(size) == can_make_way(chart, at, size, crowd.bodies, crowd.allowances)
+      gap.holds(size) == can_make_way(chart, at, size, crowd.customers())
     }
   } by {
-    ranges_give_widest(gap, at, ranges, chart, crowd.bodies, crowd.allowances)
+    ranges_give_widest(gap, at, ranges, chart, crowd.customers())
   }
 
   gaps
@@ -128,9 +105,7 @@ pub fn widest_gaps(chart: Chart, crowd: Crowd) -> List<Region> {
 
 pub fn ranges_of(chart: Chart, crowd: Crowd) -> List<Region> {
   claim result.size == chart.entries.size
-  claim every at, range in result {
-    is_range_of(range, chart, at, crowd.bodies, crowd.allowances)
-  }
+  claim every at, range in result { is_range_of(range, chart, at, crowd.customers()) }
 
   if crowd.is_small() {
     List.filled_by(chart.entries.size, at => range_of(chart, at, crowd))
@@ -142,7 +117,7 @@ pub fn ranges_of(chart: Chart, crowd: Crowd) -> List<Region> {
 // Where entry `at` may move, if the others aren't in its way.
 fn range_of(chart: Chart, at: Int, crowd: Crowd) -> Region {
   require 0 <= at < chart.entries.size
-  claim is_range_of(result, chart, at, crowd.bodies, crowd.allowances)
+  claim is_range_of(result, chart, at, crowd.customers())
 
   Entry { size, is_locked } = chart.entries[at]
   if is_locked { return Region { low: size, high: size } }

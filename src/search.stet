@@ -3,7 +3,7 @@ import ./candidates { Addition, Findings }
 import ./chart { Chart, Entry }
 import ./coverage
 import ./crowd { Crowd, count_is_plain, gained_are_plain, members_are_plain, score_is_plain }
-import ./fit { Allowances, Figure }
+import ./fit { Allowances, Customers, Figure }
 import ./fittings { Fittings }
 import ./grouping
 import ./people { People }
@@ -16,57 +16,37 @@ part replacing, proofs/search
 // With no more than this many poorly served, the offer is the very best size that could be added.
 const max_searched_in_full = 200
 
-// The people to be fitted, and what counts as fitting them.
-pub data Customers { bodies: [Figure], allowances: Allowances }
-
 // What one more size would do for a chart.
 pub type OneMore =
   | helps(Addition)  // the best size found to add while the others stay as they are
   | needs_room       // none can be added like that, but there's room for somebody
   | fits_nobody      // in a graded chart, this is only said of one step from either end
 
-pub spec fn OneMore.is_true_of(
-  self,
-  chart: Chart,
-  bodies: [Figure],
-  allowances: Allowances,
-) -> Bool {
+pub spec fn OneMore.is_true_of(self, chart: Chart, customers: Customers) -> Bool {
   match self {
-    :helps(next) => next.is_true_of(chart, bodies, allowances) and next.gain > 0
-    :needs_room => room.exists(chart, bodies, allowances)
-    :fits_nobody => not room.exists(chart, bodies, allowances)
+    :helps(next) => next.is_true_of(chart, customers) and next.gain > 0
+    :needs_room => room.exists(chart, customers)
+    :fits_nobody => not room.exists(chart, customers)
   }
 }
 
 // If 200 or fewer people are poorly served, no size that could be added fits more of them.
-pub spec fn OneMore.is_best_for_few(
-  self,
-  chart: Chart,
-  bodies: [Figure],
-  allowances: Allowances,
-) -> Bool {
+pub spec fn OneMore.is_best_for_few(self, chart: Chart, customers: Customers) -> Bool {
   offered = if self is :helps(next) { next.gain } else { 0 }
-  bodies.size - coverage.fitted_count(chart.sizes(), bodies, allowances) > 200
+  customers.bodies.size - coverage.fitted_count(chart.sizes(), customers) > 200
     or every at in 0..chart.entries.size + 1 {
       every size: Figure {
-        if chart.gap(at).holds(size) {
-          coverage.gain(chart.sizes(), size, bodies, allowances) <= offered
-        }
+        if chart.gap(at).holds(size) { coverage.gain(chart.sizes(), size, customers) <= offered }
       }
     }
 }
 
 // Exchanging an unlocked size for the one that's offered wouldn't fit more people.
-pub spec fn OneMore.beats_no_size(
-  self,
-  chart: Chart,
-  bodies: [Figure],
-  allowances: Allowances,
-) -> Bool {
+pub spec fn OneMore.beats_no_size(self, chart: Chart, customers: Customers) -> Bool {
   every at, entry in chart.entries {
     if self is :helps(next) and not entry.is_locked {
-      coverage.fitted_count(chart.sizes_without(at) + [next.size], bodies, allowances)
-        <= coverage.fitted_count(chart.sizes(), bodies, allowances)
+      coverage.fitted_count(chart.sizes_without(at) + [next.size], customers)
+        <= coverage.fitted_count(chart.sizes(), customers)
     }
   }
 }
@@ -77,7 +57,7 @@ type Search { crowd: Crowd, fittings: Fittings, findings: Findings }
   claim @fittings.are_true_of(@crowd) and @findings.are_true_of(@crowd)
 
 spec fn fitted_count(chart: Chart, crowd: Crowd) -> Int {
-  coverage.fitted_count(chart.sizes(), crowd.bodies, crowd.allowances)
+  coverage.fitted_count(chart.sizes(), crowd.customers())
 }
 
 spec fn unfitted_count(chart: Chart, crowd: Crowd) -> Int {
@@ -86,25 +66,21 @@ spec fn unfitted_count(chart: Chart, crowd: Crowd) -> Int {
 
 // How many pairs of a size and a body don't fit. It falls as the sizes overlap more.
 spec fn misfit_count(chart: Chart, crowd: Crowd) -> Int {
-  chart.sizes().sum(size => coverage.misfit_count(size, crowd.bodies, crowd.allowances))
+  chart.sizes().sum(size => coverage.misfit_count(size, crowd.customers()))
 }
 
 // Each size that isn't locked fits somebody whom no other size does.
-pub spec fn needs_every_size(chart: Chart, bodies: [Figure], allowances: Allowances) -> Bool {
-  every at in 0..chart.entries.size { is_needed(chart, at, bodies, allowances) }
+pub spec fn needs_every_size(chart: Chart, customers: Customers) -> Bool {
+  every at in 0..chart.entries.size { is_needed(chart, at, customers) }
 }
 
-spec fn is_needed(chart: Chart, at: Int, bodies: [Figure], allowances: Allowances) -> Bool {
+spec fn is_needed(chart: Chart, at: Int, customers: Customers) -> Bool {
   entry = chart.entries[at]
-  entry.is_locked or coverage.gain(chart.sizes_without(at), entry.size, bodies, allowances) > 0
+  entry.is_locked or coverage.gain(chart.sizes_without(at), entry.size, customers) > 0
 }
 
 fn Search.new(customers: Customers) -> Search {
-  Search {
-    crowd: Crowd.of(customers.bodies, customers.allowances),
-    fittings: Fittings(),
-    findings: Findings(),
-  }
+  Search { crowd: Crowd.of(customers), fittings: Fittings(), findings: Findings() }
 }
 
 // Adds to `start` until it has `budget` sizes, or there's room for nobody who's left out and no
@@ -113,13 +89,13 @@ pub fn choose(start: Chart, budget: Int, customers: Customers) -> Choice {
   require start.entries.size <= budget
   claim result.chart.entries.size <= budget
   claim result.chart.locks() == start.locks()
-  claim result.one_more.is_true_of(result.chart, customers.bodies, customers.allowances)
-  claim result.one_more.is_best_for_few(result.chart, customers.bodies, customers.allowances)
+  claim result.one_more.is_true_of(result.chart, customers)
+  claim result.one_more.is_best_for_few(result.chart, customers)
   claim result.chart.entries.size == budget or result.one_more is :fits_nobody
   claim if start.entries.all(entry => entry.is_locked) {
-    needs_every_size(result.chart, customers.bodies, customers.allowances)
-      and settling.is_settled(result.chart, customers.bodies, customers.allowances)
-      and result.one_more.beats_no_size(result.chart, customers.bodies, customers.allowances)
+    needs_every_size(result.chart, customers)
+      and settling.is_settled(result.chart, customers)
+      and result.one_more.beats_no_size(result.chart, customers)
   }
 
   var search = Search(customers), chart = copy start
@@ -144,23 +120,24 @@ pub fn choose(start: Chart, budget: Int, customers: Customers) -> Choice {
 }
 
 fn add(edit chart: Chart, addition: Addition, crowd: Crowd) {
-  proved require addition.is_true_of(chart, crowd.bodies, crowd.allowances)
+  proved require addition.is_true_of(chart, crowd.customers())
   claim chart.entries.size == old chart.entries.size + 1 and chart.locks() == (old chart).locks()
   claim fitted_count(chart, crowd) == fitted_count(old chart, crowd) + addition.gain
 
   chart.insert(addition.at, addition.size)
-  proof coverage.size_adds_its_gain(chart.sizes(), addition.at, crowd.bodies, crowd.allowances)
+  proof coverage.size_adds_its_gain(chart.sizes(), addition.at, crowd.customers())
 }
 
 fn Search.one_more(edit self, chart: Chart) -> OneMore {
-  claim result.is_true_of(chart, @crowd.bodies, @crowd.allowances)
-  claim result.is_best_for_few(chart, @crowd.bodies, @crowd.allowances)
+  claim result.is_true_of(chart, @crowd.customers())
+  claim result.is_best_for_few(chart, @crowd.customers())
 
   var offer = @best_addition(chart)
   unfitted = @fittings.unfitted(chart.sizes(), @crowd)
   proof unfitted_are_plain(chart, unfitted, @crowd)
   if unfitted.count() <= max_searched_in_full {
-    offer = very_best(offer, chart, @crowd.bodies_of(unfitted), @crowd.allowances)
+    waiting = Customers { bodies: @crowd.bodies_of(unfitted), allowances: @crowd.allowances }
+    offer = very_best(offer, chart, waiting)
   }
 
   if offer is some(addition) { return :helps(addition) }
@@ -169,23 +146,18 @@ fn Search.one_more(edit self, chart: Chart) -> OneMore {
 
 // The size that could be added to fit the most of those `waiting`. It's `found` unless that's
 // beaten.
-fn very_best(
-  found: Addition?,
-  chart: Chart,
-  waiting: [Figure],
-  allowances: Allowances,
-) -> Addition? {
+fn very_best(found: Addition?, chart: Chart, waiting: Customers) -> Addition? {
   require (found?.gain else 0) >= 0
-  claim is_no_worse(result, found, chart, waiting, allowances)
+  claim is_no_worse(result, found, chart, waiting)
   claim every at in 0..chart.entries.size + 1 {
-    fits_at_most(result?.gain else 0, chart.gap(at), waiting, allowances)
+    fits_at_most(result?.gain else 0, chart.gap(at), waiting)
   }
 
   var best = found
 
   // A tie goes to the later gap.
   for at in reverse 0..chart.entries.size + 1 {
-    better = grouping.best_in(chart.gap(at), waiting, allowances, best?.gain else 0) else continue
+    better = grouping.best_in(chart.gap(at), waiting, best?.gain else 0) else continue
     best = Addition { at, size: better.size, gain: better.fitted }
   }
 
@@ -194,8 +166,7 @@ fn very_best(
 
 fn Search.best_addition(edit self, chart: Chart, removed: Addition? = none) -> Addition? {
   claim if result is some(found) {
-    found.is_true_of(chart, @crowd.bodies, @crowd.allowances)
-      and found.gain > (removed?.gain else 0)
+    found.is_true_of(chart, @crowd.customers()) and found.gain > (removed?.gain else 0)
   }
 
   unfitted = @fittings.unfitted(chart.sizes(), @crowd)
@@ -212,12 +183,12 @@ fn Search.squeeze_in(edit self, edit chart: Chart) {
   unfitted = @fittings.unfitted(chart.sizes(), @crowd)
   best = @findings.best_addition(gaps, chart.sizes(), none, unfitted, @crowd)
     else panic("if there's room for somebody, a size is found for her")
-  prove room.can_make_way(chart, best.at, best.size, @crowd.bodies, @crowd.allowances)
+  prove room.can_make_way(chart, best.at, best.size, @crowd.customers())
   spec before = chart.sizes()
   chart.make_way(best.at, best.size)
   proof keeping_wearers_keeps_gain(before, chart.sizes(), best.size, @crowd)
   chart.insert(best.at, best.size)
-  proof coverage.size_adds_its_gain(chart.sizes(), best.at, @crowd.bodies, @crowd.allowances)
+  proof coverage.size_adds_its_gain(chart.sizes(), best.at, @crowd.customers())
 }
 
 // Returns what one more size would do for the improved chart.
@@ -225,11 +196,11 @@ fn Search.improve(edit self, edit chart: Chart) -> OneMore {
   claim chart.entries.size <= old chart.entries.size
   claim chart.locks() == (old chart).locks()
   claim fitted_count(chart, @crowd) >= fitted_count(old chart, @crowd)
-  claim needs_every_size(chart, @crowd.bodies, @crowd.allowances)
-  claim settling.is_settled(chart, @crowd.bodies, @crowd.allowances)
-  claim result.is_true_of(chart, @crowd.bodies, @crowd.allowances)
-  claim result.is_best_for_few(chart, @crowd.bodies, @crowd.allowances)
-  claim result.beats_no_size(chart, @crowd.bodies, @crowd.allowances)
+  claim needs_every_size(chart, @crowd.customers())
+  claim settling.is_settled(chart, @crowd.customers())
+  claim result.is_true_of(chart, @crowd.customers())
+  claim result.is_best_for_few(chart, @crowd.customers())
+  claim result.beats_no_size(chart, @crowd.customers())
 
   loop {
     decreases (unfitted_count(chart, @crowd), chart.entries.size)
@@ -239,7 +210,7 @@ fn Search.improve(edit self, edit chart: Chart) -> OneMore {
 
     // Settling can leave a size with nobody of its own. It goes now, before a swap can undo that.
     if @find_needless_size(chart) is some(at) {
-      proof coverage.size_adds_its_gain(chart.sizes(), at, @crowd.bodies, @crowd.allowances)
+      proof coverage.size_adds_its_gain(chart.sizes(), at, @crowd.customers())
       chart.remove(at)
       continue
     }
@@ -254,7 +225,7 @@ fn Search.improve(edit self, edit chart: Chart) -> OneMore {
 
 // An unlocked size in whose place the offered one would fit more people.
 fn Search.find_worse_size(edit self, chart: Chart, offer: Addition) -> Size? {
-  proved require offer.is_true_of(chart, @crowd.bodies, @crowd.allowances)
+  proved require offer.is_true_of(chart, @crowd.customers())
   claim if result is some(at) {
     at < chart.entries.size and is_worse(chart, at, offer.size, @crowd)
   } else {
@@ -274,16 +245,16 @@ fn Search.find_worse_size(edit self, chart: Chart, offer: Addition) -> Size? {
 }
 
 fn exchange(edit chart: Chart, at: Int, offer: Addition, crowd: Crowd) {
-  proved require offer.is_true_of(chart, crowd.bodies, crowd.allowances)
+  proved require offer.is_true_of(chart, crowd.customers())
   proved require 0 <= at < chart.entries.size, is_worse(chart, at, offer.size, crowd)
   claim chart.entries.size == old chart.entries.size and chart.locks() == (old chart).locks()
   claim fitted_count(chart, crowd) > fitted_count(old chart, crowd)
 
   place = if at < offer.at { offer.at - 1 } else { offer.at }
   chart.remove(at)
-  proof coverage.gain_is_delivered(chart.sizes(), offer.size, crowd.bodies, crowd.allowances)
+  proof coverage.gain_is_delivered(chart.sizes(), offer.size, crowd.customers())
   chart.insert(place, offer.size)
-  proof coverage.size_adds_its_gain(chart.sizes(), place, crowd.bodies, crowd.allowances)
+  proof coverage.size_adds_its_gain(chart.sizes(), place, crowd.customers())
 }
 
 fn Search.swap_until_stuck(edit self, edit chart: Chart) {
@@ -332,7 +303,7 @@ fn Search.swap_size(edit self, edit chart: Chart, at: Int) -> Bool {
 
   if @best_addition(chart, removed: Addition { at, size, gain: own_count }) is some(better) {
     chart.insert(better.at, better.size)
-    proof coverage.size_adds_its_gain(chart.sizes(), better.at, @crowd.bodies, @crowd.allowances)
+    proof coverage.size_adds_its_gain(chart.sizes(), better.at, @crowd.customers())
     return true
   }
 
@@ -342,14 +313,10 @@ fn Search.swap_size(edit self, edit chart: Chart, at: Int) -> Bool {
   wider is not none
 }
 
-spec fn suits_wearers(size: Figure, sizes: [Figure], at: Int, crowd: Crowd) -> Bool {
-  coverage.suits_wearers(size, sizes, at, crowd.bodies, crowd.allowances)
-}
-
 fn Search.find_needless_size(edit self, chart: Chart) -> Size? {
-  claim (result is none) == needs_every_size(chart, @crowd.bodies, @crowd.allowances)
+  claim (result is none) == needs_every_size(chart, @crowd.customers())
   claim if result is some(at) {
-    at < chart.entries.size and not is_needed(chart, at, @crowd.bodies, @crowd.allowances)
+    at < chart.entries.size and not is_needed(chart, at, @crowd.customers())
   }
 
   for at, entry in chart.entries {

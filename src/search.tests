@@ -74,7 +74,7 @@ test "the search ends where settling leaves a size needless, and a swap could un
     back: Allowance { tight: 15, loose: 25 },
   }
 
-  expect_plain_choices(Chart.of_locks([]), 8, bodies, allowances)
+  expect_plain_choices(Chart.of_locks([]), 8, Customers { bodies, allowances })
 }
 
 test "between charts that fit the same people, the looser one wins" {
@@ -162,7 +162,7 @@ test "with sizes to spare, an odd figure never costs more people than it brings"
   allowances = any_allowances(edit rng, [0, 10, 50][rng.below(3)])
   chart = choose(Chart.of_locks([]), 8, Customers { bodies, allowances }).chart
   expect plain_coverage(chart.sizes(), bodies, allowances) >= usual.size
-  expect_plain_choices(Chart.of_locks([]), 8, bodies, allowances)
+  expect_plain_choices(Chart.of_locks([]), 8, Customers { bodies, allowances })
 }
 
 // Small surveys of unrelated girths run out of gaps long before they run out of sizes.
@@ -172,12 +172,13 @@ test "any room is used by a spare size, or else by one more" (seed: u32) {
   bodies = samples.scattered_in(edit rng, 1 + rng.below(15), region)
   allowances = any_allowances(edit rng, 4)
   start = Chart.of_locks(samples.scattered_in(edit rng, rng.below(2), region))
-  expect_plain_choices(start, 8, bodies, allowances)
+  customers = Customers { bodies, allowances }
+  expect_plain_choices(start, 8, customers)
 
   var promised = 0
   for budget in 1..=8 {
-    Choice { chart, one_more } = choose(start, budget, Customers { bodies, allowances })
-    has_room = plain.has_room(chart, bodies, allowances)
+    Choice { chart, one_more } = choose(start, budget, customers)
+    has_room = plain.has_room(chart, customers)
     expect chart.entries.size == budget or not has_room
     expect has_room == (one_more is not :fits_nobody)
 
@@ -195,20 +196,23 @@ test "the chart and the next size are those of the plain search" (seed: u32) {
   allowances = any_allowances(edit rng, rng.choice([2, 6, 6, 12, fit.longest]) else never)
   locks = scattered(edit rng, rng.below(2), low, low + 5)
     + scattered(edit rng, rng.below(2), low + 6, low + 11)
-  expect_plain_choices(Chart.of_locks(locks), locks.size + rng.below(6), bodies, allowances)
+  expect_plain_choices(Chart.of_locks(locks), locks.size + rng.below(6), Customers {
+    bodies,
+    allowances,
+  })
 }
 
 test "the plain search agrees on a crowd that's large enough for several cores" {
   var rng = random.new(1)
   bodies = scattered(edit rng, 1_100, 700, 704)
-  expect_plain_choices(Chart.of_locks([]), 3, bodies, allowing(1, 1))
+  expect_plain_choices(Chart.of_locks([]), 3, Customers { bodies, allowances: allowing(1, 1) })
 }
 
 test "the plain search agrees where room is made in a large crowd" {
   var rng = random.new(each(1..=4))
   figures = scattered(edit rng, 12, 700, 715)
   bodies = List.filled_by(1_100, _ => rng.choice(figures) else never)
-  expect_plain_choices(Chart.of_locks([]), 8, bodies, allowing(2, 4))
+  expect_plain_choices(Chart.of_locks([]), 8, Customers { bodies, allowances: allowing(2, 4) })
 }
 
 test "the plain search agrees with the index and the cores on edge cases" (seed: u32) {
@@ -220,10 +224,10 @@ test "the plain search agrees with the index and the cores on edge cases" (seed:
   figures = samples.scattered_in(edit rng, 25, region)
   bodies = List.filled_by(1_000 + rng.below(100), _ => rng.choice(figures) else never)
   allowances = any_allowances(edit rng, 4)
-  expect not Crowd.of(bodies, allowances).is_small()
+  expect not Crowd.of(Customers { bodies, allowances }).is_small()
 
   locks = samples.scattered_in(edit rng, rng.below(2), region)
-  expect_plain_choices(Chart.of_locks(locks), 2 + rng.below(2), bodies, allowances)
+  expect_plain_choices(Chart.of_locks(locks), 2 + rng.below(2), Customers { bodies, allowances })
 }
 
 test "the plain search agrees where a step has so many candidates that they're sampled" {
@@ -232,18 +236,20 @@ test "the plain search agrees where a step has so many candidates that they're s
 
   // The last figures have just one body each, so the sample leaves some of them out.
   bodies = List.filled_by(2 * sampling.max_candidates, _ => figures[rng.below(12)]) + figures
-  expect_plain_choices(Chart.of_locks([]), 2, bodies, any_allowances(edit rng, 4))
+  expect_plain_choices(Chart.of_locks([]), 2, Customers {
+    bodies,
+    allowances: any_allowances(edit rng, 4),
+  })
 }
 
-fn expect_plain_choices(start: Chart, budget: Int, bodies: [Figure], allowances: Allowances) {
-  customers = Customers { bodies, allowances }
+fn expect_plain_choices(start: Chart, budget: Int, customers: Customers) {
   Choice { chart, one_more } = choose(start, budget, customers)
-  expect chart == plain.choose(start, budget, bodies, allowances)
+  expect chart == plain.choose(start, budget, customers)
 
-  offered = plain.one_more(chart, bodies, allowances)
+  offered = plain.one_more(chart, customers)
   match one_more {
     :helps(addition) => expect offered == addition
-    :needs_room => expect offered is none and plain.has_room(chart, bodies, allowances)
-    :fits_nobody => expect offered is none and not plain.has_room(chart, bodies, allowances)
+    :needs_room => expect offered is none and plain.has_room(chart, customers)
+    :fits_nobody => expect offered is none and not plain.has_room(chart, customers)
   }
 }

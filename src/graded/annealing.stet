@@ -5,7 +5,6 @@ import random { Rng }
 import ../crowd { Crowd }
 import ../fit { Figure, Length, Measure, discomfort, longest }
 import ../region { Region }
-import ../search { Customers }
 import ./intervals { Interval }
 import ./runs { Place, Run, Terms, steps_into }
 import ./steps { Steps }
@@ -39,7 +38,7 @@ type Scored { run: Run, fitted: Int }
 // The best run that was seen. There may be one lock at most.
 pub fn improved(start: Run, terms: Terms, crowd: Crowd) -> Run {
   proved require terms.allow(start)
-  spec customers = Customers { bodies: crowd.bodies, allowances: crowd.allowances }
+  spec customers = crowd.customers()
   claim terms.allow(result) and runs.fitted(result, customers) >= runs.fitted(start, customers)
 
   bests = parallel.filled_by(chain_count, chain => {
@@ -49,8 +48,7 @@ pub fn improved(start: Run, terms: Terms, crowd: Crowd) -> Run {
 
   // The scores only steer the search. A plain count has the last word, so nobody can be lost.
   best = (bests.max_by(found => found.fitted) else never).run
-  gain = best.fitted_count(crowd.bodies, crowd.allowances)
-    - start.fitted_count(crowd.bodies, crowd.allowances)
+  gain = best.fitted_count(crowd.customers()) - start.fitted_count(crowd.customers())
   if gain > 0 { best } else { start }
 }
 

@@ -1,3 +1,4 @@
+import ../fit { Customers }
 import ../samples { allowing, any_allowances, figure, narrow_region, plain_coverage }
 import ./drawn
 import ./steps { any_grade }
@@ -7,7 +8,8 @@ test "a run's score is the count from checking each body by hand" (seed: u32) {
   run = drawn.run_from(edit rng, narrow_region(edit rng, 9))
   bodies = drawn.bodies_along(edit rng, run, rng.below(600))
   allowances = any_allowances(edit rng, rng.choice([1, 6, longest]) else never)
-  expect score(run, Crowd.of(bodies, allowances)) == plain_coverage(run.sizes(), bodies, allowances)
+  expect score(run, Crowd.of(Customers { bodies, allowances }))
+    == plain_coverage(run.sizes(), bodies, allowances)
 }
 
 test "steps are found that fit people exactly, past sizes that fit nobody" {
@@ -15,7 +17,7 @@ test "steps are found that fit people exactly, past sizes that fit nobody" {
     else never
   stranger = figure(811, 655, 870, 401)
   bodies = [stranger, wanted.size_at(0), wanted.size_at(2), wanted.size_at(5), wanted.size_at(7)]
-  crowd = Crowd.of(bodies, allowing(0, 0))
+  crowd = Crowd.of(Customers { bodies, allowances: allowing(0, 0) })
   (start, locks): (Figure, List<Figure>) =
     each((stranger, []), (wanted.size_at(3), [wanted.size_at(3)]))
   terms = Terms { grade: any_grade, locks, budget: 8 }

@@ -1,9 +1,9 @@
 // Chooses a graded chart.
 import ../chart { Chart }
 import ../crowd { Crowd }
-import ../fit { Figure, longest }
+import ../fit { Customers, Figure, longest }
 import ../region { every_figure }
-import ../search { Choice, Customers, OneMore }
+import ../search { Choice, OneMore }
 import ./annealing
 import ./ends
 import ./locking
@@ -75,7 +75,7 @@ fn chart_of(run: Run, terms: Terms) -> Chart {
 fn best_single(grade: Grade, customers: Customers) -> Run {
   claim result.count == 1 and grade.allows(result.steps) and fitted(result, customers) > 0
 
-  size = one_size.best_in(every_figure, customers.bodies, customers.allowances)
+  size = one_size.best_in(every_figure, customers)
     else panic("a survey has a body, and a size is found for her")
   Run.single(size, grade)
 }
@@ -96,7 +96,7 @@ fn grown(start: Run, terms: Terms, customers: Customers) -> Run {
     customers,
   )
 
-  crowd = Crowd.of(customers.bodies, customers.allowances)
+  crowd = Crowd.of(customers)
   var run = settled(start, Terms { ..terms, budget: 1 }, customers), next_search = 1
   loop {
     invariant terms.allow(run) and run.count <= next_search

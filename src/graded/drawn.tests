@@ -1,9 +1,8 @@
 // Small surveys, grades and runs that the tests of graded charts share.
 import random
-import ../fit { Allowances, Figure, Measure, longest }
+import ../fit { Allowances, Customers, Figure, Measure, longest }
 import ../region { Region }
 import ../samples
-import ../search { Customers }
 import ./runs { Run }
 import ./steps { Grade, Steps, no_steps }
 

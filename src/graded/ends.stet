@@ -1,9 +1,8 @@
 // What further sizes at either end of a run would do for the people whom it leaves out.
 import ../candidates { Addition }
 import ../coverage
-import ../fit { Allowances, Figure, Length, Measure, largest, longest, smallest }
+import ../fit { Allowances, Customers, Figure, Length, Measure, largest, longest, smallest }
 import ../region { Region }
-import ../search { Customers }
 import ./intervals { Interval, strides }
 import ./one_size
 import ./rules
@@ -56,7 +55,7 @@ pub fn offer(run: Run, given: Grade, customers: Customers) -> Addition? {
   proof next_is_graded(run.first, :before, grade)
   proof next_is_graded(run.last(), :after, grade)
   prove every size: Figure {
-    coverage.gain(run.sizes(), size, customers.bodies, customers.allowances)
+    coverage.gain(run.sizes(), size, customers)
       == unfitted.count(body => customers.allowances.fits(size, body))
   }
 
@@ -91,7 +90,7 @@ fn offer_at(
   size = if choices.low == choices.high {
     choices.low
   } else {
-    one_size.best_in(choices, unfitted, allowances)
+    one_size.best_in(choices, Customers { bodies: unfitted, allowances })
       else panic("if a size there could fit somebody, one is found")
   }
 

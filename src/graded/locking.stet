@@ -1,7 +1,6 @@
 // The graded charts that hold the locked sizes, and the very best of them where there are few.
 import ../chart { Chart, LockConflict }
-import ../fit { Figure, Measure, longest }
-import ../search { Customers }
+import ../fit { Customers, Figure, Measure, longest }
 import ./runs { Run, Terms }
 import ./sliding
 import ./steps { Grade, Steps, any_grade }
@@ -108,7 +107,7 @@ pub fn very_best(through_locks: [Run], terms: Terms, customers: Customers) -> Ru
   finalists.max_by(run => {
     (last, step) = (run.last(), run.steps)
     (
-      run.fitted_count(customers.bodies, customers.allowances),
+      run.fitted_count(customers),
       -run.count,
       (last.bust, last.waist, last.hip, last.back),
       (-step.bust, -step.waist, -step.hip, -step.back),

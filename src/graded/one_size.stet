@@ -1,6 +1,6 @@
 // The best size when its lengths are free, as the first is, and the second if a step is open.
 import ../candidates
-import ../fit { Allowances, Figure }
+import ../fit { Allowances, Customers, Figure }
 import ../grouping
 import ../region { Region }
 
@@ -8,13 +8,13 @@ import ../region { Region }
 const max_effort = 10_000_000
 
 // It's the very best in the gap unless the search gave up. It's none only if none fits anybody.
-pub fn best_in(gap: Region, bodies: [Figure], allowances: Allowances) -> Figure? {
+pub fn best_in(gap: Region, customers: Customers) -> Figure? {
   proved require not gap.is_empty()
   claim if result is some(size) {
-    gap.holds(size) and bodies.any(body => allowances.fits(size, body))
+    gap.holds(size) and customers.bodies.any(body => customers.allowances.fits(size, body))
   }
 
-  guess = try candidates.best_single(gap, bodies, allowances)
-  to_beat = bodies.count(body => allowances.fits(guess, body))
-  grouping.best_in(gap, bodies, allowances, to_beat, max_effort)?.size else guess
+  guess = try candidates.best_single(gap, customers)
+  to_beat = customers.bodies.count(body => customers.allowances.fits(guess, body))
+  grouping.best_in(gap, customers, to_beat, max_effort)?.size else guess
 }

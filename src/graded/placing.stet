@@ -1,7 +1,8 @@
 // Places a run where it's most comfortable for the people who wear its sizes.
 import ../comfort
-import ../fit { Allowance, Allowances, Figure, Length, Measure, discomfort, discomfort_at, longest }
-import ../search { Customers }
+import ../fit {
+  Allowance, Allowances, Customers, Figure, Length, Measure, discomfort, discomfort_at, longest,
+}
 import ./intervals { Interval }
 import ./runs { Place, Run, Terms, is_stepped }
 import ./steps { Grade, Steps }

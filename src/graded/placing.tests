@@ -26,9 +26,10 @@ test "no other placing that keeps the wearers is more comfortable" (seed: u32) {
   allowances = any_allowances(edit rng, 4)
   locks: List<Figure> = rng.sample(run.sizes(), rng.below(2))
   terms = Terms { grade: drawn.grade_for(edit rng, run.steps), locks, budget: run.count }
-  wearers = coverage.wearers(run.sizes(), bodies, allowances)
+  customers = Customers { bodies, allowances }
+  wearers = coverage.wearers(run.sizes(), customers)
 
-  placed = comfiest(run, terms, Customers { bodies, allowances })
+  placed = comfiest(run, terms, customers)
   expect terms.allow(placed) and placed.count == run.count
   least = total_discomfort(placed, wearers, allowances) else panic("a wearer was lost")
 

@@ -2,8 +2,8 @@
 import ../candidates { Addition }
 import ../chart { Chart }
 import ../coverage
-import ../fit { Allowances, Figure, Measure }
-import ../search { Customers, OneMore }
+import ../fit { Allowances, Customers, Figure, Measure }
+import ../search { OneMore }
 import ./runs { is_stepped }
 import ./steps { Grade, Steps }
 
@@ -79,9 +79,7 @@ pub spec fn is_true_offer(
   customers: Customers,
 ) -> Bool {
   sizes.size > 0 and match one_more {
-    :helps(next) => 0
-        < next.gain
-        == coverage.gain(sizes, next.size, customers.bodies, customers.allowances)
+    :helps(next) => 0 < next.gain == coverage.gain(sizes, next.size, customers)
       and if next.at == 0 {
         is_graded_from(next.size, sizes[0], -1, printed)
       } else {
@@ -100,7 +98,7 @@ pub spec fn is_at_better_end(
   customers: Customers,
 ) -> Bool {
   sizes.size > 0 and every size: Figure {
-    gain = coverage.gain(sizes, size, customers.bodies, customers.allowances)
+    gain = coverage.gain(sizes, size, customers)
     (if is_graded_from(size, sizes[0], -1, printed) { gain <= next.gain })
       and if is_graded_from(size, sizes[sizes.size - 1], 1, printed) {
         gain < next.gain or (gain == next.gain and next.at > 0)

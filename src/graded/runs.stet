@@ -1,8 +1,7 @@
 // A run of sizes, each of which is the one before it plus the same steps.
 import ../coverage
-import ../fit { Allowance, Allowances, Figure, Length, Measure, longest }
+import ../fit { Allowance, Allowances, Customers, Figure, Length, Measure, longest }
 import ../region { Region, every_figure }
-import ../search { Customers }
 import ./intervals { Interval, strides }
 import ./steps { Grade, Step, Steps, no_steps }
 
@@ -192,8 +191,8 @@ pub fn Run.fits(self, body: Figure, allowances: Allowances) -> Bool {
   fitting.meets(@places())
 }
 
-pub fn Run.fitted_count(self, bodies: [Figure], allowances: Allowances) -> Int {
-  bodies.count(body => @fits(body, allowances))
+pub fn Run.fitted_count(self, customers: Customers) -> Int {
+  customers.bodies.count(body => @fits(body, customers.allowances))
 }
 
 // A run on the same steps, which starts `offset` places along, fits those who fit at its places.

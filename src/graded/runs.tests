@@ -21,7 +21,8 @@ test "a body's places are those of the sizes that fit it" (seed: u32) {
   run = drawn.run_from(edit rng, narrow_region(edit rng, 9))
   bodies = drawn.bodies_along(edit rng, run, 20)
   allowances = any_allowances(edit rng, 5)
-  expect run.fitted_count(bodies, allowances) == plain_coverage(run.sizes(), bodies, allowances)
+  expect run.fitted_count(Customers { bodies, allowances })
+    == plain_coverage(run.sizes(), bodies, allowances)
 
   for body in bodies {
     expect run.has(body) == run.sizes().has(body)

@@ -1,6 +1,5 @@
 // Slides a run along its own steps, and lengthens or trims it, to where it fits the most people.
-import ../fit { Figure, longest }
-import ../search { Customers }
+import ../fit { Customers, Figure, longest }
 import ./intervals { Interval }
 import ./runs { Count, Place, Run, Terms, fitted }
 

@@ -13,8 +13,8 @@ proof fn only_nearby_sizes_matter(
   spec allowances = crowd.allowances
   spec rivals = gap.reach(allowances).reach(allowances.mirrored())
   spec nearby = sizes.filter(other => rivals.holds(other))
-  spec gain = coverage.gain(sizes, size, crowd.bodies, allowances)
-  claim coverage.gain(nearby, size, crowd.bodies, allowances) == gain
+  spec gain = coverage.gain(sizes, size, crowd.customers())
+  claim coverage.gain(nearby, size, crowd.customers()) == gain
   claim crowd.is_score(size, unfitted, gain)
 
   prove every body in crowd.bodies {

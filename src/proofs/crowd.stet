@@ -226,7 +226,7 @@ pub proof fn gained_are_plain(crowd: Crowd, group: People, extra: Figure, sizes:
   require crowd.is_gained_by(group, extra, sizes)
 
   spec allowances = crowd.allowances
-  claim group.count() == coverage.gain(sizes, extra, crowd.bodies, allowances)
+  claim group.count() == coverage.gain(sizes, extra, crowd.customers())
   claim every body in crowd.members(group) { allowances.fits(extra, body) }
   claim every body in crowd.bodies {
     if not coverage.is_fitted(sizes, body, allowances) and allowances.fits(extra, body) {

@@ -5,13 +5,13 @@ proof fn making_way_is_room(
   at: Int,
   size: Figure,
   body: Figure,
-  bodies: [Figure],
-  allowances: Allowances,
+  customers: Customers,
 ) {
-  require 0 <= at <= chart.entries.size, can_make_way(chart, at, size, bodies, allowances)
-  require bodies.has(body), not coverage.is_fitted(chart.sizes(), body, allowances)
-  require allowances.fits(size, body)
-  claim exists(chart, bodies, allowances)
+  require 0 <= at <= chart.entries.size, can_make_way(chart, at, size, customers)
+  require customers.bodies.has(body),
+    not coverage.is_fitted(chart.sizes(), body, customers.allowances)
+  require customers.allowances.fits(size, body)
+  claim exists(chart, customers)
 
   spec moved = List.filled_by(chart.entries.size, position => {
     pushed_aside(chart.entries[position], position, at, size)
@@ -21,32 +21,26 @@ proof fn making_way_is_room(
 }
 
 // A widest gap reaches somebody who's left out just if there's room for her.
-proof fn gaps_reach_all_room(
-  gaps: [Region],
-  chart: Chart,
-  bodies: [Figure],
-  allowances: Allowances,
-) {
-  require are_widest(gaps, chart, bodies, allowances)
-  claim exists(chart, bodies, allowances)
-    == gaps.any(gap => reaches_somebody(gap, chart, bodies, allowances))
+proof fn gaps_reach_all_room(gaps: [Region], chart: Chart, customers: Customers) {
+  require are_widest(gaps, chart, customers)
+  claim exists(chart, customers) == gaps.any(gap => reaches_somebody(gap, chart, customers))
 
   prove every at, gap in gaps {
-    every body in bodies {
-      if not coverage.is_fitted(chart.sizes(), body, allowances)
-          and gap.reach(allowances).holds(body) {
-        exists(chart, bodies, allowances)
+    every body in customers.bodies {
+      if not coverage.is_fitted(chart.sizes(), body, customers.allowances)
+          and gap.reach(customers.allowances).holds(body) {
+        exists(chart, customers)
       }
     }
   } by {
-    making_way_is_room(chart, at, gap.closest_to(body), body, bodies, allowances)
+    making_way_is_room(chart, at, gap.closest_to(body), body, customers)
   }
 
   // Sizes that could move anywhere to let a new one in can also move just far enough.
   prove every moved: List<Figure> {
     every at in 0..moved.size + 1 {
       every size: Figure {
-        if may_move_to(chart, moved, bodies, allowances) and is_in_order_at(moved, at, size) {
+        if may_move_to(chart, moved, customers) and is_in_order_at(moved, at, size) {
           gaps[at].holds(size)
         }
       }
@@ -54,27 +48,15 @@ proof fn gaps_reach_all_room(
   }
 }
 
-spec fn reaches_somebody(
-  gap: Region,
-  chart: Chart,
-  bodies: [Figure],
-  allowances: Allowances,
-) -> Bool {
-  any body in bodies {
-    not coverage.is_fitted(chart.sizes(), body, allowances) and gap.reach(allowances).holds(body)
+spec fn reaches_somebody(gap: Region, chart: Chart, customers: Customers) -> Bool {
+  any body in customers.bodies {
+    not coverage.is_fitted(chart.sizes(), body, customers.allowances)
+      and gap.reach(customers.allowances).holds(body)
   }
 }
 
-spec fn is_range_of(
-  range: Region,
-  chart: Chart,
-  at: Int,
-  bodies: [Figure],
-  allowances: Allowances,
-) -> Bool {
-  every size: Figure {
-    range.holds(size) == may_become(chart, at, size, bodies, allowances)
-  }
+spec fn is_range_of(range: Region, chart: Chart, at: Int, customers: Customers) -> Bool {
+  every size: Figure { range.holds(size) == may_become(chart, at, size, customers) }
 }
 
 // The size is in order with the far end of each range.
@@ -89,19 +71,14 @@ proof fn ranges_give_widest(
   at: Int,
   ranges: [Region],
   chart: Chart,
-  bodies: [Figure],
-  allowances: Allowances,
+  customers: Customers,
 ) {
   require 0 <= at <= chart.entries.size == ranges.size
-  require every position, range in ranges {
-    is_range_of(range, chart, position, bodies, allowances)
-  }
+  require every position, range in ranges { is_range_of(range, chart, position, customers) }
 
   require every size: Figure { gap.holds(size) == clears(size, ranges, at) }
   claim not gap.is_empty()
-  claim every size: Figure {
-    gap.holds(size) == can_make_way(chart, at, size, bodies, allowances)
-  }
+  claim every size: Figure { gap.holds(size) == can_make_way(chart, at, size, customers) }
 
   // Each size may stay where it is, so the gap is at least as wide as the chart's own.
   prove every position, entry in chart.entries { ranges[position].holds(entry.size) }

@@ -9,12 +9,11 @@ proof fn own_are_lost_with_size(chart: Chart, at: Int, own: People, crowd: Crowd
 
   require crowd.is_gained_by(own, size, others)
 
-  claim fitted_count(chart, crowd)
-    == coverage.fitted_count(others, crowd.bodies, crowd.allowances) + own.count()
+  claim fitted_count(chart, crowd) == coverage.fitted_count(others, crowd.customers()) + own.count()
   claim every body in crowd.members(own) { crowd.allowances.fits(size, body) }
 
   gained_are_plain(crowd, own, size, others)
-  coverage.size_adds_its_gain(chart.sizes(), at, crowd.bodies, crowd.allowances)
+  coverage.size_adds_its_gain(chart.sizes(), at, crowd.customers())
 }
 
 proof fn keeping_own_loses_nobody(before: Chart, after: Chart, at: Int, own: People, crowd: Crowd) {
@@ -29,13 +28,13 @@ proof fn keeping_own_loses_nobody(before: Chart, after: Chart, at: Int, own: Peo
   claim fitted_count(after, crowd) >= fitted_count(before, crowd)
 
   gained_are_plain(crowd, own, size, others)
-  coverage.size_adds_its_gain(before.sizes(), at, crowd.bodies, crowd.allowances)
-  coverage.size_adds_its_gain(after.sizes(), at, crowd.bodies, crowd.allowances)
+  coverage.size_adds_its_gain(before.sizes(), at, crowd.customers())
+  coverage.size_adds_its_gain(after.sizes(), at, crowd.customers())
 }
 
 proof fn keeping_wearers_loses_nobody(before: [Figure], after: [Figure], crowd: Crowd) {
   require after.size == before.size,
-    every at, size in after { suits_wearers(size, before, at, crowd) }
+    every at, size in after { coverage.suits_wearers(size, before, at, crowd.customers()) }
   claim every body in crowd.bodies {
     if coverage.is_fitted(before, body, crowd.allowances) {
       coverage.is_fitted(after, body, crowd.allowances)
@@ -46,8 +45,8 @@ proof fn keeping_wearers_loses_nobody(before: [Figure], after: [Figure], crowd: 
     }
   }
 
-  claim coverage.fitted_count(after, crowd.bodies, crowd.allowances)
-    >= coverage.fitted_count(before, crowd.bodies, crowd.allowances)
+  claim coverage.fitted_count(after, crowd.customers())
+    >= coverage.fitted_count(before, crowd.customers())
 }
 
 // Somebody whom a new size would have gained is fitted afterward, by it or by a size that moved.
@@ -58,14 +57,11 @@ proof fn keeping_wearers_keeps_gain(
   crowd: Crowd,
 ) {
   require after.size == before.size,
-    every at, size in after { suits_wearers(size, before, at, crowd) }
+    every at, size in after { coverage.suits_wearers(size, before, at, crowd.customers()) }
 
-  spec bodies = crowd.bodies
-  spec allowances = crowd.allowances
-  claim coverage.fitted_count(after, bodies, allowances)
-      + coverage.gain(after, extra, bodies, allowances)
-    >= coverage.fitted_count(before, bodies, allowances)
-      + coverage.gain(before, extra, bodies, allowances)
+  spec customers = crowd.customers()
+  claim coverage.fitted_count(after, customers) + coverage.gain(after, extra, customers)
+    >= coverage.fitted_count(before, customers) + coverage.gain(before, extra, customers)
 
   keeping_wearers_loses_nobody(before, after, crowd)
 }
@@ -75,7 +71,7 @@ proof fn unfitted_are_plain(chart: Chart, unfitted: People, crowd: Crowd) {
   claim unfitted.count() == unfitted_count(chart, crowd)
   claim every size: Figure {
     crowd.members(unfitted).count(body => crowd.allowances.fits(size, body))
-      == coverage.gain(chart.sizes(), size, crowd.bodies, crowd.allowances)
+      == coverage.gain(chart.sizes(), size, crowd.customers())
   }
 
   count_is_plain(
@@ -90,31 +86,27 @@ proof fn unfitted_are_plain(chart: Chart, unfitted: People, crowd: Crowd) {
   )
 }
 
-spec fn fits_at_most(most: Int, gap: Region, waiting: [Figure], allowances: Allowances) -> Bool {
+spec fn fits_at_most(most: Int, gap: Region, waiting: Customers) -> Bool {
   every size: Figure {
-    if gap.holds(size) { waiting.count(body => allowances.fits(size, body)) <= most }
+    if gap.holds(size) {
+      waiting.bodies.count(body => waiting.allowances.fits(size, body)) <= most
+    }
   }
 }
 
 // It's the one that was `found`, or else a true addition that fits more of those `waiting`.
-spec fn is_no_worse(
-  best: Addition?,
-  found: Addition?,
-  chart: Chart,
-  waiting: [Figure],
-  allowances: Allowances,
-) -> Bool {
+spec fn is_no_worse(best: Addition?, found: Addition?, chart: Chart, waiting: Customers) -> Bool {
   best == found
     or (best is some(next)
       and 0 <= next.at <= chart.entries.size
       and chart.gap(next.at).holds(next.size)
-      and next.gain == waiting.count(body => allowances.fits(next.size, body))
+      and next.gain == waiting.bodies.count(body => waiting.allowances.fits(next.size, body))
       and next.gain > (found?.gain else 0))
 }
 
 spec fn is_worse(chart: Chart, at: Int, offered: Figure, crowd: Crowd) -> Bool {
   not chart.entries[at].is_locked
-    and coverage.fitted_count(chart.sizes_without(at) + [offered], crowd.bodies, crowd.allowances)
+    and coverage.fitted_count(chart.sizes_without(at) + [offered], crowd.customers())
       > fitted_count(chart, crowd)
 }
 
@@ -127,7 +119,7 @@ proof fn exchange_loses_own(
   lost: Int,
   crowd: Crowd,
 ) {
-  require 0 <= at < chart.entries.size, offer.is_true_of(chart, crowd.bodies, crowd.allowances)
+  require 0 <= at < chart.entries.size, offer.is_true_of(chart, crowd.customers())
 
   spec size = chart.entries[at].size
   spec others = chart.sizes_without(at)
@@ -135,7 +127,7 @@ proof fn exchange_loses_own(
 
   require crowd.is_gained_by(own, size, others), crowd.is_score(offer.size, own, own.count() - lost)
 
-  claim coverage.fitted_count(others + [offer.size], crowd.bodies, allowances)
+  claim coverage.fitted_count(others + [offer.size], crowd.customers())
     == fitted_count(chart, crowd) + offer.gain - lost
 
   own_are_lost_with_size(chart, at, own, crowd)
@@ -146,7 +138,7 @@ proof fn exchange_loses_own(
       == (coverage.is_fitted(others, body, allowances) or allowances.fits(size, body))
   }
 
-  coverage.gain_is_delivered(others, offer.size, crowd.bodies, allowances)
+  coverage.gain_is_delivered(others, offer.size, crowd.customers())
 }
 
 proof fn own_score_is_plain(

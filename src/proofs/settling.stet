@@ -1,7 +1,7 @@
 part of settling
 
 spec fn fitted_count(chart: Chart, crowd: Crowd) -> Int {
-  coverage.fitted_count(chart.sizes(), crowd.bodies, crowd.allowances)
+  coverage.fitted_count(chart.sizes(), crowd.customers())
 }
 
 // More than the discomfort of any size on any body.
