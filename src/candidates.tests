@@ -1,7 +1,7 @@
 import random
 import ./fit { Allowances }
-import ./sampling { max_candidates }
 import ./samples { allowing, any_allowances, figure, plain_coverage, scattered }
+import ./sampling { max_candidates }
 
 fn addition_for(chart: Chart, unfitted: [Figure], allowances: Allowances) -> Addition? {
   crowd = Crowd.of(Customers { bodies: unfitted, allowances })

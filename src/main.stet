@@ -13,10 +13,10 @@ import ./graded/runs { Run }
 import ./graded/steps { Grade }
 import ./options { Options }
 import ./report
-import ./room
-import ./search { Choice }
-import ./settling
 import ./survey { Survey }
+import ./ungraded/room
+import ./ungraded/search { Choice }
+import ./ungraded/settling
 import ./units { Unit }
 
 table Fault      | exit_code: u8 {

@@ -5,8 +5,8 @@ import ./chart { Chart }
 import ./coverage
 import ./fit { Allowances, Customers, Figure, Measure }
 import ./graded/steps { Grade }
-import ./search { OneMore }
 import ./shapes
+import ./ungraded/search { OneMore }
 
 // The smaller groups of poorly served people share one last line.
 const shapes_listed = 10

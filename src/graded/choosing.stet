@@ -3,7 +3,7 @@ import ../chart { Chart }
 import ../crowd { Crowd }
 import ../fit { Customers, Figure, longest }
 import ../region { every_figure }
-import ../search { Choice, OneMore }
+import ../ungraded/search { Choice, OneMore }
 import ./annealing
 import ./ends
 import ./locking

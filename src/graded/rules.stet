@@ -3,7 +3,7 @@ import ../candidates { Addition }
 import ../chart { Chart }
 import ../coverage
 import ../fit { Allowances, Customers, Figure, Measure }
-import ../search { OneMore }
+import ../ungraded/search { OneMore }
 import ./runs { is_stepped }
 import ./steps { Grade, Steps }
 

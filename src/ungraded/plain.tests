@@ -1,11 +1,11 @@
 // The search in its plain form, one body and one candidate at a time. The real search has to choose
 // exactly what this does.
 import random
-import ./candidates { Addition }
-import ./chart { Chart, Entry }
-import ./fit { Allowance, Allowances, Customers, Figure, Length, Measure, discomfort, longest }
-import ./region { Region }
-import ./samples { figure }
+import ../candidates { Addition }
+import ../chart { Chart, Entry }
+import ../fit { Allowance, Allowances, Customers, Figure, Length, Measure, discomfort, longest }
+import ../region { Region }
+import ../samples { figure }
 
 type Scored { size: Figure, fitted: Int }
 

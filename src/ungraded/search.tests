@@ -1,8 +1,8 @@
 import random
-import ./fit { Allowance, Length, Measure }
+import ../fit { Allowance, Length, Measure }
+import ../samples { allowing, any_allowances, figure, plain_coverage, scattered }
+import ../sampling
 import ./plain
-import ./sampling
-import ./samples { allowing, any_allowances, figure, plain_coverage, scattered }
 
 const small = figure(800, 600, 900, 400)
 const medium = figure(900, 700, 1000, 400)

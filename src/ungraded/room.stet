@@ -1,11 +1,11 @@
 // Room for one more size, which unlocked sizes can make by moving as far as their wearers allow.
 import parallel
-import ./chart { Chart, Entry, gap_keeps_order, may_precede, pushed_aside }
-import ./coverage
-import ./crowd { Crowd, count_is_plain, head_count_is_plain }
-import ./fit { Allowances, Customers, Figure, largest, smallest }
-import ./people { People }
-import ./region { Region, every_figure }
+import ../chart { Chart, Entry, gap_keeps_order, may_precede, pushed_aside }
+import ../coverage
+import ../crowd { Crowd, count_is_plain, head_count_is_plain }
+import ../fit { Allowances, Customers, Figure, largest, smallest }
+import ../people { People }
+import ../region { Region, every_figure }
 
 part proofs/room
 

@@ -1,9 +1,9 @@
 // Remembers whom each size fits, since a swap leaves all the other sizes as they were.
-import ./chart { Chart }
-import ./coverage
-import ./crowd { Crowd }
-import ./fit { Figure }
-import ./people { People }
+import ../chart { Chart }
+import ../coverage
+import ../crowd { Crowd }
+import ../fit { Figure }
+import ../people { People }
 
 pub type Fittings { by_size: Map<Figure, People> }
 

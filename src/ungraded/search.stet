@@ -1,13 +1,13 @@
 // Chooses the sizes.
-import ./candidates { Addition, Findings }
-import ./chart { Chart, Entry }
-import ./coverage
-import ./crowd { Crowd, count_is_plain, gained_are_plain, members_are_plain, score_is_plain }
-import ./fit { Allowances, Customers, Figure }
+import ../candidates { Addition, Findings }
+import ../chart { Chart, Entry }
+import ../coverage
+import ../crowd { Crowd, count_is_plain, gained_are_plain, members_are_plain, score_is_plain }
+import ../fit { Allowances, Customers, Figure }
+import ../grouping
+import ../people { People }
+import ../region { Region }
 import ./fittings { Fittings }
-import ./grouping
-import ./people { People }
-import ./region { Region }
 import ./room
 import ./settling
 

@@ -1,10 +1,10 @@
 // Moves each size to where it's most comfortable for the people who are counted under it.
 import parallel
-import ./chart { Chart, Entry, gap_keeps_order }
-import ./comfort
-import ./coverage
-import ./crowd { Crowd }
-import ./fit { Allowances, Customers, Figure, discomfort, roominess }
+import ../chart { Chart, Entry, gap_keeps_order }
+import ../comfort
+import ../coverage
+import ../crowd { Crowd }
+import ../fit { Allowances, Customers, Figure, discomfort, roominess }
 import ./room
 
 part proofs/settling
