@@ -1,5 +1,5 @@
 // Proposes sizes for a place in the chart, and picks the one that fits the most people.
-import ./chart { Chart }
+import ./choice { Addition }
 import ./contest { Contest, Heats, Scored }
 import ./coverage
 import ./crowd { Crowd, head_count_grows, head_count_is_plain, score_is_plain }
@@ -8,16 +8,6 @@ import ./people { People }
 import ./region { Region }
 
 part proofs/candidates
-
-// A size that may be inserted before entry `at`, and how many more people it would fit.
-pub data Addition { at: Int, size: Figure, gain: Int }
-
-// The size keeps the girths in order there, and the gain is the number of people newly fitted.
-pub spec fn Addition.is_true_of(self, chart: Chart, customers: Customers) -> Bool {
-  0 <= @at <= chart.entries.size
-    and chart.gap(@at).holds(@size)
-    and @gain == coverage.gain(chart.sizes(), @size, customers)
-}
 
 // A gap's search depends only on the gap, and on the sizes that fit bodies within its reach.
 type Situation { gap: Region, nearby: List<Figure> }

@@ -1,4 +1,5 @@
 import random
+import ./chart { Chart }
 import ./fit { Allowances }
 import ./samples { allowing, any_allowances, figure, plain_coverage, scattered }
 import ./sampling { max_candidates }

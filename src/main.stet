@@ -5,6 +5,7 @@ import cli
 import io
 import system
 import ./chart { Chart }
+import ./choice { Choice }
 import ./fit { Customers }
 import ./graded/choosing
 import ./graded/locking
@@ -14,9 +15,8 @@ import ./graded/steps { Grade }
 import ./options { Options }
 import ./report
 import ./survey { Survey }
-import ./ungraded/room
-import ./ungraded/search { Choice }
-import ./ungraded/settling
+import ./ungraded/rules as ungraded_rules
+import ./ungraded/search
 import ./units { Unit }
 
 table Fault      | exit_code: u8 {
@@ -112,24 +112,26 @@ fn run(given: Options) {
   // If none is offered, she's rightly told whether there's room for anybody.
   claim before report.of(shown, _, one_more, counted) {
     counted.allowances == given.allowances()
-      and if given.grade is none { one_more.is_true_of(shown, counted) }
+      and if given.grade is none { ungraded_rules.is_true_offer(one_more, shown, counted) }
   }
 
   // Where few are poorly served, she's never told that one more size gains less than it could.
   claim before report.of(shown, _, one_more, counted) {
-    if given.grade is none { one_more.is_best_for_few(shown, counted) }
+    if given.grade is none {
+      ungraded_rules.is_best_offer_for_few(one_more, shown, counted)
+    }
   }
 
   // She's never offered a size that would do better in the place of one that she didn't lock.
   claim before report.of(shown, _, one_more, counted) {
-    if given.grade is none { one_more.beats_no_size(shown, counted) }
+    if given.grade is none { ungraded_rules.offer_beats_no_size(one_more, shown, counted) }
   }
 
   // She's never told to draft a size that nobody needs, unless she locked it, or it's between two
   // others of a graded chart.
   claim before report.of(shown, _, _, counted) {
     if given.grade is none {
-      search.needs_every_size(shown, counted)
+      ungraded_rules.needs_every_size(shown, counted)
     } else {
       rules.needs_ends(shown, counted)
     }
@@ -137,12 +139,14 @@ fn run(given: Options) {
 
   // No size that's free to move could be more comfortable for those who are counted under it.
   claim before report.of(shown, _, _, counted) {
-    if given.grade is none { settling.is_settled(shown, counted) }
+    if given.grade is none { ungraded_rules.is_settled(shown, counted) }
   }
 
   // Nobody is left out while there's a size to spare, and room for her.
   claim before report.of(shown, _, _, counted) {
-    if given.grade is none and shown.entries.size != given.sizes { not room.exists(shown, counted) }
+    if given.grade is none and shown.entries.size != given.sizes {
+      not ungraded_rules.has_room(shown, counted)
+    }
   }
 
   // A graded chart has its own meaning of room, and its offer is one step beyond an end.

@@ -1,12 +1,11 @@
 // The text that the designer reads.
 import unicode
-import ./candidates { Addition }
 import ./chart { Chart }
+import ./choice { Addition, OneMore }
 import ./coverage
 import ./fit { Allowances, Customers, Figure, Measure }
 import ./graded/steps { Grade }
 import ./shapes
-import ./ungraded/search { OneMore }
 
 // The smaller groups of poorly served people share one last line.
 const shapes_listed = 10

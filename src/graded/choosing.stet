@@ -1,9 +1,9 @@
 // Chooses a graded chart.
 import ../chart { Chart }
+import ../choice { Choice, OneMore }
 import ../crowd { Crowd }
 import ../fit { Customers, Figure, longest }
 import ../region { every_figure }
-import ../ungraded/search { Choice, OneMore }
 import ./annealing
 import ./ends
 import ./locking

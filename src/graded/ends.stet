@@ -1,5 +1,5 @@
 // What further sizes at either end of a run would do for the people whom it leaves out.
-import ../candidates { Addition }
+import ../choice { Addition }
 import ../coverage
 import ../fit { Allowances, Customers, Figure, Length, Measure, largest, longest, smallest }
 import ../region { Region }

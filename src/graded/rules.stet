@@ -1,9 +1,8 @@
 // What the designer is promised of a graded chart, in terms of the sizes that she reads.
-import ../candidates { Addition }
 import ../chart { Chart }
+import ../choice { Addition, OneMore }
 import ../coverage
 import ../fit { Allowances, Customers, Figure, Measure }
-import ../ungraded/search { OneMore }
 import ./runs { is_stepped }
 import ./steps { Grade, Steps }
 

@@ -1,8 +1,8 @@
 // The search in its plain form, one body and one candidate at a time. The real search has to choose
 // exactly what this does.
 import random
-import ../candidates { Addition }
 import ../chart { Chart, Entry }
+import ../choice { Addition }
 import ../fit { Allowance, Allowances, Customers, Figure, Length, Measure, discomfort, longest }
 import ../region { Region }
 import ../samples { figure }

@@ -6,47 +6,14 @@ import ../crowd { Crowd, count_is_plain, head_count_is_plain }
 import ../fit { Allowances, Customers, Figure, largest, smallest }
 import ../people { People }
 import ../region { Region, every_figure }
+import ./rules
 
 part proofs/room
-
-// A new size could fit somebody who's poorly served, once the unlocked sizes have moved.
-pub spec fn exists(chart: Chart, customers: Customers) -> Bool {
-  any body in customers.bodies {
-    not coverage.is_fitted(chart.sizes(), body, customers.allowances) and any moved: List<Figure> {
-      may_move_to(chart, moved, customers) and any at in 0..moved.size + 1 {
-        any size: Figure {
-          customers.allowances.fits(size, body) and is_in_order_at(moved, at, size)
-        }
-      }
-    }
-  }
-}
-
-// Each size keeps its place, and stays if it's locked, or else still fits all who wear it.
-spec fn may_move_to(chart: Chart, moved: [Figure], customers: Customers) -> Bool {
-  moved.size == chart.entries.size
-    and (every at in 1..moved.size { may_precede(moved[at - 1], moved[at]) })
-    and every at, size in moved { may_become(chart, at, size, customers) }
-}
-
-spec fn may_become(chart: Chart, at: Int, size: Figure, customers: Customers) -> Bool {
-  if chart.entries[at].is_locked {
-    size == chart.entries[at].size
-  } else {
-    coverage.suits_wearers(size, chart.sizes(), at, customers)
-  }
-}
-
-pub spec fn is_in_order_at(sizes: [Figure], at: Int, size: Figure) -> Bool {
-  every position, other in sizes {
-    if position < at { may_precede(other, size) } else { may_precede(size, other) }
-  }
-}
 
 // Every size may move far enough to let `size` go before entry `at`.
 pub spec fn can_make_way(chart: Chart, at: Int, size: Figure, customers: Customers) -> Bool {
   every position, entry in chart.entries {
-    may_become(chart, position, pushed_aside(entry, position, at, size), customers)
+    rules.may_become(chart, position, pushed_aside(entry, position, at, size), customers)
   }
 }
 
@@ -60,7 +27,7 @@ pub spec fn are_widest(gaps: [Region], chart: Chart, customers: Customers) -> Bo
 // Whether there's room for any of the people whom the chart leaves `unfitted`.
 pub fn is_there_for(unfitted: People, chart: Chart, crowd: Crowd) -> Bool {
   proved require crowd.is_left_by(unfitted, chart.sizes())
-  claim result == exists(chart, crowd.customers())
+  claim result == rules.has_room(chart, crowd.customers())
 
   proof count_is_plain(
     crowd,

@@ -1,6 +1,7 @@
 // Chooses the sizes.
-import ../candidates { Addition, Findings }
+import ../candidates { Findings }
 import ../chart { Chart, Entry }
+import ../choice { Addition, Choice, OneMore }
 import ../coverage
 import ../crowd { Crowd, count_is_plain, gained_are_plain, members_are_plain, score_is_plain }
 import ../fit { Allowances, Customers, Figure }
@@ -9,49 +10,13 @@ import ../people { People }
 import ../region { Region }
 import ./fittings { Fittings }
 import ./room
+import ./rules
 import ./settling
 
 part replacing, proofs/search
 
 // With no more than this many poorly served, the offer is the very best size that could be added.
 const max_searched_in_full = 200
-
-// What one more size would do for a chart.
-pub type OneMore =
-  | helps(Addition)  // the best size found to add while the others stay as they are
-  | needs_room       // none can be added like that, but there's room for somebody
-  | fits_nobody      // in a graded chart, this is only said of one step from either end
-
-pub spec fn OneMore.is_true_of(self, chart: Chart, customers: Customers) -> Bool {
-  match self {
-    :helps(next) => next.is_true_of(chart, customers) and next.gain > 0
-    :needs_room => room.exists(chart, customers)
-    :fits_nobody => not room.exists(chart, customers)
-  }
-}
-
-// If 200 or fewer people are poorly served, no size that could be added fits more of them.
-pub spec fn OneMore.is_best_for_few(self, chart: Chart, customers: Customers) -> Bool {
-  offered = if self is :helps(next) { next.gain } else { 0 }
-  customers.bodies.size - coverage.fitted_count(chart.sizes(), customers) > 200
-    or every at in 0..chart.entries.size + 1 {
-      every size: Figure {
-        if chart.gap(at).holds(size) { coverage.gain(chart.sizes(), size, customers) <= offered }
-      }
-    }
-}
-
-// Exchanging an unlocked size for the one that's offered wouldn't fit more people.
-pub spec fn OneMore.beats_no_size(self, chart: Chart, customers: Customers) -> Bool {
-  every at, entry in chart.entries {
-    if self is :helps(next) and not entry.is_locked {
-      coverage.fitted_count(chart.sizes_without(at) + [next.size], customers)
-        <= coverage.fitted_count(chart.sizes(), customers)
-    }
-  }
-}
-
-pub data Choice { chart: Chart, one_more: OneMore }
 
 type Search { crowd: Crowd, fittings: Fittings, findings: Findings }
   claim @fittings.are_true_of(@crowd) and @findings.are_true_of(@crowd)
@@ -69,16 +34,6 @@ spec fn misfit_count(chart: Chart, crowd: Crowd) -> Int {
   chart.sizes().sum(size => coverage.misfit_count(size, crowd.customers()))
 }
 
-// Each size that isn't locked fits somebody whom no other size does.
-pub spec fn needs_every_size(chart: Chart, customers: Customers) -> Bool {
-  every at in 0..chart.entries.size { is_needed(chart, at, customers) }
-}
-
-spec fn is_needed(chart: Chart, at: Int, customers: Customers) -> Bool {
-  entry = chart.entries[at]
-  entry.is_locked or coverage.gain(chart.sizes_without(at), entry.size, customers) > 0
-}
-
 fn Search.new(customers: Customers) -> Search {
   Search { crowd: Crowd.of(customers), fittings: Fittings(), findings: Findings() }
 }
@@ -89,13 +44,13 @@ pub fn choose(start: Chart, budget: Int, customers: Customers) -> Choice {
   require start.entries.size <= budget
   claim result.chart.entries.size <= budget
   claim result.chart.locks() == start.locks()
-  claim result.one_more.is_true_of(result.chart, customers)
-  claim result.one_more.is_best_for_few(result.chart, customers)
+  claim rules.is_true_offer(result.one_more, result.chart, customers)
+  claim rules.is_best_offer_for_few(result.one_more, result.chart, customers)
   claim result.chart.entries.size == budget or result.one_more is :fits_nobody
   claim if start.entries.all(entry => entry.is_locked) {
-    needs_every_size(result.chart, customers)
-      and settling.is_settled(result.chart, customers)
-      and result.one_more.beats_no_size(result.chart, customers)
+    rules.needs_every_size(result.chart, customers)
+      and rules.is_settled(result.chart, customers)
+      and rules.offer_beats_no_size(result.one_more, result.chart, customers)
   }
 
   var search = Search(customers), chart = copy start
@@ -129,8 +84,8 @@ fn add(edit chart: Chart, addition: Addition, crowd: Crowd) {
 }
 
 fn Search.one_more(edit self, chart: Chart) -> OneMore {
-  claim result.is_true_of(chart, @crowd.customers())
-  claim result.is_best_for_few(chart, @crowd.customers())
+  claim rules.is_true_offer(result, chart, @crowd.customers())
+  claim rules.is_best_offer_for_few(result, chart, @crowd.customers())
 
   var offer = @best_addition(chart)
   unfitted = @fittings.unfitted(chart.sizes(), @crowd)
@@ -196,11 +151,11 @@ fn Search.improve(edit self, edit chart: Chart) -> OneMore {
   claim chart.entries.size <= old chart.entries.size
   claim chart.locks() == (old chart).locks()
   claim fitted_count(chart, @crowd) >= fitted_count(old chart, @crowd)
-  claim needs_every_size(chart, @crowd.customers())
-  claim settling.is_settled(chart, @crowd.customers())
-  claim result.is_true_of(chart, @crowd.customers())
-  claim result.is_best_for_few(chart, @crowd.customers())
-  claim result.beats_no_size(chart, @crowd.customers())
+  claim rules.needs_every_size(chart, @crowd.customers())
+  claim rules.is_settled(chart, @crowd.customers())
+  claim rules.is_true_offer(result, chart, @crowd.customers())
+  claim rules.is_best_offer_for_few(result, chart, @crowd.customers())
+  claim rules.offer_beats_no_size(result, chart, @crowd.customers())
 
   loop {
     decreases (unfitted_count(chart, @crowd), chart.entries.size)
@@ -314,9 +269,9 @@ fn Search.swap_size(edit self, edit chart: Chart, at: Int) -> Bool {
 }
 
 fn Search.find_needless_size(edit self, chart: Chart) -> Size? {
-  claim (result is none) == needs_every_size(chart, @crowd.customers())
+  claim (result is none) == rules.needs_every_size(chart, @crowd.customers())
   claim if result is some(at) {
-    at < chart.entries.size and not is_needed(chart, at, @crowd.customers())
+    at < chart.entries.size and not rules.is_needed(chart, at, @crowd.customers())
   }
 
   for at, entry in chart.entries {

@@ -5,30 +5,9 @@ import ../comfort
 import ../coverage
 import ../crowd { Crowd }
 import ../fit { Allowances, Customers, Figure, discomfort, roominess }
-import ./room
+import ./rules
 
 part proofs/settling
-
-// No unlocked size could move by itself to suit its wearers better, even to another place in the
-// order.
-pub spec fn is_settled(chart: Chart, customers: Customers) -> Bool {
-  every at in 0..chart.entries.size { is_comfiest(chart, at, customers) }
-}
-
-spec fn is_comfiest(chart: Chart, at: Int, customers: Customers) -> Bool {
-  Entry { size, is_locked } = chart.entries[at]
-  wearers = customers.bodies.filter(
-    body => coverage.best_fit(chart.sizes(), body, customers.allowances) == at
-  )
-  is_locked or every place in 0..chart.entries.size {
-    every moved: Figure {
-      if room.is_in_order_at(chart.sizes_without(at), place, moved)
-          and wearers.all(body => customers.allowances.fits(moved, body)) {
-        wearers.sum(body => discomfort(size, body)) <= wearers.sum(body => discomfort(moved, body))
-      }
-    }
-  }
-}
 
 // A size's new lengths, and where it goes among the others.
 type Move { place: Int, size: Figure }
@@ -38,7 +17,7 @@ pub fn settle(edit chart: Chart, crowd: Crowd) {
   claim chart.entries.size == old chart.entries.size
   claim chart.locks() == (old chart).locks()
   claim fitted_count(chart, crowd) >= fitted_count(old chart, crowd)
-  claim is_settled(chart, crowd.customers())
+  claim rules.is_settled(chart, crowd.customers())
 
   loop {
     invariant chart.entries.size == old chart.entries.size and chart.locks() == (old chart).locks()
@@ -82,7 +61,7 @@ fn best_move(chart: Chart, at: Int, crowd: Crowd) -> Move? {
   claim if result is some(move) {
     move.helps(chart, at, crowd)
   } else {
-    is_comfiest(chart, at, crowd.customers())
+    rules.is_comfiest(chart, at, crowd.customers())
   }
 
   Entry { size, is_locked } = chart.entries[at]

@@ -11,25 +11,25 @@ proof fn making_way_is_room(
   require customers.bodies.has(body),
     not coverage.is_fitted(chart.sizes(), body, customers.allowances)
   require customers.allowances.fits(size, body)
-  claim exists(chart, customers)
+  claim rules.has_room(chart, customers)
 
   spec moved = List.filled_by(chart.entries.size, position => {
     pushed_aside(chart.entries[position], position, at, size)
   })
 
-  prove is_in_order_at(moved, at, size)
+  prove rules.is_in_order_at(moved, at, size)
 }
 
 // A widest gap reaches somebody who's left out just if there's room for her.
 proof fn gaps_reach_all_room(gaps: [Region], chart: Chart, customers: Customers) {
   require are_widest(gaps, chart, customers)
-  claim exists(chart, customers) == gaps.any(gap => reaches_somebody(gap, chart, customers))
+  claim rules.has_room(chart, customers) == gaps.any(gap => reaches_somebody(gap, chart, customers))
 
   prove every at, gap in gaps {
     every body in customers.bodies {
       if not coverage.is_fitted(chart.sizes(), body, customers.allowances)
           and gap.reach(customers.allowances).holds(body) {
-        exists(chart, customers)
+        rules.has_room(chart, customers)
       }
     }
   } by {
@@ -40,7 +40,7 @@ proof fn gaps_reach_all_room(gaps: [Region], chart: Chart, customers: Customers)
   prove every moved: List<Figure> {
     every at in 0..moved.size + 1 {
       every size: Figure {
-        if may_move_to(chart, moved, customers) and is_in_order_at(moved, at, size) {
+        if rules.may_move_to(chart, moved, customers) and rules.is_in_order_at(moved, at, size) {
           gaps[at].holds(size)
         }
       }
@@ -56,7 +56,9 @@ spec fn reaches_somebody(gap: Region, chart: Chart, customers: Customers) -> Boo
 }
 
 spec fn is_range_of(range: Region, chart: Chart, at: Int, customers: Customers) -> Bool {
-  every size: Figure { range.holds(size) == may_become(chart, at, size, customers) }
+  every size: Figure {
+    range.holds(size) == rules.may_become(chart, at, size, customers)
+  }
 }
 
 // The size is in order with the far end of each range.

@@ -35,7 +35,7 @@ spec fn is_better(after: Chart, before: Chart, crowd: Crowd) -> Bool {
 // It keeps the order among the others, and fits all of the wearers.
 spec fn Move.is_open(self, others: [Figure], wearers: [Figure], allowances: Allowances) -> Bool {
   0 <= @place <= others.size
-    and room.is_in_order_at(others, @place, @size)
+    and rules.is_in_order_at(others, @place, @size)
     and wearers.all(body => allowances.fits(@size, body))
 }
 
@@ -63,7 +63,7 @@ spec fn is_unbeaten(
   allowances: Allowances,
 ) -> Bool {
   every moved: Figure {
-    if room.is_in_order_at(others, place, moved)
+    if rules.is_in_order_at(others, place, moved)
         and wearers.all(body => allowances.fits(moved, body)) {
       wearers.sum(body => discomfort(size, body)) <= wearers.sum(body => discomfort(moved, body))
     }
@@ -81,16 +81,16 @@ proof fn closest_is_unbeaten(
   require wearers.all(body => allowances.fits(ideal, body))
 
   spec closest = others.gap(place).closest_to(ideal)
-  claim room.is_in_order_at(others.sizes(), place, closest)
+  claim rules.is_in_order_at(others.sizes(), place, closest)
   claim every moved: Figure {
-    if room.is_in_order_at(others.sizes(), place, moved)
+    if rules.is_in_order_at(others.sizes(), place, moved)
         and wearers.all(body => allowances.fits(moved, body)) {
       wearers.all(body => allowances.fits(closest, body))
         and wearers.sum(body => discomfort(closest, body))
           <= wearers.sum(body => discomfort(moved, body))
     }
   } by {
-    if room.is_in_order_at(others.sizes(), place, moved)
+    if rules.is_in_order_at(others.sizes(), place, moved)
         and wearers.all(body => allowances.fits(moved, body)) {
       comfort.nearer_is_comfier(ideal, closest, moved, wearers, allowances)
     }
@@ -165,7 +165,7 @@ proof fn burdens_add_up(
 
 proof fn stays_in_order(chart: Chart, others: Chart, at: Int) {
   require 0 <= at < chart.entries.size, others.sizes() == chart.sizes_without(at)
-  claim room.is_in_order_at(others.sizes(), at, chart.entries[at].size)
+  claim rules.is_in_order_at(others.sizes(), at, chart.entries[at].size)
 
   prove others.gap(at).holds(chart.entries[at].size)
 
