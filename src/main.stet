@@ -9,7 +9,7 @@ import ./choice { Choice }
 import ./fit { Customers }
 import ./graded/choosing
 import ./graded/locking
-import ./graded/rules
+import ./graded/rules as graded_rules
 import ./graded/runs { Run }
 import ./graded/steps { Grade }
 import ./options { Options }
@@ -87,76 +87,27 @@ fn choose(start: Start, given: Options, customers: Customers) -> (Choice, Grade?
 }
 
 fn run(given: Options) {
+  // The people who are counted are the rows of the file that was read, in the unit that she chose,
+  // and with her allowances.
+  claim before report.of(_, _, _, counted) {
+    unit: Unit = if given.is_in_centimeters { :centimeters } else { :millimeters }
+    counted.allowances == given.allowances() and any io.Reader.read_all(_) returned bytes {
+      survey.lists(bytes.utf8_lossy(), unit, counted.bodies)
+    }
+  }
+
   // The chart that's reported has each size that was locked, and keeps to the budget.
   claim before report.of(shown, _, _, _) {
     shown.entries.size <= given.sizes and every size in given.locks { shown.has_lock(size) }
   }
 
-  // A chart is graded just if she asked for that, by the steps that are printed.
-  claim before report.of(shown, printed, _, _) {
-    (printed is none) == (given.grade is none)
-      and if given.grade is some(asked) and printed is some(step) {
-        rules.keeps_steps(shown.sizes(), step, asked) and rules.repeats_no_size(shown.sizes())
-      }
-  }
-
-  // The people who are counted are the rows of the file that was read, in the unit that she chose.
-  claim before report.of(_, _, _, counted) {
-    unit: Unit = if given.is_in_centimeters { :centimeters } else { :millimeters }
-    any io.Reader.read_all(_) returned bytes {
-      survey.lists(bytes.utf8_lossy(), unit, counted.bodies)
-    }
-  }
-
-  // The size that's offered keeps the girths in order, and newly fits as many people as is said.
-  // If none is offered, she's rightly told whether there's room for anybody.
-  claim before report.of(shown, _, one_more, counted) {
-    counted.allowances == given.allowances()
-      and if given.grade is none { ungraded_rules.is_true_offer(one_more, shown, counted) }
-  }
-
-  // Where few are poorly served, she's never told that one more size gains less than it could.
-  claim before report.of(shown, _, one_more, counted) {
-    if given.grade is none {
-      ungraded_rules.is_best_offer_for_few(one_more, shown, counted)
-    }
-  }
-
-  // She's never offered a size that would do better in the place of one that she didn't lock.
-  claim before report.of(shown, _, one_more, counted) {
-    if given.grade is none { ungraded_rules.offer_beats_no_size(one_more, shown, counted) }
-  }
-
-  // She's never told to draft a size that nobody needs, unless she locked it, or it's between two
-  // others of a graded chart.
-  claim before report.of(shown, _, _, counted) {
-    if given.grade is none {
-      ungraded_rules.needs_every_size(shown, counted)
-    } else {
-      rules.needs_ends(shown, counted)
-    }
-  }
-
-  // No size that's free to move could be more comfortable for those who are counted under it.
-  claim before report.of(shown, _, _, counted) {
-    if given.grade is none { ungraded_rules.is_settled(shown, counted) }
-  }
-
-  // Nobody is left out while there's a size to spare, and room for her.
-  claim before report.of(shown, _, _, counted) {
-    if given.grade is none and shown.entries.size != given.sizes {
-      not ungraded_rules.has_room(shown, counted)
-    }
-  }
-
-  // A graded chart has its own meaning of room, and its offer is one step beyond an end.
+  // It's graded just if she asked for that, and it keeps every promise of its kind.
   claim before report.of(shown, printed, one_more, counted) {
-    if printed is some(step) {
-      not rules.has_room(shown.sizes(), step, given.sizes - shown.entries.size, counted)
-        and rules.is_true_offer(one_more, shown.sizes(), step, counted)
-        and if one_more is :helps(next) and not step.has_open_step() {
-          rules.is_at_better_end(next, shown.sizes(), step, counted)
-        }
+    match (given.grade, printed) {
+      (none, none) => ungraded_rules.are_kept(shown, one_more, given.sizes, counted)
+      (some(asked), some(steps)) =>
+        graded_rules.are_kept(shown, steps, one_more, given.terms(asked), counted)
+      else => false
     }
   }
 

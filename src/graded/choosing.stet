@@ -23,18 +23,7 @@ pub fn choose(through_locks: [Run], terms: Terms, customers: Customers) -> Grade
   proved require terms.budget >= 1, locking.are_starts(through_locks, terms)
   spec chosen = result.choice.chart
   claim chosen.entries.size <= terms.budget and every lock in terms.locks { chosen.has_lock(lock) }
-  claim rules.keeps_steps(chosen.sizes(), result.grade, terms.grade)
-  claim rules.repeats_no_size(chosen.sizes()) and rules.needs_ends(chosen, customers)
-  claim not rules.has_room(
-    chosen.sizes(),
-    result.grade,
-    terms.budget - chosen.entries.size,
-    customers,
-  )
-  claim rules.is_true_offer(result.choice.one_more, chosen.sizes(), result.grade, customers)
-  claim if result.choice.one_more is :helps(next) and not result.grade.has_open_step() {
-    rules.is_at_better_end(next, chosen.sizes(), result.grade, customers)
-  }
+  claim rules.are_kept(chosen, result.grade, result.choice.one_more, terms, customers)
 
   run = if locking.leaves_few_charts(terms) {
     locking.very_best(through_locks, terms, customers)

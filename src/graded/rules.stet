@@ -1,10 +1,30 @@
-// What the designer is promised of a graded chart, in terms of the sizes that she reads.
+// What the designer is promised of a graded chart, besides her locks and her budget. It's all in
+// terms of the sizes and the steps that she reads.
 import ../chart { Chart }
 import ../choice { Addition, OneMore }
 import ../coverage
 import ../fit { Allowances, Customers, Figure, Measure }
-import ./runs { is_stepped }
+import ./runs { Terms, is_stepped }
 import ./steps { Grade, Steps }
+
+// `run` in main.stet proves this of the chart, the steps and the offer that it reports.
+pub spec fn are_kept(
+  chart: Chart,
+  printed: Grade,
+  one_more: OneMore,
+  terms: Terms,
+  customers: Customers,
+) -> Bool {
+  sizes = chart.sizes()
+  keeps_steps(sizes, printed, terms.grade)
+    and repeats_no_size(sizes)
+    and needs_ends(chart, customers)
+    and not has_room(sizes, printed, terms.budget - chart.entries.size, customers)
+    and is_true_offer(one_more, sizes, printed, customers)
+    and if one_more is :helps(next) and not printed.has_open_step() {
+      is_at_better_end(next, sizes, printed, customers)
+    }
+}
 
 // Each size differs from the one before by exactly the printed steps, which include those that were
 // given. A chart of one size prints the steps just as they were given.

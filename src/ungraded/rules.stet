@@ -1,8 +1,18 @@
-// What the designer is promised of a chart without `--grade`.
+// What the designer is promised of a chart without `--grade`, besides her locks and her budget.
 import ../chart { Chart, Entry, may_precede }
 import ../choice { OneMore }
 import ../coverage
 import ../fit { Customers, Figure, discomfort }
+
+// `run` in main.stet proves this of the chart and the offer that it reports.
+pub spec fn are_kept(chart: Chart, one_more: OneMore, budget: Int, customers: Customers) -> Bool {
+  needs_every_size(chart, customers)
+    and is_settled(chart, customers)
+    and (chart.entries.size == budget or not has_room(chart, customers))
+    and is_true_offer(one_more, chart, customers)
+    and is_best_offer_for_few(one_more, chart, customers)
+    and offer_beats_no_size(one_more, chart, customers)
+}
 
 // Each size that isn't locked fits somebody whom no other size does.
 pub spec fn needs_every_size(chart: Chart, customers: Customers) -> Bool {

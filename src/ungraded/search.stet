@@ -48,9 +48,7 @@ pub fn choose(start: Chart, budget: Int, customers: Customers) -> Choice {
   claim rules.is_best_offer_for_few(result.one_more, result.chart, customers)
   claim result.chart.entries.size == budget or result.one_more is :fits_nobody
   claim if start.entries.all(entry => entry.is_locked) {
-    rules.needs_every_size(result.chart, customers)
-      and rules.is_settled(result.chart, customers)
-      and rules.offer_beats_no_size(result.one_more, result.chart, customers)
+    rules.are_kept(result.chart, result.one_more, budget, customers)
   }
 
   var search = Search(customers), chart = copy start
