@@ -65,7 +65,7 @@ These hold with or without `--grade`, unless they say otherwise.
 - A step is digits, with a minus sign only for the back, or `any` in lower case.
 - Every refusal of the locks names `--grade`, even if they're repeated, crossed or too many.
 - Locks with equal girths go in order of rising back, unless the back's step is given as negative.
-- Unless the locks leave few charts to try, a chart only gives way to a longer one that fits more
+- Unless the locks leave few charts to try, a longer chart is only taken if it fits more
   people. It's placed for comfort by moving its sizes and open steps together, as far as each person
   still fits the size that she's counted under. A lock stays where it is.
 - For a chart of one size with open steps, the offer is the very best size at either end. On a large

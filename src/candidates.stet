@@ -1,4 +1,5 @@
-// Proposes sizes for a place in the chart, and picks the one that fits the most people.
+// Proposes sizes for a place in the chart, and picks the one that fits the most people. That's a
+// good size, though one that wasn't proposed may be better. grouping.stet finds the very best.
 import ./choice { Addition }
 import ./contest { Contest, Heats, Scored }
 import ./coverage
@@ -48,7 +49,7 @@ pub fn Findings.new() -> Findings { Findings { known: Map() } }
 
 // The best size found for any of the gaps, if it gains more than a size that was just `removed`.
 // Without one, it's none only if no size in them fits anybody who's left `unfitted` by `sizes`.
-pub fn Findings.best_addition(
+pub fn Findings.good_addition(
   edit self,
   gaps: [Region],
   sizes: [Figure],
@@ -94,7 +95,7 @@ pub fn Findings.best_addition(
   leader
 }
 
-// The gap's best size. It may be none if that wouldn't fit more than `to_beat`.
+// The gap's best candidate. It may be none if that wouldn't fit more than `to_beat`.
 fn Findings.contender(
   edit self,
   situation: Situation,
@@ -117,7 +118,7 @@ fn Findings.contender(
     return none
   }
 
-  best = best_in(situation.gap, unfitted, crowd)
+  best = good_size_in(situation.gap, unfitted, crowd)
   @known[situation] = :best(best)
   best
 }
@@ -178,21 +179,21 @@ fn may_beat(gap: Region, to_beat: Int, unfitted: People, crowd: Crowd) -> Bool {
   true
 }
 
-// The size found to fit the most of these bodies. It's none only if no size in the gap fits any.
-pub fn best_single(gap: Region, customers: Customers) -> Figure? {
+// The candidate that fits the most of these people. It's none only if no size in the gap fits any.
+pub fn good_size_for(gap: Region, customers: Customers) -> Figure? {
   claim if result is some(size) {
     gap.holds(size) and customers.bodies.any(body => customers.allowances.fits(size, body))
   }
 
   crowd = Crowd.of(customers)
-  best = try best_in(gap, crowd.everybody, crowd)
+  best = try good_size_in(gap, crowd.everybody, crowd)
   proof score_is_plain(crowd, best.size, crowd.everybody, _ => true)
   if best.fitted > 0 { best.size } else { none }
 }
 
 // The first candidates are the bodies themselves, each moved into the gap. Then the winner is
 // stretched toward its near misses, for as long as that fits more people.
-fn best_in(gap: Region, unfitted: People, crowd: Crowd) -> Scored? {
+fn good_size_in(gap: Region, unfitted: People, crowd: Crowd) -> Scored? {
   claim if result is some(found) {
     gap.holds(found.size) and crowd.is_score(found.size, unfitted, found.fitted)
   }

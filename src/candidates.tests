@@ -7,7 +7,7 @@ import ./sampling { max_candidates }
 fn addition_for(chart: Chart, unfitted: [Figure], allowances: Allowances) -> Addition? {
   crowd = Crowd.of(Customers { bodies: unfitted, allowances })
   var findings = Findings()
-  findings.best_addition(chart.gaps(), chart.sizes(), none, crowd.everybody, crowd)
+  findings.good_addition(chart.gaps(), chart.sizes(), none, crowd.everybody, crowd)
 }
 
 test "two people share a size that's drafted for neither" {

@@ -118,7 +118,7 @@ pub fn pushed_aside(entry: Entry, position: Int, at: Int, size: Figure) -> Figur
 }
 
 // Moves the sizes just enough for gap `at` to hold `size`. No locked size may be in the way.
-pub fn Chart.make_way(edit self, at: Int, size: Figure) {
+pub fn Chart.push_aside(edit self, at: Int, size: Figure) {
   require 0 <= at <= @entries.size
   proved require every position, entry in @entries {
     if entry.is_locked { pushed_aside(entry, position, at, size) == entry.size }

@@ -35,10 +35,10 @@ test "a size is inserted and removed between locks" {
   expect chart == Chart.of_locks([small, large])
 }
 
-test "making way moves only the girths that are in the way, on both sides" {
+test "pushing sizes aside moves only the girths that are in the way, on both sides" {
   var chart = Chart.of_locks([])
   for at, size in [small, figure(900, 700, 1000, 400), large] { chart.insert(at, size) }
-  chart.make_way(2, figure(950, 590, 1150, 500))
+  chart.push_aside(2, figure(950, 590, 1150, 500))
   expect chart.sizes()
     == [figure(800, 590, 900, 420), figure(900, 590, 1000, 400), figure(1000, 800, 1150, 390)]
 }

@@ -9,21 +9,48 @@ spec fn fitted_count(size: Figure, group: [Figure], allowances: Allowances) -> I
   group.count(body => allowances.fits(size, body))
 }
 
-// The size in the gap that fits the most of the bodies, if that's more than `to_beat`. With a
-// `max_effort`, it's the best that was found after looking at about that many bodies.
-pub fn best_in(
+// The size in the gap that fits the most of the people, if that's more than `to_beat`.
+pub fn very_best_in(gap: Region, customers: Customers, to_beat: Size) -> Scored? {
+  proved require not gap.is_empty()
+  claim if result is some(best) { beats(best, to_beat, gap, customers) }
+  claim every size: Figure {
+    if gap.holds(size) {
+      fitted_count(size, customers.bodies, customers.allowances) <= (result?.fitted else to_beat)
+    }
+  }
+
+  size_for_largest_group(gap, customers, to_beat, max_effort: none)
+}
+
+// The same search, but it gives up after looking at about `max_effort` bodies. So a better size may
+// exist, even if this is none.
+pub fn better_within_effort(
   gap: Region,
   customers: Customers,
   to_beat: Size,
-  max_effort: Int? = none,
+  max_effort: Int,
 ) -> Scored? {
   proved require not gap.is_empty()
-  claim if result is some(best) {
-    gap.holds(best.size)
-      and best.fitted == fitted_count(best.size, customers.bodies, customers.allowances)
-      and best.fitted > to_beat
-  }
+  claim if result is some(found) { beats(found, to_beat, gap, customers) }
 
+  size_for_largest_group(gap, customers, to_beat, max_effort)
+}
+
+// The size is in the gap, and its count is exact and more than `to_beat`.
+spec fn beats(found: Scored, to_beat: Int, gap: Region, customers: Customers) -> Bool {
+  gap.holds(found.size)
+    and found.fitted == fitted_count(found.size, customers.bodies, customers.allowances)
+    and found.fitted > to_beat
+}
+
+fn size_for_largest_group(
+  gap: Region,
+  customers: Customers,
+  to_beat: Size,
+  max_effort: Int?,
+) -> Scored? {
+  proved require not gap.is_empty()
+  claim if result is some(found) { beats(found, to_beat, gap, customers) }
   claim every size: Figure {
     if max_effort is none and gap.holds(size) {
       fitted_count(size, customers.bodies, customers.allowances) <= (result?.fitted else to_beat)

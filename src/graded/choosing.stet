@@ -26,9 +26,9 @@ pub fn choose(through_locks: [Run], terms: Terms, customers: Customers) -> Grade
   claim rules.are_kept(chosen, result.grade, result.choice.one_more, terms, customers)
 
   run = if locking.leaves_few_charts(terms) {
-    locking.very_best(through_locks, terms, customers)
+    locking.very_best_run(through_locks, terms, customers)
   } else {
-    grown(through_locks.first() else best_single(terms.grade, customers), terms, customers)
+    grown(through_locks.first() else starting_run(terms.grade, customers), terms, customers)
   }
 
   proof if locking.leaves_few_charts(terms) { full_has_no_room(run, terms, customers) }
@@ -43,14 +43,14 @@ pub fn choose(through_locks: [Run], terms: Terms, customers: Customers) -> Grade
     needed_in_chart(run, run.count - 1, chart, terms.locks, customers)
   }
 
-  Graded { choice: Choice { chart, one_more }, grade: run.settled_grade(terms.grade) }
+  Graded { choice: Choice { chart, one_more }, grade: run.printed_grade(terms.grade) }
 }
 
 fn chart_of(run: Run, terms: Terms) -> Chart {
   proved require terms.allow(run)
   claim result.sizes() == run.sizes() and every lock in terms.locks { result.has_lock(lock) }
   claim every entry in result.entries { entry.is_locked == terms.locks.has(entry.size) }
-  claim rules.keeps_steps(run.sizes(), run.settled_grade(terms.grade), terms.grade)
+  claim rules.keeps_steps(run.sizes(), run.printed_grade(terms.grade), terms.grade)
   claim rules.repeats_no_size(run.sizes())
 
   sizes = run.sizes()
@@ -61,10 +61,11 @@ fn chart_of(run: Run, terms: Terms) -> Chart {
   Chart.of_sizes(sizes, terms.locks)
 }
 
-fn best_single(grade: Grade, customers: Customers) -> Run {
+// With no lock to start from, a chart grows from one size that fits many.
+fn starting_run(grade: Grade, customers: Customers) -> Run {
   claim result.count == 1 and grade.allows(result.steps) and fitted(result, customers) > 0
 
-  size = one_size.best_in(every_figure, customers)
+  size = one_size.best_within_effort(every_figure, customers)
     else panic("a survey has a body, and a size is found for her")
   Run.single(size, grade)
 }
@@ -80,13 +81,13 @@ fn grown(start: Run, terms: Terms, customers: Customers) -> Run {
   claim terms.allow(result) and result.needs_ends(terms.locks, customers)
   claim not rules.has_room(
     result.sizes(),
-    result.settled_grade(terms.grade),
+    result.printed_grade(terms.grade),
     terms.budget - result.count,
     customers,
   )
 
   crowd = Crowd.of(customers)
-  var run = settled(start, Terms { ..terms, budget: 1 }, customers), next_search = 1
+  var run = slid_and_placed(start, Terms { ..terms, budget: 1 }, customers), next_search = 1
   loop {
     invariant terms.allow(run) and run.count <= next_search
     decreases (2 * longest - next_search, customers.bodies.size - fitted(run, customers))
@@ -95,7 +96,7 @@ fn grown(start: Run, terms: Terms, customers: Customers) -> Run {
     if run.count < limit
         and ends.continued(run, terms.grade, customers) is some(longer)
         and longer.count <= limit {
-      run = settled(longer, Terms { ..terms, budget: longer.count }, customers)
+      run = slid_and_placed(longer, Terms { ..terms, budget: longer.count }, customers)
       continue
     }
 
@@ -103,7 +104,7 @@ fn grown(start: Run, terms: Terms, customers: Customers) -> Run {
     if is_everybody_fitted or next_search > min(terms.budget, longest) { return run }
 
     so_far = Terms { ..terms, budget: next_search }
-    run = settled(annealing.improved(run, so_far, crowd), so_far, customers)
+    run = slid_and_placed(annealing.improved(run, so_far, crowd), so_far, customers)
     next_search += 1 + next_search / searched_closely
   }
 }
@@ -111,16 +112,16 @@ fn grown(start: Run, terms: Terms, customers: Customers) -> Run {
 // There's a search for each number of sizes up to this, and then for fewer and fewer.
 const searched_closely = 32
 
-// Placing a run can change who wears what, so it's done again. It's still after a round or two.
-const max_settling_rounds = 20
+// Placing a run can change who wears what, so it's done again. It stops after a round or two.
+const max_placing_rounds = 20
 
-fn settled(start: Run, terms: Terms, customers: Customers) -> Run {
+fn slid_and_placed(start: Run, terms: Terms, customers: Customers) -> Run {
   proved require terms.allow(start), has_purpose(start, terms, customers)
   claim terms.allow(result) and result.needs_ends(terms.locks, customers)
   claim fitted(result, customers) >= fitted(start, customers)
 
   var run = sliding.best_run(start, terms, customers)
-  for _ in 0..max_settling_rounds {
+  for _ in 0..max_placing_rounds {
     invariant fitted(run, customers) >= fitted(start, customers)
 
     placed = placing.comfiest(run, terms, customers)

@@ -33,22 +33,22 @@ spec fn is_at_an_end(next: Addition, run: Run, grade: Grade) -> Bool {
 // any. A tie goes to the one after.
 pub fn offer(run: Run, given: Grade, customers: Customers) -> Addition? {
   claim if result is some(next) {
-    is_at_an_end(next, run, run.settled_grade(given))
+    is_at_an_end(next, run, run.printed_grade(given))
       and fits_somebody_new(next.size, run, customers)
   }
 
   claim if result is some(next) {
-    rules.is_true_offer(:helps(next), run.sizes(), run.settled_grade(given), customers)
+    rules.is_true_offer(:helps(next), run.sizes(), run.printed_grade(given), customers)
   } else {
-    not rules.has_room(run.sizes(), run.settled_grade(given), 1, customers)
+    not rules.has_room(run.sizes(), run.printed_grade(given), 1, customers)
   }
 
-  claim if result is some(next) and not run.settled_grade(given).has_open_step() {
-    rules.is_at_better_end(next, run.sizes(), run.settled_grade(given), customers)
+  claim if result is some(next) and not run.printed_grade(given).has_open_step() {
+    rules.is_at_better_end(next, run.sizes(), run.printed_grade(given), customers)
   }
 
   unfitted = left_out(run, customers)
-  grade = run.settled_grade(given)
+  grade = run.printed_grade(given)
   before = offer_at(:before, run, grade, unfitted, customers.allowances)
   after = offer_at(:after, run, grade, unfitted, customers.allowances)
   prove run.sizes()[0] == run.first and run.sizes()[run.count - 1] == run.last()
@@ -90,7 +90,7 @@ fn offer_at(
   size = if choices.low == choices.high {
     choices.low
   } else {
-    one_size.best_in(choices, Customers { bodies: unfitted, allowances })
+    one_size.best_within_effort(choices, Customers { bodies: unfitted, allowances })
       else panic("if a size there could fit somebody, one is found")
   }
 
@@ -163,12 +163,12 @@ pub fn continued(run: Run, given: Grade, customers: Customers) -> Run? {
   claim if result is some(longer) { fitted(longer, customers) > fitted(run, customers) }
 
   claim every spare: Int {
-    if rules.has_room(run.sizes(), run.settled_grade(given), spare, customers) {
+    if rules.has_room(run.sizes(), run.printed_grade(given), spare, customers) {
       result is some(longer) and longer.count <= run.count + spare
     }
   }
 
-  grade = run.settled_grade(given)
+  grade = run.printed_grade(given)
   prove run.sizes()[0] == run.first and run.sizes()[run.count - 1] == run.last()
   by_sizes = if offer(run, given, customers) is some(offered) {
     taking(offered, run)

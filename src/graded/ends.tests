@@ -38,7 +38,7 @@ test "the shortest continuation that fits somebody new is found" (seed: u32) {
     run = if rng.below(2) == 0 { long } else { Run.single(long.first, given) }
     fitted = plain_coverage(run.sizes(), bodies, allowances)
 
-    expected = drawn.plain_room(run.sizes(), run.settled_grade(given), 60, customers)
+    expected = drawn.plain_room(run.sizes(), run.printed_grade(given), 60, customers)
     offered = offer(run, given, customers)
     expect (offered is not none) == (expected == 1)
 

@@ -91,7 +91,7 @@ pub fn leaves_few_charts(terms: Terms) -> Bool {
 
 // Of all that continue these runs, the one with the most people, then the fewest sizes, and then
 // the larger sizes, from the last down.
-pub fn very_best(through_locks: [Run], terms: Terms, customers: Customers) -> Run {
+pub fn very_best_run(through_locks: [Run], terms: Terms, customers: Customers) -> Run {
   proved require through_locks.all(run => terms.allow(run))
   proved require not terms.locks.is_empty()
   claim terms.allow(result) and result.needs_ends(terms.locks, customers)

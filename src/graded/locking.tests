@@ -29,8 +29,11 @@ test "of graded charts with equal last sizes, the one with larger sizes below wi
   locks = [figure(900, 700, 1000, 400), figure(960, 700, 1000, 400)]
   bodies = [figure(870, 700, 1000, 400), figure(920, 700, 1000, 400)]
   terms = Terms { grade: any_grade, locks, budget: 4 }
-  best =
-    very_best(runs_through_locks(terms), terms, Customers { bodies, allowances: allowing(0, 0) })
+  best = very_best_run(runs_through_locks(terms), terms, Customers {
+    bodies,
+    allowances: allowing(0, 0),
+  })
+
   expect best.sizes().map(size => Int(size.bust)) == [900, 920, 940, 960]
 }
 
@@ -100,6 +103,6 @@ test "locks get the very best graded chart, and are refused only if there's none
       continue
     }
 
-    expect very_best(through_locks, terms, Customers { bodies, allowances }).sizes() == expected
+    expect very_best_run(through_locks, terms, Customers { bodies, allowances }).sizes() == expected
   }
 }

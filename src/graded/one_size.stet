@@ -8,13 +8,13 @@ import ../region { Region }
 const max_effort = 10_000_000
 
 // It's the very best in the gap unless the search gave up. It's none only if none fits anybody.
-pub fn best_in(gap: Region, customers: Customers) -> Figure? {
+pub fn best_within_effort(gap: Region, customers: Customers) -> Figure? {
   proved require not gap.is_empty()
   claim if result is some(size) {
     gap.holds(size) and customers.bodies.any(body => customers.allowances.fits(size, body))
   }
 
-  guess = try candidates.best_single(gap, customers)
+  guess = try candidates.good_size_for(gap, customers)
   to_beat = customers.bodies.count(body => customers.allowances.fits(guess, body))
-  grouping.best_in(gap, customers, to_beat, max_effort)?.size else guess
+  grouping.better_within_effort(gap, customers, to_beat, max_effort)?.size else guess
 }

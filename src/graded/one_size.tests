@@ -19,7 +19,7 @@ test "no size in the gap fits more people" (seed: u32) {
     if gap.holds(size) { most = max(most, plain_coverage([size], bodies, allowances)) }
   }
 
-  best = best_in(gap, Customers { bodies, allowances })
+  best = best_within_effort(gap, Customers { bodies, allowances })
   expect (best.map(size => plain_coverage([size], bodies, allowances)) else 0) == most
   expect gap.holds(best else gap.low)
 }

@@ -11,7 +11,7 @@ import ./steps { Grade, Steps }
 type Seated { place: Place, figure: Figure }
 
 // What decides a run's lengths at one measure, which doesn't depend on the other measures.
-type Fitting {
+type Constraints {
   measure: Measure,
   allowance: Allowance,
   wearers: [Seated],
@@ -22,7 +22,7 @@ type Fitting {
 type Placement { first: Length, step: Int, discomfort: Int }
 
 // Each lock stays, and each wearer is within the allowance of her size.
-spec fn Fitting.is_kept_by(self, placed: Placement) -> Bool {
+spec fn Constraints.is_kept_by(self, placed: Placement) -> Bool {
   (every lock in @locks {
     placed.first + lock.place * placed.step == lock.figure.at(@measure)
   })
@@ -75,8 +75,8 @@ fn rearranged(
 
   [bust, waist, hip, back] = Measure.all.map(measure => {
     allowance = allowances.at(measure)
-    fitting = Fitting { measure, allowance, wearers, locks, last_place: run.count - 1 }
-    fitting.best(run.steps.at(measure), grade.range(measure))
+    constraints = Constraints { measure, allowance, wearers, locks, last_place: run.count - 1 }
+    constraints.best(run.steps.at(measure), grade.range(measure))
   }) else never
 
   first = Figure(bust.first, waist.first, hip.first, back.first)
@@ -103,7 +103,7 @@ fn seated(body: Figure, run: Run, customers: Customers) -> Seated? {
 }
 
 // The least discomfort is a convex function of the step, so the best is closed in on by halves.
-fn Fitting.best(self, step: Int, allowed: Interval) -> Placement {
+fn Constraints.best(self, step: Int, allowed: Interval) -> Placement {
   claim @is_kept_by(result) and (result.step == step or allowed.holds(result.step))
 
   var best = @with_step(step) else panic("the run fits its wearers as it stands")
@@ -122,7 +122,7 @@ fn Fitting.best(self, step: Int, allowed: Interval) -> Placement {
 }
 
 // The most comfortable first length for this step, if any keeps the locks and the wearers.
-fn Fitting.with_step(self, step: Int) -> Placement? {
+fn Constraints.with_step(self, step: Int) -> Placement? {
   claim if result is some(found) { found.step == step and @is_kept_by(found) }
 
   rise = @last_place * step
@@ -158,6 +158,6 @@ fn Fitting.with_step(self, step: Int) -> Placement? {
 }
 
 // The first length at which the size in this place would be exactly the figure's.
-fn Fitting.first_for(self, wanted: Seated, step: Int) -> Int {
+fn Constraints.first_for(self, wanted: Seated, step: Int) -> Int {
   wanted.figure.at(@measure) - wanted.place * step
 }

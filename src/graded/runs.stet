@@ -93,7 +93,7 @@ pub fn Run.single(size: Figure, grade: Grade) -> Run {
 }
 
 // The steps that are printed, and that any further size has to keep to.
-pub fn Run.settled_grade(self, given: Grade) -> Grade {
+pub fn Run.printed_grade(self, given: Grade) -> Grade {
   if @count == 1 { given } else { Grade.exactly(@steps) }
 }
 

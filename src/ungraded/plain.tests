@@ -15,9 +15,9 @@ pub fn choose(start: Chart, budget: Int, customers: Customers) -> Chart {
     if one_more(chart, customers) is some(addition) {
       chart.insert(addition.at, addition.size)
     } else if has_room(chart, customers) {
-      squeeze_in(edit chart, customers)
+      make_room(edit chart, customers)
     } else {
-      chart = with_size_replaced(chart, budget, customers) else break
+      chart = after_giving_way(chart, budget, customers) else break
     }
 
     improve(edit chart, customers)
@@ -72,13 +72,13 @@ fn largest_group(group: [Figure], to_beat: Int, allowances: Allowances) -> List<
 
 fn found_addition(chart: Chart, customers: Customers) -> Addition? {
   gaps = List.filled_by(chart.entries.size + 1, at => chart.gap(at))
-  best_addition(gaps, unfitted(chart.sizes(), customers), customers.allowances)
+  good_addition(gaps, unfitted(chart.sizes(), customers), customers.allowances)
 }
 
-fn best_addition(gaps: [Region], waiting: [Figure], allowances: Allowances) -> Addition? {
+fn good_addition(gaps: [Region], waiting: [Figure], allowances: Allowances) -> Addition? {
   var additions = List<Addition>()
   for at, gap in gaps {
-    best = best_in(gap, waiting, allowances) else continue
+    best = good_size_in(gap, waiting, allowances) else continue
     additions.push(Addition { at, size: best.size, gain: best.fitted })
   }
 
@@ -90,7 +90,7 @@ fn improve(edit chart: Chart, customers: Customers) {
     var at = 0, misses = 0
     while misses < chart.entries.size {
       at = (at + 1) % chart.entries.size
-      if swap_size(edit chart, at, customers) { misses = 0 } else { misses += 1 }
+      if swap_for_better(edit chart, at, customers) { misses = 0 } else { misses += 1 }
     }
 
     settle(edit chart, customers)
@@ -119,7 +119,7 @@ fn exchanged_for_offer(chart: Chart, customers: Customers) -> Chart? {
   none
 }
 
-fn swap_size(edit chart: Chart, at: Int, customers: Customers) -> Bool {
+fn swap_for_better(edit chart: Chart, at: Int, customers: Customers) -> Bool {
   Customers { bodies, allowances } = customers
   Entry { size, is_locked } = chart.entries[at]
   if is_locked { return false }
@@ -229,7 +229,7 @@ fn can_grade(lineup: [Duty], girth: Measure, allowance: Allowance) -> Bool {
   true
 }
 
-fn squeeze_in(edit chart: Chart, customers: Customers) {
+fn make_room(edit chart: Chart, customers: Customers) {
   var duties = duties_of(chart, customers)
   waiting = unfitted(chart.sizes(), customers)
   _ = add_for(waiting, edit chart, edit duties, customers.allowances)
@@ -237,7 +237,7 @@ fn squeeze_in(edit chart: Chart, customers: Customers) {
 }
 
 // Tries up to four first sizes in the place of each unlocked one, and adds more after each.
-fn with_size_replaced(chart: Chart, budget: Int, customers: Customers) -> Chart? {
+fn after_giving_way(chart: Chart, budget: Int, customers: Customers) -> Chart? {
   left_out = unfitted(chart.sizes(), customers)
   all_duties = duties_of(chart, customers)
   var better = List<Chart>()
@@ -266,7 +266,7 @@ fn with_size_replaced(chart: Chart, budget: Int, customers: Customers) -> Chart?
   better.min_by(found => max(found.entries.size, chart.entries.size + 1))
 }
 
-// Adds the best size for those `waiting` that the others can make way for, and returns it.
+// Adds the best size for those `waiting` that the others can move aside for, and returns it.
 fn add_for(
   waiting: [Figure],
   edit chart: Chart,
@@ -289,8 +289,8 @@ fn add_for(
     Region { low: least, high: most }
   })
 
-  best = try best_addition(gaps, waiting, allowances)
-  chart.make_way(best.at, best.size)
+  best = try good_addition(gaps, waiting, allowances)
+  chart.push_aside(best.at, best.size)
   chart.insert(best.at, best.size)
   duties.insert(best.at, :fit(waiting.filter(body => allowances.fits(best.size, body))))
   best.size
@@ -323,7 +323,7 @@ fn find_needless_size(chart: Chart, customers: Customers) -> Size? {
   none
 }
 
-fn best_in(gap: Region, group: [Figure], allowances: Allowances) -> Scored? {
+fn good_size_in(gap: Region, group: [Figure], allowances: Allowances) -> Scored? {
   in_reach = in_reach_of(gap, group, allowances)
   var best = try best_of(thinned(in_reach.map(body => gap.closest_to(body))), in_reach, allowances)
   while best_of(stretches(best.size, in_reach, allowances), in_reach, allowances) is some(next)

@@ -11,7 +11,7 @@ import ./rules
 part proofs/room
 
 // Every size may move far enough to let `size` go before entry `at`.
-pub spec fn can_make_way(chart: Chart, at: Int, size: Figure, customers: Customers) -> Bool {
+pub spec fn can_push_aside(chart: Chart, at: Int, size: Figure, customers: Customers) -> Bool {
   every position, entry in chart.entries {
     rules.may_become(chart, position, pushed_aside(entry, position, at, size), customers)
   }
@@ -19,8 +19,9 @@ pub spec fn can_make_way(chart: Chart, at: Int, size: Figure, customers: Custome
 
 pub spec fn are_widest(gaps: [Region], chart: Chart, customers: Customers) -> Bool {
   gaps.size == chart.entries.size + 1 and every at, gap in gaps {
-    not gap.is_empty()
-      and every size: Figure { gap.holds(size) == can_make_way(chart, at, size, customers) }
+    not gap.is_empty() and every size: Figure {
+      gap.holds(size) == can_push_aside(chart, at, size, customers)
+    }
   }
 }
 
@@ -61,7 +62,7 @@ pub fn widest_gaps(chart: Chart, crowd: Crowd) -> List<Region> {
   gaps = List.filled_by(ranges.size + 1, at => widest_gap(ranges, at))
   prove every at, gap in gaps {
     not gap.is_empty() and every size: Figure {
-      gap.holds(size) == can_make_way(chart, at, size, crowd.customers())
+      gap.holds(size) == can_push_aside(chart, at, size, crowd.customers())
     }
   } by {
     ranges_give_widest(gap, at, ranges, chart, crowd.customers())

@@ -8,18 +8,18 @@ import ../fit { Allowances, Customers, Figure }
 import ../grouping
 import ../people { People }
 import ../region { Region }
-import ./fittings { Fittings }
+import ./fit_cache { FitCache }
 import ./room
 import ./rules
 import ./settling
 
-part replacing, proofs/search
+part giving_way, proofs/search
 
 // With no more than this many poorly served, the offer is the very best size that could be added.
 const max_searched_in_full = 200
 
-type Search { crowd: Crowd, fittings: Fittings, findings: Findings }
-  claim @fittings.are_true_of(@crowd) and @findings.are_true_of(@crowd)
+type Search { crowd: Crowd, fit_cache: FitCache, findings: Findings }
+  claim @fit_cache.are_true_of(@crowd) and @findings.are_true_of(@crowd)
 
 spec fn fitted_count(chart: Chart, crowd: Crowd) -> Int {
   coverage.fitted_count(chart.sizes(), crowd.customers())
@@ -35,7 +35,7 @@ spec fn misfit_count(chart: Chart, crowd: Crowd) -> Int {
 }
 
 fn Search.new(customers: Customers) -> Search {
-  Search { crowd: Crowd.of(customers), fittings: Fittings(), findings: Findings() }
+  Search { crowd: Crowd.of(customers), fit_cache: FitCache(), findings: Findings() }
 }
 
 // Adds to `start` until it has `budget` sizes, or there's room for nobody who's left out and no
@@ -60,7 +60,7 @@ pub fn choose(start: Chart, budget: Int, customers: Customers) -> Choice {
     match one_more {
       :helps(addition) => add(edit chart, addition, search.crowd)
       :needs_room => search.squeeze_in(edit chart)
-      :fits_nobody => chart = search.with_size_replaced(chart, budget) else break
+      :fits_nobody => chart = search.after_giving_way(chart, budget) else break
     }
 
     one_more = search.improve(edit chart)
@@ -85,12 +85,12 @@ fn Search.one_more(edit self, chart: Chart) -> OneMore {
   claim rules.is_true_offer(result, chart, @crowd.customers())
   claim rules.is_best_offer_for_few(result, chart, @crowd.customers())
 
-  var offer = @best_addition(chart)
-  unfitted = @fittings.unfitted(chart.sizes(), @crowd)
+  var offer = @good_addition(chart)
+  unfitted = @fit_cache.unfitted(chart.sizes(), @crowd)
   proof unfitted_are_plain(chart, unfitted, @crowd)
   if unfitted.count() <= max_searched_in_full {
     waiting = Customers { bodies: @crowd.bodies_of(unfitted), allowances: @crowd.allowances }
-    offer = very_best(offer, chart, waiting)
+    offer = very_best_addition(offer, chart, waiting)
   }
 
   if offer is some(addition) { return :helps(addition) }
@@ -99,7 +99,7 @@ fn Search.one_more(edit self, chart: Chart) -> OneMore {
 
 // The size that could be added to fit the most of those `waiting`. It's `found` unless that's
 // beaten.
-fn very_best(found: Addition?, chart: Chart, waiting: Customers) -> Addition? {
+fn very_best_addition(found: Addition?, chart: Chart, waiting: Customers) -> Addition? {
   require (found?.gain else 0) >= 0
   claim is_no_worse(result, found, chart, waiting)
   claim every at in 0..chart.entries.size + 1 {
@@ -110,20 +110,20 @@ fn very_best(found: Addition?, chart: Chart, waiting: Customers) -> Addition? {
 
   // A tie goes to the later gap.
   for at in reverse 0..chart.entries.size + 1 {
-    better = grouping.best_in(chart.gap(at), waiting, best?.gain else 0) else continue
+    better = grouping.very_best_in(chart.gap(at), waiting, best?.gain else 0) else continue
     best = Addition { at, size: better.size, gain: better.fitted }
   }
 
   best
 }
 
-fn Search.best_addition(edit self, chart: Chart, removed: Addition? = none) -> Addition? {
+fn Search.good_addition(edit self, chart: Chart, removed: Addition? = none) -> Addition? {
   claim if result is some(found) {
     found.is_true_of(chart, @crowd.customers()) and found.gain > (removed?.gain else 0)
   }
 
-  unfitted = @fittings.unfitted(chart.sizes(), @crowd)
-  @findings.best_addition(chart.gaps(), chart.sizes(), removed, unfitted, @crowd)
+  unfitted = @fit_cache.unfitted(chart.sizes(), @crowd)
+  @findings.good_addition(chart.gaps(), chart.sizes(), removed, unfitted, @crowd)
 }
 
 // Adds the best size found for which there's room, and moves the others out of its way.
@@ -133,12 +133,12 @@ fn Search.squeeze_in(edit self, edit chart: Chart) {
   claim fitted_count(chart, @crowd) > fitted_count(old chart, @crowd)
 
   gaps = room.widest_gaps(chart, @crowd)
-  unfitted = @fittings.unfitted(chart.sizes(), @crowd)
-  best = @findings.best_addition(gaps, chart.sizes(), none, unfitted, @crowd)
+  unfitted = @fit_cache.unfitted(chart.sizes(), @crowd)
+  best = @findings.good_addition(gaps, chart.sizes(), none, unfitted, @crowd)
     else panic("if there's room for somebody, a size is found for her")
-  prove room.can_make_way(chart, best.at, best.size, @crowd.customers())
+  prove room.can_push_aside(chart, best.at, best.size, @crowd.customers())
   spec before = chart.sizes()
-  chart.make_way(best.at, best.size)
+  chart.push_aside(best.at, best.size)
   proof keeping_wearers_keeps_gain(before, chart.sizes(), best.size, @crowd)
   chart.insert(best.at, best.size)
   proof coverage.size_adds_its_gain(chart.sizes(), best.at, @crowd.customers())
@@ -171,24 +171,24 @@ fn Search.improve(edit self, edit chart: Chart) -> OneMore {
     // The offer is sought among other people than a swap is, so it may be a size that they missed.
     one_more = @one_more(chart)
     :helps(offer) = one_more else return one_more
-    at = @find_worse_size(chart, offer) else return one_more
-    exchange(edit chart, at, offer, @crowd)
+    at = @find_size_to_exchange(chart, offer) else return one_more
+    exchange_for_offer(edit chart, at, offer, @crowd)
   }
 }
 
 // An unlocked size in whose place the offered one would fit more people.
-fn Search.find_worse_size(edit self, chart: Chart, offer: Addition) -> Size? {
+fn Search.find_size_to_exchange(edit self, chart: Chart, offer: Addition) -> Size? {
   proved require offer.is_true_of(chart, @crowd.customers())
   claim if result is some(at) {
-    at < chart.entries.size and is_worse(chart, at, offer.size, @crowd)
+    at < chart.entries.size and is_worth_exchanging(chart, at, offer.size, @crowd)
   } else {
-    every at in 0..chart.entries.size { not is_worse(chart, at, offer.size, @crowd) }
+    every at in 0..chart.entries.size { not is_worth_exchanging(chart, at, offer.size, @crowd) }
   }
 
   for at, entry in chart.entries {
     if entry.is_locked { continue }
 
-    own = @fittings.own(chart, at, @crowd)
+    own = @fit_cache.own(chart, at, @crowd)
     lost = own.count() - @crowd.score(offer.size, own)
     proof exchange_loses_own(chart, at, own, offer, lost, @crowd)
     if offer.gain > lost { return at }
@@ -197,9 +197,9 @@ fn Search.find_worse_size(edit self, chart: Chart, offer: Addition) -> Size? {
   none
 }
 
-fn exchange(edit chart: Chart, at: Int, offer: Addition, crowd: Crowd) {
+fn exchange_for_offer(edit chart: Chart, at: Int, offer: Addition, crowd: Crowd) {
   proved require offer.is_true_of(chart, crowd.customers())
-  proved require 0 <= at < chart.entries.size, is_worse(chart, at, offer.size, crowd)
+  proved require 0 <= at < chart.entries.size, is_worth_exchanging(chart, at, offer.size, crowd)
   claim chart.entries.size == old chart.entries.size and chart.locks() == (old chart).locks()
   claim fitted_count(chart, crowd) > fitted_count(old chart, crowd)
 
@@ -225,12 +225,12 @@ fn Search.swap_until_stuck(edit self, edit chart: Chart) {
     )
 
     at = (at + 1) % chart.entries.size
-    if @swap_size(edit chart, at) { misses = 0 } else { misses += 1 }
+    if @swap_for_better(edit chart, at) { misses = 0 } else { misses += 1 }
   }
 }
 
-// Replaces a size with a better one, or drops it if nobody needs it. Returns whether it did either.
-fn Search.swap_size(edit self, edit chart: Chart, at: Int) -> Bool {
+// Swaps a size for a better one, or drops it if nobody needs it. Returns whether it did either.
+fn Search.swap_for_better(edit self, edit chart: Chart, at: Int) -> Bool {
   require 0 <= at < chart.entries.size
   claim chart.entries.size <= old chart.entries.size
   claim chart.locks() == (old chart).locks()
@@ -248,13 +248,13 @@ fn Search.swap_size(edit self, edit chart: Chart, at: Int) -> Bool {
   Entry { size, is_locked } = chart.entries[at]
   if is_locked { return false }
 
-  own = @fittings.own(chart, at, @crowd)
+  own = @fit_cache.own(chart, at, @crowd)
   own_count = own.count()
   proof own_are_lost_with_size(chart, at, own, @crowd)
   chart.remove(at)
   if own_count == 0 { return true }
 
-  if @best_addition(chart, removed: Addition { at, size, gain: own_count }) is some(better) {
+  if @good_addition(chart, removed: Addition { at, size, gain: own_count }) is some(better) {
     chart.insert(better.at, better.size)
     proof coverage.size_adds_its_gain(chart.sizes(), better.at, @crowd.customers())
     return true
@@ -275,7 +275,7 @@ fn Search.find_needless_size(edit self, chart: Chart) -> Size? {
   for at, entry in chart.entries {
     if entry.is_locked { continue }
 
-    own = @fittings.own(chart, at, @crowd)
+    own = @fit_cache.own(chart, at, @crowd)
     proof gained_are_plain(@crowd, own, entry.size, chart.sizes_without(at))
     if own.count() == 0 { return at }
   }

@@ -16,7 +16,7 @@ proof fn full_has_no_room(run: Run, terms: Terms, customers: Customers) {
   require terms.allow(run), run.is_full(terms.budget, customers)
   require run.count > 1 or not terms.grade.has_open_step()
 
-  spec printed = run.settled_grade(terms.grade)
+  spec printed = run.printed_grade(terms.grade)
   claim not rules.has_room(run.sizes(), printed, terms.budget - run.count, customers)
 
   prove every body in customers.bodies {

@@ -1,13 +1,13 @@
 part of room
 
-proof fn making_way_is_room(
+proof fn pushing_aside_is_room(
   chart: Chart,
   at: Int,
   size: Figure,
   body: Figure,
   customers: Customers,
 ) {
-  require 0 <= at <= chart.entries.size, can_make_way(chart, at, size, customers)
+  require 0 <= at <= chart.entries.size, can_push_aside(chart, at, size, customers)
   require customers.bodies.has(body),
     not coverage.is_fitted(chart.sizes(), body, customers.allowances)
   require customers.allowances.fits(size, body)
@@ -33,7 +33,7 @@ proof fn gaps_reach_all_room(gaps: [Region], chart: Chart, customers: Customers)
       }
     }
   } by {
-    making_way_is_room(chart, at, gap.closest_to(body), body, customers)
+    pushing_aside_is_room(chart, at, gap.closest_to(body), body, customers)
   }
 
   // Sizes that could move anywhere to let a new one in can also move just far enough.
@@ -80,7 +80,9 @@ proof fn ranges_give_widest(
 
   require every size: Figure { gap.holds(size) == clears(size, ranges, at) }
   claim not gap.is_empty()
-  claim every size: Figure { gap.holds(size) == can_make_way(chart, at, size, customers) }
+  claim every size: Figure {
+    gap.holds(size) == can_push_aside(chart, at, size, customers)
+  }
 
   // Each size may stay where it is, so the gap is at least as wide as the chart's own.
   prove every position, entry in chart.entries { ranges[position].holds(entry.size) }

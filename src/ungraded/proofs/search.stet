@@ -104,7 +104,7 @@ spec fn is_no_worse(best: Addition?, found: Addition?, chart: Chart, waiting: Cu
       and next.gain > (found?.gain else 0))
 }
 
-spec fn is_worse(chart: Chart, at: Int, offered: Figure, crowd: Crowd) -> Bool {
+spec fn is_worth_exchanging(chart: Chart, at: Int, offered: Figure, crowd: Crowd) -> Bool {
   not chart.entries[at].is_locked
     and coverage.fitted_count(chart.sizes_without(at) + [offered], crowd.customers())
       > fitted_count(chart, crowd)

@@ -13,7 +13,7 @@ type Trial { chart: Chart, ranges: List<Region> }
 // A chart that fits more people, with other sizes in the place of an unlocked one. It's the first
 // found that needs at most one size more, or else the shortest. So a larger budget takes the same
 // one, and keeps the promise that this budget's report makes.
-fn Search.with_size_replaced(edit self, chart: Chart, budget: Int) -> Chart? {
+fn Search.after_giving_way(edit self, chart: Chart, budget: Int) -> Chart? {
   require chart.entries.size < budget
   claim if result is some(better) { is_improvement(better, chart, budget, @crowd) }
 
@@ -75,12 +75,12 @@ fn Search.extend(edit self, edit trial: Trial, served: [Figure]) -> Figure? {
   claim trial.chart.locks() == (old trial).chart.locks()
 
   gaps = List.filled_by(trial.ranges.size + 1, at => room.widest_gap(trial.ranges, at))
-  unfitted = @fittings.unfitted(served, @crowd)
-  Addition { at, size, .. } = try @findings.best_addition(gaps, served, none, unfitted, @crowd)
+  unfitted = @fit_cache.unfitted(served, @crowd)
+  Addition { at, size, .. } = try @findings.good_addition(gaps, served, none, unfitted, @crowd)
   gained = @crowd.bodies_of(unfitted).filter(body => @crowd.allowances.fits(size, body))
 
   var chart = copy trial.chart, ranges = copy trial.ranges
-  chart.make_way(at, size)
+  chart.push_aside(at, size)
   chart.insert(at, size)
   ranges.insert(at, room.fitting_all(gained, @crowd.allowances))
   trial = Trial { chart, ranges }
@@ -90,7 +90,7 @@ fn Search.extend(edit self, edit trial: Trial, served: [Figure]) -> Figure? {
 fn Search.count_unfitted(edit self, chart: Chart) -> Int {
   claim result == unfitted_count(chart, @crowd)
 
-  unfitted = @fittings.unfitted(chart.sizes(), @crowd)
+  unfitted = @fit_cache.unfitted(chart.sizes(), @crowd)
   proof unfitted_are_plain(chart, unfitted, @crowd)
   unfitted.count()
 }

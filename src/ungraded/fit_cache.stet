@@ -5,17 +5,17 @@ import ../crowd { Crowd }
 import ../fit { Figure }
 import ../people { People }
 
-pub type Fittings { by_size: Map<Figure, People> }
+pub type FitCache { by_size: Map<Figure, People> }
 
-pub spec fn Fittings.are_true_of(self, crowd: Crowd) -> Bool {
+pub spec fn FitCache.are_true_of(self, crowd: Crowd) -> Bool {
   every size, group in @by_size {
     crowd.selects(group, body => crowd.allowances.fits(size, body))
   }
 }
 
-pub fn Fittings.new() -> Fittings { Fittings { by_size: Map() } }
+pub fn FitCache.new() -> FitCache { FitCache { by_size: Map() } }
 
-pub fn Fittings.unfitted(edit self, sizes: [Figure], crowd: Crowd) -> People {
+pub fn FitCache.unfitted(edit self, sizes: [Figure], crowd: Crowd) -> People {
   proved require @are_true_of(crowd)
   claim @are_true_of(crowd) and crowd.is_left_by(result, sizes)
 
@@ -23,7 +23,7 @@ pub fn Fittings.unfitted(edit self, sizes: [Figure], crowd: Crowd) -> People {
 }
 
 // The people whom entry `at` fits, and no other entry does.
-pub fn Fittings.own(edit self, chart: Chart, at: Int, crowd: Crowd) -> People {
+pub fn FitCache.own(edit self, chart: Chart, at: Int, crowd: Crowd) -> People {
   proved require @are_true_of(crowd)
   require 0 <= at < chart.entries.size
   claim @are_true_of(crowd)
@@ -37,7 +37,7 @@ pub fn Fittings.own(edit self, chart: Chart, at: Int, crowd: Crowd) -> People {
   @without_fitted(fitted, sizes, crowd)
 }
 
-fn Fittings.without_fitted(edit self, take group: People, sizes: [Figure], crowd: Crowd) -> People {
+fn FitCache.without_fitted(edit self, take group: People, sizes: [Figure], crowd: Crowd) -> People {
   proved require @are_true_of(crowd)
   claim @are_true_of(crowd)
   claim if crowd.is_left_by(group, []) { crowd.is_left_by(result, sizes) }
