@@ -4,12 +4,6 @@ part of search
 // How many different first sizes are tried in the place of each one.
 const max_tries = 4
 
-// A chart that's being tried out, and how far each of its sizes may move to make room.
-type Trial { chart: Chart, ranges: List<Region> }
-  claim @ranges.size == @chart.entries.size and every at, entry in @chart.entries {
-    if entry.is_locked { @ranges[at] == Region { low: entry.size, high: entry.size } }
-  }
-
 // A chart that fits more people, with other sizes in the place of an unlocked one. It's the first
 // found that needs at most one size more, or else the shortest. So a larger budget takes the same
 // one, and keeps the promise that this budget's report makes.
@@ -22,7 +16,7 @@ fn Search.after_giving_way(edit self, chart: Chart, budget: Int) -> Chart? {
 
   // The tries would pile up findings, and few of them are of use once the chart has changed.
   @findings = Findings()
-  whole = Trial { chart: copy chart, ranges: room.ranges_of(chart, @crowd) }
+  whole = Draft.of(chart, @crowd)
   var best: Chart? = none, most_sizes = budget
   for at, entry in chart.entries {
     invariant most_sizes <= budget
@@ -34,12 +28,12 @@ fn Search.after_giving_way(edit self, chart: Chart, budget: Int) -> Chart? {
     var served = chart.sizes()
     for _ in 0..max_tries {
       var trial = whole.without(at)
-      served.push(@extend(edit trial, served) else break)
+      served.push(@make_room(edit trial, served) else break)
       while @count_unfitted(trial.chart) >= left_out and trial.chart.entries.size < most_sizes {
         invariant trial.chart.locks() == chart.locks() and trial.chart.entries.size <= budget
         decreases most_sizes - trial.chart.entries.size
 
-        _ = @extend(edit trial, trial.chart.sizes()) else break
+        _ = @make_room(edit trial, trial.chart.sizes()) else break
       }
 
       if @count_unfitted(trial.chart) >= left_out { continue }
@@ -57,34 +51,6 @@ spec fn is_improvement(better: Chart, chart: Chart, budget: Int, crowd: Crowd) -
   better.entries.size <= budget
     and better.locks() == chart.locks()
     and fitted_count(better, crowd) > fitted_count(chart, crowd)
-}
-
-fn Trial.without(self, at: Int) -> Trial {
-  proved require 0 <= at < @chart.entries.size, not @chart.entries[at].is_locked
-  claim result.chart.entries.size == @chart.entries.size - 1
-  claim result.chart.locks() == @chart.locks()
-
-  var chart = copy @chart
-  chart.remove(at)
-  Trial { chart, ranges: @ranges[..at] + @ranges[at + 1..] }
-}
-
-// Makes room for the best size found for the people whom none of `served` fits, and returns it.
-fn Search.extend(edit self, edit trial: Trial, served: [Figure]) -> Figure? {
-  claim trial.chart.entries.size == old trial.chart.entries.size + Int(result is not none)
-  claim trial.chart.locks() == (old trial).chart.locks()
-
-  gaps = List.filled_by(trial.ranges.size + 1, at => room.widest_gap(trial.ranges, at))
-  unfitted = @fit_cache.unfitted(served, @crowd)
-  Addition { at, size, .. } = try @findings.good_addition(gaps, served, none, unfitted, @crowd)
-  gained = @crowd.bodies_of(unfitted).filter(body => @crowd.allowances.fits(size, body))
-
-  var chart = copy trial.chart, ranges = copy trial.ranges
-  chart.push_aside(at, size)
-  chart.insert(at, size)
-  ranges.insert(at, room.fitting_all(gained, @crowd.allowances))
-  trial = Trial { chart, ranges }
-  size
 }
 
 fn Search.count_unfitted(edit self, chart: Chart) -> Int {

@@ -17,12 +17,10 @@ pub spec fn can_push_aside(chart: Chart, at: Int, size: Figure, customers: Custo
   }
 }
 
-pub spec fn are_widest(gaps: [Region], chart: Chart, customers: Customers) -> Bool {
-  gaps.size == chart.entries.size + 1 and every at, gap in gaps {
-    not gap.is_empty() and every size: Figure {
-      gap.holds(size) == can_push_aside(chart, at, size, customers)
-    }
-  }
+// Each range has just the sizes that its entry may move to, if the others aren't in its way.
+pub spec fn are_ranges_of(ranges: [Region], chart: Chart, customers: Customers) -> Bool {
+  ranges.size == chart.entries.size
+    and every at, range in ranges { is_range_of(range, chart, at, customers) }
 }
 
 // Whether there's room for any of the people whom the chart leaves `unfitted`.
@@ -37,7 +35,9 @@ pub fn is_there_for(unfitted: People, chart: Chart, crowd: Crowd) -> Bool {
   )
   if unfitted.count() == 0 { return false }
 
-  gaps = widest_gaps(chart, crowd)
+  ranges = ranges_of(chart, crowd)
+  gaps = widest_gaps(ranges)
+  proof gaps_are_widest(gaps, ranges, chart, crowd.customers())
   proof gaps_reach_all_room(gaps, chart, crowd.customers())
   prove every gap in gaps {
     (crowd.head_count(gap.reach(crowd.allowances), unfitted) > 0)
@@ -54,26 +54,18 @@ pub fn is_there_for(unfitted: People, chart: Chart, crowd: Crowd) -> Bool {
   gaps.any(gap => crowd.count_inside(gap.reach(crowd.allowances), unfitted) > 0)
 }
 
-// For each of the chart's gaps, the sizes that could go there if the others moved away from it.
-pub fn widest_gaps(chart: Chart, crowd: Crowd) -> List<Region> {
-  claim are_widest(result, chart, crowd.customers())
-
-  ranges = ranges_of(chart, crowd)
-  gaps = List.filled_by(ranges.size + 1, at => widest_gap(ranges, at))
-  prove every at, gap in gaps {
-    not gap.is_empty() and every size: Figure {
-      gap.holds(size) == can_push_aside(chart, at, size, crowd.customers())
-    }
-  } by {
-    ranges_give_widest(gap, at, ranges, chart, crowd.customers())
+// For each gap between sizes with these ranges, the sizes that could go there if the others moved
+// away from it.
+pub fn widest_gaps(ranges: [Region]) -> List<Region> {
+  claim result.size == ranges.size + 1 and every at, gap in result {
+    every size: Figure { gap.holds(size) == clears(size, ranges, at) }
   }
 
-  gaps
+  List.filled_by(ranges.size + 1, at => widest_gap(ranges, at))
 }
 
 pub fn ranges_of(chart: Chart, crowd: Crowd) -> List<Region> {
-  claim result.size == chart.entries.size
-  claim every at, range in result { is_range_of(range, chart, at, crowd.customers()) }
+  claim are_ranges_of(result, chart, crowd.customers())
 
   if crowd.is_small() {
     List.filled_by(chart.entries.size, at => range_of(chart, at, crowd))
@@ -108,7 +100,7 @@ pub fn fitting_all(wearers: [Figure], allowances: Allowances) -> Region {
 }
 
 // Each size may move within its range. It pushes those beyond it, so every range limits the gap.
-pub fn widest_gap(ranges: [Region], at: Int) -> Region {
+fn widest_gap(ranges: [Region], at: Int) -> Region {
   claim every size: Figure { result.holds(size) == clears(size, ranges, at) }
 
   var gap = every_figure

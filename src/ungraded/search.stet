@@ -13,7 +13,7 @@ import ./room
 import ./rules
 import ./settling
 
-part giving_way, proofs/search
+part making_room, giving_way, proofs/search
 
 // With no more than this many poorly served, the offer is the very best size that could be added.
 const max_searched_in_full = 200
@@ -59,7 +59,7 @@ pub fn choose(start: Chart, budget: Int, customers: Customers) -> Choice {
     spec waiting = unfitted_count(chart, search.crowd)
     match one_more {
       :helps(addition) => add(edit chart, addition, search.crowd)
-      :needs_room => search.squeeze_in(edit chart)
+      :needs_room => chart = search.after_making_room(chart)
       :fits_nobody => chart = search.after_giving_way(chart, budget) else break
     }
 
@@ -124,24 +124,6 @@ fn Search.good_addition(edit self, chart: Chart, removed: Addition? = none) -> A
 
   unfitted = @fit_cache.unfitted(chart.sizes(), @crowd)
   @findings.good_addition(chart.gaps(), chart.sizes(), removed, unfitted, @crowd)
-}
-
-// Adds the best size found for which there's room, and moves the others out of its way.
-fn Search.squeeze_in(edit self, edit chart: Chart) {
-  claim chart.entries.size == old chart.entries.size + 1
-  claim chart.locks() == (old chart).locks()
-  claim fitted_count(chart, @crowd) > fitted_count(old chart, @crowd)
-
-  gaps = room.widest_gaps(chart, @crowd)
-  unfitted = @fit_cache.unfitted(chart.sizes(), @crowd)
-  best = @findings.good_addition(gaps, chart.sizes(), none, unfitted, @crowd)
-    else panic("if there's room for somebody, a size is found for her")
-  prove room.can_push_aside(chart, best.at, best.size, @crowd.customers())
-  spec before = chart.sizes()
-  chart.push_aside(best.at, best.size)
-  proof keeping_wearers_keeps_gain(before, chart.sizes(), best.size, @crowd)
-  chart.insert(best.at, best.size)
-  proof coverage.size_adds_its_gain(chart.sizes(), best.at, @crowd.customers())
 }
 
 // Returns what one more size would do for the improved chart.

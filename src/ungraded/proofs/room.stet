@@ -20,6 +20,27 @@ proof fn pushing_aside_is_room(
   prove rules.is_in_order_at(moved, at, size)
 }
 
+spec fn are_widest(gaps: [Region], chart: Chart, customers: Customers) -> Bool {
+  gaps.size == chart.entries.size + 1 and every at, gap in gaps {
+    not gap.is_empty() and every size: Figure {
+      gap.holds(size) == can_push_aside(chart, at, size, customers)
+    }
+  }
+}
+
+proof fn gaps_are_widest(gaps: [Region], ranges: [Region], chart: Chart, customers: Customers) {
+  require are_ranges_of(ranges, chart, customers), gaps == widest_gaps(ranges)
+  claim are_widest(gaps, chart, customers)
+
+  prove every at, gap in gaps {
+    not gap.is_empty() and every size: Figure {
+      gap.holds(size) == can_push_aside(chart, at, size, customers)
+    }
+  } by {
+    ranges_give_widest(gap, at, ranges, chart, customers)
+  }
+}
+
 // A widest gap reaches somebody who's left out just if there's room for her.
 proof fn gaps_reach_all_room(gaps: [Region], chart: Chart, customers: Customers) {
   require are_widest(gaps, chart, customers)
@@ -68,16 +89,14 @@ spec fn clears(size: Figure, ranges: [Region], at: Int) -> Bool {
   }
 }
 
-proof fn ranges_give_widest(
+pub proof fn ranges_give_widest(
   gap: Region,
   at: Int,
   ranges: [Region],
   chart: Chart,
   customers: Customers,
 ) {
-  require 0 <= at <= chart.entries.size == ranges.size
-  require every position, range in ranges { is_range_of(range, chart, position, customers) }
-
+  require 0 <= at <= chart.entries.size, are_ranges_of(ranges, chart, customers)
   require every size: Figure { gap.holds(size) == clears(size, ranges, at) }
   claim not gap.is_empty()
   claim every size: Figure {
