@@ -2,7 +2,7 @@
 import ./blocks { Block, lanes }
 import ./bust_order { BustOrder }
 import ./coverage
-import ./fit { Allowances, Customers, Figure, Measure, discomfort }
+import ./fit { Allowances, Customers, Figure, Measure }
 import ./fit_index { Demand, FitIndex, Span }
 import ./people { People, Strip, strip_bits, strip_words }
 import ./region { Region }
@@ -94,7 +94,7 @@ pub fn Crowd.of(customers: Customers) -> Crowd {
   waists = index(:waist, sorted, by_bust, smaller_busts, allowances)
   hips = index(:hip, sorted, by_bust, smaller_busts, allowances)
   backs = index(:back, sorted, by_bust, smaller_busts, allowances)
-  extent = extent_of(bodies)
+  extent = Region.around(bodies)
   Crowd {
     bodies,
     allowances,
@@ -248,34 +248,6 @@ pub simd fn Crowd.score(self, size: Figure, among: People) -> Int {
   )
 }
 
-// A score is the count from checking each body in the file by hand.
-pub proof fn score_is_plain(
-  crowd: Crowd,
-  size: Figure,
-  among: People,
-  is_wanted: fn(Figure) -> Bool,
-) {
-  require crowd.selects(among, is_wanted)
-  claim every count: Int {
-    if crowd.is_score(size, among, count) {
-      count == crowd.bodies.count(body => is_wanted(body) and crowd.allowances.fits(size, body))
-    }
-  }
-
-  head_count_is_plain(crowd, Region.fitted_by(size, crowd.allowances), among, is_wanted)
-}
-
-// So is the count of a group.
-pub proof fn count_is_plain(crowd: Crowd, group: People, is_wanted: fn(Figure) -> Bool) {
-  require crowd.selects(group, is_wanted)
-  claim group.count() == crowd.bodies.count(is_wanted)
-
-  prove every end in 0..group.in_file.size * strip_bits + 1 {
-    range_list(0, end).count(position => people.has(group.in_file, position))
-      == crowd.bodies[..min(end, crowd.bodies.size)].count(is_wanted)
-  }
-}
-
 // For each count, a strip with that many of its first bits set.
 const first_bits: List<Strip> = List.filled_by(strip_bits + 1, count => strip_with_first(count))
 
@@ -334,94 +306,9 @@ pub fn Crowd.bodies_of(self, group: People) -> List<Figure> {
   group.pick_from(@bodies)
 }
 
-// The bodies for which `sizes[at]` is the best fit.
-pub fn Crowd.wearers_of(self, sizes: [Figure], at: Int) -> List<Figure> {
-  require 0 <= at < sizes.size
-  claim result == @bodies.filter(body => coverage.best_fit(sizes, body, @allowances) == at)
-
-  size = sizes[at]
-  fitted = @fitted_by(size)
-  proof members_are_plain(self, fitted, body => @allowances.fits(size, body))
-  var wearers = @bodies_of(fitted)
-  rivals = Region.fitted_by(size, @allowances).reach(@allowances.mirrored())
-  for other, rival in sizes {
-    invariant wearers == @bodies.filter(body => wins_among(sizes, other, at, body, @allowances))
-
-    proof rival_narrows(@bodies, sizes, other, at, @allowances)
-    if other == at or not rivals.holds(rival) { continue }
-
-    // A tie goes to the later size.
-    keep_staying(edit wearers, size, rival, Int(other > at), @allowances)
-  }
-
-  prove every body in @bodies {
-    wins_among(sizes, sizes.size, at, body, @allowances)
-      == (coverage.best_fit(sizes, body, @allowances) == at)
-  }
-
-  wearers
-}
-
-// Keeps the wearers whom the rival doesn't fit, or suits worse than their size by at least
-// `margin`.
-simd fn keep_staying(
-  edit wearers: List<Figure>,
-  size: Figure,
-  rival: Figure,
-  margin: Int,
-  allowances: Allowances,
-) {
-  claim wearers == (old wearers).filter(body => stays(body, size, rival, margin, allowances))
-
-  // The tests have a loop of their own so that they're vectorized, and the copying takes no branch.
-  marks = wearers.map(body => stays(body, size, rival, margin, allowances))
-  var count = 0
-  for at, is_kept in marks {
-    wearers[count] = wearers[at]
-    count += Int(is_kept)
-  }
-
-  wearers.truncate(count)
-}
-
-inline fn stays(
-  body: Figure,
-  size: Figure,
-  rival: Figure,
-  margin: Int,
-  allowances: Allowances,
-) -> Bool {
-  (not allowances.fits(rival, body)) | (discomfort(rival, body) - discomfort(size, body) >= margin)
-}
-
-// A group's bodies are those that a plain filter keeps.
-pub proof fn members_are_plain(crowd: Crowd, group: People, is_wanted: fn(Figure) -> Bool) {
-  require crowd.selects(group, is_wanted)
-  claim crowd.members(group) == crowd.bodies.filter(is_wanted)
-
-  prove every end in 0..group.in_file.size * strip_bits + 1 {
-    people.picked(group.in_file, crowd.bodies, end)
-      == crowd.bodies[..min(end, crowd.bodies.size)].filter(is_wanted)
-  }
-}
-
 // The smallest region that holds all of a group, which mustn't be empty.
 pub fn Crowd.hull(self, group: People) -> Region {
   claim every body in @members(group) { result.holds(body) }
 
-  extent_of(@bodies_of(group))
-}
-
-pub fn extent_of(bodies: [Figure]) -> Region {
-  claim every body in bodies { result.holds(body) }
-  claim every measure: Measure {
-    if bodies.size > 0 {
-      bodies.any(body => body.at(measure) == result.low.at(measure))
-        and bodies.any(body => body.at(measure) == result.high.at(measure))
-    }
-  }
-
-  var extent = Region { low: fit.largest, high: fit.smallest }
-  for body in bodies { extent = extent.including(body) }
-  extent
+  Region.around(@bodies_of(group))
 }

@@ -1,7 +1,6 @@
 // Finds the very best size for some bodies, by looking for the largest group that one size fits.
 import ./comfort
 import ./contest { Scored }
-import ./crowd
 import ./fit { Allowances, Customers, Figure, Measure }
 import ./region { Region }
 
@@ -132,7 +131,7 @@ fn widest_conflict(group: [Figure], allowances: Allowances) -> (Measure, Int)? {
     can_share(group, allowances)
   }
 
-  hull = crowd.extent_of(group)
+  hull = Region.around(group)
   conflicts = Measure.all.filter(measure => {
     hull.width(measure) > allowances.at(measure).tight + allowances.at(measure).loose
   })

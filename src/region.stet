@@ -95,3 +95,18 @@ pub inline fn Region.including(self, figure: Figure) -> Region {
     high: Figure.filled_by(measure => max(@high.at(measure), figure.at(measure))),
   }
 }
+
+// The smallest region that holds all of the bodies. It's empty if there are none.
+pub fn Region.around(bodies: [Figure]) -> Region {
+  claim every body in bodies { result.holds(body) }
+  claim every measure: Measure {
+    if bodies.size > 0 {
+      bodies.any(body => body.at(measure) == result.low.at(measure))
+        and bodies.any(body => body.at(measure) == result.high.at(measure))
+    }
+  }
+
+  var extent = Region { low: fit.largest, high: fit.smallest }
+  for body in bodies { extent = extent.including(body) }
+  extent
+}

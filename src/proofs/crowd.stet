@@ -53,6 +53,45 @@ proof fn block_adds(crowd: Crowd, region: Region, among: People, at: Int) {
   people.word_counts_block(word, at, position => crowd.is_counted(region, among, position))
 }
 
+// A score is the count from checking each body in the file by hand.
+pub proof fn score_is_plain(
+  crowd: Crowd,
+  size: Figure,
+  among: People,
+  is_wanted: fn(Figure) -> Bool,
+) {
+  require crowd.selects(among, is_wanted)
+  claim every count: Int {
+    if crowd.is_score(size, among, count) {
+      count == crowd.bodies.count(body => is_wanted(body) and crowd.allowances.fits(size, body))
+    }
+  }
+
+  head_count_is_plain(crowd, Region.fitted_by(size, crowd.allowances), among, is_wanted)
+}
+
+// A group's count is that of the bodies that a plain filter keeps.
+pub proof fn count_is_plain(crowd: Crowd, group: People, is_wanted: fn(Figure) -> Bool) {
+  require crowd.selects(group, is_wanted)
+  claim group.count() == crowd.bodies.count(is_wanted)
+
+  prove every end in 0..group.in_file.size * strip_bits + 1 {
+    range_list(0, end).count(position => people.has(group.in_file, position))
+      == crowd.bodies[..min(end, crowd.bodies.size)].count(is_wanted)
+  }
+}
+
+// A group's bodies are those that a plain filter keeps.
+pub proof fn members_are_plain(crowd: Crowd, group: People, is_wanted: fn(Figure) -> Bool) {
+  require crowd.selects(group, is_wanted)
+  claim crowd.members(group) == crowd.bodies.filter(is_wanted)
+
+  prove every end in 0..group.in_file.size * strip_bits + 1 {
+    people.picked(group.in_file, crowd.bodies, end)
+      == crowd.bodies[..min(end, crowd.bodies.size)].filter(is_wanted)
+  }
+}
+
 // A head count is the plain count of the file's bodies.
 pub proof fn head_count_is_plain(
   crowd: Crowd,
@@ -244,47 +283,4 @@ pub proof fn gained_are_plain(crowd: Crowd, group: People, extra: Figure, sizes:
     group,
     body => not coverage.is_fitted(sizes, body, allowances) and allowances.fits(extra, body),
   )
-}
-
-// `sizes[at]` fits the body, and she wouldn't be counted under any of the first `end` in its place.
-spec fn wins_among(
-  sizes: [Figure],
-  end: Int,
-  at: Int,
-  body: Figure,
-  allowances: Allowances,
-) -> Bool {
-  0 <= at < sizes.size
-    and allowances.fits(sizes[at], body)
-    and every other in 0..min(end, sizes.size) {
-      if allowances.fits(sizes[other], body) {
-        discomfort(sizes[at], body) + Int(other > at) <= discomfort(sizes[other], body)
-      }
-    }
-}
-
-proof fn rival_narrows(
-  bodies: [Figure],
-  sizes: [Figure],
-  other: Int,
-  at: Int,
-  allowances: Allowances,
-) {
-  require 0 <= at < sizes.size, 0 <= other < sizes.size
-
-  spec before = bodies.filter(body => wins_among(sizes, other, at, body, allowances))
-  spec after = bodies.filter(body => wins_among(sizes, other + 1, at, body, allowances))
-  claim after
-    == before.filter(body => stays(body, sizes[at], sizes[other], Int(other > at), allowances))
-
-  claim if other == at
-      or not Region.fitted_by(sizes[at], allowances)
-        .reach(allowances.mirrored())
-        .holds(sizes[other]) {
-    after == before
-  }
-
-  if bodies.size > 0 {
-    rival_narrows(bodies[..bodies.size - 1], sizes, other, at, allowances)
-  }
 }

@@ -6,6 +6,7 @@ import ../crowd { Crowd, count_is_plain, head_count_is_plain }
 import ../fit { Allowances, Customers, Figure, largest, smallest }
 import ../people { People }
 import ../region { Region, every_figure }
+import ../wearing
 import ./rules
 
 part proofs/room
@@ -82,7 +83,7 @@ fn range_of(chart: Chart, at: Int, crowd: Crowd) -> Region {
   Entry { size, is_locked } = chart.entries[at]
   if is_locked { return Region { low: size, high: size } }
 
-  fitting_all(crowd.wearers_of(chart.sizes(), at), crowd.allowances)
+  fitting_all(wearing.wearers_of(chart.sizes(), at, crowd), crowd.allowances)
 }
 
 // The sizes that fit every one of the wearers.

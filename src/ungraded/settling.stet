@@ -5,6 +5,7 @@ import ../comfort
 import ../coverage
 import ../crowd { Crowd }
 import ../fit { Allowances, Customers, Figure, discomfort, roominess }
+import ../wearing
 import ./rules
 
 part proofs/settling
@@ -67,7 +68,7 @@ fn best_move(chart: Chart, at: Int, crowd: Crowd) -> Move? {
   Entry { size, is_locked } = chart.entries[at]
   if is_locked { return none }
 
-  wearers = crowd.wearers_of(chart.sizes(), at)
+  wearers = wearing.wearers_of(chart.sizes(), at, crowd)
   if wearers.is_empty() { return none }
 
   var others = copy chart
