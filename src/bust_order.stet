@@ -47,3 +47,9 @@ pub fn of(bodies: [Figure]) -> BustOrder {
   proof all_placed(bodies, sorted, smaller_busts)
   BustOrder { sorted, smaller_busts }
 }
+
+// Where the bodies with busts from `low` to `high` start and end, in order of bust.
+pub inline fn positions(smaller_busts: [Size], low: Int, high: Int) -> (Size, Size) {
+  last = smaller_busts.size - 1
+  (smaller_busts[min(low, last)], smaller_busts[min(high + 1, last)])
+}

@@ -1,9 +1,11 @@
 // The whole survey, laid out once so that vector code can score sizes against any part of it.
 import ./blocks { Block, lanes }
 import ./bust_order { BustOrder }
+import ./common_bits { common_before, count_common, is_common }
 import ./coverage
 import ./fit { Allowances, Customers, Figure, Measure }
-import ./fit_index { Demand, FitIndex, Span }
+import ./fit_index { FitIndex, Span }
+import ./index_plan
 import ./people { People, Strip, strip_bits, strip_words }
 import ./region { Region }
 
@@ -112,7 +114,6 @@ pub fn Crowd.of(customers: Customers) -> Crowd {
 
 pub fn Crowd.is_small(self) -> Bool { @bodies.size < min_large_crowd }
 
-// Candidates resemble bodies, so a length is indexed just for the busts that it's found with.
 fn index(
   measure: Measure,
   sorted: [Figure],
@@ -125,38 +126,8 @@ fn index(
 
   if sorted.size < min_large_crowd { return FitIndex.empty() }
 
-  var seen = List<Sightings>()
-  for body in sorted {
-    length = body.at(measure)
-    if length >= seen.size { seen.grow_to(length + 1, Sightings {}) }
-    edit found = seen[length]
-    found = Sightings {
-      count: found.count + 1,
-      least_bust: min(found.least_bust, body.bust),
-      most_bust: body.bust,
-    }
-  }
-
-  demands = seen.map(found => {
-    low = max(Int(found.least_bust) - allowances.bust.loose, 1)
-    (start, end) = positions(smaller_busts, low, Int(found.most_bust) + allowances.bust.tight)
-    Demand { bodies: found.count, span: strips_of(start, end) }
-  })
-
+  demands = index_plan.demands(measure, sorted, smaller_busts, allowances.bust)
   FitIndex.of(by_bust, proof_only(sorted), measure, allowances.at(measure), demands)
-}
-
-// The bodies that have one length.
-type Sightings { count: Size = 0, least_bust: u16 = fit.longest, most_bust: u16 = 0 }
-
-inline fn strips_of(start: Size, end: Size) -> Span {
-  Span { start: start / strip_bits, end: (end + strip_bits - 1) / strip_bits }
-}
-
-// Where the bodies with busts from `low` to `high` start and end, in order of bust.
-inline fn positions(smaller_busts: [Size], low: Int, high: Int) -> (Size, Size) {
-  last = smaller_busts.size - 1
-  (smaller_busts[min(low, last)], smaller_busts[min(high + 1, last)])
 }
 
 inline fn Crowd.bust_range(self, region: Region) -> (Size, Size) {
@@ -166,7 +137,7 @@ inline fn Crowd.bust_range(self, region: Region) -> (Size, Size) {
       and (at < result.1) == (body.bust <= region.high.bust)
   }
 
-  positions(@smaller_busts, region.low.bust, region.high.bust)
+  bust_order.positions(@smaller_busts, region.low.bust, region.high.bust)
 }
 
 pub fn Crowd.fitted_by(self, size: Figure) -> People {
@@ -218,17 +189,20 @@ pub simd fn Crowd.score(self, size: Figure, among: People) -> Int {
   claim @is_score(size, among, result)
 
   bust = Int(size.bust)
-  (start, end) =
-    positions(@smaller_busts, max(bust - @allowances.bust.loose, 1), bust + @allowances.bust.tight)
+  (start, end) = bust_order.positions(
+    @smaller_busts,
+    max(bust - @allowances.bust.loose, 1),
+    bust + @allowances.bust.tight,
+  )
 
-  // The range settles the bust, so the index only has the other three measures.
+  // The range decides the bust, so the index only has the other three measures.
   prove every at, body in @sorted {
     (start <= at < end) == @allowances.bust.admits(size.bust, body.bust)
   }
 
   if start >= end { return 0 }
 
-  span = strips_of(start, end)
+  span = Span.over(start, end)
   waists = @waists.at(size.waist)
   hips = @hips.at(size.hip)
   backs = @backs.at(size.back)
@@ -246,54 +220,6 @@ pub simd fn Crowd.score(self, size: Figure, among: People) -> Int {
     start % strip_bits,
     (end - 1) % strip_bits + 1,
   )
-}
-
-// For each count, a strip with that many of its first bits set.
-const first_bits: List<Strip> = List.filled_by(strip_bits + 1, count => strip_with_first(count))
-
-fn strip_with_first(count: Int) -> Strip {
-  var strip: Strip = [0; strip_words]
-  for bit in 0..count { strip[bit / lanes] |= u64(1) << (bit % lanes) }
-  strip
-}
-
-// Counts the bits that are set in all four, from bit `start` of the first strip up to bit `end` of
-// the last.
-inline fn count_common(
-  a: [Strip],
-  b: [Strip],
-  c: [Strip],
-  d: [Strip],
-  start: Int,
-  end: Int,
-) -> Int {
-  require a.size > 0, b.size == a.size, c.size == a.size, d.size == a.size
-  proved require end >= 0
-  spec last = (a.size - 1) * strip_bits + end
-  claim result == common_before(a, b, c, d, start, last, a.size * strip_bits)
-
-  var counts: Strip = [0; strip_words], common: Strip = [0; strip_words]
-  skipped = first_bits[start]
-  proof first_bits_are_exact(start)
-  for k in 0..strip_words {
-    common[k] = a[0][k] & b[0][k] & c[0][k] & d[0][k] & ~skipped[k]
-  }
-
-  for at in 1..a.size {
-    invariant counts.sum() == common_before(a, b, c, d, start, last, (at - 1) * strip_bits)
-    invariant is_common_strip(common, a, b, c, d, start, a.size * strip_bits, at - 1)
-
-    proof common_adds(common, a, b, c, d, start, last, at - 1)
-    people.add_counts(edit counts, common)
-    for k in 0..strip_words { common[k] = a[at][k] & b[at][k] & c[at][k] & d[at][k] }
-  }
-
-  kept = first_bits[end]
-  proof first_bits_are_exact(end)
-  for k in 0..strip_words { common[k] &= kept[k] }
-  proof common_adds(common, a, b, c, d, start, last, a.size - 1)
-  people.add_counts(edit counts, common)
-  people.total(counts)
 }
 
 pub spec fn Crowd.members(self, group: People) -> [Figure] {

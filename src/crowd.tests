@@ -62,7 +62,7 @@ test "scores match the plain version where most lengths are too rare to index" {
 
 fn Crowd.is_indexed(self, size: Figure) -> Bool {
   (start, end) = @bust_range(Region.fitted_by(size, @allowances))
-  span = strips_of(start, end)
+  span = Span.over(start, end)
   start < end
     and @waists.at(size.waist).covers(span)
     and @hips.at(size.hip).covers(span)

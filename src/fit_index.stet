@@ -8,6 +8,11 @@ import ./people { Strip, strip_bits, strip_words }
 // The strips from `start` up to `end`.
 pub data Span { start: Size, end: Size }
 
+// The strips that hold the bodies from `start` up to `end`.
+pub inline fn Span.over(start: Size, end: Size) -> Span {
+  Span { start: start / strip_bits, end: (end + strip_bits - 1) / strip_bits }
+}
+
 // How many bodies have some length, and the strips that sizes drafted for them would reach.
 pub data Demand { bodies: Size, span: Span }
 
