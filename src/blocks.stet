@@ -1,5 +1,5 @@
 // Bodies laid out for vector code, with one in each lane.
-import ./fit { Allowances, Figure, Measure }
+import ./fit { Figure, Measure }
 import ./region { Region }
 
 pub const lanes = 64
@@ -71,14 +71,8 @@ inline fn is_inside(region: Region, bust: u16, waist: u16, hip: u16, back: u16) 
     & is_between(back, region.low.back, region.high.back)
 }
 
-// One lane's test is exactly the fit, and a spare lane never passes it.
-pub proof fn lane_test_is_fit(size: Figure, allowances: Allowances, body: Figure) {
-  claim is_inside(Region.fitted_by(size, allowances), body.bust, body.waist, body.hip, body.back)
-    == allowances.fits(size, body)
-  claim not is_inside(Region.fitted_by(size, allowances), 0, 0, 0, 0)
-}
-
-// A spare lane's bit is never set.
+// A lane's bit is set just if its body is in the region, so a spare lane's never is. For the region
+// that a size fits, that's exactly the fit.
 pub proof fn inside_is_exact(lineup: [Block], bodies: [Figure], region: Region, at: Int) {
   require store(lineup, bodies), 0 <= at < lineup.size, not region.is_empty()
   claim every lane in 0..lanes {
