@@ -3,7 +3,7 @@
 import parallel
 import random { Rng }
 import ../crowd { Crowd }
-import ../fit { Figure, Length, Measure, discomfort, longest }
+import ../fit { Figure, Length, Measure, discomfort }
 import ../region { Region }
 import ./intervals { Interval }
 import ./runs { Place, Run, Terms, steps_into }

@@ -1,4 +1,4 @@
-import ../fit { Customers }
+import ../fit { Customers, longest }
 import ../samples { allowing, any_allowances, figure, narrow_region, plain_coverage }
 import ./drawn
 import ./steps { any_grade }

@@ -12,7 +12,7 @@ import ./placing
 import ./rules
 import ./runs { Run, Terms, fitted }
 import ./sliding
-import ./steps { Grade, Steps }
+import ./steps { Grade }
 
 part proofs/choosing
 

@@ -1,6 +1,6 @@
 // The best size when its lengths are free, as the first is, and the second if a step is open.
 import ../candidates
-import ../fit { Allowances, Customers, Figure }
+import ../fit { Customers, Figure }
 import ../grouping
 import ../region { Region }
 

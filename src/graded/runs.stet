@@ -1,6 +1,6 @@
 // A run of sizes, each of which is the one before it plus the same steps.
 import ../coverage
-import ../fit { Allowance, Allowances, Customers, Figure, Length, Measure, longest }
+import ../fit { Allowance, Allowances, Customers, Figure, Length, longest }
 import ../region { Region, every_figure }
 import ./intervals { Interval, strides }
 import ./steps { Grade, Step, Steps, no_steps }

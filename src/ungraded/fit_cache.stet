@@ -1,6 +1,5 @@
 // Remembers whom each size fits, since a swap leaves all the other sizes as they were.
 import ../chart { Chart }
-import ../coverage
 import ../crowd { Crowd }
 import ../fit { Figure }
 import ../people { People }

@@ -5,7 +5,7 @@ import ../chart { Chart, Entry }
 import ../choice { Addition, Choice, OneMore }
 import ../coverage
 import ../crowd { Crowd, count_is_plain, gained_are_plain, members_are_plain, score_is_plain }
-import ../fit { Allowances, Customers, Figure }
+import ../fit { Customers, Figure }
 import ../grouping
 import ../people { People }
 import ../region { Region }

@@ -1,5 +1,5 @@
 import random
-import ../fit { Allowance, Length, Measure }
+import ../fit { Allowance, Allowances, Length, Measure }
 import ../samples { allowing, any_allowances, figure, plain_coverage, scattered }
 import ../sampling
 import ./plain

@@ -4,7 +4,7 @@ import ../chart { Chart, Entry, gap_keeps_order }
 import ../comfort
 import ../coverage
 import ../crowd { Crowd }
-import ../fit { Allowances, Customers, Figure, discomfort, roominess }
+import ../fit { Allowances, Figure, discomfort, roominess }
 import ../wearing
 import ./rules
 
