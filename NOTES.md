@@ -23,14 +23,14 @@ These hold with or without `--grade`, unless they say otherwise.
 
 ## Other rules
 - A length is from 1 to 65,535 mm, and an allowance from 0 to 65,535, as vector lanes have 16 bits.
-- The back is a length, nape to waist. It isn't a girth, so it may shrink from one size to the next.
+- The back isn't a girth, so it may shrink from one size to the next.
 - One set of allowances serves everybody. It may allow more tightness than looseness, and tightness
   still counts for more when two fits are compared.
 - Scoring may skip work that can't change the answer: bodies whose busts are out of range, sizes
   that were scored already, and gaps in which no size could win.
 - A body that's exactly at the edge of an allowance fits.
 - The file's first line names its columns, in any order and any case. Each measurement has to be
-  named just once, but other columns may share a name. `-` as the file reads standard input.
+  named just once, but other columns may share a name.
 - The separator is a comma, semicolon, tab or bar, whichever splits the first line into those names.
 - Warnings come after the report, so a run whose output is lost gives only that error. They're in
   the order of README.md. A body's line is the one on which its row begins, and empty lines are
@@ -43,31 +43,28 @@ These hold with or without `--grade`, unless they say otherwise.
 - Without `--grade`, of two candidates that fit equally many people, the roomier is taken. With 200
   or fewer poorly served, a full search replaces that offer only with one that fits more people,
   which is placed for their comfort.
-- Without `--grade`, of two equally comfortable places for a size, the roomier is taken. A size may
-  pass its neighbors in the order to get more comfortable.
-- Someone whom several sizes fit is counted under the most comfortable, or the later if they tie.
+- Without `--grade`, of two equally comfortable places for a size, the roomier is taken.
+- Someone whom two sizes suit equally well is counted under the later.
 - Without `--grade`, room is only made when no size can be added as the chart stands. It's made for
   the size that's found to fit the most people, and the others move no more than they must before
   they're settled.
-- Without `--grade`, a size only gives way when there's room for nobody and a size is spare, and
-  never for a chart that fits just as many. The fewest added sizes are preferred.
+- Without `--grade`, when a size gives way, the fewest added sizes are preferred.
 - Locks may be given in any order. They're refused if one is repeated, or if no order keeps their
   girths from shrinking. A locked size stays even if it fits nobody.
-- Candidates come from the bodies, and are sampled if a step has over 4,096. Every body is always
-  counted, and the same file and options always give the same chart.
+- Candidates come from the bodies, and are sampled if a step has over 4,096. The same file and
+  options always give the same chart.
 - A poorly served body is described by where it misses the closest size, with tightness counting
   triple. It's larger or smaller than the chart if all three girths are, and one of them doesn't
   fit.
-- The ten commonest shapes are listed, and the rest share a line.
 - Shares are rounded down, so 100.0% means everybody.
 
 ## Other rules for `--grade`
 - A step is digits, with a minus sign only for the back, or `any` in lower case.
 - Every refusal of the locks names `--grade`, even if they're repeated, crossed or too many.
 - Locks with equal girths go in order of rising back, unless the back's step is given as negative.
-- Unless the locks leave few charts to try, a longer chart is only taken if it fits more
-  people. It's placed for comfort by moving its sizes and open steps together, as far as each person
-  still fits the size that she's counted under. A lock stays where it is.
+- Unless the locks leave few charts to try, a longer chart is only taken if it fits more people.
+  It's placed for comfort by moving its sizes and open steps together, as far as each person still
+  fits the size that she's counted under.
 - For a chart of one size with open steps, the offer is the very best size at either end. On a large
   survey that search may be cut short, and then it's the best that was found.
 - When I ask for one more size, the unlocked sizes and the open steps may all change.
